@@ -1,0 +1,82 @@
+// One auction, and the automatic bidding in it. Only this module can read a maximum.
+import ./values { Amount, Money, Name }
+
+// What the seller chose.
+pub data Terms { title: Text, opening: Amount, step: Amount }
+
+// A buyer's private maximum. Tickets are handed out in the order that offers are accepted.
+type Offer { maximum: Amount, ticket: Int }
+
+pub data Lead { buyer: Name, price: Amount }
+
+// A line of the public history.
+pub data PublicBid { at: Moment, buyer: Name, amount: Amount }
+
+pub type Listing {
+  pub readonly terms: Terms,
+  pub readonly lead: Lead? = none,
+  pub readonly history: List<PublicBid> = [],
+  offers: Map<Name, Offer> = Map(),
+  next_ticket: Int = 0,
+}
+
+pub fn Listing.new(terms: Terms) -> Listing { Listing { terms } }
+
+// The least that a new bid may offer.
+pub fn Listing.asking_price(self) -> Money {
+  if @lead is some(lead) { lead.price + @terms.step } else { @terms.opening }
+}
+
+// Records a buyer's maximum and its place in line, without bidding yet.
+pub fn Listing.add_offer(edit self, buyer: Name, maximum: Amount) {
+  require maximum >= @asking_price()
+
+  @offers[buyer] = Offer { maximum, ticket: @next_ticket }
+  @next_ticket += 1
+}
+
+fn Listing.offer_of(self, buyer: Name) -> Offer {
+  @offers.get(buyer) else panic("a buyer only bids after making an offer")
+}
+
+fn Offer.beats(self, other: Offer) -> Bool {
+  @maximum > other.maximum or (@maximum == other.maximum and @ticket < other.ticket)
+}
+
+// The winner of a contest pays one step more than the loser offered, if their maximum allows.
+fn winning_price(winner: Offer, loser: Offer, step: Amount) -> Amount {
+  min(winner.maximum, loser.maximum + step)
+}
+
+// Bids for a buyer who has made an offer, against the leader. Returns whichever of the two is left
+// without the lead. The history gets the last step of each, and not all the steps on the way there.
+pub fn Listing.enter(edit self, buyer: Name, now: Moment) -> Name? {
+  offer = @offer_of(buyer)
+  lead = @lead else {
+    @set_lead(buyer, @terms.opening, now)
+    return none
+  }
+
+  leading = @offer_of(lead.buyer)
+  if offer.beats(leading) {
+    if leading.maximum > lead.price {
+      @history.push(PublicBid { at: now, buyer: lead.buyer, amount: leading.maximum })
+    }
+
+    @set_lead(buyer, winning_price(offer, leading, @terms.step), now)
+    return lead.buyer
+  }
+
+  // An offer that the price has left behind makes no bid.
+  if offer.maximum >= @asking_price() {
+    @history.push(PublicBid { at: now, buyer, amount: offer.maximum })
+    @set_lead(lead.buyer, winning_price(leading, offer, @terms.step), now)
+  }
+
+  buyer
+}
+
+fn Listing.set_lead(edit self, buyer: Name, price: Amount, now: Moment) {
+  @lead = Lead { buyer, price }
+  @history.push(PublicBid { at: now, buyer, amount: price })
+}

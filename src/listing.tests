@@ -1,0 +1,64 @@
+fn start() -> Moment { Moment.epoch() }
+
+fn lamp() -> Listing { Listing.new(Terms { title: "", opening: 10, step: 1 }) }
+
+fn Listing.bid(edit self, buyer: Name, maximum: Amount) -> Name? {
+  @add_offer(buyer, maximum)
+  @enter(buyer, start())
+}
+
+fn Listing.summary(self) -> Text { @history.map(bid => "{bid.buyer} {bid.amount}").join(", ") }
+
+test "the first bid pays the opening price" {
+  var listing = lamp()
+  expect listing.asking_price() == 10
+  expect listing.bid("ann", 50) is none
+  expect listing.summary() == "ann 10.00" and listing.asking_price() == 11
+}
+
+test "the leader answers a lower maximum with one step more" {
+  var listing = lamp()
+  _ = listing.bid("ann", 50)
+  expect listing.bid("bo", 20) == "bo"
+  expect listing.summary() == "ann 10.00, bo 20.00, ann 21.00"
+}
+
+test "a higher maximum takes the lead by one step" {
+  var listing = lamp()
+  _ = listing.bid("ann", 50)
+  expect listing.bid("bo", 80) == "ann"
+  expect listing.summary() == "ann 10.00, ann 50.00, bo 51.00"
+}
+
+test "the last step is cut short at the maximum" {
+  var listing = lamp()
+  _ = listing.bid("ann", 50)
+  _ = listing.bid("bo", 50.25)
+  expect listing.summary() == "ann 10.00, ann 50.00, bo 50.25"
+}
+
+test "of equal maximums the first accepted wins, whichever bids first" {
+  var listing = lamp()
+  listing.add_offer("ann", 50)
+  listing.add_offer("bo", 50)
+  (first, second): (Name, Name) = each(("ann", "bo"), ("bo", "ann"))
+  _ = listing.enter(first, start())
+  expect listing.enter(second, start()) == "bo"
+  expect listing.lead == Lead { buyer: "ann", price: 50 }
+}
+
+test "an offer that the price has left behind makes no bid" {
+  var listing = lamp()
+  listing.add_offer("cy", 21.50)
+  _ = listing.bid("ann", 50)
+  _ = listing.bid("bo", 20)
+  expect listing.enter("cy", start()) == "cy"
+  expect listing.summary() == "ann 10.00, bo 20.00, ann 21.00"
+}
+
+test "the largest amounts don't overflow" {
+  var listing =
+    Listing.new(Terms { title: "", opening: 1_000_000_000_000, step: 1_000_000_000_000 })
+  _ = listing.bid("ann", 1_000_000_000_000)
+  expect listing.asking_price() == 2_000_000_000_000
+}
