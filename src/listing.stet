@@ -1,8 +1,8 @@
 // One auction, and the automatic bidding in it. Only this module can read a maximum.
 import ./values { Amount, Money, Name }
 
-// What the seller chose.
-pub data Terms { title: Text, opening: Amount, step: Amount }
+// What the seller chose. After any bid, at least `extension` is left before the deadline.
+pub data Terms { title: Text, opening: Amount, step: Amount, extension: Duration }
 
 // A buyer's private maximum. Tickets are handed out in the order that offers are accepted.
 type Offer { maximum: Amount, ticket: Int }
@@ -14,13 +14,22 @@ pub data PublicBid { at: Moment, buyer: Name, amount: Amount }
 
 pub type Listing {
   pub readonly terms: Terms,
+  pub readonly deadline: Moment,
+  pub readonly is_closed: Bool = false,
   pub readonly lead: Lead? = none,
   pub readonly history: List<PublicBid> = [],
   offers: Map<Name, Offer> = Map(),
   next_ticket: Int = 0,
 }
 
-pub fn Listing.new(terms: Terms) -> Listing { Listing { terms } }
+pub fn Listing.new(terms: Terms, deadline: Moment) -> Listing { Listing { terms, deadline } }
+
+// Closing is recorded, so that a clock that's set back can't reopen an auction.
+pub fn Listing.is_open(self, now: Moment) -> Bool { not @is_closed and now < @deadline }
+
+pub fn Listing.close_if_expired(edit self, now: Moment) {
+  if now >= @deadline { @is_closed = true }
+}
 
 // The least that a new bid may offer.
 pub fn Listing.asking_price(self) -> Money {
@@ -51,6 +60,7 @@ fn winning_price(winner: Offer, loser: Offer, step: Amount) -> Amount {
 // Bids for a buyer who has made an offer, against the leader. Returns whichever of the two is left
 // without the lead. The history gets the last step of each, and not all the steps on the way there.
 pub fn Listing.enter(edit self, buyer: Name, now: Moment) -> Name? {
+  if not @is_open(now) { return buyer }
   offer = @offer_of(buyer)
   lead = @lead else {
     @set_lead(buyer, @terms.opening, now)
@@ -79,4 +89,7 @@ pub fn Listing.enter(edit self, buyer: Name, now: Moment) -> Name? {
 fn Listing.set_lead(edit self, buyer: Name, price: Amount, now: Moment) {
   @lead = Lead { buyer, price }
   @history.push(PublicBid { at: now, buyer, amount: price })
+  @extend(now)
 }
+
+fn Listing.extend(edit self, now: Moment) { @deadline = max(@deadline, now + @terms.extension) }

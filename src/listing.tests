@@ -1,10 +1,12 @@
 fn start() -> Moment { Moment.epoch() }
 
-fn lamp() -> Listing { Listing.new(Terms { title: "", opening: 10, step: 1 }) }
+fn lamp(opening: Amount = 10, step: Amount = 1) -> Listing {
+  Listing.new(Terms { title: "", opening, step, extension: 2m }, start() + 10m)
+}
 
-fn Listing.bid(edit self, buyer: Name, maximum: Amount) -> Name? {
+fn Listing.bid(edit self, buyer: Name, maximum: Amount, elapsed: Duration = 0s) -> Name? {
   @add_offer(buyer, maximum)
-  @enter(buyer, start())
+  @enter(buyer, start() + elapsed)
 }
 
 fn Listing.summary(self) -> Text { @history.map(bid => "{bid.buyer} {bid.amount}").join(", ") }
@@ -57,8 +59,32 @@ test "an offer that the price has left behind makes no bid" {
 }
 
 test "the largest amounts don't overflow" {
-  var listing =
-    Listing.new(Terms { title: "", opening: 1_000_000_000_000, step: 1_000_000_000_000 })
+  var listing = lamp(1_000_000_000_000, 1_000_000_000_000)
   _ = listing.bid("ann", 1_000_000_000_000)
   expect listing.asking_price() == 2_000_000_000_000
+}
+
+test "an early bid leaves the deadline alone, and each late one extends it" {
+  var listing = lamp()
+  _ = listing.bid("ann", 50, 8m)
+  expect listing.deadline == start() + 10m
+  _ = listing.bid("bo", 20, 10m - 1us)
+  expect listing.deadline == start() + 12m - 1us
+  _ = listing.bid("cy", 60, 11m)
+  expect listing.deadline == start() + 13m
+}
+
+test "a bid at the deadline is too late" {
+  var listing = lamp()
+  expect listing.bid("ann", 50, 10m) == "ann"
+  expect listing.lead is none and listing.deadline == start() + 10m
+}
+
+test "a closed auction stays closed when the clock is set back" {
+  var listing = lamp()
+  listing.close_if_expired(start() + 10m - 1us)
+  expect not listing.is_closed
+  listing.close_if_expired(start() + 10m)
+  listing.close_if_expired(start())
+  expect listing.is_closed and listing.bid("ann", 50) == "ann"
 }
