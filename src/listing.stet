@@ -7,7 +7,11 @@ pub data Terms { title: Text, opening: Amount, step: Amount, extension: Duration
 // A buyer's private maximum. Tickets are handed out in the order that offers are accepted.
 type Offer { maximum: Amount, ticket: Int }
 
-pub data Lead { buyer: Name, price: Amount }
+// A buyer's bid on a group of listings, and how far along the group it has got. It's stored only in
+// the listing that it leads, and moves on from there when it's outbid.
+pub data Bid { buyer: Name, group: List<Name>, position: Size = 0 }
+
+pub data Lead { bid: Bid, price: Amount }
 
 // A line of the public history.
 pub data PublicBid { at: Moment, buyer: Name, amount: Amount }
@@ -36,12 +40,22 @@ pub fn Listing.asking_price(self) -> Money {
   if @lead is some(lead) { lead.price + @terms.step } else { @terms.opening }
 }
 
+pub fn Listing.has_offer(self, buyer: Name) -> Bool { @offers.has(buyer) }
+
+pub fn Listing.is_led_by(self, buyer: Name) -> Bool {
+  @lead is some(lead) and lead.bid.buyer == buyer
+}
+
 // Records a buyer's maximum and its place in line, without bidding yet.
 pub fn Listing.add_offer(edit self, buyer: Name, maximum: Amount) {
   require maximum >= @asking_price()
 
   @offers[buyer] = Offer { maximum, ticket: @next_ticket }
   @next_ticket += 1
+}
+
+pub fn Listing.remove_offer(edit self, buyer: Name) {
+  if not @is_closed { _ = @offers.swap_remove(buyer) }
 }
 
 fn Listing.offer_of(self, buyer: Name) -> Offer {
@@ -59,36 +73,36 @@ fn winning_price(winner: Offer, loser: Offer, step: Amount) -> Amount {
 
 // Bids for a buyer who has made an offer, against the leader. Returns whichever of the two is left
 // without the lead. The history gets the last step of each, and not all the steps on the way there.
-pub fn Listing.enter(edit self, buyer: Name, now: Moment) -> Name? {
-  if not @is_open(now) { return buyer }
-  offer = @offer_of(buyer)
+pub fn Listing.enter(edit self, take bid: Bid, now: Moment) -> Bid? {
+  if not @is_open(now) { return bid }
+  offer = @offer_of(bid.buyer)
   lead = @lead else {
-    @set_lead(buyer, @terms.opening, now)
+    @set_lead(bid, @terms.opening, now)
     return none
   }
 
-  leading = @offer_of(lead.buyer)
+  leading = @offer_of(lead.bid.buyer)
   if offer.beats(leading) {
     if leading.maximum > lead.price {
-      @history.push(PublicBid { at: now, buyer: lead.buyer, amount: leading.maximum })
+      @history.push(PublicBid { at: now, buyer: lead.bid.buyer, amount: leading.maximum })
     }
 
-    @set_lead(buyer, winning_price(offer, leading, @terms.step), now)
-    return lead.buyer
+    @set_lead(bid, winning_price(offer, leading, @terms.step), now)
+    return lead.bid
   }
 
   // An offer that the price has left behind makes no bid.
   if offer.maximum >= @asking_price() {
-    @history.push(PublicBid { at: now, buyer, amount: offer.maximum })
-    @set_lead(lead.buyer, winning_price(leading, offer, @terms.step), now)
+    @history.push(PublicBid { at: now, buyer: bid.buyer, amount: offer.maximum })
+    @set_lead(lead.bid, winning_price(leading, offer, @terms.step), now)
   }
 
-  buyer
+  bid
 }
 
-fn Listing.set_lead(edit self, buyer: Name, price: Amount, now: Moment) {
-  @lead = Lead { buyer, price }
-  @history.push(PublicBid { at: now, buyer, amount: price })
+fn Listing.set_lead(edit self, take bid: Bid, price: Amount, now: Moment) {
+  @history.push(PublicBid { at: now, buyer: bid.buyer, amount: price })
+  @lead = Lead { bid, price }
   @extend(now)
 }
 

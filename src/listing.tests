@@ -4,9 +4,13 @@ fn lamp(opening: Amount = 10, step: Amount = 1) -> Listing {
   Listing.new(Terms { title: "", opening, step, extension: 2m }, start() + 10m)
 }
 
+fn Listing.enter_alone(edit self, buyer: Name, elapsed: Duration = 0s) -> Name? {
+  @enter(Bid { buyer, group: ["lamp"] }, start() + elapsed)?.buyer
+}
+
 fn Listing.bid(edit self, buyer: Name, maximum: Amount, elapsed: Duration = 0s) -> Name? {
   @add_offer(buyer, maximum)
-  @enter(buyer, start() + elapsed)
+  @enter_alone(buyer, elapsed)
 }
 
 fn Listing.summary(self) -> Text { @history.map(bid => "{bid.buyer} {bid.amount}").join(", ") }
@@ -44,9 +48,9 @@ test "of equal maximums the first accepted wins, whichever bids first" {
   listing.add_offer("ann", 50)
   listing.add_offer("bo", 50)
   (first, second): (Name, Name) = each(("ann", "bo"), ("bo", "ann"))
-  _ = listing.enter(first, start())
-  expect listing.enter(second, start()) == "bo"
-  expect listing.lead == Lead { buyer: "ann", price: 50 }
+  _ = listing.enter_alone(first)
+  expect listing.enter_alone(second) == "bo"
+  expect listing.is_led_by("ann") and listing.lead?.price == 50
 }
 
 test "an offer that the price has left behind makes no bid" {
@@ -54,7 +58,7 @@ test "an offer that the price has left behind makes no bid" {
   listing.add_offer("cy", 21.50)
   _ = listing.bid("ann", 50)
   _ = listing.bid("bo", 20)
-  expect listing.enter("cy", start()) == "cy"
+  expect listing.enter_alone("cy") == "cy"
   expect listing.summary() == "ann 10.00, bo 20.00, ann 21.00"
 }
 

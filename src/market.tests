@@ -1,0 +1,99 @@
+fn start() -> Moment { Moment.epoch() }
+
+fn terms() -> Terms { Terms { title: "", opening: 10, step: 1, extension: 2m } }
+
+// Listing a ends after 10 minutes, b after 5 and c after 11.
+fn three_listings() -> Market {
+  var market = Market.new()
+  market.sell("a", terms(), start() + 10m, start())
+  market.sell("b", terms(), start() + 5m, start())
+  market.sell("c", terms(), start() + 11m, start())
+  market
+}
+
+fn Market.bid(edit self, buyer: Name, choices: [(Name, Amount)], elapsed: Duration = 0s) {
+  @place(buyer, choices.map(((listing, maximum)) => Choice { listing, maximum }), start() + elapsed)
+}
+
+fn Market.summary(self) -> Text {
+  @listings
+    .filter_map((name, listing) => {
+      lead = try listing.lead
+      "{name}: {lead.bid.buyer} {lead.price}"
+    })
+    .join(", ")
+}
+
+test "a group bids on its first item only" {
+  var market = three_listings()
+  market.bid("ann", [("a", 20), ("b", 20)])
+  expect market.summary() == "a: ann 10.00"
+}
+
+test "one bid ripples through every auction" {
+  var market = three_listings()
+  market.bid("ann", [("a", 20), ("b", 40)])
+  market.bid("bo", [("b", 30), ("c", 30)])
+  market.bid("cy", [("a", 25)])
+  expect market.summary() == "a: cy 21.00, b: ann 31.00, c: bo 10.00"
+}
+
+test "a ripple can come back to the bid that started it" {
+  var market = three_listings()
+  market.bid("ann", [("a", 20), ("b", 40)])
+  market.bid("bo", [("b", 30), ("a", 50)])
+  market.bid("cy", [("a", 25), ("c", 25)])
+  expect market.summary() == "a: bo 26.00, b: ann 31.00, c: cy 10.00"
+}
+
+test "a group that arrives late wins a tie with a newer bid" {
+  var market = three_listings()
+  market.bid("ann", [("a", 20), ("b", 30)])
+  market.bid("bo", [("b", 30)])
+  market.bid("cy", [("a", 25)])
+  expect market.summary() == "a: cy 21.00, b: ann 30.00"
+}
+
+test "a ripple skips an expired listing, and extends those that it bids on" {
+  var market = three_listings()
+  market.bid("ann", [("a", 20), ("b", 20), ("c", 20)])
+  market.bid("bo", [("a", 25)], 9m + 30s)
+  expect market.summary() == "a: bo 21.00, c: ann 10.00"
+  expect market.listings.map((_, listing) => listing.deadline - start()) == [690s, 5m, 690s]
+}
+
+test "a buyer can't bid on any item of a group that leads or has won" {
+  var market = three_listings()
+  market.bid("ann", [("a", 20), ("b", 20), ("c", 20)])
+  market.bid("bo", [("a", 25)])
+  elapsed = each(0s, 6m)
+  market.close_expired(start() + elapsed)
+  expect market.bid("ann", [("a", 90)], elapsed) fails Refusal.already_in_group("a")
+  expect market.bid("ann", [("c", 90)], elapsed) fails Refusal.already_in_group("c")
+}
+
+test "a buyer whose group has lost everywhere can bid again" {
+  var market = three_listings()
+  market.bid("ann", [("a", 20), ("b", 20)])
+  market.bid("bo", [("a", 25)])
+  market.bid("cy", [("b", 25)])
+  market.bid("ann", [("b", 30), ("a", 30)])
+  expect market.summary() == "a: bo 21.00, b: ann 26.00"
+}
+
+test "one bad item refuses the whole group" {
+  var market = three_listings()
+  before = copy market
+  expect market.bid("ann", []) fails Refusal.empty_group
+  expect market.bid("ann", [("a", 20), ("d", 20)]) fails Refusal.unknown("d")
+  expect market.bid("ann", [("a", 20), ("a", 30)]) fails Refusal.repeated("a")
+  expect market.bid("ann", [("a", 20), ("b", 9.99)]) fails Refusal.too_low("b", 10)
+  expect market.bid("ann", [("a", 20), ("b", 20)], 5m) fails Refusal.closed("b")
+  expect market.listings == before.listings
+}
+
+test "a listing needs a free name and a deadline in the future" {
+  var market = three_listings()
+  expect market.sell("a", terms(), start() + 1h, start()) fails Refusal.name_taken("a")
+  expect market.sell("d", terms(), start(), start()) fails Refusal.deadline_passed
+}
