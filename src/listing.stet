@@ -50,6 +50,21 @@ pub fn Listing.is_led_by(self, buyer: Name) -> Bool {
 pub fn Listing.add_offer(edit self, buyer: Name, maximum: Amount) {
   require maximum >= @asking_price()
 
+  @record_offer(buyer, maximum)
+}
+
+// Raises the leader's maximum, which leaves the price as it is. The new maximum is accepted now, so
+// it goes to the back of the line for ties. Returns false if it's no higher than the old one.
+pub fn Listing.raise(edit self, buyer: Name, maximum: Amount, now: Moment) -> Bool {
+  require @is_open(now) and @is_led_by(buyer)
+
+  if maximum <= @offer_of(buyer).maximum { return false }
+  @record_offer(buyer, maximum)
+  @extend(now)
+  true
+}
+
+fn Listing.record_offer(edit self, buyer: Name, maximum: Amount) {
   @offers[buyer] = Offer { maximum, ticket: @next_ticket }
   @next_ticket += 1
 }

@@ -17,6 +17,7 @@ pub type Refusal =
   | closed(Name)
   | too_low(Name, asking: Money)
   | already_in_group(Name)
+  | not_raised(Name)
 
 pub fn Market.new() -> Market { Market {} }
 
@@ -31,7 +32,21 @@ pub fn Market.close_expired(edit self, now: Moment) {
 }
 
 // Accepts a bid on all of its choices or refuses it on all, and then follows the ripple to its end.
+// A bid on just a listing that the buyer leads raises their maximum there, and keeps their group.
 pub fn Market.place(edit self, buyer: Name, choices: [Choice], now: Moment) {
+  if choices is [choice] and @is_leading(buyer, choice.listing, now) {
+    is_raised = @listing(choice.listing).raise(buyer, choice.maximum, now)
+    if not is_raised { fail Refusal.not_raised(choice.listing) }
+  } else {
+    @place_group(buyer, choices, now)
+  }
+}
+
+fn Market.is_leading(self, buyer: Name, name: Name, now: Moment) -> Bool {
+  @listings.get(name) is some(listing) and listing.is_open(now) and listing.is_led_by(buyer)
+}
+
+fn Market.place_group(edit self, buyer: Name, choices: [Choice], now: Moment) {
   if choices.is_empty() { fail Refusal.empty_group }
   for index, choice in choices {
     if choices[..index].any(earlier => earlier.listing == choice.listing) {

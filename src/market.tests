@@ -97,3 +97,23 @@ test "a listing needs a free name and a deadline in the future" {
   expect market.sell("a", terms(), start() + 1h, start()) fails Refusal.name_taken("a")
   expect market.sell("d", terms(), start(), start()) fails Refusal.deadline_passed
 }
+
+test "a leader can raise their maximum, which extends the deadline but not the price" {
+  var market = three_listings()
+  market.bid("ann", [("a", 20), ("c", 20)])
+  expect market.bid("ann", [("a", 20)]) fails Refusal.not_raised("a")
+  market.bid("ann", [("a", 40)], 9m)
+  expect market.summary() == "a: ann 10.00" and market.listing("a").deadline == start() + 11m
+  market.bid("bo", [("a", 45)], 9m)
+  expect market.summary() == "a: bo 41.00, c: ann 10.00"
+  expect market.bid("bo", [("a", 90)], 11m) fails Refusal.closed("a")
+}
+
+test "a raised maximum loses a tie with one that was accepted before the raise" {
+  var market = three_listings()
+  market.bid("ann", [("a", 20)])
+  market.bid("bo", [("b", 20), ("a", 40)])
+  market.bid("ann", [("a", 40)])
+  market.bid("cy", [("b", 30)])
+  expect market.summary() == "a: bo 40.00, b: cy 21.00"
+}
