@@ -1,3 +1,6 @@
+import random
+import ./model { Model }
+
 fn start() -> Moment { Moment.epoch() }
 
 fn terms() -> Terms { Terms { title: "", opening: 10, step: 1, extension: 2m } }
@@ -116,4 +119,52 @@ test "a raised maximum loses a tie with one that was accepted before the raise" 
   market.bid("ann", [("a", 40)])
   market.bid("cy", [("b", 30)])
   expect market.summary() == "a: bo 40.00, b: cy 21.00"
+}
+
+fn dollars(count: Int) -> Amount {
+  Amount.of(Money(count)) else panic("a test's amounts are small")
+}
+
+fn numbered(number: Int) -> Name { Name.of("n{number}") else panic("that's a name") }
+
+// The maximums stay close to each other and rise slowly, so that ties and long ripples are common.
+test "the market agrees with a plain model" (seed: u64) {
+  var rng = random.new(seed), market = Market.new(), minute = 0
+  deadlines = List.filled_by(6, _ => 1 + rng.below(12))
+  var plain = Model.new(deadlines)
+  terms = Terms {
+    title: "",
+    opening: dollars(model.opening),
+    step: dollars(model.step),
+    extension: 1m * model.extension,
+  }
+
+  for item, deadline in deadlines {
+    market.sell(numbered(item), terms, start() + 1m * deadline, start())
+  }
+
+  for turn in 0..150 {
+    if rng.below(10) == 0 { minute += 1 }
+    now = start() + 1m * minute
+    if rng.below(2) == 0 { market.close_expired(now) }
+    buyer = rng.below(7)
+    pairs = List.filled_by(1 + rng.below(3), _ => (rng.below(6), 1 + turn / 10 * 3 + rng.below(6)))
+    choices = pairs.map(((item, top)) => Choice { listing: numbered(item), maximum: dollars(top) })
+    var is_accepted = true
+    market.place(numbered(buyer), choices, now) catch _ { is_accepted = false }
+    expect is_accepted == plain.bid(buyer, pairs, minute)
+
+    for item, auction in plain.auctions {
+      listing = market.listing(numbered(item))
+      expect listing.deadline == start() + 1m * auction.deadline
+      expect listing.lead?.bid.buyer == plain.leading_buyer(item).map(leader => numbered(leader))
+      if listing.lead is some(lead) {
+        expect lead.price == dollars(auction.price)
+        expect listing.history.last() is some(last)
+          and last.buyer == lead.bid.buyer
+          and last.amount == lead.price
+        expect listing.history.map(bid => bid.amount).is_sorted()
+      }
+    }
+  }
 }

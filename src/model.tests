@@ -1,0 +1,93 @@
+// A slow, plain model of the market, which shares no code or types with it. It keeps all the groups
+// in one list, counts in whole dollars and minutes, and works each price out by stepping up to it.
+
+pub const opening = 2
+pub const step = 2
+pub const extension = 2
+
+// `accepted` orders the wishes across the whole market.
+data Wish { item: Int, maximum: Int, accepted: Int }
+
+// `at` is the wish that the group has reached. It's past the end once the group has lost.
+data Group { buyer: Int, wishes: List<Wish>, at: Int = 0 }
+
+pub data Auction { deadline: Int, leader: Int? = none, price: Int = 0 }
+
+pub type Model { pub auctions: List<Auction>, groups: List<Group> = [], accepted: Int = 0 }
+
+pub fn Model.new(deadlines: [Int]) -> Model {
+  Model { auctions: deadlines.map(deadline => Auction { deadline }) }
+}
+
+pub fn Model.leading_buyer(self, item: Int) -> Int? { @groups[try @auctions[item].leader].buyer }
+
+fn Model.wish(self, group: Int) -> Wish { @groups[group].wishes[@groups[group].at] }
+
+fn Model.least_bid(self, item: Int) -> Int {
+  if @auctions[item].leader is none { opening } else { @auctions[item].price + step }
+}
+
+fn Model.extend(edit self, item: Int, now: Int) {
+  if @auctions[item].deadline - now < extension { @auctions[item].deadline = now + extension }
+}
+
+// Takes pairs of an item and a maximum, and returns whether the bid is accepted.
+pub fn Model.bid(edit self, buyer: Int, pairs: [(Int, Int)], now: Int) -> Bool {
+  @accepted += 1
+  wishes = pairs.map(((item, maximum)) => Wish { item, maximum, accepted: @accepted })
+  if wishes.is_empty() or wishes.any(wish => now >= @auctions[wish.item].deadline) { return false }
+
+  if wishes is [wish] and @auctions[wish.item].leader is some(own) and @groups[own].buyer == buyer {
+    if wish.maximum <= @wish(own).maximum { return false }
+    at = @groups[own].at
+    @groups[own].wishes[at] = wish
+    @extend(wish.item, now)
+    return true
+  }
+
+  var taken = @groups
+    .filter(group => group.buyer == buyer and group.at < group.wishes.size)
+    .flat_map(group => group.wishes.map(wish => wish.item))
+  for wish in wishes {
+    if taken.has(wish.item) or wish.maximum < @least_bid(wish.item) { return false }
+    taken.push(wish.item)
+  }
+
+  @groups.push(Group { buyer, wishes })
+  while @group_without_a_lead() is some(group) { @contest(group, now) }
+  true
+}
+
+fn Model.group_without_a_lead(self) -> Int? {
+  for index, group in @groups {
+    leads = @auctions.any(auction => auction.leader == index)
+    if group.at < group.wishes.size and not leads { return index }
+  }
+
+  none
+}
+
+fn Model.contest(edit self, group: Int, now: Int) {
+  wish = @wish(group)
+  item = wish.item
+  if now >= @auctions[item].deadline {
+    @groups[group].at += 1
+    return
+  }
+
+  if @auctions[item].leader is some(rival) {
+    rival_wish = @wish(rival)
+    wins = (wish.maximum, -wish.accepted) > (rival_wish.maximum, -rival_wish.accepted)
+    @groups[if wins { rival } else { group }].at += 1
+    if not wins and wish.maximum < @least_bid(item) { return }
+    if wins { @auctions[item].leader = group }
+    (high, low) = if wins { (wish, rival_wish) } else { (rival_wish, wish) }
+    edit price = @auctions[item].price
+    while price < high.maximum and price < low.maximum + step { price += 1 }
+  } else {
+    @auctions[item].leader = group
+    @auctions[item].price = opening
+  }
+
+  @extend(item, now)
+}
