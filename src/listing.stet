@@ -1,11 +1,12 @@
 // One auction, and the automatic bidding in it. Only this module can read a maximum.
+import bytes { Bytes }
 import ./values { Amount, Money, Name }
 
 // What the seller chose. After any bid, at least `extension` is left before the deadline.
 pub data Terms { title: Text, opening: Amount, step: Amount, extension: Duration }
 
 // A buyer's private maximum. Tickets are handed out in the order that offers are accepted.
-type Offer { maximum: Amount, ticket: Int }
+data Offer { maximum: Amount, ticket: Int }
 
 // A buyer's bid on a group of listings, and how far along the group it has got. It's stored only in
 // the listing that it leads, and moves on from there when it's outbid.
@@ -25,6 +26,8 @@ pub type Listing {
   offers: Map<Name, Offer> = Map(),
   next_ticket: Int = 0,
 }
+
+pub Listing is Bytes { is_saved = true }
 
 pub fn Listing.new(terms: Terms, deadline: Moment) -> Listing { Listing { terms, deadline } }
 

@@ -19,7 +19,7 @@ pub type Refusal =
   | already_in_group(Name)
   | not_raised(Name)
 
-pub fn Market.new() -> Market { Market {} }
+pub fn Market.of(take listings: Map<Name, Listing>) -> Market { Market { listings } }
 
 pub fn Market.sell(edit self, name: Name, terms: Terms, deadline: Moment, now: Moment) {
   if @listings.has(name) { fail Refusal.name_taken(name) }

@@ -7,7 +7,7 @@ fn terms() -> Terms { Terms { title: "", opening: 10, step: 1, extension: 2m } }
 
 // Listing a ends after 10 minutes, b after 5 and c after 11.
 fn three_listings() -> Market {
-  var market = Market.new()
+  var market = Market {}
   market.sell("a", terms(), start() + 10m, start())
   market.sell("b", terms(), start() + 5m, start())
   market.sell("c", terms(), start() + 11m, start())
@@ -129,7 +129,7 @@ fn numbered(number: Int) -> Name { Name.of("n{number}") else panic("that's a nam
 
 // The maximums stay close to each other and rise slowly, so that ties and long ripples are common.
 test "the market agrees with a plain model" (seed: u64) {
-  var rng = random.new(seed), market = Market.new(), minute = 0
+  var rng = random.new(seed), market = Market {}, minute = 0
   deadlines = List.filled_by(6, _ => 1 + rng.below(12))
   var plain = Model.new(deadlines)
   terms = Terms {

@@ -1,0 +1,82 @@
+// These tests run the real main on a simulated machine.
+import server/scenarios { CommandResult, run_command, wait, write_file }
+
+fn with_tool(scene: fn()) { scenarios.run(main, autostart: false, scene) }
+
+// Runs a command that has to succeed, and returns what it prints.
+fn ok(arguments: Str) -> Text {
+  result = run_command(arguments)
+  expect result.stderr == "" and result.exit_code == 0
+  result.stdout
+}
+
+fn refusal(reason: Str) -> CommandResult {
+  CommandResult { exit_code: 1, stderr: "lastbid: refused: {reason}\n" }
+}
+
+// The simulated clock starts just after 09:00 on this day.
+fn sell_until(name: Str, time: Str) -> Text {
+  ok("sell {name} --opening 10 --until 2027-03-01T{time}:00Z")
+}
+
+test "a listing is saved, shown, and closed once its time is up" with scenarios {
+  with_tool(() => {
+    status = "lamp: no bids, opens at 7.50, ends 2027-03-01T10:00:00.000Z\n"
+    expect ok(
+      "sell lamp --opening 7.5 --step 0.25 --title 'Brass lamp' --until 2027-03-01T10:00:00Z"
+    ) == status
+    expect ok("show") == status
+    terms = "  title: Brass lamp\n  opening 7.50, step 0.25, extension 120s\n"
+    expect ok("show lamp") == status + terms
+    wait(1h)
+    expect ok("show lamp") == "lamp: closed unsold at 2027-03-01T10:00:00.000Z\n" + terms
+    expect ok("show") == ""
+  })
+}
+
+test "a taken name, a past deadline and an unknown listing are refused" with scenarios {
+  with_tool(() => {
+    _ = sell_until("lamp", "10:00")
+    expect run_command("sell lamp --opening 1 --for 1h")
+      == refusal("there's already a listing called lamp")
+    expect run_command("sell vase --opening 1 --until 2020-01-01T00:00:00Z")
+      == refusal("the deadline has to be in the future")
+    expect run_command("show lamp vase") == refusal("there's no listing called vase")
+  })
+}
+
+test "a wrong command line exits with 2" with scenarios {
+  arguments = each(
+    "sell ../lamp --opening 1 --for 1h",
+    "sell lamp --opening 0 --for 1h",
+    "sell lamp --opening 1.001 --for 1h",
+    "sell lamp --opening 1000000000000.01 --for 1h",
+    "sell lamp --opening 1 --step 0 --for 1h",
+    "sell lamp --opening 1",
+    "sell lamp --opening 1 --for 1h --until 2028-01-01T00:00:00Z",
+    "sell lamp --opening 1 --for 1h --extension 0s",
+    "sell lamp --opening 1 --for 1h --title 'a\nb'",
+  )
+  with_tool(() => { expect run_command(arguments).exit_code == 2 })
+}
+
+test "the market is named by an option or a variable, and only sell makes one" with scenarios {
+  with_tool(() => {
+    status = ok("--market fair sell lamp --opening 1 --for 1h")
+    expect ok("MARKET=fair show") == status
+    expect run_command("show") == CommandResult {
+      exit_code: 3,
+      stderr: "lastbid: there's no market in market. The first `sell` makes one\n",
+    }
+  })
+}
+
+test "a damaged listing is reported, and isn't replaced" with scenarios {
+  with_tool(() => {
+    _ = sell_until("lamp", "10:00")
+    write_file("market/private/listings/lamp", "junk")
+    result = run_command("sell lamp --opening 1 --for 1h")
+    expect result.exit_code == 3
+    expect result.stderr == "lastbid: market/private/listings/lamp is damaged\n"
+  })
+}

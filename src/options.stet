@@ -1,0 +1,41 @@
+// The command line.
+import cli
+import ./values { Amount, Name }
+
+// Runs auctions that bid for their buyers, through the files in a shared folder.
+pub data Options {
+  market: cli.File?,  // the market's folder (default: $MARKET, or else ./market)
+  command: Command,
+}
+
+pub type Command =
+  | sell(listing: Name, Sale)   // open an auction
+  | show(listings: List<Name>)  // print these auctions with their histories, or list the open ones
+
+pub data Sale {
+  opening: Amount,       // the least that the first bid may be
+  step: Amount = 1,      // how far the program raises a bid
+  length: Span?,         // how long the auction runs, such as 90m
+  until: Moment?,        // when it ends, such as 2027-06-04T17:00:00Z
+  extension: Span = 2m,  // the least time that's left after any bid
+  title: Title = "",     // what's for sale
+} where (length is none) != (until is none), "give either --for or --until"
+
+// The upper limit keeps deadlines within the years that a timestamp can show.
+type Span = Duration where 0s < it <= 876_000h, "has to be more than 0s, and at most 100 years"
+
+// A line break in a title could forge a line of the public history.
+type Title = Text where is_printable(it), "can't have control characters"
+
+fn is_printable(text: Str) -> Bool { not text.char_list().any(char => char.is_unsafe_to_print()) }
+
+pub Options is cli.Cli { market as "-m --market FOLDER", command as "COMMAND" }
+pub Sale is cli.Cli { length as "--for" }
+
+pub fn Sale.deadline(self, now: Moment) -> Moment {
+  if @length is some(length) {
+    now + length
+  } else {
+    @until else panic("a Sale has one of the two")
+  }
+}

@@ -1,0 +1,42 @@
+// The words that people read. Nothing here can see a maximum.
+import ./listing { Listing }
+import ./market { Refusal }
+import ./values { Name }
+
+// One line that says how an auction stands.
+pub fn status(name: Name, listing: Listing) -> Text {
+  lead = listing.lead else {
+    if listing.is_closed { return "{name}: closed unsold at {listing.deadline}\n" }
+    return "{name}: no bids, opens at {listing.terms.opening}, ends {listing.deadline}\n"
+  }
+
+  if listing.is_closed {
+    "{name}: sold to {lead.bid.buyer} for {lead.price} at {listing.deadline}\n"
+  } else {
+    "{name}: {lead.bid.buyer} leads at {lead.price}, ends {listing.deadline}\n"
+  }
+}
+
+// An auction's status, its terms and its public history.
+pub fn details(name: Name, listing: Listing) -> Text {
+  terms = listing.terms
+  var text = status(name, listing)
+  if not terms.title.is_empty() { text.add("  title: {terms.title}\n") }
+  text.add("  opening {terms.opening}, step {terms.step}, extension {terms.extension}\n")
+  for bid in listing.history { text.add("  {bid.at} {bid.buyer} {bid.amount}\n") }
+  text
+}
+
+pub fn reason(refusal: Refusal) -> Text {
+  match refusal {
+    :name_taken(name) => "there's already a listing called {name}"
+    :deadline_passed => "the deadline has to be in the future"
+    :empty_group => "a bid needs at least one listing"
+    :unknown(name) => "there's no listing called {name}"
+    :repeated(name) => "{name} is in the group twice"
+    :closed(name) => "too late, bidding on {name} has closed"
+    :too_low(name, asking) => "a bid on {name} has to be at least {asking}"
+    :already_in_group(name) => "{name} is in a group of yours that leads or has won an auction"
+    :not_raised(name) => "you lead {name} already, and that's no higher than your maximum"
+  }
+}
