@@ -40,7 +40,7 @@ fn run(folder: Path, command: Command) -> Exit {
   } catch e {
     return match e {
       Refusal(refusal) => complain(:refused, "refused: {report.reason(refusal)}")
-      Problem(problem) => complain(:failed, describe(problem))
+      Problem(problem) => explain(problem)
       io.Error(error) => complain(:failed, "{error}")
     }
   }
@@ -89,11 +89,14 @@ fn show_open(store: Store) -> Text {
   })
 }
 
-fn describe(problem: Problem) -> Text {
+fn explain(problem: Problem) -> Exit {
   match problem {
-    :no_market(folder) => "there's no market in {folder}. The first `sell` makes one"
-    :busy(name) => "{name} is busy, so nothing was done. Try again"
-    :damaged(file) => "{file} is damaged"
+    :no_market(folder) =>
+      complain(:failed, "there's no market in {folder}. The first `sell` makes one")
+    :busy(name) => complain(:failed, "{name} is busy, so nothing was done. Try again")
+    :damaged(file) => complain(:failed, "{file} is damaged")
+    :maybe_saved(error) =>
+      complain(:unsure, "this may or may not count, so check with `show`: {error}")
   }
 }
 

@@ -1,5 +1,5 @@
 // These tests run the real main on a simulated machine.
-import server/scenarios { CommandResult, run_command, wait, write_file }
+import server/scenarios { CommandResult, check_all_or_nothing, run_command, wait, write_file }
 
 fn with_tool(scene: fn()) { scenarios.run(main, autostart: false, scene) }
 
@@ -78,5 +78,15 @@ test "a damaged listing is reported, and isn't replaced" with scenarios {
     result = run_command("sell lamp --opening 1 --for 1h")
     expect result.exit_code == 3
     expect result.stderr == "lastbid: market/private/listings/lamp is damaged\n"
+  })
+}
+
+test "whatever fails, closing or adding listings is all or nothing" with scenarios {
+  command = each("show", "sell rug --opening 1 --until 2027-03-02T00:00:00Z")
+  with_tool(() => {
+    _ = sell_until("lamp", "09:10")
+    _ = sell_until("vase", "09:10")
+    wait(15m)
+    check_all_or_nothing(command, reads: ["show", "show lamp vase"])
   })
 }

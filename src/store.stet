@@ -2,7 +2,12 @@
 //
 //     private/listings/NAME  a listing, with its maximums
 //     private/locks/NAME     its lock, which is a separate file because a save replaces the listing
-import bytes
+//     private/journal/NAME   a committed change that may not have reached all of its listings yet
+//
+// A change is committed by saving one journal entry with the new state of all its listings. Its
+// author holds their locks until the entry is removed. So if a command finds an entry for a listing
+// that it has locked, the author has died, and that command finishes the change before it goes on.
+import bytes { Bytes }
 import file_changes
 import io
 import ./listing { Listing }
@@ -11,13 +16,22 @@ import ./values { Name }
 
 pub type Store { folder: Path }
 
-pub type Problem = no_market(folder: Text) | busy(Name) | damaged(file: Text)
+pub type Problem =
+  | no_market(folder: Text)
+  | busy(Name)
+  | damaged(file: Text)
+  | maybe_saved(io.Error)  // The disk failed at the moment of the commit.
+
+data Entry { listings: Map<Name, Listing> }
+
+Entry is Bytes { is_saved = true }
 
 // Opens a market, and makes its folders if they're missing.
 pub fn create(folder: Path) -> Store {
   io.make_folders(folder)
   io.make_private_folders("{folder}/private")
   io.make_private_folders("{folder}/private/locks")
+  io.make_private_folders("{folder}/private/journal")
   io.make_private_folders("{folder}/private/listings")  // Last, since `open` looks for this one.
   Store { folder }
 }
@@ -27,7 +41,12 @@ pub fn open(folder: Path) -> Store {
   Store { folder }
 }
 
-pub fn Store.listing_names(self) -> List<Name> { names_in("{@folder}/private/listings") }
+// The journal is read first, since a new listing moves from there to its own file.
+pub fn Store.listing_names(self) -> List<Name> {
+  var names = Set.of(@read_journal().flat_map(entry => entry.listings.keys()))
+  names.extend(names_in("{@folder}/private/listings"))
+  names.keys()
+}
 
 // Leaves out the hidden files of saves that are under way.
 fn names_in(folder: Path) -> List<Name> { io.list_names(folder).filter_map(name => Name.of(name)) }
@@ -40,9 +59,8 @@ pub fn Store.change(
   wait: Duration,
   act: fn(edit Market, Moment) -> Text fails Refusal,
 ) -> Text {
-  wanted = Set.of(names)
-  _locks = @lock_in_order(wanted, wait)
-  before = Market.of(@load(wanted))
+  turn = @take_turn(names, wait)
+  before = turn.market
 
   // The time is read under the locks, so it can't be from before another command's closing.
   now = Clock.now()
@@ -64,7 +82,67 @@ fn Store.save_changes(self, before: Market, after: Market) {
     if before.listings.get(name) != listing { changed[name] = listing }
   }
 
-  if not changed.is_empty() { @save_listings(changed) }
+  if changed.is_empty() { return }
+  entry = Entry { listings: changed }
+  path = @path_of(entry)
+  io.save_private(path, bytes.encode(entry)) catch e {
+    is_absent = (not io.exists(path)) catch _ { false }
+    if is_absent { fail e }
+    fail Problem.maybe_saved(e)
+  }
+
+  // The change counts from here on, so a failure mustn't be reported as if it didn't.
+  @apply(entry) catch e {
+    Log.line("lastbid: saved, but a later command has to finish it: {e}")
+  }
+}
+
+// An entry is named for its first listing, whose lock keeps anyone else from using that name.
+fn Store.path_of(self, entry: Entry) -> Path {
+  first = entry.listings.keys().min() else panic("an entry has a listing")
+  "{@folder}/private/journal/{first}"
+}
+
+// Listings that are locked and up to date. The locks last until this is dropped.
+type Turn { market: Market, locks: List<io.Lock> }
+
+// What else has to be locked is only known for sure under the locks. If there's more, this lets go
+// of them all and starts again, to keep to the order. The set only grows, so that comes to an end.
+fn Store.take_turn(self, names: [Name], wait: Duration) -> Turn {
+  var wanted = Set.of(names)
+  loop {
+    locked = copy wanted
+    locks = @lock_in_order(locked, wait)
+    abandoned = @abandoned_entries(locked)
+    for entry in abandoned { wanted.extend(entry.listings.keys()) }
+    if wanted.size > locked.size { continue }
+
+    for entry in abandoned {
+      // Its author's save may not have reached the disk, and part of a change mustn't get there
+      // first.
+      io.save_private(@path_of(entry), bytes.encode(entry))
+      @apply(entry)
+    }
+
+    return Turn { market: Market.of(@load(locked)), locks }
+  }
+}
+
+fn Store.abandoned_entries(self, locked: Set<Name>) -> List<Entry> {
+  // Without this, a power cut could bring back an entry whose author died just after removing it.
+  io.sync("{@folder}/private/journal")
+  @read_journal().filter(entry => entry.listings.any((name, _) => locked.has(name)))
+}
+
+fn Store.read_journal(self) -> List<Entry> {
+  var entries = List<Entry>()
+  for name in names_in("{@folder}/private/journal") {
+    path: Path = "{@folder}/private/journal/{name}"
+    saved = io.read(path) catch io.Error { reason: :missing, .. } { continue }
+    entries.push(bytes.try_decode<Entry>(saved) else fail Problem.damaged("{path}"))
+  }
+
+  entries
 }
 
 // Every command takes its locks in order of name, so no two can each wait for the other.
@@ -97,11 +175,13 @@ fn Store.read_listing(self, name: Name) -> Listing? {
   listing
 }
 
-fn Store.save_listings(self, listings: Map<Name, Listing>) {
+fn Store.apply(self, entry: Entry) {
   folder = io.Folder.open_to_edit("{@folder}/private/listings")
   file_changes.save_many(
-    (edit batch) => for name, listing in listings {
+    (edit batch) => for name, listing in entry.listings {
       batch.stage(folder, name, file_changes.SaveOptions {}, add => add(bytes.encode(listing)))
     }
   )
+
+  io.remove(@path_of(entry))
 }
