@@ -3,14 +3,11 @@ import cli
 import io
 import settings
 import ./listing { Terms }
-import ./market { Refusal }
-import ./options { Command, Options, Sale }
+import ./market { Choice, Refusal }
+import ./options { BadChoice, Command, Options, Sale, parse_choices }
 import ./report
-import ./store { Problem, Store }
+import ./store { Problem, Scope, Store }
 import ./values { Name }
-
-// How long a command waits for a listing that another one has locked.
-const lock_wait = 30s
 
 table Exit | code: u8 {
   done     | 0
@@ -34,12 +31,14 @@ fn run(folder: Path, command: Command) -> Exit {
     store = if command is :sell(_, _) { store.create(folder) } else { store.open(folder) }
     match command {
       :sell(name, sale) => sell(store, name, sale)
+      :bid(buyer, items) => bid(store, buyer, parse_choices(items))
       :show([]) => show_open(store)
       :show(names) => show(store, names)
     }
   } catch e {
     return match e {
       Refusal(refusal) => complain(:refused, "refused: {report.reason(refusal)}")
+      BadChoice(bad) => complain(:misused, "{bad}")
       Problem(problem) => explain(problem)
       io.Error(error) => complain(:failed, "{error}")
     }
@@ -60,14 +59,23 @@ fn sell(store: Store, name: Name, sale: Sale) -> Text {
     extension: sale.extension,
   }
 
-  store.change([name], lock_wait, (edit market, now) => {
+  store.change(Scope { names: [name] }, (edit market, now) => {
     market.sell(name, terms, sale.deadline(now), now)
     report.status(name, market.listings[name])
   })
 }
 
+fn bid(store: Store, buyer: Name, choices: [Choice]) -> Text {
+  names = choices.map(choice => choice.listing)
+  store.change(Scope { names, has_ripple: true }, (edit market, now) => {
+    before = copy market
+    market.place(buyer, choices, now)
+    report.receipt(buyer, names, before, market)
+  })
+}
+
 fn show(store: Store, names: [Name]) -> Text {
-  store.change(names, lock_wait, (edit market, _) => {
+  store.change(Scope { names }, (edit market, _) => {
     var text = ""
     for name in names {
       text.add(report.details(name, market.listings.get(name) else fail Refusal.unknown(name)))
@@ -78,7 +86,7 @@ fn show(store: Store, names: [Name]) -> Text {
 }
 
 fn show_open(store: Store) -> Text {
-  store.change(store.listing_names(), lock_wait, (edit market, _) => {
+  store.change(Scope { names: store.listing_names() }, (edit market, _) => {
     var text = ""
     for name in market.listings.keys().sorted() {
       listing = market.listings[name]

@@ -1,5 +1,7 @@
 // These tests run the real main on a simulated machine.
-import server/scenarios { CommandResult, check_all_or_nothing, run_command, wait, write_file }
+import server/scenarios {
+  CommandResult, check_all_or_nothing, move_clock, run_command, wait, write_file,
+}
 
 fn with_tool(scene: fn()) { scenarios.run(main, autostart: false, scene) }
 
@@ -53,11 +55,17 @@ test "a wrong command line exits with 2" with scenarios {
     "sell lamp --opening 1000000000000.01 --for 1h",
     "sell lamp --opening 1 --step 0 --for 1h",
     "sell lamp --opening 1",
+    "bid ann",
+    "bid Ann lamp=5",
+    "bid ann lamp",
     "sell lamp --opening 1 --for 1h --until 2028-01-01T00:00:00Z",
     "sell lamp --opening 1 --for 1h --extension 0s",
     "sell lamp --opening 1 --for 1h --title 'a\nb'",
   )
-  with_tool(() => { expect run_command(arguments).exit_code == 2 })
+  with_tool(() => {
+    _ = sell_until("rug", "10:00")
+    expect run_command(arguments).exit_code == 2
+  })
 }
 
 test "the market is named by an option or a variable, and only sell makes one" with scenarios {
@@ -88,5 +96,63 @@ test "whatever fails, closing or adding listings is all or nothing" with scenari
     _ = sell_until("vase", "09:10")
     wait(15m)
     check_all_or_nothing(command, reads: ["show", "show lamp vase"])
+  })
+}
+
+// Ann leads a and Bo leads b, so a high bid on a ripples through to c. Nobody has bid on d.
+fn set_up_ripple() {
+  for name in ["a", "b", "c", "d"] { _ = sell_until(name, "10:00") }
+  _ = ok("bid ann a=20 b=40")
+  _ = ok("bid bo b=30 c=77")
+}
+
+test "a bid ripples through listings that it didn't name" with scenarios {
+  with_tool(() => {
+    set_up_ripple()
+    expect ok("bid cy a=88") == """
+      accepted: cy leads a
+      a: cy leads at 21.00, ends 2027-03-01T10:00:00.000Z
+      b: ann leads at 31.00, ends 2027-03-01T10:00:00.000Z
+      c: bo leads at 10.00, ends 2027-03-01T10:00:00.000Z
+
+      """
+    expect ok("bid di b=40") == """
+      accepted, but di has been outbid
+      b: ann leads at 40.00, ends 2027-03-01T10:00:00.000Z
+
+      """
+    shown = ok("show a b c")
+    expect shown.contains(" bo 30.00\n") and shown.contains(" di 40.00\n")
+    expect not shown.contains("77.00") and not shown.contains("88.00")
+  })
+}
+
+test "a refused bid is told why" with scenarios {
+  with_tool(() => {
+    set_up_ripple()
+    expect run_command("bid cy a=10.99") == refusal("a bid on a has to be at least 11.00")
+    expect run_command("bid cy a=50 e=50") == refusal("there's no listing called e")
+    expect run_command("bid cy a=50 a=60") == refusal("a is in the group twice")
+    expect run_command("bid ann b=50")
+      == refusal("b is in a group of yours that leads or has won an auction")
+    expect run_command("bid ann a=20")
+      == refusal("you lead a already, and that's no higher than your maximum")
+  })
+}
+
+test "a bid that was too late is still too late when the clock is set back" with scenarios {
+  with_tool(() => {
+    set_up_ripple()
+    wait(1h)
+    expect run_command("bid cy a=50") == refusal("too late, bidding on a has closed")
+    move_clock(-30m)
+    expect run_command("bid cy a=50") == refusal("too late, bidding on a has closed")
+  })
+}
+
+test "whatever fails, a ripple happens completely or not at all" with scenarios {
+  with_tool(() => {
+    set_up_ripple()
+    check_all_or_nothing("bid cy a=88", reads: ["show"])
   })
 }

@@ -1,6 +1,7 @@
 // The command line.
 import cli
-import ./values { Amount, Name }
+import ./market { Choice }
+import ./values { Amount, Money, Name }
 
 // Runs auctions that bid for their buyers, through the files in a shared folder.
 pub data Options {
@@ -9,8 +10,11 @@ pub data Options {
 }
 
 pub type Command =
-  | sell(listing: Name, Sale)   // open an auction
+  | sell(listing: Name, Sale)  // open an auction
+  | bid(buyer: Name, items: Items)  // bid on one item at a time, in order. Each is LISTING=MAXIMUM
   | show(listings: List<Name>)  // print these auctions with their histories, or list the open ones
+
+type Items = List<Text> where it.size > 0
 
 pub data Sale {
   opening: Amount,       // the least that the first bid may be
@@ -38,4 +42,38 @@ pub fn Sale.deadline(self, now: Moment) -> Moment {
   } else {
     @until else panic("a Sale has one of the two")
   }
+}
+
+// Counts from 1. The item's text is left out, since it may hold a maximum.
+pub data BadChoice { number: Int }
+
+pub BadChoice is Shown {
+  fn text(self) -> LogLine {
+    "item {@number} has to be LISTING=MAXIMUM, such as lamp=25.50, from 0.01 to 1000000000000"
+  }
+}
+
+pub fn parse_choices(items: [Text]) -> List<Choice> {
+  var choices = List<Choice>()
+  for index, item in items {
+    choices.push(parse_choice(item) else fail BadChoice { number: index + 1 })
+  }
+
+  choices
+}
+
+fn parse_choice(item: Str) -> Choice? {
+  (listing, maximum) = item.cut('=')
+  Choice { listing: try Name.of(listing), maximum: try Amount.of(try Money.read(try maximum)) }
+}
+
+test parse_choice {
+  "lamp=25.5"                 => Choice { listing: "lamp", maximum: 25.50 }
+  "lamp"                      => none
+  "lamp="                     => none
+  "=5"                        => none
+  "lamp=0"                    => none
+  "lamp=-5"                   => none
+  "lamp=1.001"                => none
+  "lamp=99999999999999999999" => none
 }

@@ -1,6 +1,6 @@
 // The words that people read. Nothing here can see a maximum.
 import ./listing { Listing }
-import ./market { Refusal }
+import ./market { Market, Refusal }
 import ./values { Name }
 
 // One line that says how an auction stands.
@@ -24,6 +24,25 @@ pub fn details(name: Name, listing: Listing) -> Text {
   if not terms.title.is_empty() { text.add("  title: {terms.title}\n") }
   text.add("  opening {terms.opening}, step {terms.step}, extension {terms.extension}\n")
   for bid in listing.history { text.add("  {bid.at} {bid.buyer} {bid.amount}\n") }
+  text
+}
+
+// What an accepted bid came to, and then every auction that it named or rippled through.
+pub fn receipt(buyer: Name, group: [Name], before: Market, after: Market) -> Text {
+  var text = if group.first_where(name => after.listings[name].is_led_by(buyer)) is some(name) {
+    "accepted: {buyer} leads {name}\n"
+  } else {
+    "accepted, but {buyer} has been outbid\n"
+  }
+
+  named = Set.of(group)
+  for name in after.listings.keys().sorted() {
+    listing = after.listings[name]
+    if named.has(name) or listing.history.size > before.listings[name].history.size {
+      text.add(status(name, listing))
+    }
+  }
+
   text
 }
 

@@ -22,6 +22,13 @@ pub type Problem =
   | damaged(file: Text)
   | maybe_saved(io.Error)  // The disk failed at the moment of the commit.
 
+// The listings that a command locks.
+pub data Scope {
+  names: List<Name>,
+  has_ripple: Bool = false,  // Also lock every listing that a leader could move on to, and so on.
+  wait: Duration = 30s,      // How long to wait for a listing that another command has locked.
+}
+
 data Entry { listings: Map<Name, Listing> }
 
 Entry is Bytes { is_saved = true }
@@ -51,15 +58,13 @@ pub fn Store.listing_names(self) -> List<Name> {
 // Leaves out the hidden files of saves that are under way.
 fn names_in(folder: Path) -> List<Name> { io.list_names(folder).filter_map(name => Name.of(name)) }
 
-// Locks the named listings, closes those that have expired, calls `act`, and saves what has
-// changed. Fails with :busy if another command holds one of the locks for longer than `wait`.
+// Locks the listings, closes those that have expired, calls `act`, and commits what has changed.
 pub fn Store.change(
   self,
-  names: [Name],
-  wait: Duration,
+  scope: Scope,
   act: fn(edit Market, Moment) -> Text fails Refusal,
 ) -> Text {
-  turn = @take_turn(names, wait)
+  turn = @take_turn(scope)
   before = turn.market
 
   // The time is read under the locks, so it can't be from before another command's closing.
@@ -108,11 +113,14 @@ type Turn { market: Market, locks: List<io.Lock> }
 
 // What else has to be locked is only known for sure under the locks. If there's more, this lets go
 // of them all and starts again, to keep to the order. The set only grows, so that comes to an end.
-fn Store.take_turn(self, names: [Name], wait: Duration) -> Turn {
-  var wanted = Set.of(names)
+fn Store.take_turn(self, scope: Scope) -> Turn {
+  var wanted = Set.of(scope.names)
+
+  // A look with no locks nearly always finds the whole set.
+  if scope.has_ripple { _ = @load(edit wanted, scope) }
   loop {
     locked = copy wanted
-    locks = @lock_in_order(locked, wait)
+    locks = @lock_in_order(locked, scope.wait)
     abandoned = @abandoned_entries(locked)
     for entry in abandoned { wanted.extend(entry.listings.keys()) }
     if wanted.size > locked.size { continue }
@@ -124,7 +132,8 @@ fn Store.take_turn(self, names: [Name], wait: Duration) -> Turn {
       @apply(entry)
     }
 
-    return Turn { market: Market.of(@load(locked)), locks }
+    listings = @load(edit wanted, scope)
+    if wanted.size == locked.size { return Turn { market: Market.of(listings), locks } }
   }
 }
 
@@ -159,10 +168,21 @@ fn Store.lock_in_order(self, names: Set<Name>, wait: Duration) -> List<io.Lock> 
   locks
 }
 
-fn Store.load(self, names: Set<Name>) -> Map<Name, Listing> {
-  var listings = Map<Name, Listing>()
-  for name in names {
-    if @read_listing(name) is some(listing) { listings[name] = listing }
+// Reads those of the listings that exist, and adds to `names` any others that the scope takes in.
+fn Store.load(self, edit names: Set<Name>, scope: Scope) -> Map<Name, Listing> {
+  var listings = Map<Name, Listing>(), unread = names.keys()
+  while unread.pop() is some(name) {
+    listing = @read_listing(name) else continue
+    if scope.has_ripple and not listing.is_closed and listing.lead is some(lead) {
+      for other in lead.bid.group {
+        if not names.has(other) {
+          names.add(other)
+          unread.push(other)
+        }
+      }
+    }
+
+    listings[name] = listing
   }
 
   listings
