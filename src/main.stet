@@ -2,6 +2,7 @@
 import cli
 import io
 import settings
+import ./closing
 import ./listing { Terms }
 import ./market { Choice, Refusal }
 import ./options { BadChoice, Command, Options, Sale, parse_choices }
@@ -23,24 +24,31 @@ fn main() -> u8 {
     return complain(:misused, "{e}").code
   }
 
-  run(folder, options.command).code
+  command = options.command
+  store = (if command is :sell(_, _) { store.create(folder) } else { store.open(folder) }) catch e {
+    return complain(:failed, "{e}").code
+  }
+
+  // The command goes first, so that closing other auctions can't make a last-second bid late.
+  exit = run(store, command)
+  is_close = command is :close
+  is_complete = closing.close_overdue(store, if is_close { :wait } else { :skip })
+  if is_close and not is_complete { Exit.failed.code } else { exit.code }
 }
 
-fn run(folder: Path, command: Command) -> Exit {
-  output = {
-    store = if command is :sell(_, _) { store.create(folder) } else { store.open(folder) }
-    match command {
-      :sell(name, sale) => sell(store, name, sale)
-      :bid(buyer, items) => bid(store, buyer, parse_choices(items))
-      :show([]) => show_open(store)
-      :show(names) => show(store, names)
-    }
+fn run(store: Store, command: Command) -> Exit {
+  output = match command {
+    :sell(name, sale) => sell(store, name, sale)
+    :bid(buyer, items) => bid(store, buyer, parse_choices(items))
+    :show([]) => show_open(store)
+    :show(names) => show(store, names)
+    :close => ""
   } catch e {
     return match e {
       Refusal(refusal) => complain(:refused, "refused: {report.reason(refusal)}")
-      BadChoice(bad) => complain(:misused, "{bad}")
-      Problem(problem) => explain(problem)
-      io.Error(error) => complain(:failed, "{error}")
+      BadChoice(_) => complain(:misused, "{e}")
+      Problem(:maybe_saved(_)) => complain(:unsure, "{e}")
+      Problem(_) | io.Error(_) => complain(:failed, "{e}")
     }
   }
 
@@ -52,6 +60,7 @@ fn run(folder: Path, command: Command) -> Exit {
 }
 
 fn sell(store: Store, name: Name, sale: Sale) -> Text {
+  if store.has_result(name) { fail Refusal.name_taken(name) }
   terms = Terms {
     title: sale.title,
     opening: sale.opening,
@@ -86,7 +95,7 @@ fn show(store: Store, names: [Name]) -> Text {
 }
 
 fn show_open(store: Store) -> Text {
-  store.change(Scope { names: store.listing_names() }, (edit market, _) => {
+  store.change(Scope { names: store.unsettled_names() }, (edit market, _) => {
     var text = ""
     for name in market.listings.keys().sorted() {
       listing = market.listings[name]
@@ -95,17 +104,6 @@ fn show_open(store: Store) -> Text {
 
     text
   })
-}
-
-fn explain(problem: Problem) -> Exit {
-  match problem {
-    :no_market(folder) =>
-      complain(:failed, "there's no market in {folder}. The first `sell` makes one")
-    :busy(name) => complain(:failed, "{name} is busy, so nothing was done. Try again")
-    :damaged(file) => complain(:failed, "{file} is damaged")
-    :maybe_saved(error) =>
-      complain(:unsure, "this may or may not count, so check with `show`: {error}")
-  }
 }
 
 fn complain(exit: Exit, message: Str) -> Exit {

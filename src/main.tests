@@ -1,6 +1,7 @@
 // These tests run the real main on a simulated machine.
 import server/scenarios {
-  CommandResult, check_all_or_nothing, move_clock, run_command, wait, write_file,
+  CommandResult, check_all_or_nothing, move_clock, read_file, remove_file, run_command, wait,
+  write_file,
 }
 
 fn with_tool(scene: fn()) { scenarios.run(main, autostart: false, scene) }
@@ -85,7 +86,8 @@ test "a damaged listing is reported, and isn't replaced" with scenarios {
     write_file("market/private/listings/lamp", "junk")
     result = run_command("sell lamp --opening 1 --for 1h")
     expect result.exit_code == 3
-    expect result.stderr == "lastbid: market/private/listings/lamp is damaged\n"
+    damage = "market/private/listings/lamp is damaged\n"
+    expect result.stderr == "lastbid: {damage}lastbid: couldn't close lamp: {damage}"
   })
 }
 
@@ -154,5 +156,76 @@ test "whatever fails, a ripple happens completely or not at all" with scenarios 
   with_tool(() => {
     set_up_ripple()
     check_all_or_nothing("bid cy a=88", reads: ["show"])
+  })
+}
+
+test "any later command writes the results of expired auctions" with scenarios {
+  command = each("close", "show", "show rug", "bid cy rug=50", "bid cy nothing=50")
+  with_tool(() => {
+    set_up_ripple()
+    _ = sell_until("rug", "12:00")
+    _ = ok("bid cy a=15")
+    expect read_file("market/results/a.txt") is none
+    wait(1h)
+    expect run_command(command).exit_code == if command.contains("nothing") { 1 } else { 0 }
+
+    result = read_file("market/results/a.txt") else ""
+    lines = result.lines()
+    expect lines[0] == "a: sold to ann for 16.00 at 2027-03-01T10:00:00.000Z"
+    expect lines[2..].map(line => line.trim().cut(' ').1 else "")
+      == ["ann 10.00", "cy 15.00", "ann 16.00"]
+    expect result == ok("show a")
+    expect read_file("market/results/c.txt") == ok("show c")
+    expect read_file("market/results/rug.txt") is none
+  })
+}
+
+test "a late bid holds off the closing until its extension is over" with scenarios {
+  with_tool(() => {
+    _ = ok("sell lamp --opening 10 --for 1m --extension 5m")
+    wait(59s)
+    _ = ok("bid ann lamp=20")
+    wait(299s)
+    _ = ok("close")
+    expect read_file("market/results/lamp.txt") is none
+    wait(1s)
+    _ = ok("close")
+    expect read_file("market/results/lamp.txt") is some(text) and text.contains("sold to ann")
+  })
+}
+
+test "a result that's removed is written again, and one that's left keeps its name" with scenarios {
+  with_tool(() => {
+    _ = sell_until("lamp", "09:10")
+    wait(1h)
+    result = ok("show lamp")
+    remove_file("market/results/lamp.txt")
+    _ = ok("close")
+    expect read_file("market/results/lamp.txt") == result
+    remove_file("market/private/listings/lamp")
+    expect run_command("sell lamp --opening 1 --for 1h")
+      == refusal("there's already a listing called lamp")
+  })
+}
+
+test "a damaged listing doesn't keep the others from closing" with scenarios {
+  with_tool(() => {
+    set_up_ripple()
+    write_file("market/private/listings/a", "junk")
+    wait(1h)
+    expect run_command("close") == CommandResult {
+      exit_code: 3,
+      stderr: "lastbid: couldn't close a: market/private/listings/a is damaged\n",
+    }
+
+    expect read_file("market/results/b.txt") is not none
+  })
+}
+
+test "whatever fails while closing, the results are written in the end" with scenarios {
+  with_tool(() => {
+    set_up_ripple()
+    wait(1h)
+    check_all_or_nothing("close", reads: ["show a b"])
   })
 }

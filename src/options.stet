@@ -13,6 +13,7 @@ pub type Command =
   | sell(listing: Name, Sale)  // open an auction
   | bid(buyer: Name, items: Items)  // bid on one item at a time, in order. Each is LISTING=MAXIMUM
   | show(listings: List<Name>)  // print these auctions with their histories, or list the open ones
+  | close  // close the expired auctions and write their results, as every command does
 
 type Items = List<Text> where it.size > 0
 

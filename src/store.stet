@@ -3,6 +3,7 @@
 //     private/listings/NAME  a listing, with its maximums
 //     private/locks/NAME     its lock, which is a separate file because a save replaces the listing
 //     private/journal/NAME   a committed change that may not have reached all of its listings yet
+//     results/NAME.txt       the public result of a closed listing
 //
 // A change is committed by saving one journal entry with the new state of all its listings. Its
 // author holds their locks until the entry is removed. So if a command finds an entry for a listing
@@ -22,20 +23,34 @@ pub type Problem =
   | damaged(file: Text)
   | maybe_saved(io.Error)  // The disk failed at the moment of the commit.
 
+pub const usual_wait = 30s
+
 // The listings that a command locks.
 pub data Scope {
   names: List<Name>,
   has_ripple: Bool = false,  // Also lock every listing that a leader could move on to, and so on.
-  wait: Duration = 30s,      // How long to wait for a listing that another command has locked.
+  wait: Duration = usual_wait,  // How long to wait for a listing that another command has locked.
 }
 
 data Entry { listings: Map<Name, Listing> }
 
 Entry is Bytes { is_saved = true }
 
+pub Problem is Shown {
+  fn text(self) -> Text {
+    match self {
+      :no_market(folder) => "there's no market in {folder}. The first `sell` makes one"
+      :busy(name) => "{name} is busy, so nothing was done. Try again"
+      :damaged(file) => "{file} is damaged"
+      :maybe_saved(error) => "this may or may not count, so check with `show`: {error}"
+    }
+  }
+}
+
 // Opens a market, and makes its folders if they're missing.
 pub fn create(folder: Path) -> Store {
   io.make_folders(folder)
+  io.make_folders("{folder}/results")
   io.make_private_folders("{folder}/private")
   io.make_private_folders("{folder}/private/locks")
   io.make_private_folders("{folder}/private/journal")
@@ -48,22 +63,59 @@ pub fn open(folder: Path) -> Store {
   Store { folder }
 }
 
-// The journal is read first, since a new listing moves from there to its own file.
-pub fn Store.listing_names(self) -> List<Name> {
-  var names = Set.of(@read_journal().flat_map(entry => entry.listings.keys()))
-  names.extend(names_in("{@folder}/private/listings"))
+// The listings that have no result yet. The journal is read first, since a new listing moves from
+// there to its own file.
+pub fn Store.unsettled_names(self) -> List<Name> {
+  var names = @names_in_journal()
+  names.extend(@names_without_results())
   names.keys()
+}
+
+// The listings that need closing, a result or a repair. It takes no locks, so it's only a guess.
+pub fn Store.overdue_names(self) -> List<Name> {
+  var names = @names_in_journal()
+  now = Clock.now()
+  for name in @names_without_results() {
+    // One that can't be read is included, so that it's reported and the others still close.
+    is_open = (@read_listing(name) is some(listing) and listing.is_open(now)) catch _ { false }
+    if not is_open { names.add(name) }
+  }
+
+  names.keys().sorted()
+}
+
+fn Store.names_in_journal(self) -> Set<Name> {
+  Set.of(@read_journal().flat_map(entry => entry.listings.keys()))
+}
+
+fn Store.names_without_results(self) -> List<Name> {
+  results = Set.of(io.list_names(@results_folder()))
+  names_in("{@folder}/private/listings").filter(name => not results.has("{name}.txt"))
+}
+
+fn Store.results_folder(self) -> Path { "{@folder}/results" }
+
+pub fn Store.has_result(self, name: Name) -> Bool { io.exists("{@results_folder()}/{name}.txt") }
+
+// This needs no lock, since a closed listing never changes, and any command would write the same.
+pub fn Store.publish(self, results: Map<Name, Text>) {
+  folder = io.Folder.open_to_edit(@results_folder())
+  file_changes.save_many(
+    (edit batch) => for name, text in results {
+      batch.stage(folder, "{name}.txt", file_changes.SaveOptions { mode: 0o644 }, add => add(text))
+    }
+  )
 }
 
 // Leaves out the hidden files of saves that are under way.
 fn names_in(folder: Path) -> List<Name> { io.list_names(folder).filter_map(name => Name.of(name)) }
 
 // Locks the listings, closes those that have expired, calls `act`, and commits what has changed.
-pub fn Store.change(
+pub fn Store.change<T: Owned>(
   self,
   scope: Scope,
-  act: fn(edit Market, Moment) -> Text fails Refusal,
-) -> Text {
+  act: fn(edit Market, Moment) -> T fails Refusal,
+) -> T {
   turn = @take_turn(scope)
   before = turn.market
 
