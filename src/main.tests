@@ -1,7 +1,9 @@
 // These tests run the real main on a simulated machine.
+import sim
+import tasks
 import server/scenarios {
-  CommandResult, check_all_or_nothing, move_clock, read_file, remove_file, run_command, wait,
-  write_file,
+  CommandResult, check_all_or_nothing, check_concurrent, power_loss, start_command, move_clock,
+  read_file, remove_file, run_command, wait, write_file,
 }
 
 fn with_tool(scene: fn()) { scenarios.run(main, autostart: false, scene) }
@@ -227,5 +229,128 @@ test "whatever fails while closing, the results are written in the end" with sce
     set_up_ripple()
     wait(1h)
     check_all_or_nothing("close", reads: ["show a b"])
+  })
+}
+
+table Racer           | arguments: Str {
+  ripples_through_all | "bid cy a=88"
+  joins_the_ripple    | "bid di c=50 a=90"
+  redirects_a_leader  | "bid ed b=35 d=35"
+  raises              | "bid ann a=88"
+  reads               | "show"
+}
+
+test "two commands at once act as if one ran after the other" (first: Racer, second: Racer)
+    with scenarios {
+  set_time_limit(120s)
+  with_tool(() => {
+    set_up_ripple()
+    check_concurrent(first.arguments, second.arguments, reads: ["show"], busy: ["is busy"])
+  })
+}
+
+test "two sellers can't both take a name" with scenarios {
+  until = "--until 2027-03-02T00:00:00Z"
+  with_tool(() => {
+    check_concurrent(
+      "sell a --opening 1 {until}",
+      "sell a --opening 2 {until}",
+      reads: ["show"],
+      busy: ["is busy"],
+    )
+  })
+}
+
+test "groups that name the same listings in opposite orders don't deadlock" with scenarios {
+  with_tool(() => {
+    for name in ["a", "b", "c"] { _ = sell_until(name, "10:00") }
+    bids = ["ann a=100 b=100 c=100", "bo c=200 b=200 a=200", "cy b=300 a=300 c=300"]
+    results = simulate(only: [], () => tasks.map(bids, bid => run_command("bid {bid}")))
+    expect results.all(result => result.exit_code == 0)
+    expect ok("show").lines().map(line => line.cut(',').0)
+      == ["a: ann leads at 10.00", "b: cy leads at 10.00", "c: bo leads at 10.00"]
+  })
+}
+
+// The bid starts in time, and is held up at each of its file operations until the deadline is past.
+test "a bid that races with closing counts and extends the deadline, or is refused" with scenarios {
+  set_time_limit(120s)
+  with_tool(() => {
+    _ = sell_until("a", "09:01")
+    _ = ok("bid ann a=20")  // This extends the deadline to two minutes from now.
+    wait(115s)
+    operation = each(1..=last_operation)
+    (bid, closing) = sim.pause_at_file_operation(
+      operation,
+      10s,
+      () => run_command("bid bo a=50"),
+      _ => {
+        wait(6s)
+        run_command("close")
+      },
+    )
+    if operation == last_operation { expect closing is none }  // So no operation was left out.
+    if closing is some(result) { expect result == CommandResult {} }
+
+    if bid.exit_code == 0 {
+      expect read_file("market/results/a.txt") is none
+      expect ok("show").starts_with("a: bo leads at 21.00, ends 2027-03-01T09:03:5")
+    } else {
+      expect bid == refusal("too late, bidding on a has closed")
+      expect read_file("market/results/a.txt") is some(text)
+        and text.starts_with("a: sold to ann for 10.00")
+    }
+  })
+}
+
+// More than the file operations of any bid in these tests.
+const last_operation = 160
+
+test "a bid that's held up doesn't hold up bids on other listings" with scenarios {
+  set_time_limit(120s)
+  with_tool(() => {
+    set_up_ripple()
+    operation = each(1..=last_operation)
+    (held, other) = sim.pause_at_file_operation(
+      operation,
+      1h,
+      () => run_command("bid cy a=88"),
+      _ => {
+        started = Clock.monotonic()
+        _ = ok("bid di d=20")
+        Clock.monotonic() - started
+      },
+    )
+    expect held.exit_code == 0
+    if other is some(time_taken) { expect time_taken < 1s }
+    if operation == last_operation { expect other is none }
+  })
+}
+
+// Di's bid names only the last listing of the ripple, so it has to find the rest for itself.
+test "a ripple whose command is killed is finished by the next bid that meets it" with scenarios {
+  set_time_limit(120s)
+  with_tool(() => {
+    set_up_ripple()
+    operation = each(1..=last_operation)
+    process = start_command("bid cy a=88")
+    (_, killed) = sim.pause_at_file_operation(
+      operation,
+      1m,
+      () => process.wait_for_exit(1m),
+      _ => process.signal(:kill),
+    )
+    if operation == last_operation { expect killed is none }
+    _ = ok("bid di c=50")
+    power_loss()
+
+    standings = ok("show a b c")
+      .lines()
+      .filter(line => line.contains("leads"))
+      .map(line => line.cut(',').0)
+      .join("; ")
+    expect standings == "a: cy leads at 21.00; b: ann leads at 31.00; c: bo leads at 51.00"
+      or (killed is not none
+        and standings == "a: ann leads at 10.00; b: bo leads at 10.00; c: di leads at 10.00")
   })
 }
