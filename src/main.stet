@@ -39,6 +39,7 @@ fn main() -> u8 {
 fn run(store: Store, command: Command) -> Exit {
   output = match command {
     :sell(name, sale) => sell(store, name, sale)
+    :bid(buyer, ["-"]) => bid(store, buyer, parse_choices(read_items()))
     :bid(buyer, items) => bid(store, buyer, parse_choices(items))
     :show([]) => show_open(store)
     :show(names) => show(store, names)
@@ -73,6 +74,9 @@ fn sell(store: Store, name: Name, sale: Sale) -> Text {
     report.status(name, market.listings[name])
   })
 }
+
+// Other users can see a command line with ps, but not standard input.
+fn read_items() -> List<Text> { io.read_stdin().utf8_lossy().words().map(word => Text(word)) }
 
 fn bid(store: Store, buyer: Name, choices: [Choice]) -> Text {
   names = choices.map(choice => choice.listing)

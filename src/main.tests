@@ -354,3 +354,13 @@ test "a ripple whose command is killed is finished by the next bid that meets it
         and standings == "a: ann leads at 10.00; b: bo leads at 10.00; c: di leads at 10.00")
   })
 }
+
+test "maximums can come from standard input" with scenarios {
+  with_tool(() => {
+    set_up_ripple()
+    expect run_command("bid cy -", input: "a=15\n d=15\n").stdout
+      .starts_with("accepted: cy leads d\n")
+    expect run_command("bid di -") == refusal("a bid needs at least one listing")
+    expect run_command("bid di -", input: "a=50 d").exit_code == 2
+  })
+}

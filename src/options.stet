@@ -11,7 +11,8 @@ pub data Options {
 
 pub type Command =
   | sell(listing: Name, Sale)  // open an auction
-  | bid(buyer: Name, items: Items)  // bid on one item at a time, in order. Each is LISTING=MAXIMUM
+  // bid on each LISTING=MAXIMUM in turn. With -, read them from stdin
+  | bid(buyer: Name, items: Items)
   | show(listings: List<Name>)  // print these auctions with their histories, or list the open ones
   | close  // close the expired auctions and write their results, as every command does
 
