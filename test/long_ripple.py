@@ -1,0 +1,37 @@
+#!/usr/bin/env python3
+"""Sends one bid rippling through a long chain of auctions. SIZE sets how many."""
+import os
+import subprocess
+import time
+
+PROGRAM = os.environ["PROGRAM"]
+SIZE = int(os.environ.get("SIZE", "300"))
+
+
+def run(*arguments):
+    return subprocess.run([PROGRAM, *arguments], check=True, capture_output=True, text=True).stdout
+
+
+def timed(label, *arguments):
+    started = time.monotonic()
+    output = run(*arguments)
+    print(f"{label}: {time.monotonic() - started:.3f} s")
+    return output
+
+
+# The chain runs against the order of the locks.
+names = [f"item{number:05}" for number in reversed(range(SIZE))]
+for name in names:
+    run("sell", name, "--opening", "10", "--for", "1h")
+for number, (first, second) in enumerate(zip(names, names[1:])):
+    run("bid", f"buyer{number}", f"{first}=20", f"{second}=30")
+
+receipt = timed("the ripple", "bid", "newcomer", f"{names[0]}=50").splitlines()
+leaders = [line.split()[1] for line in reversed(receipt[1:])]
+assert leaders == ["newcomer"] + [f"buyer{number}" for number in range(SIZE - 1)], leaders
+assert timed("show", "show").splitlines() == receipt[1:]
+
+# This group names every listing, and loses at all but the last.
+items = [f"{name}=25" for name in names[:-1]] + [f"{names[-1]}=99"]
+receipt = timed("the longest group", "bid", "collector", *items)
+assert receipt.startswith(f"accepted: collector leads {names[-1]}\n"), receipt[:100]
