@@ -364,3 +364,17 @@ test "maximums can come from standard input" with scenarios {
     expect run_command("bid di -", input: "a=50 d").exit_code == 2
   })
 }
+
+test "a ripple that could reach a removed listing is reported, and isn't begun" with scenarios {
+  with_tool(() => {
+    set_up_ripple()
+    remove_file("market/private/listings/c")
+    before = ok("show")
+    expect run_command("bid cy a=88") == CommandResult {
+      exit_code: 3,
+      stderr: "lastbid: c is in a buyer's group, but its file has been removed\n",
+    }
+
+    expect ok("show") == before
+  })
+}

@@ -21,6 +21,7 @@ pub type Problem =
   | no_market(folder: Text)
   | busy(Name)
   | damaged(file: Text)
+  | lost(Name)
   | maybe_saved(io.Error)  // The disk failed at the moment of the commit.
 
 pub const usual_wait = 30s
@@ -42,6 +43,7 @@ pub Problem is Shown {
       :no_market(folder) => "there's no market in {folder}. The first `sell` makes one"
       :busy(name) => "{name} is busy, so nothing was done. Try again"
       :damaged(file) => "{file} is damaged"
+      :lost(name) => "{name} is in a buyer's group, but its file has been removed"
       :maybe_saved(error) => "this may or may not count, so check with `show`: {error}"
     }
   }
@@ -50,7 +52,6 @@ pub Problem is Shown {
 // Opens a market, and makes its folders if they're missing.
 pub fn create(folder: Path) -> Store {
   io.make_folders(folder)
-  io.make_folders("{folder}/results")
   io.make_private_folders("{folder}/private")
   io.make_private_folders("{folder}/private/locks")
   io.make_private_folders("{folder}/private/journal")
@@ -89,7 +90,7 @@ fn Store.names_in_journal(self) -> Set<Name> {
 }
 
 fn Store.names_without_results(self) -> List<Name> {
-  results = Set.of(io.list_names(@results_folder()))
+  results = Set.of(io.list_names(@results_folder()) catch io.Error { reason: :missing, .. } { [] })
   names_in("{@folder}/private/listings").filter(name => not results.has("{name}.txt"))
 }
 
@@ -99,6 +100,8 @@ pub fn Store.has_result(self, name: Name) -> Bool { io.exists("{@results_folder(
 
 // This needs no lock, since a closed listing never changes, and any command would write the same.
 pub fn Store.publish(self, results: Map<Name, Text>) {
+  if results.is_empty() { return }
+  io.make_folders(@results_folder())
   folder = io.Folder.open_to_edit(@results_folder())
   file_changes.save_many(
     (edit batch) => for name, text in results {
@@ -224,7 +227,11 @@ fn Store.lock_in_order(self, names: Set<Name>, wait: Duration) -> List<io.Lock> 
 fn Store.load(self, edit names: Set<Name>, scope: Scope) -> Map<Name, Listing> {
   var listings = Map<Name, Listing>(), unread = names.keys()
   while unread.pop() is some(name) {
-    listing = @read_listing(name) else continue
+    listing = @read_listing(name) else {
+      if scope.names.has(name) { continue }
+      fail Problem.lost(name)
+    }
+
     if scope.has_ripple and not listing.is_closed and listing.lead is some(lead) {
       for other in lead.bid.group {
         if not names.has(other) {
