@@ -26,8 +26,45 @@ pub type Listing {
   offers: Map<Name, Offer> = Map(),
   next_ticket: Int = 0,
 }
+  // The leader never pays more than their maximum, or less than the opening price.
+  claim if @lead is some(lead) {
+    @offers.get(lead.bid.buyer) is some(offer) and @terms.opening <= lead.price <= offer.maximum
+  }
+
+  // The history ends with the lead, and gives away no amount that the price hasn't reached.
+  claim if @lead is some(lead) {
+    @history.last() is some(last) and last.buyer == lead.bid.buyer and last.amount == lead.price
+  }
+
+  claim every bid in @history { @lead is some(lead) and bid.amount <= lead.price }
+  claim every _, offer in @offers {
+    offer.maximum >= @terms.opening and offer.ticket < @next_ticket
+  }
 
 pub Listing is Bytes { is_saved = true }
+
+pub spec fn Listing.maximum_of(self, buyer: Name) -> Amount? { @offers.get(buyer)?.maximum }
+
+// Whether `first` has an offer that was accepted before the one that `second` has.
+spec fn Listing.is_earlier(self, first: Name, second: Name) -> Bool {
+  @offers.get(first) is some(a) and @offers.get(second) is some(b) and a.ticket < b.ticket
+}
+
+// Whether `first` has the higher maximum, or an equal one that was accepted earlier.
+spec fn Listing.is_ahead(self, first: Name, second: Name) -> Bool {
+  @maximum_of(first) is some(a)
+    and @maximum_of(second) is some(b)
+    and (a > b or (a == b and @is_earlier(first, second)))
+}
+
+// Whether the buyer's offer is the latest, and nothing about anyone else's has changed.
+spec fn Listing.has_latest_offer(self, before: Listing, buyer: Name, maximum: Amount) -> Bool {
+  @maximum_of(buyer) == maximum and every other: Name {
+    other == buyer
+      or (@offers.get(other) == before.offers.get(other)
+        and (not @offers.has(other) or @is_earlier(other, buyer)))
+  }
+}
 
 pub fn Listing.new(terms: Terms, deadline: Moment) -> Listing { Listing { terms, deadline } }
 
@@ -35,6 +72,8 @@ pub fn Listing.new(terms: Terms, deadline: Moment) -> Listing { Listing { terms,
 pub fn Listing.is_open(self, now: Moment) -> Bool { not @is_closed and now < @deadline }
 
 pub fn Listing.close_if_expired(edit self, now: Moment) {
+  claim identical(self, Listing { ..old self, is_closed: old @is_closed or now >= @deadline })
+
   if now >= @deadline { @is_closed = true }
 }
 
@@ -52,6 +91,7 @@ pub fn Listing.is_led_by(self, buyer: Name) -> Bool {
 // Records a buyer's maximum and its place in line, without bidding yet.
 pub fn Listing.add_offer(edit self, buyer: Name, maximum: Amount) {
   require maximum >= @asking_price()
+  claim @has_latest_offer(old self, buyer, maximum)
 
   @record_offer(buyer, maximum)
 }
@@ -60,6 +100,7 @@ pub fn Listing.add_offer(edit self, buyer: Name, maximum: Amount) {
 // it goes to the back of the line for ties. Returns false if it's no higher than the old one.
 pub fn Listing.raise(edit self, buyer: Name, maximum: Amount, now: Moment) -> Bool {
   require @is_open(now) and @is_led_by(buyer)
+  claim if result { @has_latest_offer(old self, buyer, maximum) } else { identical(self, old self) }
 
   if maximum <= @offer_of(buyer).maximum { return false }
   @record_offer(buyer, maximum)
@@ -68,11 +109,15 @@ pub fn Listing.raise(edit self, buyer: Name, maximum: Amount, now: Moment) -> Bo
 }
 
 fn Listing.record_offer(edit self, buyer: Name, maximum: Amount) {
+  proved require maximum >= (@lead?.price else @terms.opening)
+
   @offers[buyer] = Offer { maximum, ticket: @next_ticket }
   @next_ticket += 1
 }
 
 pub fn Listing.remove_offer(edit self, buyer: Name) {
+  require not @is_led_by(buyer)
+
   if not @is_closed { _ = @offers.swap_remove(buyer) }
 }
 
@@ -92,6 +137,26 @@ fn winning_price(winner: Offer, loser: Offer, step: Amount) -> Amount {
 // Bids for a buyer who has made an offer, against the leader. Returns whichever of the two is left
 // without the lead. The history gets the last step of each, and not all the steps on the way there.
 pub fn Listing.enter(edit self, take bid: Bid, now: Moment) -> Bid? {
+  claim identical(@offers, old @offers)
+  claim if old @is_closed or now >= old @deadline {
+    identical(self, old self) and result == old bid
+  } else if old @lead is some(lead) {
+    if @is_ahead((old bid).buyer, lead.bid.buyer) {
+      @lead?.bid == old bid and result == lead.bid
+    } else {
+      @lead?.bid == lead.bid and result == old bid
+    }
+  } else {
+    @lead == Lead { bid: old bid, price: @terms.opening } and result is none
+  }
+
+  // The price never goes further than one step past the maximum that has just been beaten.
+  claim if @lead != old @lead and result is some(loser) {
+    @lead is some(lead)
+      and @maximum_of(loser.buyer) is some(beaten)
+      and beaten <= lead.price <= beaten + @terms.step
+  }
+
   if not @is_open(now) { return bid }
   offer = @offer_of(bid.buyer)
   lead = @lead else {
@@ -101,17 +166,14 @@ pub fn Listing.enter(edit self, take bid: Bid, now: Moment) -> Bid? {
 
   leading = @offer_of(lead.bid.buyer)
   if offer.beats(leading) {
-    if leading.maximum > lead.price {
-      @history.push(PublicBid { at: now, buyer: lead.bid.buyer, amount: leading.maximum })
-    }
-
+    if leading.maximum > lead.price { @set_lead(lead.bid, leading.maximum, now) }
     @set_lead(bid, winning_price(offer, leading, @terms.step), now)
     return lead.bid
   }
 
   // An offer that the price has left behind makes no bid.
   if offer.maximum >= @asking_price() {
-    @history.push(PublicBid { at: now, buyer: bid.buyer, amount: offer.maximum })
+    @set_lead(bid, offer.maximum, now)
     @set_lead(lead.bid, winning_price(leading, offer, @terms.step), now)
   }
 
@@ -119,6 +181,9 @@ pub fn Listing.enter(edit self, take bid: Bid, now: Moment) -> Bid? {
 }
 
 fn Listing.set_lead(edit self, take bid: Bid, price: Amount, now: Moment) {
+  proved require (@lead?.price else @terms.opening) <= price
+  proved require @maximum_of(bid.buyer) is some(maximum) and price <= maximum
+
   @history.push(PublicBid { at: now, buyer: bid.buyer, amount: price })
   @lead = Lead { bid, price }
   @extend(now)
