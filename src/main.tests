@@ -3,7 +3,7 @@ import sim
 import tasks
 import server/scenarios {
   CommandResult, check_all_or_nothing, check_concurrent, power_loss, start_command, move_clock,
-  read_file, remove_file, run_command, wait, write_file,
+  read_file, read_file_bytes, remove_file, run_command, wait, write_file,
 }
 
 fn with_tool(scene: fn()) { scenarios.run(main, autostart: false, scene) }
@@ -376,5 +376,17 @@ test "a ripple that could reach a removed listing is reported, and isn't begun" 
     }
 
     expect ok("show") == before
+  })
+}
+
+// With the old file back, Ann's group would lead both a and b.
+test "one listing that's restored from a backup is noticed" with scenarios {
+  with_tool(() => {
+    set_up_ripple()
+    backup = read_file_bytes("market/private/listings/a") else panic("a is listed")
+    _ = ok("bid cy a=88")
+    write_file("market/private/listings/a", backup)
+    result = run_command("bid di a=99")
+    expect result.exit_code == 3 and result.stderr.contains("contradict each other")
   })
 }

@@ -4,6 +4,48 @@ import ./values { Amount, Money, Name }
 
 // The listings that one command works on, which needn't be all that there are.
 pub type Market { pub readonly listings: Map<Name, Listing> = Map() }
+  // No buyer leads, or has won, two listings from one group.
+  claim every name, listing in @listings {
+    if listing.lead is some(lead) {
+      lead.bid.group.has(name) and every other in lead.bid.group {
+        other == name
+          or not (@listings.get(other) is some(found) and found.is_led_by(lead.bid.buyer))
+      }
+    }
+  }
+
+  claim is_sound(@listings)
+
+// Each leading bid has an offer in every listing of its group, and overlaps no other of its
+// buyer's.
+spec fn is_sound(listings: Map<Name, Listing>) -> Bool {
+  every name, listing in listings {
+    if listing.lead is some(lead) {
+      lead.bid.group.has(name)
+        and has_offers(listings, lead.bid)
+        and every other, rival in listings { other == name or is_apart(rival, lead.bid) }
+    }
+  }
+}
+
+spec fn has_offers(listings: Map<Name, Listing>, bid: Bid) -> Bool {
+  every name in bid.group {
+    if listings.get(name) is some(listing) { listing.has_offer(bid.buyer) }
+  }
+}
+
+// Whether the listing's leader is someone else, or has a group with nothing in common with this
+// one.
+spec fn is_apart(listing: Listing, bid: Bid) -> Bool {
+  if listing.lead is some(lead) and lead.bid.buyer == bid.buyer {
+    every name in bid.group { not lead.bid.group.has(name) }
+  }
+}
+
+// Whether a bid that leads nowhere could take the lead anywhere in its group.
+spec fn is_free(listings: Map<Name, Listing>, bid: Bid) -> Bool {
+  has_offers(listings, bid) and every _, listing in listings { is_apart(listing, bid) }
+}
 
 // One item of a group.
 pub data Choice { listing: Name, maximum: Amount }
@@ -19,10 +61,30 @@ pub type Refusal =
   | already_in_group(Name)
   | not_raised(Name)
 
-pub fn Market.of(take listings: Map<Name, Listing>) -> Market { Market { listings } }
+// Returns none if the listings contradict each other, as when one is restored from a backup.
+pub fn Market.of(take listings: Map<Name, Listing>) -> Market? {
+  // For a buyer and a listing in one of their groups, the listing which that group leads.
+  var led = Map<(Name, Name), Name>()
+  for name, listing in listings {
+    lead = listing.lead else continue
+    for member in lead.bid.group { led[(lead.bid.buyer, member)] = name }
+  }
+
+  is_consistent = listings.all((name, listing) => {
+    lead = listing.lead else return true
+    buyer = lead.bid.buyer
+    lead.bid.group.has(name) and lead.bid.group.all(member => {
+      led.get((buyer, member)) == name and (listings.get(member)?.has_offer(buyer) else true)
+    })
+  })
+
+  if is_consistent { Market { listings } } else { none }
+}
 
 pub fn Market.sell(edit self, name: Name, terms: Terms, deadline: Moment, now: Moment) {
-  if @listings.has(name) { fail Refusal.name_taken(name) }
+  is_in_a_group =
+    @listings.any((_, listing) => listing.lead is some(lead) and lead.bid.group.has(name))
+  if @listings.has(name) or is_in_a_group { fail Refusal.name_taken(name) }
   if deadline <= now { fail Refusal.deadline_passed }
   @listings[name] = Listing.new(terms, deadline)
 }
@@ -35,7 +97,7 @@ pub fn Market.close_expired(edit self, now: Moment) {
 // A bid on just a listing that the buyer leads raises their maximum there, and keeps their group.
 pub fn Market.place(edit self, buyer: Name, choices: [Choice], now: Moment) {
   if choices is [choice] and @is_leading(buyer, choice.listing, now) {
-    is_raised = @listing(choice.listing).raise(buyer, choice.maximum, now)
+    is_raised = loaded(edit @listings, choice.listing).raise(buyer, choice.maximum, now)
     if not is_raised { fail Refusal.not_raised(choice.listing) }
   } else {
     @place_group(buyer, choices, now)
@@ -56,8 +118,9 @@ fn Market.place_group(edit self, buyer: Name, choices: [Choice], now: Moment) {
     if @refusal(buyer, choice, now) is some(refusal) { fail refusal }
   }
 
-  for choice in choices { @listing(choice.listing).add_offer(buyer, choice.maximum) }
-  @ripple(Bid { buyer, group: choices.map(choice => choice.listing) }, now)
+  bid = Bid { buyer, group: choices.map(choice => choice.listing) }
+  add_offers(edit @listings, buyer, choices)
+  ripple(edit @listings, bid, now)
 }
 
 fn Market.refusal(self, buyer: Name, choice: Choice, now: Moment) -> Refusal? {
@@ -71,20 +134,53 @@ fn Market.refusal(self, buyer: Name, choice: Choice, now: Moment) -> Refusal? {
   none
 }
 
+fn add_offers(edit listings: Map<Name, Listing>, buyer: Name, choices: [Choice]) {
+  claim every name: Name { listings.has(name) == (old listings).has(name) }
+  claim every name, listing in listings {
+    listing.lead == (old listings)[name].lead and every other: Name {
+      listing.has_offer(other)
+        == ((old listings)[name].has_offer(other)
+          or (other == buyer and choices.any(choice => choice.listing == name)))
+    }
+  }
+
+  for index, choice in choices {
+    invariant every name: Name { listings.has(name) == (old listings).has(name) }
+    invariant every name, listing in listings {
+      listing.lead == (old listings)[name].lead and every other: Name {
+        listing.has_offer(other)
+          == ((old listings)[name].has_offer(other)
+            or (other == buyer and choices[..index].any(done => done.listing == name)))
+      }
+    }
+
+    loaded(edit listings, choice.listing).add_offer(buyer, choice.maximum)
+  }
+}
+
 // Each contest leaves at most one bid without a lead, so the ripple is a single chain. It ends at a
 // listing that nobody was leading, or with a bid that has run out of listings.
-fn Market.ripple(edit self, take first: Bid, now: Moment) {
+fn ripple(edit listings: Map<Name, Listing>, take first: Bid, now: Moment) {
+  proved require is_sound(listings) and is_free(listings, first)
+  claim is_sound(listings)
+
   var bid = first
   while bid.position < bid.group.size {
+    invariant is_sound(listings) and is_free(listings, bid)
+
     name = bid.group[bid.position]
-    bid = @listing(name).enter(bid, now) else return
+    bid = loaded(edit listings, name).enter(bid, now) else return
     bid.position += 1
   }
 
   // The bid has lost everywhere, so its buyer is free to bid on these listings again.
-  for name in bid.group { @listing(name).remove_offer(bid.buyer) }
+  for name in bid.group {
+    invariant is_sound(listings) and every _, listing in listings { is_apart(listing, bid) }
+
+    loaded(edit listings, name).remove_offer(bid.buyer)
+  }
 }
 
-fn Market.listing(self, name: Name) -> edit Listing {
-  @listings.get(name) else panic("every listing that a ripple can reach has been loaded")
+fn loaded(listings: Map<Name, Listing>, name: Name) -> edit Listing {
+  listings.get(name) else panic("every listing that a ripple can reach has been loaded")
 }

@@ -106,7 +106,7 @@ test "a leader can raise their maximum, which extends the deadline but not the p
   market.bid("ann", [("a", 20), ("c", 20)])
   expect market.bid("ann", [("a", 20)]) fails Refusal.not_raised("a")
   market.bid("ann", [("a", 40)], 9m)
-  expect market.summary() == "a: ann 10.00" and market.listing("a").deadline == start() + 11m
+  expect market.summary() == "a: ann 10.00" and market.listings["a"].deadline == start() + 11m
   market.bid("bo", [("a", 45)], 9m)
   expect market.summary() == "a: bo 41.00, c: ann 10.00"
   expect market.bid("bo", [("a", 90)], 11m) fails Refusal.closed("a")
@@ -155,7 +155,7 @@ test "the market agrees with a plain model" (seed: u64) {
     expect is_accepted == plain.bid(buyer, pairs, minute)
 
     for item, auction in plain.auctions {
-      listing = market.listing(numbered(item))
+      listing = market.listings[numbered(item)]
       expect listing.deadline == start() + 1m * auction.deadline
       expect listing.lead?.bid.buyer == plain.leading_buyer(item).map(leader => numbered(leader))
       if listing.lead is some(lead) {

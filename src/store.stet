@@ -22,6 +22,7 @@ pub type Problem =
   | busy(Name)
   | damaged(file: Text)
   | lost(Name)
+  | inconsistent
   | maybe_saved(io.Error)  // The disk failed at the moment of the commit.
 
 pub const usual_wait = 30s
@@ -44,6 +45,7 @@ pub Problem is Shown {
       :busy(name) => "{name} is busy, so nothing was done. Try again"
       :damaged(file) => "{file} is damaged"
       :lost(name) => "{name} is in a buyer's group, but its file has been removed"
+      :inconsistent => "the listings' files contradict each other. Was only one of them restored?"
       :maybe_saved(error) => "this may or may not count, so check with `show`: {error}"
     }
   }
@@ -188,7 +190,9 @@ fn Store.take_turn(self, scope: Scope) -> Turn {
     }
 
     listings = @load(edit wanted, scope)
-    if wanted.size == locked.size { return Turn { market: Market.of(listings), locks } }
+    if wanted.size > locked.size { continue }
+    market = Market.of(listings) else fail Problem.inconsistent
+    return Turn { market, locks }
   }
 }
 
