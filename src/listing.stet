@@ -66,6 +66,25 @@ spec fn Listing.has_latest_offer(self, before: Listing, buyer: Name, maximum: Am
   }
 }
 
+// Whether everything but the offers is the same.
+pub spec fn Listing.looks_like(self, other: Listing) -> Bool {
+  @terms == other.terms
+    and @deadline == other.deadline
+    and @is_closed == other.is_closed
+    and @lead == other.lead
+    and @history == other.history
+}
+
+// All that bidding at the time `now` may do to a listing, however many bids are made.
+pub spec fn Listing.follows(self, before: Listing, now: Moment) -> Bool {
+  @looks_like(before)
+    or (not before.is_closed
+      and now < before.deadline
+      and not @is_closed
+      and @terms == before.terms
+      and @deadline == max(before.deadline, now + @terms.extension))
+}
+
 pub fn Listing.new(terms: Terms, deadline: Moment) -> Listing { Listing { terms, deadline } }
 
 // Closing is recorded, so that a clock that's set back can't reopen an auction.
@@ -137,7 +156,7 @@ fn winning_price(winner: Offer, loser: Offer, step: Amount) -> Amount {
 // Bids for a buyer who has made an offer, against the leader. Returns whichever of the two is left
 // without the lead. The history gets the last step of each, and not all the steps on the way there.
 pub fn Listing.enter(edit self, take bid: Bid, now: Moment) -> Bid? {
-  claim identical(@offers, old @offers)
+  claim identical(@offers, old @offers) and @follows(old self, now)
   claim if old @is_closed or now >= old @deadline {
     identical(self, old self) and result == old bid
   } else if old @lead is some(lead) {

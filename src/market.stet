@@ -61,6 +61,33 @@ pub type Refusal =
   | already_in_group(Name)
   | not_raised(Name)
 
+spec fn follows(after: Map<Name, Listing>, before: Map<Name, Listing>, now: Moment) -> Bool {
+  every name: Name {
+    if before.get(name) is some(was) {
+      after.get(name) is some(listing) and listing.follows(was, now)
+    } else {
+      not after.has(name)
+    }
+  }
+}
+
+// Whether every maximum is one that was there before, or one that the buyer has just given.
+spec fn keeps_maximums(
+  after: Map<Name, Listing>,
+  before: Map<Name, Listing>,
+  buyer: Name,
+  given: [Choice],
+) -> Bool {
+  every name, listing in after {
+    every someone: Name {
+      if listing.maximum_of(someone) is some(maximum) {
+        (before.get(name) is some(was) and was.maximum_of(someone) == maximum)
+          or (someone == buyer and given.has(Choice { listing: name, maximum }))
+      }
+    }
+  }
+}
+
 // Returns none if the listings contradict each other, as when one is restored from a backup.
 pub fn Market.of(take listings: Map<Name, Listing>) -> Market? {
   // For a buyer and a listing in one of their groups, the listing which that group leads.
@@ -96,11 +123,33 @@ pub fn Market.close_expired(edit self, now: Moment) {
 // Accepts a bid on all of its choices or refuses it on all, and then follows the ripple to its end.
 // A bid on just a listing that the buyer leads raises their maximum there, and keeps their group.
 pub fn Market.place(edit self, buyer: Name, choices: [Choice], now: Moment) {
+  claim if fails { @listings == old @listings }
+  claim if is_acceptable(old @listings, buyer, choices, now) { succeeds }
+
+  // A bid is accepted only in time, and then it extends the deadline of its first choice.
+  claim if succeeds {
+    every choice in choices {
+      (old @listings).get(choice.listing) is some(listing)
+        and not listing.is_closed
+        and now < listing.deadline
+    }
+  }
+
+  claim if succeeds {
+    choices.size > 0 and is_extended(@listings, choices[0].listing, now)
+  }
+
+  // The ripple extends each listing that it bids on, and leaves the expired ones alone.
+  claim follows(@listings, old @listings, now)
+
+  claim keeps_maximums(@listings, old @listings, buyer, choices)
+
   if choices is [choice] and @is_leading(buyer, choice.listing, now) {
     is_raised = loaded(edit @listings, choice.listing).raise(buyer, choice.maximum, now)
     if not is_raised { fail Refusal.not_raised(choice.listing) }
   } else {
-    @place_group(buyer, choices, now)
+    @check_group(buyer, choices, now)
+    accept_group(edit @listings, buyer, choices, now)
   }
 }
 
@@ -108,7 +157,9 @@ fn Market.is_leading(self, buyer: Name, name: Name, now: Moment) -> Bool {
   @listings.get(name) is some(listing) and listing.is_open(now) and listing.is_led_by(buyer)
 }
 
-fn Market.place_group(edit self, buyer: Name, choices: [Choice], now: Moment) {
+fn Market.check_group(self, buyer: Name, choices: [Choice], now: Moment) {
+  claim succeeds == is_acceptable(@listings, buyer, choices, now)
+
   if choices.is_empty() { fail Refusal.empty_group }
   for index, choice in choices {
     if choices[..index].any(earlier => earlier.listing == choice.listing) {
@@ -117,10 +168,6 @@ fn Market.place_group(edit self, buyer: Name, choices: [Choice], now: Moment) {
 
     if @refusal(buyer, choice, now) is some(refusal) { fail refusal }
   }
-
-  bid = Bid { buyer, group: choices.map(choice => choice.listing) }
-  add_offers(edit @listings, buyer, choices)
-  ripple(edit @listings, bid, now)
 }
 
 fn Market.refusal(self, buyer: Name, choice: Choice, now: Moment) -> Refusal? {
@@ -134,25 +181,59 @@ fn Market.refusal(self, buyer: Name, choice: Choice, now: Moment) -> Refusal? {
   none
 }
 
-fn add_offers(edit listings: Map<Name, Listing>, buyer: Name, choices: [Choice]) {
-  claim every name: Name { listings.has(name) == (old listings).has(name) }
-  claim every name, listing in listings {
-    listing.lead == (old listings)[name].lead and every other: Name {
-      listing.has_offer(other)
-        == ((old listings)[name].has_offer(other)
-          or (other == buyer and choices.any(choice => choice.listing == name)))
-    }
+spec fn is_acceptable(
+  listings: Map<Name, Listing>,
+  buyer: Name,
+  choices: [Choice],
+  now: Moment,
+) -> Bool {
+  choices.size > 0 and every index, choice in choices {
+    (every earlier in 0..index { choices[earlier].listing != choice.listing })
+      and listings.get(choice.listing) is some(listing)
+      and not listing.is_closed
+      and now < listing.deadline
+      and not listing.has_offer(buyer)
+      and choice.maximum >= listing.asking_price()
   }
+}
+
+fn accept_group(edit listings: Map<Name, Listing>, buyer: Name, choices: [Choice], now: Moment) {
+  proved require is_sound(listings) and is_acceptable(listings, buyer, choices, now)
+  claim is_sound(listings)
+  claim follows(listings, old listings, now)
+  claim keeps_maximums(listings, old listings, buyer, choices)
+  claim is_extended(listings, choices[0].listing, now)
+
+  bid = Bid { buyer, group: choices.map(choice => choice.listing) }
+  add_offers(edit listings, buyer, choices)
+  prove listings[choices[0].listing].has_offer(buyer)
+  prove listings[choices[0].listing].maximum_of(buyer) == choices[0].maximum
+  prove can_bid(listings, bid, now)
+  ripple(edit listings, bid, now)
+}
+
+// Whether the listings are as they were, but for the buyer's new offers.
+spec fn has_added(
+  after: Map<Name, Listing>,
+  before: Map<Name, Listing>,
+  buyer: Name,
+  choices: [Choice],
+) -> Bool {
+  (every name: Name { after.has(name) == before.has(name) })
+    and keeps_maximums(after, before, buyer, choices)
+    and every name, listing in after {
+      before.get(name) is some(was)
+        and listing.looks_like(was)
+        and (every other: Name { not was.has_offer(other) or listing.has_offer(other) })
+        and (listing.has_offer(buyer) or not choices.any(choice => choice.listing == name))
+    }
+}
+
+fn add_offers(edit listings: Map<Name, Listing>, buyer: Name, choices: [Choice]) {
+  claim has_added(listings, old listings, buyer, choices)
 
   for index, choice in choices {
-    invariant every name: Name { listings.has(name) == (old listings).has(name) }
-    invariant every name, listing in listings {
-      listing.lead == (old listings)[name].lead and every other: Name {
-        listing.has_offer(other)
-          == ((old listings)[name].has_offer(other)
-            or (other == buyer and choices[..index].any(done => done.listing == name)))
-      }
-    }
+    invariant has_added(listings, old listings, buyer, choices[..index])
 
     loaded(edit listings, choice.listing).add_offer(buyer, choice.maximum)
   }
@@ -163,10 +244,21 @@ fn add_offers(edit listings: Map<Name, Listing>, buyer: Name, choices: [Choice])
 fn ripple(edit listings: Map<Name, Listing>, take first: Bid, now: Moment) {
   proved require is_sound(listings) and is_free(listings, first)
   claim is_sound(listings)
+  claim follows(listings, old listings, now)
+  claim keeps_maximums(listings, old listings, (old first).buyer, [])
+  claim if can_bid(old listings, old first, now) {
+    is_extended(listings, (old first).group[(old first).position], now)
+  }
 
   var bid = first
   while bid.position < bid.group.size {
     invariant is_sound(listings) and is_free(listings, bid)
+    invariant follows(listings, old listings, now)
+    invariant keeps_maximums(listings, old listings, (old first).buyer, [])
+    invariant if can_bid(old listings, old first, now) {
+      (bid == old first and identical(listings, old listings))
+        or is_extended(listings, (old first).group[(old first).position], now)
+    }
 
     name = bid.group[bid.position]
     bid = loaded(edit listings, name).enter(bid, now) else return
@@ -176,9 +268,26 @@ fn ripple(edit listings: Map<Name, Listing>, take first: Bid, now: Moment) {
   // The bid has lost everywhere, so its buyer is free to bid on these listings again.
   for name in bid.group {
     invariant is_sound(listings) and every _, listing in listings { is_apart(listing, bid) }
+    invariant follows(listings, old listings, now)
+    invariant keeps_maximums(listings, old listings, (old first).buyer, [])
+    invariant if can_bid(old listings, old first, now) {
+      is_extended(listings, (old first).group[(old first).position], now)
+    }
 
     loaded(edit listings, name).remove_offer(bid.buyer)
   }
+}
+
+spec fn can_bid(listings: Map<Name, Listing>, bid: Bid, now: Moment) -> Bool {
+  bid.position < bid.group.size
+    and listings.get(bid.group[bid.position]) is some(listing)
+    and listing.is_open(now)
+    and listing.maximum_of(bid.buyer) is some(maximum)
+    and maximum >= listing.asking_price()
+}
+
+spec fn is_extended(listings: Map<Name, Listing>, name: Name, now: Moment) -> Bool {
+  listings.get(name) is some(listing) and listing.deadline >= now + listing.terms.extension
 }
 
 fn loaded(listings: Map<Name, Listing>, name: Name) -> edit Listing {
