@@ -21,7 +21,7 @@ pub type Market { pub readonly listings: Map<Name, Listing> = Map() }
 spec fn is_sound(listings: Map<Name, Listing>) -> Bool {
   every name, listing in listings {
     if listing.lead is some(lead) {
-      lead.bid.group.has(name)
+      lead.bid.group.get(lead.bid.position) == name
         and has_offers(listings, lead.bid)
         and every other, rival in listings { other == name or is_apart(rival, lead.bid) }
     }
@@ -100,7 +100,7 @@ pub fn Market.of(take listings: Map<Name, Listing>) -> Market? {
   is_consistent = listings.all((name, listing) => {
     lead = listing.lead else return true
     buyer = lead.bid.buyer
-    lead.bid.group.has(name) and lead.bid.group.all(member => {
+    lead.bid.group.get(lead.bid.position) == name and lead.bid.group.all(member => {
       led.get((buyer, member)) == name and (listings.get(member)?.has_offer(buyer) else true)
     })
   })
@@ -109,6 +109,8 @@ pub fn Market.of(take listings: Map<Name, Listing>) -> Market? {
 }
 
 pub fn Market.sell(edit self, name: Name, terms: Terms, deadline: Moment, now: Moment) {
+  claim every other, was in old @listings { @listings.get(other) == was }
+
   is_in_a_group =
     @listings.any((_, listing) => listing.lead is some(lead) and lead.bid.group.has(name))
   if @listings.has(name) or is_in_a_group { fail Refusal.name_taken(name) }
@@ -117,12 +119,22 @@ pub fn Market.sell(edit self, name: Name, terms: Terms, deadline: Moment, now: M
 }
 
 pub fn Market.close_expired(edit self, now: Moment) {
+  claim every name, was in old @listings {
+    @listings.get(name) is some(listing)
+      and listing.is_closed == (was.is_closed or now >= was.deadline)
+      and listing.lead == was.lead
+      and listing.history == was.history
+      and listing.deadline == was.deadline
+      and every buyer: Name { listing.maximum_of(buyer) == was.maximum_of(buyer) }
+  }
+
   for _, edit listing in @listings { listing.close_if_expired(now) }
 }
 
 // Accepts a bid on all of its choices or refuses it on all, and then follows the ripple to its end.
 // A bid on just a listing that the buyer leads raises their maximum there, and keeps their group.
 pub fn Market.place(edit self, buyer: Name, choices: [Choice], now: Moment) {
+  claim terminates
   claim if fails { @listings == old @listings }
   claim if is_acceptable(old @listings, buyer, choices, now) { succeeds }
 
@@ -252,6 +264,7 @@ fn ripple(edit listings: Map<Name, Listing>, take first: Bid, now: Moment) {
 
   var bid = first
   while bid.position < bid.group.size {
+    decreases moves_left(bid) + listings.values().sum(listing => leader_moves_left(listing))
     invariant is_sound(listings) and is_free(listings, bid)
     invariant follows(listings, old listings, now)
     invariant keeps_maximums(listings, old listings, (old first).buyer, [])
@@ -276,6 +289,12 @@ fn ripple(edit listings: Map<Name, Listing>, take first: Bid, now: Moment) {
 
     loaded(edit listings, name).remove_offer(bid.buyer)
   }
+}
+
+spec fn moves_left(bid: Bid) -> Int { max(bid.group.size - bid.position, 0) }
+
+spec fn leader_moves_left(listing: Listing) -> Int {
+  if listing.lead is some(lead) { moves_left(lead.bid) } else { 0 }
 }
 
 spec fn can_bid(listings: Map<Name, Listing>, bid: Bid, now: Moment) -> Bool {
