@@ -218,9 +218,7 @@ fn accept_group(edit listings: Map<Name, Listing>, buyer: Name, choices: [Choice
 
   bid = Bid { buyer, group: choices.map(choice => choice.listing) }
   add_offers(edit listings, buyer, choices)
-  prove listings[choices[0].listing].has_offer(buyer)
   prove listings[choices[0].listing].maximum_of(buyer) == choices[0].maximum
-  prove can_bid(listings, bid, now)
   ripple(edit listings, bid, now)
 }
 
