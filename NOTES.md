@@ -21,3 +21,22 @@
 5. A bid happens with its whole ripple or not at all, whatever else is running and whatever crashes.
    Once I'm told that it's accepted, it isn't lost.
 6. Nobody is shown my maximum unless the bidding has reached it.
+
+## Other rules
+- A new bid has to be at least the opening price, or one step above the current price. A bid at the
+  instant of the deadline is late. Its time is when it gets its locks, and not when it was started.
+- A group is refused whole if any item is unknown, repeated, closed or too low.
+- A group only moves forward. At each item it bids if it would take the lead or can afford another
+  step, and otherwise passes without a trace. A last step may be short, to stop at a maximum.
+- A buyer's groups can't overlap. While a group leads or has won, its buyer can't bid on its other
+  items. Once it has lost everywhere it's over, and they can bid on any of them afresh.
+- A bid on just a listing that the buyer leads raises that maximum and keeps the group. It extends the
+  deadline, leaves the price and the history alone, and counts as newly accepted for ties.
+- Bids can't be lowered or withdrawn, and listings can't be changed. A listing's name is never reused.
+- The history shows the last step of each side in a contest, and not every step on the way.
+- Names are 1 to 200 characters from a-z, 0-9, - and _, and start with a letter or a digit. Amounts
+  run from 0.01 to a trillion, and `--for` and `--extension` up to 100 years. Times are shown in UTC.
+- A command waits up to 30 seconds for each locked listing, and then fails without doing anything.
+  It needs an open file for each listing that it locks, and a plain `show` locks all the open ones.
+- A command does its own work before it closes other auctions. Trouble in that closing is reported,
+  but changes only the exit code of `close`. A result file that's removed is written again.
