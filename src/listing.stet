@@ -136,6 +136,9 @@ fn Listing.record_offer(edit self, buyer: Name, maximum: Amount) {
 
 pub fn Listing.remove_offer(edit self, buyer: Name) {
   require not @is_led_by(buyer)
+  claim every other: Name {
+    other == buyer or @offers.get(other) == (old @offers).get(other)
+  }
 
   if not @is_closed { _ = @offers.swap_remove(buyer) }
 }
