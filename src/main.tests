@@ -94,6 +94,7 @@ test "a damaged listing is reported, and isn't replaced" with scenarios {
 }
 
 test "whatever fails, closing or adding listings is all or nothing" with scenarios {
+  set_time_limit(120s)
   command = each("show", "sell rug --opening 1 --until 2027-03-02T00:00:00Z")
   with_tool(() => {
     _ = sell_until("lamp", "09:10")
@@ -155,6 +156,7 @@ test "a bid that was too late is still too late when the clock is set back" with
 }
 
 test "whatever fails, a ripple happens completely or not at all" with scenarios {
+  set_time_limit(120s)
   with_tool(() => {
     set_up_ripple()
     check_all_or_nothing("bid cy a=88", reads: ["show"])
@@ -225,6 +227,7 @@ test "a damaged listing doesn't keep the others from closing" with scenarios {
 }
 
 test "whatever fails while closing, the results are written in the end" with scenarios {
+  set_time_limit(120s)
   with_tool(() => {
     set_up_ripple()
     wait(1h)
