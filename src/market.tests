@@ -1,4 +1,5 @@
 import random
+import ./listing { PublicBid }
 import ./model { Model }
 
 fn start() -> Moment { Moment.epoch() }
@@ -158,6 +159,12 @@ test "the market agrees with a plain model" (seed: u64) {
       listing = market.listings[numbered(item)]
       expect listing.deadline == start() + 1m * auction.deadline
       expect listing.lead?.bid.buyer == plain.leading_buyer(item).map(leader => numbered(leader))
+      expect listing.history == auction.history.map(line => PublicBid {
+        at: start() + 1m * line.minute,
+        buyer: numbered(line.buyer),
+        amount: dollars(line.amount),
+      })
+
       if listing.lead is some(lead) {
         expect lead.price == dollars(auction.price)
         expect listing.history.last() is some(last)

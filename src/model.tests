@@ -11,7 +11,9 @@ data Wish { item: Int, maximum: Int, accepted: Int }
 // `at` is the wish that the group has reached. It's past the end once the group has lost.
 data Group { buyer: Int, wishes: List<Wish>, at: Int = 0 }
 
-pub data Auction { deadline: Int, leader: Int? = none, price: Int = 0 }
+pub data Line { minute: Int, buyer: Int, amount: Int }
+
+pub data Auction { deadline: Int, leader: Int? = none, price: Int = 0, history: List<Line> = [] }
 
 pub type Model { pub auctions: List<Auction>, groups: List<Group> = [], accepted: Int = 0 }
 
@@ -84,10 +86,21 @@ fn Model.contest(edit self, group: Int, now: Int) {
     (high, low) = if wins { (wish, rival_wish) } else { (rival_wish, wish) }
     edit price = @auctions[item].price
     while price < high.maximum and price < low.maximum + step { price += 1 }
+    @announce(item, if wins { rival } else { group }, low.maximum, now)
+    @announce(item, if wins { group } else { rival }, @auctions[item].price, now)
   } else {
     @auctions[item].leader = group
     @auctions[item].price = opening
+    @announce(item, group, opening, now)
   }
 
   @extend(item, now)
+}
+
+// Adds a side's last step to the history, unless that's already the standing bid.
+fn Model.announce(edit self, item: Int, group: Int, amount: Int, now: Int) {
+  buyer = @groups[group].buyer
+  edit history = @auctions[item].history
+  if history.last() is some(last) and last.buyer == buyer and last.amount == amount { return }
+  history.push(Line { minute: now, buyer, amount })
 }
