@@ -1,10 +1,12 @@
 // These tests run the real main on a simulated machine.
+import random
 import sim
 import tasks
 import server/scenarios {
   CommandResult, check_all_or_nothing, check_concurrent, power_loss, start_command, move_clock,
   read_file, read_file_bytes, remove_file, run_command, wait, write_file,
 }
+import ./model { Model, Request }
 
 fn with_tool(scene: fn()) { scenarios.run(main, autostart: false, scene) }
 
@@ -391,5 +393,122 @@ test "one listing that's restored from a backup is noticed" with scenarios {
     write_file("market/private/listings/a", backup)
     result = run_command("bid di a=99")
     expect result.exit_code == 3 and result.stderr.contains("contradict each other")
+  })
+}
+
+// The rest of these tests give the same random bids to the program and to the plain model. The
+// model's item 3 and buyer 3 are i3 and b3, and it counts minutes from 09:00.
+
+fn timestamp(minute: Int) -> Text { "2027-03-01T09:{minute.zero_pad(2)}" }
+
+// Cuts each time down to its minute, since commands take a moment that the model doesn't count.
+fn to_minutes(text: Str) -> Text {
+  text.split('\n')
+    .map(
+      line => line.split(' ')
+        .map(word => if word.starts_with("2027-") { word.first_bytes(16) } else { word })
+        .join(" ")
+    )
+    .join("\n")
+}
+
+fn sell_all(deadlines: [Int]) -> Model {
+  terms = "--opening {model.opening} --step {model.step} --extension {model.extension}m"
+  for item, deadline in deadlines {
+    _ = ok("sell i{item} {terms} --until {timestamp(deadline)}:00Z")
+  }
+
+  Model.new(deadlines)
+}
+
+fn bid_command(request: Request) -> Text {
+  "bid b{request.buyer} " + request.pairs.map(((item, maximum)) => "i{item}={maximum}").join(" ")
+}
+
+fn expected_status(plain: Model, item: Int, minute: Int) -> Text {
+  auction = plain.auctions[item]
+  end = timestamp(auction.deadline)
+  match (plain.leading_buyer(item), minute < auction.deadline) {
+    (none, true) => "i{item}: no bids, opens at {model.opening}.00, ends {end}\n"
+    (none, false) => "i{item}: closed unsold at {end}\n"
+    (some(buyer), true) => "i{item}: b{buyer} leads at {auction.price}.00, ends {end}\n"
+    (some(buyer), false) => "i{item}: sold to b{buyer} for {auction.price}.00 at {end}\n"
+  }
+}
+
+fn expected_details(plain: Model, item: Int, minute: Int) -> Text {
+  var text = expected_status(plain, item, minute)
+  text.add(
+    "  opening {model.opening}.00, step {model.step}.00, extension {model.extension * 60}s\n"
+  )
+  for line in plain.auctions[item].history {
+    text.add("  {timestamp(line.minute)} b{line.buyer} {line.amount}.00\n")
+  }
+
+  text
+}
+
+// Makes the bid in the model, and returns the receipt that it should get, or none for a refusal.
+fn expected_receipt(edit plain: Model, request: Request, minute: Int) -> Text? {
+  before = copy plain
+  if not plain.bid(request.buyer, request.pairs, minute) { return none }
+  named = request.pairs.map(((item, _)) => item)
+  var text = match named.first_where(item => plain.leading_buyer(item) == request.buyer) {
+    some(item) => "accepted: b{request.buyer} leads i{item}\n"
+    none => "accepted, but b{request.buyer} has been outbid\n"
+  }
+
+  for item, auction in plain.auctions {
+    if named.has(item) or auction != before.auctions[item] {
+      text.add(expected_status(plain, item, minute))
+    }
+  }
+
+  text
+}
+
+// What a bid printed, or none if it was refused. Any other ending fails the test.
+fn receipt(result: CommandResult) -> Text? {
+  if result.exit_code == 0 {
+    expect result.stderr == ""
+    return to_minutes(result.stdout)
+  }
+
+  expect result.exit_code == 1 and result.stdout == ""
+  expect result.stderr.starts_with("lastbid: refused: ") and result.stderr.lines().size == 1
+  none
+}
+
+fn expect_results(plain: Model, minute: Int) {
+  for item, auction in plain.auctions {
+    expect read_file("market/results/i{item}.txt").map(text => to_minutes(text))
+      == if minute < auction.deadline { none } else { some(expected_details(plain, item, minute)) }
+  }
+}
+
+test "receipts, histories and results agree with a plain model" (seed: u64) with scenarios {
+  set_time_limit(120s)
+  with_tool(() => {
+    var rng = random.new(seed), minute = 0
+    var plain = sell_all(List.filled_by(9, _ => 1 + rng.below(10)))
+    for _ in 0..60 {
+      if rng.below(10) == 0 {
+        wait(1m)
+        minute += 1
+      }
+
+      request = plain.random_request(edit rng)
+      expect receipt(run_command(bid_command(request)))
+        == expected_receipt(edit plain, request, minute)
+      expect_results(plain, minute)
+    }
+
+    for item, _ in plain.auctions {
+      expect to_minutes(ok("show i{item}")) == expected_details(plain, item, minute)
+    }
+
+    wait(1h)
+    expect ok("close") == ""
+    expect_results(plain, minute + 60)
   })
 }

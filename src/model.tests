@@ -1,5 +1,6 @@
 // A slow, plain model of the market, which shares no code or types with it. It keeps all the groups
 // in one list, counts in whole dollars and minutes, and works each price out by stepping up to it.
+import random
 
 pub const opening = 2
 pub const step = 2
@@ -19,6 +20,20 @@ pub type Model { pub auctions: List<Auction>, groups: List<Group> = [], accepted
 
 pub fn Model.new(deadlines: [Int]) -> Model {
   Model { auctions: deadlines.map(deadline => Auction { deadline }) }
+}
+
+// A buyer's bid, as pairs of an item and a maximum.
+pub data Request { buyer: Int, pairs: List<(Int, Int)> }
+
+// The maximums stay close to the prices, so that ties and long ripples are common. Some are too
+// low.
+pub fn Model.random_request(self, edit rng: random.Rng) -> Request {
+  pairs = List.filled_by(1 + rng.below(3), _ => {
+    item = rng.below(@auctions.size)
+    (item, @least_bid(item) + if rng.below(20) == 0 { -1 } else { rng.below(8) })
+  })
+
+  Request { buyer: rng.below(12), pairs }
 }
 
 pub fn Model.leading_buyer(self, item: Int) -> Int? { @groups[try @auctions[item].leader].buyer }
