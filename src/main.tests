@@ -1,4 +1,5 @@
 // These tests run the real main on a simulated machine.
+import io
 import random
 import sim
 import tasks
@@ -332,6 +333,30 @@ test "a bid that's held up doesn't hold up bids on other listings" with scenario
   })
 }
 
+// Ed's bid sends Cy's ripple on to d, which wasn't in reach when Cy's command first looked.
+test "a ripple that's redirected before it has its locks waits for the new ones" with scenarios {
+  set_time_limit(120s)
+  with_tool(() => {
+    set_up_ripple()
+    operation = each(1..=last_operation)
+    (held, other) = sim.pause_at_file_operation(
+      operation,
+      1s,
+      () => run_command("bid cy a=88"),
+      _ => {
+        _ = ok("bid ed b=35 d=35")
+        _lock = io.lock("market/private/locks/d")
+        saved = read_file_bytes("market/private/listings/d")
+        wait(2s)  // The pause ends meanwhile.
+        expect read_file_bytes("market/private/listings/d") == saved
+      },
+    )
+    expect held.exit_code == 0
+    if other is not none { expect ok("show d").starts_with("d: ed leads at 10.00") }
+    if operation == last_operation { expect other is none }
+  })
+}
+
 // Di's bid names only the last listing of the ripple, so it has to find the rest for itself.
 test "a ripple whose command is killed is finished by the next bid that meets it" with scenarios {
   set_time_limit(120s)
@@ -479,6 +504,15 @@ fn receipt(result: CommandResult) -> Text? {
   none
 }
 
+// What `show` prints when it's asked for every item.
+fn expected_show(plain: Model, minute: Int) -> Text {
+  List.filled_by(plain.auctions.size, item => expected_details(plain, item, minute)).join("")
+}
+
+fn show_all(plain: Model) -> Text {
+  to_minutes(ok("show " + List.filled_by(plain.auctions.size, item => "i{item}").join(" ")))
+}
+
 fn expect_results(plain: Model, minute: Int) {
   for item, auction in plain.auctions {
     expect read_file("market/results/i{item}.txt").map(text => to_minutes(text))
@@ -503,12 +537,126 @@ test "receipts, histories and results agree with a plain model" (seed: u64) with
       expect_results(plain, minute)
     }
 
-    for item, _ in plain.auctions {
-      expect to_minutes(ok("show i{item}")) == expected_details(plain, item, minute)
-    }
-
+    expect show_all(plain) == expected_show(plain, minute)
     wait(1h)
     expect ok("close") == ""
     expect_results(plain, minute + 60)
+  })
+}
+
+fn saved_listings(plain: Model) -> List<List<u8>?> {
+  List.filled_by(plain.auctions.size, item => read_file_bytes("market/private/listings/i{item}"))
+}
+
+// Longer than any bid in these tests takes on the simulated disk, if nothing holds it up.
+const bid_time = 500ms
+
+// Starts a bid while holding an item's lock. Returns the files as they were just before letting go.
+fn bid_past_lock(plain: Model, request: Request, item: Int) -> (List<List<u8>?>, CommandResult) {
+  tasks.all(
+    () => {
+      _lock = io.lock("market/private/locks/i{item}")
+      wait(bid_time)
+      saved_listings(plain)
+    },
+    () => {
+      wait(10ms)
+      started = Clock.monotonic()
+      result = run_command(bid_command(request))
+      expect Clock.monotonic() - started < bid_time * 2  // So the lock was held for long enough.
+      result
+    },
+  )
+}
+
+test "a ripple waits for the lock of each listing that it changes" (seed: u64) with scenarios {
+  set_time_limit(120s)
+  with_tool(() => {
+    var rng = random.new(seed), plain = sell_all(List.filled(9, 30))
+    items = List.filled_by(9, item => item)
+    for _ in 0..50 {
+      request = plain.random_request(edit rng)
+      before = copy plain
+      expected = expected_receipt(edit plain, request, 0)
+
+      // Half of the locks are on a listing that's bid on. The rest may only have an offer changed.
+      bid_on = items.filter(item => plain.auctions[item] != before.auctions[item])
+      held = (if rng.below(2) == 0 { rng.choice(bid_on) } else { none }) else rng.below(9)
+
+      saved = saved_listings(plain)
+      (saved_meanwhile, result) = bid_past_lock(plain, request, held)
+      expect receipt(result) == expected
+      if saved_listings(plain)[held] != saved[held] { expect saved_meanwhile == saved }
+    }
+  })
+}
+
+// Makes the bids in order in a copy of the model. Returns it if each gets the receipt beside it.
+fn replayed(plain: Model, bids: [(Request, Text?)]) -> Model? {
+  var after = copy plain
+  for (request, printed) in bids {
+    if expected_receipt(edit after, request, 0) != printed { return none }
+  }
+
+  after
+}
+
+// Pauses the first bid at a file operation, and may kill it there, while the second runs. Returns
+// each state of the model that the two could have left, judging by their receipts.
+fn race(
+  models: [Model],
+  first: Request,
+  second: Request,
+  operation: Int,
+  is_killed: Bool,
+) -> List<Model> {
+  process = start_command(bid_command(first))
+  (exit_code, during) = sim.pause_at_file_operation(
+    operation,
+    bid_time,
+    () => process.wait_for_exit(1m) else panic("a bid ends within a minute"),
+    _ => {
+      if is_killed { process.signal(:kill) }
+      run_command(bid_command(second))
+    },
+  )
+  second_bid = (second, receipt(during else run_command(bid_command(second))))
+
+  var outcomes = List<Model?>()
+  for plain in models {
+    if is_killed and during is not none {
+      var with_first = copy plain
+      _ = with_first.bid(first.buyer, first.pairs, 0)
+      outcomes.push(replayed(plain, [second_bid]))
+      outcomes.push(replayed(with_first, [second_bid]))
+    } else {
+      ending = CommandResult { exit_code, stdout: process.stdout(), stderr: process.stderr() }
+      first_bid = (first, receipt(ending))
+      outcomes.push(replayed(plain, [first_bid, second_bid]))
+      outcomes.push(replayed(plain, [second_bid, first_bid]))
+    }
+  }
+
+  outcomes.filter_map(outcome => outcome)
+}
+
+// What's printed doesn't always tell which bid came first, so every model that fits is kept.
+test "random bids that race or are killed act as if they ran in turn" (seed: u64) with scenarios {
+  set_time_limit(120s)
+  with_tool(() => {
+    var rng = random.new(seed), plain = sell_all(List.filled(6, 30))
+    for _ in 0..rng.below(12) {
+      request = plain.random_request(edit rng)
+      expect receipt(run_command(bid_command(request))) == expected_receipt(edit plain, request, 0)
+    }
+
+    var models: List<Model> = [plain]
+    for _ in 0..8 {
+      (first, second) = (models[0].random_request(edit rng), models[0].random_request(edit rng))
+      models = race(models, first, second, 1 + rng.below(100), is_killed: rng.below(4) == 0)
+      shown = show_all(plain)
+      models.retain(outcome => expected_show(outcome, 0) == shown)
+      expect not models.is_empty()
+    }
   })
 }

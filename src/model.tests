@@ -28,12 +28,12 @@ pub data Request { buyer: Int, pairs: List<(Int, Int)> }
 // The maximums stay close to the prices, so that ties and long ripples are common. Some are too
 // low.
 pub fn Model.random_request(self, edit rng: random.Rng) -> Request {
-  pairs = List.filled_by(1 + rng.below(3), _ => {
+  pairs = List.filled_by(1 + rng.below(4), _ => {
     item = rng.below(@auctions.size)
     (item, @least_bid(item) + if rng.below(20) == 0 { -1 } else { rng.below(8) })
   })
 
-  Request { buyer: rng.below(12), pairs }
+  Request { buyer: rng.below(20), pairs }
 }
 
 pub fn Model.leading_buyer(self, item: Int) -> Int? { @groups[try @auctions[item].leader].buyer }
