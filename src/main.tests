@@ -158,6 +158,62 @@ test "a bid that was too late is still too late when the clock is set back" with
   })
 }
 
+// The clock is set back at each file operation, so also before the command gets to its closing.
+test "a refusal as too late stands, whenever the clock is set back" with scenarios {
+  set_time_limit(120s)
+  with_tool(() => {
+    _ = sell_until("a", "10:00")
+    wait(1h)
+    operation = each(1..=last_operation)
+    (bid, moved) = sim.pause_at_file_operation(
+      operation,
+      1m,
+      () => run_command("bid cy a=50"),
+      _ => move_clock(-30m),
+    )
+    if operation == last_operation { expect moved is none }
+    if bid.exit_code == 0 {
+      expect ok("show").starts_with("a: cy leads at 10.00")
+    } else {
+      expect bid == refusal("too late, bidding on a has closed")
+      expect run_command("bid di a=60") == bid
+    }
+  })
+}
+
+test "a bid that waits for a lock until after the deadline is too late" with scenarios {
+  with_tool(() => {
+    _ = ok("sell a --opening 10 --for 10s")
+    (_, bid) = tasks.all(
+      () => {
+        _lock = io.lock("market/private/locks/a")
+        wait(20s)
+      },
+      () => {
+        wait(1s)
+        run_command("bid cy a=50")
+      },
+    )
+    expect bid == refusal("too late, bidding on a has closed")
+  })
+}
+
+test "a bid that can't get a lock gives up, and changes nothing" with scenarios {
+  with_tool(() => {
+    set_up_ripple()
+    before = ok("show a b c")
+    {
+      _lock = io.lock("market/private/locks/c")
+      expect run_command("bid cy a=88") == CommandResult {
+        exit_code: 3,
+        stderr: "lastbid: c is busy, so nothing was done. Try again\n",
+      }
+    }
+
+    expect ok("show a b c") == before
+  })
+}
+
 test "whatever fails, a ripple happens completely or not at all" with scenarios {
   set_time_limit(120s)
   with_tool(() => {
@@ -382,6 +438,26 @@ test "a ripple whose command is killed is finished by the next bid that meets it
     expect standings == "a: cy leads at 21.00; b: ann leads at 31.00; c: bo leads at 51.00"
       or (killed is not none
         and standings == "a: ann leads at 10.00; b: bo leads at 10.00; c: di leads at 10.00")
+  })
+}
+
+// Without c's lock, the repair could write the old ripple over a newer bid on c.
+test "a killed ripple is only finished by a command that has all of its locks" with scenarios {
+  with_tool(() => {
+    set_up_ripple()
+    process = start_command("bid cy a=88")
+    while read_file_bytes("market/private/journal/a") is none { wait(1ms) }
+    process.signal(:kill)
+    expect process.wait_for_exit(1m) == 137
+    saved = read_file_bytes("market/private/listings/c")
+    {
+      _lock = io.lock("market/private/locks/c")
+      expect run_command("show a").stderr == "lastbid: c is busy, so nothing was done. Try again\n"
+      expect read_file_bytes("market/private/listings/c") == saved
+    }
+
+    expect ok("show a").starts_with("a: cy leads at 21.00")
+    expect read_file_bytes("market/private/listings/c") != saved
   })
 }
 
