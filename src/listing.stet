@@ -82,7 +82,16 @@ pub spec fn Listing.follows(self, before: Listing, now: Moment) -> Bool {
       and now < before.deadline
       and not @is_closed
       and @terms == before.terms
-      and @deadline == max(before.deadline, now + @terms.extension))
+      and @deadline == max(before.deadline, now + @terms.extension)
+      and @adds_to(before, now))
+}
+
+// Whether the price hasn't fallen, and the history has only had lines added, which are dated `now`.
+spec fn Listing.adds_to(self, before: Listing, now: Moment) -> Bool {
+  (if before.lead is some(was) { @lead is some(lead) and lead.price >= was.price })
+    and before.history.is_prefix_of(@history)
+    and (every index in before.history.size..@history.size { @history[index].at == now })
+    and (@history.size > before.history.size or @lead == before.lead)
 }
 
 pub fn Listing.new(terms: Terms, deadline: Moment) -> Listing { Listing { terms, deadline } }

@@ -151,7 +151,8 @@ pub fn Market.place(edit self, buyer: Name, choices: [Choice], now: Moment) {
     choices.size > 0 and is_extended(@listings, choices[0].listing, now)
   }
 
-  // The ripple extends each listing that it bids on, and leaves the expired ones alone.
+  // The ripple extends each listing that it bids on, and leaves the expired ones alone. It lowers
+  // no price, and only adds to a history.
   claim follows(@listings, old @listings, now)
 
   claim keeps_maximums(@listings, old @listings, buyer, choices)
