@@ -94,6 +94,21 @@ spec fn Listing.adds_to(self, before: Listing, now: Moment) -> Bool {
     and (@history.size > before.history.size or @lead == before.lead)
 }
 
+// The bid that the leader last answered, which is the history's last line but one.
+pub spec fn Listing.runner_up(self) -> PublicBid? { @history.get(@history.size - 2) }
+
+// Whether the leader pays a step more than someone else bid, or their maximum if that's less, or
+// the opening price if they're the only bidder.
+pub spec fn Listing.has_exact_price(self) -> Bool {
+  @lead is some(lead)
+    and @maximum_of(lead.bid.buyer) is some(maximum)
+    and if @runner_up() is some(line) {
+      line.buyer != lead.bid.buyer and lead.price == min(maximum, line.amount + @terms.step)
+    } else {
+      lead.price == @terms.opening
+    }
+}
+
 pub fn Listing.new(terms: Terms, deadline: Moment) -> Listing { Listing { terms, deadline } }
 
 // Closing is recorded, so that a clock that's set back can't reopen an auction.
@@ -186,6 +201,11 @@ pub fn Listing.enter(edit self, take bid: Bid, now: Moment) -> Bid? {
     @lead is some(lead)
       and @maximum_of(loser.buyer) is some(beaten)
       and beaten <= lead.price <= beaten + @terms.step
+  }
+
+  // A contest ends with the loser's whole maximum, and the least that it takes to answer that.
+  claim if @history.size > old @history.size and not (old self).is_led_by((old bid).buyer) {
+    @has_exact_price() and if @runner_up() is some(line) { @maximum_of(line.buyer) == line.amount }
   }
 
   if not @is_open(now) { return bid }

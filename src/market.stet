@@ -88,6 +88,24 @@ spec fn keeps_maximums(
   }
 }
 
+// Whether each listing that has been bid on has its exact price, set by the runner-up's maximum.
+spec fn has_exact_prices(
+  after: Map<Name, Listing>,
+  before: Map<Name, Listing>,
+  buyer: Name,
+  given: [Choice],
+) -> Bool {
+  every name, listing in after {
+    if before.get(name) is some(was) and listing.history.size > was.history.size {
+      listing.has_exact_price()
+        and if listing.runner_up() is some(line) {
+          was.maximum_of(line.buyer) == line.amount
+            or (line.buyer == buyer and given.has(Choice { listing: name, maximum: line.amount }))
+        }
+    }
+  }
+}
+
 // Returns none if the listings contradict each other, as when one is restored from a backup.
 pub fn Market.of(take listings: Map<Name, Listing>) -> Market? {
   // For a buyer and a listing in one of their groups, the listing which that group leads.
@@ -156,6 +174,7 @@ pub fn Market.place(edit self, buyer: Name, choices: [Choice], now: Moment) {
   claim follows(@listings, old @listings, now)
 
   claim keeps_maximums(@listings, old @listings, buyer, choices)
+  claim has_exact_prices(@listings, old @listings, buyer, choices)
 
   if choices is [choice] and @is_leading(buyer, choice.listing, now) {
     is_raised = loaded(edit @listings, choice.listing).raise(buyer, choice.maximum, now)
@@ -215,6 +234,7 @@ fn accept_group(edit listings: Map<Name, Listing>, buyer: Name, choices: [Choice
   claim is_sound(listings)
   claim follows(listings, old listings, now)
   claim keeps_maximums(listings, old listings, buyer, choices)
+  claim has_exact_prices(listings, old listings, buyer, choices)
   claim is_extended(listings, choices[0].listing, now)
 
   bid = Bid { buyer, group: choices.map(choice => choice.listing) }
@@ -257,6 +277,7 @@ fn ripple(edit listings: Map<Name, Listing>, take first: Bid, now: Moment) {
   claim is_sound(listings)
   claim follows(listings, old listings, now)
   claim keeps_maximums(listings, old listings, (old first).buyer, [])
+  claim has_exact_prices(listings, old listings, (old first).buyer, [])
   claim if can_bid(old listings, old first, now) {
     is_extended(listings, (old first).group[(old first).position], now)
   }
@@ -267,6 +288,7 @@ fn ripple(edit listings: Map<Name, Listing>, take first: Bid, now: Moment) {
     invariant is_sound(listings) and is_free(listings, bid)
     invariant follows(listings, old listings, now)
     invariant keeps_maximums(listings, old listings, (old first).buyer, [])
+    invariant has_exact_prices(listings, old listings, (old first).buyer, [])
     invariant if can_bid(old listings, old first, now) {
       (bid == old first and identical(listings, old listings))
         or is_extended(listings, (old first).group[(old first).position], now)
@@ -282,6 +304,7 @@ fn ripple(edit listings: Map<Name, Listing>, take first: Bid, now: Moment) {
     invariant is_sound(listings) and every _, listing in listings { is_apart(listing, bid) }
     invariant follows(listings, old listings, now)
     invariant keeps_maximums(listings, old listings, (old first).buyer, [])
+    invariant has_exact_prices(listings, old listings, (old first).buyer, [])
     invariant if can_bid(old listings, old first, now) {
       is_extended(listings, (old first).group[(old first).position], now)
     }
