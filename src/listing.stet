@@ -66,6 +66,18 @@ spec fn Listing.has_latest_offer(self, before: Listing, buyer: Name, maximum: Am
   }
 }
 
+// Whether the buyer's offer, unless it's gone, has the maximum and the place in line that it had.
+pub spec fn Listing.keeps_offer(self, before: Listing, buyer: Name) -> Bool {
+  not @offers.has(buyer) or @offers.get(buyer) == before.offers.get(buyer)
+}
+
+// Whether the buyer's offer, unless it's gone, has this maximum and is behind all that there were.
+pub spec fn Listing.is_last_in_line(self, before: Listing, buyer: Name, maximum: Amount) -> Bool {
+  if @offers.get(buyer) is some(offer) {
+    offer.maximum == maximum and every _, earlier in before.offers { earlier.ticket < offer.ticket }
+  }
+}
+
 // Whether everything but the offers is the same.
 pub spec fn Listing.looks_like(self, other: Listing) -> Bool {
   @terms == other.terms

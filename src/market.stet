@@ -88,6 +88,25 @@ spec fn keeps_maximums(
   }
 }
 
+// Whether the offers that the buyer has just given are last in line, and nobody else's has moved.
+spec fn keeps_order(
+  after: Map<Name, Listing>,
+  before: Map<Name, Listing>,
+  buyer: Name,
+  given: [Choice],
+) -> Bool {
+  every name, listing in after {
+    before.get(name) is some(was)
+      and (every choice in given {
+        choice.listing != name or listing.is_last_in_line(was, buyer, choice.maximum)
+      })
+      and every someone: Name {
+        listing.keeps_offer(was, someone)
+          or (someone == buyer and given.any(choice => choice.listing == name))
+      }
+  }
+}
+
 // Whether each listing that has been bid on has its exact price, set by the runner-up's maximum.
 spec fn has_exact_prices(
   after: Map<Name, Listing>,
@@ -175,6 +194,16 @@ pub fn Market.place(edit self, buyer: Name, choices: [Choice], now: Moment) {
 
   claim keeps_maximums(@listings, old @listings, buyer, choices)
   claim has_exact_prices(@listings, old @listings, buyer, choices)
+  claim if succeeds { keeps_order(@listings, old @listings, buyer, choices) }
+
+  // A leader can raise their maximum, which changes no price or history.
+  claim if choices is [choice]
+      and (old @listings).get(choice.listing) is some(was)
+      and was.is_open(now)
+      and was.is_led_by(buyer) {
+    succeeds == (was.maximum_of(buyer) is some(maximum) and choice.maximum > maximum)
+      and every name, listing in @listings { (old @listings).get(name)?.history == listing.history }
+  }
 
   if choices is [choice] and @is_leading(buyer, choice.listing, now) {
     is_raised = loaded(edit @listings, choice.listing).raise(buyer, choice.maximum, now)
@@ -235,6 +264,7 @@ fn accept_group(edit listings: Map<Name, Listing>, buyer: Name, choices: [Choice
   claim follows(listings, old listings, now)
   claim keeps_maximums(listings, old listings, buyer, choices)
   claim has_exact_prices(listings, old listings, buyer, choices)
+  claim keeps_order(listings, old listings, buyer, choices)
   claim is_extended(listings, choices[0].listing, now)
 
   bid = Bid { buyer, group: choices.map(choice => choice.listing) }
@@ -252,6 +282,7 @@ spec fn has_added(
 ) -> Bool {
   (every name: Name { after.has(name) == before.has(name) })
     and keeps_maximums(after, before, buyer, choices)
+    and keeps_order(after, before, buyer, choices)
     and every name, listing in after {
       before.get(name) is some(was)
         and listing.looks_like(was)
@@ -261,6 +292,10 @@ spec fn has_added(
 }
 
 fn add_offers(edit listings: Map<Name, Listing>, buyer: Name, choices: [Choice]) {
+  proved require every index, choice in choices {
+    every earlier in 0..index { choices[earlier].listing != choice.listing }
+  }
+
   claim has_added(listings, old listings, buyer, choices)
 
   for index, choice in choices {
@@ -276,7 +311,7 @@ fn ripple(edit listings: Map<Name, Listing>, take first: Bid, now: Moment) {
   proved require is_sound(listings) and is_free(listings, first)
   claim is_sound(listings)
   claim follows(listings, old listings, now)
-  claim keeps_maximums(listings, old listings, (old first).buyer, [])
+  claim keeps_order(listings, old listings, (old first).buyer, [])
   claim has_exact_prices(listings, old listings, (old first).buyer, [])
   claim if can_bid(old listings, old first, now) {
     is_extended(listings, (old first).group[(old first).position], now)
@@ -284,39 +319,64 @@ fn ripple(edit listings: Map<Name, Listing>, take first: Bid, now: Moment) {
 
   var bid = first
   while bid.position < bid.group.size {
-    decreases moves_left(bid) + listings.values().sum(listing => leader_moves_left(listing))
+    decreases moves_left(bid) + leaders_moves_left(listings)
     invariant is_sound(listings) and is_free(listings, bid)
     invariant follows(listings, old listings, now)
-    invariant keeps_maximums(listings, old listings, (old first).buyer, [])
+    invariant keeps_order(listings, old listings, (old first).buyer, [])
     invariant has_exact_prices(listings, old listings, (old first).buyer, [])
     invariant if can_bid(old listings, old first, now) {
       (bid == old first and identical(listings, old listings))
         or is_extended(listings, (old first).group[(old first).position], now)
     }
 
-    name = bid.group[bid.position]
-    bid = loaded(edit listings, name).enter(bid, now) else return
-    bid.position += 1
+    bid = contest(edit listings, bid, now) else return
   }
 
-  // The bid has lost everywhere, so its buyer is free to bid on these listings again.
+  drop_offers(edit listings, bid)
+}
+
+// Enters a bid at the listing that it has reached, and moves the loser on to their next one.
+fn contest(edit listings: Map<Name, Listing>, take bid: Bid, now: Moment) -> Bid? {
+  proved require is_sound(listings) and is_free(listings, bid) and bid.position < bid.group.size
+  claim is_sound(listings)
+  claim if result is some(next) {
+    is_free(listings, next)
+      and 0 <= leaders_moves_left(listings)
+      and moves_left(next) + leaders_moves_left(listings)
+        < moves_left(old bid) + leaders_moves_left(old listings)
+  }
+
+  name = bid.group[bid.position]
+  var loser = try loaded(edit listings, name).enter(bid, now)
+  loser.position += 1
+  loser
+}
+
+// The bid has lost everywhere, so its buyer is free to bid on these listings again.
+fn drop_offers(edit listings: Map<Name, Listing>, bid: Bid) {
+  proved require is_sound(listings) and is_free(listings, bid)
+  claim is_sound(listings) and has_dropped(listings, old listings, bid.buyer)
+
   for name in bid.group {
     invariant is_sound(listings) and every _, listing in listings { is_apart(listing, bid) }
-    invariant follows(listings, old listings, now)
-    invariant keeps_maximums(listings, old listings, (old first).buyer, [])
-    invariant has_exact_prices(listings, old listings, (old first).buyer, [])
-    invariant if can_bid(old listings, old first, now) {
-      is_extended(listings, (old first).group[(old first).position], now)
-    }
+    invariant has_dropped(listings, old listings, bid.buyer)
 
     loaded(edit listings, name).remove_offer(bid.buyer)
   }
 }
 
+// Whether the listings are as they were, but for offers that are gone.
+spec fn has_dropped(after: Map<Name, Listing>, before: Map<Name, Listing>, buyer: Name) -> Bool {
+  (every name: Name { after.has(name) == before.has(name) })
+    and keeps_order(after, before, buyer, [])
+    and every name, listing in after { before.get(name) is some(was) and listing.looks_like(was) }
+}
+
 spec fn moves_left(bid: Bid) -> Int { max(bid.group.size - bid.position, 0) }
 
-spec fn leader_moves_left(listing: Listing) -> Int {
-  if listing.lead is some(lead) { moves_left(lead.bid) } else { 0 }
+spec fn leaders_moves_left(listings: Map<Name, Listing>) -> Int {
+  listings.values()
+    .sum(listing => if listing.lead is some(lead) { moves_left(lead.bid) } else { 0 })
 }
 
 spec fn can_bid(listings: Map<Name, Listing>, bid: Bid, now: Moment) -> Bool {
