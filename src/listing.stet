@@ -78,6 +78,29 @@ pub spec fn Listing.is_last_in_line(self, before: Listing, buyer: Name, maximum:
   }
 }
 
+// Whether the offer that the buyer had in `before` can do no more here. Someone else leads, with a
+// higher maximum or an equal one that's no later, and another step would be more than the offer.
+pub spec fn Listing.has_outbid(self, before: Listing, buyer: Name) -> Bool {
+  before.offers.get(buyer) is some(mine)
+    and @has_outbid_amount(buyer, mine.maximum)
+    and @lead is some(lead)
+    and @offers.get(lead.bid.buyer) is some(theirs)
+    and (theirs.maximum > mine.maximum or theirs.ticket <= mine.ticket)
+}
+
+// The same for an offer that's last in line, and so loses every tie.
+pub spec fn Listing.has_outbid_amount(self, buyer: Name, maximum: Amount) -> Bool {
+  @lead is some(lead)
+    and lead.bid.buyer != buyer
+    and @maximum_of(lead.bid.buyer) is some(leading)
+    and maximum <= leading
+    and maximum < lead.price + @terms.step
+}
+
+pub spec fn Listing.has_same_offers(self, other: Listing) -> Bool {
+  identical(@offers, other.offers)
+}
+
 // Whether everything but the offers is the same.
 pub spec fn Listing.looks_like(self, other: Listing) -> Bool {
   @terms == other.terms

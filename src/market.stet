@@ -1,9 +1,13 @@
 // Bids on groups of listings, and the ripple as outbid buyers move on.
+part proofs/market
+
 import ./listing { Bid, Listing, Terms }
 import ./values { Amount, Money, Name }
 
+pub type Listings = Map<Name, Listing>
+
 // The listings that one command works on, which needn't be all that there are.
-pub type Market { pub readonly listings: Map<Name, Listing> = Map() }
+pub type Market { pub readonly listings: Listings = Map() }
   // No buyer leads, or has won, two listings from one group.
   claim every name, listing in @listings {
     if listing.lead is some(lead) {
@@ -18,7 +22,7 @@ pub type Market { pub readonly listings: Map<Name, Listing> = Map() }
 
 // Each leading bid has an offer in every listing of its group, and overlaps no other of its
 // buyer's.
-spec fn is_sound(listings: Map<Name, Listing>) -> Bool {
+spec fn is_sound(listings: Listings) -> Bool {
   every name, listing in listings {
     if listing.lead is some(lead) {
       lead.bid.group.get(lead.bid.position) == name
@@ -28,7 +32,7 @@ spec fn is_sound(listings: Map<Name, Listing>) -> Bool {
   }
 }
 
-spec fn has_offers(listings: Map<Name, Listing>, bid: Bid) -> Bool {
+spec fn has_offers(listings: Listings, bid: Bid) -> Bool {
   every name in bid.group {
     if listings.get(name) is some(listing) { listing.has_offer(bid.buyer) }
   }
@@ -43,7 +47,7 @@ spec fn is_apart(listing: Listing, bid: Bid) -> Bool {
 }
 
 // Whether a bid that leads nowhere could take the lead anywhere in its group.
-spec fn is_free(listings: Map<Name, Listing>, bid: Bid) -> Bool {
+spec fn is_free(listings: Listings, bid: Bid) -> Bool {
   has_offers(listings, bid) and every _, listing in listings { is_apart(listing, bid) }
 }
 
@@ -61,7 +65,7 @@ pub type Refusal =
   | already_in_group(Name)
   | not_raised(Name)
 
-spec fn follows(after: Map<Name, Listing>, before: Map<Name, Listing>, now: Moment) -> Bool {
+spec fn follows(after: Listings, before: Listings, now: Moment) -> Bool {
   every name: Name {
     if before.get(name) is some(was) {
       after.get(name) is some(listing) and listing.follows(was, now)
@@ -72,12 +76,7 @@ spec fn follows(after: Map<Name, Listing>, before: Map<Name, Listing>, now: Mome
 }
 
 // Whether every maximum is one that was there before, or one that the buyer has just given.
-spec fn keeps_maximums(
-  after: Map<Name, Listing>,
-  before: Map<Name, Listing>,
-  buyer: Name,
-  given: [Choice],
-) -> Bool {
+spec fn keeps_maximums(after: Listings, before: Listings, buyer: Name, given: [Choice]) -> Bool {
   every name, listing in after {
     every someone: Name {
       if listing.maximum_of(someone) is some(maximum) {
@@ -89,12 +88,7 @@ spec fn keeps_maximums(
 }
 
 // Whether the offers that the buyer has just given are last in line, and nobody else's has moved.
-spec fn keeps_order(
-  after: Map<Name, Listing>,
-  before: Map<Name, Listing>,
-  buyer: Name,
-  given: [Choice],
-) -> Bool {
+spec fn keeps_order(after: Listings, before: Listings, buyer: Name, given: [Choice]) -> Bool {
   every name, listing in after {
     before.get(name) is some(was)
       and (every choice in given {
@@ -108,12 +102,7 @@ spec fn keeps_order(
 }
 
 // Whether each listing that has been bid on has its exact price, set by the runner-up's maximum.
-spec fn has_exact_prices(
-  after: Map<Name, Listing>,
-  before: Map<Name, Listing>,
-  buyer: Name,
-  given: [Choice],
-) -> Bool {
+spec fn has_exact_prices(after: Listings, before: Listings, buyer: Name, given: [Choice]) -> Bool {
   every name, listing in after {
     if before.get(name) is some(was) and listing.history.size > was.history.size {
       listing.has_exact_price()
@@ -125,8 +114,52 @@ spec fn has_exact_prices(
   }
 }
 
+// Whether the bid's listing at `index` is over, or its buyer has been outbid there.
+spec fn is_lost(after: Listings, before: Listings, bid: Bid, index: Int, now: Moment) -> Bool {
+  bid.group.get(index) is some(name)
+    and after.get(name) is some(listing)
+    and before.get(name) is some(was)
+    and (listing.is_closed or now >= listing.deadline or listing.has_outbid(was, bid.buyer))
+}
+
+spec fn is_at(other: Bid, bid: Bid, index: Int) -> Bool {
+  other.buyer == bid.buyer and other.group == bid.group and other.position == index
+}
+
+spec fn leads_at(listings: Listings, bid: Bid, index: Int) -> Bool {
+  bid.group.get(index) is some(name)
+    and listings.get(name) is some(listing)
+    and listing.lead is some(lead)
+    and is_at(lead.bid, bid, index)
+}
+
+// Whether the bid has lost each listing from where it was up to one that it now leads, or else has
+// lost all that it had left.
+spec fn has_moved_on(after: Listings, before: Listings, bid: Bid, now: Moment) -> Bool {
+  any stop in bid.position..=bid.group.size {
+    (every index in bid.position..stop { is_lost(after, before, bid, index, now) })
+      and (stop == bid.group.size or leads_at(after, bid, stop))
+  }
+}
+
+spec fn leaders_have_moved_on(after: Listings, before: Listings, now: Moment) -> Bool {
+  every _, was in before {
+    if was.lead is some(lead) { has_moved_on(after, before, lead.bid, now) }
+  }
+}
+
+// `has_moved_on` for a group that has just been accepted, whose listings are all open.
+spec fn has_settled(listings: Listings, buyer: Name, choices: [Choice]) -> Bool {
+  any stop in 0..=choices.size {
+    (every choice in choices[..stop] {
+      listings.get(choice.listing) is some(listing)
+        and listing.has_outbid_amount(buyer, choice.maximum)
+    }) and (stop == choices.size or leads_at(listings, new_bid(buyer, choices), stop))
+  }
+}
+
 // Returns none if the listings contradict each other, as when one is restored from a backup.
-pub fn Market.of(take listings: Map<Name, Listing>) -> Market? {
+pub fn Market.of(take listings: Listings) -> Market? {
   // For a buyer and a listing in one of their groups, the listing which that group leads.
   var led = Map<(Name, Name), Name>()
   for name, listing in listings {
@@ -196,6 +229,14 @@ pub fn Market.place(edit self, buyer: Name, choices: [Choice], now: Moment) {
   claim has_exact_prices(@listings, old @listings, buyer, choices)
   claim if succeeds { keeps_order(@listings, old @listings, buyer, choices) }
 
+  // The buyer, and every leader, ends up leading the first of their listings that they haven't
+  // lost.
+  claim if is_acceptable(old @listings, buyer, choices, now) {
+    has_settled(@listings, buyer, choices)
+  }
+
+  claim leaders_have_moved_on(@listings, old @listings, now)
+
   // A leader can raise their maximum, which changes no price or history.
   claim if choices is [choice]
       and (old @listings).get(choice.listing) is some(was)
@@ -207,8 +248,10 @@ pub fn Market.place(edit self, buyer: Name, choices: [Choice], now: Moment) {
 
   if choices is [choice] and @is_leading(buyer, choice.listing, now) {
     is_raised = loaded(edit @listings, choice.listing).raise(buyer, choice.maximum, now)
+    proof leaders_stay(@listings, old @listings, now)
     if not is_raised { fail Refusal.not_raised(choice.listing) }
   } else {
+    proof leaders_stay(@listings, @listings, now)
     @check_group(buyer, choices, now)
     accept_group(edit @listings, buyer, choices, now)
   }
@@ -242,12 +285,7 @@ fn Market.refusal(self, buyer: Name, choice: Choice, now: Moment) -> Refusal? {
   none
 }
 
-spec fn is_acceptable(
-  listings: Map<Name, Listing>,
-  buyer: Name,
-  choices: [Choice],
-  now: Moment,
-) -> Bool {
+spec fn is_acceptable(listings: Listings, buyer: Name, choices: [Choice], now: Moment) -> Bool {
   choices.size > 0 and every index, choice in choices {
     (every earlier in 0..index { choices[earlier].listing != choice.listing })
       and listings.get(choice.listing) is some(listing)
@@ -258,7 +296,7 @@ spec fn is_acceptable(
   }
 }
 
-fn accept_group(edit listings: Map<Name, Listing>, buyer: Name, choices: [Choice], now: Moment) {
+fn accept_group(edit listings: Listings, buyer: Name, choices: [Choice], now: Moment) {
   proved require is_sound(listings) and is_acceptable(listings, buyer, choices, now)
   claim is_sound(listings)
   claim follows(listings, old listings, now)
@@ -266,20 +304,27 @@ fn accept_group(edit listings: Map<Name, Listing>, buyer: Name, choices: [Choice
   claim has_exact_prices(listings, old listings, buyer, choices)
   claim keeps_order(listings, old listings, buyer, choices)
   claim is_extended(listings, choices[0].listing, now)
+  claim has_settled(listings, buyer, choices)
+  claim leaders_have_moved_on(listings, old listings, now)
 
-  bid = Bid { buyer, group: choices.map(choice => choice.listing) }
+  bid = new_bid(buyer, choices)
   add_offers(edit listings, buyer, choices)
+  spec start = listings
   prove listings[choices[0].listing].maximum_of(buyer) == choices[0].maximum
   ripple(edit listings, bid, now)
+  proof new_bid_settles(listings, start, buyer, choices, now)
+  proof leaders_move_on_from_before(listings, start, old listings, buyer, choices, now)
+}
+
+fn new_bid(buyer: Name, choices: [Choice]) -> Bid {
+  claim result.buyer == buyer and result.position == 0 and result.group.size == choices.size
+  claim every index, choice in choices { result.group[index] == choice.listing }
+
+  Bid { buyer, group: choices.map(choice => choice.listing) }
 }
 
 // Whether the listings are as they were, but for the buyer's new offers.
-spec fn has_added(
-  after: Map<Name, Listing>,
-  before: Map<Name, Listing>,
-  buyer: Name,
-  choices: [Choice],
-) -> Bool {
+spec fn has_added(after: Listings, before: Listings, buyer: Name, choices: [Choice]) -> Bool {
   (every name: Name { after.has(name) == before.has(name) })
     and keeps_maximums(after, before, buyer, choices)
     and keeps_order(after, before, buyer, choices)
@@ -291,7 +336,7 @@ spec fn has_added(
     }
 }
 
-fn add_offers(edit listings: Map<Name, Listing>, buyer: Name, choices: [Choice]) {
+fn add_offers(edit listings: Listings, buyer: Name, choices: [Choice]) {
   proved require every index, choice in choices {
     every earlier in 0..index { choices[earlier].listing != choice.listing }
   }
@@ -307,38 +352,54 @@ fn add_offers(edit listings: Map<Name, Listing>, buyer: Name, choices: [Choice])
 
 // Each contest leaves at most one bid without a lead, so the ripple is a single chain. It ends at a
 // listing that nobody was leading, or with a bid that has run out of listings.
-fn ripple(edit listings: Map<Name, Listing>, take first: Bid, now: Moment) {
-  proved require is_sound(listings) and is_free(listings, first)
+fn ripple(edit listings: Listings, take first: Bid, now: Moment) {
+  proved require is_sound(listings)
+    and is_free(listings, first)
+    and first.position <= first.group.size
   claim is_sound(listings)
   claim follows(listings, old listings, now)
   claim keeps_order(listings, old listings, (old first).buyer, [])
   claim has_exact_prices(listings, old listings, (old first).buyer, [])
+  claim has_moved_on(listings, old listings, old first, now)
+  claim leaders_have_moved_on(listings, old listings, now)
   claim if can_bid(old listings, old first, now) {
     is_extended(listings, (old first).group[(old first).position], now)
   }
 
+  proof all_start_moving(listings, first, now)
   var bid = first
   while bid.position < bid.group.size {
     decreases moves_left(bid) + leaders_moves_left(listings)
     invariant is_sound(listings) and is_free(listings, bid)
     invariant follows(listings, old listings, now)
-    invariant keeps_order(listings, old listings, (old first).buyer, [])
+    invariant has_same_offers(listings, old listings)
     invariant has_exact_prices(listings, old listings, (old first).buyer, [])
+    invariant are_moving_on(listings, old listings, old first, bid, now)
     invariant if can_bid(old listings, old first, now) {
       (bid == old first and identical(listings, old listings))
         or is_extended(listings, (old first).group[(old first).position], now)
     }
 
-    bid = contest(edit listings, bid, now) else return
+    spec before = listings
+    spec entered = bid
+    next = contest(edit listings, bid, now)
+    proof all_keep_moving(listings, before, old listings, old first, entered, next, now)
+    bid = next else {
+      proof all_have_stopped(listings, listings, old listings, old first, none, now)
+      return
+    }
   }
 
+  spec before = listings
   drop_offers(edit listings, bid)
+  proof all_have_stopped(listings, before, old listings, old first, bid, now)
 }
 
 // Enters a bid at the listing that it has reached, and moves the loser on to their next one.
-fn contest(edit listings: Map<Name, Listing>, take bid: Bid, now: Moment) -> Bid? {
+fn contest(edit listings: Listings, take bid: Bid, now: Moment) -> Bid? {
   proved require is_sound(listings) and is_free(listings, bid) and bid.position < bid.group.size
   claim is_sound(listings)
+  claim is_contest(listings, old listings, old bid, result, now)
   claim if result is some(next) {
     is_free(listings, next)
       and 0 <= leaders_moves_left(listings)
@@ -353,33 +414,35 @@ fn contest(edit listings: Map<Name, Listing>, take bid: Bid, now: Moment) -> Bid
 }
 
 // The bid has lost everywhere, so its buyer is free to bid on these listings again.
-fn drop_offers(edit listings: Map<Name, Listing>, bid: Bid) {
+fn drop_offers(edit listings: Listings, bid: Bid) {
   proved require is_sound(listings) and is_free(listings, bid)
-  claim is_sound(listings) and has_dropped(listings, old listings, bid.buyer)
+  claim is_sound(listings) and has_dropped(listings, old listings)
 
   for name in bid.group {
     invariant is_sound(listings) and every _, listing in listings { is_apart(listing, bid) }
-    invariant has_dropped(listings, old listings, bid.buyer)
+    invariant has_dropped(listings, old listings)
 
     loaded(edit listings, name).remove_offer(bid.buyer)
   }
 }
 
 // Whether the listings are as they were, but for offers that are gone.
-spec fn has_dropped(after: Map<Name, Listing>, before: Map<Name, Listing>, buyer: Name) -> Bool {
-  (every name: Name { after.has(name) == before.has(name) })
-    and keeps_order(after, before, buyer, [])
-    and every name, listing in after { before.get(name) is some(was) and listing.looks_like(was) }
+spec fn has_dropped(after: Listings, before: Listings) -> Bool {
+  (every name: Name { after.has(name) == before.has(name) }) and every name, listing in after {
+    before.get(name) is some(was)
+      and listing.looks_like(was)
+      and every buyer: Name { listing.keeps_offer(was, buyer) }
+  }
 }
 
 spec fn moves_left(bid: Bid) -> Int { max(bid.group.size - bid.position, 0) }
 
-spec fn leaders_moves_left(listings: Map<Name, Listing>) -> Int {
+spec fn leaders_moves_left(listings: Listings) -> Int {
   listings.values()
     .sum(listing => if listing.lead is some(lead) { moves_left(lead.bid) } else { 0 })
 }
 
-spec fn can_bid(listings: Map<Name, Listing>, bid: Bid, now: Moment) -> Bool {
+spec fn can_bid(listings: Listings, bid: Bid, now: Moment) -> Bool {
   bid.position < bid.group.size
     and listings.get(bid.group[bid.position]) is some(listing)
     and listing.is_open(now)
@@ -387,10 +450,10 @@ spec fn can_bid(listings: Map<Name, Listing>, bid: Bid, now: Moment) -> Bool {
     and maximum >= listing.asking_price()
 }
 
-spec fn is_extended(listings: Map<Name, Listing>, name: Name, now: Moment) -> Bool {
+spec fn is_extended(listings: Listings, name: Name, now: Moment) -> Bool {
   listings.get(name) is some(listing) and listing.deadline >= now + listing.terms.extension
 }
 
-fn loaded(listings: Map<Name, Listing>, name: Name) -> edit Listing {
+fn loaded(listings: Listings, name: Name) -> edit Listing {
   listings.get(name) else panic("every listing that a ripple can reach has been loaded")
 }
