@@ -97,6 +97,15 @@ pub spec fn Listing.has_outbid_amount(self, buyer: Name, maximum: Amount) -> Boo
     and maximum < lead.price + @terms.step
 }
 
+// Whether the buyer leads, or else the leader has had to go a step past this maximum, or as far
+// toward that as their own allows.
+pub spec fn Listing.has_answered(self, buyer: Name, maximum: Amount) -> Bool {
+  @lead is some(lead)
+    and @maximum_of(lead.bid.buyer) is some(leading)
+    and maximum <= leading
+    and (lead.bid.buyer == buyer or lead.price >= min(leading, maximum + @terms.step))
+}
+
 pub spec fn Listing.has_same_offers(self, other: Listing) -> Bool {
   identical(@offers, other.offers)
 }

@@ -148,6 +148,22 @@ spec fn leaders_have_moved_on(after: Listings, before: Listings, now: Moment) ->
   }
 }
 
+// Whether the bid is `first` or one that was leading, no further back in its group than it was.
+spec fn is_known(bid: Bid, before: Listings, first: Bid) -> Bool {
+  continues(bid, first)
+    or any _, was in before { was.lead is some(lead) and continues(bid, lead.bid) }
+}
+
+spec fn continues(bid: Bid, earlier: Bid) -> Bool {
+  bid.buyer == earlier.buyer and bid.group == earlier.group and bid.position >= earlier.position
+}
+
+spec fn leaders_are_known(after: Listings, before: Listings, first: Bid) -> Bool {
+  every _, listing in after {
+    if listing.lead is some(lead) { is_known(lead.bid, before, first) }
+  }
+}
+
 // `has_moved_on` for a group that has just been accepted, whose listings are all open.
 spec fn has_settled(listings: Listings, buyer: Name, choices: [Choice]) -> Bool {
   any stop in 0..=choices.size {
@@ -206,7 +222,9 @@ pub fn Market.close_expired(edit self, now: Moment) {
 pub fn Market.place(edit self, buyer: Name, choices: [Choice], now: Moment) {
   claim terminates
   claim if fails { @listings == old @listings }
-  claim if is_acceptable(old @listings, buyer, choices, now) { succeeds }
+  claim succeeds
+    == (is_acceptable(old @listings, buyer, choices, now)
+      or is_raise(old @listings, buyer, choices, now))
 
   // A bid is accepted only in time, and then it extends the deadline of its first choice.
   claim if succeeds {
@@ -236,20 +254,23 @@ pub fn Market.place(edit self, buyer: Name, choices: [Choice], now: Moment) {
   }
 
   claim leaders_have_moved_on(@listings, old @listings, now)
+  claim leaders_are_known(@listings, old @listings, new_bid(buyer, choices))
 
-  // A leader can raise their maximum, which changes no price or history.
-  claim if choices is [choice]
-      and (old @listings).get(choice.listing) is some(was)
-      and was.is_open(now)
-      and was.is_led_by(buyer) {
-    succeeds == (was.maximum_of(buyer) is some(maximum) and choice.maximum > maximum)
-      and every name, listing in @listings { (old @listings).get(name)?.history == listing.history }
+  // A bid that loses its first choice still drives the price up.
+  claim if is_acceptable(old @listings, buyer, choices, now) {
+    is_answered(@listings, buyer, choices[0])
+  }
+
+  // A raise changes no lead, price or history.
+  claim if is_raise(old @listings, buyer, choices, now) {
+    every name, listing in @listings { (old @listings).get(name)?.history == listing.history }
   }
 
   if choices is [choice] and @is_leading(buyer, choice.listing, now) {
     is_raised = loaded(edit @listings, choice.listing).raise(buyer, choice.maximum, now)
     proof leaders_stay(@listings, old @listings, now)
     if not is_raised { fail Refusal.not_raised(choice.listing) }
+    prove keeps_order(@listings, old @listings, buyer, choices)
   } else {
     proof leaders_stay(@listings, @listings, now)
     @check_group(buyer, choices, now)
@@ -296,6 +317,20 @@ spec fn is_acceptable(listings: Listings, buyer: Name, choices: [Choice], now: M
   }
 }
 
+spec fn is_raise(listings: Listings, buyer: Name, choices: [Choice], now: Moment) -> Bool {
+  choices is [choice]
+    and listings.get(choice.listing) is some(listing)
+    and not listing.is_closed
+    and now < listing.deadline
+    and listing.lead?.bid.buyer == buyer
+    and listing.maximum_of(buyer) is some(maximum)
+    and choice.maximum > maximum
+}
+
+spec fn is_answered(listings: Listings, buyer: Name, choice: Choice) -> Bool {
+  listings.get(choice.listing) is some(listing) and listing.has_answered(buyer, choice.maximum)
+}
+
 fn accept_group(edit listings: Listings, buyer: Name, choices: [Choice], now: Moment) {
   proved require is_sound(listings) and is_acceptable(listings, buyer, choices, now)
   claim is_sound(listings)
@@ -304,7 +339,9 @@ fn accept_group(edit listings: Listings, buyer: Name, choices: [Choice], now: Mo
   claim has_exact_prices(listings, old listings, buyer, choices)
   claim keeps_order(listings, old listings, buyer, choices)
   claim is_extended(listings, choices[0].listing, now)
+  claim is_answered(listings, buyer, choices[0])
   claim has_settled(listings, buyer, choices)
+  claim leaders_are_known(listings, old listings, new_bid(buyer, choices))
   claim leaders_have_moved_on(listings, old listings, now)
 
   bid = new_bid(buyer, choices)
@@ -361,9 +398,10 @@ fn ripple(edit listings: Listings, take first: Bid, now: Moment) {
   claim keeps_order(listings, old listings, (old first).buyer, [])
   claim has_exact_prices(listings, old listings, (old first).buyer, [])
   claim has_moved_on(listings, old listings, old first, now)
+  claim leaders_are_known(listings, old listings, old first)
   claim leaders_have_moved_on(listings, old listings, now)
   claim if can_bid(old listings, old first, now) {
-    is_extended(listings, (old first).group[(old first).position], now)
+    has_counted(listings, old listings, old first, now)
   }
 
   proof all_start_moving(listings, first, now)
@@ -375,9 +413,11 @@ fn ripple(edit listings: Listings, take first: Bid, now: Moment) {
     invariant has_same_offers(listings, old listings)
     invariant has_exact_prices(listings, old listings, (old first).buyer, [])
     invariant are_moving_on(listings, old listings, old first, bid, now)
+    invariant leaders_are_known(listings, old listings, old first)
+      and is_known(bid, old listings, old first)
     invariant if can_bid(old listings, old first, now) {
       (bid == old first and identical(listings, old listings))
-        or is_extended(listings, (old first).group[(old first).position], now)
+        or has_counted(listings, old listings, old first, now)
     }
 
     spec before = listings
@@ -400,6 +440,13 @@ fn contest(edit listings: Listings, take bid: Bid, now: Moment) -> Bid? {
   proved require is_sound(listings) and is_free(listings, bid) and bid.position < bid.group.size
   claim is_sound(listings)
   claim is_contest(listings, old listings, old bid, result, now)
+  claim if can_bid(old listings, old bid, now) { has_counted(listings, old listings, old bid, now) }
+  claim every buyer: Name {
+    every choice: Choice {
+      if is_answered(old listings, buyer, choice) { is_answered(listings, buyer, choice) }
+    }
+  }
+
   claim if result is some(next) {
     is_free(listings, next)
       and 0 <= leaders_moves_left(listings)
@@ -448,6 +495,14 @@ spec fn can_bid(listings: Listings, bid: Bid, now: Moment) -> Bool {
     and listing.is_open(now)
     and listing.maximum_of(bid.buyer) is some(maximum)
     and maximum >= listing.asking_price()
+}
+
+// Whether the listing that the bid was about to enter has been extended, and has answered it.
+spec fn has_counted(after: Listings, before: Listings, bid: Bid, now: Moment) -> Bool {
+  bid.group.get(bid.position) is some(name)
+    and before.get(name)?.maximum_of(bid.buyer) is some(maximum)
+    and is_extended(after, name, now)
+    and is_answered(after, bid.buyer, Choice { listing: name, maximum })
 }
 
 spec fn is_extended(listings: Listings, name: Name, now: Moment) -> Bool {
