@@ -1,5 +1,5 @@
 // Bids on groups of listings, and the ripple as outbid buyers move on.
-part proofs/market
+part promises, proofs/market
 
 import ./listing { Bid, Listing, Terms }
 import ./values { Amount, Money, Name }
@@ -20,37 +20,6 @@ pub type Market { pub readonly listings: Listings = Map() }
 
   claim is_sound(@listings)
 
-// Each leading bid has an offer in every listing of its group, and overlaps no other of its
-// buyer's.
-spec fn is_sound(listings: Listings) -> Bool {
-  every name, listing in listings {
-    if listing.lead is some(lead) {
-      lead.bid.group.get(lead.bid.position) == name
-        and has_offers(listings, lead.bid)
-        and every other, rival in listings { other == name or is_apart(rival, lead.bid) }
-    }
-  }
-}
-
-spec fn has_offers(listings: Listings, bid: Bid) -> Bool {
-  every name in bid.group {
-    if listings.get(name) is some(listing) { listing.has_offer(bid.buyer) }
-  }
-}
-
-// Whether the listing's leader is someone else, or has a group with nothing in common with this
-// one.
-spec fn is_apart(listing: Listing, bid: Bid) -> Bool {
-  if listing.lead is some(lead) and lead.bid.buyer == bid.buyer {
-    every name in bid.group { not lead.bid.group.has(name) }
-  }
-}
-
-// Whether a bid that leads nowhere could take the lead anywhere in its group.
-spec fn is_free(listings: Listings, bid: Bid) -> Bool {
-  has_offers(listings, bid) and every _, listing in listings { is_apart(listing, bid) }
-}
-
 // One item of a group.
 pub data Choice { listing: Name, maximum: Amount }
 
@@ -64,115 +33,6 @@ pub type Refusal =
   | too_low(Name, asking: Money)
   | already_in_group(Name)
   | not_raised(Name)
-
-spec fn follows(after: Listings, before: Listings, now: Moment) -> Bool {
-  every name: Name {
-    if before.get(name) is some(was) {
-      after.get(name) is some(listing) and listing.follows(was, now)
-    } else {
-      not after.has(name)
-    }
-  }
-}
-
-// Whether every maximum is one that was there before, or one that the buyer has just given.
-spec fn keeps_maximums(after: Listings, before: Listings, buyer: Name, given: [Choice]) -> Bool {
-  every name, listing in after {
-    every someone: Name {
-      if listing.maximum_of(someone) is some(maximum) {
-        (before.get(name) is some(was) and was.maximum_of(someone) == maximum)
-          or (someone == buyer and given.has(Choice { listing: name, maximum }))
-      }
-    }
-  }
-}
-
-// Whether the offers that the buyer has just given are last in line, and nobody else's has moved.
-spec fn keeps_order(after: Listings, before: Listings, buyer: Name, given: [Choice]) -> Bool {
-  every name, listing in after {
-    before.get(name) is some(was)
-      and (every choice in given {
-        choice.listing != name or listing.is_last_in_line(was, buyer, choice.maximum)
-      })
-      and every someone: Name {
-        listing.keeps_offer(was, someone)
-          or (someone == buyer and given.any(choice => choice.listing == name))
-      }
-  }
-}
-
-// Whether each listing that has been bid on has its exact price, set by the runner-up's maximum.
-spec fn has_exact_prices(after: Listings, before: Listings, buyer: Name, given: [Choice]) -> Bool {
-  every name, listing in after {
-    if before.get(name) is some(was) and listing.history.size > was.history.size {
-      listing.has_exact_price()
-        and if listing.runner_up() is some(line) {
-          was.maximum_of(line.buyer) == line.amount
-            or (line.buyer == buyer and given.has(Choice { listing: name, maximum: line.amount }))
-        }
-    }
-  }
-}
-
-// Whether the bid's listing at `index` is over, or its buyer has been outbid there.
-spec fn is_lost(after: Listings, before: Listings, bid: Bid, index: Int, now: Moment) -> Bool {
-  bid.group.get(index) is some(name)
-    and after.get(name) is some(listing)
-    and before.get(name) is some(was)
-    and (listing.is_closed or now >= listing.deadline or listing.has_outbid(was, bid.buyer))
-}
-
-spec fn is_at(other: Bid, bid: Bid, index: Int) -> Bool {
-  other.buyer == bid.buyer and other.group == bid.group and other.position == index
-}
-
-spec fn leads_at(listings: Listings, bid: Bid, index: Int) -> Bool {
-  bid.group.get(index) is some(name)
-    and listings.get(name) is some(listing)
-    and listing.lead is some(lead)
-    and is_at(lead.bid, bid, index)
-}
-
-// Whether the bid has lost each listing from where it was up to one that it now leads, or else has
-// lost all that it had left.
-spec fn has_moved_on(after: Listings, before: Listings, bid: Bid, now: Moment) -> Bool {
-  any stop in bid.position..=bid.group.size {
-    (every index in bid.position..stop { is_lost(after, before, bid, index, now) })
-      and (stop == bid.group.size or leads_at(after, bid, stop))
-  }
-}
-
-spec fn leaders_have_moved_on(after: Listings, before: Listings, now: Moment) -> Bool {
-  every _, was in before {
-    if was.lead is some(lead) { has_moved_on(after, before, lead.bid, now) }
-  }
-}
-
-// Whether the bid is `first` or one that was leading, no further back in its group than it was.
-spec fn is_known(bid: Bid, before: Listings, first: Bid) -> Bool {
-  continues(bid, first)
-    or any _, was in before { was.lead is some(lead) and continues(bid, lead.bid) }
-}
-
-spec fn continues(bid: Bid, earlier: Bid) -> Bool {
-  bid.buyer == earlier.buyer and bid.group == earlier.group and bid.position >= earlier.position
-}
-
-spec fn leaders_are_known(after: Listings, before: Listings, first: Bid) -> Bool {
-  every _, listing in after {
-    if listing.lead is some(lead) { is_known(lead.bid, before, first) }
-  }
-}
-
-// `has_moved_on` for a group that has just been accepted, whose listings are all open.
-spec fn has_settled(listings: Listings, buyer: Name, choices: [Choice]) -> Bool {
-  any stop in 0..=choices.size {
-    (every choice in choices[..stop] {
-      listings.get(choice.listing) is some(listing)
-        and listing.has_outbid_amount(buyer, choice.maximum)
-    }) and (stop == choices.size or leads_at(listings, new_bid(buyer, choices), stop))
-  }
-}
 
 // Returns none if the listings contradict each other, as when one is restored from a backup.
 pub fn Market.of(take listings: Listings) -> Market? {
@@ -306,31 +166,6 @@ fn Market.refusal(self, buyer: Name, choice: Choice, now: Moment) -> Refusal? {
   none
 }
 
-spec fn is_acceptable(listings: Listings, buyer: Name, choices: [Choice], now: Moment) -> Bool {
-  choices.size > 0 and every index, choice in choices {
-    (every earlier in 0..index { choices[earlier].listing != choice.listing })
-      and listings.get(choice.listing) is some(listing)
-      and not listing.is_closed
-      and now < listing.deadline
-      and not listing.has_offer(buyer)
-      and choice.maximum >= listing.asking_price()
-  }
-}
-
-spec fn is_raise(listings: Listings, buyer: Name, choices: [Choice], now: Moment) -> Bool {
-  choices is [choice]
-    and listings.get(choice.listing) is some(listing)
-    and not listing.is_closed
-    and now < listing.deadline
-    and listing.lead?.bid.buyer == buyer
-    and listing.maximum_of(buyer) is some(maximum)
-    and choice.maximum > maximum
-}
-
-spec fn is_answered(listings: Listings, buyer: Name, choice: Choice) -> Bool {
-  listings.get(choice.listing) is some(listing) and listing.has_answered(buyer, choice.maximum)
-}
-
 fn accept_group(edit listings: Listings, buyer: Name, choices: [Choice], now: Moment) {
   proved require is_sound(listings) and is_acceptable(listings, buyer, choices, now)
   claim is_sound(listings)
@@ -358,19 +193,6 @@ fn new_bid(buyer: Name, choices: [Choice]) -> Bid {
   claim every index, choice in choices { result.group[index] == choice.listing }
 
   Bid { buyer, group: choices.map(choice => choice.listing) }
-}
-
-// Whether the listings are as they were, but for the buyer's new offers.
-spec fn has_added(after: Listings, before: Listings, buyer: Name, choices: [Choice]) -> Bool {
-  (every name: Name { after.has(name) == before.has(name) })
-    and keeps_maximums(after, before, buyer, choices)
-    and keeps_order(after, before, buyer, choices)
-    and every name, listing in after {
-      before.get(name) is some(was)
-        and listing.looks_like(was)
-        and (every other: Name { not was.has_offer(other) or listing.has_offer(other) })
-        and (listing.has_offer(buyer) or not choices.any(choice => choice.listing == name))
-    }
 }
 
 fn add_offers(edit listings: Listings, buyer: Name, choices: [Choice]) {
@@ -471,42 +293,6 @@ fn drop_offers(edit listings: Listings, bid: Bid) {
 
     loaded(edit listings, name).remove_offer(bid.buyer)
   }
-}
-
-// Whether the listings are as they were, but for offers that are gone.
-spec fn has_dropped(after: Listings, before: Listings) -> Bool {
-  (every name: Name { after.has(name) == before.has(name) }) and every name, listing in after {
-    before.get(name) is some(was)
-      and listing.looks_like(was)
-      and every buyer: Name { listing.keeps_offer(was, buyer) }
-  }
-}
-
-spec fn moves_left(bid: Bid) -> Int { max(bid.group.size - bid.position, 0) }
-
-spec fn leaders_moves_left(listings: Listings) -> Int {
-  listings.values()
-    .sum(listing => if listing.lead is some(lead) { moves_left(lead.bid) } else { 0 })
-}
-
-spec fn can_bid(listings: Listings, bid: Bid, now: Moment) -> Bool {
-  bid.position < bid.group.size
-    and listings.get(bid.group[bid.position]) is some(listing)
-    and listing.is_open(now)
-    and listing.maximum_of(bid.buyer) is some(maximum)
-    and maximum >= listing.asking_price()
-}
-
-// Whether the listing that the bid was about to enter has been extended, and has answered it.
-spec fn has_counted(after: Listings, before: Listings, bid: Bid, now: Moment) -> Bool {
-  bid.group.get(bid.position) is some(name)
-    and before.get(name)?.maximum_of(bid.buyer) is some(maximum)
-    and is_extended(after, name, now)
-    and is_answered(after, bid.buyer, Choice { listing: name, maximum })
-}
-
-spec fn is_extended(listings: Listings, name: Name, now: Moment) -> Bool {
-  listings.get(name) is some(listing) and listing.deadline >= now + listing.terms.extension
 }
 
 fn loaded(listings: Listings, name: Name) -> edit Listing {

@@ -1,5 +1,55 @@
-// Why every outbid buyer ends up at the right listing. None of this is built into the program.
+// The steps behind market.stet's claims. None of this is built into the program.
 part of market
+
+// Whether a bid that leads nowhere could take the lead anywhere in its group.
+spec fn is_free(listings: Listings, bid: Bid) -> Bool {
+  has_offers(listings, bid) and every _, listing in listings { is_apart(listing, bid) }
+}
+
+// Whether the listings are as they were, but for the buyer's new offers.
+spec fn has_added(after: Listings, before: Listings, buyer: Name, choices: [Choice]) -> Bool {
+  (every name: Name { after.has(name) == before.has(name) })
+    and keeps_maximums(after, before, buyer, choices)
+    and keeps_order(after, before, buyer, choices)
+    and every name, listing in after {
+      before.get(name) is some(was)
+        and listing.looks_like(was)
+        and (every other: Name { not was.has_offer(other) or listing.has_offer(other) })
+        and (listing.has_offer(buyer) or not choices.any(choice => choice.listing == name))
+    }
+}
+
+// Whether the listings are as they were, but for offers that are gone.
+spec fn has_dropped(after: Listings, before: Listings) -> Bool {
+  (every name: Name { after.has(name) == before.has(name) }) and every name, listing in after {
+    before.get(name) is some(was)
+      and listing.looks_like(was)
+      and every buyer: Name { listing.keeps_offer(was, buyer) }
+  }
+}
+
+spec fn moves_left(bid: Bid) -> Int { max(bid.group.size - bid.position, 0) }
+
+spec fn leaders_moves_left(listings: Listings) -> Int {
+  listings.values()
+    .sum(listing => if listing.lead is some(lead) { moves_left(lead.bid) } else { 0 })
+}
+
+spec fn can_bid(listings: Listings, bid: Bid, now: Moment) -> Bool {
+  bid.position < bid.group.size
+    and listings.get(bid.group[bid.position]) is some(listing)
+    and listing.is_open(now)
+    and listing.maximum_of(bid.buyer) is some(maximum)
+    and maximum >= listing.asking_price()
+}
+
+// Whether the listing that the bid was about to enter has been extended, and has answered it.
+spec fn has_counted(after: Listings, before: Listings, bid: Bid, now: Moment) -> Bool {
+  bid.group.get(bid.position) is some(name)
+    and before.get(name)?.maximum_of(bid.buyer) is some(maximum)
+    and is_extended(after, name, now)
+    and is_answered(after, bid.buyer, Choice { listing: name, maximum })
+}
 
 spec fn has_same_offers(after: Listings, before: Listings) -> Bool {
   (every name: Name { after.has(name) == before.has(name) }) and every name, listing in after {
