@@ -227,6 +227,7 @@ fn winning_price(winner: Offer, loser: Offer, step: Amount) -> Amount {
 // Bids for a buyer who has made an offer, against the leader. Returns whichever of the two is left
 // without the lead. The history gets the last step of each, and not all the steps on the way there.
 pub fn Listing.enter(edit self, take bid: Bid, now: Moment) -> Bid? {
+  proved require @has_offer(bid.buyer)
   claim identical(@offers, old @offers) and @follows(old self, now)
   claim if old @is_closed or now >= old @deadline {
     identical(self, old self) and result == old bid

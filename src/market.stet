@@ -36,6 +36,8 @@ pub type Refusal =
 
 // Returns none if the listings contradict each other, as when one is restored from a backup.
 pub fn Market.of(take listings: Listings) -> Market? {
+  claim if result is some(market) { identical(market.listings, old listings) }
+
   // For a buyer and a listing in one of their groups, the listing which that group leads.
   var led = Map<(Name, Name), Name>()
   for name, listing in listings {
@@ -71,8 +73,11 @@ pub fn Market.close_expired(edit self, now: Moment) {
       and listing.lead == was.lead
       and listing.history == was.history
       and listing.deadline == was.deadline
-      and every buyer: Name { listing.maximum_of(buyer) == was.maximum_of(buyer) }
+      and listing.terms == was.terms
+      and listing.has_same_offers(was)
   }
+
+  claim every name, _ in @listings { (old @listings).has(name) }
 
   for _, edit listing in @listings { listing.close_if_expired(now) }
 }
@@ -80,7 +85,9 @@ pub fn Market.close_expired(edit self, now: Moment) {
 // Accepts a bid on all of its choices or refuses it on all, and then follows the ripple to its end.
 // A bid on just a listing that the buyer leads raises their maximum there, and keeps their group.
 pub fn Market.place(edit self, buyer: Name, choices: [Choice], now: Moment) {
+  proved require holds_ripple(@listings, choices.map(choice => choice.listing))
   claim terminates
+  claim never panics except [Listing.record_offer]  // That counts tickets, up to 2^63.
   claim if fails { @listings == old @listings }
   claim succeeds
     == (is_acceptable(old @listings, buyer, choices, now)
@@ -168,6 +175,7 @@ fn Market.refusal(self, buyer: Name, choice: Choice, now: Moment) -> Refusal? {
 
 fn accept_group(edit listings: Listings, buyer: Name, choices: [Choice], now: Moment) {
   proved require is_sound(listings) and is_acceptable(listings, buyer, choices, now)
+  proved require holds_ripple(listings, [])
   claim is_sound(listings)
   claim follows(listings, old listings, now)
   claim keeps_maximums(listings, old listings, buyer, choices)
@@ -197,7 +205,9 @@ fn new_bid(buyer: Name, choices: [Choice]) -> Bid {
 
 fn add_offers(edit listings: Listings, buyer: Name, choices: [Choice]) {
   proved require every index, choice in choices {
-    every earlier in 0..index { choices[earlier].listing != choice.listing }
+    listings.get(choice.listing) is some(listing)
+      and choice.maximum >= listing.asking_price()
+      and every earlier in 0..index { choices[earlier].listing != choice.listing }
   }
 
   claim has_added(listings, old listings, buyer, choices)
@@ -215,6 +225,7 @@ fn ripple(edit listings: Listings, take first: Bid, now: Moment) {
   proved require is_sound(listings)
     and is_free(listings, first)
     and first.position <= first.group.size
+  proved require holds_ripple(listings, []) and holds_group(listings, first)
   claim is_sound(listings)
   claim follows(listings, old listings, now)
   claim keeps_order(listings, old listings, (old first).buyer, [])
@@ -231,6 +242,7 @@ fn ripple(edit listings: Listings, take first: Bid, now: Moment) {
   while bid.position < bid.group.size {
     decreases moves_left(bid) + leaders_moves_left(listings)
     invariant is_sound(listings) and is_free(listings, bid)
+    invariant holds_ripple(listings, []) and holds_group(listings, bid)
     invariant follows(listings, old listings, now)
     invariant has_same_offers(listings, old listings)
     invariant has_exact_prices(listings, old listings, (old first).buyer, [])
@@ -260,7 +272,8 @@ fn ripple(edit listings: Listings, take first: Bid, now: Moment) {
 // Enters a bid at the listing that it has reached, and moves the loser on to their next one.
 fn contest(edit listings: Listings, take bid: Bid, now: Moment) -> Bid? {
   proved require is_sound(listings) and is_free(listings, bid) and bid.position < bid.group.size
-  claim is_sound(listings)
+  proved require holds_ripple(listings, []) and holds_group(listings, bid)
+  claim is_sound(listings) and holds_ripple(listings, [])
   claim is_contest(listings, old listings, old bid, result, now)
   claim if can_bid(old listings, old bid, now) { has_counted(listings, old listings, old bid, now) }
   claim every buyer: Name {
@@ -271,6 +284,7 @@ fn contest(edit listings: Listings, take bid: Bid, now: Moment) -> Bid? {
 
   claim if result is some(next) {
     is_free(listings, next)
+      and holds_group(listings, next)
       and 0 <= leaders_moves_left(listings)
       and moves_left(next) + leaders_moves_left(listings)
         < moves_left(old bid) + leaders_moves_left(old listings)
@@ -284,7 +298,7 @@ fn contest(edit listings: Listings, take bid: Bid, now: Moment) -> Bid? {
 
 // The bid has lost everywhere, so its buyer is free to bid on these listings again.
 fn drop_offers(edit listings: Listings, bid: Bid) {
-  proved require is_sound(listings) and is_free(listings, bid)
+  proved require is_sound(listings) and is_free(listings, bid) and holds_group(listings, bid)
   claim is_sound(listings) and has_dropped(listings, old listings)
 
   for name in bid.group {

@@ -164,3 +164,13 @@ spec fn is_answered(listings: Listings, buyer: Name, choice: Choice) -> Bool {
 spec fn is_extended(listings: Listings, name: Name, now: Moment) -> Bool {
   listings.get(name) is some(listing) and listing.deadline >= now + listing.terms.extension
 }
+
+// Whether these are all the listings that a ripple could reach: the whole group of each leader who
+// can still be outbid. Only the `named` ones may be missing, since a bid on those is then refused.
+pub spec fn holds_ripple(listings: Listings, named: [Name]) -> Bool {
+  every _, listing in listings {
+    if not listing.is_closed and listing.lead is some(lead) {
+      every member in lead.bid.group { listings.has(member) or named.has(member) }
+    }
+  }
+}

@@ -12,7 +12,7 @@ import bytes { Bytes }
 import file_changes
 import io
 import ./listing { Listing }
-import ./market { Market, Refusal }
+import ./market { Market, Refusal, holds_ripple }
 import ./values { Name }
 
 pub type Store { folder: Path }
@@ -171,6 +171,8 @@ type Turn { market: Market, locks: List<io.Lock> }
 // What else has to be locked is only known for sure under the locks. If there's more, this lets go
 // of them all and starts again, to keep to the order. The set only grows, so that comes to an end.
 fn Store.take_turn(self, scope: Scope) -> Turn {
+  claim if succeeds and scope.has_ripple { holds_ripple(result.market.listings, scope.names) }
+
   var wanted = Set.of(scope.names)
 
   // A look with no locks nearly always finds the whole set.
@@ -229,15 +231,27 @@ fn Store.lock_in_order(self, names: Set<Name>, wait: Duration) -> List<io.Lock> 
 
 // Reads those of the listings that exist, and adds to `names` any others that the scope takes in.
 fn Store.load(self, edit names: Set<Name>, scope: Scope) -> Map<Name, Listing> {
+  claim if succeeds and scope.has_ripple { holds_ripple(result, scope.names) }
+
   var listings = Map<Name, Listing>(), unread = names.keys()
   while unread.pop() is some(name) {
+    invariant is_pending(names, listings, unread, scope.names)
+    invariant not scope.has_ripple or has_groups(names, listings)
+
     listing = @read_listing(name) else {
       if scope.names.has(name) { continue }
       fail Problem.lost(name)
     }
 
     if scope.has_ripple and not listing.is_closed and listing.lead is some(lead) {
-      for other in lead.bid.group {
+      for index, other in lead.bid.group {
+        invariant every wanted in names {
+          wanted == name or listings.has(wanted) or unread.has(wanted) or scope.names.has(wanted)
+        }
+
+        invariant has_groups(names, listings)
+          and every member in lead.bid.group[..index] { names.has(member) }
+
         if not names.has(other) {
           names.add(other)
           unread.push(other)
@@ -249,6 +263,24 @@ fn Store.load(self, edit names: Set<Name>, scope: Scope) -> Map<Name, Listing> {
   }
 
   listings
+}
+
+// Whether each name has been read, is still to be read, or is one that may be missing.
+spec fn is_pending(
+  names: Set<Name>,
+  listings: Map<Name, Listing>,
+  unread: [Name],
+  named: [Name],
+) -> Bool {
+  every name in names { listings.has(name) or unread.has(name) or named.has(name) }
+}
+
+spec fn has_groups(names: Set<Name>, listings: Map<Name, Listing>) -> Bool {
+  every _, listing in listings {
+    if not listing.is_closed and listing.lead is some(lead) {
+      every member in lead.bid.group { names.has(member) }
+    }
+  }
 }
 
 fn Store.read_listing(self, name: Name) -> Listing? {

@@ -28,6 +28,10 @@ spec fn has_dropped(after: Listings, before: Listings) -> Bool {
   }
 }
 
+spec fn holds_group(listings: Listings, bid: Bid) -> Bool {
+  every name in bid.group { listings.has(name) }
+}
+
 spec fn moves_left(bid: Bid) -> Int { max(bid.group.size - bid.position, 0) }
 
 spec fn leaders_moves_left(listings: Listings) -> Int {
