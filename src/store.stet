@@ -12,7 +12,7 @@ import bytes { Bytes }
 import file_changes
 import io
 import ./listing { Listing }
-import ./market { Market, Refusal, holds_ripple }
+import ./market { Listings, Market, Refusal, holds_ripple }
 import ./values { Name }
 
 pub type Store { folder: Path }
@@ -139,6 +139,15 @@ pub fn Store.change<T: Owned>(
 }
 
 fn Store.save_changes(self, before: Market, after: Market) {
+  claim before Store.apply(_, entry) { is_journaled(entry) }
+
+  // One entry has the new state of every listing that changed.
+  claim before Store.apply(_, entry) {
+    every name, listing in after.listings {
+      before.listings.get(name) == listing or entry.listings.get(name) == listing
+    }
+  }
+
   var changed = Map<Name, Listing>()
   for name, listing in after.listings {
     if before.listings.get(name) != listing { changed[name] = listing }
@@ -159,6 +168,11 @@ fn Store.save_changes(self, before: Market, after: Market) {
   }
 }
 
+// Whether the last save was of this whole entry, and succeeded.
+spec fn is_journaled(entry: Entry) -> Bool {
+  last io.save_private(_, saved) returned _ and saved == bytes.encode(entry)
+}
+
 // An entry is named for its first listing, whose lock keeps anyone else from using that name.
 fn Store.path_of(self, entry: Entry) -> Path {
   first = entry.listings.keys().min() else panic("an entry has a listing")
@@ -173,6 +187,17 @@ type Turn { market: Market, locks: List<io.Lock> }
 fn Store.take_turn(self, scope: Scope) -> Turn {
   claim if succeeds and scope.has_ripple { holds_ripple(result.market.listings, scope.names) }
 
+  // Each listing that's returned or repaired was in the last set to be locked.
+  claim if succeeds {
+    last Store.lock_in_order(_, names, _) returned _ and is_within(result.market.listings, names)
+  }
+
+  claim before Store.apply(_, entry) {
+    last Store.lock_in_order(_, names, _) returned _ and is_within(entry.listings, names)
+  }
+
+  claim before Store.apply(_, entry) { is_journaled(entry) }
+
   var wanted = Set.of(scope.names)
 
   // A look with no locks nearly always finds the whole set.
@@ -181,8 +206,13 @@ fn Store.take_turn(self, scope: Scope) -> Turn {
     locked = copy wanted
     locks = @lock_in_order(locked, scope.wait)
     abandoned = @abandoned_entries(locked)
-    for entry in abandoned { wanted.extend(entry.listings.keys()) }
-    if wanted.size > locked.size { continue }
+    for index, entry in abandoned {
+      invariant every earlier in abandoned[..index] { is_within(earlier.listings, wanted) }
+
+      wanted.extend(entry.listings.keys())
+    }
+
+    if not locked.has_all(wanted) { continue }
 
     for entry in abandoned {
       // Its author's save may not have reached the disk, and part of a change mustn't get there
@@ -192,7 +222,7 @@ fn Store.take_turn(self, scope: Scope) -> Turn {
     }
 
     listings = @load(edit wanted, scope)
-    if wanted.size > locked.size { continue }
+    if not locked.has_all(wanted) { continue }
     market = Market.of(listings) else fail Problem.inconsistent
     return Turn { market, locks }
   }
@@ -217,6 +247,8 @@ fn Store.read_journal(self) -> List<Entry> {
 
 // Every command takes its locks in order of name, so no two can each wait for the other.
 fn Store.lock_in_order(self, names: Set<Name>, wait: Duration) -> List<io.Lock> {
+  claim if succeeds { result.size == names.size }
+
   var locks = List<io.Lock>()
   for name in names.keys().sorted() {
     lock = io.lock("{@folder}/private/locks/{name}", wait) catch io.Error { reason: :busy, .. } {
@@ -232,9 +264,11 @@ fn Store.lock_in_order(self, names: Set<Name>, wait: Duration) -> List<io.Lock> 
 // Reads those of the listings that exist, and adds to `names` any others that the scope takes in.
 fn Store.load(self, edit names: Set<Name>, scope: Scope) -> Map<Name, Listing> {
   claim if succeeds and scope.has_ripple { holds_ripple(result, scope.names) }
+  claim if succeeds { is_within(result, names) }
 
   var listings = Map<Name, Listing>(), unread = names.keys()
   while unread.pop() is some(name) {
+    invariant is_within(listings, names) and every other in unread { names.has(other) }
     invariant is_pending(names, listings, unread, scope.names)
     invariant not scope.has_ripple or has_groups(names, listings)
 
@@ -245,6 +279,9 @@ fn Store.load(self, edit names: Set<Name>, scope: Scope) -> Map<Name, Listing> {
 
     if scope.has_ripple and not listing.is_closed and listing.lead is some(lead) {
       for index, other in lead.bid.group {
+        invariant is_within(listings, names)
+          and names.has(name)
+          and every later in unread { names.has(later) }
         invariant every wanted in names {
           wanted == name or listings.has(wanted) or unread.has(wanted) or scope.names.has(wanted)
         }
@@ -265,17 +302,16 @@ fn Store.load(self, edit names: Set<Name>, scope: Scope) -> Map<Name, Listing> {
   listings
 }
 
+spec fn is_within(listings: Listings, names: Set<Name>) -> Bool {
+  every name, _ in listings { names.has(name) }
+}
+
 // Whether each name has been read, is still to be read, or is one that may be missing.
-spec fn is_pending(
-  names: Set<Name>,
-  listings: Map<Name, Listing>,
-  unread: [Name],
-  named: [Name],
-) -> Bool {
+spec fn is_pending(names: Set<Name>, listings: Listings, unread: [Name], named: [Name]) -> Bool {
   every name in names { listings.has(name) or unread.has(name) or named.has(name) }
 }
 
-spec fn has_groups(names: Set<Name>, listings: Map<Name, Listing>) -> Bool {
+spec fn has_groups(names: Set<Name>, listings: Listings) -> Bool {
   every _, listing in listings {
     if not listing.is_closed and listing.lead is some(lead) {
       every member in lead.bid.group { names.has(member) }
