@@ -4,6 +4,12 @@
 - **Who is a buyer?** The spec has no sign-in. A buyer is the name given on the command line, and
   the market's files belong to one Unix account. Whoever can run commands as that account can bid
   under any name, and can read the maximums from the files.
+- **May a refused raise give away the leader's maximum?** A bid under the leader's name is refused
+  without a trace up to their maximum, and accepted above it, so whoever can use that name can find
+  the maximum by trying amounts. We take a command under my name to be me. The alternative is to
+  answer "accepted" to both and keep the higher amount, but then a leader who tried to lower their
+  maximum could pay more than the one that was last accepted. Decide this before putting the program
+  behind a kiosk or a wrapper that hides the files but lets people type any name.
 - **When is a group's later item "accepted"?** We take it to be when the group was accepted, and not
   when the ripple reaches the item. So a group that arrives late at an item can take it from a newer
   bid with the same maximum.

@@ -24,6 +24,9 @@ lastbid close                        # only closes expired auctions, as from cro
 - The market is the folder `--market`, `$MARKET` or ./market, on a local disk. Results appear in its
   results/NAME.txt for anyone to read. The maximums are in private/, which only the Unix account that
   runs the market can open. **Buyers' names are taken on trust.**
+- **Whoever can bid under a leader's name can find that leader's maximum.** A raise is refused
+  without a trace up to the maximum, and accepted above it. Other replies to a bid under someone's
+  name tell which listings are in their group, but not their maximums.
 
 | Exit code | Meaning |
 |-|-|

@@ -38,9 +38,17 @@ pub fn Model.random_request(self, edit rng: random.Rng) -> Request {
 
 pub fn Model.leading_buyer(self, item: Int) -> Int? { @groups[try @auctions[item].leader].buyer }
 
+// Whether any group of the buyer's has got as far as this item.
+pub fn Model.has_come_to(self, buyer: Int, item: Int) -> Bool {
+  @groups.any(
+    group => group.buyer == buyer
+      and group.wishes.first_items(group.at + 1).any(wish => wish.item == item)
+  )
+}
+
 fn Model.wish(self, group: Int) -> Wish { @groups[group].wishes[@groups[group].at] }
 
-fn Model.least_bid(self, item: Int) -> Int {
+pub fn Model.least_bid(self, item: Int) -> Int {
   if @auctions[item].leader is none { opening } else { @auctions[item].price + step }
 }
 
