@@ -1,4 +1,6 @@
 // One auction, and the automatic bidding in it. Only this module can read a maximum.
+part proofs/listing
+
 import bytes { Bytes }
 import ./values { Amount, Money, Name }
 

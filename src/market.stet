@@ -1,7 +1,7 @@
 // Bids on groups of listings, and the ripple as outbid buyers move on.
-part promises, proofs/market
+part promises, privacy, proofs/market, proofs/privacy
 
-import ./listing { Bid, Listing, Terms }
+import ./listing { Bid, Listing, Terms, contests_agree }
 import ./values { Amount, Money, Name }
 
 pub type Listings = Map<Name, Listing>
@@ -128,9 +128,18 @@ pub fn Market.place(edit self, buyer: Name, choices: [Choice], now: Moment) {
     is_answered(@listings, buyer, choices[0])
   }
 
-  // A raise changes no lead, price or history.
+  // This is for the proof in privacy.stet.
+  claim if is_acceptable(old @listings, buyer, choices, now) {
+    has_run_group(@listings, old @listings, buyer, choices, now)
+  }
+
+  // A raise changes no lead, price or history, and extends only its own listing.
   claim if is_raise(old @listings, buyer, choices, now) {
-    every name, listing in @listings { (old @listings).get(name)?.history == listing.history }
+    every name, listing in @listings {
+      (old @listings).get(name) is some(was)
+        and listing.history == was.history
+        and (name == choices[0].listing or listing.looks_like(was))
+    }
   }
 
   if choices is [choice] and @is_leading(buyer, choice.listing, now) {
@@ -184,6 +193,7 @@ fn accept_group(edit listings: Listings, buyer: Name, choices: [Choice], now: Mo
   claim is_extended(listings, choices[0].listing, now)
   claim is_answered(listings, buyer, choices[0])
   claim has_settled(listings, buyer, choices)
+  claim has_run_group(listings, old listings, buyer, choices, now)
   claim leaders_are_known(listings, old listings, new_bid(buyer, choices))
   claim leaders_have_moved_on(listings, old listings, now)
 
@@ -192,6 +202,7 @@ fn accept_group(edit listings: Listings, buyer: Name, choices: [Choice], now: Mo
   spec start = listings
   prove listings[choices[0].listing].maximum_of(buyer) == choices[0].maximum
   ripple(edit listings, bid, now)
+  proof runs_group(listings, start, old listings, buyer, choices, now)
   proof new_bid_settles(listings, start, buyer, choices, now)
   proof leaders_move_on_from_before(listings, start, old listings, buyer, choices, now)
 }
@@ -232,12 +243,14 @@ fn ripple(edit listings: Listings, take first: Bid, now: Moment) {
   claim has_exact_prices(listings, old listings, (old first).buyer, [])
   claim has_moved_on(listings, old listings, old first, now)
   claim leaders_are_known(listings, old listings, old first)
+  claim has_rippled(listings, old listings, old first, now)
   claim leaders_have_moved_on(listings, old listings, now)
   claim if can_bid(old listings, old first, now) {
     has_counted(listings, old listings, old first, now)
   }
 
   proof all_start_moving(listings, first, now)
+  spec var stages = first_stage(listings, first, now)
   var bid = first
   while bid.position < bid.group.size {
     decreases moves_left(bid) + leaders_moves_left(listings)
@@ -246,6 +259,7 @@ fn ripple(edit listings: Listings, take first: Bid, now: Moment) {
     invariant follows(listings, old listings, now)
     invariant has_same_offers(listings, old listings)
     invariant has_exact_prices(listings, old listings, (old first).buyer, [])
+    invariant leads_to(stages, listings, bid, old listings, old first, now)
     invariant are_moving_on(listings, old listings, old first, bid, now)
     invariant leaders_are_known(listings, old listings, old first)
       and is_known(bid, old listings, old first)
@@ -258,7 +272,9 @@ fn ripple(edit listings: Listings, take first: Bid, now: Moment) {
     spec entered = bid
     next = contest(edit listings, bid, now)
     proof all_keep_moving(listings, before, old listings, old first, entered, next, now)
+    spec stages = next_stage(stages, listings, next, before, entered, old listings, old first, now)
     bid = next else {
+      proof ends_ripple(stages, listings, listings, none, old listings, old first, now)
       proof all_have_stopped(listings, listings, old listings, old first, none, now)
       return
     }
@@ -266,6 +282,7 @@ fn ripple(edit listings: Listings, take first: Bid, now: Moment) {
 
   spec before = listings
   drop_offers(edit listings, bid)
+  proof ends_ripple(stages, listings, before, bid, old listings, old first, now)
   proof all_have_stopped(listings, before, old listings, old first, bid, now)
 }
 
@@ -275,6 +292,7 @@ fn contest(edit listings: Listings, take bid: Bid, now: Moment) -> Bid? {
   proved require holds_ripple(listings, []) and holds_group(listings, bid)
   claim is_sound(listings) and holds_ripple(listings, [])
   claim is_contest(listings, old listings, old bid, result, now)
+  claim is_step(listings, old listings, old bid, result, now)
   claim if can_bid(old listings, old bid, now) { has_counted(listings, old listings, old bid, now) }
   claim every buyer: Name {
     every choice: Choice {
