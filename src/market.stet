@@ -148,7 +148,6 @@ pub fn Market.place(edit self, buyer: Name, choices: [Choice], now: Moment) {
     if not is_raised { fail Refusal.not_raised(choice.listing) }
     prove keeps_order(@listings, old @listings, buyer, choices)
   } else {
-    proof leaders_stay(@listings, @listings, now)
     @check_group(buyer, choices, now)
     accept_group(edit @listings, buyer, choices, now)
   }
@@ -202,7 +201,6 @@ fn accept_group(edit listings: Listings, buyer: Name, choices: [Choice], now: Mo
   spec start = listings
   prove listings[choices[0].listing].maximum_of(buyer) == choices[0].maximum
   ripple(edit listings, bid, now)
-  proof runs_group(listings, start, old listings, buyer, choices, now)
   proof new_bid_settles(listings, start, buyer, choices, now)
   proof leaders_move_on_from_before(listings, start, old listings, buyer, choices, now)
 }
@@ -282,6 +280,9 @@ fn ripple(edit listings: Listings, take first: Bid, now: Moment) {
 
   spec before = listings
   drop_offers(edit listings, bid)
+
+  // Without this, the claim on the prices takes a long search.
+  proof prices_stay_exact(listings, before, old listings, (old first).buyer)
   proof ends_ripple(stages, listings, before, bid, old listings, old first, now)
   proof all_have_stopped(listings, before, old listings, old first, bid, now)
 }

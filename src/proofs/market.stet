@@ -124,24 +124,9 @@ spec fn are_moving_on(
   }
 }
 
-proof fn stop_at(after: Listings, start: Listings, bid: Bid, stop: Int, moving: Bid?, now: Moment) {
-  require bid.position <= stop <= bid.group.size
-    and has_reached(after, start, bid, stop, moving, now)
-  claim is_moving_on(after, start, bid, moving, now)
-}
-
 proof fn all_start_moving(start: Listings, first: Bid, now: Moment) {
   require is_sound(start) and first.position <= first.group.size
   claim are_moving_on(start, start, first, first, now)
-
-  stop_at(start, start, first, first.position, first, now)
-  prove every _, was in start {
-    if was.lead is some(lead) { is_moving_on(start, start, lead.bid, first, now) }
-  } by {
-    if was.lead is some(lead) {
-      stop_at(start, start, lead.bid, lead.bid.position, first, now)
-    }
-  }
 }
 
 // A contest leaves a bid where it had stopped, or else the bid has just lost that listing.
@@ -166,9 +151,6 @@ proof fn keeps_moving(
     prove every index in bid.position..stop { is_lost(after, start, bid, index, now) }
     if stop < bid.group.size and next is some(loser) and is_at(loser, bid, stop + 1) {
       prove is_lost(after, start, bid, stop, now)
-      stop_at(after, start, bid, stop + 1, next, now)
-    } else {
-      stop_at(after, start, bid, stop, next, now)
     }
   }
 }
@@ -245,12 +227,6 @@ proof fn leaders_stay(after: Listings, before: Listings, now: Moment) {
   }
 
   claim leaders_have_moved_on(after, before, now)
-
-  prove every _, was in before {
-    if was.lead is some(lead) { has_moved_on(after, before, lead.bid, now) }
-  } by {
-    if was.lead is some(lead) { prove leads_at(after, lead.bid, lead.bid.position) }
-  }
 }
 
 // A ripple starts once the new offers are added. These two restate its end for a whole bid.
@@ -296,4 +272,9 @@ proof fn leaders_move_on_from_before(
       }
     }
   }
+}
+
+proof fn prices_stay_exact(after: Listings, before: Listings, start: Listings, buyer: Name) {
+  require has_dropped(after, before) and has_exact_prices(before, start, buyer, [])
+  claim has_exact_prices(after, start, buyer, [])
 }

@@ -115,21 +115,6 @@ proof fn ends_ripple(
     and is_over(last)
     and look_alike(after, end)
   claim has_rippled(after, start, first, now)
-
-  prove is_ripple(Chain { stages }, after, start, first, now)
-}
-
-proof fn runs_group(
-  after: Listings,
-  start: Listings,
-  before: Listings,
-  buyer: Name,
-  choices: [Choice],
-  now: Moment,
-) {
-  require has_added(start, before, buyer, choices)
-    and has_rippled(after, start, new_bid(buyer, choices), now)
-  claim has_run_group(after, before, buyer, choices, now)
 }
 
 // Whether no asking price in `listings` is above the one in `end`.
@@ -197,8 +182,8 @@ proof fn chains_agree(stages: [Stage], twin: [Stage], index: Int, end: Listings,
   decreases stages.size - index
   claim look_alike(end, twin[twin.size - 1].listings)
 
-  prove if index + 1 < stages.size { not is_over(stages[index].bid) }
-  prove if index + 1 < twin.size { not is_over(twin[index].bid) }
+  // Both chains have the same bid here, so neither can end before the other.
+  prove (index + 1 < stages.size) == (index + 1 < twin.size)
 
   if index + 1 < stages.size and stages[index].bid is some(bid) {
     (next, twin_next) = (stages[index + 1], twin[index + 1])
