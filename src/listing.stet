@@ -168,6 +168,12 @@ pub fn Listing.close_if_expired(edit self, now: Moment) {
 
 // The least that a new bid may offer.
 pub fn Listing.asking_price(self) -> Money {
+  claim if @lead is some(lead) {
+    result - lead.price == @terms.step
+  } else {
+    result == @terms.opening
+  }
+
   if @lead is some(lead) { lead.price + @terms.step } else { @terms.opening }
 }
 

@@ -269,9 +269,13 @@ fn ripple(edit listings: Listings, take first: Bid, now: Moment) {
     spec before = listings
     spec entered = bid
     next = contest(edit listings, bid, now)
+
+    // Without this, the claim on the prices takes a long search.
+    proof prices_carry_over(listings, before, old listings, (old first).buyer, now)
     proof all_keep_moving(listings, before, old listings, old first, entered, next, now)
     spec stages = next_stage(stages, listings, next, before, entered, old listings, old first, now)
     bid = next else {
+      proof dropping_keeps_the_rest(listings, listings, old listings, old first, now)
       proof ends_ripple(stages, listings, listings, none, old listings, old first, now)
       proof all_have_stopped(listings, listings, old listings, old first, none, now)
       return
@@ -281,8 +285,7 @@ fn ripple(edit listings: Listings, take first: Bid, now: Moment) {
   spec before = listings
   drop_offers(edit listings, bid)
 
-  // Without this, the claim on the prices takes a long search.
-  proof prices_stay_exact(listings, before, old listings, (old first).buyer)
+  proof dropping_keeps_the_rest(listings, before, old listings, old first, now)
   proof ends_ripple(stages, listings, before, bid, old listings, old first, now)
   proof all_have_stopped(listings, before, old listings, old first, bid, now)
 }
@@ -294,6 +297,7 @@ fn contest(edit listings: Listings, take bid: Bid, now: Moment) -> Bid? {
   claim is_sound(listings) and holds_ripple(listings, [])
   claim is_contest(listings, old listings, old bid, result, now)
   claim is_step(listings, old listings, old bid, result, now)
+  claim has_exact_prices(listings, old listings, (old bid).buyer, [])
   claim if can_bid(old listings, old bid, now) { has_counted(listings, old listings, old bid, now) }
   claim every buyer: Name {
     every choice: Choice {

@@ -65,6 +65,7 @@ spec fn keeps_order(after: Listings, before: Listings, buyer: Name, given: [Choi
 
 // Whether each listing that has been bid on has its exact price, set by the runner-up's maximum.
 spec fn has_exact_prices(after: Listings, before: Listings, buyer: Name, given: [Choice]) -> Bool {
+  opaque
   every name, listing in after {
     if before.get(name) is some(was) and listing.history.size > was.history.size {
       listing.has_exact_price()
@@ -98,6 +99,7 @@ spec fn leads_at(listings: Listings, bid: Bid, index: Int) -> Bool {
 // Whether the bid has lost each listing from where it was up to one that it now leads, or else has
 // lost all that it had left.
 spec fn has_moved_on(after: Listings, before: Listings, bid: Bid, now: Moment) -> Bool {
+  opaque
   any stop in bid.position..=bid.group.size {
     (every index in bid.position..stop { is_lost(after, before, bid, index, now) })
       and (stop == bid.group.size or leads_at(after, bid, stop))
@@ -105,6 +107,7 @@ spec fn has_moved_on(after: Listings, before: Listings, bid: Bid, now: Moment) -
 }
 
 spec fn leaders_have_moved_on(after: Listings, before: Listings, now: Moment) -> Bool {
+  opaque
   every _, was in before {
     if was.lead is some(lead) { has_moved_on(after, before, lead.bid, now) }
   }

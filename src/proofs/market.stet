@@ -63,6 +63,7 @@ spec fn has_same_offers(after: Listings, before: Listings) -> Bool {
 
 // What one contest does. `bid` entered it, and `next` is the loser, moved on by one listing.
 spec fn is_contest(after: Listings, before: Listings, bid: Bid, next: Bid?, now: Moment) -> Bool {
+  opaque
   name = bid.group.get(bid.position) else return false
   was = before.get(name) else return false
   listing = after.get(name) else return false
@@ -274,7 +275,34 @@ proof fn leaders_move_on_from_before(
   }
 }
 
-proof fn prices_stay_exact(after: Listings, before: Listings, start: Listings, buyer: Name) {
-  require has_dropped(after, before) and has_exact_prices(before, start, buyer, [])
+// What holds after the last contest still holds once the loser's offers are dropped.
+proof fn dropping_keeps_the_rest(
+  after: Listings,
+  before: Listings,
+  start: Listings,
+  first: Bid,
+  now: Moment,
+) {
+  require has_dropped(after, before)
+    and has_same_offers(before, start)
+    and follows(before, start, now)
+  require has_exact_prices(before, start, first.buyer, [])
+    and leaders_are_known(before, start, first)
+  claim follows(after, start, now) and keeps_order(after, start, first.buyer, [])
+  claim has_exact_prices(after, start, first.buyer, []) and leaders_are_known(after, start, first)
+  claim if has_counted(before, start, first, now) { has_counted(after, start, first, now) }
+}
+
+proof fn prices_carry_over(
+  after: Listings,
+  before: Listings,
+  start: Listings,
+  buyer: Name,
+  now: Moment,
+) {
+  require follows(after, before, now)
+    and has_same_offers(after, before)
+    and has_same_offers(before, start)
+  require has_exact_prices(after, before, buyer, []) and has_exact_prices(before, start, buyer, [])
   claim has_exact_prices(after, start, buyer, [])
 }
