@@ -37,28 +37,52 @@ lastbid close                        # only closes expired auctions, as from cro
 | 4 | The disk failed during the commit, or the output was lost. Check with `show` |
 
 ## What's proved
-These hold for the bidding rules (src/listing.stet and src/market.stet), on the listings that a
-command has loaded:
+These hold for a whole bid with its ripple (`Market.place` in src/market.stet), on the listings that
+a command has loaded and at the time that it's given:
 - A leader's price is never above their maximum, and no maximum appears but those that a buyer gave.
 - No buyer leads or has won two auctions from one group.
-- When two bids meet, the higher maximum leads, and of equal ones the earlier accepted. The price
-  goes at most one step past the maximum that was beaten.
-- A bid is accepted only if all its listings are open, and then at least the extension is left on its
-  first choice. The same is left on each listing that the ripple bids on. A refused bid changes
-  nothing, and no bid changes the leader, price, history or deadline of an expired auction.
-- A group is accepted if its listings are distinct, open and in no other group of the buyer's, and
-  each maximum meets the asking price. Its ripple comes to an end.
-- The history has no amount above the current price.
+- **The bidder, and every buyer who was leading, ends up leading the first of their remaining items
+  that they haven't lost,** unless they've lost them all. An item is lost only if it has expired, or
+  if another step is more than they offered and its leader has a higher maximum, or an equal one
+  that was accepted no later. Nobody else takes a lead.
+- A new or raised maximum goes to the back of the line for ties. Every other offer keeps its amount
+  and its place for as long as it stands.
+- No price falls. A history only gains lines, dated at the time of the bid, and has no amount above
+  the current price.
+- On each listing that's bid on, the leader pays the opening price if they're the only bidder, and
+  otherwise one step more than the runner-up's maximum, or their own maximum if that's less. A bid
+  that loses its first choice drives that price up at least as far as it would as the runner-up.
+- A group is accepted if its listings are distinct and open, the buyer has no offer standing on any
+  of them, and each maximum meets the asking price. A leader's raise is accepted if the listing is
+  open and the maximum is higher. Any other bid is refused, and changes nothing.
+- After an accepted bid, at least the extension is left on its first choice, and on each listing that
+  the ripple bids on. No bid changes the leader, price, history or deadline of an expired auction.
+- A ripple comes to an end, and can't panic unless it overflows a listing's count or table of offers.
+- **Whether a bid is accepted, and the leaders, prices, histories and deadlines that it leaves, don't
+  depend on any maximum that's still a step or more above its listing's price** (src/privacy.stet).
+  The one exception is whether a raise is accepted, as said above. This covers one bid at a time,
+  and not the printed words or how long a command takes.
+
+These hold for one command's own steps (src/store.stet):
+- A bid loads every listing that its ripple can reach, or else it's refused or fails before it bids.
+- Each listing that a command works on or repairs is in the set that it last asked to lock.
+- A change is written to the listings' files only after one journal entry with all of it is saved.
+- Closing expired auctions changes no bid, offer or deadline.
 
 ## What's checked as it runs
 Files are checked as they're loaded: a price against its maximum, and the loaded listings' groups
 against each other.
 
 ## What's only tested
-- That an outbid buyer moves on to the right item, and the exact prices. These are compared with a
-  plain model on random bids.
-- The locks, the journal, and loading every listing that a ripple can reach. So it's only tested that
-  the rules above hold across commands that race, including a bid that races with closing, and
-  through kills, power cuts and failing disks. Those are simulated at each file operation, and test/
-  runs a crowd of real processes and kills some.
-- The command line, the printed text, the result files and their permissions.
+- That the locks keep other commands out until the commit, and that the journal survives a crash.
+  So it's only tested that the rules above hold across commands that race, including a bid that
+  races with closing, and through kills, power cuts and failing disks. Fixed scenes are simulated at
+  each file operation. Random bids are raced, killed and held up by a lock, and have to act as a
+  plain model does. test/ runs a crowd of real processes and kills some.
+- The history's exact lines, and that a buyer who has lost everywhere can bid again. Random bids go
+  through the whole program, and its receipts, histories and result files are compared with the
+  model's, line by line and to the minute.
+- That what's printed or published doesn't depend on a maximum that the bidding hasn't reached. Two
+  markets get the same random bids but for those maximums, and every reply, refusal and result file
+  has to match. The test keeps each raise on the same side of the maximum before it.
+- The command line, selling, the wording of refusals, and the files' permissions.
