@@ -63,7 +63,7 @@ a command has loaded and at the time that it's given:
   The one exception is whether a raise is accepted, as said above. This covers one bid at a time,
   and not the printed words or how long a command takes.
 
-These hold for one command's own steps (src/store.stet):
+These hold for one command's own steps:
 - A bid loads every listing that its ripple can reach, or else it's refused or fails before it bids.
 - Each listing that a command works on or repairs is in the set that it last asked to lock.
 - A change is written to the listings' files only after one journal entry with all of it is saved.

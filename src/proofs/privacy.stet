@@ -7,6 +7,7 @@ spec data Stage { listings: Listings, bid: Bid? }
 spec data Chain { stages: List<Stage> }
 
 spec fn is_step(after: Listings, before: Listings, bid: Bid, next: Bid?, now: Moment) -> Bool {
+  opaque
   name = bid.group.get(bid.position) else return false
   was = before.get(name) else return false
   listing = after.get(name) else return false
