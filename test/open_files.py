@@ -2,9 +2,16 @@
 """Runs commands under a hard limit on open files, which the simulated disk doesn't have."""
 import os
 import resource
+import shutil
 import subprocess
+import time
+from pathlib import Path
 
 PROGRAM = os.environ["PROGRAM"]
+SIZE = 20
+
+# The least is enough for a command on one listing, and the most for three files for each listing.
+LIMITS = range(16, 16 + 3 * SIZE)
 
 
 def run(market, *arguments, limit=None):
@@ -36,4 +43,61 @@ def bid_after_a_group_that_nearly_fills_the_limit():
     assert receipt.startswith(f"accepted: bo leads {names[-1]}\n"), receipt
 
 
+def files(market):
+    """All that's saved, but for the locks."""
+    paths = [path for path in Path(market).rglob("*") if path.is_file()]
+    return {
+        str(path.relative_to(market)): path.read_bytes()
+        for path in paths
+        if path.parent.name != "locks"
+    }
+
+
+def under_each_limit(market, *arguments):
+    """Runs a command on a new copy of the market for each limit, and yields the limit and result."""
+    for limit in LIMITS:
+        shutil.rmtree("copy", ignore_errors=True)
+        shutil.copytree(market, "copy")
+        yield limit, run("copy", *arguments, limit=limit)
+
+
+def bid_is_finished_or_not_begun(market, *arguments):
+    """A bid needs a file for each lock and a few more. With less, it fails and changes nothing."""
+    for limit, result in under_each_limit(market, "bid", *arguments):
+        if result.returncode == 0:
+            assert result.stderr == "", (limit, result.stderr[:300])
+            assert not os.listdir("copy/private/journal"), limit
+            assert ok("copy", "show", limit=limit).splitlines() == result.stdout.splitlines()[1:]
+        else:
+            assert result.returncode == 3 and limit < SIZE + LIMITS[0], (limit, result.stderr[:300])
+            assert files("copy") == files(market), limit
+
+
+def every_result_is_written(market, command):
+    """Closing works under every limit, even where the command's own work doesn't."""
+    shutil.copytree(market, f"{market}-{command}")
+    ok(f"{market}-{command}", "close")
+    expected = files(f"{market}-{command}")
+    assert sum(name.startswith("results/") for name in expected) == SIZE
+    for limit, result in under_each_limit(market, command):
+        may_fail = command == "show" and limit < SIZE + LIMITS[0]
+        assert result.returncode in ((0, 3) if may_fail else (0,)), (limit, result.stderr[:300])
+        assert files("copy") == expected, (limit, result.stderr[:300])
+
+
+def every_limit():
+    names = sell("open", SIZE, "1h")
+    bid_is_finished_or_not_begun("open", "ann", *[f"{name}=20" for name in names])
+
+    for number, (first, second) in enumerate(zip(names, names[1:])):
+        ok("open", "bid", f"buyer{number}", f"{first}=20", f"{second}=30")
+    bid_is_finished_or_not_begun("open", "newcomer", f"{names[0]}=50")
+
+    sell("expired", SIZE, "3s")
+    time.sleep(3)
+    every_result_is_written("expired", "close")
+    every_result_is_written("expired", "show")
+
+
+every_limit()
 bid_after_a_group_that_nearly_fills_the_limit()
