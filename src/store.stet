@@ -326,13 +326,24 @@ fn Store.read_listing(self, name: Name) -> Listing? {
   listing
 }
 
+// An entry has to be applied with no more open files than it took to commit it. Otherwise no
+// command under the same limit could ever finish it.
 fn Store.apply(self, entry: Entry) {
+  @save_in_batches(entry.listings) catch io.Error { reason: :too_many, .. } {
+    for name, listing in entry.listings {
+      io.save_private("{@folder}/private/listings/{name}", bytes.encode(listing))
+    }
+  }
+
+  io.remove(@path_of(entry))
+}
+
+// A batch shares its syncs, but keeps up to 200 files open.
+fn Store.save_in_batches(self, listings: Listings) {
   folder = io.Folder.open_to_edit("{@folder}/private/listings")
   file_changes.save_many(
-    (edit batch) => for name, listing in entry.listings {
+    (edit batch) => for name, listing in listings {
       batch.stage(folder, name, file_changes.SaveOptions {}, add => add(bytes.encode(listing)))
     }
   )
-
-  io.remove(@path_of(entry))
 }
