@@ -214,6 +214,17 @@ test "a bid that can't get a lock gives up, and changes nothing" with scenarios 
   })
 }
 
+test "a show that waits for one listing doesn't make a bid on another late" with scenarios {
+  with_tool(() => {
+    _ = ok("sell a --opening 10 --for 10s")
+    _ = sell_until("z", "10:00")
+    _lock = io.lock("market/private/locks/z")
+    _show = start_command("show")
+    wait(2s)
+    expect ok("bid cy a=50").starts_with("accepted: cy leads a\n")
+  })
+}
+
 test "whatever fails, a ripple happens completely or not at all" with scenarios {
   set_time_limit(120s)
   with_tool(() => {
