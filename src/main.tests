@@ -5,7 +5,7 @@ import sim
 import tasks
 import server/scenarios {
   CommandResult, check_all_or_nothing, check_concurrent, power_loss, start_command, move_clock,
-  read_file, read_file_bytes, remove_file, run_command, wait, write_file,
+  read_file, read_file_bytes, remove_file, run_command, set_disk_fault, wait, write_file,
 }
 import ./model { Model, Request }
 
@@ -345,6 +345,25 @@ test "groups that name the same listings in opposite orders don't deadlock" with
   })
 }
 
+// The last of these wait for about three seconds.
+test "every command in a crowd gets its turn" (seed: u64) with scenarios {
+  set_time_limit(120s)
+  with_tool(() => {
+    var rng = random.new(seed), names: List<Text> = ["a", "b", "c", "d"]
+    for name in names { _ = sell_until(name, "10:00") }
+    commands = List.filled_by(40, buyer => {
+      rng.shuffle(edit names)
+      items = names.first_items(rng.below(4)).map(name => "{name}={1000 * (buyer + 1)}")
+      if items.is_empty() { "show" } else { "bid b{buyer} " + items.join(" ") }
+    })
+
+    set_disk_fault(:slow(10ms), checks_next_run: false)
+    for result in tasks.map(commands, command => run_command(command)) {
+      expect result.exit_code == 0 or result.stderr.contains("has to be at least")
+    }
+  })
+}
+
 // The bid starts in time, and is held up at each of its file operations until the deadline is past.
 test "a bid that races with closing counts and extends the deadline, or is refused" with scenarios {
   set_time_limit(120s)
@@ -676,6 +695,50 @@ test "a ripple waits for the lock of each listing that it changes" (seed: u64) w
       expect receipt(result) == expected
       if saved_listings(plain)[held] != saved[held] { expect saved_meanwhile == saved }
     }
+  })
+}
+
+fn is_locked(item: Int) -> Bool {
+  _ = io.lock("market/private/locks/i{item}", 0s) catch io.Error { reason: :busy, .. } {
+    return true
+  }
+
+  false
+}
+
+// Runs a command while one item is locked, and expects every other item's lock to be free a second
+// later, whether or not the command is still waiting.
+fn run_while_locked(command: Str, held: Int, item_count: Int) -> CommandResult {
+  (locked, result) = tasks.all(
+    () => {
+      _lock = io.lock("market/private/locks/i{held}")
+      wait(1s)
+      List.filled_by(item_count, item => item).filter(item => is_locked(item))
+    },
+    () => {
+      wait(10ms)
+      run_command(command)
+    },
+  )
+  expect locked == [held]
+  result
+}
+
+test "a command that's kept waiting for one listing holds up no other" (seed: u64) with scenarios {
+  set_time_limit(120s)
+  with_tool(() => {
+    var rng = random.new(seed), plain = sell_all(List.filled(4, 30))
+    for _ in 0..8 {
+      request = plain.random_request(edit rng)
+      expect receipt(run_while_locked(bid_command(request), rng.below(4), 4))
+        == expected_receipt(edit plain, request, 0)
+      read = if rng.below(2) == 0 { "show" } else { "show i3 i0 i2" }
+      expect run_while_locked(read, rng.below(4), 4) == run_command(read)
+    }
+
+    wait(1h)
+    expect run_while_locked("close", rng.below(4), 4) == CommandResult {}
+    expect_results(plain, 60)
   })
 }
 
