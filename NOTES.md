@@ -42,7 +42,9 @@
 - The history shows the last step of each side in a contest, and not every step on the way.
 - Names are 1 to 200 characters from a-z, 0-9, - and _, and start with a letter or a digit. Amounts
   run from 0.01 to a trillion, and `--for` and `--extension` up to 100 years. Times are shown in UTC.
-- A command waits up to 30 seconds for each locked listing, and then fails without doing anything.
-  It needs an open file for each listing that it locks, and a plain `show` locks all the open ones.
+- A command waits up to 30 seconds for its locks, and then fails without doing anything. After a
+  quarter of a second's wait for one listing, it lets go of the others until that one is free.
+- A command needs an open file for each listing that it locks, and a few more. A plain `show` locks
+  all the open ones. With too few files, it fails without doing anything.
 - A command does its own work before it closes other auctions. Trouble in that closing is reported,
   but changes only the exit code of `close`. A result file that's removed is written again.

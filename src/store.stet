@@ -27,11 +27,15 @@ pub type Problem =
 
 pub const usual_wait = 30s
 
+// How long a command waits for a listing while it keeps others locked. It's enough for a few
+// commits.
+const holding_wait = 250ms
+
 // The listings that a command locks.
 pub data Scope {
   names: List<Name>,
   has_ripple: Bool = false,  // Also lock every listing that a leader could move on to, and so on.
-  wait: Duration = usual_wait,  // How long to wait for a listing that another command has locked.
+  wait: Duration = usual_wait,  // How long to wait for listings that other commands have locked.
 }
 
 data Entry { listings: Map<Name, Listing> }
@@ -245,20 +249,36 @@ fn Store.read_journal(self) -> List<Entry> {
   entries
 }
 
-// Every command takes its locks in order of name, so no two can each wait for the other.
+// A command that's kept waiting for a listing lets go of the others until that one is free, and
+// then starts again. Otherwise it would make bids on those late.
 fn Store.lock_in_order(self, names: Set<Name>, wait: Duration) -> List<io.Lock> {
   claim if succeeds { result.size == names.size }
 
-  var locks = List<io.Lock>()
-  for name in names.keys().sorted() {
-    lock = io.lock("{@folder}/private/locks/{name}", wait) catch io.Error { reason: :busy, .. } {
-      fail Problem.busy(name)
+  give_up = Clock.monotonic() + wait
+  loop {
+    return @lock_each(names, min(wait, holding_wait)) catch Problem.busy(name) {
+      time_left = give_up - Clock.monotonic()
+      if time_left <= 0s { fail Problem.busy(name) }
+      lock = @lock(name, time_left)
+      _ = take lock
+      continue
     }
-
-    locks.push(lock)
   }
+}
 
+// Every command takes its locks in order of name, so no two can each wait for the other.
+fn Store.lock_each(self, names: Set<Name>, wait: Duration) -> List<io.Lock> {
+  claim if succeeds { result.size == names.size }
+
+  var locks = List<io.Lock>()
+  for name in names.keys().sorted() { locks.push(@lock(name, wait)) }
   locks
+}
+
+fn Store.lock(self, name: Name, wait: Duration) -> io.Lock {
+  io.lock("{@folder}/private/locks/{name}", wait) catch io.Error { reason: :busy, .. } {
+    fail Problem.busy(name)
+  }
 }
 
 // Reads those of the listings that exist, and adds to `names` any others that the scope takes in.
