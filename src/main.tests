@@ -148,6 +148,15 @@ test "a refused bid is told why" with scenarios {
   })
 }
 
+test "a mistyped name leaves no file behind" with scenarios {
+  with_tool(() => {
+    _ = sell_until("lamp", "10:00")
+    expect run_command(each("bid ann lamp=20 lmap=20", "show lmap"))
+      == refusal("there's no listing called lmap")
+    expect read_file("market/private/locks/lmap") is none
+  })
+}
+
 test "a bid that was too late is still too late when the clock is set back" with scenarios {
   with_tool(() => {
     set_up_ripple()
