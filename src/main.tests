@@ -500,6 +500,18 @@ test "a killed ripple is only finished by a command that has all of its locks" w
   })
 }
 
+test "a listing whose seller is killed after the commit is known to the next command"
+    with scenarios {
+  with_tool(() => {
+    process = start_command("sell a --opening 10 --for 1h")
+    while read_file_bytes("market/private/journal/a") is none { wait(1ms) }
+    process.signal(:kill)
+    expect process.wait_for_exit(1m) == 137
+    expect read_file_bytes("market/private/listings/a") is none
+    _ = ok(each("bid ann a=20", "show a"))
+  })
+}
+
 test "maximums can come from standard input" with scenarios {
   with_tool(() => {
     set_up_ripple()

@@ -14,13 +14,15 @@ SIZE = 20
 LIMITS = range(16, 16 + 3 * SIZE)
 
 
-def run(market, *arguments, limit=None):
+def run(market, *arguments, limit=None, input=""):
     def set_limit():
         if limit is not None:
             resource.setrlimit(resource.RLIMIT_NOFILE, (limit, limit))
 
     command = [PROGRAM, "--market", market, *arguments]
-    return subprocess.run(command, preexec_fn=set_limit, capture_output=True, text=True)
+    return subprocess.run(
+        command, preexec_fn=set_limit, input=input, capture_output=True, text=True, timeout=60
+    )
 
 
 def ok(market, *arguments, limit=None):
@@ -99,5 +101,21 @@ def every_limit():
     every_result_is_written("expired", "show")
 
 
+def unknown_names_cost_nothing():
+    """However many there are, they're plainly refused, with no file opened or made for each."""
+    listed = sell("unknown", 3, "1h")
+    paths = set(Path("unknown").rglob("*"))
+    for count in (1, 10, 1000, 1_000_000):
+        names = listed + [f"n{number}" for number in range(count)]
+        items = " ".join(f"{name}=20" for name in names)
+        bid = run("unknown", "bid", "ann", "-", limit=LIMITS[0], input=items)
+        show = run("unknown", "show", *names[:10_000], limit=LIMITS[0])
+        for result in (bid, show):
+            assert result.stderr == "lastbid: refused: there's no listing called n0\n", result.stderr
+            assert result.returncode == 1
+        assert set(Path("unknown").rglob("*")) == paths, f"{count} unknown names left files"
+
+
+unknown_names_cost_nothing()
 every_limit()
 bid_after_a_group_that_nearly_fills_the_limit()
