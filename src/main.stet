@@ -80,6 +80,7 @@ fn read_items() -> List<Text> { io.read_stdin().utf8_lossy().words().map(word =>
 
 fn bid(store: Store, buyer: Name, choices: [Choice]) -> Text {
   names = choices.map(choice => choice.listing)
+  store.check_listed(names)
   store.change(Scope { names, has_ripple: true }, (edit market, now) => {
     before = copy market
     market.place(buyer, choices, now)
@@ -88,6 +89,7 @@ fn bid(store: Store, buyer: Name, choices: [Choice]) -> Text {
 }
 
 fn show(store: Store, names: [Name]) -> Text {
+  store.check_listed(names)
   store.change(Scope { names }, (edit market, _) => {
     var text = ""
     for name in names {

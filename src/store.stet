@@ -78,6 +78,17 @@ pub fn Store.unsettled_names(self) -> List<Name> {
   names.keys()
 }
 
+// Refuses a name that isn't listed, since locking it would leave a file for good. This needs no
+// lock, as listings are only added. The journal is read first, as above.
+pub fn Store.check_listed(self, names: [Name]) {
+  journaled = @names_in_journal()
+  for name in names {
+    if not journaled.has(name) and not io.exists("{@folder}/private/listings/{name}") {
+      fail Refusal.unknown(name)
+    }
+  }
+}
+
 // The listings that need closing, a result or a repair. It takes no locks, so it's only a guess.
 pub fn Store.overdue_names(self) -> List<Name> {
   var names = @names_in_journal()
