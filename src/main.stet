@@ -4,7 +4,7 @@ import io
 import settings
 import ./closing
 import ./listing { Terms }
-import ./market { Choice, Refusal }
+import ./market { Choice, Market, Refusal }
 import ./options { BadChoice, Command, Options, Sale, parse_choices }
 import ./report
 import ./store { Problem, Scope, Store }
@@ -79,6 +79,12 @@ fn sell(store: Store, name: Name, sale: Sale) -> Text {
 fn read_items() -> List<Text> { io.read_stdin().utf8_lossy().words().map(word => Text(word)) }
 
 fn bid(store: Store, buyer: Name, choices: [Choice]) -> Text {
+  // There's no receipt unless the bid was placed, and then the changes were saved.
+  claim if succeeds { Market.place returned _ }
+  claim if succeeds {
+    after Market.place returned _ { Store.save_changes returned _ }
+  }
+
   names = choices.map(choice => choice.listing)
   store.check_listed(names)
   store.change(Scope { names, has_ripple: true }, (edit market, now) => {

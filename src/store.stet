@@ -163,6 +163,12 @@ fn Store.save_changes(self, before: Market, after: Market) {
     }
   }
 
+  // It succeeds without an entry only if nothing changed.
+  claim if succeeds {
+    Store.apply called
+      or every name, listing in after.listings { before.listings.get(name) == listing }
+  }
+
   var changed = Map<Name, Listing>()
   for name, listing in after.listings {
     if before.listings.get(name) != listing { changed[name] = listing }
@@ -244,7 +250,9 @@ fn Store.take_turn(self, scope: Scope) -> Turn {
 }
 
 fn Store.abandoned_entries(self, locked: Set<Name>) -> List<Entry> {
-  // Without this, a power cut could bring back an entry whose author died just after removing it.
+  // Otherwise a power cut could bring back an entry whose author died just after removing it.
+  claim if succeeds { io.sync returned _ }
+
   io.sync("{@folder}/private/journal")
   @read_journal().filter(entry => entry.listings.any((name, _) => locked.has(name)))
 }
@@ -280,6 +288,13 @@ fn Store.lock_in_order(self, names: Set<Name>, wait: Duration) -> List<io.Lock> 
 // Every command takes its locks in order of name, so no two can each wait for the other.
 fn Store.lock_each(self, names: Set<Name>, wait: Duration) -> List<io.Lock> {
   claim if succeeds { result.size == names.size }
+  claim if succeeds {
+    every name in names { Store.lock(name: name) returned _ }
+  }
+
+  claim before Store.lock(_, name, _) {
+    every Store.lock(_, earlier, _) returned _ { earlier <= name }
+  }
 
   var locks = List<io.Lock>()
   for name in names.keys().sorted() { locks.push(@lock(name, wait)) }
