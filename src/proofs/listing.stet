@@ -13,6 +13,9 @@ pub spec fn Listing.has_same_offers_below(self, other: Listing, floor: Money) ->
 }
 
 fn entered(listing: Listing, bid: Bid, now: Moment) -> (Listing, Bid?)? {
+  claim terminates
+  claim never panics
+
   if not listing.has_offer(bid.buyer) { return none }
   var after = copy listing
   loser = after.enter(bid, now)
