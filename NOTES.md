@@ -10,6 +10,9 @@
   answer "accepted" to both and keep the higher amount, but then a leader who tried to lower their
   maximum could pay more than the one that was last accepted. Decide this before putting the program
   behind a kiosk or a wrapper that hides the files but lets people type any name.
+- **Should a leader's raise extend the deadline?** We say yes, since it's a bid. So a leader can keep
+  an auction open for as long as they like by raising a cent at a time, with no change to the price
+  or the history. The alternative is to extend only when the history gains a line.
 - **When is a group's later item "accepted"?** We take it to be when the group was accepted, and not
   when the ripple reaches the item. So a group that arrives late at an item can take it from a newer
   bid with the same maximum.
@@ -17,6 +20,11 @@
   extended when a bid is made on it, and one that closes first is skipped.
 - **How private is a beaten maximum?** The history shows the last amount bid for an outbid buyer,
   which is their maximum. The new price would give it away in any case.
+- **Does a plain `show` have to be one consistent picture?** We say yes, so it locks every open
+  listing. It fails if they outnumber the hard limit on open files, and if it's suspended partway,
+  bids wait for it. Reading without locks would end both, but could show half of a ripple.
+- **Is the disk trusted not to change bytes?** We trust it. One flipped bit in a listing's file can
+  change a maximum unnoticed. A checksum would catch that, but needs a new format for saved files.
 
 ## Rules that must always hold
 1. I never pay more than the maximum that I gave.
@@ -31,7 +39,8 @@
 ## Other rules
 - A new bid has to be at least the opening price, or one step above the current price. A bid at the
   instant of the deadline is late. Its time is when it gets its locks, and not when it was started.
-- A group is refused whole if any item is unknown, repeated, closed or too low.
+- A group is refused whole if any item is unknown, repeated, closed or too low. An unknown item is
+  reported ahead of any other fault.
 - A group only moves forward. At each item it bids if it would take the lead or can afford another
   step, and otherwise passes without a trace. A last step may be short, to stop at a maximum.
 - A buyer's groups can't overlap. While a group leads or has won, its buyer can't bid on its other

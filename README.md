@@ -52,6 +52,7 @@ a command has loaded and at the time that it's given:
 - On each listing that's bid on, the leader pays the opening price if they're the only bidder, and
   otherwise one step more than the runner-up's maximum, or their own maximum if that's less. A bid
   that loses its first choice drives that price up at least as far as it would as the runner-up.
+  The runner-up is the last rival in the history, so not a group that passed without bidding.
 - A group is accepted if its listings are distinct and open, the buyer has no offer standing on any
   of them, and each maximum meets the asking price. A leader's raise is accepted if the listing is
   open and the maximum is higher. Any other bid is refused, and changes nothing.
@@ -65,13 +66,17 @@ a command has loaded and at the time that it's given:
 
 These hold for one command's own steps:
 - A bid loads every listing that its ripple can reach, or else it's refused or fails before it bids.
-- Each listing that a command works on or repairs is in the set that it last asked to lock.
-- A change is written to the listings' files only after one journal entry with all of it is saved.
+- Each listing that a command loads or repairs is in the set that it last asked to lock. It asks for
+  every lock in a set, in order of name. That `sell` locks the name that it adds is only tested.
+- The step that writes the listings' files (`Store.apply`) starts only after one journal entry with
+  the whole change is saved. A save succeeds without an entry only if nothing has changed.
+- A bid gets its receipt only after it has been placed and a save has then succeeded. That this save
+  is given the bid's outcome, and that the right bytes reach each file, is only tested.
 - Closing expired auctions changes no bid, offer or deadline.
 
 ## What's checked as it runs
 Files are checked as they're loaded: a price against its maximum, and the loaded listings' groups
-against each other.
+against each other. There's no checksum, so damage that keeps to those rules goes unnoticed.
 
 ## What's only tested
 - That the locks keep other commands out until the commit, and that the journal survives a crash.
@@ -79,6 +84,10 @@ against each other.
   races with closing, and through kills, power cuts and failing disks. Fixed scenes are simulated at
   each file operation. Random bids are raced, killed and held up by a lock, and have to act as a
   plain model does. test/ runs a crowd of real processes and kills some.
+- That a command which is kept waiting for one listing doesn't hold up the others, and that every
+  command in a crowd gets its turn.
+- That a bid which runs out of open files is either finished or not begun, and that auctions still
+  close. test/open_files.py tries each limit around what a command needs.
 - The history's exact lines, and that a buyer who has lost everywhere can bid again. Random bids go
   through the whole program, and its receipts, histories and result files are compared with the
   model's, line by line and to the minute.
