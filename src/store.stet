@@ -272,6 +272,9 @@ fn Store.read_journal(self) -> List<Entry> {
 // then starts again. Otherwise it would make bids on those late.
 fn Store.lock_in_order(self, names: Set<Name>, wait: Duration) -> List<io.Lock> {
   claim if succeeds { result.size == names.size }
+  claim if succeeds {
+    last Store.lock_each(_, locked, _) returned _ and locked == names
+  }
 
   give_up = Clock.monotonic() + wait
   loop {
