@@ -355,8 +355,9 @@ test "groups that name the same listings in opposite orders don't deadlock" with
 }
 
 // The last of these wait for about three seconds.
-test "every command in a crowd gets its turn" (seed: u64) with scenarios {
+test "every command in a crowd gets its turn" with scenarios {
   set_time_limit(120s)
+  seed = u64(each(0..8))
   with_tool(() => {
     var rng = random.new(seed), names: List<Text> = ["a", "b", "c", "d"]
     for name in names { _ = sell_until(name, "10:00") }
