@@ -277,6 +277,26 @@ test "a late bid holds off the closing until its extension is over" with scenari
   })
 }
 
+test "a fallback stays open while the listing before it is in overtime" with scenarios {
+  with_tool(() => {
+    for name in ["lamp", "lantern"] { _ = sell_until(name, "10:00") }
+    _ = ok("bid ann lamp=20 lantern=15")
+    wait(59m + 30s)
+    expect to_minutes(ok("bid bo lamp=12"))
+      == "accepted, but bo has been outbid\nlamp: ann leads at 13.00, ends 2027-03-01T10:01\n"
+    (_, end) = ok("show lamp").lines()[0].cut_last(' ')
+    expect ok("show").ends_with("lantern: no bids, opens at 10.00, ends {end else ""}\n")
+
+    wait(90s)
+    expect to_minutes(ok("bid bo lamp=25")) == """
+      accepted: bo leads lamp
+      lamp: bo leads at 21.00, ends 2027-03-01T10:03
+      lantern: ann leads at 10.00, ends 2027-03-01T10:03
+
+      """
+  })
+}
+
 test "a result that's removed is written again, and one that's left keeps its name" with scenarios {
   with_tool(() => {
     _ = sell_until("lamp", "09:10")
