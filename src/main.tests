@@ -633,7 +633,7 @@ fn expected_receipt(edit plain: Model, request: Request, minute: Int) -> Text? {
   }
 
   for item, auction in plain.auctions {
-    if named.has(item) or auction != before.auctions[item] {
+    if named.has(item) or auction.history != before.auctions[item].history {
       text.add(expected_status(plain, item, minute))
     }
   }

@@ -133,15 +133,16 @@ test "the market agrees with a plain model" (seed: u64) {
   var rng = random.new(seed), market = Market {}, minute = 0
   deadlines = List.filled_by(6, _ => 1 + rng.below(12))
   var plain = Model.new(deadlines)
-  terms = Terms {
-    title: "",
-    opening: dollars(model.opening),
-    step: dollars(model.step),
-    extension: 1m * model.extension,
-  }
+  for item, edit auction in plain.auctions {
+    auction.extension = 1 + rng.below(4)
+    terms = Terms {
+      title: "",
+      opening: dollars(model.opening),
+      step: dollars(model.step),
+      extension: 1m * auction.extension,
+    }
 
-  for item, deadline in deadlines {
-    market.sell(numbered(item), terms, start() + 1m * deadline, start())
+    market.sell(numbered(item), terms, start() + 1m * auction.deadline, start())
   }
 
   for turn in 0..150 {
@@ -171,6 +172,48 @@ test "the market agrees with a plain model" (seed: u64) {
           and last.buyer == lead.bid.buyer
           and last.amount == lead.price
         expect listing.history.map(bid => bid.amount).is_sorted()
+      }
+    }
+  }
+}
+
+// Each listing is of one of two kinds, and those of a kind have the same deadline and extension.
+fn two_kinds(edit rng: random.Rng) -> (Market, Map<Name, Int>) {
+  var market = Market {}, kinds = Map<Name, Int>()
+  lengths = List.filled_by(2, _ => 1m * (1 + rng.below(5)))
+  for item in 0..8 {
+    kind = rng.below(2)
+    kinds[numbered(item)] = kind
+    extension = 1m * (2 + kind)
+    market.sell(numbered(item), Terms { ..terms(), extension }, start() + lengths[kind], start())
+  }
+
+  (market, kinds)
+}
+
+// Makes a bid on one to three listings, which may be a raise and may be refused.
+fn Market.bid_at_random(edit self, edit rng: random.Rng, now: Moment) {
+  choices = List.filled_by(1 + rng.below(3), _ => {
+    name = numbered(rng.below(@listings.size))
+    maximum = Amount.of(@listings[name].asking_price() + Money(rng.below(4))) else panic("small")
+    Choice { listing: name, maximum }
+  })
+
+  @place(numbered(rng.below(12)), choices, now) catch _ {}
+}
+
+test "nothing that I'm waiting for closes before the like listing that I lead" (seed: u64) {
+  var rng = random.new(seed), now = start()
+  var (market, kinds) = two_kinds(edit rng)
+  for _ in 0..150 {
+    now += 1s * rng.below(10)
+    market.close_expired(now)
+    market.bid_at_random(edit rng, now)
+    for name, led in market.listings {
+      bid = led.lead?.bid else continue
+      if bid.group.any(item => kinds[item] != kinds[name]) { continue }
+      for later in bid.group[bid.position..] {
+        expect market.listings[later].deadline >= led.deadline
       }
     }
   }

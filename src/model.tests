@@ -14,12 +14,18 @@ data Group { buyer: Int, wishes: List<Wish>, at: Int = 0 }
 
 pub data Line { minute: Int, buyer: Int, amount: Int }
 
-pub data Auction { deadline: Int, leader: Int? = none, price: Int = 0, history: List<Line> = [] }
+pub data Auction {
+  deadline: Int,
+  extension: Int,
+  leader: Int? = none,
+  price: Int = 0,
+  history: List<Line> = [],
+}
 
 pub type Model { pub auctions: List<Auction>, groups: List<Group> = [], accepted: Int = 0 }
 
 pub fn Model.new(deadlines: [Int]) -> Model {
-  Model { auctions: deadlines.map(deadline => Auction { deadline }) }
+  Model { auctions: deadlines.map(deadline => Auction { deadline, extension }) }
 }
 
 // A buyer's bid, as pairs of an item and a maximum.
@@ -52,8 +58,28 @@ pub fn Model.least_bid(self, item: Int) -> Int {
   if @auctions[item].leader is none { opening } else { @auctions[item].price + step }
 }
 
+fn Auction.is_ending(self, now: Int) -> Bool { 0 < @deadline - now <= @extension }
+
 fn Model.extend(edit self, item: Int, now: Int) {
-  if @auctions[item].deadline - now < extension { @auctions[item].deadline = now + extension }
+  edit auction = @auctions[item]
+  if auction.is_ending(now) { auction.deadline = now + auction.extension }
+}
+
+// Takes the items that were bid on or raised. No chain of fallbacks has more links than there are
+// items, so that many passes over the groups find them all.
+fn Model.extend_fallbacks(edit self, bid_on: [Int], now: Int) {
+  var taken = bid_on.filter(item => @auctions[item].is_ending(now))
+  for _ in @auctions {
+    for group in @groups {
+      if group.wishes.get(group.at) is some(led) and taken.has(led.item) {
+        for wish in group.wishes[group.at + 1..] {
+          if @auctions[wish.item].is_ending(now) { taken.push_unique(wish.item) }
+        }
+      }
+    }
+  }
+
+  for item in taken { @extend(item, now) }
 }
 
 // Takes pairs of an item and a maximum, and returns whether the bid is accepted.
@@ -67,6 +93,7 @@ pub fn Model.bid(edit self, buyer: Int, pairs: [(Int, Int)], now: Int) -> Bool {
     at = @groups[own].at
     @groups[own].wishes[at] = wish
     @extend(wish.item, now)
+    @extend_fallbacks([wish.item], now)
     return true
   }
 
@@ -79,7 +106,9 @@ pub fn Model.bid(edit self, buyer: Int, pairs: [(Int, Int)], now: Int) -> Bool {
   }
 
   @groups.push(Group { buyer, wishes })
-  while @group_without_a_lead() is some(group) { @contest(group, now) }
+  var bid_on = List<Int>()
+  while @group_without_a_lead() is some(group) { @contest(group, edit bid_on, now) }
+  @extend_fallbacks(bid_on, now)
   true
 }
 
@@ -92,7 +121,7 @@ fn Model.group_without_a_lead(self) -> Int? {
   none
 }
 
-fn Model.contest(edit self, group: Int, now: Int) {
+fn Model.contest(edit self, group: Int, edit bid_on: List<Int>, now: Int) {
   wish = @wish(group)
   item = wish.item
   if now >= @auctions[item].deadline {
@@ -118,6 +147,7 @@ fn Model.contest(edit self, group: Int, now: Int) {
   }
 
   @extend(item, now)
+  bid_on.push(item)
 }
 
 // Adds a side's last step to the history, unless that's already the standing bid.
