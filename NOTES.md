@@ -16,8 +16,6 @@
 - **When is a group's later item "accepted"?** We take it to be when the group was accepted, and not
   when the ripple reaches the item. So a group that arrives late at an item can take it from a newer
   bid with the same maximum.
-- **Does a group extend the deadlines of items that it's only waiting for?** We say no. An item is
-  extended when a bid is made on it, and one that closes first is skipped.
 - **How private is a beaten maximum?** The history shows the last amount bid for an outbid buyer,
   which is their maximum. The new price would give it away in any case.
 - **Does a plain `show` have to be one consistent picture?** We say yes, so it locks every open
@@ -35,6 +33,8 @@
 5. A bid happens with its whole ripple or not at all, whatever else is running and whatever crashes.
    Once I'm told that it's accepted, it isn't lost.
 6. Nobody is shown my maximum unless the bidding has reached it.
+7. If my group's items were listed with the same deadline and extension, none that I'm still waiting
+   for closes before the one that I lead.
 
 ## Other rules
 - A new bid has to be at least the opening price, or one step above the current price. A bid at the
@@ -43,6 +43,9 @@
   reported ahead of any other fault.
 - A group only moves forward. At each item it bids if it would take the lead or can afford another
   step, and otherwise passes without a trace. A last step may be short, to stop at a maximum.
+- Fallbacks are extended once the ripple has ended, for whoever leads then, and even if the price has
+  passed their maximum there. An item that has closed is skipped, and so is one that isn't in its
+  last stretch, and no fallbacks are extended from either. Passing an item isn't a bid on it.
 - A buyer's groups can't overlap. While a group leads or has won, its buyer can't bid on its other
   items. Once it has lost everywhere it's over, and they can bid on any of them afresh.
 - A bid on just a listing that the buyer leads raises that maximum and keeps the group. It extends the

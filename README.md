@@ -20,6 +20,10 @@ lastbid close                        # only closes expired auctions, as from cro
 
 - `sell` takes `--for` or `--until 2027-06-04T17:00:00Z`. The step is 1.00 unless you set `--step`.
 - After a bid, at least two minutes are left before the deadline, or the seller's `--extension`.
+  A listing is in its *last stretch* while it's open and no more than its extension is left.
+- A bid or a raise in a listing's last stretch also keeps its leader's fallbacks open. Each later item
+  of their group that's in its own last stretch gets its own extension, and so on for the groups that
+  lead those. **So a deadline that moves without a bid can show that someone is waiting for that item.**
 - `bid BUYER -` reads the maximums from standard input, where other users' `ps` can't show them.
 - The market is the folder `--market`, `$MARKET` or ./market, on a local disk. Results appear in its
   results/NAME.txt for anyone to read. The maximums are in private/, which only the Unix account that

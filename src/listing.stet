@@ -160,6 +160,11 @@ pub fn Listing.new(terms: Terms, deadline: Moment) -> Listing { Listing { terms,
 // Closing is recorded, so that a clock that's set back can't reopen an auction.
 pub fn Listing.is_open(self, now: Moment) -> Bool { not @is_closed and now < @deadline }
 
+// Extending a listing leaves it in its last stretch, and changes nothing before then.
+pub fn Listing.is_in_last_stretch(self, now: Moment) -> Bool {
+  @is_open(now) and @deadline <= now + @terms.extension
+}
+
 pub fn Listing.close_if_expired(edit self, now: Moment) {
   claim identical(self, Listing { ..old self, is_closed: old @is_closed or now >= @deadline })
 
@@ -293,4 +298,8 @@ fn Listing.set_lead(edit self, take bid: Bid, price: Amount, now: Moment) {
   @extend(now)
 }
 
-fn Listing.extend(edit self, now: Moment) { @deadline = max(@deadline, now + @terms.extension) }
+pub fn Listing.extend(edit self, now: Moment) {
+  proved require @is_open(now)
+
+  @deadline = max(@deadline, now + @terms.extension)
+}

@@ -1,5 +1,5 @@
 // Bids on groups of listings, and the ripple as outbid buyers move on.
-part promises, privacy, proofs/market, proofs/privacy
+part fallbacks, promises, privacy, proofs/market, proofs/privacy
 
 import ./listing { Bid, Listing, Terms, contests_agree }
 import ./values { Amount, Money, Name }
@@ -133,15 +133,16 @@ pub fn Market.place(edit self, buyer: Name, choices: [Choice], now: Moment) {
     has_run_group(@listings, old @listings, buyer, choices, now)
   }
 
-  // A raise changes no lead, price or history, and extends only its own listing.
+  // A raise changes no lead, price or history.
   claim if is_raise(old @listings, buyer, choices, now) {
     every name, listing in @listings {
       (old @listings).get(name) is some(was)
         and listing.history == was.history
-        and (name == choices[0].listing or listing.looks_like(was))
+        and listing.lead == was.lead
     }
   }
 
+  before = copy @listings
   if choices is [choice] and @is_leading(buyer, choice.listing, now) {
     is_raised = loaded(edit @listings, choice.listing).raise(buyer, choice.maximum, now)
     proof leaders_stay(@listings, old @listings, now)
@@ -151,6 +152,8 @@ pub fn Market.place(edit self, buyer: Name, choices: [Choice], now: Moment) {
     @check_group(buyer, choices, now)
     accept_group(edit @listings, buyer, choices, now)
   }
+
+  extend_fallbacks(edit @listings, before, choices[0].listing, now)
 }
 
 fn Market.is_leading(self, buyer: Name, name: Name, now: Moment) -> Bool {

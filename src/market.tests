@@ -122,6 +122,65 @@ test "a raised maximum loses a tie with one that was accepted before the raise" 
   expect market.summary() == "a: bo 40.00, b: cy 21.00"
 }
 
+// Each listing is given by its name, the minutes that it runs and the minutes of its extension.
+fn market_of(listings: [(Name, Int, Int)]) -> Market {
+  var market = Market {}
+  for (name, length, extension) in listings {
+    market.sell(
+      name,
+      Terms { ..terms(), extension: 1m * extension },
+      start() + 1m * length,
+      start(),
+    )
+  }
+
+  market
+}
+
+fn Market.lengths(self) -> List<Duration> {
+  @listings.map((_, listing) => listing.deadline - start())
+}
+
+test "a late bid or raise extends each fallback by its own extension, and so on from there" {
+  var market = market_of([("a", 10, 2), ("b", 10, 3), ("c", 10, 4), ("d", 10, 5), ("e", 10, 2)])
+  market.bid("ann", [("a", 20), ("b", 20), ("c", 20)])
+  market.bid("bo", [("c", 20), ("d", 20), ("a", 20)])
+  market.bid("cy", [("e", 20), ("a", 20)])
+  (buyer, maximum): (Name, Amount) = each(("di", 15), ("ann", 30))
+  market.bid(buyer, [("a", maximum)], 9m)
+  expect market.lengths() == [11m, 12m, 13m, 14m, 10m]
+  expect market.listings.map((_, listing) => listing.history.size)[1..] == [0, 1, 0, 1]
+}
+
+test "fallbacks are followed only through listings in their last stretch" {
+  (length, last) = each((9, 10m), (11, 11m), (12, 10m))
+  var market = market_of([("a", 10, 2), ("b", length, 2), ("c", 10, 2)])
+  market.bid("ann", [("a", 20), ("b", 20)])
+  market.bid("bo", [("b", 20), ("c", 20)])
+  market.bid("cy", [("a", 15)], 9m)
+  expect market.lengths() == [11m, 1m * length, last]
+}
+
+test "a bid extends fallbacks from the first instant of the last stretch" {
+  var market = market_of([("a", 10, 2), ("b", 9, 2)])
+  market.bid("ann", [("a", 20), ("b", 20)])
+  market.bid("bo", [("a", 12)], 8m - 1us)
+  expect market.lengths() == [10m, 9m]
+  market.bid("bo", [("a", 15)], 8m)
+  expect market.lengths() == [10m, 10m]
+}
+
+test "a listing that a group passes without bidding, or has left behind, isn't extended" {
+  var market = market_of([("a", 10, 2), ("b", 10, 2), ("c", 10, 2), ("d", 10, 2)])
+  market.bid("bo", [("b", 50), ("d", 20)])
+  market.bid("ann", [("a", 20), ("b", 11), ("c", 20)])
+  market.bid("cy", [("b", 30)])
+  market.bid("di", [("a", 25)], 9m)
+  expect market.summary() == "a: di 21.00, b: bo 31.00, c: ann 10.00"
+  market.bid("ed", [("c", 15)], 9m + 30s)
+  expect market.lengths() == [11m, 10m, 690s, 10m]
+}
+
 fn dollars(count: Int) -> Amount {
   Amount.of(Money(count)) else panic("a test's amounts are small")
 }
