@@ -297,6 +297,22 @@ test "a fallback stays open while the listing before it is in overtime" with sce
   })
 }
 
+test "a leader who raises by a cent every minute doesn't keep the auction open" with scenarios {
+  with_tool(() => {
+    _ = sell_until("lamp", "10:00")
+    for cents in 0..5 { _ = ok("bid ann lamp=20.0{cents}") }
+    wait(59m)
+    expect to_minutes(ok("bid ann lamp=20.05")).ends_with(" ends 2027-03-01T10:01\n")
+    saved = read_file_bytes("market/private/listings/lamp")
+    wait(1m)
+    expect run_command("bid ann lamp={each("20.06", "20.05", "1")}")
+      == refusal("you've already raised on lamp in its last stretch, and nobody has bid since")
+    expect read_file_bytes("market/private/listings/lamp") == saved
+    wait(1m)
+    expect ok("show lamp").starts_with("lamp: sold to ann for 10.00")
+  })
+}
+
 test "a result that's removed is written again, and one that's left keeps its name" with scenarios {
   with_tool(() => {
     _ = sell_until("lamp", "09:10")
