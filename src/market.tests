@@ -277,3 +277,20 @@ test "nothing that I'm waiting for closes before the like listing that I lead" (
     }
   }
 }
+
+test "between two lines of a history, at most one raise there moves any deadline" (seed: u64) {
+  var rng = random.new(seed), now = start(), moves = Map<(Name, Int), Int>()
+  var (market, _) = two_kinds(edit rng)
+  for turn in 0..200 {
+    now += 1s * rng.below(10)
+    market.close_expired(now)
+    if rng.below(3) == 0 { market.bid_at_random(edit rng, now) }
+
+    name = numbered(rng.below(market.listings.size))
+    leader = copy (market.listings[name].lead else continue).bid.buyer
+    lengths = market.lengths()
+    market.bid(leader, [(name, dollars(20 + turn))], now - start()) catch _ {}
+    if market.lengths() != lengths { moves.increment((name, market.listings[name].history.size)) }
+    expect moves.all((_, count) => count == 1)
+  }
+}

@@ -14,12 +14,14 @@ data Group { buyer: Int, wishes: List<Wish>, at: Int = 0 }
 
 pub data Line { minute: Int, buyer: Int, amount: Int }
 
+// `late_raises` has the size of the history at each raise that was made in the last stretch.
 pub data Auction {
   deadline: Int,
   extension: Int,
   leader: Int? = none,
   price: Int = 0,
   history: List<Line> = [],
+  late_raises: List<Int> = [],
 }
 
 pub type Model { pub auctions: List<Auction>, groups: List<Group> = [], accepted: Int = 0 }
@@ -90,6 +92,12 @@ pub fn Model.bid(edit self, buyer: Int, pairs: [(Int, Int)], now: Int) -> Bool {
 
   if wishes is [wish] and @auctions[wish.item].leader is some(own) and @groups[own].buyer == buyer {
     if wish.maximum <= @wish(own).maximum { return false }
+    edit auction = @auctions[wish.item]
+    if auction.is_ending(now) {
+      if auction.late_raises.has(auction.history.size) { return false }
+      auction.late_raises.push(auction.history.size)
+    }
+
     at = @groups[own].at
     @groups[own].wishes[at] = wish
     @extend(wish.item, now)
