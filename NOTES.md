@@ -10,9 +10,6 @@
   answer "accepted" to both and keep the higher amount, but then a leader who tried to lower their
   maximum could pay more than the one that was last accepted. Decide this before putting the program
   behind a kiosk or a wrapper that hides the files but lets people type any name.
-- **Should a leader's raise extend the deadline?** We say yes, since it's a bid. So a leader can keep
-  an auction open for as long as they like by raising a cent at a time, with no change to the price
-  or the history. The alternative is to extend only when the history gains a line.
 - **When is a group's later item "accepted"?** We take it to be when the group was accepted, and not
   when the ripple reaches the item. So a group that arrives late at an item can take it from a newer
   bid with the same maximum.
@@ -35,6 +32,9 @@
 6. Nobody is shown my maximum unless the bidding has reached it.
 7. If my group's items were listed with the same deadline and extension, none that I'm still waiting
    for closes before the one that I lead.
+8. Raises alone can't keep an auction open: between two lines of its history, at most one raise on a
+   listing moves any deadline.
+9. Every accepted bid, a raise included, leaves at least the extension on the listing where it was made.
 
 ## Other rules
 - A new bid has to be at least the opening price, or one step above the current price. A bid at the
@@ -49,7 +49,9 @@
 - A buyer's groups can't overlap. While a group leads or has won, its buyer can't bid on its other
   items. Once it has lost everywhere it's over, and they can bid on any of them afresh.
 - A bid on just a listing that the buyer leads raises that maximum and keeps the group. It extends the
-  deadline, leaves the price and the history alone, and counts as newly accepted for ties.
+  deadline, leaves the price and the history alone, and counts as newly accepted for ties. A raise that's
+  refused as too low doesn't use up the last stretch's one raise, and a group that passes without
+  bidding doesn't give it back.
 - Bids can't be lowered or withdrawn, and listings can't be changed. A listing's name is never reused.
 - The history shows the last step of each side in a contest, and not every step on the way.
 - Names are 1 to 200 characters from a-z, 0-9, - and _, and start with a letter or a digit. Amounts

@@ -24,6 +24,8 @@ lastbid close                        # only closes expired auctions, as from cro
 - A bid or a raise in a listing's last stretch also keeps its leader's fallbacks open. Each later item
   of their group that's in its own last stretch gets its own extension, and so on for the groups that
   lead those. **So a deadline that moves without a bid can show that someone is waiting for that item.**
+- In the last stretch the leader may raise once, and then not again until the listing's history gains
+  a line. Earlier raises are unlimited.
 - `bid BUYER -` reads the maximums from standard input, where other users' `ps` can't show them.
 - The market is the folder `--market`, `$MARKET` or ./market, on a local disk. Results appear in its
   results/NAME.txt for anyone to read. The maximums are in private/, which only the Unix account that

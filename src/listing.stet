@@ -27,6 +27,8 @@ pub type Listing {
   pub readonly history: List<PublicBid> = [],
   offers: Map<Name, Offer> = Map(),
   next_ticket: Int = 0,
+  // Whether the leader has raised in the last stretch since the history's last line.
+  pub readonly has_late_raise: Bool = false,
 }
   // The leader never pays more than their maximum, or less than the opening price.
   claim if @lead is some(lead) {
@@ -188,6 +190,11 @@ pub fn Listing.is_led_by(self, buyer: Name) -> Bool {
   @lead is some(lead) and lead.bid.buyer == buyer
 }
 
+// In the last stretch, the leader gets one raise for each line of the history.
+pub fn Listing.is_out_of_raises(self, now: Moment) -> Bool {
+  @has_late_raise and @is_in_last_stretch(now)
+}
+
 // Records a buyer's maximum and its place in line, without bidding yet.
 pub fn Listing.add_offer(edit self, buyer: Name, maximum: Amount) {
   require maximum >= @asking_price()
@@ -200,10 +207,12 @@ pub fn Listing.add_offer(edit self, buyer: Name, maximum: Amount) {
 // it goes to the back of the line for ties. Returns false if it's no higher than the old one.
 pub fn Listing.raise(edit self, buyer: Name, maximum: Amount, now: Moment) -> Bool {
   require @is_open(now) and @is_led_by(buyer)
+  proved require not @is_out_of_raises(now)
   claim if result { @has_latest_offer(old self, buyer, maximum) } else { identical(self, old self) }
 
   if maximum <= @offer_of(buyer).maximum { return false }
   @record_offer(buyer, maximum)
+  if @is_in_last_stretch(now) { @has_late_raise = true }
   @extend(now)
   true
 }
@@ -295,6 +304,7 @@ fn Listing.set_lead(edit self, take bid: Bid, price: Amount, now: Moment) {
 
   @history.push(PublicBid { at: now, buyer: bid.buyer, amount: price })
   @lead = Lead { bid, price }
+  @has_late_raise = false
   @extend(now)
 }
 

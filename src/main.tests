@@ -1,4 +1,5 @@
 // These tests run the real main on a simulated machine.
+import codec
 import io
 import random
 import sim
@@ -310,6 +311,23 @@ test "a leader who raises by a cent every minute doesn't keep the auction open" 
     expect read_file_bytes("market/private/listings/lamp") == saved
     wait(1m)
     expect ok("show lamp").starts_with("lamp: sold to ann for 10.00")
+  })
+}
+
+// A file from before late raises were recorded. It ends at 10:00, and Ann has raised to 21.
+const old_lamp = "87894b795232abd6acaecb56d267ee1e00a89b14a26806026243616e6e82"
+  + "73adf2d61934080100a103cc39ad428fc219e8031e9d64de1da164064361"
+  + "6e6e846c2d232f45b84bdd4019e8031b000e27071864826e4eca9919e803"
+  + "8335418fc245dd61446c616d7043616e6e00"
+
+test "a listing that an older program saved has its late raise unused" with scenarios {
+  with_tool(() => {
+    _ = sell_until("lamp", "10:00")
+    write_file("market/private/listings/lamp", codec.from_hex(old_lamp) else panic("that's hex"))
+    wait(59m)
+    expect to_minutes(ok("bid ann lamp=22"))
+      == "accepted: ann leads lamp\nlamp: ann leads at 10.00, ends 2027-03-01T10:01\n"
+    expect run_command("bid ann lamp=23").stderr.contains("already raised")
   })
 }
 

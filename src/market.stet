@@ -33,6 +33,7 @@ pub type Refusal =
   | too_low(Name, asking: Money)
   | already_in_group(Name)
   | not_raised(Name)
+  | already_raised(Name)
 
 // Returns none if the listings contradict each other, as when one is restored from a backup.
 pub fn Market.of(take listings: Listings) -> Market? {
@@ -144,6 +145,10 @@ pub fn Market.place(edit self, buyer: Name, choices: [Choice], now: Moment) {
 
   before = copy @listings
   if choices is [choice] and @is_leading(buyer, choice.listing, now) {
+    if @listings[choice.listing].is_out_of_raises(now) {
+      fail Refusal.already_raised(choice.listing)
+    }
+
     is_raised = loaded(edit @listings, choice.listing).raise(buyer, choice.maximum, now)
     proof leaders_stay(@listings, old @listings, now)
     if not is_raised { fail Refusal.not_raised(choice.listing) }

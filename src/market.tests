@@ -181,6 +181,33 @@ test "a listing that a group passes without bidding, or has left behind, isn't e
   expect market.lengths() == [11m, 10m, 690s, 10m]
 }
 
+test "a late raise is refused after another, until that listing's history gains a line" {
+  var market = market_of([("a", 10, 2), ("b", 10, 2)])
+  market.bid("ann", [("a", 20)])
+  market.bid("bo", [("b", 20), ("a", 11)])
+  market.bid("cy", [("a", 12)])
+  market.bid("ann", [("a", 21)], 8m - 1us)
+  expect market.bid("ann", [("a", 21)], 8m) fails Refusal.not_raised("a")
+  market.bid("ann", [("a", 22)], 8m)
+  expect market.bid("ann", [("a", 23)], 8m) fails Refusal.already_raised("a")
+
+  market.bid("di", [("b", 30)], 9m)  // Bo passes a without bidding.
+  expect market.bid("ann", [("a", 23)], 9m) fails Refusal.already_raised("a")
+  market.bid("cy", [("a", 15)], 9m)
+  market.bid("ann", [("a", 23)], 10m)
+  expect market.bid("ann", [("a", 24)], 11m) fails Refusal.already_raised("a")
+  expect market.bid("ann", [("a", 24)], 12m) fails Refusal.closed("a")
+}
+
+test "setting the clock back doesn't give a late raise back" {
+  var market = market_of([("a", 10, 2)])
+  market.bid("ann", [("a", 20)])
+  market.bid("ann", [("a", 21)], 9m)
+  market.bid("ann", [("a", 22)], 1m)
+  expect market.bid("ann", [("a", 23)], 10m) fails Refusal.already_raised("a")
+  expect market.lengths() == [11m]
+}
+
 fn dollars(count: Int) -> Amount {
   Amount.of(Money(count)) else panic("a test's amounts are small")
 }

@@ -156,6 +156,7 @@ spec fn is_raise(listings: Listings, buyer: Name, choices: [Choice], now: Moment
     and not listing.is_closed
     and now < listing.deadline
     and listing.lead?.bid.buyer == buyer
+    and (not listing.has_late_raise or listing.deadline - now > listing.terms.extension)
     and listing.maximum_of(buyer) is some(maximum)
     and choice.maximum > maximum
 }

@@ -57,5 +57,7 @@ pub fn reason(refusal: Refusal) -> Text {
     :too_low(name, asking) => "a bid on {name} has to be at least {asking}"
     :already_in_group(name) => "{name} is in a group of yours that leads or has won an auction"
     :not_raised(name) => "you lead {name} already, and that's no higher than your maximum"
+    :already_raised(name) =>
+      "you've already raised on {name} in its last stretch, and nobody has bid since"
   }
 }
