@@ -1,5 +1,6 @@
 // These tests run the real main on a simulated machine.
 import codec
+import file_details
 import io
 import random
 import sim
@@ -356,6 +357,33 @@ test "a damaged listing doesn't keep the others from closing" with scenarios {
     }
 
     expect read_file("market/results/b.txt") is not none
+  })
+}
+
+// Lists i0, i1 and so on until 09:10, by copying the first one's file.
+fn sell_many(count: Int) {
+  _ = sell_until("i0", "09:10")
+  saved = read_file_bytes("market/private/listings/i0") else panic("i0 is listed")
+  for item in 1..count { write_file("market/private/listings/i{item}", saved) }
+}
+
+test "a change that can't be finished is reported once, and finished when it can be"
+    with scenarios {
+  with_tool(() => {
+    _ = sell_until("rug", "12:00")
+    sell_many(20)
+    wait(1h)
+    file_details.chmod("market/private/listings", 0o500)
+    expect run_command("show").exit_code == 0
+
+    result = run_command("show rug")
+    expect result.exit_code == 0 and result.stderr.lines().size == 1
+    expect run_command("close") == CommandResult { exit_code: 3, stderr: result.stderr }
+
+    file_details.chmod("market/private/listings", 0o700)
+    expect ok("show rug") == result.stdout
+    expect io.list_names("market/results").size == 20
+    expect io.list_names("market/private/journal").is_empty()
   })
 }
 
