@@ -6,8 +6,9 @@ import random
 import sim
 import tasks
 import server/scenarios {
-  CommandResult, check_all_or_nothing, check_concurrent, power_loss, start_command, move_clock,
-  read_file, read_file_bytes, remove_file, run_command, set_disk_fault, wait, write_file,
+  CommandResult, check_all_or_nothing, check_concurrent, main_host, power_loss, start_command,
+  move_clock, read_file, read_file_bytes, remove_file, run_command, set_disk_fault, wait,
+  write_file,
 }
 import ./model { Model, Request }
 
@@ -384,6 +385,99 @@ test "a change that can't be finished is reported once, and finished when it can
     expect ok("show rug") == result.stdout
     expect io.list_names("market/results").size == 20
     expect io.list_names("market/private/journal").is_empty()
+  })
+}
+
+// Each of these keeps a change from being finished, at a different step.
+type Obstacle = unwritable_listings | unwritable_journal | unwritable_results | held_lock
+
+// Runs a command against the obstacle. Returns its result and how often it wrote or synced.
+fn run_against(obstacle: Obstacle, command: Str) -> (CommandResult, Int) {
+  folders: List<Path> = match obstacle {
+    :unwritable_listings => ["market/private/listings"]
+    :unwritable_journal => ["market/private/journal"]
+    :unwritable_results => ["market/private/listings", "market/results"]
+    :held_lock => []
+  }
+
+  _lock = if obstacle is :held_lock { some(io.lock("market/private/locks/i1")) } else { none }
+  for folder in folders { file_details.chmod(folder, 0o500) }
+  changes = main_host().edit_disk(disk => disk.changes_tried)
+  result = run_command(command)
+  tried = main_host().edit_disk(disk => disk.changes_tried) - changes
+  for folder in folders { file_details.chmod(folder, 0o700) }
+  (result, tried)
+}
+
+// Commits the closing of every expired listing as one change, and leaves that unfinished.
+fn leave_closing_unfinished() {
+  io.make_folders("market/results")
+  expect run_against(:unwritable_listings, "show").0.exit_code == 0
+}
+
+test "an unfinished change costs no more tries or errors for having more listings" with scenarios {
+  set_time_limit(120s)
+  obstacle = each(Obstacle.all)
+  command = each("close", "show rug", "show i0", "bid ann i0=20")
+  var costs = List<(Int, Int)>()
+  for count in [2, 130] {
+    with_tool(() => {
+      _ = sell_until("rug", "12:00")
+      sell_many(count)
+      wait(1h)
+      leave_closing_unfinished()
+      (result, tried) = run_against(obstacle, command)
+      expect result.exit_code == if command == "show rug" { 0 } else { 3 }
+      expect result.stderr.lines().size <= 2
+      costs.push((tried, result.stderr.lines().size))
+
+      _ = ok("show rug")
+      expect io.list_names("market/results").size == count
+      expect io.list_names("market/private/journal").is_empty()
+    })
+  }
+
+  expect costs[0] == costs[1]
+}
+
+// The other auctions' names fall among the change's, so that they share its batches.
+test "other auctions close together, around an unfinished change" with scenarios {
+  set_time_limit(120s)
+  obstacle: Obstacle = each(:unwritable_listings, :unwritable_results, :held_lock)
+  with_tool(() => {
+    others = List.filled_by(10, item => "i{item}-other")
+    for name in others { _ = sell_until(name, "11:00") }
+    sell_many(20)
+    wait(1h)
+    leave_closing_unfinished()
+    wait(1h)
+    (result, _) = run_against(obstacle, "close")
+    expect result.exit_code == 3 and result.stderr.lines().size <= 3
+    if obstacle is not :unwritable_results {
+      expect io.list_names("market/results") == others.map(name => "{name}.txt")
+    }
+
+    expect ok("close") == "" and io.list_names("market/results").size == 30
+  })
+}
+
+// The change is committed at any point in the other command, even after its look at the journal.
+test "a change that's left unfinished during another command is reported once" with scenarios {
+  set_time_limit(120s)
+  with_tool(() => {
+    sell_many(6)
+    wait(1h)
+    file_details.chmod("market/private/listings", 0o500)
+    operation = each(1..=last_operation)
+    (closing, shown) = sim.pause_at_file_operation(
+      operation,
+      1s,
+      () => run_command("close"),
+      _ => run_command("show"),
+    )
+    if operation == last_operation { expect shown is none }
+    expect closing.stderr.lines().size == 1
+    if shown is some(result) { expect result.stderr.lines().size <= 2 }
   })
 }
 
