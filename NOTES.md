@@ -62,3 +62,5 @@
   all the open ones. With too few files, it fails without doing anything.
 - A command does its own work before it closes other auctions. Trouble in that closing is reported,
   but changes only the exit code of `close`. A result file that's removed is written again.
+- While a saved change can't be finished, its listings can't be shown, bid on or given their results.
+  A command tries it at most three times, and its closing reports it once.

@@ -11,35 +11,66 @@ pub type IfBusy = wait | skip
 // Listings are closed in batches, which share their syncs.
 const batch_size = 128
 
-// Reports each listing that it can't close, and goes on with the rest. Returns false if there's
-// one.
+// One command's round of closing. It doesn't try again what it has `tried`.
+type Round {
+  store: read Store,
+  if_busy: IfBusy,
+  tried: Set<Name> = Set(),
+  is_complete: Bool = true,
+}
+
+// Reports each listing that it can't close and each change that it can't finish, and goes on with
+// the rest. Returns false if there's one.
 pub fn close_overdue(store: Store, if_busy: IfBusy) -> Bool {
   names = store.overdue_names() catch e {
     io.print_error("lastbid: couldn't look for expired auctions: {e}")
     return false
   }
 
-  var is_complete = true
-  for batch in names.chunks(batch_size) {
-    close(store, batch, 0s) catch _ {
-      // Trying them one by one finds which is at fault, and reports why.
-      for name in batch {
-        if not close_alone(store, name, if_busy) { is_complete = false }
-      }
-    }
-  }
-
-  is_complete
+  var round = Round { store, if_busy }
+  for batch in names.chunks(batch_size) { round.close_batch(batch) }
+  round.is_complete
 }
 
-fn close_alone(store: Store, name: Name, if_busy: IfBusy) -> Bool {
-  close(store, [name], if if_busy is :wait { usual_wait } else { 0s }) catch e {
-    if if_busy is :skip and e is Problem(:busy(_)) { return true }
-    io.print_error("lastbid: couldn't close {name}: {e}")
-    return false
-  }
+fn Round.close_batch(edit self, names: [Name]) {
+  loop {
+    batch = names.filter(name => not @tried.has(name))
+    if batch.is_empty() { return }
+    return close(@store, batch, 0s) catch _ {
+      // Trying them one by one finds which is at fault, and reports why. Those in unfinished
+      // changes go first, since the rest may then close as a batch.
+      unfinished = Set.of(unfinished_changes(@store).flat_map(change => change))
+      suspects = batch.filter(name => unfinished.has(name))
+      for name in if suspects.is_empty() { batch } else { suspects } {
+        if not @tried.has(name) { @close_alone(name) }
+      }
 
-  true
+      continue
+    }
+  }
+}
+
+fn Round.close_alone(edit self, name: Name) {
+  @tried.add(name)
+  close(@store, [name], if @if_busy is :wait { usual_wait } else { 0s }) catch e {
+    // If it's in an unfinished change, each of the other listings would try that change again.
+    change = unfinished_changes(@store).first_where(names => names.has(name)) else [name]
+    @tried.extend(change)
+    if @if_busy is :skip and e is Problem(:busy(_)) { return }
+    @is_complete = false
+    io.print_error(
+      if change.size == 1 {
+        "lastbid: couldn't close {name}: {e}"
+      } else {
+        "lastbid: couldn't finish a saved change to {change.size} listings, such as {name}: {e}"
+      }
+    )
+  }
+}
+
+// If the journal can't be read, closing fails for that reason too, and reports it.
+fn unfinished_changes(store: Store) -> List<List<Name>> {
+  store.unfinished_changes() catch _ { [] }
 }
 
 // The results are written after the closing is committed, so that a crash can't take one back.

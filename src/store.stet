@@ -102,6 +102,11 @@ pub fn Store.overdue_names(self) -> List<Name> {
   names.keys().sorted()
 }
 
+// The listings of each change that's committed but not finished. This is only a guess too.
+pub fn Store.unfinished_changes(self) -> List<List<Name>> {
+  @read_journal().map(entry => entry.listings.keys())
+}
+
 fn Store.names_in_journal(self) -> Set<Name> {
   Set.of(@read_journal().flat_map(entry => entry.listings.keys()))
 }
