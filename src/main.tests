@@ -160,6 +160,15 @@ test "a mistyped name leaves no file behind" with scenarios {
   })
 }
 
+test "a sale that's refused for its deadline leaves no file behind" with scenarios {
+  with_tool(() => {
+    _ = sell_until("lamp", "10:00")
+    expect run_command("sell vase --opening 5 --until 2020-01-01T00:00:00Z")
+      == refusal("the deadline has to be in the future")
+    expect read_file("market/private/locks/vase") is none
+  })
+}
+
 test "a bid that was too late is still too late when the clock is set back" with scenarios {
   with_tool(() => {
     set_up_ripple()
