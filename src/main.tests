@@ -169,6 +169,36 @@ test "a sale that's refused for its deadline leaves no file behind" with scenari
   })
 }
 
+fn market_files() -> List<Text> { io.walk("market", _ => true).map(entry => entry.name) }
+
+// The clock jumps at each file operation, so a deadline may pass after it has first been checked.
+test "no refused sale leaves a file, whenever the clock moves" with scenarios {
+  set_time_limit(120s)
+  (name, term, jump, reason) = each(
+    ("vase", "--until 2020-01-01T00:00:00Z", 1h, "the deadline has to be in the future"),
+    ("vase", "--until 2027-03-01T09:30:00Z", 1h, "the deadline has to be in the future"),
+    ("vase", "--for 1m", -1h, "none"),
+    ("lamp", "--until 2020-01-01T00:00:00Z", 1h, "there's already a listing called lamp"),
+  )
+  with_tool(() => {
+    _ = sell_until("lamp", "12:00")
+    files = market_files()
+    operation = each(1..=last_operation)
+    (sale, moved) = sim.pause_at_file_operation(
+      operation,
+      1m,
+      () => run_command("sell {name} --opening 5 {term}"),
+      _ => move_clock(jump),
+    )
+    if operation == last_operation { expect moved is none }
+    if sale.exit_code == 0 {
+      expect not term.contains("2020") and ok("show {name}").starts_with("{name}: ")
+    } else {
+      expect sale == refusal(reason) and market_files() == files
+    }
+  })
+}
+
 test "a bid that was too late is still too late when the clock is set back" with scenarios {
   with_tool(() => {
     set_up_ripple()
