@@ -53,6 +53,8 @@
   refused as too low doesn't use up the last stretch's one raise, and a group that passes without
   bidding doesn't give it back.
 - Bids can't be lowered or withdrawn, and listings can't be changed. A listing's name is never reused.
+- A refused sale leaves no file for its name. If its deadline passes in the moment that it takes to
+  lock a new name, the sale counts, and closes unsold.
 - The history shows the last step of each side in a contest, and not every step on the way.
 - Names are 1 to 200 characters from a-z, 0-9, - and _, and start with a letter or a digit. Amounts
   run from 0.01 to a trillion, and `--for` and `--extension` up to 100 years. Times are shown in UTC.

@@ -69,8 +69,13 @@ fn sell(store: Store, name: Name, sale: Sale) -> Text {
     extension: sale.extension,
   }
 
+  // The first lock on a name leaves a file for good. So a sale that takes it has its deadline
+  // judged beforehand, and can't then be refused for the moment that locking took.
+  is_first = not store.has_lock_file(name)
+  started = Clock.now()
+  if is_first and sale.deadline(started) <= started { fail Refusal.deadline_passed }
   store.change(Scope { names: [name] }, (edit market, now) => {
-    market.sell(name, terms, sale.deadline(now), now)
+    market.sell(name, terms, sale.deadline(now), if is_first { min(started, now) } else { now })
     report.status(name, market.listings[name])
   })
 }

@@ -249,6 +249,23 @@ test "a bid that waits for a lock until after the deadline is too late" with sce
   })
 }
 
+test "a sale that waits for a lock until after its deadline is refused" with scenarios {
+  with_tool(() => {
+    _ = sell_until("lamp", "10:00")
+    (_, sale) = tasks.all(
+      () => {
+        _lock = io.lock("market/private/locks/vase")
+        wait(20s)
+      },
+      () => {
+        wait(1s)
+        run_command("sell vase --opening 5 --until 2027-03-01T09:00:10Z")
+      },
+    )
+    expect sale == refusal("the deadline has to be in the future")
+  })
+}
+
 test "a bid that can't get a lock gives up, and changes nothing" with scenarios {
   with_tool(() => {
     set_up_ripple()

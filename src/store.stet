@@ -309,10 +309,12 @@ fn Store.lock_each(self, names: Set<Name>, wait: Duration) -> List<io.Lock> {
   locks
 }
 
+fn Store.lock_file(self, name: Name) -> Path { "{@folder}/private/locks/{name}" }
+
+pub fn Store.has_lock_file(self, name: Name) -> Bool { io.exists(@lock_file(name)) }
+
 fn Store.lock(self, name: Name, wait: Duration) -> io.Lock {
-  io.lock("{@folder}/private/locks/{name}", wait) catch io.Error { reason: :busy, .. } {
-    fail Problem.busy(name)
-  }
+  io.lock(@lock_file(name), wait) catch io.Error { reason: :busy, .. } { fail Problem.busy(name) }
 }
 
 // Reads those of the listings that exist, and adds to `names` any others that the scope takes in.
