@@ -372,6 +372,75 @@ test "a leader who raises by a cent every minute doesn't keep the auction open" 
   })
 }
 
+test "before a listing's last stretch, raises are unlimited and no fallback is extended"
+    with scenarios {
+  with_tool(() => {
+    lamp = "lamp: ann leads at 10.00, ends 2099-06-04T17:00:00.000Z\n"
+    lantern = "lantern: no bids, opens at 8.00, ends 2099-06-01T17:00:00.000Z\n"
+    expect ok("sell lamp --opening 10 --until 2099-06-04T17:00:00Z")
+      == "lamp: no bids, opens at 10.00, ends 2099-06-04T17:00:00.000Z\n"
+    expect ok("sell lantern --opening 8 --until 2099-06-01T17:00:00Z --extension 876000h")
+      == lantern
+    expect ok("bid ann lamp=20 lantern=15") == "accepted: ann leads lamp\n" + lamp + lantern
+    expect ok("bid ann lamp=20.01") == "accepted: ann leads lamp\n" + lamp
+    expect ok("bid ann lamp=20.02") == "accepted: ann leads lamp\n" + lamp
+
+    tied = "lamp: ann leads at 20.02, ends 2099-06-04T17:00:00.000Z\n"
+    expect ok("bid bo lamp=20.02") == "accepted, but bo has been outbid\n" + tied
+    expect run_command("sell vase --opening 5 --until 2020-01-01T00:00:00Z")
+      == refusal("the deadline has to be in the future")
+    expect ok("show") == tied + lantern
+  })
+}
+
+// Ann leads lamp and waits for lantern, and both end in ten seconds.
+fn set_up_overtime() {
+  for name in ["lamp", "lantern"] { _ = sell_until(name, "10:00") }
+  _ = ok("bid ann lamp=20 lantern=15")
+  wait(1h - 10s)
+}
+
+test "a late bid that's killed or races with closing moves both deadlines or neither"
+    with scenarios {
+  set_time_limit(120s)
+  is_killed = each(false, true)
+  with_tool(() => {
+    set_up_overtime()
+    operation = each(1..=last_operation)
+    process = start_command("bid bo lamp=12")
+    (exit_code, closing) = sim.pause_at_file_operation(
+      operation,
+      20s,
+      () => process.wait_for_exit(1m),
+      _ => {
+        if is_killed { process.signal(:kill) }
+        wait(11s)
+        run_command("close")
+      },
+    )
+    if operation == last_operation { expect closing is none }
+    power_loss()
+
+    ends = ok("show lamp lantern")
+      .lines()
+      .filter(line => line.starts_with("la"))
+      .map(line => line.cut_last(' ').1 else "")
+    expect ends.size == 2 and ends[0] == ends[1]
+    if exit_code == 0 { expect ends[0].starts_with("2027-03-01T10:01:5") }
+    if exit_code == 1 { expect ends[0] == "2027-03-01T10:00:00.000Z" }
+  })
+}
+
+test "of two late raises at once, only one is accepted" with scenarios {
+  with_tool(() => {
+    set_up_overtime()
+    raises = ["bid ann lamp=30", "bid ann lamp=40"]
+    results = simulate(only: [], () => tasks.map(raises, raise => run_command(raise)))
+    expect results.count(result => result.exit_code == 0) == 1
+    expect results.count(result => result.stderr.contains("already raised")) == 1
+  })
+}
+
 // A file from before late raises were recorded. It ends at 10:00, and Ann has raised to 21.
 const old_lamp = "87894b795232abd6acaecb56d267ee1e00a89b14a26806026243616e6e82"
   + "73adf2d61934080100a103cc39ad428fc219e8031e9d64de1da164064361"
