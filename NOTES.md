@@ -1,25 +1,9 @@
 # Notes
 
 ## Open questions
-- **Who is a buyer?** The spec has no sign-in. A buyer is the name given on the command line, and
-  the market's files belong to one Unix account. Whoever can run commands as that account can bid
-  under any name, and can read the maximums from the files.
-- **May a refused raise give away the leader's maximum?** A bid under the leader's name is refused
-  without a trace up to their maximum, and accepted above it, so whoever can use that name can find
-  the maximum by trying amounts. We take a command under my name to be me. The alternative is to
-  answer "accepted" to both and keep the higher amount, but then a leader who tried to lower their
-  maximum could pay more than the one that was last accepted. Decide this before putting the program
-  behind a kiosk or a wrapper that hides the files but lets people type any name.
-- **When is a group's later item "accepted"?** We take it to be when the group was accepted, and not
-  when the ripple reaches the item. So a group that arrives late at an item can take it from a newer
-  bid with the same maximum.
-- **How private is a beaten maximum?** The history shows the last amount bid for an outbid buyer,
-  which is their maximum. The new price would give it away in any case.
-- **Does a plain `show` have to be one consistent picture?** We say yes, so it locks every open
-  listing. It fails if they outnumber the hard limit on open files, and if it's suspended partway,
-  bids wait for it. Reading without locks would end both, but could show half of a ripple.
-- **Is the disk trusted not to change bytes?** We trust it. One flipped bit in a listing's file can
-  change a maximum unnoticed. A checksum would catch that, but needs a new format for saved files.
+- **Should a fallback that's already behind be caught up?** Rule 7 below takes it that the clock isn't
+  set back, and that no earlier program extended the listing that I lead without my fallbacks. If
+  either happens, a fallback can still close first, since only a bid in the last stretch extends it.
 
 ## Rules that must always hold
 1. I never pay more than the maximum that I gave.
@@ -66,3 +50,12 @@
   but changes only the exit code of `close`. A result file that's removed is written again.
 - While a saved change can't be finished, its listings can't be shown, bid on or given their results.
   A command tries it at most three times, and its closing reports it once.
+
+### Decided by the owner
+- A group's later items count as accepted when the group was. So a group that arrives late at an item
+  can take it from a newer bid with the same maximum.
+- The history shows a beaten maximum.
+- The disk is trusted, with no checksum.
+- A plain `show` is one consistent picture, so it locks every open listing.
+- For now, names are taken on trust, and a refused raise may tell whoever uses the leader's name their
+  maximum.

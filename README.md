@@ -27,6 +27,10 @@ lastbid close                        # only closes expired auctions, as from cro
 - In the last stretch the leader may raise once, and then not again until the listing's history gains
   a line. Earlier raises are unlimited.
 - `bid BUYER -` reads the maximums from standard input, where other users' `ps` can't show them.
+- A plain `show` is one consistent picture, so it locks every open listing. It needs an open file for
+  each and a few more, and fails with exit code 3 if that's over the hard limit (`ulimit -Hn`).
+- A command that's suspended, as by Ctrl-Z, holds up bids on the listings that it has locked, which
+  for a plain `show` is all of them. Those bids fail after 30 seconds, or may be too late.
 - The market is the folder `--market`, `$MARKET` or ./market, on a local disk. Results appear in its
   results/NAME.txt for anyone to read. The maximums are in private/, which only the Unix account that
   runs the market can open. **Buyers' names are taken on trust.**

@@ -1204,7 +1204,7 @@ test "nothing that's printed or published depends on an unreached maximum" (seed
   })
 }
 
-// This is the one reply that depends on an unreached maximum. See the open questions in NOTES.md.
+// This is the one reply that depends on an unreached maximum. The owner allows it (NOTES.md).
 test "a raise under the leader's name tells whether it's above their maximum" with scenarios {
   with_tool(() => {
     set_up_ripple()
