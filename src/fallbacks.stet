@@ -3,23 +3,85 @@ part of market
 
 // Ends a bid whose first choice was `first`, and whose ripple has turned `before` into `listings`.
 fn extend_fallbacks(edit listings: Listings, before: Listings, first: Name, now: Moment) {
-  // A raise is the only bid that adds nothing to a history.
-  bid_on = listings.keys()
-    .filter(name => name == first or listings[name].history.size > before[name].history.size)
-  for name in find_overtime(listings, bid_on, now) { loaded(edit listings, name).extend(now) }
+  proved require is_sound(listings)
+    and holds_ripple(listings, [])
+    and follows(listings, before, now)
+  proved require extends_only_bid_on(listings, before, first)
+  claim has_extended(listings, old listings, now)
+  claim has_exact_deadlines(listings, before, first, now)
+
+  overtime = find_overtime(listings, before, first, now)
+  for index, name in overtime {
+    invariant has_extended(listings, old listings, now)
+    invariant every other, listing in listings {
+      if overtime[..index].has(other) {
+        listing.deadline == now + listing.terms.extension
+      } else {
+        listing.deadline == (old listings)[other].deadline
+      }
+    }
+
+    loaded(edit listings, name).extend(now)
+  }
+
+  proof overtime_agrees(listings, before, old listings, before, first, now)
+  proof overtime_has_bid_on(listings, before, first, now)
 }
 
-// Goes from each of `bid_on` to its leader's later items, and on from those in the same way, but
-// only through listings that are in their last stretch.
-fn find_overtime(listings: Listings, take bid_on: List<Name>, now: Moment) -> List<Name> {
-  var unreached = Set.of(listings.keys()), pending = bid_on, found = List<Name>()
+// Goes from each listing that was bid on to its leader's later items, and on from those in the same
+// way, but only through listings that are in their last stretch.
+fn find_overtime(listings: Listings, before: Listings, first: Name, now: Moment) -> List<Name> {
+  proved require is_sound(listings)
+    and holds_ripple(listings, [])
+    and follows(listings, before, now)
+  claim terminates
+  claim never panics
+  claim every name in result { is_ending(before, name, now) }
+  claim every name: Name {
+    result.has(name) == is_in_overtime(name, listings, before, first, now)
+  }
+
+  // A raise is the only bid that adds nothing to a history.
+  var pending = listings.keys()
+    .filter(name => name == first or listings[name].history.size > before[name].history.size)
+  var unreached = Set.of(listings.keys()), found = List<Name>()
+  proof overtime_has_bid_on(listings, before, first, now)
   while pending.pop() is some(name) {
+    decreases (unreached.size, pending.size)
+    invariant every other in unreached { listings.has(other) }
+    invariant every other, _ in listings {
+      unreached.has(other) or found.has(other) or not is_ending(before, other, now)
+    }
+
+    invariant every other in found { is_ending(before, other, now) }
+    invariant every other in found { is_in_overtime(other, listings, before, first, now) }
+    invariant every other in pending {
+      if is_ending(before, other, now) { is_in_overtime(other, listings, before, first, now) }
+    }
+
+    invariant every other: Name {
+      if is_ending(before, other, now) and is_bid_on(other, listings, before, first) {
+        found.has(other) or pending.has(other)
+      }
+    }
+
+    invariant every led in found {
+      every other: Name {
+        if is_ending(before, other, now) and is_fallback(other, led, listings) {
+          found.has(other) or pending.has(other)
+        }
+      }
+    }
+
     if not unreached.swap_remove(name) { continue }
     listing = listings[name]
     if not listing.is_in_last_stretch(now) { continue }
     found.push(name)
+    proof overtime_has_fallbacks(listings, before, first, now)
     if listing.lead is some(lead) { pending.extend(lead.bid.group[lead.bid.position + 1..]) }
   }
 
+  prove covers_overtime(found, listings, before, first, now)
+  proof overtime_is_least(found, listings, before, first, now)
   found
 }

@@ -121,6 +121,19 @@ pub spec fn Listing.looks_like(self, other: Listing) -> Bool {
     and @is_closed == other.is_closed
     and @lead == other.lead
     and @history == other.history
+    and @has_late_raise == other.has_late_raise
+}
+
+// Whether nothing has changed, except that an open listing may have been extended.
+pub spec fn Listing.is_extension_of(self, before: Listing, now: Moment) -> Bool {
+  @terms == before.terms
+    and @is_closed == before.is_closed
+    and @lead == before.lead
+    and @history == before.history
+    and @has_late_raise == before.has_late_raise
+    and @has_same_offers(before)
+    and (@deadline == before.deadline
+      or (before.is_open(now) and @deadline == max(before.deadline, now + @terms.extension)))
 }
 
 // All that bidding at the time `now` may do to a listing, however many bids are made.
@@ -132,6 +145,12 @@ pub spec fn Listing.follows(self, before: Listing, now: Moment) -> Bool {
       and @terms == before.terms
       and @deadline == max(before.deadline, now + @terms.extension)
       and @adds_to(before, now))
+}
+
+// A contest does no more than that, and changes a listing only as it adds to the history.
+pub spec fn Listing.follows_contests(self, before: Listing, now: Moment) -> Bool {
+  @follows(before, now)
+    and (@looks_like(before) or (@history.size > before.history.size and not @has_late_raise))
 }
 
 // Whether the price hasn't fallen, and the history has only had lines added, which are dated `now`.
@@ -250,7 +269,7 @@ fn winning_price(winner: Offer, loser: Offer, step: Amount) -> Amount {
 // without the lead. The history gets the last step of each, and not all the steps on the way there.
 pub fn Listing.enter(edit self, take bid: Bid, now: Moment) -> Bid? {
   proved require @has_offer(bid.buyer)
-  claim identical(@offers, old @offers) and @follows(old self, now)
+  claim identical(@offers, old @offers) and @follows_contests(old self, now)
   claim if old @is_closed or now >= old @deadline {
     identical(self, old self) and result == old bid
   } else if old @lead is some(lead) {
@@ -299,7 +318,7 @@ pub fn Listing.enter(edit self, take bid: Bid, now: Moment) -> Bid? {
 }
 
 fn Listing.set_lead(edit self, take bid: Bid, price: Amount, now: Moment) {
-  proved require (@lead?.price else @terms.opening) <= price
+  proved require @is_open(now) and (@lead?.price else @terms.opening) <= price
   proved require @maximum_of(bid.buyer) is some(maximum) and price <= maximum
 
   @history.push(PublicBid { at: now, buyer: bid.buyer, amount: price })

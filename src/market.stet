@@ -1,5 +1,5 @@
 // Bids on groups of listings, and the ripple as outbid buyers move on.
-part fallbacks, promises, privacy, proofs/market, proofs/privacy
+part fallbacks, promises, privacy, proofs/fallbacks, proofs/market, proofs/privacy
 
 import ./listing { Bid, Listing, Terms, contests_agree }
 import ./values { Amount, Money, Name }
@@ -111,6 +111,18 @@ pub fn Market.place(edit self, buyer: Name, choices: [Choice], now: Moment) {
   // no price, and only adds to a history.
   claim follows(@listings, old @listings, now)
 
+  // It extends their leaders' fallbacks too, and theirs in turn, and moves no other deadline.
+  claim if succeeds {
+    has_exact_deadlines(@listings, old @listings, choices[0].listing, now)
+  }
+
+  // Only a raise in the last stretch uses that raise up, and only a new line gives it back.
+  claim if is_raise(old @listings, buyer, choices, now) {
+    records_late_raises(@listings, old @listings, choices[0].listing, now)
+  } else {
+    records_late_raises(@listings, old @listings, none, now)
+  }
+
   claim keeps_maximums(@listings, old @listings, buyer, choices)
   claim has_exact_prices(@listings, old @listings, buyer, choices)
   claim if succeeds { keeps_order(@listings, old @listings, buyer, choices) }
@@ -158,7 +170,10 @@ pub fn Market.place(edit self, buyer: Name, choices: [Choice], now: Moment) {
     accept_group(edit @listings, buyer, choices, now)
   }
 
+  spec rippled = @listings
   extend_fallbacks(edit @listings, before, choices[0].listing, now)
+  proof extension_keeps_the_rest(@listings, rippled, before, buyer, choices, now)
+  proof nobody_leads_twice(@listings)
 }
 
 fn Market.is_leading(self, buyer: Name, name: Name, now: Moment) -> Bool {
@@ -192,8 +207,8 @@ fn Market.refusal(self, buyer: Name, choice: Choice, now: Moment) -> Refusal? {
 fn accept_group(edit listings: Listings, buyer: Name, choices: [Choice], now: Moment) {
   proved require is_sound(listings) and is_acceptable(listings, buyer, choices, now)
   proved require holds_ripple(listings, [])
-  claim is_sound(listings)
-  claim follows(listings, old listings, now)
+  claim is_sound(listings) and holds_ripple(listings, [])
+  claim follows_contests(listings, old listings, now)
   claim keeps_maximums(listings, old listings, buyer, choices)
   claim has_exact_prices(listings, old listings, buyer, choices)
   claim keeps_order(listings, old listings, buyer, choices)
@@ -243,8 +258,8 @@ fn ripple(edit listings: Listings, take first: Bid, now: Moment) {
     and is_free(listings, first)
     and first.position <= first.group.size
   proved require holds_ripple(listings, []) and holds_group(listings, first)
-  claim is_sound(listings)
-  claim follows(listings, old listings, now)
+  claim is_sound(listings) and holds_ripple(listings, [])
+  claim follows_contests(listings, old listings, now)
   claim keeps_order(listings, old listings, (old first).buyer, [])
   claim has_exact_prices(listings, old listings, (old first).buyer, [])
   claim has_moved_on(listings, old listings, old first, now)
@@ -262,7 +277,7 @@ fn ripple(edit listings: Listings, take first: Bid, now: Moment) {
     decreases moves_left(bid) + leaders_moves_left(listings)
     invariant is_sound(listings) and is_free(listings, bid)
     invariant holds_ripple(listings, []) and holds_group(listings, bid)
-    invariant follows(listings, old listings, now)
+    invariant follows_contests(listings, old listings, now)
     invariant has_same_offers(listings, old listings)
     invariant has_exact_prices(listings, old listings, (old first).buyer, [])
     invariant leads_to(stages, listings, bid, old listings, old first, now)

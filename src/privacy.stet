@@ -27,6 +27,10 @@ pub fn hides_unreached_maximums(
   proof groups_agree(
     market.listings, before, twin.listings, twin_before, buyer, choices, twin_choices, now,
   )
+  proof if choices.size > 0 {
+    deadlines_agree(market.listings, before, twin.listings, twin_before, choices[0].listing, now)
+  }
+
   proof_only(
     if are_twins(before, twin_before, market.listings)
         and are_twin_choices(choices, twin_choices, market.listings) {

@@ -169,6 +169,81 @@ spec fn is_extended(listings: Listings, name: Name, now: Moment) -> Bool {
   listings.get(name) is some(listing) and listing.deadline >= now + listing.terms.extension
 }
 
+// Whether the listing is in its last stretch.
+spec fn is_ending(listings: Listings, name: Name, now: Moment) -> Bool {
+  listings.get(name) is some(listing)
+    and not listing.is_closed
+    and now < listing.deadline <= now + listing.terms.extension
+}
+
+// Whether the listing was bid on or raised, by a bid whose first choice was `first`.
+spec fn is_bid_on(name: Name, after: Listings, before: Listings, first: Name) -> Bool {
+  after.get(name) is some(listing)
+    and before.get(name) is some(was)
+    and (name == first or listing.history.size > was.history.size)
+}
+
+// Whether the listing is a later item of the group that leads `led`.
+spec fn is_fallback(name: Name, led: Name, listings: Listings) -> Bool {
+  listings.get(led)?.lead is some(lead)
+    and any index in lead.bid.position + 1..lead.bid.group.size { lead.bid.group[index] == name }
+}
+
+// Of the listings in their last stretch, whether `names` has each that was bid on, and each
+// fallback of one that it has.
+spec fn covers_overtime(
+  names: List<Name>,
+  after: Listings,
+  before: Listings,
+  first: Name,
+  now: Moment,
+) -> Bool {
+  every name: Name {
+    if is_ending(before, name, now)
+        and (is_bid_on(name, after, before, first)
+          or any led in names { is_fallback(name, led, after) }) {
+      names.has(name)
+    }
+  }
+}
+
+// Whether the listing is one of the fewest that do so.
+spec fn is_in_overtime(
+  name: Name,
+  after: Listings,
+  before: Listings,
+  first: Name,
+  now: Moment,
+) -> Bool {
+  opaque
+  every names: List<Name> {
+    if covers_overtime(names, after, before, first, now) { names.has(name) }
+  }
+}
+
+// Whether each listing in overtime has just its extension left, and no other deadline has moved.
+spec fn has_exact_deadlines(after: Listings, before: Listings, first: Name, now: Moment) -> Bool {
+  every name, listing in after {
+    before.get(name) is some(was)
+      and if is_in_overtime(name, after, before, first, now) {
+        listing.deadline == now + was.terms.extension
+      } else {
+        listing.deadline == was.deadline
+      }
+  }
+}
+
+// Whether a late raise is on record just where there was one, or where `raised` has had one now,
+// and the history has gained no line.
+spec fn records_late_raises(after: Listings, before: Listings, raised: Name?, now: Moment) -> Bool {
+  every name, listing in after {
+    before.get(name) is some(was)
+      and listing.has_late_raise
+        == (listing.history.size == was.history.size
+          and (was.has_late_raise or (name == raised and is_ending(before, name, now))))
+  }
+}
+
 // Whether these are all the listings that a ripple could reach: the whole group of each leader who
 // can still be outbid. Only the `named` ones may be missing, since a bid on those is then refused.
 pub spec fn holds_ripple(listings: Listings, named: [Name]) -> Bool {

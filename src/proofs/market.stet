@@ -1,9 +1,31 @@
 // The steps behind market.stet's claims. None of this is built into the program.
 part of market
 
+proof fn nobody_leads_twice(listings: Listings) {
+  require is_sound(listings)
+  claim every name, listing in listings {
+    if listing.lead is some(lead) {
+      lead.bid.group.has(name) and every other in lead.bid.group {
+        other == name
+          or not (listings.get(other) is some(found) and found.is_led_by(lead.bid.buyer))
+      }
+    }
+  }
+}
+
 // Whether a bid that leads nowhere could take the lead anywhere in its group.
 spec fn is_free(listings: Listings, bid: Bid) -> Bool {
   has_offers(listings, bid) and every _, listing in listings { is_apart(listing, bid) }
+}
+
+spec fn follows_contests(after: Listings, before: Listings, now: Moment) -> Bool {
+  every name: Name {
+    if before.get(name) is some(was) {
+      after.get(name) is some(listing) and listing.follows_contests(was, now)
+    } else {
+      not after.has(name)
+    }
+  }
 }
 
 // Whether the listings are as they were, but for the buyer's new offers.
@@ -238,7 +260,8 @@ proof fn new_bid_settles(
   choices: [Choice],
   now: Moment,
 ) {
-  require follows(after, start, now) and has_moved_on(after, start, new_bid(buyer, choices), now)
+  require follows_contests(after, start, now)
+    and has_moved_on(after, start, new_bid(buyer, choices), now)
   require every choice in choices {
     start.get(choice.listing) is some(listing)
       and listing.is_open(now)
@@ -285,10 +308,10 @@ proof fn dropping_keeps_the_rest(
 ) {
   require has_dropped(after, before)
     and has_same_offers(before, start)
-    and follows(before, start, now)
+    and follows_contests(before, start, now)
   require has_exact_prices(before, start, first.buyer, [])
     and leaders_are_known(before, start, first)
-  claim follows(after, start, now) and keeps_order(after, start, first.buyer, [])
+  claim follows_contests(after, start, now) and keeps_order(after, start, first.buyer, [])
   claim has_exact_prices(after, start, first.buyer, []) and leaders_are_known(after, start, first)
   claim if has_counted(before, start, first, now) { has_counted(after, start, first, now) }
 }
@@ -300,7 +323,7 @@ proof fn prices_carry_over(
   buyer: Name,
   now: Moment,
 ) {
-  require follows(after, before, now)
+  require follows_contests(after, before, now)
     and has_same_offers(after, before)
     and has_same_offers(before, start)
   require has_exact_prices(after, before, buyer, []) and has_exact_prices(before, start, buyer, [])

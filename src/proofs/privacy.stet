@@ -81,7 +81,7 @@ spec fn is_ripple(chain: Chain, after: Listings, start: Listings, first: Bid, no
   end = chain.stages.last() else return false
   leads_to(chain.stages, end.listings, end.bid, start, first, now)
     and is_over(end.bid)
-    and look_alike(after, end.listings)
+    and have_same_bids(after, end.listings)
 }
 
 spec fn has_rippled(after: Listings, start: Listings, first: Bid, now: Moment) -> Bool {
@@ -128,7 +128,7 @@ spec fn asks_no_more(listings: Listings, end: Listings) -> Bool {
 proof fn prices_only_rise(stages: [Stage], index: Int, end: Listings, now: Moment) {
   require is_chain(stages, now)
     and 0 <= index < stages.size
-    and look_alike(end, stages[stages.size - 1].listings)
+    and have_same_bids(end, stages[stages.size - 1].listings)
   decreases stages.size - index
   claim asks_no_more(stages[index].listings, end)
 
@@ -177,11 +177,11 @@ proof fn steps_agree(
 proof fn chains_agree(stages: [Stage], twin: [Stage], index: Int, end: Listings, now: Moment) {
   require is_chain(stages, now) and is_chain(twin, now) and 0 <= index < min(stages.size, twin.size)
   require is_over(stages[stages.size - 1].bid) and is_over(twin[twin.size - 1].bid)
-  require look_alike(end, stages[stages.size - 1].listings)
+  require have_same_bids(end, stages[stages.size - 1].listings)
   require are_twins(stages[index].listings, twin[index].listings, end)
     and stages[index].bid == twin[index].bid
   decreases stages.size - index
-  claim look_alike(end, twin[twin.size - 1].listings)
+  claim have_same_bids(end, twin[twin.size - 1].listings)
 
   // Both chains have the same bid here, so neither can end before the other.
   prove (index + 1 < stages.size) == (index + 1 < twin.size)
@@ -214,13 +214,13 @@ proof fn ripples_agree(
 ) {
   require has_rippled(after, start, first, now) and has_rippled(twin_after, twin_start, first, now)
   require are_twins(start, twin_start, after)
-  claim look_alike(after, twin_after)
+  claim have_same_bids(after, twin_after)
 
   prove every chain: Chain {
     every twin: Chain {
       if is_ripple(chain, after, start, first, now)
           and is_ripple(twin, twin_after, twin_start, first, now) {
-        look_alike(after, twin_after)
+        have_same_bids(after, twin_after)
       }
     }
   } by {
@@ -267,7 +267,7 @@ proof fn groups_agree(
       and are_twin_choices(choices, twin_choices, after) {
     is_acceptable(before, buyer, choices, now)
         == is_acceptable(twin_before, buyer, twin_choices, now)
-      and if is_acceptable(before, buyer, choices, now) { look_alike(after, twin_after) }
+      and if is_acceptable(before, buyer, choices, now) { have_same_bids(after, twin_after) }
   }
 
   if are_twins(before, twin_before, after) and are_twin_choices(choices, twin_choices, after) {
@@ -283,7 +283,7 @@ proof fn groups_agree(
               and has_rippled(after, start, first, now)
               and has_added(twin_start, twin_before, buyer, twin_choices)
               and has_rippled(twin_after, twin_start, first, now) {
-            look_alike(after, twin_after)
+            have_same_bids(after, twin_after)
           }
         }
       } by {
@@ -291,5 +291,26 @@ proof fn groups_agree(
         ripples_agree(after, start, twin_after, twin_start, first, now)
       }
     }
+  }
+}
+
+// Two accepted bids that agree on the bidding also agree on the deadlines.
+proof fn deadlines_agree(
+  after: Listings,
+  before: Listings,
+  twin_after: Listings,
+  twin_before: Listings,
+  first: Name,
+  now: Moment,
+) {
+  claim if have_same_bids(after, twin_after)
+      and look_alike(before, twin_before)
+      and has_exact_deadlines(after, before, first, now)
+      and has_exact_deadlines(twin_after, twin_before, first, now) {
+    every name, listing in after { twin_after.get(name)?.deadline == listing.deadline }
+  }
+
+  if have_same_bids(after, twin_after) and look_alike(before, twin_before) {
+    overtime_agrees(after, before, twin_after, twin_before, first, now)
   }
 }
