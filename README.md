@@ -65,9 +65,18 @@ a command has loaded and at the time that it's given:
   The runner-up is the last rival in the history, so not a group that passed without bidding.
 - A group is accepted if its listings are distinct and open, the buyer has no offer standing on any
   of them, and each maximum meets the asking price. A leader's raise is accepted if the listing is
-  open and the maximum is higher. Any other bid is refused, and changes nothing.
+  open and the maximum is higher, unless it's a second one in the last stretch since the history's
+  last line. Any other bid is refused, and changes nothing.
 - After an accepted bid, at least the extension is left on its first choice, and on each listing that
   the ripple bids on. No bid changes the leader, price, history or deadline of an expired auction.
+- The deadlines that a bid sets are exactly these, each to its own extension from now: the listings
+  that were bid on or raised in their last stretch, their leaders' later items that are in their own
+  last stretch, and so on from those.
+- **If a group's items were listed with the same deadline and extension, and none that it's waiting
+  for is to close before the one that it leads, that's still so after any later bid**
+  (src/overtime.stet). This takes it that the clock isn't set back.
+- **Between two lines of a listing's history, at most one raise there moves any deadline.** That the
+  record of this raise reaches the next command is only tested.
 - A ripple comes to an end, and can't panic unless it overflows a listing's count or table of offers.
 - **Whether a bid is accepted, and the leaders, prices, histories and deadlines that it leaves, don't
   depend on any maximum that's still a step or more above its listing's price** (src/privacy.stet).
@@ -98,6 +107,10 @@ against each other. There's no checksum, so damage that keeps to those rules goe
   command in a crowd gets its turn.
 - That a bid which runs out of open files is either finished or not begun, and that auctions still
   close. test/open_files.py tries each limit around what a command needs.
+- That a change which can't be finished is tried and reported no more often for having more listings,
+  while other auctions still close. test/unfinished.py has one of 900.
+- That a refused sale leaves no file for its name, and that a listing saved before late raises were
+  limited still opens. An older program can't read the files that this one saves.
 - The history's exact lines, and that a buyer who has lost everywhere can bid again. Random bids go
   through the whole program, and its receipts, histories and result files are compared with the
   model's, line by line and to the minute.

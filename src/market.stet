@@ -1,5 +1,5 @@
 // Bids on groups of listings, and the ripple as outbid buyers move on.
-part fallbacks, promises, privacy, proofs/fallbacks, proofs/market, proofs/privacy
+part fallbacks, overtime, promises, privacy, proofs/fallbacks, proofs/market, proofs/privacy
 
 import ./listing { Bid, Listing, Terms, contests_agree }
 import ./values { Amount, Money, Name }
@@ -75,6 +75,7 @@ pub fn Market.close_expired(edit self, now: Moment) {
       and listing.history == was.history
       and listing.deadline == was.deadline
       and listing.terms == was.terms
+      and listing.has_late_raise == was.has_late_raise
       and listing.has_same_offers(was)
   }
 
@@ -121,6 +122,13 @@ pub fn Market.place(edit self, buyer: Name, choices: [Choice], now: Moment) {
     records_late_raises(@listings, old @listings, choices[0].listing, now)
   } else {
     records_late_raises(@listings, old @listings, none, now)
+  }
+
+  // So between two lines of a listing's history, at most one raise there moves any deadline.
+  claim if is_raise(old @listings, buyer, choices, now)
+      and any name, listing in @listings { listing.deadline != (old @listings)[name].deadline } {
+    not (old @listings)[choices[0].listing].has_late_raise
+      and @listings[choices[0].listing].has_late_raise
   }
 
   claim keeps_maximums(@listings, old @listings, buyer, choices)
@@ -174,6 +182,7 @@ pub fn Market.place(edit self, buyer: Name, choices: [Choice], now: Moment) {
   extend_fallbacks(edit @listings, before, choices[0].listing, now)
   proof extension_keeps_the_rest(@listings, rippled, before, buyer, choices, now)
   proof nobody_leads_twice(@listings)
+  proof overtime_starts_late(@listings, before, choices[0].listing, now)
 }
 
 fn Market.is_leading(self, buyer: Name, name: Name, now: Moment) -> Bool {

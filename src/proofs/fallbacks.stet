@@ -165,3 +165,83 @@ proof fn extension_keeps_the_rest(
     if was.lead is some(lead) { extension_keeps_moves(after, rippled, before, lead.bid, now) }
   }
 }
+
+// A group that leads an open listing has either just been accepted, or led an open one before.
+proof fn fallback_was_open(
+  after: Listings,
+  before: Listings,
+  buyer: Name,
+  choices: [Choice],
+  listed: Listed,
+  led: Name,
+  bid: Bid,
+  name: Name,
+  now: Moment,
+) {
+  require is_sound(before) and is_sound(after) and follows(after, before, now)
+  require were_listed(before, bid.group, listed, now) and has_no_early_fallback(before, bid.group)
+  require is_acceptable(before, buyer, choices, now)
+    and is_known(bid, before, new_bid(buyer, choices))
+  require after.get(led)?.lead?.bid == bid and is_fallback(name, led, after)
+  require before.has(name) and before.get(led) is some(listing) and listing.is_open(now)
+  claim before[name].is_open(now)
+
+  prove every source, was in before {
+    if was.lead is some(lead) and continues(bid, lead.bid) { before[name].is_open(now) }
+  } by {
+    prove bid.group.has(source) and bid.group.has(name)
+    prove was.is_open(now)
+    prove is_fallback(name, source, before)
+  }
+}
+
+proof fn fallbacks_keep_up(
+  after: Listings,
+  before: Listings,
+  buyer: Name,
+  choices: [Choice],
+  group: List<Name>,
+  listed: Listed,
+  now: Moment,
+) {
+  require is_sound(before) and is_sound(after) and follows(after, before, now)
+  require were_listed(before, group, listed, now) and has_no_early_fallback(before, group)
+  require choices.size > 0 and has_exact_deadlines(after, before, choices[0].listing, now)
+  require leaders_are_known(after, before, new_bid(buyer, choices))
+  require is_acceptable(before, buyer, choices, now)
+    or every name, listing in after { before.get(name)?.lead == listing.lead }
+  claim were_listed(after, group, listed, now)
+  claim has_no_early_fallback(after, group)
+
+  first = choices[0].listing
+  overtime_has_bid_on(after, before, first, now)
+  overtime_has_fallbacks(after, before, first, now)
+  prove every led, listing in after {
+    every name, fallback in after {
+      if listing.lead?.bid.group == group and is_fallback(name, led, after) {
+        fallback.deadline >= listing.deadline
+      }
+    }
+  } by {
+    prove group.has(led) and group.has(name)
+    prove fallback.deadline >= before[name].deadline
+    if listing.lead == before[led].lead {
+      prove is_fallback(name, led, before)
+      prove before[name].deadline >= before[led].deadline
+    } else if listing.lead is some(lead) {
+      fallback_was_open(after, before, buyer, choices, listed, led, lead.bid, name, now)
+    }
+  }
+}
+
+proof fn overtime_starts_late(after: Listings, before: Listings, first: Name, now: Moment) {
+  claim if every name: Name {
+    not (is_ending(before, name, now) and is_bid_on(name, after, before, first))
+  } {
+    every name: Name { not is_in_overtime(name, after, before, first, now) }
+  }
+
+  if covers_overtime([], after, before, first, now) {
+    overtime_is_least([], after, before, first, now)
+  }
+}
