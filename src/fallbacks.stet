@@ -53,25 +53,7 @@ fn find_overtime(listings: Listings, before: Listings, first: Name, now: Moment)
       unreached.has(other) or found.has(other) or not is_ending(before, other, now)
     }
 
-    invariant every other in found { is_ending(before, other, now) }
-    invariant every other in found { is_in_overtime(other, listings, before, first, now) }
-    invariant every other in pending {
-      if is_ending(before, other, now) { is_in_overtime(other, listings, before, first, now) }
-    }
-
-    invariant every other: Name {
-      if is_ending(before, other, now) and is_bid_on(other, listings, before, first) {
-        found.has(other) or pending.has(other)
-      }
-    }
-
-    invariant every led in found {
-      every other: Name {
-        if is_ending(before, other, now) and is_fallback(other, led, listings) {
-          found.has(other) or pending.has(other)
-        }
-      }
-    }
+    invariant is_finding_overtime(found, pending, listings, before, first, now)
 
     if not unreached.swap_remove(name) { continue }
     listing = listings[name]

@@ -84,8 +84,9 @@ pub fn Market.close_expired(edit self, now: Moment) {
   for _, edit listing in @listings { listing.close_if_expired(now) }
 }
 
-// Accepts a bid on all of its choices or refuses it on all, and then follows the ripple to its end.
-// A bid on just a listing that the buyer leads raises their maximum there, and keeps their group.
+// Accepts a bid on all of its choices or refuses it on all, follows the ripple to its end, and then
+// extends fallbacks. A bid on just a listing that the buyer leads raises their maximum there, and
+// keeps their group.
 pub fn Market.place(edit self, buyer: Name, choices: [Choice], now: Moment) {
   proved require holds_ripple(@listings, choices.map(choice => choice.listing))
   claim terminates
@@ -173,6 +174,9 @@ pub fn Market.place(edit self, buyer: Name, choices: [Choice], now: Moment) {
     proof leaders_stay(@listings, old @listings, now)
     if not is_raised { fail Refusal.not_raised(choice.listing) }
     prove keeps_order(@listings, old @listings, buyer, choices)
+
+    // Without this, the claim on late raises takes a long search.
+    prove records_late_raises(@listings, old @listings, choice.listing, now)
   } else {
     @check_group(buyer, choices, now)
     accept_group(edit @listings, buyer, choices, now)

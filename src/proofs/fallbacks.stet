@@ -28,6 +28,35 @@ spec fn have_same_bids(listings: Listings, twin: Listings) -> Bool {
   }
 }
 
+// Whether a search has met only listings in overtime, and will still come to all the rest.
+spec fn is_finding_overtime(
+  found: [Name],
+  pending: [Name],
+  after: Listings,
+  before: Listings,
+  first: Name,
+  now: Moment,
+) -> Bool {
+  (every name in found {
+    is_ending(before, name, now) and is_in_overtime(name, after, before, first, now)
+  })
+    and (every name in pending {
+      if is_ending(before, name, now) { is_in_overtime(name, after, before, first, now) }
+    })
+    and (every name: Name {
+      if is_ending(before, name, now) and is_bid_on(name, after, before, first) {
+        found.has(name) or pending.has(name)
+      }
+    })
+    and every led in found {
+      every name: Name {
+        if is_ending(before, name, now) and is_fallback(name, led, after) {
+          found.has(name) or pending.has(name)
+        }
+      }
+    }
+}
+
 proof fn overtime_has_bid_on(after: Listings, before: Listings, first: Name, now: Moment) {
   claim every name: Name {
     if is_ending(before, name, now) and is_bid_on(name, after, before, first) {
@@ -86,11 +115,6 @@ proof fn overtime_agrees(
       is_fallback(name, led, after) == is_fallback(name, led, twin_after)
     }
   }
-
-  prove every names: List<Name> {
-    covers_overtime(names, after, before, first, now)
-      == covers_overtime(names, twin_after, twin_before, first, now)
-  }
 }
 
 proof fn extension_keeps_moves(
@@ -125,10 +149,6 @@ proof fn extension_keeps_the_run(
   first = new_bid(buyer, choices)
   prove every start: Listings {
     if has_rippled(rippled, start, first, now) { has_rippled(after, start, first, now) }
-  } by {
-    prove every chain: Chain {
-      if is_ripple(chain, rippled, start, first, now) { is_ripple(chain, after, start, first, now) }
-    }
   }
 }
 
@@ -153,6 +173,11 @@ proof fn extension_keeps_the_rest(
   claim keeps_order(after, before, buyer, choices)
   claim leaders_have_moved_on(after, before, now)
   claim leaders_are_known(after, before, new_bid(buyer, choices))
+  claim every raised: Name? {
+    records_late_raises(after, before, raised, now)
+      == records_late_raises(rippled, before, raised, now)
+  }
+
   claim if has_settled(rippled, buyer, choices) { has_settled(after, buyer, choices) }
   claim if has_run_group(rippled, before, buyer, choices, now) {
     has_run_group(after, before, buyer, choices, now)
@@ -215,7 +240,6 @@ proof fn fallbacks_keep_up(
 
   first = choices[0].listing
   overtime_has_bid_on(after, before, first, now)
-  overtime_has_fallbacks(after, before, first, now)
   prove every led, listing in after {
     every name, fallback in after {
       if listing.lead?.bid.group == group and is_fallback(name, led, after) {
@@ -225,10 +249,7 @@ proof fn fallbacks_keep_up(
   } by {
     prove group.has(led) and group.has(name)
     prove fallback.deadline >= before[name].deadline
-    if listing.lead == before[led].lead {
-      prove is_fallback(name, led, before)
-      prove before[name].deadline >= before[led].deadline
-    } else if listing.lead is some(lead) {
+    if listing.lead != before[led].lead and listing.lead is some(lead) {
       fallback_was_open(after, before, buyer, choices, listed, led, lead.bid, name, now)
     }
   }
