@@ -35,3 +35,15 @@ assert timed("show", "show").splitlines() == receipt[1:]
 items = [f"{name}=25" for name in names[:-1]] + [f"{names[-1]}=99"]
 receipt = timed("the longest group", "bid", "collector", *items)
 assert receipt.startswith(f"accepted: collector leads {names[-1]}\n"), receipt[:100]
+
+# With an extension that's longer than the auctions, the same chain is all in its last stretch.
+os.environ["MARKET"] = "overtime"
+for name in names:
+    run("sell", name, "--opening", "10", "--for", "1h", "--extension", "2h")
+for number, (first, second) in enumerate(zip(names, names[1:])):
+    run("bid", f"buyer{number}", f"{first}=20", f"{second}=30")
+
+receipt = timed("the chain of fallbacks", "bid", "buyer0", f"{names[0]}=21").splitlines()
+assert len(receipt) == 2, receipt[:3]
+ends = [line.split()[-1] for line in run("show").splitlines()]
+assert ends == [receipt[1].split()[-1]] * SIZE, sorted(set(ends))[:3]
