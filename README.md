@@ -21,14 +21,15 @@ lastbid close                        # only closes expired auctions, as from cro
 - `sell` takes `--for` or `--until 2027-06-04T17:00:00Z`. The step is 1.00 unless you set `--step`.
 - After a bid, at least two minutes are left before the deadline, or the seller's `--extension`.
   A listing is in its *last stretch* while it's open and no more than its extension is left.
-- A bid or a raise in a listing's last stretch also keeps its leader's fallbacks open. Each later item
-  of their group that's in its own last stretch gets its own extension, and so on for the groups that
-  lead those. **So a deadline that moves without a bid can show that someone is waiting for that item.**
-- In the last stretch the leader may raise once, and then not again until the listing's history gains
-  a line. Earlier raises are unlimited.
+- A bid or a raise in a listing's last stretch also keeps its leader's fallbacks open. Each later
+  item of their group that's in its own last stretch gets its own extension, and so on for the
+  groups that lead those. **So a deadline that moves without a bid can show that someone is waiting
+  for that item.**
+- In the last stretch the leader may raise once, and then not again until the listing's history
+  gains a line. Earlier raises are unlimited.
 - `bid BUYER -` reads the maximums from standard input, where other users' `ps` can't show them.
-- A plain `show` is one consistent picture, so it locks every open listing. It needs an open file for
-  each and a few more, and fails with exit code 3 if that's over the hard limit (`ulimit -Hn`).
+- A plain `show` is one consistent picture, so it locks every open listing. It needs an open file
+  for each and a few more, and fails with exit code 3 if that's over the hard limit (`ulimit -Hn`).
 - A command that's suspended, as by Ctrl-Z, holds up bids on the listings that it has locked, which
   for a plain `show` is all of them. Those bids fail after 30 seconds, or may be too late.
 - The market is the folder `--market`, `$MARKET` or ./market, on a local disk. Results appear in its
@@ -107,8 +108,8 @@ against each other. There's no checksum, so damage that keeps to those rules goe
   command in a crowd gets its turn.
 - That a bid which runs out of open files is either finished or not begun, and that auctions still
   close. test/open_files.py tries each limit around what a command needs.
-- That a change which can't be finished is tried and reported no more often for having more listings,
-  while other auctions still close. test/unfinished.py has one of 900.
+- That a change which can't be finished is tried and reported no more often for having more
+  listings, while other auctions still close. test/unfinished.py has one of 900.
 - That a refused sale leaves no file for its name, and that a listing saved before late raises were
   limited still opens. An older program can't read the files that this one saves.
 - The history's exact lines, and that a buyer who has lost everywhere can bid again. Random bids go
