@@ -209,6 +209,19 @@ pub fn Listing.is_led_by(self, buyer: Name) -> Bool {
   @lead is some(lead) and lead.bid.buyer == buyer
 }
 
+// Whether the buyer has an offer here, or has ever bid here.
+pub fn Listing.involves(self, buyer: Name) -> Bool {
+  claim if @is_led_by(buyer) { result }
+
+  @has_offer(buyer) or @history.any(bid => bid.buyer == buyer)
+}
+
+// The items after this one in its leader's group. Those that are open are the waiting items.
+pub fn Listing.later_items(self) -> [Name] {
+  lead = @lead else return []
+  lead.bid.group[lead.bid.position + 1..]
+}
+
 // In the last stretch, the leader gets one raise for each line of the history.
 pub fn Listing.is_out_of_raises(self, now: Moment) -> Bool {
   @has_late_raise and @is_in_last_stretch(now)

@@ -3,6 +3,7 @@ import cli
 import io
 import settings
 import ./closing
+import ./holdings
 import ./listing { Terms }
 import ./market { Choice, Market, Refusal }
 import ./options { BadChoice, Command, Options, Sale, parse_choices }
@@ -41,6 +42,7 @@ fn run(store: Store, command: Command) -> Exit {
     :sell(name, sale) => sell(store, name, sale)
     :bid(buyer, ["-"]) => bid(store, buyer, parse_choices(read_items()))
     :bid(buyer, items) => bid(store, buyer, parse_choices(items))
+    :mine(buyer) => report.holdings(buyer, holdings.find(store, buyer))
     :show([]) => show_open(store)
     :show(names) => show(store, names)
     :close => ""

@@ -67,6 +67,8 @@ test "a wrong command line exits with 2" with scenarios {
     "bid ann",
     "bid Ann lamp=5",
     "bid ann lamp",
+    "mine",
+    "mine Ann",
     "sell lamp --opening 1 --for 1h --until 2028-01-01T00:00:00Z",
     "sell lamp --opening 1 --for 1h --extension 0s",
     "sell lamp --opening 1 --for 1h --title 'a\nb'",
@@ -302,7 +304,7 @@ test "whatever fails, a ripple happens completely or not at all" with scenarios 
 }
 
 test "any later command writes the results of expired auctions" with scenarios {
-  command = each("close", "show", "show rug", "bid cy rug=50", "bid cy nothing=50")
+  command = each("close", "show", "show rug", "mine cy", "bid cy rug=50", "bid cy nothing=50")
   with_tool(() => {
     set_up_ripple()
     _ = sell_until("rug", "12:00")
@@ -848,6 +850,67 @@ test "one listing that's restored from a backup is noticed" with scenarios {
     write_file("market/private/listings/a", backup)
     result = run_command("bid di a=99")
     expect result.exit_code == 3 and result.stderr.contains("contradict each other")
+  })
+}
+
+test "mine lists what a buyer leads, is waiting for and has won" with scenarios {
+  with_tool(() => {
+    for name in ["a", "b", "c", "d", "e", "f"] { _ = sell_until(name, "11:00") }
+    for name in ["brief", "cup", "mug"] { _ = sell_until(name, "09:30") }
+    for bid in ["ann a=20 d=20 f=20 brief=20 b=20", "ann cup=20 e=20", "ann c=20", "bo a=30"] {
+      _ = ok("bid {bid}")
+    }
+
+    for bid in ["bo b=25", "cy b=30", "bo cup=11.05", "bo mug=20"] { _ = ok("bid {bid}") }
+    wait(1h)
+    expect ok("mine ann") == """
+      c: ann leads at 10.00, ends 2027-03-01T11:00:00.000Z
+      cup: sold to ann for 12.05 at 2027-03-01T09:30:00.000Z
+      d: ann leads at 10.00, ends 2027-03-01T11:00:00.000Z
+        then f: no bids, opens at 10.00, ends 2027-03-01T11:00:00.000Z
+        then b: cy leads at 26.00, ends 2027-03-01T11:00:00.000Z
+      total: won 12.05, leading 20.00
+
+      """
+    expect ok("mine nobody") == "total: won 0.00, leading 0.00\n"
+  })
+}
+
+test "what mine has called sold stays sold when the clock is set back" with scenarios {
+  with_tool(() => {
+    set_up_ripple()
+    wait(1h)
+    won = "a: sold to ann for 10.00 at 2027-03-01T10:00:00.000Z\ntotal: won 10.00, leading 0.00\n"
+    expect ok("mine ann") == won
+    move_clock(-30m)
+    expect ok("mine ann") == won
+  })
+}
+
+test "mine doesn't wait for a listing that's settled, or that isn't the buyer's" with scenarios {
+  with_tool(() => {
+    set_up_ripple()
+    _ = sell_until("cup", "09:10")
+    _ = ok("bid ann cup=20")
+    wait(30m)
+    expected = ok("mine ann")
+    _lock = io.lock("market/private/locks/{each("cup", "c", "d")}")
+    expect ok("mine ann") == expected and expected.contains("cup: sold to ann")
+  })
+}
+
+test "mine reports a damaged listing or a removed waiting item" with scenarios {
+  with_tool(() => {
+    set_up_ripple()
+    remove_file("market/private/listings/c")
+    expect run_command("mine bo") == CommandResult {
+      exit_code: 3,
+      stderr: "lastbid: c is in a buyer's group, but its file has been removed\n",
+    }
+
+    write_file("market/private/listings/d", "junk")
+    result = run_command("mine ann")
+    expect result.exit_code == 3 and result.stdout == "" and result.stderr.contains("d is damaged")
   })
 }
 

@@ -13,6 +13,7 @@ pub type Command =
   | sell(listing: Name, Sale)  // open an auction
   // bid on each LISTING=MAXIMUM in turn. With -, read them from stdin
   | bid(buyer: Name, items: Items)
+  | mine(buyer: Name)  // print what a buyer leads, is waiting for and has won
   | show(listings: List<Name>)  // print these auctions with their histories, or list the open ones
   | close  // close the expired auctions and write their results, as every command does
 

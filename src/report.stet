@@ -1,6 +1,6 @@
 // The words that people read. Nothing here can see a maximum.
 import ./listing { Listing }
-import ./market { Market, Refusal }
+import ./market { Listings, Market, Refusal }
 import ./values { Name }
 
 // One line that says how an auction stands.
@@ -40,6 +40,44 @@ pub fn receipt(buyer: Name, group: [Name], before: Market, after: Market) -> Tex
     listing = after.listings[name]
     if named.has(name) or listing.history.size > before.listings[name].history.size {
       text.add(status(name, listing))
+    }
+  }
+
+  text
+}
+
+// Each listing that the buyer leads or has won, and what their prices come to.
+pub fn holdings(buyer: Name, listings: Listings) -> Text {
+  var text = "", won = i128(0), leading = i128(0)
+  for name in listings.keys().sorted() {
+    listing = listings[name]
+    lead = listing.lead else continue
+    if lead.bid.buyer != buyer { continue }
+    text.add(group_status(name, listings))
+    if listing.is_closed { won += lead.price.units } else { leading += lead.price.units }
+  }
+
+  text + "total: won {amount(won)}, leading {amount(leading)}\n"
+}
+
+// A sum of prices may be too much for a Money.
+fn amount(cents: i128) -> Text { "{cents / 100}.{Int(cents % 100).zero_pad(2)}" }
+
+test amount {
+  0                          => "0.00"
+  1205                       => "12.05"
+  10_000_000_000_000_000_050 => "100000000000000000.50"
+}
+
+// A listing's status, and if it's open, that of each item that its leader is waiting for. A later
+// item that isn't among the listings has closed.
+fn group_status(name: Name, listings: Listings) -> Text {
+  listing = listings[name]
+  var text = status(name, listing)
+  if listing.is_closed { return text }
+  for later in listing.later_items() {
+    if listings.get(later) is some(item) and not item.is_closed {
+      text.add("  then {status(later, item)}")
     }
   }
 

@@ -107,13 +107,26 @@ pub fn Store.unfinished_changes(self) -> List<List<Name>> {
   @read_journal().map(entry => entry.listings.keys())
 }
 
+// The new state of each listing in those changes.
+pub fn Store.journaled_listings(self) -> Listings {
+  var listings = Map<Name, Listing>()
+  for entry in @read_journal() {
+    for name, listing in entry.listings { listings[name] = listing }
+  }
+
+  listings
+}
+
+// Every listing, but for a new one that's only in the journal.
+pub fn Store.saved_names(self) -> List<Name> { names_in("{@folder}/private/listings") }
+
 fn Store.names_in_journal(self) -> Set<Name> {
   Set.of(@read_journal().flat_map(entry => entry.listings.keys()))
 }
 
 fn Store.names_without_results(self) -> List<Name> {
   results = Set.of(io.list_names(@results_folder()) catch io.Error { reason: :missing, .. } { [] })
-  names_in("{@folder}/private/listings").filter(name => not results.has("{name}.txt"))
+  @saved_names().filter(name => not results.has("{name}.txt"))
 }
 
 fn Store.results_folder(self) -> Path { "{@folder}/results" }
@@ -375,7 +388,8 @@ spec fn has_groups(names: Set<Name>, listings: Listings) -> Bool {
   }
 }
 
-fn Store.read_listing(self, name: Name) -> Listing? {
+// Without its lock, a listing that isn't closed may be out of date.
+pub fn Store.read_listing(self, name: Name) -> Listing? {
   path: Path = "{@folder}/private/listings/{name}"
   saved = io.read(path) catch io.Error { reason: :missing, .. } { return none }
   listing = bytes.try_decode<Listing>(saved) else fail Problem.damaged("{path}")
