@@ -624,6 +624,7 @@ table Racer           | arguments: Str {
   redirects_a_leader  | "bid ed b=35 d=35"
   raises              | "bid ann a=88"
   reads               | "show"
+  asks_for_a_buyer    | "mine bo"
 }
 
 test "two commands at once act as if one ran after the other" (first: Racer, second: Racer)
@@ -911,6 +912,87 @@ test "mine reports a damaged listing or a removed waiting item" with scenarios {
     write_file("market/private/listings/d", "junk")
     result = run_command("mine ann")
     expect result.exit_code == 3 and result.stdout == "" and result.stderr.contains("d is damaged")
+  })
+}
+
+// Pauses `mine ann` at each file operation while the commands run. What it prints has to have been
+// true before or after one of them.
+fn expect_one_picture(set_up: fn(), commands: [Str]) {
+  var pictures = List<Text>()
+  with_tool(() => {
+    set_up()
+    pictures.push(ok("mine ann"))
+    for command in commands {
+      _ = ok(command)
+      pictures.push(ok("mine ann"))
+    }
+  })
+
+  with_tool(() => {
+    set_up()
+    operation = each(1..=last_operation)
+    (picture, others) = sim.pause_at_file_operation(
+      operation,
+      10s,
+      () => ok("mine ann"),
+      _ => for command in commands { _ = ok(command) },
+    )
+    if operation == last_operation { expect others is none }
+    expect pictures.has(picture)
+  })
+}
+
+// Ann always leads something, but a single look could miss her at a, at n and at z.
+test "mine is one picture, though the buyer moves to listings that it has passed or never saw"
+    with scenarios {
+  set_time_limit(120s)
+  expect_one_picture(
+    () => {
+      for name in ["a", "m", "z"] { _ = sell_until(name, "10:00") }
+      _ = ok("bid ann z=20")
+    },
+    [
+      "sell n --opening 10 --until 2027-03-01T10:00:00Z",
+      "bid ann n=20 a=20",
+      "bid bo z=30",
+      "bid bo n=30",
+    ],
+  )
+}
+
+test "mine sees a bid whose command was killed after the commit" with scenarios {
+  with_tool(() => {
+    set_up_ripple()
+    process = start_command("bid cy a=88")
+    while read_file_bytes("market/private/journal/a") is none { wait(1ms) }
+    process.signal(:kill)
+    expect process.wait_for_exit(1m) == 137
+    (buyer, line) = each(("cy", "a: cy leads at 21.00"), ("bo", "c: bo leads at 10.00"))
+    expect ok("mine {buyer}").starts_with(line)
+  })
+}
+
+test "mine never calls an auction sold that a bid in flight then extends" with scenarios {
+  set_time_limit(120s)
+  with_tool(() => {
+    set_up_overtime()
+    operation = each(1..=last_operation)
+    (bid, picture) = sim.pause_at_file_operation(
+      operation,
+      20s,
+      () => run_command("bid bo lamp=25"),
+      _ => {
+        wait(11s)
+        ok("mine ann")
+      },
+    )
+    if operation == last_operation { expect picture is none }
+    expect to_minutes(picture else ok("mine ann"))
+      == if bid.exit_code == 0 {
+        "lantern: ann leads at 10.00, ends 2027-03-01T10:01\ntotal: won 0.00, leading 10.00\n"
+      } else {
+        "lamp: sold to ann for 10.00 at 2027-03-01T10:00\ntotal: won 10.00, leading 0.00\n"
+      }
   })
 }
 
