@@ -244,9 +244,22 @@ pub fn Listing.raise(edit self, buyer: Name, maximum: Amount, now: Moment) -> Bo
 
   if maximum <= @offer_of(buyer).maximum { return false }
   @record_offer(buyer, maximum)
+  @count_raise(now)
+  true
+}
+
+// In the last stretch, extends the deadline and uses up the late raise.
+pub fn Listing.count_raise(edit self, now: Moment) {
+  proved require @is_open(now) and not @is_out_of_raises(now)
+
   if @is_in_last_stretch(now) { @has_late_raise = true }
   @extend(now)
-  true
+}
+
+// Gives the leader a new group, which starts with this listing.
+pub fn Listing.set_group(edit self, take group: List<Name>) {
+  lead = @lead else panic("only a leader has a group")
+  @lead = Lead { bid: Bid { buyer: lead.bid.buyer, group }, price: lead.price }
 }
 
 fn Listing.record_offer(edit self, buyer: Name, maximum: Amount) {

@@ -1,5 +1,6 @@
 // Bids on groups of listings, and the ripple as outbid buyers move on.
-part fallbacks, overtime, promises, privacy, proofs/fallbacks, proofs/market, proofs/privacy
+part fallbacks, overtime, promises, privacy, revision
+part proofs/fallbacks, proofs/market, proofs/privacy
 
 import ./listing { Bid, Listing, Terms, contests_agree }
 import ./values { Amount, Money, Name }
@@ -34,6 +35,8 @@ pub type Refusal =
   | already_in_group(Name)
   | not_raised(Name)
   | already_raised(Name)
+  | not_leading(Name)
+  | not_waiting(Name)
 
 // Returns none if the listings contradict each other, as when one is restored from a backup.
 pub fn Market.of(take listings: Listings) -> Market? {

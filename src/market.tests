@@ -1,6 +1,7 @@
 import random
 import ./listing { PublicBid }
 import ./model { Model }
+import ./options
 
 fn start() -> Moment { Moment.epoch() }
 
@@ -206,6 +207,126 @@ test "setting the clock back doesn't give a late raise back" {
   market.bid("ann", [("a", 22)], 1m)
   expect market.bid("ann", [("a", 23)], 10m) fails Refusal.already_raised("a")
   expect market.lengths() == [11m]
+}
+
+// Takes items as they're typed, such as "b c=20".
+fn Market.revise_to(edit self, buyer: Name, led: Name, typed: Str, elapsed: Duration = 0s) {
+  items = typed.words().map(word => options.parse_item(word) else panic("that's an item"))
+  @revise(buyer, led, items, start() + elapsed)
+}
+
+fn four_listings() -> Market {
+  market_of([("a", 10, 2), ("b", 10, 2), ("c", 10, 2), ("d", 10, 2)])
+}
+
+test "a revised group moves on through its new items, in their order" {
+  var market = four_listings()
+  market.bid("ann", [("a", 20), ("b", 20), ("c", 20)])
+  market.revise_to("ann", "a", "d=15 c")
+  expect market.summary() == "a: ann 10.00"
+  market.bid("bo", [("a", 30)])
+  expect market.summary() == "a: bo 21.00, d: ann 10.00"
+  market.bid("bo", [("d", 30)])
+  market.bid("bo", [("c", 30)])
+  expect market.summary() == "a: bo 21.00, c: bo 21.00, d: bo 16.00"
+}
+
+test "a bare item and the led listing keep their places in ties, and a given maximum goes last" {
+  (typed, leader) = each(("b", "ann"), ("b=30", "bo"))
+  var market = four_listings()
+  market.bid("ann", [("a", 20), ("b", 30)])
+  market.bid("bo", [("b", 30)])
+  market.bid("cy", [("c", 20), ("a", 20)])
+  market.revise_to("ann", "a", typed)
+  market.bid("di", [("c", 25)])
+  expect market.listings["a"].is_led_by("ann") and market.listings["a"].lead?.price == 20
+  market.bid("ed", [("a", 25)])
+  expect market.summary() == "a: ed 21.00, b: {leader} 30.00, c: di 21.00"
+}
+
+test "a waiting item's maximum can be lowered, or kept though the price has passed it" {
+  var market = four_listings()
+  market.bid("ann", [("a", 20), ("b", 11), ("c", 50)])
+  market.bid("bo", [("b", 30), ("d", 30)])
+  market.bid("cy", [("b", 20)])
+  market.revise_to("ann", "a", "b c=12")
+  market.bid("di", [("a", 25)])
+  market.bid("di", [("c", 25)])
+  expect market.summary() == "a: di 21.00, b: bo 21.00, c: di 13.00"
+}
+
+test "a passed item can be waited for again, and one that's left out can be won as well" {
+  var market = four_listings()
+  market.bid("ann", [("a", 20), ("b", 20), ("c", 20), ("d", 20)])
+  market.bid("bo", [("a", 25)])
+  market.bid("bo", [("b", 25)])
+  market.revise_to("ann", "c", "a=40")
+  expect market.bid("ann", [("a", 50)]) fails Refusal.already_in_group("a")
+  market.bid("ann", [("b", 50)])
+  market.bid("ann", [("d", 50)])
+  market.bid("cy", [("c", 25)])
+  expect market.summary() == "a: ann 26.00, b: ann 26.00, c: cy 21.00, d: ann 10.00"
+}
+
+test "a revision is refused for the first reason that applies, and changes nothing" {
+  var market = market_of([
+    ("a", 10, 2),
+    ("b", 10, 2),
+    ("c", 10, 2),
+    ("d", 10, 2),
+    ("won", 5, 2),
+    ("gone", 5, 2),
+  ])
+  market.bid("ann", [("a", 20), ("b", 20), ("gone", 20), ("c", 20)])
+  market.bid("ann", [("won", 20), ("d", 20)])
+  market.bid("bo", [("a", 25)])
+  market.bid("ann", [("b", 21)], 9m)
+  before = copy market
+  (led, typed, refusal): (Name, Str, Refusal) = each(
+    ("x", "y", :unknown("x")),
+    ("won", "won y", :unknown("y")),
+    ("gone", "gone", :closed("gone")),
+    ("a", "a", :not_leading("a")),
+    ("c", "", :not_leading("c")),
+    ("b", "b=30", :repeated("b")),
+    ("b", "c c=1 gone", :repeated("c")),
+    ("b", "gone c c", :closed("gone")),
+    ("b", "won", :closed("won")),
+    ("b", "d", :already_in_group("d")),
+    ("b", "d=1", :already_in_group("d")),
+    ("b", "a c=1", :not_waiting("a")),
+    ("b", "a=21.99 d", :too_low("a", 22)),
+    ("b", "a=22", :already_raised("b")),
+    ("b", "c=20", :already_raised("b")),
+  )
+  var given: Refusal? = none
+  market.revise_to("ann", led, typed, 9m) catch e { given = e }
+  expect given == refusal and market.listings == before.listings
+}
+
+test "a late revision with a maximum extends the new waiting items and onward, and only once" {
+  var market = four_listings()
+  market.bid("ann", [("a", 20), ("b", 20)])
+  market.bid("bo", [("c", 20), ("d", 20)])
+  for _ in 0..3 { market.revise_to("ann", "a", "b=15", 8m - 1us) }
+  market.revise_to("ann", "a", "c=15", 9m)
+  expect market.lengths() == [11m, 10m, 11m, 11m]
+  expect market.bid("ann", [("a", 30)], 9m) fails Refusal.already_raised("a")
+  expect market.revise_to("ann", "a", "c=15", 9m) fails Refusal.already_raised("a")
+  market.bid("cy", [("a", 12)], 9m)
+  market.revise_to("ann", "a", "c=15", 10m)
+  expect market.lengths() == [12m, 10m, 12m, 12m]
+}
+
+test "dropping and reordering move no deadline, and neither use nor give back the late raise" {
+  var market = four_listings()
+  market.bid("ann", [("a", 20), ("b", 20), ("c", 20)])
+  market.revise_to("ann", "a", "c b", 9m)
+  expect market.lengths() == [10m, 10m, 10m, 10m]
+  market.bid("ann", [("a", 21)], 9m)
+  for typed in ["b c", "c", ""] { market.revise_to("ann", "a", typed, 10m) }
+  expect market.lengths() == [11m, 11m, 11m, 10m]
+  expect market.bid("ann", [("a", 22)], 10m) fails Refusal.already_raised("a")
 }
 
 fn dollars(count: Int) -> Amount {

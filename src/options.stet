@@ -1,6 +1,6 @@
 // The command line.
 import cli
-import ./market { Choice }
+import ./market { Choice, Item }
 import ./values { Amount, Money, Name }
 
 // Runs auctions that bid for their buyers, through the files in a shared folder.
@@ -79,4 +79,18 @@ test parse_choice {
   "lamp=-5"                   => none
   "lamp=1.001"                => none
   "lamp=99999999999999999999" => none
+}
+
+pub fn parse_item(text: Str) -> Item? {
+  if Name.of(text) is some(listing) { return Item { listing } }
+  choice = try parse_choice(text)
+  Item { listing: choice.listing, maximum: choice.maximum }
+}
+
+test parse_item {
+  "lamp"      => Item { listing: "lamp", maximum: none }
+  "lamp=25.5" => Item { listing: "lamp", maximum: 25.50 }
+  "lamp="     => none
+  "lamp=0"    => none
+  "-"         => none
 }

@@ -97,5 +97,7 @@ pub fn reason(refusal: Refusal) -> Text {
     :not_raised(name) => "you lead {name} already, and that's no higher than your maximum"
     :already_raised(name) =>
       "you've already raised on {name} in its last stretch, and nobody has bid since"
+    :not_leading(name) => "you don't lead {name}"
+    :not_waiting(name) => "your group is not waiting for {name}, so it needs a maximum"
   }
 }
