@@ -5,8 +5,8 @@ import settings
 import ./closing
 import ./holdings
 import ./listing { Terms }
-import ./market { Choice, Market, Refusal }
-import ./options { BadChoice, Command, Options, Sale, parse_choices }
+import ./market { Choice, Item, Market, Refusal, revised_group }
+import ./options { BadChoice, Command, Options, Sale, parse_choices, parse_items }
 import ./report
 import ./store { Problem, Scope, Store }
 import ./values { Name }
@@ -42,6 +42,8 @@ fn run(store: Store, command: Command) -> Exit {
     :sell(name, sale) => sell(store, name, sale)
     :bid(buyer, ["-"]) => bid(store, buyer, parse_choices(read_items()))
     :bid(buyer, items) => bid(store, buyer, parse_choices(items))
+    :revise(buyer, led, ["-"]) => revise(store, buyer, led, parse_items(read_some_items()))
+    :revise(buyer, led, items) => revise(store, buyer, led, parse_items(items))
     :mine(buyer) => report.holdings(buyer, holdings.find(store, buyer))
     :show([]) => show_open(store)
     :show(names) => show(store, names)
@@ -85,6 +87,13 @@ fn sell(store: Store, name: Name, sale: Sale) -> Text {
 // Other users can see a command line with ps, but not standard input.
 fn read_items() -> List<Text> { io.read_stdin().utf8_lossy().words().map(word => Text(word)) }
 
+// Empty input more likely means that its writer failed than that every item is to be dropped.
+fn read_some_items() -> List<Text> {
+  items = read_items()
+  if items.is_empty() { fail Refusal.empty_input }
+  items
+}
+
 fn bid(store: Store, buyer: Name, choices: [Choice]) -> Text {
   // There's no receipt unless the bid was placed, and then the changes were saved.
   claim if succeeds { Market.place returned _ }
@@ -98,6 +107,15 @@ fn bid(store: Store, buyer: Name, choices: [Choice]) -> Text {
     before = copy market
     market.place(buyer, choices, now)
     report.receipt(buyer, names, before, market)
+  })
+}
+
+fn revise(store: Store, buyer: Name, led: Name, items: [Item]) -> Text {
+  names = revised_group(led, items)
+  store.check_listed(names)
+  store.change(Scope { names, has_ripple: true }, (edit market, now) => {
+    market.revise(buyer, led, items, now)
+    report.revision(buyer, led, market)
   })
 }
 

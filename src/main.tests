@@ -69,6 +69,10 @@ test "a wrong command line exits with 2" with scenarios {
     "bid ann lamp",
     "mine",
     "mine Ann",
+    "revise ann",
+    "revise ann rug=5",
+    "revise ann rug lamp=",
+    "revise ann rug lamp -",
     "sell lamp --opening 1 --for 1h --until 2028-01-01T00:00:00Z",
     "sell lamp --opening 1 --for 1h --extension 0s",
     "sell lamp --opening 1 --for 1h --title 'a\nb'",
@@ -156,8 +160,9 @@ test "a refused bid is told why" with scenarios {
 test "a mistyped name leaves no file behind" with scenarios {
   with_tool(() => {
     _ = sell_until("lamp", "10:00")
-    expect run_command(each("bid ann lamp=20 lmap=20", "show lmap"))
-      == refusal("there's no listing called lmap")
+    expect run_command(
+      each("bid ann lamp=20 lmap=20", "show lmap", "revise ann lamp lmap=20", "revise ann lmap")
+    ) == refusal("there's no listing called lmap")
     expect read_file("market/private/locks/lmap") is none
   })
 }
@@ -993,6 +998,123 @@ test "mine never calls an auction sold that a bid in flight then extends" with s
       } else {
         "lamp: sold to ann for 10.00 at 2027-03-01T10:00\ntotal: won 10.00, leading 0.00\n"
       }
+  })
+}
+
+test "a buyer adds a torch ahead of their lantern, and moves on to it" with scenarios {
+  with_tool(() => {
+    end = "ends 2099-06-04T17:00:00.000Z\n"
+    lamp = "lamp: ann leads at 10.00, {end}"
+    lantern = "lantern: no bids, opens at 8.00, {end}"
+    torch = "torch: no bids, opens at 5.00, {end}"
+    until = "--until 2099-06-04T17:00:00Z"
+    expect ok("sell lamp --opening 10 {until}") == "lamp: no bids, opens at 10.00, {end}"
+    expect ok("sell lantern --opening 8 {until}") == lantern
+    expect ok("sell torch --opening 5 {until}") == torch
+    expect ok("bid ann lamp=20 lantern=15") == "accepted: ann leads lamp\n{lamp}{lantern}"
+    expect run_command("revise ann lamp -", input: "torch=9 lantern\n")
+      == CommandResult { stdout: "revised: ann leads lamp\n{lamp}  then {torch}  then {lantern}" }
+
+    led = "torch: ann leads at 5.00, {end}"
+    expect ok("bid bo lamp=25") == "accepted: bo leads lamp\nlamp: bo leads at 21.00, {end}{led}"
+    expect run_command("revise ann torch lamp")
+      == refusal("your group is not waiting for lamp, so it needs a maximum")
+    expect ok("mine ann") == "{led}  then {lantern}total: won 0.00, leading 5.00\n"
+    expect ok("revise ann torch") == "revised: ann leads torch\n{led}"
+  })
+}
+
+test "a refused revision is told why, and changes nothing" with scenarios {
+  with_tool(() => {
+    set_up_ripple()
+    _ = sell_until("gone", "09:10")
+    _ = ok("bid ann d=20")
+    wait(59m)
+    _ = ok("bid ann a=21")
+    saved = ["a", "b", "c", "d"].map(name => read_file_bytes("market/private/listings/{name}"))
+    for (arguments, reason) in [
+      ("a -", "standard input is empty. To drop every item, leave out the -"),
+      ("gone b e", "there's no listing called e"),
+      ("gone", "too late, bidding on gone has closed"),
+      ("b", "you don't lead b"),
+      ("a a=30", "a is in the group twice"),
+      ("a gone=30", "too late, bidding on gone has closed"),
+      ("a d=30", "d is in a group of yours that leads or has won an auction"),
+      ("a c", "your group is not waiting for c, so it needs a maximum"),
+      ("a b=10.99", "a bid on b has to be at least 11.00"),
+      ("a b=11", "you've already raised on a in its last stretch, and nobody has bid since"),
+    ] {
+      expect run_command("revise ann {arguments}", input: " \n") == refusal(reason)
+    }
+
+    expect saved
+      == ["a", "b", "c", "d"].map(name => read_file_bytes("market/private/listings/{name}"))
+  })
+}
+
+test "a mistyped item's maximum isn't printed" with scenarios {
+  with_tool(() => {
+    set_up_ripple()
+    range = "such as lamp=25.50, from 0.01 to 1000000000000\n"
+    expect run_command("revise ann a -", input: "b C=77") == CommandResult {
+      exit_code: 2,
+      stderr: "lastbid: item 2 has to be LISTING or LISTING=MAXIMUM, {range}",
+    }
+
+    expect run_command("bid ann C=77").stderr
+      == "lastbid: item 1 has to be LISTING=MAXIMUM, {range}"
+  })
+}
+
+test "a late revision uses the same one raise as a bid does" with scenarios {
+  with_tool(() => {
+    _ = sell_until("torch", "10:00")
+    set_up_overtime()
+    expect to_minutes(ok("revise ann lamp torch=12")) == """
+      revised: ann leads lamp
+      lamp: ann leads at 10.00, ends 2027-03-01T10:01
+        then torch: no bids, opens at 10.00, ends 2027-03-01T10:01
+
+      """
+    wait(1m)
+    expect ok("show lantern").starts_with("lantern: closed unsold")
+    _ = ok("revise ann lamp torch")
+    expect run_command(each("bid ann lamp=30", "revise ann lamp torch=13")).stderr
+      .contains("already raised")
+    wait(2m)
+    expect ok("mine ann").ends_with("total: won 10.00, leading 0.00\n")
+  })
+}
+
+// Files from before revisions. Ann bid 20 on each of a, b and c, and then lost a to Bo's 25.
+const old_a = "88894b7952996f32abd6acaecb56d267ee1e00844d84a0820e02006443616e6e8273adf2d619d007"
+  + "0042626f8273adf2d619c4090100a303cc39ad428fc219e8031ec6475254a2640643616e6e19d007"
+  + "1e9b4e5254a2640643616e6e1934081e9b4e5254a2640642626f846c2d232f45b84bdd4019e8031b"
+  + "000e27071864826e4eca991934088335418fc245dd61416142626f00"
+
+const old_b = "88894b7952996f32abd6acaecb56d267ee1e00844d84a0820e01006243616e6e8273adf2d619d007"
+  + "0000a103cc39ad428fc219e8031e9b4e5254a2640643616e6e846c2d232f45b84bdd4019e8031b00"
+  + "0e27071864826e4eca9919e8038335418fc245dd6341614162416343616e6e01"
+
+const old_c = "88894b7952996f32abd6acaecb56d267ee1e00844d84a0820e01006243616e6e8273adf2d619d007"
+  + "000060846c2d232f45b84bdd4019e8031b000e27071864e0"
+
+test "a group that an older program saved can be revised" with scenarios {
+  with_tool(() => {
+    for (name, saved) in [("a", old_a), ("b", old_b), ("c", old_c)] {
+      _ = sell_until(name, "10:00")
+      write_file("market/private/listings/{name}", codec.from_hex(saved) else panic("that's hex"))
+    }
+
+    expect ok("revise ann b c a=30") == """
+      revised: ann leads b
+      b: ann leads at 10.00, ends 2099-06-04T17:00:00.000Z
+        then c: no bids, opens at 10.00, ends 2099-06-04T17:00:00.000Z
+        then a: bo leads at 21.00, ends 2099-06-04T17:00:00.000Z
+
+      """
+    for name in ["b", "c"] { _ = ok("bid cy {name}=50") }
+    expect ok("mine ann").starts_with("a: ann leads at 26.00")
   })
 }
 

@@ -28,6 +28,7 @@ pub type Refusal =
   | name_taken(Name)
   | deadline_passed
   | empty_group
+  | empty_input
   | unknown(Name)
   | repeated(Name)
   | closed(Name)

@@ -211,7 +211,7 @@ test "setting the clock back doesn't give a late raise back" {
 
 // Takes items as they're typed, such as "b c=20".
 fn Market.revise_to(edit self, buyer: Name, led: Name, typed: Str, elapsed: Duration = 0s) {
-  items = typed.words().map(word => options.parse_item(word) else panic("that's an item"))
+  items = options.parse_items(typed.words().map(word => Text(word))) catch _ { panic("a typo") }
   @revise(buyer, led, items, start() + elapsed)
 }
 

@@ -13,6 +13,8 @@ pub type Command =
   | sell(listing: Name, Sale)  // open an auction
   // bid on each LISTING=MAXIMUM in turn. With -, read them from stdin
   | bid(buyer: Name, items: Items)
+  // follow LEAD with each waiting LISTING or LISTING=MAXIMUM. With -, read them from stdin
+  | revise(buyer: Name, lead: Name, items: List<Text>)
   | mine(buyer: Name)  // print what a buyer leads, is waiting for and has won
   | show(listings: List<Name>)  // print these auctions with their histories, or list the open ones
   | close  // close the expired auctions and write their results, as every command does
@@ -48,11 +50,12 @@ pub fn Sale.deadline(self, now: Moment) -> Moment {
 }
 
 // Counts from 1. The item's text is left out, since it may hold a maximum.
-pub data BadChoice { number: Int }
+pub data BadChoice { number: Int, may_be_bare: Bool = false }
 
 pub BadChoice is Shown {
   fn text(self) -> LogLine {
-    "item {@number} has to be LISTING=MAXIMUM, such as lamp=25.50, from 0.01 to 1000000000000"
+    bare: LogLine = if @may_be_bare { "LISTING or " } else { "" }
+    "item {@number} has to be {bare}LISTING=MAXIMUM, such as lamp=25.50, from 0.01 to 1000000000000"
   }
 }
 
@@ -81,7 +84,16 @@ test parse_choice {
   "lamp=99999999999999999999" => none
 }
 
-pub fn parse_item(text: Str) -> Item? {
+pub fn parse_items(texts: [Text]) -> List<Item> {
+  var items = List<Item>()
+  for index, text in texts {
+    items.push(parse_item(text) else fail BadChoice { number: index + 1, may_be_bare: true })
+  }
+
+  items
+}
+
+fn parse_item(text: Str) -> Item? {
   if Name.of(text) is some(listing) { return Item { listing } }
   choice = try parse_choice(text)
   Item { listing: choice.listing, maximum: choice.maximum }

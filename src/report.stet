@@ -46,6 +46,10 @@ pub fn receipt(buyer: Name, group: [Name], before: Market, after: Market) -> Tex
   text
 }
 
+pub fn revision(buyer: Name, led: Name, market: Market) -> Text {
+  "revised: {buyer} leads {led}\n" + group_status(led, market.listings)
+}
+
 // Each listing that the buyer leads or has won, and what their prices come to.
 pub fn holdings(buyer: Name, listings: Listings) -> Text {
   var text = "", won = i128(0), leading = i128(0)
@@ -89,6 +93,7 @@ pub fn reason(refusal: Refusal) -> Text {
     :name_taken(name) => "there's already a listing called {name}"
     :deadline_passed => "the deadline has to be in the future"
     :empty_group => "a bid needs at least one listing"
+    :empty_input => "standard input is empty. To drop every item, leave out the -"
     :unknown(name) => "there's no listing called {name}"
     :repeated(name) => "{name} is in the group twice"
     :closed(name) => "too late, bidding on {name} has closed"
