@@ -1,7 +1,8 @@
 import random
 import ./listing { PublicBid }
-import ./model { Model }
+import ./model { Model, Request }
 import ./options
+import ./report
 
 fn start() -> Moment { Moment.epoch() }
 
@@ -335,8 +336,27 @@ fn dollars(count: Int) -> Amount {
 
 fn numbered(number: Int) -> Name { Name.of("n{number}") else panic("that's a name") }
 
+fn expect_same_revision(edit market: Market, edit plain: Model, request: Request, minute: Int) {
+  lead = request.lead else panic("that's a revision")
+  items = request.pairs.map(((item, top)) => Item {
+    listing: numbered(item),
+    maximum: if top == model.bare { none } else { some(dollars(top)) },
+  })
+
+  var reason: Text? = none
+  market.revise(numbered(request.buyer), numbered(lead), items, start() + 1m * minute) catch e {
+    reason = report.reason(e)
+  }
+
+  match plain.revise(request.buyer, lead, request.pairs, minute) {
+    some(words) => expect reason is some(text) and text.contains(words)
+    none => expect reason is none
+  }
+}
+
 // The maximums stay close to each other and rise slowly, so that ties and long ripples are common.
 test "the market agrees with a plain model" (seed: u64) {
+  has_revisions = each(false, true)
   var rng = random.new(seed), market = Market {}, minute = 0
   deadlines = List.filled_by(6, _ => 1 + rng.below(12))
   var plain = Model.new(deadlines)
@@ -362,10 +382,14 @@ test "the market agrees with a plain model" (seed: u64) {
     var is_accepted = true
     market.place(numbered(buyer), choices, now) catch _ { is_accepted = false }
     expect is_accepted == plain.bid(buyer, pairs, minute)
+    if has_revisions {
+      expect_same_revision(edit market, edit plain, plain.random_revision(edit rng), minute)
+    }
 
     for item, auction in plain.auctions {
       listing = market.listings[numbered(item)]
       expect listing.deadline == start() + 1m * auction.deadline
+      expect listing.later_items() == plain.later_items(item).map(later => numbered(later))
       expect listing.lead?.bid.buyer == plain.leading_buyer(item).map(leader => numbered(leader))
       expect listing.history == auction.history.map(line => PublicBid {
         at: start() + 1m * line.minute,
@@ -409,6 +433,46 @@ fn Market.bid_at_random(edit self, edit rng: random.Rng, now: Moment) {
   @place(numbered(rng.below(12)), choices, now) catch _ {}
 }
 
+// Has a leader revise to some of their later items, and maybe one more. It may be refused.
+fn Market.revise_at_random(edit self, edit rng: random.Rng, led: Name, now: Moment) {
+  buyer = copy (@listings[led].lead else return).bid.buyer
+  var items = List<Item>()
+  for listing in @listings[led].later_items() {
+    if rng.below(4) > 0 { items.push(Item { listing }) }
+  }
+
+  if rng.below(2) == 0 {
+    listing = numbered(rng.below(@listings.size))
+    items.push(Item { listing, maximum: Amount.of(@listings[listing].asking_price()) })
+  }
+
+  rng.shuffle(edit items)
+  @revise(buyer, led, items, now) catch _ {}
+}
+
+test "however I revise, no waiting item closes before the like listing that I lead" (seed: u64) {
+  var rng = random.new(seed), now = start()
+  var (market, kinds) = two_kinds(edit rng)
+  for _ in 0..250 {
+    now += 1s * rng.below(6)
+    market.close_expired(now)
+    if rng.below(2) == 0 {
+      market.bid_at_random(edit rng, now)
+    } else {
+      market.revise_at_random(edit rng, numbered(rng.below(market.listings.size)), now)
+    }
+
+    for name, led in market.listings {
+      for later in led.later_items() {
+        waiting = market.listings[later]
+        if kinds[later] == kinds[name] and waiting.is_open(now) {
+          expect waiting.deadline >= led.deadline
+        }
+      }
+    }
+  }
+}
+
 test "nothing that I'm waiting for closes before the like listing that I lead" (seed: u64) {
   var rng = random.new(seed), now = start()
   var (market, kinds) = two_kinds(edit rng)
@@ -427,6 +491,7 @@ test "nothing that I'm waiting for closes before the like listing that I lead" (
 }
 
 test "between two lines of a history, at most one raise there moves any deadline" (seed: u64) {
+  has_revisions = each(false, true)
   var rng = random.new(seed), now = start(), moves = Map<(Name, Int), Int>()
   var (market, _) = two_kinds(edit rng)
   for turn in 0..200 {
@@ -437,7 +502,12 @@ test "between two lines of a history, at most one raise there moves any deadline
     name = numbered(rng.below(market.listings.size))
     leader = copy (market.listings[name].lead else continue).bid.buyer
     lengths = market.lengths()
-    market.bid(leader, [(name, dollars(20 + turn))], now - start()) catch _ {}
+    if has_revisions and rng.below(2) == 0 {
+      market.revise_at_random(edit rng, name, now)
+    } else {
+      market.bid(leader, [(name, dollars(20 + turn))], now - start()) catch _ {}
+    }
+
     if market.lengths() != lengths { moves.increment((name, market.listings[name].history.size)) }
     expect moves.all((_, count) => count == 1)
   }

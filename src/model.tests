@@ -24,14 +24,23 @@ pub data Auction {
   late_raises: List<Int> = [],
 }
 
-pub type Model { pub auctions: List<Auction>, groups: List<Group> = [], accepted: Int = 0 }
+// `reached` has each buyer and item that a group has come to.
+pub type Model {
+  pub auctions: List<Auction>,
+  groups: List<Group> = [],
+  accepted: Int = 0,
+  reached: List<(Int, Int)> = [],
+}
 
 pub fn Model.new(deadlines: [Int]) -> Model {
   Model { auctions: deadlines.map(deadline => Auction { deadline, extension }) }
 }
 
-// A buyer's bid, as pairs of an item and a maximum.
-pub data Request { buyer: Int, pairs: List<(Int, Int)> }
+// A buyer's bid, as pairs of an item and a maximum. With a `lead`, it's a revision.
+pub data Request { buyer: Int, pairs: List<(Int, Int)>, lead: Int? = none }
+
+// Stands for the maximum of an item that's named without one.
+pub const bare = 0
 
 // The maximums stay close to the prices, so that ties and long ripples are common. Some are too
 // low.
@@ -44,15 +53,35 @@ pub fn Model.random_request(self, edit rng: random.Rng) -> Request {
   Request { buyer: rng.below(20), pairs }
 }
 
+// Most are by the leader, and mix waiting items with others. Each reason for a refusal comes up.
+pub fn Model.random_revision(self, edit rng: random.Rng) -> Request {
+  lead = rng.below(@auctions.size)
+  later = @later_items(lead)
+  pairs = List.filled_by(rng.below(4), _ => {
+    item = (if rng.below(2) == 0 { rng.choice(later) } else { none }) else rng.below(@auctions.size)
+    is_bare = rng.below(if later.has(item) { 2 } else { 10 }) == 0
+    (item, if is_bare { bare } else { @least_bid(item) - 1 + rng.below(12) })
+  })
+
+  buyer = (if rng.below(10) == 0 { none } else { @leading_buyer(lead) }) else rng.below(7)
+  Request { buyer, pairs, lead }
+}
+
+// One in three is a revision.
+pub fn Model.random_change(self, edit rng: random.Rng) -> Request {
+  if rng.below(3) == 0 { @random_revision(edit rng) } else { @random_request(edit rng) }
+}
+
+// The items after this one in the group that leads it.
+pub fn Model.later_items(self, item: Int) -> List<Int> {
+  group = @groups[@auctions[item].leader else return []]
+  group.wishes[group.at + 1..].map(wish => wish.item)
+}
+
 pub fn Model.leading_buyer(self, item: Int) -> Int? { @groups[try @auctions[item].leader].buyer }
 
 // Whether any group of the buyer's has got as far as this item.
-pub fn Model.has_come_to(self, buyer: Int, item: Int) -> Bool {
-  @groups.any(
-    group => group.buyer == buyer
-      and group.wishes.first_items(group.at + 1).any(wish => wish.item == item)
-  )
-}
+pub fn Model.has_come_to(self, buyer: Int, item: Int) -> Bool { @reached.has((buyer, item)) }
 
 fn Model.wish(self, group: Int) -> Wish { @groups[group].wishes[@groups[group].at] }
 
@@ -120,6 +149,43 @@ pub fn Model.bid(edit self, buyer: Int, pairs: [(Int, Int)], now: Int) -> Bool {
   true
 }
 
+// Returns the words that a refusal has to have, or none if the revision is accepted.
+pub fn Model.revise(edit self, buyer: Int, lead: Int, pairs: [(Int, Int)], now: Int) -> Text? {
+  if now >= @auctions[lead].deadline { return "too late" }
+  own = @auctions[lead].leader else return "don't lead"
+  if @groups[own].buyer != buyer { return "don't lead" }
+
+  @accepted += 1
+  var wishes: List<Wish> = [@wish(own)]
+  for (item, maximum) in pairs {
+    if wishes.any(wish => wish.item == item) { return "twice" }
+    if now >= @auctions[item].deadline { return "too late" }
+    for index, group in @groups {
+      is_another = index != own and group.buyer == buyer and group.at < group.wishes.size
+      if is_another and group.wishes.any(wish => wish.item == item) { return "group of yours" }
+    }
+
+    if maximum == bare {
+      later = @groups[own].wishes[@groups[own].at + 1..]
+      wishes.push(later.first_where(wish => wish.item == item) else return "not waiting")
+    } else {
+      if maximum < @least_bid(item) { return "at least" }
+      wishes.push(Wish { item, maximum, accepted: @accepted })
+    }
+  }
+
+  is_raise = pairs.any(((_, maximum)) => maximum != bare)
+  edit auction = @auctions[lead]
+  if is_raise and auction.is_ending(now) {
+    if auction.late_raises.has(auction.history.size) { return "already raised" }
+    auction.late_raises.push(auction.history.size)
+  }
+
+  @groups[own] = Group { buyer, wishes }
+  if is_raise { @extend_fallbacks([lead], now) }
+  none
+}
+
 fn Model.group_without_a_lead(self) -> Int? {
   for index, group in @groups {
     leads = @auctions.any(auction => auction.leader == index)
@@ -132,6 +198,7 @@ fn Model.group_without_a_lead(self) -> Int? {
 fn Model.contest(edit self, group: Int, edit bid_on: List<Int>, now: Int) {
   wish = @wish(group)
   item = wish.item
+  @reached.push((@groups[group].buyer, item))
   if now >= @auctions[item].deadline {
     @groups[group].at += 1
     return
