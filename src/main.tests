@@ -1118,8 +1118,56 @@ test "a group that an older program saved can be revised" with scenarios {
   })
 }
 
-// The rest of these tests give the same random bids to the program and to the plain model. The
-// model's item 3 and buyer 3 are i3 and b3, and it counts minutes from 09:00.
+test "whatever fails, a revision happens completely or not at all" with scenarios {
+  set_time_limit(120s)
+  with_tool(() => {
+    set_up_ripple()
+    check_all_or_nothing("revise ann a d=50 c=90", reads: ["mine ann", "show"])
+  })
+}
+
+// Ann drops b for d and c. Half of that would strand her, or let her bid on b or d twice over.
+test "a bid that races with a revision meets the whole old list or the whole new one"
+    with scenarios {
+  set_time_limit(120s)
+  revision = "revise ann a d=50 c=90"
+  other = each("bid cy a=88", "bid ann b=50", "bid ann d=60", "revise ann a b", "mine ann")
+  (first, second) = each((revision, other), (other, revision))
+  with_tool(() => {
+    set_up_ripple()
+    check_concurrent(first, second, reads: ["mine ann", "show"], busy: ["is busy"])
+  })
+}
+
+test "of a late raise and late revisions at once, only one is accepted" with scenarios {
+  with_tool(() => {
+    set_up_overtime()
+    raises = ["bid ann lamp=30", "revise ann lamp lantern=16", "revise ann lamp lantern=14"]
+    results = simulate(only: [], () => tasks.map(raises, raise => run_command(raise)))
+    expect results.count(result => result.exit_code == 0) == 1
+    expect results.count(result => result.stderr.contains("already raised")) == 2
+  })
+}
+
+// Ann leads just one listing throughout, and leaves no offer on those that she moves off.
+test "mine is one picture, though the group is revised as it looks" with scenarios {
+  set_time_limit(120s)
+  expect_one_picture(
+    () => {
+      for name in ["a", "m", "z"] { _ = sell_until(name, "10:00") }
+      _ = ok("bid ann z=20")
+    },
+    [
+      "sell n --opening 10 --until 2027-03-01T10:00:00Z",
+      "revise ann z a=20",
+      "bid bo z=30",
+      "revise ann a n=20 m=20",
+    ],
+  )
+}
+
+// The rest of these tests give the same random bids and revisions to the program and to the plain
+// model. The model's item 3 and buyer 3 are i3 and b3, and it counts minutes from 09:00.
 
 fn timestamp(minute: Int) -> Text { "2027-03-01T09:{minute.zero_pad(2)}" }
 
@@ -1144,8 +1192,14 @@ fn sell_all(deadlines: [Int]) -> Model {
   Model.new(deadlines)
 }
 
-fn bid_command(request: Request) -> Text {
-  "bid b{request.buyer} " + request.pairs.map(((item, maximum)) => "i{item}={maximum}").join(" ")
+fn command_for(request: Request) -> Text {
+  items = request.pairs
+    .map(((item, maximum)) => if maximum == model.bare { " i{item}" } else { " i{item}={maximum}" })
+    .join("")
+  match request.lead {
+    some(lead) => "revise b{request.buyer} i{lead}{items}"
+    none => "bid b{request.buyer}{items}"
+  }
 }
 
 fn expected_status(plain: Model, item: Int, minute: Int) -> Text {
@@ -1171,8 +1225,31 @@ fn expected_details(plain: Model, item: Int, minute: Int) -> Text {
   text
 }
 
+fn expected_group(plain: Model, item: Int, minute: Int) -> Text {
+  waiting = plain.later_items(item)
+    .filter(later => minute < min(plain.auctions[item].deadline, plain.auctions[later].deadline))
+  expected_status(plain, item, minute)
+    + waiting.map(later => "  then " + expected_status(plain, later, minute)).join("")
+}
+
+fn expected_mine(plain: Model, buyer: Int, minute: Int) -> Text {
+  var text = "", won = 0, leading = 0
+  for item, auction in plain.auctions {
+    if plain.leading_buyer(item) != buyer { continue }
+    text.add(expected_group(plain, item, minute))
+    if minute < auction.deadline { leading += auction.price } else { won += auction.price }
+  }
+
+  text + "total: won {won}.00, leading {leading}.00\n"
+}
+
 // Makes the bid in the model, and returns the receipt that it should get, or none for a refusal.
 fn expected_receipt(edit plain: Model, request: Request, minute: Int) -> Text? {
+  if request.lead is some(lead) {
+    if plain.revise(request.buyer, lead, request.pairs, minute) is not none { return none }
+    return "revised: b{request.buyer} leads i{lead}\n" + expected_group(plain, lead, minute)
+  }
+
   before = copy plain
   if not plain.bid(request.buyer, request.pairs, minute) { return none }
   named = request.pairs.map(((item, _)) => item)
@@ -1223,14 +1300,19 @@ test "receipts, histories and results agree with a plain model" (seed: u64) with
   with_tool(() => {
     var rng = random.new(seed), minute = 0
     var plain = sell_all(List.filled_by(9, _ => 1 + rng.below(10)))
-    for _ in 0..60 {
-      if rng.below(10) == 0 {
+    for _ in 0..90 {
+      if rng.below(15) == 0 {
         wait(1m)
         minute += 1
       }
 
-      request = plain.random_request(edit rng)
-      expect receipt(run_command(bid_command(request)))
+      if rng.below(3) == 0 {
+        buyer = plain.leading_buyer(rng.below(9)) else rng.below(20)
+        expect to_minutes(ok("mine b{buyer}")) == expected_mine(plain, buyer, minute)
+      }
+
+      request = plain.random_change(edit rng)
+      expect receipt(run_command(command_for(request)))
         == expected_receipt(edit plain, request, minute)
       expect_results(plain, minute)
     }
@@ -1260,7 +1342,7 @@ fn bid_past_lock(plain: Model, request: Request, item: Int) -> (List<List<u8>?>,
     () => {
       wait(10ms)
       started = Clock.monotonic()
-      result = run_command(bid_command(request))
+      result = run_command(command_for(request))
       expect Clock.monotonic() - started < bid_time * 2  // So the lock was held for long enough.
       result
     },
@@ -1272,8 +1354,8 @@ test "a ripple waits for the lock of each listing that it changes" (seed: u64) w
   with_tool(() => {
     var rng = random.new(seed), plain = sell_all(List.filled(9, 30))
     items = List.filled_by(9, item => item)
-    for _ in 0..50 {
-      request = plain.random_request(edit rng)
+    for _ in 0..75 {
+      request = plain.random_change(edit rng)
       before = copy plain
       expected = expected_receipt(edit plain, request, 0)
 
@@ -1319,9 +1401,9 @@ test "a command that's kept waiting for one listing holds up no other" (seed: u6
   set_time_limit(120s)
   with_tool(() => {
     var rng = random.new(seed), plain = sell_all(List.filled(4, 30))
-    for _ in 0..8 {
-      request = plain.random_request(edit rng)
-      expect receipt(run_while_locked(bid_command(request), rng.below(4), 4))
+    for _ in 0..12 {
+      request = plain.random_change(edit rng)
+      expect receipt(run_while_locked(command_for(request), rng.below(4), 4))
         == expected_receipt(edit plain, request, 0)
       read = if rng.below(2) == 0 { "show" } else { "show i3 i0 i2" }
       expect run_while_locked(read, rng.below(4), 4) == run_command(read)
@@ -1352,23 +1434,23 @@ fn race(
   operation: Int,
   is_killed: Bool,
 ) -> List<Model> {
-  process = start_command(bid_command(first))
+  process = start_command(command_for(first))
   (exit_code, during) = sim.pause_at_file_operation(
     operation,
     bid_time,
     () => process.wait_for_exit(1m) else panic("a bid ends within a minute"),
     _ => {
       if is_killed { process.signal(:kill) }
-      run_command(bid_command(second))
+      run_command(command_for(second))
     },
   )
-  second_bid = (second, receipt(during else run_command(bid_command(second))))
+  second_bid = (second, receipt(during else run_command(command_for(second))))
 
   var outcomes = List<Model?>()
   for plain in models {
     if is_killed and during is not none {
       var with_first = copy plain
-      _ = with_first.bid(first.buyer, first.pairs, 0)
+      _ = expected_receipt(edit with_first, first, 0)
       outcomes.push(replayed(plain, [second_bid]))
       outcomes.push(replayed(with_first, [second_bid]))
     } else {
@@ -1387,17 +1469,22 @@ test "random bids that race or are killed act as if they ran in turn" (seed: u64
   set_time_limit(120s)
   with_tool(() => {
     var rng = random.new(seed), plain = sell_all(List.filled(6, 30))
-    for _ in 0..rng.below(12) {
-      request = plain.random_request(edit rng)
-      expect receipt(run_command(bid_command(request))) == expected_receipt(edit plain, request, 0)
+    for _ in 0..rng.below(18) {
+      request = plain.random_change(edit rng)
+      expect receipt(run_command(command_for(request))) == expected_receipt(edit plain, request, 0)
     }
 
     var models: List<Model> = [plain]
-    for _ in 0..8 {
-      (first, second) = (models[0].random_request(edit rng), models[0].random_request(edit rng))
+    for _ in 0..12 {
+      (first, second) = (models[0].random_change(edit rng), models[0].random_change(edit rng))
       models = race(models, first, second, 1 + rng.below(100), is_killed: rng.below(4) == 0)
       shown = show_all(plain)
       models.retain(outcome => expected_show(outcome, 0) == shown)
+      for buyer in [first.buyer, second.buyer] {
+        picture = to_minutes(ok("mine b{buyer}"))
+        models.retain(outcome => expected_mine(outcome, buyer, 0) == picture)
+      }
+
       expect not models.is_empty()
     }
   })
@@ -1418,7 +1505,7 @@ fn with_other_secrets(planned: Planned, end: Model, seed: u64) -> Request {
     (item, if is_secret { maximum + 1 + rng.below(50) } else { maximum })
   })
 
-  Request { buyer, pairs }
+  Request { ..planned.request, pairs }
 }
 
 // Runs a command in ./market and another in ./twin, and expects them to end in the same way.
@@ -1435,11 +1522,11 @@ test "nothing that's printed or published depends on an unreached maximum" (seed
   var rng = random.new(seed), plan = List<Planned>(), minute = 0
   deadlines = List.filled_by(5, _ => 1 + rng.below(6))
   var plain = Model.new(deadlines)
-  for _ in 0..=rng.below(25) {
-    if rng.below(8) == 0 { minute += 1 }
-    request = plain.random_request(edit rng)
+  for _ in 0..=rng.below(38) {
+    if rng.below(12) == 0 { minute += 1 }
+    request = plain.random_change(edit rng)
     plan.push(Planned { request, minute, least: List.filled_by(5, item => plain.least_bid(item)) })
-    _ = plain.bid(request.buyer, request.pairs, minute)
+    _ = expected_receipt(edit plain, request, minute)
   }
 
   with_tool(() => {
@@ -1452,11 +1539,12 @@ test "nothing that's printed or published depends on an unreached maximum" (seed
       wait(1m * (planned.minute - now))
       now = planned.minute
       expect_same_reply(
-        bid_command(planned.request),
-        bid_command(with_other_secrets(planned, plain, seed)),
+        command_for(planned.request),
+        command_for(with_other_secrets(planned, plain, seed)),
       )
       read = if rng.below(2) == 0 { "show" } else { "show i0 i1 i2 i3 i4" }
       expect_same_reply(read, read)
+      expect_same_reply("mine b{planned.request.buyer}", "mine b{planned.request.buyer}")
       too_low = "bid b{rng.below(20)} i{rng.below(5)}=1"
       expect_same_reply(too_low, too_low)
     }
