@@ -47,3 +47,18 @@ receipt = timed("the chain of fallbacks", "bid", "buyer0", f"{names[0]}=21").spl
 assert len(receipt) == 2, receipt[:3]
 ends = [line.split()[-1] for line in run("show").splitlines()]
 assert ends == [receipt[1].split()[-1]] * SIZE, sorted(set(ends))[:3]
+
+# The longest revision names every listing. Its buyer then reverses the list, and drops it.
+os.environ["MARKET"] = "revised"
+for name in names:
+    run("sell", name, "--opening", "10", "--for", "1h", "--extension", "2h")
+run("bid", "ann", f"{names[0]}=20")
+for label, waiting, suffix in [
+    ("the longest revision", names[1:], "=20"),
+    ("reversing it", names[:0:-1], ""),
+    ("dropping it", [], ""),
+]:
+    lines = timed(label, "revise", "ann", names[0], *[name + suffix for name in waiting]).splitlines()
+    assert [line.split(":")[0] for line in lines[2:]] == [f"  then {name}" for name in waiting]
+    assert len({line.split()[-1] for line in lines[1:]}) == 1, "the deadlines differ"
+    assert timed("mine", "mine", "ann").splitlines()[:-1] == lines[1:]

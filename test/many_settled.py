@@ -1,6 +1,7 @@
 #!/usr/bin/env python3
 """Runs `mine` among thousands of listings, with few open files. SIZE sets how many of each kind."""
 import os
+import re
 import resource
 import shutil
 import subprocess
@@ -12,7 +13,8 @@ SIZE = int(os.environ.get("SIZE", "2000"))
 LISTINGS = Path("market/private/listings")
 
 # The runtime says this when the closing after any command finds that a whole batch doesn't fit.
-NOTICE = "The system's limit on open files has been reached. Raise ulimit -n. (said once)\n"
+# The words in its brackets depend on how the program is run.
+NOTICE = "The system's limit on open files has been reached. Raise ulimit -n."
 
 
 def run(*arguments, limit=None, stderr=""):
@@ -24,7 +26,8 @@ def run(*arguments, limit=None, stderr=""):
     command = [PROGRAM, *arguments]
     result = subprocess.run(command, preexec_fn=set_limit, capture_output=True, text=True)
     print(f"{' '.join(arguments)}: {time.monotonic() - started:.3f} s")
-    assert (result.returncode, result.stderr) == (0, stderr), result.stderr[:300]
+    said = re.sub(r" \(said once.*\)\n", "", result.stderr)
+    assert (result.returncode, said) == (0, stderr), result.stderr[:300]
     return result.stdout
 
 

@@ -75,6 +75,17 @@ def bid_is_finished_or_not_begun(market, *arguments):
             assert files("copy") == files(market), limit
 
 
+def revision_is_finished_or_not_begun(market, buyer, *arguments):
+    for limit, result in under_each_limit(market, "revise", buyer, *arguments):
+        if result.returncode == 0:
+            assert result.stderr == "" and not os.listdir("copy/private/journal"), limit
+            lines = ok("copy", "mine", buyer, limit=limit).splitlines()
+            assert lines[:-1] == result.stdout.splitlines()[1:], limit
+        else:
+            assert result.returncode == 3 and limit < SIZE + LIMITS[0], (limit, result.stderr[:300])
+            assert files("copy") == files(market), limit
+
+
 def every_result_is_written(market, command):
     """Closing works under every limit, even where the command's own work doesn't."""
     shutil.copytree(market, f"{market}-{command}")
@@ -94,6 +105,8 @@ def every_limit():
     for number, (first, second) in enumerate(zip(names, names[1:])):
         ok("open", "bid", f"buyer{number}", f"{first}=20", f"{second}=30")
     bid_is_finished_or_not_begun("open", "newcomer", f"{names[0]}=50")
+    items = [f"{name}=50" for name in names[1:]]
+    revision_is_finished_or_not_begun("open", "buyer0", names[0], *items)
 
     sell("expired", SIZE, "3s")
     time.sleep(3)
@@ -110,7 +123,8 @@ def unknown_names_cost_nothing():
         items = " ".join(f"{name}=20" for name in names)
         bid = run("unknown", "bid", "ann", "-", limit=LIMITS[0], input=items)
         show = run("unknown", "show", *names[:10_000], limit=LIMITS[0])
-        for result in (bid, show):
+        revise = run("unknown", "revise", "ann", listed[0], "-", limit=LIMITS[0], input=items)
+        for result in (bid, show, revise):
             assert result.stderr == "lastbid: refused: there's no listing called n0\n", result.stderr
             assert result.returncode == 1
         assert set(Path("unknown").rglob("*")) == paths, f"{count} unknown names left files"
