@@ -75,6 +75,11 @@ pub spec fn Listing.keeps_offer(self, before: Listing, buyer: Name) -> Bool {
   not @offers.has(buyer) or @offers.get(buyer) == before.offers.get(buyer)
 }
 
+// Whether the buyer has just the offer that they had, or still has none.
+pub spec fn Listing.has_same_offer(self, before: Listing, buyer: Name) -> Bool {
+  @offers.get(buyer) == before.offers.get(buyer)
+}
+
 // Whether the buyer's offer, unless it's gone, has this maximum and is behind all that there were.
 pub spec fn Listing.is_last_in_line(self, before: Listing, buyer: Name, maximum: Amount) -> Bool {
   if @offers.get(buyer) is some(offer) {

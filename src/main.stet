@@ -111,6 +111,11 @@ fn bid(store: Store, buyer: Name, choices: [Choice]) -> Text {
 }
 
 fn revise(store: Store, buyer: Name, led: Name, items: [Item]) -> Text {
+  claim if succeeds { Market.revise returned _ }
+  claim if succeeds {
+    after Market.revise returned _ { Store.save_changes returned _ }
+  }
+
   names = revised_group(led, items)
   store.check_listed(names)
   store.change(Scope { names, has_ripple: true }, (edit market, now) => {

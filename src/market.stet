@@ -1,6 +1,6 @@
 // Bids on groups of listings, and the ripple as outbid buyers move on.
 part fallbacks, overtime, promises, privacy, revision
-part proofs/fallbacks, proofs/market, proofs/privacy
+part proofs/fallbacks, proofs/market, proofs/privacy, proofs/revision
 
 import ./listing { Bid, Listing, Terms, contests_agree }
 import ./values { Amount, Money, Name }

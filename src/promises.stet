@@ -253,3 +253,127 @@ pub spec fn holds_ripple(listings: Listings, named: [Name]) -> Bool {
     }
   }
 }
+
+spec fn is_named(items: [Item], name: Name) -> Bool {
+  any item in items { item.listing == name }
+}
+
+spec fn gives_maximum(items: [Item]) -> Bool {
+  any item in items { item.maximum is not none }
+}
+
+// Whether the listing is in the group that leads `led`.
+spec fn is_member(name: Name, led: Name, listings: Listings) -> Bool {
+  listings.get(led)?.lead is some(lead) and lead.bid.group.has(name)
+}
+
+spec fn is_valid_item(
+  listings: Listings,
+  buyer: Name,
+  led: Name,
+  items: [Item],
+  index: Int,
+  now: Moment,
+) -> Bool {
+  items.get(index) is some(item)
+    and item.listing != led
+    and (every earlier in 0..index { items[earlier].listing != item.listing })
+    and listings.get(item.listing) is some(listing)
+    and not listing.is_closed
+    and now < listing.deadline
+    and (not listing.has_offer(buyer) or is_member(item.listing, led, listings))
+    and if item.maximum is some(maximum) {
+      maximum >= listing.asking_price()
+    } else {
+      is_fallback(item.listing, led, listings)
+    }
+}
+
+spec fn is_valid_revision(
+  listings: Listings,
+  buyer: Name,
+  led: Name,
+  items: [Item],
+  now: Moment,
+) -> Bool {
+  listings.get(led) is some(listing)
+    and not listing.is_closed
+    and now < listing.deadline
+    and listing.lead?.bid.buyer == buyer
+    and every index in 0..items.size { is_valid_item(listings, buyer, led, items, index, now) }
+}
+
+spec fn is_revisable(
+  listings: Listings,
+  buyer: Name,
+  led: Name,
+  items: [Item],
+  now: Moment,
+) -> Bool {
+  is_valid_revision(listings, buyer, led, items, now)
+    and not (gives_maximum(items)
+      and is_ending(listings, led, now)
+      and listings[led].has_late_raise)
+}
+
+spec fn is_revised_group(group: [Name], led: Name, items: [Item]) -> Bool {
+  group.size == items.size + 1
+    and group[0] == led
+    and every index, item in items { group[index + 1] == item.listing }
+}
+
+// Whether all that's bid is as it was, but for the group that leads `led`.
+spec fn has_regrouped(after: Listings, before: Listings, led: Name, items: [Item]) -> Bool {
+  (every name: Name { after.has(name) == before.has(name) }) and every name, listing in after {
+    before.get(name) is some(was)
+      and listing.terms == was.terms
+      and listing.is_closed == was.is_closed
+      and listing.history == was.history
+      and if name == led {
+        listing.lead is some(lead)
+          and was.lead?.bid.buyer == lead.bid.buyer
+          and was.lead?.price == lead.price
+          and lead.bid.position == 0
+          and is_revised_group(lead.bid.group, led, items)
+      } else {
+        listing.lead == was.lead
+      }
+  }
+}
+
+spec fn has_revised_offers(
+  after: Listings,
+  before: Listings,
+  buyer: Name,
+  led: Name,
+  items: [Item],
+) -> Bool {
+  every name, listing in after {
+    before.get(name) is some(was)
+      and (every other: Name { other == buyer or listing.has_same_offer(was, other) })
+      and (every item in items {
+        if item.listing == name {
+          if item.maximum is some(maximum) {
+            listing.has_offer(buyer) and listing.is_last_in_line(was, buyer, maximum)
+          } else {
+            listing.has_same_offer(was, buyer)
+          }
+        }
+      })
+      and if not is_named(items, name) {
+        if name != led and is_member(name, led, before) and not was.is_closed {
+          not listing.has_offer(buyer)
+        } else {
+          listing.has_same_offer(was, buyer)
+        }
+      }
+  }
+}
+
+spec fn has_same_times(after: Listings, before: Listings) -> Bool {
+  every name, listing in after {
+    before.get(name) is some(was)
+      and listing.deadline == was.deadline
+      and listing.has_late_raise == was.has_late_raise
+  }
+}

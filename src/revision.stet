@@ -6,27 +6,77 @@ pub data Item { listing: Name, maximum: Amount? = none }
 
 // The listings of the revised group, in order.
 pub fn revised_group(led: Name, items: [Item]) -> List<Name> {
+  claim is_revised_group(result, led, items)
+
   var group: List<Name> = [led]
-  for item in items { group.push(item.listing) }
+  for index, item in items {
+    invariant is_revised_group(group, led, items[..index])
+
+    group.push(item.listing)
+  }
+
   group
 }
 
 // Makes the group that leads `led` that listing and then the items, or else refuses all of it.
 // Giving any maximum counts as a raise on `led`, though the maximum there stays as it is.
 pub fn Market.revise(edit self, buyer: Name, led: Name, items: [Item], now: Moment) {
-  @check_revision(buyer, led, items, now)
-  is_raise = items.any(item => item.maximum is not none)
-  if is_raise and @listings[led].is_out_of_raises(now) { fail Refusal.already_raised(led) }
+  proved require holds_ripple(@listings, revised_group(led, items))
+  claim terminates
+  claim never panics except [Listing.record_offer]
+  claim if fails { identical(@listings, old @listings) }
+  claim succeeds == is_revisable(old @listings, buyer, led, items, now)
 
-  regroup(edit @listings, buyer, led, items)
-  if is_raise {
+  // The group is the led listing and then the items. No leader, price or history changes, and nor
+  // does any other group.
+  claim if succeeds { has_regrouped(@listings, old @listings, led, items) }
+
+  // Each given maximum is last in line, each open item that's left out loses its offer, and every
+  // other offer is as it was.
+  claim if succeeds {
+    has_revised_offers(@listings, old @listings, buyer, led, items)
+  }
+
+  // With a maximum, it moves the deadlines that a raise would for the new group, and uses up the
+  // same late raise. Without one, it does neither.
+  claim if succeeds and gives_maximum(items) {
+    has_exact_deadlines(@listings, old @listings, led, now)
+      and records_late_raises(@listings, old @listings, led, now)
+  }
+
+  claim if not gives_maximum(items) { has_same_times(@listings, old @listings) }
+
+  // So between two lines of a listing's history, at most one raise or revision there moves any
+  // deadline.
+  claim if any name, listing in @listings { listing.deadline != (old @listings)[name].deadline } {
+    not (old @listings)[led].has_late_raise and @listings[led].has_late_raise
+  }
+
+  // An expired auction keeps its deadline.
+  claim every name, was in old @listings {
+    was.is_open(now) or @listings.get(name)?.deadline == was.deadline
+  }
+
+  @check_revision(buyer, led, items, now)
+  is_a_raise = items.any(item => item.maximum is not none)
+  if is_a_raise and @listings[led].is_out_of_raises(now) { fail Refusal.already_raised(led) }
+
+  regroup(edit @listings, buyer, led, items, now)
+  if is_a_raise {
     before = copy @listings
     loaded(edit @listings, led).count_raise(now)
+    prove records_late_raises(@listings, old @listings, led, now)
     extend_fallbacks(edit @listings, before, led, now)
+    proof overtime_agrees(@listings, before, @listings, old @listings, led, now)
+    proof overtime_starts_late(@listings, old @listings, led, now)
   }
+
+  proof nobody_leads_twice(@listings)
 }
 
 fn Market.check_revision(self, buyer: Name, led: Name, items: [Item], now: Moment) {
+  claim succeeds == is_valid_revision(@listings, buyer, led, items, now)
+
   listing = @listings.get(led) else fail Refusal.unknown(led)
   for item in items {
     if not @listings.has(item.listing) { fail Refusal.unknown(item.listing) }
@@ -39,7 +89,15 @@ fn Market.check_revision(self, buyer: Name, led: Name, items: [Item], now: Momen
   members = Set.of(lead.bid.group)
   later = Set.of(listing.later_items())
   var named = Set.of([led])
-  for item in items {
+  for index, item in items {
+    invariant every other: Name {
+      named.has(other) == (other == led or is_named(items[..index], other))
+    }
+
+    invariant every earlier in 0..index {
+      is_valid_item(@listings, buyer, led, items, earlier, now)
+    }
+
     name = item.listing
     wanted = @listings[name]
     if named.has(name) { fail Refusal.repeated(name) }
@@ -54,19 +112,52 @@ fn Market.check_revision(self, buyer: Name, led: Name, items: [Item], now: Momen
   }
 }
 
-fn regroup(edit listings: Listings, buyer: Name, led: Name, items: [Item]) {
+fn regroup(edit listings: Listings, buyer: Name, led: Name, items: [Item], now: Moment) {
+  proved require is_sound(listings) and holds_ripple(listings, [])
+  proved require is_valid_revision(listings, buyer, led, items, now)
+  claim is_sound(listings) and holds_ripple(listings, [])
+  claim has_regrouped(listings, old listings, led, items)
+  claim has_revised_offers(listings, old listings, buyer, led, items)
+  claim has_same_times(listings, old listings)
+
   group = revised_group(led, items)
   kept = Set.of(group)
-  was = copy (listings[led].lead else panic("the buyer leads it")).bid.group
-  for name in was {
-    if not kept.has(name) { loaded(edit listings, name).remove_offer(buyer) }
-  }
-
-  for item in items {
-    if item.maximum is some(maximum) {
-      loaded(edit listings, item.listing).add_offer(buyer, maximum)
-    }
-  }
-
+  lead = listings[led].lead else panic("the buyer leads it")
+  left_out = lead.bid.group.filter(name => not kept.has(name))
+  prove every name: Name { group.has(name) == (name == led or is_named(items, name)) }
+  remove_offers(edit listings, buyer, left_out)
+  give_maximums(edit listings, buyer, items)
   loaded(edit listings, led).set_group(group)
+  proof regrouping_is_sound(listings, old listings, buyer, led, items, now)
+}
+
+fn remove_offers(edit listings: Listings, buyer: Name, names: [Name]) {
+  proved require every name in names {
+    listings.get(name) is some(listing) and not listing.is_led_by(buyer)
+  }
+
+  claim has_removed(listings, old listings, buyer, names)
+
+  for index, name in names {
+    invariant has_removed(listings, old listings, buyer, names[..index])
+
+    loaded(edit listings, name).remove_offer(buyer)
+  }
+}
+
+fn give_maximums(edit listings: Listings, buyer: Name, items: [Item]) {
+  proved require every index, item in items {
+    listings.get(item.listing) is some(listing)
+      and (if item.maximum is some(maximum) { maximum >= listing.asking_price() })
+      and every earlier in 0..index { items[earlier].listing != item.listing }
+  }
+
+  claim has_given(listings, old listings, buyer, items)
+
+  for index, item in items {
+    invariant has_given(listings, old listings, buyer, items[..index])
+
+    maximum = item.maximum else continue
+    loaded(edit listings, item.listing).add_offer(buyer, maximum)
+  }
 }

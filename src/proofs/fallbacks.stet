@@ -28,6 +28,21 @@ spec fn have_same_bids(listings: Listings, twin: Listings) -> Bool {
   }
 }
 
+// Whether the two have the same deadlines, terms and histories, and the same listings are closed.
+spec fn have_same_progress(listings: Listings, twin: Listings) -> Bool {
+  every name: Name {
+    if listings.get(name) is some(listing) {
+      twin.get(name) is some(other)
+        and listing.terms == other.terms
+        and listing.deadline == other.deadline
+        and listing.is_closed == other.is_closed
+        and listing.history == other.history
+    } else {
+      not twin.has(name)
+    }
+  }
+}
+
 // Whether a search has met only listings in overtime, and will still come to all the rest.
 spec fn is_finding_overtime(
   found: [Name],
@@ -99,7 +114,7 @@ proof fn overtime_agrees(
   first: Name,
   now: Moment,
 ) {
-  require have_same_bids(after, twin_after) and look_alike(before, twin_before)
+  require have_same_bids(after, twin_after) and have_same_progress(before, twin_before)
   claim every name: Name {
     is_in_overtime(name, after, before, first, now)
       == is_in_overtime(name, twin_after, twin_before, first, now)
