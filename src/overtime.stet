@@ -28,7 +28,75 @@ pub fn keeps_fallbacks_open(
   proof_only(waits_safely(market.listings, group, listed, now))
 }
 
+// Takes any two listings that were listed with one deadline and extension, whatever else is in a
+// group with them. Whenever a group leads one and is waiting for the other, that one isn't to close
+// first. That's still so after a later command has closed what has expired and placed any bid.
+pub fn bid_keeps_waiting_items_open(
+  edit market: Market,
+  buyer: Name,
+  choices: [Choice],
+  pair: Pair,
+  earlier: Moment,
+  now: Moment,
+) -> ProofOnly<Bool> fails nothing {
+  proved require holds_ripple(market.listings, choices.map(choice => choice.listing))
+  proved require earlier <= now and is_in_step(market.listings, pair, earlier)
+  claim result
+
+  market.close_expired(now)
+  spec before = market.listings
+  prove is_in_step(before, pair, now)
+  market.place(buyer, choices, now) catch _ {
+    return proof_only(is_in_step(market.listings, pair, now))
+  }
+
+  proof pair_keeps_up(market.listings, before, choices[0].listing, pair, now)
+  proof_only(is_in_step(market.listings, pair, now))
+}
+
+// The same goes for any revision.
+pub fn revision_keeps_waiting_items_open(
+  edit market: Market,
+  buyer: Name,
+  led: Name,
+  items: [Item],
+  pair: Pair,
+  earlier: Moment,
+  now: Moment,
+) -> ProofOnly<Bool> fails nothing {
+  proved require holds_ripple(market.listings, revised_group(led, items))
+  proved require earlier <= now and is_in_step(market.listings, pair, earlier)
+  claim result
+
+  market.close_expired(now)
+  spec before = market.listings
+  prove is_in_step(before, pair, now)
+  market.revise(buyer, led, items, now) catch _ {
+    return proof_only(is_in_step(market.listings, pair, now))
+  }
+
+  if items.any(item => item.maximum is not none) {
+    proof pair_keeps_up(market.listings, before, led, pair, now)
+  } else {
+    prove if is_fallback(pair.waiting, pair.led, market.listings) {
+      is_fallback(pair.waiting, pair.led, before)
+    }
+  }
+
+  proof_only(is_in_step(market.listings, pair, now))
+}
+
 pub data Listed { deadline: Moment, extension: Duration }
+pub data Pair { led: Name, waiting: Name, listed: Listed }
+
+spec fn is_in_step(listings: Listings, pair: Pair, now: Moment) -> Bool {
+  were_listed(listings, [pair.led, pair.waiting], pair.listed, now)
+    and if is_fallback(pair.waiting, pair.led, listings)
+        and listings.get(pair.waiting) is some(waiting)
+        and waiting.is_open(now) {
+          waiting.deadline >= listings[pair.led].deadline
+        }
+}
 
 spec fn waits_safely(listings: Listings, group: List<Name>, listed: Listed, now: Moment) -> Bool {
   were_listed(listings, group, listed, now) and has_no_early_fallback(listings, group)

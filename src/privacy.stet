@@ -1,4 +1,5 @@
-// Proves that a bid gives away no maximum that it doesn't reach. Nothing calls this code.
+// Proves that no bid or revision gives away a maximum that hasn't been reached. Nothing calls this
+// code.
 part of market
 
 // Places a bid in two markets that differ only in maximums, the bid's own included, which are still
@@ -43,6 +44,42 @@ pub fn hides_unreached_maximums(
   )
 }
 
+// Makes a revision in two markets that differ in any maximums at all, and whose own maximums differ
+// where they meet the asking price. Both accept it or both refuse it, and they still look alike.
+pub fn revision_hides_maximums(
+  edit market: Market,
+  edit twin: Market,
+  buyer: Name,
+  led: Name,
+  items: [Item],
+  twin_items: [Item],
+  now: Moment,
+) -> ProofOnly<Bool> fails nothing {
+  proved require holds_ripple(market.listings, revised_group(led, items))
+  proved require holds_ripple(twin.listings, revised_group(led, twin_items))
+  proved require look_alike(market.listings, twin.listings)
+  proved require every name, listing in market.listings {
+    listing.has_offer(buyer) == twin.listings[name].has_offer(buyer)
+  }
+
+  proved require are_twin_items(items, twin_items, market.listings)
+  claim result
+
+  spec before = market.listings
+  spec twin_before = twin.listings
+  var is_accepted = true, is_twin_accepted = true
+  market.revise(buyer, led, items, now) catch _ { is_accepted = false }
+  twin.revise(buyer, led, twin_items, now) catch _ { is_twin_accepted = false }
+
+  proof checks_agree(before, twin_before, buyer, led, items, twin_items, now)
+  proof if is_accepted {
+    regroupings_agree(market.listings, before, twin.listings, twin_before, led, items, twin_items)
+    deadlines_agree(market.listings, before, twin.listings, twin_before, led, now)
+  }
+
+  proof_only(is_accepted == is_twin_accepted and look_alike(market.listings, twin.listings))
+}
+
 // Whether all that's public is the same.
 spec fn look_alike(listings: Listings, twin: Listings) -> Bool {
   every name: Name {
@@ -69,5 +106,16 @@ spec fn are_twin_choices(choices: [Choice], twin: [Choice], end: Listings) -> Bo
       and (choice.maximum == twin[index].maximum
         or (end.get(choice.listing) is some(last)
           and min(choice.maximum, twin[index].maximum) >= last.asking_price()))
+  }
+}
+
+spec fn are_twin_items(items: [Item], twin: [Item], listings: Listings) -> Bool {
+  items.size == twin.size and every index, item in items {
+    item.listing == twin[index].listing
+      and (item.maximum == twin[index].maximum
+        or (item.maximum is some(mine)
+          and twin[index].maximum is some(theirs)
+          and listings.get(item.listing) is some(listing)
+          and min(mine, theirs) >= listing.asking_price()))
   }
 }

@@ -270,6 +270,38 @@ proof fn fallbacks_keep_up(
   }
 }
 
+// A listing that isn't in its last stretch has never been extended, so it can't be ahead.
+proof fn pair_keeps_up(after: Listings, before: Listings, first: Name, pair: Pair, now: Moment) {
+  require is_in_step(before, pair, now) and has_exact_deadlines(after, before, first, now)
+  require every name: Name { after.has(name) == before.has(name) }
+  require every name, listing in after {
+    before.get(name) is some(was)
+      and listing.terms == was.terms
+      and listing.is_closed == was.is_closed
+      and (listing.lead == was.lead or (was.is_open(now) and is_bid_on(name, after, before, first)))
+  }
+
+  claim is_in_step(after, pair, now)
+
+  overtime_has_bid_on(after, before, first, now)
+  overtime_has_fallbacks(after, before, first, now)
+  overtime_is_ending(after, before, first, now)
+}
+
+proof fn overtime_is_ending(after: Listings, before: Listings, first: Name, now: Moment) {
+  claim every name: Name {
+    if is_in_overtime(name, after, before, first, now) { is_ending(before, name, now) }
+  }
+
+  overtime_is_least(
+    before.keys().filter(name => is_ending(before, name, now)),
+    after,
+    before,
+    first,
+    now,
+  )
+}
+
 proof fn overtime_starts_late(after: Listings, before: Listings, first: Name, now: Moment) {
   claim if every name: Name {
     not (is_ending(before, name, now) and is_bid_on(name, after, before, first))

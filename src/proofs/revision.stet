@@ -57,3 +57,51 @@ proof fn regrouping_is_sound(
     prove every name, listing in after { name == led or is_apart(listing, lead.bid) }
   }
 }
+
+proof fn checks_agree(
+  listings: Listings,
+  twin: Listings,
+  buyer: Name,
+  led: Name,
+  items: [Item],
+  twin_items: [Item],
+  now: Moment,
+) {
+  require look_alike(listings, twin) and are_twin_items(items, twin_items, listings)
+  require every name, listing in listings {
+    listing.has_offer(buyer) == twin[name].has_offer(buyer)
+  }
+
+  claim gives_maximum(items) == gives_maximum(twin_items)
+  claim is_revisable(listings, buyer, led, items, now)
+    == is_revisable(twin, buyer, led, twin_items, now)
+
+  prove every index in 0..items.size {
+    is_valid_item(listings, buyer, led, items, index, now)
+      == is_valid_item(twin, buyer, led, twin_items, index, now)
+  }
+}
+
+proof fn regroupings_agree(
+  after: Listings,
+  before: Listings,
+  twin_after: Listings,
+  twin_before: Listings,
+  led: Name,
+  items: [Item],
+  twin_items: [Item],
+) {
+  require look_alike(before, twin_before) and are_twin_items(items, twin_items, before)
+  require has_regrouped(after, before, led, items)
+  require has_regrouped(twin_after, twin_before, led, twin_items)
+  claim have_same_bids(after, twin_after)
+
+  if after.get(led)?.lead is some(lead) and twin_after.get(led)?.lead is some(twin) {
+    prove every index in 1..lead.bid.group.size {
+      lead.bid.group[index] == items[index - 1].listing
+        and twin.bid.group[index] == twin_items[index - 1].listing
+    }
+
+    prove lead.bid.group == twin.bid.group
+  }
+}
