@@ -9,12 +9,7 @@ pub fn revised_group(led: Name, items: [Item]) -> List<Name> {
   claim is_revised_group(result, led, items)
 
   var group: List<Name> = [led]
-  for index, item in items {
-    invariant is_revised_group(group, led, items[..index])
-
-    group.push(item.listing)
-  }
-
+  for item in items { group.push(item.listing) }
   group
 }
 

@@ -253,8 +253,6 @@ proof fn fallbacks_keep_up(
   claim were_listed(after, group, listed, now)
   claim has_no_early_fallback(after, group)
 
-  first = choices[0].listing
-  overtime_has_bid_on(after, before, first, now)
   prove every led, listing in after {
     every name, fallback in after {
       if listing.lead?.bid.group == group and is_fallback(name, led, after) {
@@ -283,7 +281,6 @@ proof fn pair_keeps_up(after: Listings, before: Listings, first: Name, pair: Pai
 
   claim is_in_step(after, pair, now)
 
-  overtime_has_bid_on(after, before, first, now)
   overtime_has_fallbacks(after, before, first, now)
   overtime_is_ending(after, before, first, now)
 }

@@ -95,13 +95,4 @@ proof fn regroupings_agree(
   require has_regrouped(after, before, led, items)
   require has_regrouped(twin_after, twin_before, led, twin_items)
   claim have_same_bids(after, twin_after)
-
-  if after.get(led)?.lead is some(lead) and twin_after.get(led)?.lead is some(twin) {
-    prove every index in 1..lead.bid.group.size {
-      lead.bid.group[index] == items[index - 1].listing
-        and twin.bid.group[index] == twin_items[index - 1].listing
-    }
-
-    prove lead.bid.group == twin.bid.group
-  }
 }
