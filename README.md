@@ -13,6 +13,8 @@ lastbid sell lantern --opening 8 --step 0.50 --for 1h
 lastbid bid ann lamp=20 lantern=15   # ann leads lamp at 10.00
 echo lamp=25 | lastbid bid bo -      # bo leads lamp at 21.00, and ann moves on to lantern
 lastbid bid bo lamp=40               # bo raises his maximum
+lastbid revise ann lantern lamp=45   # if ann loses lantern, she'll go back to lamp
+lastbid mine ann                     # what ann leads, is waiting for and has won, with totals
 lastbid show                         # the open auctions
 lastbid show lamp                    # one auction, with its public history
 lastbid close                        # only closes expired auctions, as from cron
@@ -27,7 +29,19 @@ lastbid close                        # only closes expired auctions, as from cro
   for that item.**
 - In the last stretch the leader may raise once, and then not again until the listing's history
   gains a line. Earlier raises are unlimited.
-- `bid BUYER -` reads the maximums from standard input, where other users' `ps` can't show them.
+- A group's *waiting items* are the open ones after the listing that it leads.
+  `revise BUYER LEAD [ITEM...]` makes the group that leads LEAD go on to just these items, in order.
+  A bare `NAME` is a waiting item, which keeps its maximum and its place in ties. `NAME=MAXIMUM` is
+  a new, waiting or passed item, and counts as newly accepted. The bid on LEAD stands as it is.
+  **An item that's left out leaves the group, so if you then bid on it you may win both.**
+- A revision that gives any maximum counts as a raise on LEAD: in the last stretch it extends LEAD
+  and the new waiting items, and uses up the one late raise. One that only drops or reorders moves
+  no deadline, and is unlimited.
+- `bid BUYER -` and `revise BUYER LEAD -` read the items from standard input, where other users'
+  `ps` can't show the maximums. Empty input is refused.
+- `mine BUYER` is one consistent picture, in which expired auctions count as closed. It reads every
+  listing, but locks only the open ones that the buyer has bid on or has in a group.
+  **Anyone can ask about any name,** and so see that buyer's waiting items, though not the maximums.
 - A plain `show` is one consistent picture, so it locks every open listing. It needs an open file
   for each and a few more, and fails with exit code 3 if that's over the hard limit (`ulimit -Hn`).
 - A command that's suspended, as by Ctrl-Z, holds up bids on the listings that it has locked, which
@@ -37,15 +51,16 @@ lastbid close                        # only closes expired auctions, as from cro
   runs the market can open. **Buyers' names are taken on trust.**
 - **Whoever can bid under a leader's name can find that leader's maximum.** A raise is refused
   without a trace up to the maximum, and accepted above it. Other replies to a bid under someone's
-  name tell which listings are in their group, but not their maximums.
+  name tell which listings are in their group, but not their maximums. Whoever can bid under a name
+  can also revise its groups.
 
 | Exit code | Meaning |
 |-|-|
 | 0 | Done. A bid was accepted, though it may have been outbid at once |
 | 1 | Refused, with the reason |
 | 2 | The command line is wrong |
-| 3 | A file was busy, damaged or couldn't be used, and the bid or the sale wasn't saved |
-| 4 | The disk failed during the commit, or the output was lost. Check with `show` |
+| 3 | A file was busy, damaged or couldn't be used, and the bid, revision or sale wasn't saved |
+| 4 | The disk failed during the commit, or the output was lost. Check with `show` or `mine` |
 
 ## What's proved
 These hold for a whole bid with its ripple (`Market.place` in src/market.stet), on the listings that
@@ -84,14 +99,38 @@ a command has loaded and at the time that it's given:
   The one exception is whether a raise is accepted, as said above. This covers one bid at a time,
   and not the printed words or how long a command takes.
 
+These hold in the same way for a revision (`Market.revise` in src/revision.stet):
+- It's accepted if the buyer leads LEAD and it's open, the items are open and differ from it and
+  from each other, the buyer has no offer on one from outside this group, each bare item is waiting
+  and each maximum meets the asking price, unless it would be a second late raise. Any other is
+  refused, and changes nothing. Which reason is given is only tested.
+- **The group becomes LEAD and then the items, in order,** and no leader, price, history or other
+  group changes. Nobody then leads or has won two auctions from one group. By the rules above, later
+  bids move the group along just that list.
+- LEAD and each bare item keep their maximum and place in ties, and each given maximum goes to the
+  back of the line. The buyer's offer is gone from each item that's left out and hasn't been closed.
+  No other offer changes.
+- With a maximum, it sets exactly the deadlines that a raise would for the new group, and uses up
+  the same late raise. Without one, it does neither. **So between two lines of a listing's history,
+  at most one raise or revision there moves any deadline.**
+- **Whether it's accepted, and the leaders, groups, prices, histories and deadlines that it leaves,
+  don't depend on any saved maximum,** or on how far its own are above the asking prices. This
+  doesn't cover the printed words.
+
+This holds for both (src/overtime.stet), if the clock isn't set back:
+- **If a waiting item was listed with the same deadline and extension as the listing that its group
+  leads, it isn't to close first.** No bid or revision makes that false, whatever else is in the
+  group. One that an older program has already left behind isn't specially caught up.
+
 These hold for one command's own steps:
-- A bid loads every listing that its ripple can reach, or else it's refused or fails before it bids.
+- A bid or a revision loads every listing that a ripple could reach from those that it names, or
+  else it's refused or fails before it bids or revises.
 - Each listing that a command loads or repairs is in the set that it last asked to lock. It asks for
   every lock in a set, in order of name. That `sell` locks the name that it adds is only tested.
 - The step that writes the listings' files (`Store.apply`) starts only after one journal entry with
   the whole change is saved. A save succeeds without an entry only if nothing has changed.
-- A bid gets its receipt only after it has been placed and a save has then succeeded. That this save
-  is given the bid's outcome, and that the right bytes reach each file, is only tested.
+- A bid or a revision gets its receipt only after it has been made and a save has then succeeded.
+  That this save is given its outcome, and that the right bytes reach each file, is only tested.
 - Closing expired auctions changes no bid, offer or deadline.
 
 ## What's checked as it runs
@@ -102,20 +141,25 @@ against each other. There's no checksum, so damage that keeps to those rules goe
 - That the locks keep other commands out until the commit, and that the journal survives a crash.
   So it's only tested that the rules above hold across commands that race, including a bid that
   races with closing, and through kills, power cuts and failing disks. Fixed scenes are simulated at
-  each file operation. Random bids are raced, killed and held up by a lock, and have to act as a
-  plain model does. test/ runs a crowd of real processes and kills some.
+  each file operation. Random bids and revisions are raced, killed and held up by a lock, and have
+  to act as a plain model does. test/ runs a crowd of real processes that bid, and kills some.
+- That a bid which races with a revision meets the whole old list or the whole new one.
+- All of `mine`: its lines and totals against the model, and that it's one picture while bids, sales
+  and revisions go on. test/many_settled.py runs it among 4,000 listings with 20 open files.
 - That a command which is kept waiting for one listing doesn't hold up the others, and that every
   command in a crowd gets its turn.
-- That a bid which runs out of open files is either finished or not begun, and that auctions still
-  close. test/open_files.py tries each limit around what a command needs.
+- That a bid or a revision which runs out of open files is either finished or not begun, and that
+  auctions still close. test/open_files.py tries each limit around what a command needs.
 - That a change which can't be finished is tried and reported no more often for having more
   listings, while other auctions still close. test/unfinished.py has one of 900.
 - That a refused sale leaves no file for its name, and that a listing saved before late raises were
-  limited still opens. An older program can't read the files that this one saves.
+  limited still opens. A program from before then can't read the files that this one saves.
+- That a group which was saved before there were revisions can be revised.
 - The history's exact lines, and that a buyer who has lost everywhere can bid again. Random bids go
   through the whole program, and its receipts, histories and result files are compared with the
   model's, line by line and to the minute.
 - That what's printed or published doesn't depend on a maximum that the bidding hasn't reached. Two
-  markets get the same random bids but for those maximums, and every reply, refusal and result file
-  has to match. The test keeps each raise on the same side of the maximum before it.
+  markets get the same random bids and revisions but for those maximums, and every reply, refusal,
+  `mine` and result file has to match. The test keeps each raise on the same side of the maximum
+  before it.
 - The command line, selling, the wording of refusals, and the files' permissions.

@@ -58,7 +58,8 @@ for label, waiting, suffix in [
     ("reversing it", names[:0:-1], ""),
     ("dropping it", [], ""),
 ]:
-    lines = timed(label, "revise", "ann", names[0], *[name + suffix for name in waiting]).splitlines()
+    items = [name + suffix for name in waiting]
+    lines = timed(label, "revise", "ann", names[0], *items).splitlines()
     assert [line.split(":")[0] for line in lines[2:]] == [f"  then {name}" for name in waiting]
     assert len({line.split()[-1] for line in lines[1:]}) == 1, "the deadlines differ"
     assert timed("mine", "mine", "ann").splitlines()[:-1] == lines[1:]
