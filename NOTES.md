@@ -1,7 +1,10 @@
 # Notes
 
 ## Open questions
-None.
+- **Should a seller be able to withdraw a listing that rule 7 keeps open?** The ticket on `withdraw`
+  lets any open listing with no bids close at once, and doesn't name rule 7. After
+  `bid ann lamp=20 vase=15`, with both listed alike, that would close vase before lamp. For now the
+  rule wins, and just that withdrawal is refused. So a waiting buyer may win a mistyped listing.
 
 ## Rules that must always hold
 1. I never pay more than the maximum that I gave.
@@ -10,7 +13,8 @@ None.
 4. My last-second bid either counts and extends the deadline, or I'm told that it was refused. A
    closed auction never changes.
 5. A bid happens with its whole ripple or not at all, whatever else is running and whatever crashes.
-   Once I'm told that it's accepted, it isn't lost. The same goes for a revision.
+   Once I'm told that it's accepted, it isn't lost. The same goes for a revision and for a
+   withdrawal.
 6. Nobody is shown my maximum unless the bidding has reached it.
 7. A waiting item that was listed with the same deadline and extension as the listing that I lead
    never closes before it. My *waiting items* are the open ones after that listing in my group.
@@ -20,6 +24,10 @@ None.
    made. So does a revision that gives a maximum.
 10. Once I've revised, my group bids only on the listing that it led and the items that I named, in
     that order. A racing bid meets my whole old list or my whole new one.
+11. Once I'm told that my listing is withdrawn, nobody ever leads or wins it, even if the clock is
+    set back.
+12. A listing with a bid in its history is never withdrawn, even if that bid races with the
+    withdrawal.
 
 ## Other rules
 - A new bid has to be at least the opening price, or one step above the current price. A bid at the
@@ -45,8 +53,16 @@ None.
   waiting, and under the asking price.
 - Any maximum in a revision makes it count as a raise, even one that's lower or the same as before.
   It extends the new waiting items, and not those that it drops.
-- The bid on the listing that a group leads can't be lowered or withdrawn, and listings can't be
-  changed. A listing's name is never reused.
+- The bid on the listing that a group leads can't be lowered or withdrawn, and a listing's terms
+  can't be changed. A listing's name is never reused, even after a withdrawal.
+- A withdrawal is refused for the first of these that applies: the name is unknown; it has closed or
+  was withdrawn; its history has a bid; rule 7 keeps it open. Waiting for an item isn't a bid on it.
+  So any other waiting item can be withdrawn, and its groups then skip it as they do any closed one.
+- A listing from before `withdraw` has no record of the deadline that it was listed with. In its
+  last stretch it may have been extended, so a withdrawal then takes it that it could have been
+  listed with its present deadline or any earlier one.
+- If a listing that could be withdrawn is in someone's group, `withdraw` reads every listing that
+  has no result yet, so any damaged one makes it fail. It locks those whose leaders wait for it.
 - `mine` is one consistent picture, in which expired auctions count as closed. It reads every
   listing, so any damaged one makes it fail. It doesn't show a win whose private file was removed.
 - A refused sale leaves no file for its name. If its deadline passes in the moment that it takes to
