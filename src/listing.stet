@@ -5,7 +5,13 @@ import bytes { Bytes }
 import ./values { Amount, Money, Name }
 
 // What the seller chose. After any bid, at least `extension` is left before the deadline.
-pub data Terms { title: Text, opening: Amount, step: Amount, extension: Duration }
+pub data Terms {
+  title: Text,
+  opening: Amount,
+  step: Amount,
+  extension: Duration,
+  listed_until: Moment? = none,  // The first deadline, which older programs didn't save.
+}
 
 // A buyer's private maximum. Tickets are handed out in the order that offers are accepted.
 data Offer { maximum: Amount, ticket: Int }
@@ -29,6 +35,7 @@ pub type Listing {
   next_ticket: Int = 0,
   // Whether the leader has raised in the last stretch since the history's last line.
   pub readonly has_late_raise: Bool = false,
+  pub readonly is_withdrawn: Bool = false,
 }
   // The leader never pays more than their maximum, or less than the opening price.
   claim if @lead is some(lead) {
@@ -44,6 +51,9 @@ pub type Listing {
   claim every _, offer in @offers {
     offer.maximum >= @terms.opening and offer.ticket < @next_ticket
   }
+
+  // Nobody leads, has won or has ever bid on a withdrawn listing.
+  claim if @is_withdrawn { @is_closed and @lead is none and @history.is_empty() }
 
 pub Listing is Bytes { is_saved = true }
 
@@ -181,7 +191,9 @@ pub spec fn Listing.has_exact_price(self) -> Bool {
     }
 }
 
-pub fn Listing.new(terms: Terms, deadline: Moment) -> Listing { Listing { terms, deadline } }
+pub fn Listing.new(terms: Terms, deadline: Moment) -> Listing {
+  Listing { terms: Terms { ..terms, listed_until: deadline }, deadline }
+}
 
 // Closing is recorded, so that a clock that's set back can't reopen an auction.
 pub fn Listing.is_open(self, now: Moment) -> Bool { not @is_closed and now < @deadline }
@@ -195,6 +207,28 @@ pub fn Listing.close_if_expired(edit self, now: Moment) {
   claim identical(self, Listing { ..old self, is_closed: old @is_closed or now >= @deadline })
 
   if now >= @deadline { @is_closed = true }
+}
+
+// The offers of those who were waiting stay, as on any closed listing.
+pub fn Listing.withdraw(edit self) {
+  proved require not @is_closed and @history.is_empty()
+
+  @is_closed = true
+  @is_withdrawn = true
+}
+
+// Whether the two were listed with the same deadline and extension, or may have been.
+pub fn Listing.is_like(self, other: Listing, now: Moment) -> Bool {
+  latest = min(@terms.listed_until else @deadline, other.terms.listed_until else other.deadline)
+  @terms.extension == other.terms.extension
+    and @may_be_listed_until(latest, now)
+    and other.may_be_listed_until(latest, now)
+}
+
+// Without a record, a listing that's in its last stretch may have been extended from any time.
+fn Listing.may_be_listed_until(self, deadline: Moment, now: Moment) -> Bool {
+  if @terms.listed_until is some(listed) { return deadline == listed }
+  deadline == @deadline or (deadline < @deadline and @is_in_last_stretch(now))
 }
 
 // The least that a new bid may offer.

@@ -92,3 +92,36 @@ test "a closed auction stays closed when the clock is set back" {
   listing.close_if_expired(start())
   expect listing.is_closed and listing.bid("ann", 50) == "ann"
 }
+
+test "a withdrawn listing takes no bid, even from a buyer who was waiting for it" {
+  var listing = lamp()
+  listing.add_offer("ann", 50)
+  listing.withdraw()
+  listing.close_if_expired(start() + each(0s, 1h))
+  expect listing.enter_alone("ann", each(-1h, 0s)) == "ann"
+  expect listing.is_withdrawn and listing.lead is none and listing.summary() == ""
+}
+
+test "listings are alike by the deadlines that they were listed with, and not their present ones" {
+  var extended = lamp()
+  _ = extended.bid("ann", 50, 9m)
+  later = Listing.new(lamp().terms, extended.deadline)
+  slower = Listing.new(Terms { ..lamp().terms, extension: 3m }, lamp().deadline)
+  now = start() + 9m
+  expect extended.is_like(lamp(), now) and lamp().is_like(extended, now)
+  expect not extended.is_like(later, now) and not later.is_like(extended, now)
+  expect not lamp().is_like(slower, now)
+}
+
+// A listing as an older program saved it.
+fn unrecorded(length: Duration) -> Listing {
+  Listing { terms: Terms { ..lamp().terms, listed_until: none }, deadline: start() + length }
+}
+
+test "an older listing may have had an earlier deadline, but only once it's in its last stretch" {
+  (length, elapsed, is_like) = each((10m, 0s, true), (11m, 9m - 1us, false), (11m, 9m, true))
+  other = each(lamp(), unrecorded(10m))
+  expect unrecorded(length).is_like(other, start() + elapsed) == is_like
+  expect other.is_like(unrecorded(length), start() + elapsed) == is_like
+  expect not unrecorded(10m - 1us).is_like(lamp(), start() + 9m)
+}
