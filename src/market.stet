@@ -1,5 +1,5 @@
 // Bids on groups of listings, and the ripple as outbid buyers move on.
-part fallbacks, overtime, promises, privacy, revision
+part fallbacks, overtime, promises, privacy, revision, withdrawal
 part proofs/fallbacks, proofs/market, proofs/privacy, proofs/revision
 
 import ./listing { Bid, Listing, Terms, contests_agree }
@@ -38,6 +38,8 @@ pub type Refusal =
   | already_raised(Name)
   | not_leading(Name)
   | not_waiting(Name)
+  | has_bids(Name)
+  | kept_open(Name)
 
 // Returns none if the listings contradict each other, as when one is restored from a backup.
 pub fn Market.of(take listings: Listings) -> Market? {

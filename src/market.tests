@@ -330,6 +330,78 @@ test "dropping and reordering move no deadline, and neither use nor give back th
   expect market.bid("ann", [("a", 22)], 10m) fails Refusal.already_raised("a")
 }
 
+test "a withdrawal is refused for the first reason that applies, and changes nothing" {
+  var market = market_of([
+    ("a", 10, 2),
+    ("b", 10, 2),
+    ("c", 10, 2),
+    ("taken", 10, 2),
+    ("won", 5, 2),
+    ("gone", 5, 2),
+  ])
+  market.bid("ann", [("a", 20), ("b", 20), ("c", 20)])
+  market.bid("bo", [("b", 20)])
+  market.bid("cy", [("won", 20), ("gone", 20)])
+  market.withdraw("taken", start())
+  before = copy market
+  (name, refusal): (Name, Refusal) = each(
+    ("x", :unknown("x")),
+    ("won", :closed("won")),
+    ("gone", :closed("gone")),
+    ("taken", :closed("taken")),
+    ("a", :has_bids("a")),
+    ("b", :has_bids("b")),
+    ("c", :kept_open("c")),
+  )
+  var given: Refusal? = none
+  market.withdraw(name, start() + 5m) catch e { given = e }
+  expect given == refusal and market.listings == before.listings
+}
+
+test "a group skips a withdrawn item, and neither extends it nor can name it again" {
+  (length, extension) = each((9, 2), (11, 2), (10, 3))
+  var market = market_of([("a", 10, 2), ("b", length, extension), ("c", 10, 2)])
+  market.bid("ann", [("a", 20), ("b", 20), ("c", 20)])
+  market.withdraw("b", start())
+  expect market.bid("bo", [("b", 20)]) fails Refusal.closed("b")
+  expect market.revise_to("ann", "a", "b") fails Refusal.closed("b")
+  market.bid("bo", [("a", 12)], 8m + 30s)
+  market.bid("bo", [("a", 25)], 9m)
+  expect market.summary() == "a: bo 21.00, c: ann 10.00"
+  expect market.lengths() == [11m, 1m * length, 11m]
+}
+
+test "a like waiting item can't be withdrawn, even once the two deadlines have parted" {
+  var market = four_listings()
+  market.bid("ann", [("a", 20), ("b", 20)])
+  market.bid("bo", [("c", 20), ("b", 20)])
+  market.bid("cy", [("c", 12)], 9m)
+  market.revise_to("bo", "c", "", 9m)
+  expect market.lengths() == [10m, 11m, 11m, 10m]
+  expect market.withdraw("b", start() + 10m - 1us) fails Refusal.kept_open("b")
+  market.withdraw("b", start() + 10m)
+}
+
+test "an unlike waiting item can be withdrawn, even once the two deadlines have met" {
+  var market = market_of([("a", 10, 2), ("b", 9, 2)])
+  market.bid("ann", [("a", 20), ("b", 20)])
+  market.bid("bo", [("a", 12)], 8m + 30s)
+  expect market.lengths() == [630s, 630s]
+  market.withdraw("b", start() + 9m)
+}
+
+test "only the listing that a group leads now keeps its like waiting items open" {
+  var market = market_of([("a", 10, 2), ("b", 12, 2), ("c", 10, 2), ("d", 12, 2), ("e", 12, 2)])
+  market.bid("ann", [("a", 20), ("b", 20), ("c", 20), ("d", 20), ("e", 20)])
+  expect market.withdraw("c", start()) fails Refusal.kept_open("c")
+  market.withdraw("d", start())
+  market.bid("bo", [("a", 25)])
+  market.withdraw("c", start())
+  expect market.withdraw("e", start()) fails Refusal.kept_open("e")
+  market.revise_to("ann", "b", "")
+  market.withdraw("e", start())
+}
+
 fn dollars(count: Int) -> Amount {
   Amount.of(Money(count)) else panic("a test's amounts are small")
 }
@@ -354,11 +426,22 @@ fn expect_same_revision(edit market: Market, edit plain: Model, request: Request
   }
 }
 
+fn expect_same_withdrawal(edit market: Market, edit plain: Model, item: Int, minute: Int) {
+  var reason: Text? = none
+  market.withdraw(numbered(item), start() + 1m * minute) catch e { reason = report.reason(e) }
+  match plain.withdraw(item, minute) {
+    some(words) => expect reason is some(text) and text.contains(words)
+    none => expect reason is none
+  }
+}
+
 // The maximums stay close to each other and rise slowly, so that ties and long ripples are common.
 test "the market agrees with a plain model" (seed: u64) {
-  has_revisions = each(false, true)
+  (has_revisions, has_withdrawals) = each((false, false), (true, false), (true, true))
   var rng = random.new(seed), market = Market {}, minute = 0
-  deadlines = List.filled_by(6, _ => 1 + rng.below(12))
+
+  // With withdrawals, the deadlines are close together, so that many listings are alike.
+  deadlines = List.filled_by(6, _ => 1 + rng.below(if has_withdrawals { 2 } else { 12 }))
   var plain = Model.new(deadlines)
   for item, edit auction in plain.auctions {
     auction.extension = 1 + rng.below(4)
@@ -386,9 +469,18 @@ test "the market agrees with a plain model" (seed: u64) {
       expect_same_revision(edit market, edit plain, plain.random_revision(edit rng), minute)
     }
 
+    // An item that nobody is waiting for is seldom tried, or there would soon be none left.
+    if has_withdrawals {
+      waiting = plain.later_items(rng.below(6))
+      if (if rng.below(10) == 0 { some(rng.below(6)) } else { rng.choice(waiting) }) is some(item) {
+        expect_same_withdrawal(edit market, edit plain, item, minute)
+      }
+    }
+
     for item, auction in plain.auctions {
       listing = market.listings[numbered(item)]
-      expect listing.deadline == start() + 1m * auction.deadline
+      expect listing.is_withdrawn == auction.is_withdrawn
+      if not auction.is_withdrawn { expect listing.deadline == start() + 1m * auction.deadline }
       expect listing.later_items() == plain.later_items(item).map(later => numbered(later))
       expect listing.lead?.bid.buyer == plain.leading_buyer(item).map(leader => numbered(leader))
       expect listing.history == auction.history.map(line => PublicBid {
@@ -468,6 +560,23 @@ test "however I revise, no waiting item closes before the like listing that I le
         if kinds[later] == kinds[name] and waiting.is_open(now) {
           expect waiting.deadline >= led.deadline
         }
+      }
+    }
+  }
+}
+
+test "no withdrawal closes a waiting item before the like listing that I lead" (seed: u64) {
+  var rng = random.new(seed), now = start()
+  var (market, kinds) = two_kinds(edit rng)
+  for _ in 0..100 {
+    now += 1s * rng.below(20)
+    market.close_expired(now)
+    market.bid_at_random(edit rng, now)
+    for name, _ in kinds {
+      var after = copy market
+      after.withdraw(name, now) catch _ { continue }
+      for other, led in after.listings {
+        if kinds[other] == kinds[name] and led.later_items().has(name) { expect led.is_closed }
       }
     }
   }

@@ -16,8 +16,10 @@ pub data Line { minute: Int, buyer: Int, amount: Int }
 
 // `late_raises` has the size of the history at each raise that was made in the last stretch.
 pub data Auction {
+  listed_until: Int,
   deadline: Int,
   extension: Int,
+  is_withdrawn: Bool = false,
   leader: Int? = none,
   price: Int = 0,
   history: List<Line> = [],
@@ -33,7 +35,9 @@ pub type Model {
 }
 
 pub fn Model.new(deadlines: [Int]) -> Model {
-  Model { auctions: deadlines.map(deadline => Auction { deadline, extension }) }
+  Model {
+    auctions: deadlines.map(deadline => Auction { listed_until: deadline, deadline, extension }),
+  }
 }
 
 // A buyer's bid, as pairs of an item and a maximum. With a `lead`, it's a revision.
@@ -183,6 +187,22 @@ pub fn Model.revise(edit self, buyer: Int, lead: Int, pairs: [(Int, Int)], now: 
 
   @groups[own] = Group { buyer, wishes }
   if is_raise { @extend_fallbacks([lead], now) }
+  none
+}
+
+// Returns the words that a refusal has to have, or none if the item is withdrawn.
+pub fn Model.withdraw(edit self, item: Int, now: Int) -> Text? {
+  wanted = @auctions[item]
+  if now >= wanted.deadline { return "too late" }
+  if wanted.history.size > 0 { return "has bids" }
+  for other, led in @auctions {
+    is_like = (led.listed_until, led.extension) == (wanted.listed_until, wanted.extension)
+    if is_like and now < led.deadline and @later_items(other).has(item) { return "is waiting" }
+  }
+
+  // From here on, it's like an auction that ran out before the first minute.
+  @auctions[item].deadline = -1
+  @auctions[item].is_withdrawn = true
   none
 }
 

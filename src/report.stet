@@ -6,6 +6,7 @@ import ./values { Name }
 // One line that says how an auction stands.
 pub fn status(name: Name, listing: Listing) -> Text {
   lead = listing.lead else {
+    if listing.is_withdrawn { return "{name}: withdrawn\n" }
     if listing.is_closed { return "{name}: closed unsold at {listing.deadline}\n" }
     return "{name}: no bids, opens at {listing.terms.opening}, ends {listing.deadline}\n"
   }
@@ -104,5 +105,8 @@ pub fn reason(refusal: Refusal) -> Text {
       "you've already raised on {name} in its last stretch, and nobody has bid since"
     :not_leading(name) => "you don't lead {name}"
     :not_waiting(name) => "your group is not waiting for {name}, so it needs a maximum"
+    :has_bids(name) => "{name} has bids, so it can't be withdrawn"
+    :kept_open(name) =>
+      "a buyer is waiting for {name}, so it can't close before the auction that they lead"
   }
 }

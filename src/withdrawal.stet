@@ -1,0 +1,18 @@
+// Lets a seller take back a listing that nobody has bid on.
+part of market
+
+// Closes the listing at once, unsold. The market has to have each open listing whose leader is
+// waiting for it.
+pub fn Market.withdraw(edit self, name: Name, now: Moment) {
+  listing = @listings.get(name) else fail Refusal.unknown(name)
+  if not listing.is_open(now) { fail Refusal.closed(name) }
+  if not listing.history.is_empty() { fail Refusal.has_bids(name) }
+
+  // A waiting item never closes before a like listing that its group leads (rule 7 in NOTES.md).
+  is_kept_open = @listings.any((_, led) => {
+    led.is_open(now) and led.later_items().has(name) and led.is_like(listing, now)
+  })
+
+  if is_kept_open { fail Refusal.kept_open(name) }
+  loaded(edit @listings, name).withdraw()
+}
