@@ -244,6 +244,11 @@ pub fn Listing.asking_price(self) -> Money {
 
 pub fn Listing.has_offer(self, buyer: Name) -> Bool { @offers.has(buyer) }
 
+// Whether nobody has bid here, but a group may yet move on to it.
+pub fn Listing.is_only_awaited(self) -> Bool {
+  not @is_closed and @lead is none and not @offers.is_empty()
+}
+
 pub fn Listing.is_led_by(self, buyer: Name) -> Bool {
   @lead is some(lead) and lead.bid.buyer == buyer
 }

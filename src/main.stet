@@ -40,6 +40,7 @@ fn main() -> u8 {
 fn run(store: Store, command: Command) -> Exit {
   output = match command {
     :sell(name, sale) => sell(store, name, sale)
+    :withdraw(name) => withdraw(store, name)
     :bid(buyer, ["-"]) => bid(store, buyer, parse_choices(read_items()))
     :bid(buyer, items) => bid(store, buyer, parse_choices(items))
     :revise(buyer, led, ["-"]) => revise(store, buyer, led, parse_items(read_some_items()))
@@ -80,6 +81,14 @@ fn sell(store: Store, name: Name, sale: Sale) -> Text {
   if is_first and sale.deadline(started) <= started { fail Refusal.deadline_passed }
   store.change(Scope { names: [name] }, (edit market, now) => {
     market.sell(name, terms, sale.deadline(now), if is_first { min(started, now) } else { now })
+    report.status(name, market.listings[name])
+  })
+}
+
+fn withdraw(store: Store, name: Name) -> Text {
+  store.check_listed([name])
+  store.change(Scope { names: [name], has_waiters: true }, (edit market, now) => {
+    market.withdraw(name, now)
     report.status(name, market.listings[name])
   })
 }

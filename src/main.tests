@@ -67,6 +67,9 @@ test "a wrong command line exits with 2" with scenarios {
     "bid ann",
     "bid Ann lamp=5",
     "bid ann lamp",
+    "withdraw",
+    "withdraw Rug",
+    "withdraw rug rug",
     "mine",
     "mine Ann",
     "revise ann",
@@ -161,7 +164,13 @@ test "a mistyped name leaves no file behind" with scenarios {
   with_tool(() => {
     _ = sell_until("lamp", "10:00")
     expect run_command(
-      each("bid ann lamp=20 lmap=20", "show lmap", "revise ann lamp lmap=20", "revise ann lmap")
+      each(
+        "bid ann lamp=20 lmap=20",
+        "show lmap",
+        "revise ann lamp lmap=20",
+        "revise ann lmap",
+        "withdraw lmap",
+      )
     ) == refusal("there's no listing called lmap")
     expect read_file("market/private/locks/lmap") is none
   })
@@ -1164,6 +1173,153 @@ test "mine is one picture, though the group is revised as it looks" with scenari
       "revise ann a n=20 m=20",
     ],
   )
+}
+
+test "a seller withdraws a vase that has no bids, but not a lamp that has one" with scenarios {
+  with_tool(() => {
+    until = "--until 2099-06-04T17:00:00Z"
+    end = "ends 2099-06-04T17:00:00.000Z\n"
+    lamp = "lamp: ann leads at 10.00, {end}"
+    expect ok("sell lamp --opening 10 {until}") == "lamp: no bids, opens at 10.00, {end}"
+    expect ok("sell vase --opening 1 {until} --title 'Blue vase'")
+      == "vase: no bids, opens at 1.00, {end}"
+    expect ok("bid ann lamp=20") == "accepted: ann leads lamp\n{lamp}"
+    expect ok("withdraw vase") == "vase: withdrawn\n"
+
+    details = "vase: withdrawn\n  title: Blue vase\n  opening 1.00, step 1.00, extension 120s\n"
+    expect read_file("market/results/vase.txt") == details
+    expect run_command("withdraw lamp") == refusal("lamp has bids, so it can't be withdrawn")
+    expect run_command("bid bo vase=5") == refusal("too late, bidding on vase has closed")
+    expect ok("show vase") == details
+    expect ok("show") == lamp
+  })
+}
+
+test "a withdrawn listing stays so, wherever the clock is set" with scenarios {
+  with_tool(() => {
+    for name in ["lamp", "vase"] { _ = sell_until(name, "10:00") }
+    _ = ok("bid ann lamp=20")
+    _ = ok("withdraw vase")
+    result = ok("show vase")
+    move_clock(each(-1h, 0s, 2h))
+    remove_file("market/results/vase.txt")
+    expect run_command("sell vase --opening 1 --for 1h")
+      == refusal("there's already a listing called vase")
+    for command in ["withdraw vase", "bid bo vase=20"] {
+      expect run_command(command) == refusal("too late, bidding on vase has closed")
+    }
+
+    expect read_file("market/results/vase.txt") == result
+  })
+}
+
+test "a refused withdrawal is told why, and changes nothing" with scenarios {
+  with_tool(() => {
+    set_up_ripple()
+    for name in ["sold", "unsold"] { _ = sell_until(name, "09:10") }
+    _ = ok("bid cy sold=20")
+    wait(30m)
+    saved = ["a", "b", "c", "d"].map(name => read_file_bytes("market/private/listings/{name}"))
+    (name, reason) = each(
+      ("e", "there's no listing called e"),
+      ("sold", "too late, bidding on sold has closed"),
+      ("unsold", "too late, bidding on unsold has closed"),
+      ("b", "b has bids, so it can't be withdrawn"),
+      ("c", kept_open("c")),
+    )
+    expect run_command("withdraw {name}") == refusal(reason)
+    expect ok("show unsold").starts_with("unsold: closed unsold at ")
+    expect saved
+      == ["a", "b", "c", "d"].map(item => read_file_bytes("market/private/listings/{item}"))
+  })
+}
+
+fn kept_open(name: Str) -> Text {
+  "a buyer is waiting for {name}, so it can't close before the auction that they lead"
+}
+
+// Ann leads lamp, and waits for rug and then vase. Only vase was listed like lamp.
+fn set_up_waiting() {
+  for name in ["lamp", "vase"] { _ = sell_until(name, "10:00") }
+  _ = sell_until("rug", "11:00")
+  _ = ok("bid ann lamp=20 rug=20 vase=20")
+}
+
+test "a buyer who was waiting for a withdrawn item moves past it" with scenarios {
+  with_tool(() => {
+    set_up_waiting()
+    expect ok("withdraw rug") == "rug: withdrawn\n"
+    expect to_minutes(ok("mine ann")) == """
+      lamp: ann leads at 10.00, ends 2027-03-01T10:00
+        then vase: no bids, opens at 10.00, ends 2027-03-01T10:00
+      total: won 0.00, leading 10.00
+
+      """
+    expect run_command("revise ann lamp {each("rug", "rug=30")}")
+      == refusal("too late, bidding on rug has closed")
+    move_clock(each(0s, -1h))
+    expect to_minutes(ok("bid bo lamp=25")) == """
+      accepted: bo leads lamp
+      lamp: bo leads at 21.00, ends 2027-03-01T10:00
+      vase: ann leads at 10.00, ends 2027-03-01T10:00
+
+      """
+  })
+}
+
+test "a like waiting item can be withdrawn once its buyer has dropped it or moved on"
+    with scenarios {
+  with_tool(() => {
+    set_up_waiting()
+    expect run_command("withdraw vase") == refusal(kept_open("vase"))
+    _ = ok(each("revise ann lamp rug", "bid bo lamp=25"))
+    expect ok("withdraw vase") == "vase: withdrawn\n"
+  })
+}
+
+test "a damaged listing only stops the withdrawal of one that's in a group" with scenarios {
+  with_tool(() => {
+    set_up_ripple()
+    write_file("market/private/listings/b", "junk")
+    expect run_command("withdraw d").stdout == "d: withdrawn\n"
+    result = run_command("withdraw c")
+    expect result.exit_code == 3 and result.stdout == ""
+    expect result.stderr.starts_with("lastbid: market/private/listings/b is damaged\n")
+  })
+}
+
+// Files from before withdrawals. Ann leads lamp and waits for vase, which both end at 10:00, and
+// for rug, which ends at 10:01.
+const earlier_lamp = "88894b7952996f32abd6acaecb56d267ee1e00a89b14a2680601006243616e6e8273adf2d6"
+  + "19d0070000a103cc39ad428fc219e8031e1ed5e4a1a2640643616e6e846c2d232f45b84bdd4019e8"
+  + "031b000e27071864826e4eca9919e8038335418fc245dd63446c616d704476617365437275674361"
+  + "6e6e00"
+
+const earlier_vase = "88894b7952996f32abd6acaecb56d267ee1e00a89b14a2680601006243616e6e8273adf2d6"
+  + "19d007000060846c2d232f45b84bdd4019e8031b000e27071864e0"
+
+const earlier_rug = "88894b7952996f32abd6acaecb56d267ee1e002f2f18a2680601006243616e6e8273adf2d619"
+  + "d007000060846c2d232f45b84bdd4019e8031b000e27071864e0"
+
+test "a listing that an older program saved can be withdrawn, unless it may be a like waiting item"
+    with scenarios {
+  with_tool(() => {
+    for (name, saved) in [("lamp", earlier_lamp), ("vase", earlier_vase), ("rug", earlier_rug)] {
+      _ = sell_until(name, "10:00")
+      write_file("market/private/listings/{name}", codec.from_hex(saved) else panic("that's hex"))
+    }
+
+    expect run_command("withdraw vase") == refusal(kept_open("vase"))
+    if each(false, true) {
+      wait(59m + 30s)
+      expect run_command("withdraw rug") == refusal(kept_open("rug"))
+    } else {
+      expect ok("withdraw rug") == "rug: withdrawn\n"
+    }
+
+    _ = ok("revise ann lamp")
+    expect ok("withdraw vase") == "vase: withdrawn\n"
+  })
 }
 
 // The rest of these tests give the same random bids and revisions to the program and to the plain

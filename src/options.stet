@@ -11,6 +11,7 @@ pub data Options {
 
 pub type Command =
   | sell(listing: Name, Sale)  // open an auction
+  | withdraw(listing: Name)    // close an auction that has no bids, unsold
   // bid on each LISTING=MAXIMUM in turn. With -, read them from stdin
   | bid(buyer: Name, items: Items)
   // follow LEAD with each waiting LISTING or LISTING=MAXIMUM. With -, read them from stdin

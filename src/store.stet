@@ -35,6 +35,7 @@ const holding_wait = 250ms
 pub data Scope {
   names: List<Name>,
   has_ripple: Bool = false,  // Also lock every listing that a leader could move on to, and so on.
+  has_waiters: Bool = false,  // Also lock the leads of the groups that wait for one with no bids.
   wait: Duration = usual_wait,  // How long to wait for listings that other commands have locked.
 }
 
@@ -261,10 +262,33 @@ fn Store.take_turn(self, scope: Scope) -> Turn {
     }
 
     listings = @load(edit wanted, scope)
+    if scope.has_waiters {
+      awaited = scope.names.filter(name => listings.get(name)?.is_only_awaited() else false)
+      wanted.extend(@leads_waiting_for(awaited))
+    }
+
     if not locked.has_all(wanted) { continue }
     market = Market.of(listings) else fail Problem.inconsistent
     return Turn { market, locks }
   }
+}
+
+// The listings whose leaders are waiting for any of the items, which have to be locked already. No
+// group can then move or change, since that takes the locks of all its items. The journal is read
+// first, since an earlier change may still move from there to the listings' files.
+fn Store.leads_waiting_for(self, items: [Name]) -> List<Name> {
+  if items.is_empty() { return [] }
+  var leads = @journaled_listings()
+    .filter_map((name, listing) => if waits_for(listing, items) { some(name) } else { none })
+  for name in @names_without_results() {
+    if @read_listing(name) is some(listing) and waits_for(listing, items) { leads.push(name) }
+  }
+
+  leads
+}
+
+fn waits_for(listing: Listing, items: [Name]) -> Bool {
+  not listing.is_closed and listing.later_items().any(later => items.has(later))
 }
 
 fn Store.abandoned_entries(self, locked: Set<Name>) -> List<Entry> {
