@@ -1288,6 +1288,105 @@ test "a damaged listing only stops the withdrawal of one that's in a group" with
   })
 }
 
+test "whatever fails, a withdrawal happens completely or not at all" with scenarios {
+  set_time_limit(120s)
+  with_tool(() => {
+    set_up_waiting()
+    check_all_or_nothing("withdraw rug", reads: ["show", "show rug"])
+  })
+}
+
+// Each rival bids on the item, starts or stops waiting for it, or withdraws it too.
+test "a withdrawal and another command at once act as if one ran after the other" with scenarios {
+  set_time_limit(120s)
+  (name, other) = each(
+    ("torch", "bid cy torch=20"),
+    ("torch", "bid cy lamp=25 torch=20"),
+    ("torch", "revise ann lamp torch=20"),
+    ("rug", "bid cy lamp=25"),
+    ("vase", "bid cy lamp=25"),
+    ("rug", "withdraw rug"),
+    ("rug", "mine ann"),
+  )
+  (first, second) = each(("withdraw {name}", other), (other, "withdraw {name}"))
+  with_tool(() => {
+    _ = sell_until("torch", "10:00")
+    set_up_waiting()
+    check_concurrent(first, second, reads: ["mine ann", "show"], busy: ["is busy"])
+  })
+}
+
+// Bo's bid moves Ann from z to a, which is like vase. It doesn't change vase, whose lock alone
+// wouldn't finish it.
+test "a withdrawal sees who's waiting after a ripple whose command was killed" with scenarios {
+  set_time_limit(120s)
+  with_tool(() => {
+    for name in ["a", "vase"] { _ = sell_until(name, "10:00") }
+    _ = sell_until("z", "11:00")
+    _ = ok("bid ann z=20 a=20 vase=20")
+    operation = each(1..=last_operation)
+    process = start_command("bid bo z=25")
+    (_, killed) = sim.pause_at_file_operation(
+      operation,
+      1m,
+      () => process.wait_for_exit(1m),
+      _ => process.signal(:kill),
+    )
+    if operation == last_operation { expect killed is none }
+    result = run_command("withdraw vase")
+    power_loss()
+    expect result
+      == if ok("show a").starts_with("a: ann leads") {
+        refusal(kept_open("vase"))
+      } else {
+        CommandResult { stdout: "vase: withdrawn\n" }
+      }
+  })
+}
+
+// Ann has stopped waiting only because lamp has expired, so lamp mustn't open again.
+test "a win that lets a waiting item be withdrawn stands, whenever the clock is set back"
+    with scenarios {
+  set_time_limit(120s)
+  with_tool(() => {
+    _ = sell_until("torch", "10:00")
+    set_up_overtime()
+    _ = ok("bid bo torch=20 lantern=15")
+    _ = ok("revise bo torch")
+    wait(20s)
+    operation = each(1..=last_operation)
+    (result, moved) = sim.pause_at_file_operation(
+      operation,
+      1m,
+      () => run_command("withdraw lantern"),
+      _ => move_clock(-30m),
+    )
+    if operation == last_operation { expect moved is none and result.exit_code == 0 }
+    if result.exit_code == 0 {
+      expect ok("show lamp").starts_with("lamp: sold to ann")
+    } else {
+      expect result == refusal(kept_open("lantern"))
+    }
+  })
+}
+
+test "a withdrawal that can't get a lock gives up, and changes nothing" with scenarios {
+  with_tool(() => {
+    set_up_waiting()
+    before = ok("show")
+    {
+      held = each("rug", "lamp")
+      _lock = io.lock("market/private/locks/{held}")
+      expect run_command("withdraw rug") == CommandResult {
+        exit_code: 3,
+        stderr: "lastbid: {held} is busy, so nothing was done. Try again\n",
+      }
+    }
+
+    expect ok("show") == before
+  })
+}
+
 // Files from before withdrawals. Ann leads lamp and waits for vase, which both end at 10:00, and
 // for rug, which ends at 10:01.
 const earlier_lamp = "88894b7952996f32abd6acaecb56d267ee1e00a89b14a2680601006243616e6e8273adf2d6"
@@ -1349,6 +1448,7 @@ fn sell_all(deadlines: [Int]) -> Model {
 }
 
 fn command_for(request: Request) -> Text {
+  if request.withdrawn is some(item) { return "withdraw i{item}" }
   items = request.pairs
     .map(((item, maximum)) => if maximum == model.bare { " i{item}" } else { " i{item}={maximum}" })
     .join("")
@@ -1360,6 +1460,7 @@ fn command_for(request: Request) -> Text {
 
 fn expected_status(plain: Model, item: Int, minute: Int) -> Text {
   auction = plain.auctions[item]
+  if auction.is_withdrawn { return "i{item}: withdrawn\n" }
   end = timestamp(auction.deadline)
   match (plain.leading_buyer(item), minute < auction.deadline) {
     (none, true) => "i{item}: no bids, opens at {model.opening}.00, ends {end}\n"
@@ -1401,6 +1502,11 @@ fn expected_mine(plain: Model, buyer: Int, minute: Int) -> Text {
 
 // Makes the bid in the model, and returns the receipt that it should get, or none for a refusal.
 fn expected_receipt(edit plain: Model, request: Request, minute: Int) -> Text? {
+  if request.withdrawn is some(item) {
+    if plain.withdraw(item, minute) is not none { return none }
+    return expected_status(plain, item, minute)
+  }
+
   if request.lead is some(lead) {
     if plain.revise(request.buyer, lead, request.pairs, minute) is not none { return none }
     return "revised: b{request.buyer} leads i{lead}\n" + expected_group(plain, lead, minute)
@@ -1642,6 +1748,32 @@ test "random bids that race or are killed act as if they ran in turn" (seed: u64
       }
 
       expect not models.is_empty()
+    }
+  })
+}
+
+// With more than ten items, their names wouldn't be in the order of their numbers.
+test "random withdrawals and bids that race or are killed act as if they ran in turn" (seed: u64)
+    with scenarios {
+  set_time_limit(120s)
+  with_tool(() => {
+    var rng = random.new(seed), plain = sell_all(List.filled_by(10, _ => 30 + rng.below(2)))
+    for _ in 0..4 {
+      request = plain.random_request(edit rng)
+      expect receipt(run_command(command_for(request))) == expected_receipt(edit plain, request, 0)
+    }
+
+    var models: List<Model> = [plain]
+    for _ in 0..8 {
+      change = models[0].random_change(edit rng)
+      var pair = [change, models[0].random_withdrawal(edit rng, change)]
+      rng.shuffle(edit pair)
+      models = race(models, pair[0], pair[1], 1 + rng.below(100), is_killed: rng.below(4) == 0)
+      (shown, picture) = (show_all(plain), to_minutes(ok("mine b{change.buyer}")))
+      models.retain(outcome => expected_show(outcome, 0) == shown)
+      models.retain(outcome => expected_mine(outcome, change.buyer, 0) == picture)
+      expect not models.is_empty()
+      expect_results(models[0], 0)
     }
   })
 }

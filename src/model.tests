@@ -40,8 +40,9 @@ pub fn Model.new(deadlines: [Int]) -> Model {
   }
 }
 
-// A buyer's bid, as pairs of an item and a maximum. With a `lead`, it's a revision.
-pub data Request { buyer: Int, pairs: List<(Int, Int)>, lead: Int? = none }
+// A buyer's bid, as pairs of an item and a maximum. With a `lead`, it's a revision. With
+// `withdrawn`, it's a seller's withdrawal of that item.
+pub data Request { buyer: Int, pairs: List<(Int, Int)>, lead: Int? = none, withdrawn: Int? = none }
 
 // Stands for the maximum of an item that's named without one.
 pub const bare = 0
@@ -74,6 +75,15 @@ pub fn Model.random_revision(self, edit rng: random.Rng) -> Request {
 // One in three is a revision.
 pub fn Model.random_change(self, edit rng: random.Rng) -> Request {
   if rng.below(3) == 0 { @random_revision(edit rng) } else { @random_request(edit rng) }
+}
+
+// Most are of an item that the other request names, or that it could send a group on to.
+pub fn Model.random_withdrawal(self, edit rng: random.Rng, other: Request) -> Request {
+  named = other.pairs.map(((item, _)) => item)
+  reached = named + (named + [other.lead else 0]).flat_map(item => @later_items(item))
+  unbid = reached.filter(item => @auctions[item].leader is none)
+  item = (if rng.below(5) == 0 { none } else { rng.choice(unbid) }) else rng.below(@auctions.size)
+  Request { buyer: other.buyer, pairs: [], withdrawn: item }
 }
 
 // The items after this one in the group that leads it.
