@@ -86,6 +86,16 @@ def revision_is_finished_or_not_begun(market, buyer, *arguments):
             assert files("copy") == files(market), limit
 
 
+def withdrawal_is_finished_or_not_begun(market, name):
+    for limit, result in under_each_limit(market, "withdraw", name):
+        if result.returncode == 0:
+            assert result.stderr == "" and not os.listdir("copy/private/journal"), limit
+            assert Path(f"copy/results/{name}.txt").read_text().startswith(f"{name}: withdrawn\n")
+        else:
+            assert result.returncode == 3 and limit < SIZE + LIMITS[0], (limit, result.stderr[:300])
+            assert files("copy") == files(market), limit
+
+
 def every_result_is_written(market, command):
     """Closing works under every limit, even where the command's own work doesn't."""
     shutil.copytree(market, f"{market}-{command}")
@@ -107,6 +117,11 @@ def every_limit():
     bid_is_finished_or_not_begun("open", "newcomer", f"{names[0]}=50")
     items = [f"{name}=50" for name in names[1:]]
     revision_is_finished_or_not_begun("open", "buyer0", names[0], *items)
+
+    ok("awaited", "sell", "vase", "--opening", "10", "--for", "2h")
+    for number, name in enumerate(sell("awaited", SIZE - 1, "1h")):
+        ok("awaited", "bid", f"buyer{number}", f"{name}=20", "vase=20")
+    withdrawal_is_finished_or_not_begun("awaited", "vase")
 
     sell("expired", SIZE, "3s")
     time.sleep(3)
