@@ -134,6 +134,7 @@ pub spec fn Listing.looks_like(self, other: Listing) -> Bool {
   @terms == other.terms
     and @deadline == other.deadline
     and @is_closed == other.is_closed
+    and @is_withdrawn == other.is_withdrawn
     and @lead == other.lead
     and @history == other.history
     and @has_late_raise == other.has_late_raise
@@ -143,6 +144,7 @@ pub spec fn Listing.looks_like(self, other: Listing) -> Bool {
 pub spec fn Listing.is_extension_of(self, before: Listing, now: Moment) -> Bool {
   @terms == before.terms
     and @is_closed == before.is_closed
+    and @is_withdrawn == before.is_withdrawn
     and @lead == before.lead
     and @history == before.history
     and @has_late_raise == before.has_late_raise
@@ -191,7 +193,25 @@ pub spec fn Listing.has_exact_price(self) -> Bool {
     }
 }
 
+// Whether all that's saved fits its having been listed with this deadline.
+pub spec fn Listing.fits_listing_until(self, listed: Moment, now: Moment) -> Bool {
+  if @terms.listed_until is some(recorded) {
+    listed == recorded
+  } else {
+    listed == @deadline
+      or (listed < @deadline and not @is_closed and now < @deadline <= now + @terms.extension)
+  }
+}
+
+pub spec fn Listing.could_be_like(self, other: Listing, now: Moment) -> Bool {
+  @terms.extension == other.terms.extension and any listed: Moment {
+    @fits_listing_until(listed, now) and other.fits_listing_until(listed, now)
+  }
+}
+
 pub fn Listing.new(terms: Terms, deadline: Moment) -> Listing {
+  claim result.terms.listed_until == deadline and result.deadline == deadline
+
   Listing { terms: Terms { ..terms, listed_until: deadline }, deadline }
 }
 
@@ -212,6 +232,7 @@ pub fn Listing.close_if_expired(edit self, now: Moment) {
 // The offers of those who were waiting stay, as on any closed listing.
 pub fn Listing.withdraw(edit self) {
   proved require not @is_closed and @history.is_empty()
+  claim identical(self, Listing { ..old self, is_closed: true, is_withdrawn: true })
 
   @is_closed = true
   @is_withdrawn = true
@@ -219,6 +240,8 @@ pub fn Listing.withdraw(edit self) {
 
 // Whether the two were listed with the same deadline and extension, or may have been.
 pub fn Listing.is_like(self, other: Listing, now: Moment) -> Bool {
+  claim result == @could_be_like(other, now)
+
   latest = min(@terms.listed_until else @deadline, other.terms.listed_until else other.deadline)
   @terms.extension == other.terms.extension
     and @may_be_listed_until(latest, now)

@@ -86,6 +86,11 @@ fn sell(store: Store, name: Name, sale: Sale) -> Text {
 }
 
 fn withdraw(store: Store, name: Name) -> Text {
+  claim if succeeds { Market.withdraw returned _ }
+  claim if succeeds {
+    after Market.withdraw returned _ { Store.save_changes returned _ }
+  }
+
   store.check_listed([name])
   store.change(Scope { names: [name], has_waiters: true }, (edit market, now) => {
     market.withdraw(name, now)

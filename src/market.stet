@@ -77,6 +77,7 @@ pub fn Market.close_expired(edit self, now: Moment) {
   claim every name, was in old @listings {
     @listings.get(name) is some(listing)
       and listing.is_closed == (was.is_closed or now >= was.deadline)
+      and listing.is_withdrawn == was.is_withdrawn
       and listing.lead == was.lead
       and listing.history == was.history
       and listing.deadline == was.deadline

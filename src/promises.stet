@@ -328,6 +328,7 @@ spec fn has_regrouped(after: Listings, before: Listings, led: Name, items: [Item
     before.get(name) is some(was)
       and listing.terms == was.terms
       and listing.is_closed == was.is_closed
+      and listing.is_withdrawn == was.is_withdrawn
       and listing.history == was.history
       and if name == led {
         listing.lead is some(lead)
@@ -376,4 +377,27 @@ spec fn has_same_times(after: Listings, before: Listings) -> Bool {
       and listing.deadline == was.deadline
       and listing.has_late_raise == was.has_late_raise
   }
+}
+
+spec fn is_withdrawable(listings: Listings, name: Name, now: Moment) -> Bool {
+  listings.get(name) is some(listing)
+    and not listing.is_closed
+    and now < listing.deadline
+    and listing.history.size == 0
+    and every other, led in listings {
+      not (not led.is_closed
+        and now < led.deadline
+        and is_fallback(name, other, listings)
+        and led.could_be_like(listing, now))
+    }
+}
+
+spec fn has_withdrawn(after: Listings, before: Listings, name: Name) -> Bool {
+  (every other: Name { other == name or after.get(other) == before.get(other) })
+    and after.get(name) is some(listing)
+    and before.get(name) is some(was)
+    and listing.is_withdrawn
+    and listing.terms == was.terms
+    and listing.deadline == was.deadline
+    and listing.has_same_offers(was)
 }

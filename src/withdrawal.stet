@@ -4,6 +4,19 @@ part of market
 // Closes the listing at once, unsold. The market has to have each open listing whose leader is
 // waiting for it.
 pub fn Market.withdraw(edit self, name: Name, now: Moment) {
+  claim terminates
+  claim never panics
+  claim if fails { identical(@listings, old @listings) }
+  claim succeeds == is_withdrawable(old @listings, name, now)
+
+  // It closes that listing as withdrawn, and changes nothing else.
+  claim if succeeds { has_withdrawn(@listings, old @listings, name) }
+
+  // Whichever listing it closes, nobody has bid there.
+  claim every other, was in old @listings {
+    if was.lead is not none or was.history.size > 0 { @listings.get(other) == was }
+  }
+
   listing = @listings.get(name) else fail Refusal.unknown(name)
   if not listing.is_open(now) { fail Refusal.closed(name) }
   if not listing.history.is_empty() { fail Refusal.has_bids(name) }
