@@ -86,6 +86,30 @@ pub fn revision_keeps_waiting_items_open(
   proof_only(is_in_step(market.listings, pair, now))
 }
 
+// No withdrawal closes such a waiting item while the listing that its group leads is open, and both
+// rules above still hold after one. The market has to have both listings of the pair.
+pub fn withdrawal_keeps_waiting_items_open(
+  edit market: Market,
+  name: Name,
+  pair: Pair,
+  group: List<Name>,
+  earlier: Moment,
+  now: Moment,
+) -> ProofOnly<Bool> fails nothing {
+  proved require earlier <= now and is_in_step(market.listings, pair, earlier)
+  claim result
+
+  spec was_safe = waits_safely(market.listings, group, pair.listed, earlier)
+  market.close_expired(now)
+  spec before = market.listings
+  market.withdraw(name, now) catch _ {}
+  proof_only(
+    is_in_step(market.listings, pair, now)
+      and (if is_waiting(before, pair, now) { is_waiting(market.listings, pair, now) })
+      and if was_safe { waits_safely(market.listings, group, pair.listed, now) }
+  )
+}
+
 pub data Listed { deadline: Moment, extension: Duration }
 pub data Pair { led: Name, waiting: Name, listed: Listed }
 
@@ -98,6 +122,13 @@ spec fn is_in_step(listings: Listings, pair: Pair, now: Moment) -> Bool {
         }
 }
 
+spec fn is_waiting(listings: Listings, pair: Pair, now: Moment) -> Bool {
+  is_fallback(pair.waiting, pair.led, listings)
+    and listings[pair.led].is_open(now)
+    and listings.get(pair.waiting) is some(waiting)
+    and waiting.is_open(now)
+}
+
 spec fn waits_safely(listings: Listings, group: List<Name>, listed: Listed, now: Moment) -> Bool {
   were_listed(listings, group, listed, now) and has_no_early_fallback(listings, group)
 }
@@ -108,7 +139,8 @@ spec fn were_listed(listings: Listings, group: List<Name>, listed: Listed, now: 
     if listings.get(name) is some(listing) {
       listing.terms.extension == listed.extension
         and listed.deadline <= listing.deadline <= max(listed.deadline, now + listed.extension)
-        and if listing.is_closed { listing.deadline <= now }
+        and (listing.terms.listed_until else listed.deadline) == listed.deadline
+        and if listing.is_closed { listing.deadline <= now or listing.is_withdrawn }
     }
   }
 }
@@ -117,7 +149,7 @@ spec fn has_no_early_fallback(listings: Listings, group: List<Name>) -> Bool {
   every led, listing in listings {
     every name, fallback in listings {
       if listing.lead?.bid.group == group and is_fallback(name, led, listings) {
-        fallback.deadline >= listing.deadline
+        fallback.deadline >= listing.deadline and (listing.is_closed or not fallback.is_withdrawn)
       }
     }
   }

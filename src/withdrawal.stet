@@ -29,3 +29,34 @@ pub fn Market.withdraw(edit self, name: Name, now: Moment) {
   if is_kept_open { fail Refusal.kept_open(name) }
   loaded(edit @listings, name).withdraw()
 }
+
+// Proves that a withdrawal lasts, through closing and then any bid or revision, whatever the clock
+// says. Selling and withdrawing claim to leave other listings alone. Nothing calls this code.
+pub fn stays_withdrawn(
+  edit market: Market,
+  name: Name,
+  buyer: Name,
+  choices: [Choice],
+  revised: Name?,
+  items: [Item],
+  now: Moment,
+) fails nothing {
+  proved require market.listings.get(name) is some(listing) and listing.is_withdrawn
+  proved require if revised is some(led) {
+    holds_ripple(market.listings, revised_group(led, items))
+  } else {
+    holds_ripple(market.listings, choices.map(choice => choice.listing))
+  }
+
+  claim market.listings.get(name) is some(listing)
+    and listing.is_withdrawn
+    and listing.is_closed
+    and listing.lead is none
+
+  market.close_expired(now)
+  if revised is some(led) {
+    market.revise(buyer, led, items, now) catch _ {}
+  } else {
+    market.place(buyer, choices, now) catch _ {}
+  }
+}

@@ -256,7 +256,7 @@ proof fn fallbacks_keep_up(
   prove every led, listing in after {
     every name, fallback in after {
       if listing.lead?.bid.group == group and is_fallback(name, led, after) {
-        fallback.deadline >= listing.deadline
+        fallback.deadline >= listing.deadline and (listing.is_closed or not fallback.is_withdrawn)
       }
     }
   } by {
@@ -276,6 +276,7 @@ proof fn pair_keeps_up(after: Listings, before: Listings, first: Name, pair: Pai
     before.get(name) is some(was)
       and listing.terms == was.terms
       and listing.is_closed == was.is_closed
+      and listing.is_withdrawn == was.is_withdrawn
       and (listing.lead == was.lead or (was.is_open(now) and is_bid_on(name, after, before, first)))
   }
 
