@@ -17,10 +17,18 @@ lastbid revise ann lantern lamp=45   # if ann loses lantern, she'll go back to l
 lastbid mine ann                     # what ann leads, is waiting for and has won, with totals
 lastbid show                         # the open auctions
 lastbid show lamp                    # one auction, with its public history
+lastbid sell vase --opening 1 --for 1h
+lastbid withdraw vase                # vase has no bids, so it closes at once, unsold
 lastbid close                        # only closes expired auctions, as from cron
 ```
 
 - `sell` takes `--for` or `--until 2027-06-04T17:00:00Z`. The step is 1.00 unless you set `--step`.
+- `withdraw LISTING` closes an open listing that has no bids. Its status and its result say
+  `withdrawn`, and groups that were waiting for it skip it. Sellers have no names, so
+  **anyone who can run the market can withdraw a listing.**
+- **A listing can't be withdrawn while it's a waiting item of a buyer who leads a like one,** which
+  is one that was listed with the same deadline and extension. That buyer is promised that it won't
+  close first.
 - After a bid, at least two minutes are left before the deadline, or the seller's `--extension`.
   A listing is in its *last stretch* while it's open and no more than its extension is left.
 - A bid or a raise in a listing's last stretch also keeps its leader's fallbacks open. Each later
@@ -59,7 +67,7 @@ lastbid close                        # only closes expired auctions, as from cro
 | 0 | Done. A bid was accepted, though it may have been outbid at once |
 | 1 | Refused, with the reason |
 | 2 | The command line is wrong |
-| 3 | A file was busy, damaged or couldn't be used, and the bid, revision or sale wasn't saved |
+| 3 | A file was busy, damaged or couldn't be used, and the command's change wasn't saved |
 | 4 | The disk failed during the commit, or the output was lost. Check with `show` or `mine` |
 
 ## What's proved
@@ -117,10 +125,19 @@ These hold in the same way for a revision (`Market.revise` in src/revision.stet)
   don't depend on any saved maximum,** or on how far its own are above the asking prices. This
   doesn't cover the printed words.
 
-This holds for both (src/overtime.stet), if the clock isn't set back:
+These hold in the same way for a withdrawal (`Market.withdraw` in src/withdrawal.stet):
+- It's accepted if the listing is open and its history is empty, unless it's a waiting item of a
+  group that leads an open listing which is like it, or by an older program's files could be. Any
+  other is refused, and changes nothing. Which reason is given is only tested.
+- It closes that listing as withdrawn, and changes no other listing, and no offer or deadline.
+- **A withdrawn listing has no leader and no bid in its history. It stays withdrawn through any
+  closing, sale, bid, revision or withdrawal, whatever the clock says.**
+
+This holds for all three (src/overtime.stet), if the clock isn't set back:
 - **If a waiting item was listed with the same deadline and extension as the listing that its group
-  leads, it isn't to close first.** No bid or revision makes that false, whatever else is in the
-  group. One that an older program has already left behind isn't specially caught up.
+  leads, it isn't to close first.** No bid, revision or withdrawal makes that false, whatever else
+  is in the group. One that an older program has already left behind isn't specially caught up.
+  That a withdrawal finds and loads the listings whose leaders are waiting is only tested.
 
 These hold for one command's own steps:
 - A bid or a revision loads every listing that a ripple could reach from those that it names, or
@@ -129,13 +146,15 @@ These hold for one command's own steps:
   every lock in a set, in order of name. That `sell` locks the name that it adds is only tested.
 - The step that writes the listings' files (`Store.apply`) starts only after one journal entry with
   the whole change is saved. A save succeeds without an entry only if nothing has changed.
-- A bid or a revision gets its receipt only after it has been made and a save has then succeeded.
-  That this save is given its outcome, and that the right bytes reach each file, is only tested.
+- A bid, a revision or a withdrawal gets its receipt only after it has been made and a save has then
+  succeeded. That this save is given its outcome, and that the right bytes reach each file, is only
+  tested.
 - Closing expired auctions changes no bid, offer or deadline.
 
 ## What's checked as it runs
-Files are checked as they're loaded: a price against its maximum, and the loaded listings' groups
-against each other. There's no checksum, so damage that keeps to those rules goes unnoticed.
+Files are checked as they're loaded: a price against its maximum, a withdrawn listing for bids, and
+the loaded listings' groups against each other. There's no checksum, so damage that keeps to those
+rules goes unnoticed.
 
 ## What's only tested
 - That the locks keep other commands out until the commit, and that the journal survives a crash.
@@ -144,17 +163,23 @@ against each other. There's no checksum, so damage that keeps to those rules goe
   each file operation. Random bids and revisions are raced, killed and held up by a lock, and have
   to act as a plain model does. test/ runs a crowd of real processes that bid, and kills some.
 - That a bid which races with a revision meets the whole old list or the whole new one.
+- That a bid which races with a withdrawal either comes first and stops it, or finds the listing
+  closed. Random pairs are raced and killed against the model, and test/withdrawals.py races real
+  processes.
 - All of `mine`: its lines and totals against the model, and that it's one picture while bids, sales
   and revisions go on. test/many_settled.py runs it among 4,000 listings with 20 open files.
 - That a command which is kept waiting for one listing doesn't hold up the others, and that every
   command in a crowd gets its turn.
-- That a bid or a revision which runs out of open files is either finished or not begun, and that
-  auctions still close. test/open_files.py tries each limit around what a command needs.
+- That a bid, a revision or a withdrawal which runs out of open files is either finished or not
+  begun, and that auctions still close. test/open_files.py tries each limit around what a command
+  needs.
 - That a change which can't be finished is tried and reported no more often for having more
   listings, while other auctions still close. test/unfinished.py has one of 900.
 - That a refused sale leaves no file for its name, and that a listing saved before late raises were
   limited still opens. A program from before then can't read the files that this one saves.
-- That a group which was saved before there were revisions can be revised.
+- That a group which was saved before there were revisions can be revised, and that a listing from
+  before there were withdrawals can be withdrawn. A program from before withdrawals can't read the
+  files that this one saves.
 - The history's exact lines, and that a buyer who has lost everywhere can bid again. Random bids go
   through the whole program, and its receipts, histories and result files are compared with the
   model's, line by line and to the minute.
