@@ -1317,15 +1317,17 @@ test "a withdrawal and another command at once act as if one ran after the other
 }
 
 // Bo's bid moves Ann from z to a, which is like vase. It doesn't change vase, whose lock alone
-// wouldn't finish it.
+// wouldn't finish it. If he names a too, z's file is written first, and for a moment neither file
+// has her group.
 test "a withdrawal sees who's waiting after a ripple whose command was killed" with scenarios {
   set_time_limit(120s)
   with_tool(() => {
     for name in ["a", "vase"] { _ = sell_until(name, "10:00") }
     _ = sell_until("z", "11:00")
     _ = ok("bid ann z=20 a=20 vase=20")
+    _ = ok("bid cy a=15")
     operation = each(1..=last_operation)
-    process = start_command("bid bo z=25")
+    process = start_command(each("bid bo z=25", "bid bo a=11 z=25"))
     (_, killed) = sim.pause_at_file_operation(
       operation,
       1m,
