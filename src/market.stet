@@ -295,12 +295,18 @@ fn ripple(edit listings: Listings, take first: Bid, now: Moment) {
   var bid = first
   while bid.position < bid.group.size {
     decreases moves_left(bid) + leaders_moves_left(listings)
+
+    // The moving bid leads nothing, so it can take a lead without its group leading two.
     invariant is_sound(listings) and is_free(listings, bid)
+
+    // Every listing that it, or a leader whom it displaces, could move on to is loaded.
     invariant holds_ripple(listings, []) and holds_group(listings, bid)
     invariant follows_contests(listings, old listings, now)
     invariant has_same_offers(listings, old listings)
     invariant has_exact_prices(listings, old listings, (old first).buyer, [])
     invariant leads_to(stages, listings, bid, old listings, old first, now)
+
+    // Each bid has lost the listings that it has moved past.
     invariant are_moving_on(listings, old listings, old first, bid, now)
     invariant leaders_are_known(listings, old listings, old first)
       and is_known(bid, old listings, old first)
