@@ -1,0 +1,66 @@
+# Reviews
+
+## 2027-01-09, at dd7b8c5
+I found two bugs, both in locking. Neither loses a bid or gives a wrong winner or price.
+
+### Bugs
+1. **`close` waits 30 seconds for each busy listing in turn, and holds back other results meanwhile.**
+   ```sh
+   for x in a b c d; do
+     lastbid sell $x --opening 1 --for 1s
+     flock market/private/locks/$x sleep 125 &
+   done
+   lastbid sell e --opening 1 --for 1s
+   sleep 2; time lastbid close
+   ```
+   - Right: it ends in about 30 seconds, with e's result written. NOTES.md says "A command waits up
+     to 30 seconds for its locks", and README.md that a command which is kept waiting for one listing
+     doesn't hold up the others.
+   - Seen: it took 120 seconds and exited 3. Nobody had locked e, but results/e.txt appeared only at
+     the end. One suspended plain `show` in place of the `flock`s did the same. At that rate, a Ctrl-Z
+     in a market of 100 listings makes each `close` from cron take 50 minutes once they've expired.
+   - `withdraw` can pass the limit too. List lamp `--for 1h` and vase `--for 2h`, run
+     `bid ann lamp=5 vase=5`, and hold vase's lock for 25 seconds and lamp's for 58. `withdraw vase`
+     gave up after 55 seconds.
+2. **A plain `show` can run out of open files when only one auction is open** (minor). List 1,100
+   items with one `--until`, and another `--for 1h`. Once the 1,100 have expired, and before any other
+   command, run `ulimit -n 1024; lastbid show`.
+   - Right: the one open auction, and exit 0. README.md and NOTES.md say that it needs a file for
+     each *open* listing, and a few more.
+   - Seen: "too many files are open", exit 3, and no listing. A second `show` worked.
+
+### For the owner to decide
+I saw each of these. They're documented or look deliberate, but could hurt someone.
+- **A seller can't always withdraw a listing that has no bids** (the open question in NOTES.md). With
+  lamp and vase listed with one `--until`, `bid ann lamp=20 vase=2` makes `withdraw vase` exit 1, for
+  a reason that the ticket doesn't have. After `bid bo lamp=30`, ann leads the mistyped vase at 1.00.
+  In a market from before `withdraw`, it was also refused for unlike listings (`--for 100s` and
+  `--for 90s`) in their last stretch, though the ticket says that old listings can be withdrawn.
+- **Rule 7 doesn't cover listings made with `--for`,** as in README.md's first example. Two sales with
+  the same `--for` have deadlines a few milliseconds apart, so they aren't alike. The waiting one can
+  be due to close first, and can be withdrawn.
+- **Someone can keep another person's auction open without bidding in it.** mal lists d1 to d8 with
+  `--opening 0.01 --for 1h --extension 2h`, and leads each. In vase's last stretch,
+  `revise mal d1 vase=101` extends vase, and `revise mal d1` drops it again. Doing that for each in turn
+  kept vase, with a 2-second extension, open for 10 seconds more, with no new line in its history.
+  It costs one throwaway listing for each extension, and there's no limit on those. That keeps to
+  rule 8's count, but not to its opening words.
+- **Removing a settled listing's private file can freeze an open auction.** ann bids `a=5 b=5`, loses
+  a and leads b. Once a has its result, remove private/listings/a. `bid cy b=50` then exits 3, and b
+  is sold to ann for 1.00. NOTES.md mentions only what such a removal does to `mine`.
+- **Results aren't always there "for anyone to read".** Under `umask 077` they get mode 600. If
+  results/ is a link to a folder outside the market, such as a web server's, none is written, and
+  `sell`, `close` and a plain `show` exit 3.
+- **Anyone can withdraw anyone's listing,** as the ticket accepts, and its name can't be used again.
+
+### Tried, with nothing found
+- Odd amounts, times, lengths, titles, names and market paths; empty, closed and CRLF input; closed
+  and full output; a market behind a link, and one inside another.
+- Listing files cut short at every length, a damaged journal, and INT, TERM and HUP during a wait.
+- Markets saved by two older builds, with withdrawals in them.
+- 15 markets with real deadlines and 8 racing processes: about 7,700 bids, revisions, withdrawals and
+  reads, 300 of them killed. No accepted bid was lost, nobody won twice or paid over their maximum,
+  and each "sold" or "withdrawn" that was printed matched the result file.
+- 400 buyers who each want the same 400 items (0.3 s for the last bid), and 24 processes on 300
+  listings for 45 seconds (none gave up, and the slowest took 9 s).
+- Not tried: setting the real clock back, power cuts, a full disk, or a second Unix account.
