@@ -71,47 +71,51 @@ lastbid close                        # only closes expired auctions, as from cro
 | 4 | The disk failed during the commit, or the output was lost. Check with `show` or `mine` |
 
 ## What's proved
-These hold for a whole bid with its ripple (`Market.place` in src/market.stet), on the listings that
-a command has loaded and at the time that it's given:
-- A leader's price is never above their maximum, and no maximum appears but those that a buyer gave.
+The proofs cover what one command does to the listings that it has loaded, at the time that it's
+given. **The rest is only tested:** reading the command line and the clock, selling, carrying a change
+to the next command through the files, racing and crashing, and all that's printed or published,
+including which reason a refusal gives.
+
+Below, an *offer* is one buyer's maximum on one listing. The *asking price* is the opening price, or
+one step above the current price once there's a bid. Two listings are *alike* if they were listed with
+exactly the same deadline and extension. **That takes `--until`, since two sales with the same `--for`
+end a moment apart.**
+
+**A bid, with its whole ripple** (`Market.place` in src/market.stet):
+- A leader's price is never above their maximum, and every maximum is one that its buyer gave.
 - No buyer leads or has won two auctions from one group.
 - **The bidder, and every buyer who was leading, ends up leading the first of their remaining items
-  that they haven't lost,** unless they've lost them all. An item is lost only if it has expired, or
-  if another step is more than they offered and its leader has a higher maximum, or an equal one
-  that was accepted no later. Nobody else takes a lead.
+  that they haven't lost,** unless they've lost them all. Nobody else takes a lead.
+- A buyer loses an item only if it has expired or been withdrawn, or if they're outbid: its leader has
+  a higher maximum, or an equal one that was accepted first, and they can't afford another step.
 - A new or raised maximum goes to the back of the line for ties. Every other offer keeps its amount
   and its place for as long as it stands.
 - No price falls. A history only gains lines, dated at the time of the bid, and has no amount above
   the current price.
 - On each listing that's bid on, the leader pays the opening price if they're the only bidder, and
-  otherwise one step more than the runner-up's maximum, or their own maximum if that's less. A bid
-  that loses its first choice drives that price up at least as far as it would as the runner-up.
-  The runner-up is the last rival in the history, so not a group that passed without bidding.
+  otherwise one step more than the runner-up's maximum, or their own maximum if that's less. The
+  runner-up is the last rival in the history, so not a group that passed without bidding.
+- A bid that loses its first choice drives that price up at least as far as it would as the runner-up.
 - A group is accepted if its listings are distinct and open, the buyer has no offer standing on any
   of them, and each maximum meets the asking price. A leader's raise is accepted if the listing is
   open and the maximum is higher, unless it's a second one in the last stretch since the history's
   last line. Any other bid is refused, and changes nothing.
 - After an accepted bid, at least the extension is left on its first choice, and on each listing that
   the ripple bids on. No bid changes the leader, price, history or deadline of an expired auction.
-- The deadlines that a bid sets are exactly these, each to its own extension from now: the listings
-  that were bid on or raised in their last stretch, their leaders' later items that are in their own
-  last stretch, and so on from those.
-- **If a group's items were listed with the same deadline and extension, and none that it's waiting
-  for is to close before the one that it leads, that's still so after any later bid**
-  (src/overtime.stet). This takes it that the clock isn't set back.
-- **Between two lines of a listing's history, at most one raise there moves any deadline.** That the
-  record of this raise reaches the next command is only tested.
+- A bid extends exactly these listings, each to its own extension from now: those that were bid on or
+  raised in their last stretch, their leaders' later items that are in their own last stretch, and so
+  on from those.
 - A ripple comes to an end, and can't panic unless it overflows a listing's count or table of offers.
 - **Whether a bid is accepted, and the leaders, prices, histories and deadlines that it leaves, don't
-  depend on any maximum that's still a step or more above its listing's price** (src/privacy.stet).
+  depend on any maximum that ends up a step or more above its listing's price** (src/privacy.stet).
   The one exception is whether a raise is accepted, as said above. This covers one bid at a time,
-  and not the printed words or how long a command takes.
+  and not how long it takes.
 
-These hold in the same way for a revision (`Market.revise` in src/revision.stet):
-- It's accepted if the buyer leads LEAD and it's open, the items are open and differ from it and
-  from each other, the buyer has no offer on one from outside this group, each bare item is waiting
-  and each maximum meets the asking price, unless it would be a second late raise. Any other is
-  refused, and changes nothing. Which reason is given is only tested.
+**A revision** (`Market.revise` in src/revision.stet):
+- It's accepted if the buyer leads LEAD and it's open, and every item is valid, unless it would be a
+  second late raise. A valid item is open, isn't LEAD or a repeat, and has no offer from another of
+  the buyer's groups. If it's bare it has to be waiting, and otherwise its maximum has to meet the
+  asking price. Any other revision is refused, and changes nothing.
 - **The group becomes LEAD and then the items, in order,** and no leader, price, history or other
   group changes. Nobody then leads or has won two auctions from one group. By the rules above, later
   bids move the group along just that list.
@@ -119,36 +123,37 @@ These hold in the same way for a revision (`Market.revise` in src/revision.stet)
   back of the line. The buyer's offer is gone from each item that's left out and hasn't been closed.
   No other offer changes.
 - With a maximum, it sets exactly the deadlines that a raise would for the new group, and uses up
-  the same late raise. Without one, it does neither. **So between two lines of a listing's history,
-  at most one raise or revision there moves any deadline.**
+  the same late raise. Without one, it does neither.
 - **Whether it's accepted, and the leaders, groups, prices, histories and deadlines that it leaves,
-  don't depend on any saved maximum,** or on how far its own are above the asking prices. This
-  doesn't cover the printed words.
+  don't depend on any saved maximum,** or on how far its own are above the asking prices.
 
-These hold in the same way for a withdrawal (`Market.withdraw` in src/withdrawal.stet):
-- It's accepted if the listing is open and its history is empty, unless it's a waiting item of a
-  group that leads an open listing which is like it, or by an older program's files could be. Any
-  other is refused, and changes nothing. Which reason is given is only tested.
+**A withdrawal** (`Market.withdraw` in src/withdrawal.stet):
+- It's accepted if the listing is open and has no bids, unless a buyer is waiting for it while they
+  lead an open listing and the two are alike. Listings from an older program count as alike if they
+  could have been. Any other withdrawal is refused, and changes nothing.
 - It closes that listing as withdrawn, and changes no other listing, and no offer or deadline.
 - **A withdrawn listing has no leader and no bid in its history. It stays withdrawn through any
   closing, sale, bid, revision or withdrawal, whatever the clock says.**
 
-This holds for all three (src/overtime.stet), if the clock isn't set back:
-- **If a waiting item was listed with the same deadline and extension as the listing that its group
-  leads, it isn't to close first.** No bid, revision or withdrawal makes that false, whatever else
-  is in the group. One that an older program has already left behind isn't specially caught up.
-  That a withdrawal finds and loads the listings whose leaders are waiting is only tested.
+**Overtime:**
+- **Between two lines of a listing's history, at most one raise or revision there moves any
+  deadline.** This doesn't limit how long an auction stays open with no new bid, since bids, raises
+  and revisions on other listings can each extend it as a waiting item.
+- **If a waiting item and the listing that its group leads are alike, no bid, revision or withdrawal
+  makes the waiting item close first** (src/overtime.stet). This takes it that the clock isn't set
+  back, and that no older program had already left the item behind. That a withdrawal finds the
+  buyers who are waiting is only tested.
 
-These hold for one command's own steps:
+**One command's own steps:**
 - A bid or a revision loads every listing that a ripple could reach from those that it names, or
   else it's refused or fails before it bids or revises.
-- Each listing that a command loads or repairs is in the set that it last asked to lock. It asks for
-  every lock in a set, in order of name. That `sell` locks the name that it adds is only tested.
-- The step that writes the listings' files (`Store.apply`) starts only after one journal entry with
-  the whole change is saved. A save succeeds without an entry only if nothing has changed.
-- A bid, a revision or a withdrawal gets its receipt only after it has been made and a save has then
-  succeeded. That this save is given its outcome, and that the right bytes reach each file, is only
-  tested.
+- A command asks for the lock of each listing that it loads to work on, or repairs, and asks in order
+  of name. That `sell` locks the name that it adds is only tested. So are the searches that read
+  listings without locks, as in `mine`, `withdraw` and finding expired auctions.
+- A command writes to the listings' files (`Store.apply`) only after it has saved the whole change in
+  one journal entry. A save succeeds without an entry only if nothing has changed.
+- A bid, a revision or a withdrawal is reported as done only after it has been made and a save has
+  then succeeded. That this save holds the change is only tested.
 - Closing expired auctions changes no bid, offer or deadline.
 
 ## What's checked as it runs
