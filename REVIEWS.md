@@ -64,3 +64,72 @@ I saw each of these. They're documented or look deliberate, but could hurt someo
 - 400 buyers who each want the same 400 items (0.3 s for the last bid), and 24 processes on 300
   listings for 45 seconds (none gave up, and the slowest took 9 s).
 - Not tried: setting the real clock back, power cuts, a full disk, or a second Unix account.
+
+## 2027-01-09, second review, at 2ecbfad
+I found three more bugs. The code hasn't changed since the review above, so its two are still open.
+
+### Bugs
+1. **If the market is switched during a bid, the bid overwrites the other market's listing, and
+   accepted bids there are lost.** The `strace` only slows the bid down.
+   ```sh
+   lastbid -m sat sell lamp --opening 1 --for 1h
+   lastbid -m sun sell lamp --opening 50 --for 1h
+   lastbid -m sun bid zed lamp=90      # accepted: zed leads lamp
+   ln -s sat market
+   strace -o /dev/null -e inject=pwrite64:delay_enter=1s:when=1 lastbid bid ann lamp=5 &
+   sleep 0.5; ln -sfn sun market; wait
+   lastbid -m sun show lamp
+   ```
+   - Right: zed still leads Sunday's lamp at 50.00, and ann's bid counts on Saturday's or fails. Rule
+     5 says that an accepted bid isn't lost, "whatever else is running".
+   - Seen: ann's bid exits 0 with no warning, and she leads in both markets at 1.00. Sunday's lamp
+     now has Saturday's terms, deadline and history, and zed's bid is gone.
+   - With no `strace` and one loop of bids running, 25 switches in 100 did this. It needs no link:
+     `mv market old` during the slowed bid, and then a new sale and bid on lamp, lost those too.
+2. **A plain `show` isn't always one consistent picture.** The `flock` only slows it down.
+   ```sh
+   lastbid sell lamp --opening 1 --for 1h; lastbid sell rug --opening 1 --for 1h
+   flock market/private/locks/rug sleep 3 &
+   sleep 0.2; lastbid show > seen &
+   sleep 0.5; lastbid sell lantern --opening 1 --for 1h
+   lastbid bid ann lamp=5 lantern=5; lastbid bid bo lamp=9
+   wait; cat seen
+   ```
+   - Right: the market as it stood at some moment, as README.md and the owner's decision in NOTES.md
+     say. So if bo leads lamp, lantern is there too, led by ann.
+   - Seen: bo leads lamp at 6.00, rug has no bids, and there's no lantern. That's half of a ripple,
+     and ann seems to lead nothing. With no `flock`, 300 listings and a loop of such sales and bids,
+     12 of 278 `show`s were like that. Nothing wrong is saved.
+3. **`withdraw` can panic on another listing's damaged file** (minor). List a and v with one
+   `--until`, and run `bid ann a=5 v=5`. Change the last byte of private/listings/a from 0 to 4, and
+   run `withdraw v`.
+   - Right: a message and exit 3, as README.md gives for a damaged file. `show a`, `mine ann` and
+     `bid bo a=9` all notice this damage and exit 3.
+   - Seen: "stopped: Range at src/listing.stet:289", a stack trace, and exit 101.
+
+### For the owner to decide
+I saw each of these.
+- **A leader can shut out all rivals where the hard limit on open files is low.** List vase and 1,200
+  throwaways. Under `ulimit -n 1024`, mal bids on vase and then d0 to d599, and mel on d599 to d1199.
+  Both are accepted, but `bid bo vase=100` needs all 1,201 locks and exits 3. vase was sold to mal for
+  1.00. The notes give the cost in files, but not that other buyers control it.
+- **A result file beside an open listing hides it, with no warning.** If results/lamp.txt is already
+  there, as after copying in an older market's results, a plain `show` leaves lamp out, bids on it are
+  accepted, and its real result is never written. After private/ was restored from a backup, a lamp
+  whose result said `withdrawn` took a bid.
+- **Removing a lock file that's in use loses an accepted bid.** With ann's bid slowed as in bug 1, I
+  removed private/locks/lamp and ran `bid bo lamp=50`. Both were told that they led, and bo's bid was
+  gone. Someone who's told "lamp is busy" may well try this, and README.md doesn't warn against it.
+- **A copy that leaves out empty folders doesn't work.** Without private/journal/, which is normally
+  empty, `bid`, `show` and `close` exit 3.
+
+### Tried, with nothing found
+- 20,000 random commands through the built program, against a new model, with the clock that it saw
+  moved both ways. Exit codes, refusals, deadlines, histories, `mine` and result files all matched.
+- 2,432 runs over all seven commands, with a file call made to fail as on a full or failing disk (once,
+  or from then on), or with a kill. Each change was whole or absent, as its exit code said.
+- Each one-bit change to a listing's file. Only bug 3 gave a panic.
+- Eight first sales at once in a new market, and then eight `close`s at once, with the longest names.
+- One group of 5,000 listings: bidding, revising, `mine` and closing each took under 3 seconds.
+- Names such as `help`, repeated options, joined emoji in a title, and piping `show` into `bid`.
+- Not tried: real power cuts, or a second Unix account.
