@@ -1423,6 +1423,46 @@ test "a listing that an older program saved can be withdrawn, unless it may be a
   })
 }
 
+test "a bid or a damaged listing in one market leaves another alone" with scenarios {
+  with_tool(() => {
+    (sat, sun) = ("2099-06-06T17:00:00", "2099-06-07T17:00:00")
+    vase = "vase: no bids, opens at 2.00, ends {sun}.000Z\n"
+    lamp = "lamp: zed leads at 50.00, ends {sun}.000Z\n"
+    expect ok("-m sat sell lamp --opening 1 --until {sat}Z")
+      == "lamp: no bids, opens at 1.00, ends {sat}.000Z\n"
+    expect ok("-m sat sell vase --opening 2 --until {sun}Z") == vase
+    expect ok("-m sun sell lamp --opening 50 --until {sun}Z")
+      == "lamp: no bids, opens at 50.00, ends {sun}.000Z\n"
+    expect ok("-m sun bid zed lamp=90") == "accepted: zed leads lamp\n{lamp}"
+    expect ok("-m sat bid ann lamp=5 vase=5")
+      == "accepted: ann leads lamp\nlamp: ann leads at 1.00, ends {sat}.000Z\n{vase}"
+    expect ok("-m sun show") == lamp
+
+    write_file("sat/private/listings/lamp", "junk\n")
+    result = run_command("-m sat withdraw vase")
+    expect result.exit_code == 3 and result.stdout == "" and result.stderr.contains("damaged")
+    expect run_command("-m sat show vase").stdout
+      == vase + "  opening 2.00, step 1.00, extension 120s\n"
+  })
+}
+
+test "a bid stays in its market when the link to that is repointed" with scenarios {
+  with_tool(() => {
+    _ = ok("-m sat sell lamp --opening 1 --for 1h")
+    _ = ok("-m sun sell lamp --opening 50 --for 1h")
+    _ = ok("-m sun bid zed lamp=90")
+    sunday = ok("-m sun show lamp")
+    file_details.make_symlink("sat", "market")
+    process = start_command("bid ann lamp=5")
+    while read_file_bytes("sat/private/journal/lamp") is none { wait(1ms) }
+    io.remove("market", durable: false)
+    file_details.make_symlink("sun", "market")
+    expect process.wait_for_exit(1m) == 0
+    expect ok("-m sun show lamp") == sunday
+    expect ok("-m sat show").starts_with("lamp: ann leads at 1.00")
+  })
+}
+
 // The rest of these tests give the same random bids and revisions to the program and to the plain
 // model. The model's item 3 and buyer 3 are i3 and b3, and it counts minutes from 09:00.
 
