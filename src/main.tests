@@ -1463,6 +1463,90 @@ test "a bid stays in its market when the link to that is repointed" with scenari
   })
 }
 
+// The ways in which ./market can stop being the folder sat.
+type Switch = repointed | replaced | moved_away
+
+// Makes two markets with the same names and other prices, each with an auction that has expired.
+fn set_up_markets(switch: Switch) {
+  for (market, opening) in [("sat", 1), ("sun", 5)] {
+    for (name, time) in [("lamp", "10:00"), ("vase", "11:00"), ("cup", "09:10")] {
+      _ = ok("-m {market} sell {name} --opening {opening} --until 2027-03-01T{time}:00Z")
+    }
+
+    _ = ok("-m {market} bid ann lamp=20 vase=20")
+  }
+
+  if switch is :repointed {
+    file_details.make_symlink("sat", "market")
+  } else {
+    io.rename("sat", "market")
+  }
+
+  wait(30m)
+}
+
+fn switch_markets(switch: Switch) {
+  if switch is :repointed { io.remove("market") } else { io.rename("market", "sat") }
+  if switch is not :moved_away { file_details.make_symlink("sun", "market") }
+}
+
+// How a command ended, the name of every file, and then what each market holds.
+fn outcome_in_markets(result: CommandResult) -> Text {
+  var text = "exit {result.exit_code}\n{result.stdout}{result.stderr}"
+  for entry in io.walk(".", _ => true) {
+    text.add("{entry.name}\n")
+    if entry.name.ends_with(".txt") { text.add(read_file(entry.name) else panic("it's a result")) }
+  }
+
+  for market in ["sat", "sun"] {
+    text.add(ok("-m {market} show") + ok("-m {market} show lamp") + ok("-m {market} mine ann"))
+  }
+
+  to_minutes(text)
+}
+
+test "a command acts as if its market was switched before it or after it" with scenarios {
+  set_time_limit(120s)
+  switch = each(Switch.all)
+  command = each(
+    "sell rug --opening 1 --for 1h",
+    "bid bo lamp=30",
+    "revise ann lamp",
+    "withdraw vase",
+    "mine ann",
+    "show",
+    "show lamp",
+    "close",
+  )
+  var allowed = List<Text>()
+  for is_switched_first in [true, false] {
+    with_tool(() => {
+      set_up_markets(switch)
+      if is_switched_first { switch_markets(switch) }
+      result = run_command(command)
+      if not is_switched_first { switch_markets(switch) }
+      allowed.push(outcome_in_markets(result))
+    })
+  }
+
+  var operation = 1, has_ended = false
+  while not has_ended {
+    with_tool(() => {
+      set_up_markets(switch)
+      (result, switched) = sim.pause_at_file_operation(
+        operation,
+        10s,
+        () => run_command(command),
+        _ => switch_markets(switch),
+      )
+      has_ended = switched is none
+      if not has_ended { expect allowed.has(outcome_in_markets(result)) }
+    })
+
+    operation += 1
+  }
+}
+
 // The rest of these tests give the same random bids and revisions to the program and to the plain
 // model. The model's item 3 and buyer 3 are i3 and b3, and it counts minutes from 09:00.
 
