@@ -28,8 +28,11 @@
     set back.
 12. A listing with a bid in its history is never withdrawn, even if that bid races with the
     withdrawal.
+13. A command changes only one market, even if the market's folder is renamed or its link is
+    repointed meanwhile.
 
 ## Other rules
+- A command works in the market that its path led to when it started, and so does its closing.
 - A new bid has to be at least the opening price, or one step above the current price. A bid at the
   instant of the deadline is late. Its time is when it gets its locks, and not when it was started.
 - A group is refused whole if any item is unknown, repeated, closed or too low. An unknown item is

@@ -173,6 +173,8 @@ rules goes unnoticed.
   processes.
 - All of `mine`: its lines and totals against the model, and that it's one picture while bids, sales
   and revisions go on. test/many_settled.py runs it among 4,000 listings with 20 open files.
+- That a command stays in one market. Each command has its market switched at each file operation,
+  and test/switched.py switches markets under real bids.
 - That a command which is kept waiting for one listing doesn't hold up the others, and that every
   command in a crowd gets its turn.
 - That a bid, a revision or a withdrawal which runs out of open files is either finished or not

@@ -1529,6 +1529,16 @@ test "a command acts as if its market was switched before it or after it" with s
     })
   }
 
+  // A sale makes the folder and then opens it. If it has gone by then, the sale changes nothing.
+  if switch is :moved_away and command.starts_with("sell") {
+    with_tool(() => {
+      set_up_markets(switch)
+      switch_markets(switch)
+      stderr = "lastbid: \"market\": no such file or folder\n"
+      allowed.push(outcome_in_markets(CommandResult { exit_code: 3, stderr }))
+    })
+  }
+
   var operation = 1, has_ended = false
   while not has_ended {
     with_tool(() => {
@@ -1545,6 +1555,42 @@ test "a command acts as if its market was switched before it or after it" with s
 
     operation += 1
   }
+}
+
+test "a market's folders can be links that stay inside it" with scenarios {
+  with_tool(() => {
+    _ = sell_until("lamp", "09:10")
+    io.make_folders("market/results")
+    (link, target, moved): (Path, Path, Path) = each(
+      ("market/results", "moved", "market/moved"),
+      ("market/results", "../market/moved", "market/moved"),
+      ("market/private", "moved", "market/moved"),
+      ("market/private/locks", "../moved", "market/moved"),
+    )
+    io.rename(link, moved)
+    file_details.make_symlink(target, link)
+    _ = sell_until("vase", "10:00")
+    _ = ok("bid ann lamp=20")
+    wait(30m)
+    expect ok("show").starts_with("vase: no bids")
+    expect io.read_text("market/results/lamp.txt") == ok("show lamp")
+  })
+}
+
+test "a sale warns of a private folder that's open to others, and refuses a planted one"
+    with scenarios {
+  with_tool(() => {
+    _ = sell_until("lamp", "10:00")
+    file_details.chmod("market/private", 0o755)
+    result = run_command("sell vase --opening 1 --for 1h")
+    expect result.exit_code == 0 and result.stderr.contains("is open to other users")
+
+    file_details.chmod("market", 0o1777)
+    io.rename("market/private", "market/planted")
+    file_details.make_symlink("planted", "market/private")
+    expect run_command("sell rug --opening 1 --for 1h")
+      == CommandResult { exit_code: 3, stderr: "lastbid: \"market/private\": access is denied\n" }
+  })
 }
 
 // The rest of these tests give the same random bids and revisions to the program and to the plain

@@ -8,14 +8,21 @@
 // A change is committed by saving one journal entry with the new state of all its listings. Its
 // author holds their locks until the entry is removed. So if a command finds an entry for a listing
 // that it has locked, the author has died, and that command finishes the change before it goes on.
+part opening
+
 import bytes { Bytes }
 import file_changes
+import file_details
 import io
+import system
+import unix { Process }
 import ./listing { Listing }
 import ./market { Listings, Market, Refusal, holds_ripple }
 import ./values { Name }
 
-pub type Store { folder: Path }
+// The folder is kept open, so a command stays in one market even if that's renamed or its link is
+// repointed. The rest are the paths of the folders in it.
+pub type Store { folder: io.Folder, listings: Text, locks: Text, journal: Text, results: Text }
 
 pub type Problem =
   | no_market(folder: Text)
@@ -24,6 +31,8 @@ pub type Problem =
   | lost(Name)
   | inconsistent
   | maybe_saved(io.Error)  // The disk failed at the moment of the commit.
+
+const private_mode = 0o600
 
 pub const usual_wait = 30s
 
@@ -56,21 +65,6 @@ pub Problem is Shown {
   }
 }
 
-// Opens a market, and makes its folders if they're missing.
-pub fn create(folder: Path) -> Store {
-  io.make_folders(folder)
-  io.make_private_folders("{folder}/private")
-  io.make_private_folders("{folder}/private/locks")
-  io.make_private_folders("{folder}/private/journal")
-  io.make_private_folders("{folder}/private/listings")  // Last, since `open` looks for this one.
-  Store { folder }
-}
-
-pub fn open(folder: Path) -> Store {
-  if not io.exists("{folder}/private/listings") { fail Problem.no_market("{folder}") }
-  Store { folder }
-}
-
 // The listings that have no result yet. The journal is read first, since a new listing moves from
 // there to its own file.
 pub fn Store.unsettled_names(self) -> List<Name> {
@@ -84,7 +78,7 @@ pub fn Store.unsettled_names(self) -> List<Name> {
 pub fn Store.check_listed(self, names: [Name]) {
   journaled = @names_in_journal()
   for name in names {
-    if not journaled.has(name) and not io.exists("{@folder}/private/listings/{name}") {
+    if not journaled.has(name) and not @folder.exists("{@listings}/{name}") {
       fail Refusal.unknown(name)
     }
   }
@@ -119,26 +113,24 @@ pub fn Store.journaled_listings(self) -> Listings {
 }
 
 // Every listing, but for a new one that's only in the journal.
-pub fn Store.saved_names(self) -> List<Name> { names_in("{@folder}/private/listings") }
+pub fn Store.saved_names(self) -> List<Name> { @names_in(@listings) }
 
 fn Store.names_in_journal(self) -> Set<Name> {
   Set.of(@read_journal().flat_map(entry => entry.listings.keys()))
 }
 
 fn Store.names_without_results(self) -> List<Name> {
-  results = Set.of(io.list_names(@results_folder()) catch io.Error { reason: :missing, .. } { [] })
+  results = Set.of(@folder.list_names(@results) catch io.Error { reason: :missing, .. } { [] })
   @saved_names().filter(name => not results.has("{name}.txt"))
 }
 
-fn Store.results_folder(self) -> Path { "{@folder}/results" }
-
-pub fn Store.has_result(self, name: Name) -> Bool { io.exists("{@results_folder()}/{name}.txt") }
+pub fn Store.has_result(self, name: Name) -> Bool { @folder.exists("{@results}/{name}.txt") }
 
 // This needs no lock, since a closed listing never changes, and any command would write the same.
 pub fn Store.publish(self, results: Map<Name, Text>) {
   if results.is_empty() { return }
-  io.make_folders(@results_folder())
-  folder = io.Folder.open_to_edit(@results_folder())
+  @folder.make_folders(@results)
+  folder = @folder.subfolder(@results)
   file_changes.save_many(
     (edit batch) => for name, text in results {
       batch.stage(folder, "{name}.txt", file_changes.SaveOptions { mode: 0o644 }, add => add(text))
@@ -147,7 +139,9 @@ pub fn Store.publish(self, results: Map<Name, Text>) {
 }
 
 // Leaves out the hidden files of saves that are under way.
-fn names_in(folder: Path) -> List<Name> { io.list_names(folder).filter_map(name => Name.of(name)) }
+fn Store.names_in(self, path: Str) -> List<Name> {
+  @folder.list_names(path).filter_map(name => Name.of(name))
+}
 
 // Locks the listings, closes those that have expired, calls `act`, and commits what has changed.
 pub fn Store.change<T: Owned>(
@@ -196,8 +190,8 @@ fn Store.save_changes(self, before: Market, after: Market) {
   if changed.is_empty() { return }
   entry = Entry { listings: changed }
   path = @path_of(entry)
-  io.save_private(path, bytes.encode(entry)) catch e {
-    is_absent = (not io.exists(path)) catch _ { false }
+  @folder.save(path, bytes.encode(entry), private_mode) catch e {
+    is_absent = (not @folder.exists(path)) catch _ { false }
     if is_absent { fail e }
     fail Problem.maybe_saved(e)
   }
@@ -210,17 +204,17 @@ fn Store.save_changes(self, before: Market, after: Market) {
 
 // Whether the last save was of this whole entry, and succeeded.
 spec fn is_journaled(entry: Entry) -> Bool {
-  last io.save_private(_, saved) returned _ and saved == bytes.encode(entry)
+  last io.Folder.save(_, _, saved, _, _) returned _ and saved == bytes.encode(entry)
 }
 
 // An entry is named for its first listing, whose lock keeps anyone else from using that name.
-fn Store.path_of(self, entry: Entry) -> Path {
+fn Store.path_of(self, entry: Entry) -> Text {
   first = entry.listings.keys().min() else panic("an entry has a listing")
-  "{@folder}/private/journal/{first}"
+  "{@journal}/{first}"
 }
 
 // Listings that are locked and up to date. The locks last until this is dropped.
-type Turn { market: Market, locks: List<io.Lock> }
+type Turn { market: Market, locks: List<io.File> }
 
 // What else has to be locked is only known for sure under the locks. If there's more, this lets go
 // of them all and starts again, to keep to the order. The set only grows, so that comes to an end.
@@ -257,7 +251,7 @@ fn Store.take_turn(self, scope: Scope) -> Turn {
     for entry in abandoned {
       // Its author's save may not have reached the disk, and part of a change mustn't get there
       // first.
-      io.save_private(@path_of(entry), bytes.encode(entry))
+      @folder.save(@path_of(entry), bytes.encode(entry), private_mode)
       @apply(entry)
     }
 
@@ -293,18 +287,18 @@ fn waits_for(listing: Listing, items: [Name]) -> Bool {
 
 fn Store.abandoned_entries(self, locked: Set<Name>) -> List<Entry> {
   // Otherwise a power cut could bring back an entry whose author died just after removing it.
-  claim if succeeds { io.sync returned _ }
+  claim if succeeds { io.Folder.sync returned _ }
 
-  io.sync("{@folder}/private/journal")
+  @folder.sync(@journal)
   @read_journal().filter(entry => entry.listings.any((name, _) => locked.has(name)))
 }
 
 fn Store.read_journal(self) -> List<Entry> {
   var entries = List<Entry>()
-  for name in names_in("{@folder}/private/journal") {
-    path: Path = "{@folder}/private/journal/{name}"
-    saved = io.read(path) catch io.Error { reason: :missing, .. } { continue }
-    entries.push(bytes.try_decode<Entry>(saved) else fail Problem.damaged("{path}"))
+  for name in @names_in(@journal) {
+    path = "{@journal}/{name}"
+    saved = @folder.read(path) catch io.Error { reason: :missing, .. } { continue }
+    entries.push(bytes.try_decode<Entry>(saved) else fail Problem.damaged(@folder.name_of(path)))
   }
 
   entries
@@ -312,7 +306,7 @@ fn Store.read_journal(self) -> List<Entry> {
 
 // A command that's kept waiting for a listing lets go of the others until that one is free, and
 // then starts again. Otherwise it would make bids on those late.
-fn Store.lock_in_order(self, names: Set<Name>, wait: Duration) -> List<io.Lock> {
+fn Store.lock_in_order(self, names: Set<Name>, wait: Duration) -> List<io.File> {
   claim if succeeds { result.size == names.size }
   claim if succeeds {
     last Store.lock_each(_, locked, _) returned _ and locked == names
@@ -331,7 +325,7 @@ fn Store.lock_in_order(self, names: Set<Name>, wait: Duration) -> List<io.Lock> 
 }
 
 // Every command takes its locks in order of name, so no two can each wait for the other.
-fn Store.lock_each(self, names: Set<Name>, wait: Duration) -> List<io.Lock> {
+fn Store.lock_each(self, names: Set<Name>, wait: Duration) -> List<io.File> {
   claim if succeeds { result.size == names.size }
   claim if succeeds {
     every name in names { Store.lock(name: name) returned _ }
@@ -341,17 +335,18 @@ fn Store.lock_each(self, names: Set<Name>, wait: Duration) -> List<io.Lock> {
     every Store.lock(_, earlier, _) returned _ { earlier <= name }
   }
 
-  var locks = List<io.Lock>()
+  var locks = List<io.File>()
   for name in names.keys().sorted() { locks.push(@lock(name, wait)) }
   locks
 }
 
-fn Store.lock_file(self, name: Name) -> Path { "{@folder}/private/locks/{name}" }
+pub fn Store.has_lock_file(self, name: Name) -> Bool { @folder.exists("{@locks}/{name}") }
 
-pub fn Store.has_lock_file(self, name: Name) -> Bool { io.exists(@lock_file(name)) }
-
-fn Store.lock(self, name: Name, wait: Duration) -> io.Lock {
-  io.lock(@lock_file(name), wait) catch io.Error { reason: :busy, .. } { fail Problem.busy(name) }
+// The lock lasts until the file is dropped.
+fn Store.lock(self, name: Name, wait: Duration) -> io.File {
+  file = @folder.open_to_write("{@locks}/{name}", mode: private_mode, durable: false)
+  file.lock(wait) catch io.Error { reason: :busy, .. } { fail Problem.busy(name) }
+  file
 }
 
 // Reads those of the listings that exist, and adds to `names` any others that the scope takes in.
@@ -414,10 +409,18 @@ spec fn has_groups(names: Set<Name>, listings: Listings) -> Bool {
 
 // Without its lock, a listing that isn't closed may be out of date.
 pub fn Store.read_listing(self, name: Name) -> Listing? {
-  path: Path = "{@folder}/private/listings/{name}"
-  saved = io.read(path) catch io.Error { reason: :missing, .. } { return none }
-  listing = bytes.try_decode<Listing>(saved) else fail Problem.damaged("{path}")
+  path = "{@listings}/{name}"
+  saved = @read_listing_file(path) catch io.Error { reason: :missing, .. } { return none }
+  listing = bytes.try_decode<Listing>(saved) else fail Problem.damaged(@folder.name_of(path))
   listing
+}
+
+// It may be a link to a file beside it, which an open folder wouldn't follow.
+fn Store.read_listing_file(self, path: Str) -> List<u8> {
+  @folder.read(path) catch io.Error { reason: :link, .. } {
+    target = system.decode_file_name(file_details.link_target_in(@folder, path))
+    @folder.read("{@listings}/{target}")
+  }
 }
 
 // An entry has to be applied with no more open files than it took to commit it. Otherwise no
@@ -425,16 +428,16 @@ pub fn Store.read_listing(self, name: Name) -> Listing? {
 fn Store.apply(self, entry: Entry) {
   @save_in_batches(entry.listings) catch io.Error { reason: :too_many, .. } {
     for name, listing in entry.listings {
-      io.save_private("{@folder}/private/listings/{name}", bytes.encode(listing))
+      @folder.save("{@listings}/{name}", bytes.encode(listing), private_mode)
     }
   }
 
-  io.remove(@path_of(entry))
+  @folder.remove(@path_of(entry))
 }
 
 // A batch shares its syncs, but keeps up to 200 files open.
 fn Store.save_in_batches(self, listings: Listings) {
-  folder = io.Folder.open_to_edit("{@folder}/private/listings")
+  folder = @folder.subfolder(@listings)
   file_changes.save_many(
     (edit batch) => for name, listing in listings {
       batch.stage(folder, name, file_changes.SaveOptions {}, add => add(bytes.encode(listing)))
