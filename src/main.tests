@@ -1593,6 +1593,69 @@ test "a sale warns of a private folder that's open to others, and refuses a plan
   })
 }
 
+// Holds a listing's lock for that long.
+fn hold(name: Str, time: Duration) {
+  _lock = io.lock("market/private/locks/{name}")
+  wait(time)
+}
+
+// Runs a command while each of the listings is held for its time. Returns its result, how long it
+// took, and when each result first appeared.
+fn run_while_held(
+  command: Str,
+  holds: [(Text, Duration)],
+) -> (CommandResult, Duration, Map<Text, Duration>) {
+  (_, outcome) = tasks.all(
+    () => tasks.map(holds, ((name, time)) => hold(name, time)),
+    () => {
+      wait(10ms)
+      started = Clock.monotonic()
+      process = start_command(command)
+      var written = Map<Text, Duration>()
+      loop {
+        ending = process.wait_for_exit(250ms)
+        time = Clock.monotonic() - started
+        for file in io.list_names("market/results") catch io.Error { reason: :missing, .. } { [] } {
+          _ = written.get_or_insert(file.trim_suffix(".txt"), time)
+        }
+
+        exit_code = ending else continue
+        result = CommandResult { exit_code, stdout: process.stdout(), stderr: process.stderr() }
+        return (result, time, written)
+      }
+    },
+  )
+  outcome
+}
+
+fn busy(name: Str) -> Text { "{name} is busy, so nothing was done. Try again\n" }
+
+test "close writes the free listings' results first, and then waits 30 seconds in all"
+    with scenarios {
+  with_tool(() => {
+    for name in ["a", "b", "c", "d", "e"] { _ = sell_until(name, "09:10") }
+    wait(1h)
+    (result, time, written) =
+      run_while_held("close", [("a", 125s), ("b", 125s), ("c", 10s), ("d", 125s)])
+    expect 30s <= time < 31s
+    expect written.keys() == ["e", "c"] and written["e"] < 1s and written["c"] < 11s
+    stderr = ["a", "b", "d"].map(name => "lastbid: couldn't close {name}: {busy(name)}")
+    expect result == CommandResult { exit_code: 3, stderr: stderr[..].join("") }
+  })
+}
+
+test "a withdrawal waits 30 seconds in all, for its listing and then for the waiting buyer's"
+    with scenarios {
+  with_tool(() => {
+    _ = sell_until("lamp", "10:00")
+    _ = sell_until("vase", "11:00")
+    _ = ok("bid ann lamp=50 vase=50")
+    (result, time, _) = run_while_held("withdraw vase", [("vase", 25s), ("lamp", 58s)])
+    expect 30s <= time < 31s
+    expect result == CommandResult { exit_code: 3, stderr: "lastbid: {busy("lamp")}" }
+  })
+}
+
 // The rest of these tests give the same random bids and revisions to the program and to the plain
 // model. The model's item 3 and buyer 3 are i3 and b3, and it counts minutes from 09:00.
 
