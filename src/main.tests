@@ -1656,6 +1656,63 @@ test "a withdrawal waits 30 seconds in all, for its listing and then for the wai
   })
 }
 
+// Ann leads a and waits for b and then x. Bo leads b and waits for c. Only x, y and z have expired.
+fn set_up_holds() {
+  for (name, time) in [("a", "10:00"), ("b", "10:00"), ("c", "11:00")] {
+    _ = sell_until(name, time)
+  }
+
+  for name in ["x", "y", "z"] { _ = sell_until(name, "09:10") }
+  for bid in ["ann a=20 b=40 x=20", "bo b=30 c=77", "ann y=20"] { _ = ok("bid {bid}") }
+  wait(30m)
+}
+
+test "whatever is held, a command waits 30 seconds at most and holds back no free result" (
+  seed: u64,
+) with scenarios {
+  set_time_limit(120s)
+  var rng = random.new(seed)
+  for command in [
+    "sell a --opening 1 --for 1h",
+    "bid cy a=88",
+    "revise ann a c=50",
+    "withdraw c",
+    "mine ann",
+    "show",
+    "show a c x",
+    "close",
+  ] {
+    holds: List<(Text, Duration)> = ["a", "b", "c", "x", "y", "z"]
+      .filter(_ => rng.below(2) == 0)
+      .map(name => (Text(name), 1s * (1 + rng.below(50))))
+    with_tool(() => {
+      set_up_holds()
+      (result, time, written) = run_while_held(command, holds)
+      expect time < 31s
+      if result.exit_code == 3 { expect time >= 30s }
+      for name in ["x", "y", "z"] {
+        held = holds.first_where(((other, _)) => other == name)?.1 else 0s
+        if held == 0s or (command == "close" and held < 30s) {
+          expect written.get(name) is some(at) and at < held + 2s
+        }
+      }
+    })
+  }
+}
+
+test "short waits for many listings add up to no more than 30 seconds" with scenarios {
+  with_tool(() => {
+    sell_many(200)
+    var holds = List<(Text, Duration)>()
+    for index, name in io.list_names("market/private/listings") {
+      holds.push((name, 200ms * (index + 1)))
+    }
+
+    (result, time, _) = run_while_held("show", holds)
+    expect result.exit_code == 3 and 30s <= time < 31s
+  })
+}
+
 // The rest of these tests give the same random bids and revisions to the program and to the plain
 // model. The model's item 3 and buyer 3 are i3 and b3, and it counts minutes from 09:00.
 
