@@ -30,6 +30,8 @@
     withdrawal.
 13. A command changes only one market, even if the market's folder is renamed or its link is
     repointed meanwhile.
+14. No command waits more than about 30 seconds in all for its locks, and a busy listing doesn't
+    hold back the result of a free one.
 
 ## Other rules
 - A command works in the market that its path led to when it started, and so does its closing.
@@ -73,13 +75,17 @@
 - The history shows the last step of each side in a contest, and not every step on the way.
 - Names are 1 to 200 characters from a-z, 0-9, - and _, and start with a letter or a digit. Amounts
   run from 0.01 to a trillion, and `--for` and `--extension` up to 100 years. Times are shown in UTC.
-- A command waits up to 30 seconds for its locks, and then fails without doing anything. After a
-  quarter of a second's wait for one listing, it lets go of the others until that one is free.
+- A command that has waited its 30 seconds fails without doing anything of its own. After a quarter
+  of a second's wait for one listing, it lets go of the others until that one is free.
+- `close` first writes the results of the free listings. It then waits 30 seconds in all, closes each
+  busy one as it comes free, reports the rest, and exits with 3 if any are left.
 - A command needs an open file for each listing that it locks, and a few more. A plain `show` locks
   all the open ones, and `mine` the open ones that its buyer has bid on or has in a group. With too
   few files, a command fails without doing anything.
-- A command does its own work before it closes other auctions. Trouble in that closing is reported,
-  but changes only the exit code of `close`. A result file that's removed is written again.
+- A command does its own work before it closes other auctions. But once it has waited a second for
+  its locks, it closes the free ones meanwhile, and stops as soon as it can go on. Trouble in closing
+  is reported, but changes only the exit code of `close`. A result file that's removed is written
+  again.
 - While a saved change can't be finished, its listings can't be shown, bid on or given their
   results. A command tries it at most three times, and its closing reports it once.
 

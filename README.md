@@ -176,7 +176,8 @@ rules goes unnoticed.
 - That a command stays in one market. Each command has its market switched at each file operation,
   and test/switched.py switches markets under real bids.
 - That a command which is kept waiting for one listing doesn't hold up the others, and that every
-  command in a crowd gets its turn.
+  command in a crowd gets its turn. Each command is timed against listings that are held at random:
+  it waits 30 seconds in all, and writes the free listings' results meanwhile.
 - That a bid, a revision or a withdrawal which runs out of open files is either finished or not
   begun, and that auctions still close. test/open_files.py tries each limit around what a command
   needs.

@@ -1,5 +1,6 @@
 // Closes expired auctions and writes their results. There's no daemon, so every command does this.
 import io
+import tasks
 import ./report
 import ./store { Problem, Scope, Store, usual_wait }
 import ./values { Name }
@@ -11,38 +12,86 @@ pub type IfBusy = wait | skip
 // Listings are closed in batches, which share their syncs.
 const batch_size = 128
 
-// One command's round of closing. It doesn't try again what it has `tried`.
-type Round {
-  store: read Store,
-  if_busy: IfBusy,
+// How often `close` looks at the busy listings. Waiting for one would hold back the others.
+const poll_interval = 100ms
+
+// One command's closing. It doesn't try again what it has `tried`, unless that was only busy.
+pub type Closing {
   tried: Set<Name> = Set(),
+  delays: List<Delay> = [],
+  awaited: Name? = none,  // The listing that the command's own work is waiting for.
   is_complete: Bool = true,
+}
+
+// A listing that couldn't be closed, with the rest of any unfinished change that it's in, and the
+// listing that was busy.
+data Delay { name: Name, change: List<Name>, busy: Name }
+
+pub fn Closing.new() -> Closing { Closing {} }
+
+// Closes what's free while the command waits for a listing. It stops as soon as that one is free,
+// so as not to make a bid late.
+pub fn Closing.while_waiting(edit self, edit store: Store, awaited: Name) {
+  names = store.overdue_names() catch _ { return }  // `finish` looks again, and reports it.
+  @awaited = awaited
+  @close_free(edit store, names)
+  @awaited = none
+  _ = @end_delays(_ => true)
 }
 
 // Reports each listing that it can't close and each change that it can't finish, and goes on with
 // the rest. Returns false if there's one.
-pub fn close_overdue(store: Store, if_busy: IfBusy) -> Bool {
+pub fn Closing.finish(edit self, edit store: Store, if_busy: IfBusy) -> Bool {
   names = store.overdue_names() catch e {
     io.print_error("lastbid: couldn't look for expired auctions: {e}")
     return false
   }
 
-  var round = Round { store, if_busy }
-  for batch in names.chunks(batch_size) { round.close_batch(batch) }
-  round.is_complete
+  @close_free(edit store, names)
+  if if_busy is :wait { @wait_for_busy(edit store) }
+  @is_complete
 }
 
-fn Round.close_batch(edit self, names: [Name]) {
+fn Closing.wait_for_busy(edit self, edit store: Store) {
+  give_up = Clock.monotonic() + usual_wait
+  while not @delays.is_empty() and Clock.monotonic() < give_up {
+    if tasks.sleep(poll_interval) is not :woke { break }
+    freed = @end_delays(busy => not store.is_busy(busy))
+    @close_free(edit store, freed)
+  }
+
+  for delay in replace(edit @delays, []) {
+    @complain(delay.name, delay.change, "{Problem.busy(delay.busy)}")
+  }
+}
+
+// Lets those listings be tried again whose busy listing has come free, and returns them.
+fn Closing.end_delays(edit self, is_free: fn(Name) -> Bool) -> List<Name> {
+  var freed = List<Name>()
+  for delay in replace(edit @delays, []) {
+    if is_free(delay.busy) { freed.extend(delay.change) } else { @delays.push(delay) }
+  }
+
+  for name in freed { _ = @tried.swap_remove(name) }
+  freed
+}
+
+fn Closing.close_free(edit self, edit store: Store, names: [Name]) {
+  for batch in names.chunks(batch_size) { @close_batch(edit store, batch) }
+}
+
+fn Closing.close_batch(edit self, edit store: Store, names: [Name]) {
   loop {
     batch = names.filter(name => not @tried.has(name))
-    if batch.is_empty() { return }
-    return close(@store, batch, 0s) catch _ {
+    if batch.is_empty() or @should_stop(edit store) { return }
+    return close(edit store, batch) catch _ {
       // Trying them one by one finds which is at fault, and reports why. Those in unfinished
       // changes go first, since the rest may then close as a batch.
-      unfinished = Set.of(unfinished_changes(@store).flat_map(change => change))
+      unfinished = Set.of(unfinished_changes(store).flat_map(change => change))
       suspects = batch.filter(name => unfinished.has(name))
       for name in if suspects.is_empty() { batch } else { suspects } {
-        if not @tried.has(name) { @close_alone(name) }
+        if @should_stop(edit store) { return }
+        if not @tried.has(name) { @close_alone(edit store, name) }
       }
 
       continue
@@ -50,22 +99,33 @@ fn Round.close_batch(edit self, names: [Name]) {
   }
 }
 
-fn Round.close_alone(edit self, name: Name) {
+fn Closing.should_stop(self, edit store: Store) -> Bool {
+  @awaited is some(name) and not store.is_busy(name)
+}
+
+fn Closing.close_alone(edit self, edit store: Store, name: Name) {
   @tried.add(name)
-  close(@store, [name], if @if_busy is :wait { usual_wait } else { 0s }) catch e {
+  close(edit store, [name]) catch e {
     // If it's in an unfinished change, each of the other listings would try that change again.
-    change = unfinished_changes(@store).first_where(names => names.has(name)) else [name]
+    change = unfinished_changes(store).first_where(names => names.has(name)) else [name]
     @tried.extend(change)
-    if @if_busy is :skip and e is Problem(:busy(_)) { return }
-    @is_complete = false
-    io.print_error(
-      if change.size == 1 {
-        "lastbid: couldn't close {name}: {e}"
-      } else {
-        "lastbid: couldn't finish a saved change to {change.size} listings, such as {name}: {e}"
-      }
-    )
+    if e is Problem(:busy(busy)) {
+      @delays.push(Delay { name, change, busy })
+    } else {
+      @complain(name, change, "{e}")
+    }
   }
+}
+
+fn Closing.complain(edit self, name: Name, change: [Name], reason: Str) {
+  @is_complete = false
+  io.print_error(
+    if change.size == 1 {
+      "lastbid: couldn't close {name}: {reason}"
+    } else {
+      "lastbid: couldn't finish a saved change to {change.size} listings, such as {name}: {reason}"
+    }
+  )
 }
 
 // If the journal can't be read, closing fails for that reason too, and reports it.
@@ -74,8 +134,8 @@ fn unfinished_changes(store: Store) -> List<List<Name>> {
 }
 
 // The results are written after the closing is committed, so that a crash can't take one back.
-fn close(store: Store, names: [Name], wait: Duration) {
-  results = store.change(Scope { names, wait }, (edit market, _) => {
+fn close(edit store: Store, names: [Name]) {
+  results = store.change(Scope { names, may_wait: false }, (edit market, _) => {
     var closed = Map<Name, Text>()
     for name, listing in market.listings {
       if listing.is_closed { closed[name] = report.details(name, listing) }

@@ -10,7 +10,6 @@ import ./values { Name }
 
 // A closed listing never changes, so it's read once and needs no lock.
 type Search {
-  store: read Store,
   buyer: Name,
   closed: Set<Name> = Set(),
   won: Listings = Map(),
@@ -18,21 +17,21 @@ type Search {
 }
 
 // Has each listing that the buyer leads or has won, each of their waiting items, and maybe others.
-pub fn find(store: Store, buyer: Name) -> Listings {
-  var search = Search { store, buyer }
-  _ = search.look()
+pub fn find(edit store: Store, buyer: Name) -> Listings {
+  var search = Search { buyer }
+  _ = search.look(edit store)
 
   // Each further round has more of the buyer's listings, so this comes to an end.
   loop {
-    var picture = locked_copy(store, search.wanted.keys())
-    if search.want_later_items(picture) or search.look() { continue }
+    var picture = locked_copy(edit store, search.wanted.keys())
+    if search.want_later_items(picture) or search.look(edit store) { continue }
     for name, listing in search.won { picture[name] = listing }
     return picture
   }
 }
 
 // Expired listings are closed for good first, so that no later command can contradict the picture.
-fn locked_copy(store: Store, names: [Name]) -> Listings {
+fn locked_copy(edit store: Store, names: [Name]) -> Listings {
   store.change(Scope { names }, (edit market, _) => market.listings)
 }
 
@@ -40,20 +39,20 @@ fn Search.knows(self, name: Name) -> Bool { @closed.has(name) or @wanted.has(nam
 
 // Returns whether it has found any more listings that involve the buyer. The journal is read first,
 // since a change moves from there to the listings' files.
-fn Search.look(edit self) -> Bool {
+fn Search.look(edit self, edit store: Store) -> Bool {
   var has_found = false
-  for name, listing in @store.journaled_listings() {
+  for name, listing in store.journaled_listings() {
     if @knows(name) or not listing.involves(@buyer) { continue }
     has_found = true
     @wanted.add(name)
   }
 
-  for name in @store.saved_names() {
+  for name in store.saved_names() {
     if @knows(name) { continue }
-    listing = @store.read_listing(name) else continue
+    listing = store.read_listing(name) else continue
     if listing.involves(@buyer) {
       has_found = true
-      @add(name, listing)
+      @add(edit store, name, listing)
     } else if listing.is_closed {
       @closed.add(name)
     }
@@ -62,10 +61,10 @@ fn Search.look(edit self) -> Bool {
   has_found
 }
 
-fn Search.add(edit self, name: Name, take seen: Listing) {
+fn Search.add(edit self, edit store: Store, name: Name, take seen: Listing) {
   // Expired listings are closed one by one, since there may be more than there are files to lock.
   is_overdue = not seen.is_closed and not seen.is_open(Clock.now())
-  listing = if is_overdue { locked_copy(@store, [name]).get(name) else return } else { seen }
+  listing = if is_overdue { locked_copy(edit store, [name]).get(name) else return } else { seen }
   if listing.is_closed {
     @closed.add(name)
     if listing.is_led_by(@buyer) { @won[name] = listing }

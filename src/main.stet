@@ -2,13 +2,13 @@
 import cli
 import io
 import settings
-import ./closing
+import ./closing { Closing }
 import ./holdings
 import ./listing { Terms }
 import ./market { Choice, Item, Market, Refusal, revised_group }
 import ./options { BadChoice, Command, Options, Sale, parse_choices, parse_items }
 import ./report
-import ./store { Problem, Scope, Store }
+import ./store { Problem, Scope, Store, usual_wait }
 import ./values { Name }
 
 table Exit | code: u8 {
@@ -19,6 +19,9 @@ table Exit | code: u8 {
   unsure   | 4  // The command may have had its effect.
 }
 
+// How long a command waits for its locks before it uses the time to close other auctions.
+const idle_wait = 1s
+
 fn main() -> u8 {
   options = cli.read<Options>("lastbid") catch e { return cli.report(e) }
   folder = (options.market?.path() else settings.path("MARKET") else "market") catch e {
@@ -26,30 +29,21 @@ fn main() -> u8 {
   }
 
   command = options.command
-  store = (if command is :sell(_, _) { store.create(folder) } else { store.open(folder) }) catch e {
+  is_sale = command is :sell(_, _)
+  var store = (if is_sale { store.create(folder) } else { store.open(folder) }) catch e {
     return complain(:failed, "{e}").code
   }
 
   // The command goes first, so that closing other auctions can't make a last-second bid late.
-  exit = run(store, command)
+  var closing = Closing.new()
+  exit = run(edit store, edit closing, command)
   is_close = command is :close
-  is_complete = closing.close_overdue(store, if is_close { :wait } else { :skip })
+  is_complete = closing.finish(edit store, if is_close { :wait } else { :skip })
   if is_close and not is_complete { Exit.failed.code } else { exit.code }
 }
 
-fn run(store: Store, command: Command) -> Exit {
-  output = match command {
-    :sell(name, sale) => sell(store, name, sale)
-    :withdraw(name) => withdraw(store, name)
-    :bid(buyer, ["-"]) => bid(store, buyer, parse_choices(read_items()))
-    :bid(buyer, items) => bid(store, buyer, parse_choices(items))
-    :revise(buyer, led, ["-"]) => revise(store, buyer, led, parse_items(read_some_items()))
-    :revise(buyer, led, items) => revise(store, buyer, led, parse_items(items))
-    :mine(buyer) => report.holdings(buyer, holdings.find(store, buyer))
-    :show([]) => show_open(store)
-    :show(names) => show(store, names)
-    :close => ""
-  } catch e {
+fn run(edit store: Store, edit closing: Closing, command: Command) -> Exit {
+  output = carry_out(edit store, edit closing, command) catch e {
     return match e {
       Refusal(refusal) => complain(:refused, "refused: {report.reason(refusal)}")
       BadChoice(_) => complain(:misused, "{e}")
@@ -65,7 +59,31 @@ fn run(store: Store, command: Command) -> Exit {
   :done
 }
 
-fn sell(store: Store, name: Name, sale: Sale) -> Text {
+// A command that finds a listing busy has had no effect, so it can start again.
+fn carry_out(edit store: Store, edit closing: Closing, command: Command) -> Text {
+  items = items_of(command)
+  store.wait_limit = idle_wait
+  attempt(edit store, command, items) catch Problem.busy(name) {
+    closing.while_waiting(edit store, name)
+    store.wait_limit = usual_wait
+    attempt(edit store, command, items)
+  }
+}
+
+fn attempt(edit store: Store, command: Command, items: [Text]) -> Text {
+  match command {
+    :sell(name, sale) => sell(edit store, name, sale)
+    :withdraw(name) => withdraw(edit store, name)
+    :bid(buyer, _) => bid(edit store, buyer, parse_choices(items))
+    :revise(buyer, led, _) => revise(edit store, buyer, led, parse_items(items))
+    :mine(buyer) => report.holdings(buyer, holdings.find(edit store, buyer))
+    :show([]) => show_open(edit store)
+    :show(names) => show(edit store, names)
+    :close => ""
+  }
+}
+
+fn sell(edit store: Store, name: Name, sale: Sale) -> Text {
   if store.has_result(name) { fail Refusal.name_taken(name) }
   terms = Terms {
     title: sale.title,
@@ -85,7 +103,7 @@ fn sell(store: Store, name: Name, sale: Sale) -> Text {
   })
 }
 
-fn withdraw(store: Store, name: Name) -> Text {
+fn withdraw(edit store: Store, name: Name) -> Text {
   claim if succeeds { Market.withdraw returned _ }
   claim if succeeds {
     after Market.withdraw returned _ { Store.save_changes returned _ }
@@ -98,6 +116,16 @@ fn withdraw(store: Store, name: Name) -> Text {
   })
 }
 
+fn items_of(command: Command) -> List<Text> {
+  match command {
+    :bid(_, ["-"]) => read_items()
+    :bid(_, items) => items
+    :revise(_, _, ["-"]) => read_some_items()
+    :revise(_, _, items) => items
+    else => []
+  }
+}
+
 // Other users can see a command line with ps, but not standard input.
 fn read_items() -> List<Text> { io.read_stdin().utf8_lossy().words().map(word => Text(word)) }
 
@@ -108,7 +136,7 @@ fn read_some_items() -> List<Text> {
   items
 }
 
-fn bid(store: Store, buyer: Name, choices: [Choice]) -> Text {
+fn bid(edit store: Store, buyer: Name, choices: [Choice]) -> Text {
   // There's no receipt unless the bid was placed, and then the changes were saved.
   claim if succeeds { Market.place returned _ }
   claim if succeeds {
@@ -124,7 +152,7 @@ fn bid(store: Store, buyer: Name, choices: [Choice]) -> Text {
   })
 }
 
-fn revise(store: Store, buyer: Name, led: Name, items: [Item]) -> Text {
+fn revise(edit store: Store, buyer: Name, led: Name, items: [Item]) -> Text {
   claim if succeeds { Market.revise returned _ }
   claim if succeeds {
     after Market.revise returned _ { Store.save_changes returned _ }
@@ -138,7 +166,7 @@ fn revise(store: Store, buyer: Name, led: Name, items: [Item]) -> Text {
   })
 }
 
-fn show(store: Store, names: [Name]) -> Text {
+fn show(edit store: Store, names: [Name]) -> Text {
   store.check_listed(names)
   store.change(Scope { names }, (edit market, _) => {
     var text = ""
@@ -150,7 +178,7 @@ fn show(store: Store, names: [Name]) -> Text {
   })
 }
 
-fn show_open(store: Store) -> Text {
+fn show_open(edit store: Store) -> Text {
   store.change(Scope { names: store.unsettled_names() }, (edit market, _) => {
     var text = ""
     for name in market.listings.keys().sorted() {

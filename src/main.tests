@@ -1713,6 +1713,33 @@ test "short waits for many listings add up to no more than 30 seconds" with scen
   })
 }
 
+test "a bid that closes auctions while it waits goes on once its listing is free" with scenarios {
+  set_time_limit(120s)
+  with_tool(() => {
+    _ = sell_until("lamp", "12:00")
+    sell_many(400)
+    wait(1h)
+    lock = io.lock("market/private/locks/lamp")
+    process = start_command("bid ann lamp=20")
+    while not io.exists("market/results") { wait(1ms) }
+    _ = take lock
+    while process.stdout().is_empty() { wait(1ms) }
+    expect io.list_names("market/results").size == 128  // That's one batch.
+    expect process.wait_for_exit(1m) == 0 and io.list_names("market/results").size == 400
+  })
+}
+
+test "a command that has waited uses its input, and reports trouble in closing once"
+    with scenarios {
+  with_tool(() => {
+    set_up_holds()
+    write_file("market/private/listings/z", "junk")
+    (_, result) = tasks.all(() => hold("a", 5s), () => run_command("bid cy -", input: "a=88"))
+    expect result.exit_code == 0 and result.stdout.starts_with("accepted: cy leads a\n")
+    expect result.stderr == "lastbid: couldn't close z: market/private/listings/z is damaged\n"
+  })
+}
+
 // The rest of these tests give the same random bids and revisions to the program and to the plain
 // model. The model's item 3 and buyer 3 are i3 and b3, and it counts minutes from 09:00.
 

@@ -20,9 +20,18 @@ import ./listing { Listing }
 import ./market { Listings, Market, Refusal, holds_ripple }
 import ./values { Name }
 
-// The folder is kept open, so a command stays in one market even if that's renamed or its link is
-// repointed. The rest are the paths of the folders in it.
-pub type Store { folder: io.Folder, listings: Text, locks: Text, journal: Text, results: Text }
+// One command's hold on a market.
+pub type Store {
+  // This is kept open, so a command stays in one market even if that's renamed or its link is
+  // repointed. The next four are the paths of the folders in it.
+  folder: io.Folder,
+  listings: Text,
+  locks: Text,
+  journal: Text,
+  results: Text,
+  pub wait_limit: Duration = usual_wait,  // How long the command may spend on its locks in all.
+  waited: Duration = 0s,
+}
 
 pub type Problem =
   | no_market(folder: Text)
@@ -43,9 +52,9 @@ const holding_wait = 250ms
 // The listings that a command locks.
 pub data Scope {
   names: List<Name>,
-  has_ripple: Bool = false,  // Also lock every listing that a leader could move on to, and so on.
+  has_ripple: Bool = false,   // Also lock every listing that a leader could move on to, and so on.
   has_waiters: Bool = false,  // Also lock the leads of the groups that wait for one with no bids.
-  wait: Duration = usual_wait,  // How long to wait for listings that other commands have locked.
+  may_wait: Bool = true,      // Whether to wait for listings that other commands have locked.
 }
 
 data Entry { listings: Map<Name, Listing> }
@@ -145,7 +154,7 @@ fn Store.names_in(self, path: Str) -> List<Name> {
 
 // Locks the listings, closes those that have expired, calls `act`, and commits what has changed.
 pub fn Store.change<T: Owned>(
-  self,
+  edit self,
   scope: Scope,
   act: fn(edit Market, Moment) -> T fails Refusal,
 ) -> T {
@@ -218,7 +227,7 @@ type Turn { market: Market, locks: List<io.File> }
 
 // What else has to be locked is only known for sure under the locks. If there's more, this lets go
 // of them all and starts again, to keep to the order. The set only grows, so that comes to an end.
-fn Store.take_turn(self, scope: Scope) -> Turn {
+fn Store.take_turn(edit self, scope: Scope) -> Turn {
   claim if succeeds and scope.has_ripple { holds_ripple(result.market.listings, scope.names) }
 
   // Each listing that's returned or repaired was in the last set to be locked.
@@ -238,7 +247,7 @@ fn Store.take_turn(self, scope: Scope) -> Turn {
   if scope.has_ripple { _ = @load(edit wanted, scope) }
   loop {
     locked = copy wanted
-    locks = @lock_in_order(locked, scope.wait)
+    locks = @lock_in_order(locked, scope.may_wait)
     abandoned = @abandoned_entries(locked)
     for index, entry in abandoned {
       invariant every earlier in abandoned[..index] { is_within(earlier.listings, wanted) }
@@ -306,18 +315,16 @@ fn Store.read_journal(self) -> List<Entry> {
 
 // A command that's kept waiting for a listing lets go of the others until that one is free, and
 // then starts again. Otherwise it would make bids on those late.
-fn Store.lock_in_order(self, names: Set<Name>, wait: Duration) -> List<io.File> {
+fn Store.lock_in_order(edit self, names: Set<Name>, may_wait: Bool) -> List<io.File> {
   claim if succeeds { result.size == names.size }
   claim if succeeds {
     last Store.lock_each(_, locked, _) returned _ and locked == names
   }
 
-  give_up = Clock.monotonic() + wait
   loop {
-    return @lock_each(names, min(wait, holding_wait)) catch Problem.busy(name) {
-      time_left = give_up - Clock.monotonic()
-      if time_left <= 0s { fail Problem.busy(name) }
-      lock = @lock(name, time_left)
+    return @lock_each(names, if may_wait { holding_wait } else { 0s }) catch Problem.busy(name) {
+      if not may_wait or @waited >= @wait_limit { fail Problem.busy(name) }
+      lock = @lock(name, forever)
       _ = take lock
       continue
     }
@@ -325,7 +332,7 @@ fn Store.lock_in_order(self, names: Set<Name>, wait: Duration) -> List<io.File> 
 }
 
 // Every command takes its locks in order of name, so no two can each wait for the other.
-fn Store.lock_each(self, names: Set<Name>, wait: Duration) -> List<io.File> {
+fn Store.lock_each(edit self, names: Set<Name>, wait: Duration) -> List<io.File> {
   claim if succeeds { result.size == names.size }
   claim if succeeds {
     every name in names { Store.lock(name: name) returned _ }
@@ -342,10 +349,25 @@ fn Store.lock_each(self, names: Set<Name>, wait: Duration) -> List<io.File> {
 
 pub fn Store.has_lock_file(self, name: Name) -> Bool { @folder.exists("{@locks}/{name}") }
 
-// The lock lasts until the file is dropped.
-fn Store.lock(self, name: Name, wait: Duration) -> io.File {
+// Any other trouble is left for whoever goes on to lock the listing.
+pub fn Store.is_busy(edit self, name: Name) -> Bool {
+  _ = @lock(name, 0s) catch e { return e is Problem(:busy(_)) }
+  false
+}
+
+// Waits no longer than the command has left. The lock lasts until the file is dropped.
+fn Store.lock(edit self, name: Name, wait: Duration) -> io.File {
+  started = Clock.monotonic()
   file = @folder.open_to_write("{@locks}/{name}", mode: private_mode, durable: false)
-  file.lock(wait) catch io.Error { reason: :busy, .. } { fail Problem.busy(name) }
+  is_locked = {
+    file.lock(min(wait, max(@wait_limit - @waited, 0s)))
+    true
+  } catch io.Error { reason: :busy, .. } {
+    false
+  }
+
+  @waited += Clock.monotonic() - started
+  if not is_locked { fail Problem.busy(name) }
   file
 }
 
