@@ -1740,6 +1740,23 @@ test "a command that has waited uses its input, and reports trouble in closing o
   })
 }
 
+test "a show that has waited gives the whole of a ripple to a new listing" with scenarios {
+  with_tool(() => {
+    for name in ["lamp", "rug"] { _ = sell_until(name, "10:00") }
+    (_, shown, _) = tasks.all(
+      () => hold("rug", 5s),
+      () => ok("show"),
+      () => {
+        wait(2s)
+        _ = sell_until("lantern", "10:00")
+        for bid in ["ann lamp=15 lantern=15", "bo lamp=19"] { _ = ok("bid {bid}") }
+      },
+    )
+    expect shown.lines().map(line => line.cut(',').0)
+      == ["lamp: bo leads at 16.00", "lantern: ann leads at 10.00", "rug: no bids"]
+  })
+}
+
 // The rest of these tests give the same random bids and revisions to the program and to the plain
 // model. The model's item 3 and buyer 3 are i3 and b3, and it counts minutes from 09:00.
 
