@@ -1757,6 +1757,88 @@ test "a show that has waited gives the whole of a ripple to a new listing" with 
   })
 }
 
+// Any sale, bid or withdrawal on the items up to `count`, or a jump of the clock. Every third item
+// is due after each jump, and none is near enough to its deadline to be extended.
+fn random_step(edit rng: random.Rng, edit count: Int, edit jumps: Int) -> Text {
+  (item, other) = (count - 1 - rng.below(2), rng.below(count))
+  match rng.below(8) {
+    0..=2 => {
+      count += 1
+      "sell i{count - 1} --opening 1 --until 2027-03-01T{10 + jumps + count % 3}:00:00Z"
+    }
+
+    3 => "withdraw i{item}"
+    4 => {
+      jumps += 1
+      "jump"
+    }
+
+    else => "bid b{rng.below(9)} i{other}={1 + rng.below(99)} i{item}={1 + rng.below(99)}"
+  }
+}
+
+fn take_step(step: Str) {
+  if step == "jump" { move_clock(1h) } else { expect run_command(step).exit_code <= 1 }
+}
+
+// The steps come in two bursts, so that `show` can be overtaken again as it catches up.
+test "a plain show gives the market as it stood after one of the steps that it races with" (
+  seed: u64,
+) with scenarios {
+  set_time_limit(120s)
+  var rng = random.new(seed), count = 2, jumps = 0
+  steps = List.filled_by(12, _ => random_step(edit rng, edit count, edit jumps))
+  var pictures = List<Text>()
+  with_tool(() => {
+    for name in ["i0", "i1"] { _ = sell_until(name, "11:00") }
+    pictures.push(ok("show"))
+    for step in steps {
+      take_step(step)
+      pictures.push(ok("show"))
+    }
+  })
+
+  for operation in 1..=40 {
+    with_tool(() => {
+      for name in ["i0", "i1"] { _ = sell_until(name, "11:00") }
+      (first, second) = (rng.below(6), 6 + rng.below(4))
+      for step in steps[..first] { take_step(step) }
+      process = start_command("show")
+      bursts = [(operation, steps[first..second]), (1 + rng.below(60), steps[second..])]
+      for (pause_at, burst) in bursts {
+        _ = sim.pause_at_file_operation(
+          pause_at,
+          2s,
+          () => process.wait_for_exit(100ms),
+          _ => for step in burst { take_step(step) },
+        )
+      }
+
+      expect process.wait_for_exit(1m) == 0 and pictures[first..].has(process.stdout())
+    })
+  }
+}
+
+test "a plain show finishes while sales and bids on them go on" with scenarios {
+  set_time_limit(120s)
+  with_tool(() => {
+    sell_many(60)
+    set_disk_fault(:slow(2ms), checks_next_run: false)
+    process = start_command("show")
+    _ = tasks.map(["p", "q", "r"], seller => {
+      var sales = 0
+      while process.wait_for_exit(1ms) is none {
+        sales += 1
+        expect sales < 20
+        _ = sell_until("{seller}{sales}", "10:00")
+        _ = ok("bid ann {seller}{sales}=20")
+      }
+    })
+
+    expect process.wait_for_exit(1m) == 0 and process.stdout().lines().size >= 60
+  })
+}
+
 // The rest of these tests give the same random bids and revisions to the program and to the plain
 // model. The model's item 3 and buyer 3 are i3 and b3, and it counts minutes from 09:00.
 
