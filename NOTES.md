@@ -32,6 +32,7 @@
     repointed meanwhile.
 14. No command waits more than about 30 seconds in all for its locks, and a busy listing doesn't
     hold back the result of a free one.
+15. A plain `show` gives exactly the auctions that were open at one moment, as they stood then.
 
 ## Other rules
 - A command works in the market that its path led to when it started, and so does its closing.
@@ -79,6 +80,8 @@
   of a second's wait for one listing, it lets go of the others until that one is free.
 - `close` first writes the results of the free listings. It then waits 30 seconds in all, closes each
   busy one as it comes free, reports the rest, and exits with 3 if any are left.
+- If a sale overtakes a plain `show`, further sales wait until that has caught up, or is itself kept
+  waiting. A sale that has waited its 30 seconds for this goes on anyway.
 - A command needs an open file for each listing that it locks, and a few more. A plain `show` locks
   all the open ones, and `mine` the open ones that its buyer has bid on or has in a group. With too
   few files, a command fails without doing anything.

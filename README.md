@@ -53,7 +53,8 @@ lastbid close                        # only closes expired auctions, as from cro
 - A plain `show` is one consistent picture, so it locks every open listing. It needs an open file
   for each and a few more, and fails with exit code 3 if that's over the hard limit (`ulimit -Hn`).
 - A command that's suspended, as by Ctrl-Z, holds up bids on the listings that it has locked, which
-  for a plain `show` is all of them. Those bids fail after 30 seconds, or may be too late.
+  for a plain `show` is all of them. Those bids fail after 30 seconds, or may be too late. A plain
+  `show` that's suspended while it catches up with new listings also delays sales by 30 seconds.
 - The market is the folder `--market`, `$MARKET` or ./market, on a local disk. Results appear in its
   results/NAME.txt for anyone to read. The maximums are in private/, which only the Unix account that
   runs the market can open. **Buyers' names are taken on trust.**
@@ -173,6 +174,8 @@ rules goes unnoticed.
   processes.
 - All of `mine`: its lines and totals against the model, and that it's one picture while bids, sales
   and revisions go on. test/many_settled.py runs it among 4,000 listings with 20 open files.
+- That a plain `show` gives the market at one moment, and finishes while sales go on. It's raced with
+  random sales, bids, withdrawals and expiries, and test/busy_show.py does so with real processes.
 - That a command stays in one market. Each command has its market switched at each file operation,
   and test/switched.py switches markets under real bids.
 - That a command which is kept waiting for one listing doesn't hold up the others, and that every

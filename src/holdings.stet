@@ -5,7 +5,7 @@
 // after the picture, they weren't leading it when the picture was taken.
 import ./listing { Listing }
 import ./market { Listings }
-import ./store { Problem, Scope, Store }
+import ./store { Problem, Store }
 import ./values { Name }
 
 // A closed listing never changes, so it's read once and needs no lock.
@@ -23,16 +23,11 @@ pub fn find(edit store: Store, buyer: Name) -> Listings {
 
   // Each further round has more of the buyer's listings, so this comes to an end.
   loop {
-    var picture = locked_copy(edit store, search.wanted.keys())
+    var picture = store.locked_copy(search.wanted.keys())
     if search.want_later_items(picture) or search.look(edit store) { continue }
     for name, listing in search.won { picture[name] = listing }
     return picture
   }
-}
-
-// Expired listings are closed for good first, so that no later command can contradict the picture.
-fn locked_copy(edit store: Store, names: [Name]) -> Listings {
-  store.change(Scope { names }, (edit market, _) => market.listings)
 }
 
 fn Search.knows(self, name: Name) -> Bool { @closed.has(name) or @wanted.has(name) }
@@ -64,7 +59,7 @@ fn Search.look(edit self, edit store: Store) -> Bool {
 fn Search.add(edit self, edit store: Store, name: Name, take seen: Listing) {
   // Expired listings are closed one by one, since there may be more than there are files to lock.
   is_overdue = not seen.is_closed and not seen.is_open(Clock.now())
-  listing = if is_overdue { locked_copy(edit store, [name]).get(name) else return } else { seen }
+  listing = if is_overdue { store.locked_copy([name]).get(name) else return } else { seen }
   if listing.is_closed {
     @closed.add(name)
     if listing.is_led_by(@buyer) { @won[name] = listing }

@@ -6,6 +6,7 @@ import ./closing { Closing }
 import ./holdings
 import ./listing { Terms }
 import ./market { Choice, Item, Market, Refusal, revised_group }
+import ./open_auctions
 import ./options { BadChoice, Command, Options, Sale, parse_choices, parse_items }
 import ./report
 import ./store { Problem, Scope, Store, usual_wait }
@@ -77,7 +78,7 @@ fn attempt(edit store: Store, command: Command, items: [Text]) -> Text {
     :bid(buyer, _) => bid(edit store, buyer, parse_choices(items))
     :revise(buyer, led, _) => revise(edit store, buyer, led, parse_items(items))
     :mine(buyer) => report.holdings(buyer, holdings.find(edit store, buyer))
-    :show([]) => show_open(edit store)
+    :show([]) => report.open_auctions(open_auctions.find(edit store))
     :show(names) => show(edit store, names)
     :close => ""
   }
@@ -91,6 +92,8 @@ fn sell(edit store: Store, name: Name, sale: Sale) -> Text {
     step: sale.step,
     extension: sale.extension,
   }
+
+  store.wait_while_sales_are_paused()
 
   // The first lock on a name leaves a file for good. So a sale that takes it has its deadline
   // judged beforehand, and can't then be refused for the moment that locking took.
@@ -172,18 +175,6 @@ fn show(edit store: Store, names: [Name]) -> Text {
     var text = ""
     for name in names {
       text.add(report.details(name, market.listings.get(name) else fail Refusal.unknown(name)))
-    }
-
-    text
-  })
-}
-
-fn show_open(edit store: Store) -> Text {
-  store.change(Scope { names: store.unsettled_names() }, (edit market, _) => {
-    var text = ""
-    for name in market.listings.keys().sorted() {
-      listing = market.listings[name]
-      if not listing.is_closed { text.add(report.status(name, listing)) }
     }
 
     text

@@ -8,7 +8,7 @@ import tasks
 import server/scenarios {
   CommandResult, check_all_or_nothing, check_concurrent, main_host, power_loss, start_command,
   move_clock, read_file, read_file_bytes, remove_file, run_command, set_disk_fault, wait,
-  write_file,
+  write_file, HostProcess,
 }
 import ./model { Model, Request }
 
@@ -1781,6 +1781,21 @@ fn take_step(step: Str) {
   if step == "jump" { move_clock(1h) } else { expect run_command(step).exit_code <= 1 }
 }
 
+// Pauses a command after that many more file operations, and takes the steps. It goes on once
+// they're done, or after two seconds if they're waiting for it.
+fn overtake(process: HostProcess, operation: Int, steps: [Text]) {
+  write_file("overtaking", "")
+  _ = sim.pause_at_file_operation(
+    operation,
+    2s,
+    () => while read_file("overtaking") is not none and process.wait_for_exit(1ms) is none {},
+    _ => {
+      for step in steps { take_step(step) }
+      remove_file("overtaking")
+    },
+  )
+}
+
 // The steps come in two bursts, so that `show` can be overtaken again as it catches up.
 test "a plain show gives the market as it stood after one of the steps that it races with" (
   seed: u64,
@@ -1804,38 +1819,64 @@ test "a plain show gives the market as it stood after one of the steps that it r
       (first, second) = (rng.below(6), 6 + rng.below(4))
       for step in steps[..first] { take_step(step) }
       process = start_command("show")
-      bursts = [(operation, steps[first..second]), (1 + rng.below(60), steps[second..])]
-      for (pause_at, burst) in bursts {
-        _ = sim.pause_at_file_operation(
-          pause_at,
-          2s,
-          () => process.wait_for_exit(100ms),
-          _ => for step in burst { take_step(step) },
-        )
-      }
-
+      overtake(process, operation, steps[first..second])
+      overtake(process, 1 + rng.below(60), steps[second..])
       expect process.wait_for_exit(1m) == 0 and pictures[first..].has(process.stdout())
     })
   }
 }
 
-test "a plain show finishes while sales and bids on them go on" with scenarios {
+// A picture of this many listings takes far more than ten file operations.
+test "a plain show finishes, though there's a sale and a bid after every ten of its file operations"
+    with scenarios {
   set_time_limit(120s)
   with_tool(() => {
-    sell_many(60)
-    set_disk_fault(:slow(2ms), checks_next_run: false)
+    sell_many(10)
     process = start_command("show")
-    _ = tasks.map(["p", "q", "r"], seller => {
-      var sales = 0
-      while process.wait_for_exit(1ms) is none {
-        sales += 1
-        expect sales < 20
-        _ = sell_until("{seller}{sales}", "10:00")
-        _ = ok("bid ann {seller}{sales}=20")
-      }
-    })
+    var sales = 0
+    while process.wait_for_exit(0s) is none {
+      sales += 1
+      expect sales < 60
+      overtake(process, 10, ["sell n{sales} --opening 1 --for 1h", "bid ann n{sales}=20"])
+    }
 
-    expect process.wait_for_exit(1m) == 0 and process.stdout().lines().size >= 60
+    expect process.wait_for_exit(0s) == 0 and process.stdout().lines().size > 10
+  })
+}
+
+fn are_sales_paused() -> Bool {
+  _ = io.lock("market/private/listings/", 0s, shared: true) catch io.Error { reason: :busy, .. } {
+    return true
+  }
+
+  false
+}
+
+test "a plain show that has paused sales lets them go on while it waits" with scenarios {
+  with_tool(() => {
+    _ = sell_until("rug", "10:00")
+    rug = io.lock("market/private/locks/rug")
+    process = start_command("show")
+    wait(2s)
+    _ = sell_until("lamp", "10:00")
+    lamp = io.lock("market/private/locks/lamp")
+    _ = take rug
+    while not are_sales_paused() { wait(1ms) }
+
+    started = Clock.monotonic()
+    _ = sell_until("vase", "10:00")
+    expect Clock.monotonic() - started < 1s
+    _ = take lamp
+    expect process.wait_for_exit(1m) == 0 and process.stdout() == ok("show")
+  })
+}
+
+test "a sale goes on after 30 seconds, even if sales are still paused" with scenarios {
+  with_tool(() => {
+    _ = sell_until("rug", "10:00")
+    _pause = io.lock("market/private/listings/")
+    (result, time, _) = run_while_held("sell lamp --opening 1 --for 1h", [])
+    expect result.exit_code == 0 and 30s <= time < 31s
   })
 }
 

@@ -51,6 +51,16 @@ pub fn revision(buyer: Name, led: Name, market: Market) -> Text {
   "revised: {buyer} leads {led}\n" + group_status(led, market.listings)
 }
 
+pub fn open_auctions(listings: Listings) -> Text {
+  var text = ""
+  for name in listings.keys().sorted() {
+    listing = listings[name]
+    if not listing.is_closed { text.add(status(name, listing)) }
+  }
+
+  text
+}
+
 // Each listing that the buyer leads or has won, and what their prices come to.
 pub fn holdings(buyer: Name, listings: Listings) -> Text {
   var text = "", won = i128(0), leading = i128(0)

@@ -31,6 +31,7 @@ pub type Store {
   results: Text,
   pub wait_limit: Duration = usual_wait,  // How long the command may spend on its locks in all.
   waited: Duration = 0s,
+  sales_pause: io.Lock? = none,
 }
 
 pub type Problem =
@@ -74,11 +75,10 @@ pub Problem is Shown {
   }
 }
 
-// The listings that have no result yet. The journal is read first, since a new listing moves from
-// there to its own file.
-pub fn Store.unsettled_names(self) -> List<Name> {
+// Every listing. The journal is read first, since a new listing moves from there to its own file.
+pub fn Store.listed_names(self) -> List<Name> {
   var names = @names_in_journal()
-  names.extend(@names_without_results())
+  names.extend(@saved_names())
   names.keys()
 }
 
@@ -97,7 +97,7 @@ pub fn Store.check_listed(self, names: [Name]) {
 pub fn Store.overdue_names(self) -> List<Name> {
   var names = @names_in_journal()
   now = Clock.now()
-  for name in @names_without_results() {
+  for name in @without_results(@saved_names()) {
     // One that can't be read is included, so that it's reported and the others still close.
     is_open = (@read_listing(name) is some(listing) and listing.is_open(now)) catch _ { false }
     if not is_open { names.add(name) }
@@ -128,9 +128,9 @@ fn Store.names_in_journal(self) -> Set<Name> {
   Set.of(@read_journal().flat_map(entry => entry.listings.keys()))
 }
 
-fn Store.names_without_results(self) -> List<Name> {
+pub fn Store.without_results(self, names: [Name]) -> List<Name> {
   results = Set.of(@folder.list_names(@results) catch io.Error { reason: :missing, .. } { [] })
-  @saved_names().filter(name => not results.has("{name}.txt"))
+  names.filter(name => not results.has("{name}.txt"))
 }
 
 pub fn Store.has_result(self, name: Name) -> Bool { @folder.exists("{@results}/{name}.txt") }
@@ -173,6 +173,11 @@ pub fn Store.change<T: Owned>(
 
   @save_changes(before, after)
   output
+}
+
+// Expired listings are closed for good first, so that no later command can contradict the copy.
+pub fn Store.locked_copy(edit self, names: [Name]) -> Listings {
+  @change(Scope { names }, (edit market, _) => market.listings)
 }
 
 fn Store.save_changes(self, before: Market, after: Market) {
@@ -283,7 +288,7 @@ fn Store.leads_waiting_for(self, items: [Name]) -> List<Name> {
   if items.is_empty() { return [] }
   var leads = @journaled_listings()
     .filter_map((name, listing) => if waits_for(listing, items) { some(name) } else { none })
-  for name in @names_without_results() {
+  for name in @without_results(@saved_names()) {
     if @read_listing(name) is some(listing) and waits_for(listing, items) { leads.push(name) }
   }
 
@@ -313,8 +318,8 @@ fn Store.read_journal(self) -> List<Entry> {
   entries
 }
 
-// A command that's kept waiting for a listing lets go of the others until that one is free, and
-// then starts again. Otherwise it would make bids on those late.
+// A command that's kept waiting for a listing lets go of all that it holds until that one is free,
+// and then starts again. Otherwise it would make bids on the others late.
 fn Store.lock_in_order(edit self, names: Set<Name>, may_wait: Bool) -> List<io.File> {
   claim if succeeds { result.size == names.size }
   claim if succeeds {
@@ -323,6 +328,7 @@ fn Store.lock_in_order(edit self, names: Set<Name>, may_wait: Bool) -> List<io.F
 
   loop {
     return @lock_each(names, if may_wait { holding_wait } else { 0s }) catch Problem.busy(name) {
+      @resume_sales()
       if not may_wait or @waited >= @wait_limit { fail Problem.busy(name) }
       lock = @lock(name, forever)
       _ = take lock
@@ -369,6 +375,27 @@ fn Store.lock(edit self, name: Name, wait: Duration) -> io.File {
   @waited += Clock.monotonic() - started
   if not is_locked { fail Problem.busy(name) }
   file
+}
+
+// Holds back the sales that haven't yet begun, if it can, by locking the folder of listings. That
+// only helps a reader to catch up with them, and no rule depends on it.
+pub fn Store.pause_sales(edit self) {
+  if @sales_pause is none { @sales_pause = @lock_listings(holding_wait, shared: false) }
+}
+
+pub fn Store.resume_sales(edit self) { @sales_pause = none }
+
+// A sale lets go at once, so that overlapping sales can't keep a pause from starting. If its time
+// runs out, it goes on anyway.
+pub fn Store.wait_while_sales_are_paused(edit self) { _ = @lock_listings(forever, shared: true) }
+
+fn Store.lock_listings(edit self, wait: Duration, shared: Bool) -> io.Lock? {
+  started = Clock.monotonic()
+  folder = @folder.subfolder(@listings)
+  time = min(wait, max(usual_wait - @waited, 0s))
+  lock = some(folder.lock(time, shared)) catch io.Error { reason: :busy, .. } { none }
+  @waited += Clock.monotonic() - started
+  lock
 }
 
 // Reads those of the listings that exist, and adds to `names` any others that the scope takes in.
