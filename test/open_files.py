@@ -129,6 +129,23 @@ def every_limit():
     every_result_is_written("expired", "show")
 
 
+def expire_many(market, count):
+    """Lists that many, by copying the first one's file, and lets them expire unnoticed."""
+    ok(market, "sell", "item0", "--opening", "10", "--for", "3s")
+    listings = Path(market, "private/listings")
+    for number in range(1, count):
+        shutil.copy(listings / "item0", listings / f"item{number}")
+    time.sleep(3)
+
+
+def show_after_more_have_expired_than_there_are_files():
+    status = ok("many", "sell", "lamp", "--opening", "10", "--for", "1h")
+    expire_many("many", 1100)
+    result = run("many", "show", limit=1024)
+    assert (result.returncode, result.stdout, result.stderr) == (0, status, ""), result.stderr[:300]
+    assert len(os.listdir("many/results")) == 1100
+
+
 def unknown_names_cost_nothing():
     """However many there are, they're plainly refused, with no file opened or made for each."""
     listed = sell("unknown", 3, "1h")
@@ -146,5 +163,6 @@ def unknown_names_cost_nothing():
 
 
 unknown_names_cost_nothing()
+show_after_more_have_expired_than_there_are_files()
 every_limit()
 bid_after_a_group_that_nearly_fills_the_limit()
