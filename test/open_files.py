@@ -96,15 +96,15 @@ def withdrawal_is_finished_or_not_begun(market, name):
             assert files("copy") == files(market), limit
 
 
-def every_result_is_written(market, command):
-    """Closing works under every limit, even where the command's own work doesn't."""
-    shutil.copytree(market, f"{market}-{command}")
-    ok(f"{market}-{command}", "close")
-    expected = files(f"{market}-{command}")
+def every_result_is_written(market, *arguments):
+    """However many auctions have ended, they add nothing to the files that a command needs."""
+    shutil.rmtree("unlimited", ignore_errors=True)
+    shutil.copytree(market, "unlimited")
+    output = ok("unlimited", *arguments)
+    expected = files("unlimited")
     assert sum(name.startswith("results/") for name in expected) == SIZE
-    for limit, result in under_each_limit(market, command):
-        may_fail = command == "show" and limit < SIZE + LIMITS[0]
-        assert result.returncode in ((0, 3) if may_fail else (0,)), (limit, result.stderr[:300])
+    for limit, result in under_each_limit(market, *arguments):
+        assert (result.returncode, result.stdout) == (0, output), (limit, result.stderr[:300])
         assert files("copy") == expected, (limit, result.stderr[:300])
 
 
@@ -123,10 +123,18 @@ def every_limit():
         ok("awaited", "bid", f"buyer{number}", f"{name}=20", "vase=20")
     withdrawal_is_finished_or_not_begun("awaited", "vase")
 
-    sell("expired", SIZE, "3s")
-    time.sleep(3)
-    every_result_is_written("expired", "close")
-    every_result_is_written("expired", "show")
+
+def every_limit_after_auctions_have_ended():
+    ok("ended", "sell", "lamp", "--opening", "10", "--for", "1h")
+    ok("ended", "bid", "ann", "lamp=20")
+    expire_many("ended", SIZE)
+    for arguments in (["show"], ["close"], ["mine", "ann"]):
+        every_result_is_written("ended", *arguments)
+
+    # Now they have closed, but have no results.
+    ok("ended", "close")
+    shutil.rmtree("ended/results")
+    every_result_is_written("ended", "show")
 
 
 def expire_many(market, count):
@@ -163,6 +171,7 @@ def unknown_names_cost_nothing():
 
 
 unknown_names_cost_nothing()
+every_limit_after_auctions_have_ended()
 show_after_more_have_expired_than_there_are_files()
 every_limit()
 bid_after_a_group_that_nearly_fills_the_limit()
