@@ -83,8 +83,8 @@
 - If a sale overtakes a plain `show`, further sales wait until that has caught up, or is itself kept
   waiting. A sale that has waited its 30 seconds for this goes on anyway.
 - A command needs an open file for each listing that it locks, and a few more. A plain `show` locks
-  all the open ones, and `mine` the open ones that its buyer has bid on or has in a group. With too
-  few files, a command fails without doing anything.
+  all the open ones, and `mine` the open ones that its buyer has bid on or has in a group. Both close
+  expired ones first, a few at a time. With too few files, a command fails without doing anything.
 - A command does its own work before it closes other auctions. But once it has waited a second for
   its locks, it closes the free ones meanwhile, and stops as soon as it can go on. Trouble in closing
   is reported, but changes only the exit code of `close`. A result file that's removed is written

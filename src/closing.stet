@@ -2,15 +2,12 @@
 import io
 import tasks
 import ./report
-import ./store { Problem, Scope, Store, usual_wait }
+import ./store { Problem, Scope, Store, batch_size, usual_wait }
 import ./values { Name }
 
 // What to do about a listing that another command has locked. Skipping it is safe, since that
 // command looks for expired auctions too once it has let go.
 pub type IfBusy = wait | skip
-
-// Listings are closed in batches, which share their syncs.
-const batch_size = 128
 
 // How often `close` looks at the busy listings. Waiting for one would hold back the others.
 const poll_interval = 100ms

@@ -550,10 +550,11 @@ fn run_against(obstacle: Obstacle, command: Str) -> (CommandResult, Int) {
   (result, tried)
 }
 
-// Commits the closing of every expired listing as one change, and leaves that unfinished.
-fn leave_closing_unfinished() {
+// Commits the closing of the listings from `sell_many` as one change, and leaves that unfinished.
+fn leave_closing_unfinished(count: Int) {
   io.make_folders("market/results")
-  expect run_against(:unwritable_listings, "show").0.exit_code == 0
+  names = List.filled_by(count, item => "i{item}").join(" ")
+  expect run_against(:unwritable_listings, "show {names}").0.exit_code == 0
 }
 
 // Both sizes are more than a batch. A change that fits in one is locked with one sync fewer.
@@ -567,7 +568,7 @@ test "an unfinished change costs no more tries or errors for having more listing
       _ = sell_until("rug", "12:00")
       sell_many(count)
       wait(1h)
-      leave_closing_unfinished()
+      leave_closing_unfinished(count)
       (result, tried) = run_against(obstacle, command)
       expect result.exit_code == if command == "show rug" { 0 } else { 3 }
       expect result.stderr.lines().size <= 2
@@ -591,7 +592,7 @@ test "other auctions close together, around an unfinished change" with scenarios
     for name in others { _ = sell_until(name, "11:00") }
     sell_many(20)
     wait(1h)
-    leave_closing_unfinished()
+    leave_closing_unfinished(20)
     wait(1h)
     (result, _) = run_against(obstacle, "close")
     expect result.exit_code == 3 and result.stderr.lines().size <= 3
@@ -1701,6 +1702,7 @@ test "whatever is held, a command waits 30 seconds at most and holds back no fre
 }
 
 test "short waits for many listings add up to no more than 30 seconds" with scenarios {
+  sim.set_max_delay(0ms)  // Otherwise just reading this many listings would take over a second.
   with_tool(() => {
     sell_many(200)
     var holds = List<(Text, Duration)>()
@@ -1877,6 +1879,31 @@ test "a sale goes on after 30 seconds, even if sales are still paused" with scen
     _pause = io.lock("market/private/listings/")
     (result, time, _) = run_while_held("sell lamp --opening 1 --for 1h", [])
     expect result.exit_code == 0 and 30s <= time < 31s
+  })
+}
+
+// The listing's file says that it has expired, but the bid that holds its lock is in time.
+test "a plain show includes an auction that a bid in flight extends" with scenarios {
+  set_time_limit(120s)
+  with_tool(() => {
+    set_up_overtime()
+    operation = each(1..=last_operation)
+    (bid, shown) = sim.pause_at_file_operation(
+      operation,
+      20s,
+      () => run_command("bid bo lamp=25"),
+      _ => {
+        wait(11s)
+        ok("show")
+      },
+    )
+    if operation == last_operation { expect shown is none }
+    expect (shown else ok("show")).lines().map(line => line.cut(',').0).join("; ")
+      == if bid.exit_code == 0 {
+        "lamp: bo leads at 21.00; lantern: ann leads at 10.00"
+      } else {
+        ""
+      }
   })
 }
 

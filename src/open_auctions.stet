@@ -2,8 +2,9 @@
 //
 // It looks for the listings, takes a picture of them under their locks, and then looks again.
 // Listings are only added. So if there's no new one after the picture, the picture missed none.
+import io
 import ./market { Listings }
-import ./store { Scope, Store }
+import ./store { Store, batch_size }
 import ./values { Name }
 
 type Search {
@@ -40,6 +41,29 @@ fn Search.look(edit self, edit store: Store) -> Bool {
   found = store.listed_names().filter(name => not @known.has(name))
   if found.is_empty() { return false }
   @known.extend(found)
-  @wanted.extend(store.without_results(found))
+  var expired = List<Name>()
+  for name in store.without_results(found) {
+    // A closed listing never changes, so it needs no lock. One with no file is in the journal.
+    match store.read_listing(name) {
+      some(listing) if listing.is_closed => {}
+      some(listing) if not listing.is_open(Clock.now()) => expired.push(name)
+      else => @wanted.push(name)
+    }
+  }
+
+  // There may be more of these than there are files to lock them with.
+  for batch in expired.chunks(batch_size) {
+    @close(edit store, batch) catch io.Error { reason: :too_many, .. } {
+      for name in batch { @close(edit store, [name]) }
+    }
+  }
+
   true
+}
+
+// Some may turn out to be open, since a bid can have extended them.
+fn Search.close(edit self, edit store: Store, expired: [Name]) {
+  for name, listing in store.locked_copy(expired) {
+    if not listing.is_closed { @wanted.push(name) }
+  }
 }

@@ -46,6 +46,9 @@ const private_mode = 0o600
 
 pub const usual_wait = 30s
 
+// Listings are closed in batches, which share their syncs.
+pub const batch_size = 128
+
 // How long a command waits for a listing while it keeps others locked. It's enough for a few
 // commits.
 const holding_wait = 250ms

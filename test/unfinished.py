@@ -20,7 +20,7 @@ def run(*arguments, limit=None):
     started = time.monotonic()
     command = [PROGRAM, *arguments]
     result = subprocess.run(command, preexec_fn=set_limit, capture_output=True, text=True)
-    print(f"{' '.join(arguments)}: {time.monotonic() - started:.3f} s")
+    print(f"{' '.join(arguments[:2])}: {time.monotonic() - started:.3f} s")
     return result.returncode, result.stderr.count("lastbid: ")
 
 
@@ -33,9 +33,10 @@ time.sleep(3)
 # A link can be read but not saved over. Unlike a folder's mode, that holds for root too.
 (LISTINGS / "item0").rename(LISTINGS / ".item0")
 (LISTINGS / "item0").symlink_to(".item0")
-for arguments, expected in [(["show"], (0, 2)), (["show", "rug"], (0, 1)), (["close"], (3, 1))]:
+show_all = ["show", *(f"item{number}" for number in range(SIZE))]  # This closes them as one change.
+for arguments, expected in [(show_all, (0, 2)), (["show", "rug"], (0, 1)), (["close"], (3, 1))]:
     outcome = run(*arguments)
-    assert outcome == expected, (arguments, outcome)
+    assert outcome == expected, (arguments[:2], outcome)
 
 # With the disk mended, too few open files for the change's locks is one more way to be stuck.
 (LISTINGS / ".item0").rename(LISTINGS / "item0")
