@@ -1907,6 +1907,23 @@ test "a plain show includes an auction that a bid in flight extends" with scenar
   })
 }
 
+test "a withdrawal reports a leader's damaged place in their group" with scenarios {
+  with_tool(() => {
+    for name in ["a", "v"] { _ = sell_until(name, "10:00") }
+    _ = ok("bid ann a=50 v=50")
+    before = read_file_bytes("market/private/listings/v")
+    var saved = read_file_bytes("market/private/listings/a") else panic("a is listed")
+    expect saved.pop() == 0
+    saved.push(each(4, 1))  // That's past the group's end, or at v.
+    write_file("market/private/listings/a", saved)
+
+    result = run_command("withdraw v")
+    expect result.exit_code == 3 and result.stdout == ""
+    expect result.stderr.starts_with("lastbid: market/private/listings/a is damaged\n")
+    expect read_file_bytes("market/private/listings/v") == before
+  })
+}
+
 // The rest of these tests give the same random bids and revisions to the program and to the plain
 // model. The model's item 3 and buyer 3 are i3 and b3, and it counts minutes from 09:00.
 
