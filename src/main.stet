@@ -1,4 +1,6 @@
 // lastbid: each run carries out one command on the market's files, and exits.
+must only panic explicitly
+
 import cli
 import io
 import settings

@@ -1924,6 +1924,53 @@ test "a withdrawal reports a leader's damaged place in their group" with scenari
   })
 }
 
+// What a damaged byte may become: a small number, a stray bit, or the largest number that can be
+// saved. That last is for overflows, which a release doesn't have to rule out.
+fn damage_for(byte: u8) -> List<List<u8>> {
+  [[4], [byte ^ 1], [0x1b, 0x7f, 0xff, 0xff, 0xff, 0xff, 0xff, 0xff, 0xff]]
+}
+
+test "no damage to any byte of a listing crashes a command" with scenarios {
+  set_time_limit(120s)
+  damaged = each("a", "v")
+  command = each(
+    "sell a --opening 1 --for 1h",
+    "bid bo a=90 v=90",
+    "bid ann a=60",
+    "revise ann a v=60",
+    "withdraw v",
+    "mine ann",
+    "show",
+    "show a v",
+    "close",
+  )
+  with_tool(() => {
+    for name in ["a", "v"] { _ = sell_until(name, "10:00") }
+    _ = ok("bid ann a=50 v=50")
+    (a, v) = (saved_listing("a"), saved_listing("v"))
+    saved = saved_listing(damaged)
+    for at, byte in saved {
+      for damage in damage_for(byte) {
+        io.remove_tree("market/results")
+        write_file("market/private/listings/a", a)
+        write_file("market/private/listings/v", v)
+        write_file("market/private/listings/{damaged}", concat([
+          saved[..at],
+          damage,
+          saved[at + 1..],
+        ]))
+        result = run_command(command)
+        expect result.exit_code is 0 | 1 | 3
+        if result.exit_code != 0 { expect result.stderr.starts_with("lastbid: ") }
+      }
+    }
+  })
+}
+
+fn saved_listing(name: Str) -> List<u8> {
+  read_file_bytes("market/private/listings/{name}") else panic("it's listed")
+}
+
 // The rest of these tests give the same random bids and revisions to the program and to the plain
 // model. The model's item 3 and buyer 3 are i3 and b3, and it counts minutes from 09:00.
 

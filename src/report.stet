@@ -30,6 +30,9 @@ pub fn details(name: Name, listing: Listing) -> Text {
 
 // What an accepted bid came to, and then every auction that it named or rippled through.
 pub fn receipt(buyer: Name, group: [Name], before: Market, after: Market) -> Text {
+  proved require every name in group { after.listings.has(name) }
+  proved require every name, _ in after.listings { before.listings.has(name) }
+
   var text = if group.first_where(name => after.listings[name].is_led_by(buyer)) is some(name) {
     "accepted: {buyer} leads {name}\n"
   } else {
@@ -48,6 +51,8 @@ pub fn receipt(buyer: Name, group: [Name], before: Market, after: Market) -> Tex
 }
 
 pub fn revision(buyer: Name, led: Name, market: Market) -> Text {
+  proved require market.listings.has(led)
+
   "revised: {buyer} leads {led}\n" + group_status(led, market.listings)
 }
 
@@ -87,6 +92,8 @@ test amount {
 // A listing's status, and if it's open, that of each item that its leader is waiting for. A later
 // item that isn't among the listings has closed.
 fn group_status(name: Name, listings: Listings) -> Text {
+  proved require listings.has(name)
+
   listing = listings[name]
   var text = status(name, listing)
   if listing.is_closed { return text }
