@@ -69,6 +69,7 @@
   listed with its present deadline or any earlier one.
 - If a listing that could be withdrawn is in someone's group, `withdraw` reads every listing that
   has no result yet, so any damaged one makes it fail. It locks those whose leaders wait for it.
+- No damaged listing crashes a command. One that can't do without it reports it, and exits with 3.
 - `mine` is one consistent picture, in which expired auctions count as closed. It reads every
   listing, so any damaged one makes it fail. It doesn't show a win whose private file was removed.
 - A refused sale leaves no file for its name. If its deadline passes in the moment that it takes to

@@ -156,11 +156,13 @@ end a moment apart.**
 - A bid, a revision or a withdrawal is reported as done only after it has been made and a save has
   then succeeded. That this save holds the change is only tested.
 - Closing expired auctions changes no bid, offer or deadline.
+- **Whatever the files hold, no index, sum or conversion in this program's own code is out of range.**
+  That leaves out counters, libraries, and five checks that stop the program on purpose.
 
 ## What's checked as it runs
-Files are checked as they're loaded: a price against its maximum, a withdrawn listing for bids, and
-the loaded listings' groups against each other. There's no checksum, so damage that keeps to those
-rules goes unnoticed.
+Files are checked as they're loaded: a price against its maximum, a withdrawn listing for bids, a
+leader's place in their group, the count of offers, and the loaded listings' groups against each
+other. There's no checksum, so damage that keeps to those rules goes unnoticed.
 
 ## What's only tested
 - That the locks keep other commands out until the commit, and that the journal survives a crash.
@@ -186,6 +188,8 @@ rules goes unnoticed.
   needs.
 - That a change which can't be finished is tried and reported no more often for having more
   listings, while other auctions still close. test/unfinished.py has one of 900.
+- That no damaged listing crashes a command, beyond what's proved above. Each byte of two listings is
+  damaged in three ways, under every command.
 - That a refused sale leaves no file for its name, and that a listing saved before late raises were
   limited still opens. A program from before then can't read the files that this one saves.
 - That a group which was saved before there were revisions can be revised, and that a listing from

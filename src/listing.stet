@@ -42,6 +42,8 @@ pub type Listing {
     @offers.get(lead.bid.buyer) is some(offer) and @terms.opening <= lead.price <= offer.maximum
   }
 
+  claim if @lead is some(lead) { lead.bid.position < lead.bid.group.size }
+
   // The history ends with the lead, and gives away no amount that the price hasn't reached.
   claim if @lead is some(lead) {
     @history.last() is some(last) and last.buyer == lead.bid.buyer and last.amount == lead.price
@@ -215,6 +217,13 @@ pub fn Listing.new(terms: Terms, deadline: Moment) -> Listing {
   Listing { terms: Terms { ..terms, listed_until: deadline }, deadline }
 }
 
+// Finds damage that the claims above let through: a leader who's at another listing in their group,
+// or a count of tickets that no bidding could reach, and that further offers could overflow.
+pub fn Listing.is_damaged(self, name: Name) -> Bool {
+  @next_ticket > Int.max_value() / 2
+    or (@lead is some(lead) and lead.bid.group[lead.bid.position] != name)
+}
+
 // Closing is recorded, so that a clock that's set back can't reopen an auction.
 pub fn Listing.is_open(self, now: Moment) -> Bool { not @is_closed and now < @deadline }
 
@@ -325,6 +334,8 @@ pub fn Listing.count_raise(edit self, now: Moment) {
 
 // Gives the leader a new group, which starts with this listing.
 pub fn Listing.set_group(edit self, take group: List<Name>) {
+  proved require not group.is_empty()
+
   lead = @lead else panic("only a leader has a group")
   @lead = Lead { bid: Bid { buyer: lead.bid.buyer, group }, price: lead.price }
 }
@@ -361,7 +372,7 @@ fn winning_price(winner: Offer, loser: Offer, step: Amount) -> Amount {
 // Bids for a buyer who has made an offer, against the leader. Returns whichever of the two is left
 // without the lead. The history gets the last step of each, and not all the steps on the way there.
 pub fn Listing.enter(edit self, take bid: Bid, now: Moment) -> Bid? {
-  proved require @has_offer(bid.buyer)
+  proved require @has_offer(bid.buyer) and bid.position < bid.group.size
   claim identical(@offers, old @offers) and @follows_contests(old self, now)
   claim if old @is_closed or now >= old @deadline {
     identical(self, old self) and result == old bid
@@ -413,6 +424,7 @@ pub fn Listing.enter(edit self, take bid: Bid, now: Moment) -> Bid? {
 fn Listing.set_lead(edit self, take bid: Bid, price: Amount, now: Moment) {
   proved require @is_open(now) and (@lead?.price else @terms.opening) <= price
   proved require @maximum_of(bid.buyer) is some(maximum) and price <= maximum
+  proved require bid.position < bid.group.size
 
   @history.push(PublicBid { at: now, buyer: bid.buyer, amount: price })
   @lead = Lead { bid, price }

@@ -1927,7 +1927,7 @@ test "a withdrawal reports a leader's damaged place in their group" with scenari
 // What a damaged byte may become: a small number, a stray bit, or the largest number that can be
 // saved. That last is for overflows, which a release doesn't have to rule out.
 fn damage_for(byte: u8) -> List<List<u8>> {
-  [[4], [byte ^ 1], [0x1b, 0x7f, 0xff, 0xff, 0xff, 0xff, 0xff, 0xff, 0xff]]
+  [[4], [byte ^ 1], [0x1f, 0xff, 0xff, 0xff, 0xff, 0xff, 0xff, 0xff, 0x7f]]
 }
 
 test "no damage to any byte of a listing crashes a command" with scenarios {

@@ -62,6 +62,9 @@ pub fn Market.revise(edit self, buyer: Name, led: Name, items: [Item], now: Mome
     loaded(edit @listings, led).count_raise(now)
     prove records_late_raises(@listings, old @listings, led, now)
     extend_fallbacks(edit @listings, before, led, now)
+
+    // Without this, showing that nobody leads twice takes a long search.
+    prove is_sound(@listings)
     proof overtime_agrees(@listings, before, @listings, old @listings, led, now)
     proof overtime_starts_late(@listings, old @listings, led, now)
   }

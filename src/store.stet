@@ -463,8 +463,11 @@ spec fn has_groups(names: Set<Name>, listings: Listings) -> Bool {
 pub fn Store.read_listing(self, name: Name) -> Listing? {
   path = "{@listings}/{name}"
   saved = @read_listing_file(path) catch io.Error { reason: :missing, .. } { return none }
-  listing = bytes.try_decode<Listing>(saved) else fail Problem.damaged(@folder.name_of(path))
-  listing
+  if bytes.try_decode<Listing>(saved) is some(listing) and not listing.is_damaged(name) {
+    return listing
+  }
+
+  fail Problem.damaged(@folder.name_of(path))
 }
 
 // It may be a link to a file beside it, which an open folder wouldn't follow.

@@ -16,7 +16,7 @@ fn entered(listing: Listing, bid: Bid, now: Moment) -> (Listing, Bid?)? {
   claim terminates
   claim never panics
 
-  if not listing.has_offer(bid.buyer) { return none }
+  if not listing.has_offer(bid.buyer) or bid.position >= bid.group.size { return none }
   var after = copy listing
   loser = after.enter(bid, now)
   (after, loser)
