@@ -1,10 +1,7 @@
 # Notes
 
 ## Open questions
-- **Should a seller be able to withdraw a listing that rule 7 keeps open?** The ticket on `withdraw`
-  lets any open listing with no bids close at once, and doesn't name rule 7. After
-  `bid ann lamp=20 vase=15`, with both listed alike, that would close vase before lamp. For now the
-  rule wins, and just that withdrawal is refused. So a waiting buyer may win a mistyped listing.
+None.
 
 ## Rules that must always hold
 1. I never pay more than the maximum that I gave.
@@ -18,8 +15,8 @@
 6. Nobody is shown my maximum unless the bidding has reached it.
 7. A waiting item that was listed with the same deadline and extension as the listing that I lead
    never closes before it. My *waiting items* are the open ones after that listing in my group.
-8. Raises and revisions alone can't keep an auction open: between two lines of its history, at most
-   one of them on a listing moves any deadline.
+8. Raises and revisions on a listing can't by themselves keep that listing open: between two lines
+   of its history, at most one of them moves any deadline.
 9. Every accepted bid, a raise included, leaves at least the extension on the listing where it was
    made. So does a revision that gives a maximum.
 10. Once I've revised, my group bids only on the listing that it led and the items that I named, in
@@ -76,20 +73,22 @@
   lock a new name, the sale counts, and closes unsold.
 - The history shows the last step of each side in a contest, and not every step on the way.
 - Names are 1 to 200 characters from a-z, 0-9, - and _, and start with a letter or a digit. Amounts
-  run from 0.01 to a trillion, and `--for` and `--extension` up to 100 years. Times are shown in UTC.
+  run from 0.01 to a trillion, and `--for` and `--extension` up to 100 years. Times are shown in
+  UTC.
 - A command that has waited its 30 seconds fails without doing anything of its own. After a quarter
   of a second's wait for one listing, it lets go of the others until that one is free.
-- `close` first writes the results of the free listings. It then waits 30 seconds in all, closes each
-  busy one as it comes free, reports the rest, and exits with 3 if any are left.
+- `close` first writes the results of the free listings. It then waits 30 seconds in all, closes
+  each busy one as it comes free, reports the rest, and exits with 3 if any are left.
 - If a sale overtakes a plain `show`, further sales wait until that has caught up, or is itself kept
   waiting. A sale that has waited its 30 seconds for this goes on anyway.
 - A command needs an open file for each listing that it locks, and a few more. A plain `show` locks
-  all the open ones, and `mine` the open ones that its buyer has bid on or has in a group. Both close
-  expired ones first, a few at a time. With too few files, a command fails without doing anything.
+  all the open ones, and `mine` the open ones that its buyer has bid on or has in a group. Both
+  close expired ones first, a few at a time. With too few files, a command fails without doing
+  anything.
 - A command does its own work before it closes other auctions. But once it has waited a second for
-  its locks, it closes the free ones meanwhile, and stops as soon as it can go on. Trouble in closing
-  is reported, but changes only the exit code of `close`. A result file that's removed is written
-  again.
+  its locks, it closes those that are free by then, and stops as soon as it can go on. Trouble in
+  closing is reported, but changes only the exit code of `close`. A result file that's removed is
+  written again.
 - While a saved change can't be finished, its listings can't be shown, bid on or given their
   results. A command tries it at most three times, and its closing reports it once.
 
@@ -99,6 +98,9 @@
   maximum.
 - A fallback that's already behind isn't specially caught up. So rule 7 takes it that the clock
   isn't set back, and that no earlier program extended the listing that I lead without my fallbacks.
+- Rule 7 outranks a withdrawal. After `bid ann lamp=20 vase=15`, with both listed alike, vase can't
+  be withdrawn. So a waiting buyer may win a mistyped listing.
+- Bids, raises and revisions elsewhere may keep a waiting item open.
 - The history shows a beaten maximum.
 - The disk is trusted, with no checksum.
 - A plain `show` is one consistent picture, so it locks every open listing.

@@ -52,12 +52,23 @@ lastbid close                        # only closes expired auctions, as from cro
   **Anyone can ask about any name,** and so see that buyer's waiting items, though not the maximums.
 - A plain `show` is one consistent picture, so it locks every open listing. It needs an open file
   for each and a few more, and fails with exit code 3 if that's over the hard limit (`ulimit -Hn`).
+- A command waits about 30 seconds in all for busy listings. `close` writes the free ones' results
+  first, closes the others as they come free, and exits with 3 if any are left.
 - A command that's suspended, as by Ctrl-Z, holds up bids on the listings that it has locked, which
   for a plain `show` is all of them. Those bids fail after 30 seconds, or may be too late. A plain
   `show` that's suspended while it catches up with new listings also delays sales by 30 seconds.
-- The market is the folder `--market`, `$MARKET` or ./market, on a local disk. Results appear in its
-  results/NAME.txt for anyone to read. The maximums are in private/, which only the Unix account that
-  runs the market can open. **Buyers' names are taken on trust.**
+- A bid needs an open file for each listing that its ripple could reach. **Other buyers' groups can
+  raise that number,** so under a low hard limit they can make a bid fail with exit code 3.
+- The market is the folder `--market`, `$MARKET` or ./market, on a local disk, and may be behind a
+  link. If it's renamed or the link is repointed, a running command stays in the market that it
+  started in. The maximums are in private/, which only the Unix account that runs the market can
+  open. **Buyers' names are taken on trust.**
+- Results appear in the market's results/NAME.txt. They follow the umask, so with the usual 022
+  anyone can read them. The results folder can't be a link out of the market.
+- **Don't change anything in a market's private folder, or add to its results.** Removing a busy
+  listing's lock can lose a bid, so resume or end the command that holds it instead. Removing a
+  settled listing can block bids on open ones. An added result hides the listing of that name from
+  a plain `show`. A copy of a market needs its empty folders.
 - **Whoever can bid under a leader's name can find that leader's maximum.** A raise is refused
   without a trace up to the maximum, and accepted above it. Other replies to a bid under someone's
   name tell which listings are in their group, but not their maximums. Whoever can bid under a name
