@@ -1,36 +1,46 @@
 // Opens a market's folder. Nothing else uses its path, which may later lead to another market.
 part of store
 
+// The paths of the folders in a market.
+data Layout { locks: Text, journal: Text, listings: Text, results: Text }
+
 // Opens a market, and makes its folders if they're missing.
 pub fn create(path: Path) -> Store {
-  store = Store.of(io.Folder.open_or_create(path), path)
-  store.make_private()
+  folder = io.Folder.open_or_create(path)
+  layout = Layout.of(folder, path)
+  make_private(folder)
 
   // The listings are last, since `open` looks for those.
-  for inner in [store.locks, store.journal, store.listings] {
-    store.folder.make_folders(inner, mode: 0o700)
+  for inner in [layout.locks, layout.journal, layout.listings] {
+    folder.make_folders(inner, mode: 0o700)
   }
 
-  store
+  Store.of(folder, layout)
 }
 
 pub fn open(path: Path) -> Store {
-  folder = io.Folder.open_to_edit(path) catch io.Error { reason: :missing | :not_folder, .. } {
+  {
+    folder = io.Folder.open_to_edit(path)
+    layout = Layout.of(folder, path)
+    Store.of(folder, layout)
+  } catch io.Error { reason: :missing | :not_folder, .. } {
     fail Problem.no_market("{path}")
   }
-
-  store = Store.of(folder, path)
-  if not store.folder.exists(store.listings) { fail Problem.no_market("{path}") }
-  store
 }
 
-fn Store.of(take folder: io.Folder, path: Path) -> Store {
+fn Store.of(take folder: io.Folder, layout: Layout) -> Store {
+  listings = folder.subfolder(layout.listings)
+  Store { folder, listings, locks: layout.locks, journal: layout.journal, results: layout.results }
+}
+
+fn Layout.of(folder: io.Folder, path: Path) -> Layout {
   private = followed(folder, path, "private", "{path}/private")
-  locks = followed(folder, path, "{private}/locks", "{path}/private/locks")
-  journal = followed(folder, path, "{private}/journal", "{path}/private/journal")
-  listings = followed(folder, path, "{private}/listings", "{path}/private/listings")
-  results = followed(folder, path, "results", "{path}/results")
-  Store { folder, locks, journal, listings, results }
+  Layout {
+    locks: followed(folder, path, "{private}/locks", "{path}/private/locks"),
+    journal: followed(folder, path, "{private}/journal", "{path}/private/journal"),
+    listings: followed(folder, path, "{private}/listings", "{path}/private/listings"),
+    results: followed(folder, path, "results", "{path}/results"),
+  }
 }
 
 // An open folder follows no links, so this finds where in the market a link at `name` leads. One
@@ -47,16 +57,15 @@ fn followed(folder: io.Folder, path: Path, name: Str, link: Path) -> Text {
 
 // If it's there already, this refuses one that another user may have planted, and warns of one
 // that's open to them.
-fn Store.make_private(self) {
-  if @folder.stat("private")?.kind != :link { @folder.make_folders("private", mode: 0o700) }
-  private =
-    file_details.metadata_in(@folder, "private") else fail @folder.error("private", :missing)
-  is_shared = (file_details.metadata_of(@folder).mode & 0o022) != 0
+fn make_private(folder: io.Folder) {
+  if folder.stat("private")?.kind != :link { folder.make_folders("private", mode: 0o700) }
+  private = file_details.metadata_in(folder, "private") else fail folder.error("private", :missing)
+  is_shared = (file_details.metadata_of(folder).mode & 0o022) != 0
   if is_shared and (private.kind is :link or private.user != Process.user()) {
-    fail @folder.error("private", :denied)
+    fail folder.error("private", :denied)
   }
 
   if private.kind is :folder and (private.mode & 0o077) != 0 {
-    Log.line("lastbid: {@folder.name_of("private")} is open to other users. Run chmod 700 on it")
+    Log.line("lastbid: {folder.name_of("private")} is open to other users. Run chmod 700 on it")
   }
 }

@@ -23,10 +23,10 @@ import ./values { Name }
 // One command's hold on a market.
 pub type Store {
   // This is kept open, so a command stays in one market even if that's renamed or its link is
-  // repointed. The next four are the paths of the folders in it.
+  // repointed.
   folder: io.Folder,
-  listings: Text,
-  locks: Text,
+  listings: io.Folder,  // Every command reads all of the open ones, so this is kept open too.
+  locks: Text,          // These three are paths in the folder.
   journal: Text,
   results: Text,
   pub wait_limit: Duration = usual_wait,  // How long the command may spend on its locks in all.
@@ -90,9 +90,7 @@ pub fn Store.listed_names(self) -> List<Name> {
 pub fn Store.check_listed(self, names: [Name]) {
   journaled = @names_in_journal()
   for name in names {
-    if not journaled.has(name) and not @folder.exists("{@listings}/{name}") {
-      fail Refusal.unknown(name)
-    }
+    if not journaled.has(name) and not @listings.exists(name) { fail Refusal.unknown(name) }
   }
 }
 
@@ -125,7 +123,7 @@ pub fn Store.journaled_listings(self) -> Listings {
 }
 
 // Every listing, but for a new one that's only in the journal.
-pub fn Store.saved_names(self) -> List<Name> { @names_in(@listings) }
+pub fn Store.saved_names(self) -> List<Name> { only_names(@listings.list_names()) }
 
 fn Store.names_in_journal(self) -> Set<Name> {
   Set.of(@read_journal().flat_map(entry => entry.listings.keys()))
@@ -151,9 +149,7 @@ pub fn Store.publish(self, results: Map<Name, Text>) {
 }
 
 // Leaves out the hidden files of saves that are under way.
-fn Store.names_in(self, path: Str) -> List<Name> {
-  @folder.list_names(path).filter_map(name => Name.of(name))
-}
+fn only_names(files: [Text]) -> List<Name> { files.filter_map(file => Name.of(file)) }
 
 // Locks the listings, closes those that have expired, calls `act`, and commits what has changed.
 pub fn Store.change<T: Owned>(
@@ -312,7 +308,7 @@ fn Store.abandoned_entries(self, locked: Set<Name>) -> List<Entry> {
 
 fn Store.read_journal(self) -> List<Entry> {
   var entries = List<Entry>()
-  for name in @names_in(@journal) {
+  for name in only_names(@folder.list_names(@journal)) {
     path = "{@journal}/{name}"
     saved = @folder.read(path) catch io.Error { reason: :missing, .. } { continue }
     entries.push(bytes.try_decode<Entry>(saved) else fail Problem.damaged(@folder.name_of(path)))
@@ -394,9 +390,8 @@ pub fn Store.wait_while_sales_are_paused(edit self) { _ = @lock_listings(forever
 
 fn Store.lock_listings(edit self, wait: Duration, shared: Bool) -> io.Lock? {
   started = Clock.monotonic()
-  folder = @folder.subfolder(@listings)
   time = min(wait, max(usual_wait - @waited, 0s))
-  lock = some(folder.lock(time, shared)) catch io.Error { reason: :busy, .. } { none }
+  lock = some(@listings.lock(time, shared)) catch io.Error { reason: :busy, .. } { none }
   @waited += Clock.monotonic() - started
   lock
 }
@@ -461,20 +456,18 @@ spec fn has_groups(names: Set<Name>, listings: Listings) -> Bool {
 
 // Without its lock, a listing that isn't closed may be out of date.
 pub fn Store.read_listing(self, name: Name) -> Listing? {
-  path = "{@listings}/{name}"
-  saved = @read_listing_file(path) catch io.Error { reason: :missing, .. } { return none }
+  saved = @read_listing_file(name) catch io.Error { reason: :missing, .. } { return none }
   if bytes.try_decode<Listing>(saved) is some(listing) and not listing.is_damaged(name) {
     return listing
   }
 
-  fail Problem.damaged(@folder.name_of(path))
+  fail Problem.damaged(@listings.name_of(name))
 }
 
 // It may be a link to a file beside it, which an open folder wouldn't follow.
-fn Store.read_listing_file(self, path: Str) -> List<u8> {
-  @folder.read(path) catch io.Error { reason: :link, .. } {
-    target = system.decode_file_name(file_details.link_target_in(@folder, path))
-    @folder.read("{@listings}/{target}")
+fn Store.read_listing_file(self, name: Name) -> List<u8> {
+  @listings.read(name) catch io.Error { reason: :link, .. } {
+    @listings.read(system.decode_file_name(file_details.link_target_in(@listings, name)))
   }
 }
 
@@ -483,7 +476,7 @@ fn Store.read_listing_file(self, path: Str) -> List<u8> {
 fn Store.apply(self, entry: Entry) {
   @save_in_batches(entry.listings) catch io.Error { reason: :too_many, .. } {
     for name, listing in entry.listings {
-      @folder.save("{@listings}/{name}", bytes.encode(listing), private_mode)
+      @listings.save(name, bytes.encode(listing), private_mode)
     }
   }
 
@@ -492,10 +485,9 @@ fn Store.apply(self, entry: Entry) {
 
 // A batch shares its syncs, but keeps up to 200 files open.
 fn Store.save_in_batches(self, listings: Listings) {
-  folder = @folder.subfolder(@listings)
   file_changes.save_many(
     (edit batch) => for name, listing in listings {
-      batch.stage(folder, name, file_changes.SaveOptions {}, add => add(bytes.encode(listing)))
+      batch.stage(@listings, name, file_changes.SaveOptions {}, add => add(bytes.encode(listing)))
     }
   )
 }

@@ -35,7 +35,8 @@ for switch in (repoint, replace):
     os.mkdir(switch.__name__)
     os.chdir(switch.__name__)
     for number in range(SWITCHES):
-        ok("-m", f"day{number}", "sell", "lamp", "--opening", "1", "--for", "1h", "--title", f"{number}")
+        terms = ["--opening", "1", "--for", "1h", "--title", f"{number}"]
+        ok("-m", f"day{number}", "sell", "lamp", *terms)
 
     switch(0)
     done, results = threading.Event(), []
