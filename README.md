@@ -161,14 +161,14 @@ end a moment apart.**
   else it's refused or fails before it bids or revises.
 - A command asks for the lock of each listing that it loads to work on, or repairs, and asks in order
   of name. That `sell` locks the name that it adds is only tested. So are the searches that read
-  listings without locks, as in `mine`, `withdraw` and finding expired auctions.
+  listings without locks, as in `mine`, `withdraw`, a plain `show` and finding expired auctions.
 - A command writes to the listings' files (`Store.apply`) only after it has saved the whole change in
   one journal entry. A save succeeds without an entry only if nothing has changed.
 - A bid, a revision or a withdrawal is reported as done only after it has been made and a save has
   then succeeded. That this save holds the change is only tested.
 - Closing expired auctions changes no bid, offer or deadline.
 - **Whatever the files hold, no index, sum or conversion in this program's own code is out of range.**
-  That leaves out counters, libraries, and five checks that stop the program on purpose.
+  That leaves out counters, libraries, and the few `panic` calls that state an assumption.
 
 ## What's checked as it runs
 Files are checked as they're loaded: a price against its maximum, a withdrawn listing for bids, a

@@ -1,5 +1,7 @@
 # Reviews
 
+The five bugs below have been fixed since, and NOTES.md and README.md have the owner's decisions.
+
 ## 2027-01-09, at dd7b8c5
 I found two bugs, both in locking. Neither loses a bid or gives a wrong winner or price.
 
