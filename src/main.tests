@@ -833,6 +833,31 @@ test "a listing whose seller is killed after the commit is known to the next com
   })
 }
 
+test "a group from standard input holds its like item, and moves on when a short step outbids it"
+    with scenarios {
+  with_tool(() => {
+    until = "--until 2099-06-04T17:00:00Z"
+    end = "ends 2099-06-04T17:00:00.000Z\n"
+    vase = "vase: no bids, opens at 2.00, {end}"
+    expect ok("sell lamp --opening 10 --step 0.50 {until}")
+      == "lamp: no bids, opens at 10.00, {end}"
+    expect ok("sell vase --opening 2 {until}") == vase
+    receipt = "accepted: ann leads lamp\nlamp: ann leads at 10.00, {end}{vase}"
+    expect run_command("bid ann -", input: "lamp=20\nvase=15\n")
+      == CommandResult { stdout: receipt }
+    expect run_command("withdraw vase") == refusal(kept_open("vase"))
+    expect run_command("bid bo lamp=10.49") == refusal("a bid on lamp has to be at least 10.50")
+    expect ok("bid bo lamp=20.25")
+      == "accepted: bo leads lamp\nlamp: bo leads at 20.25, {end}vase: ann leads at 2.00, {end}"
+    expect run_command("bid ann lamp=30")
+      == refusal("lamp is in a group of yours that leads or has won an auction")
+
+    result = run_command("revise ann vase lamp=30.001")
+    expect result.exit_code == 2 and result.stdout == ""
+    expect result.stderr.contains("item 1 has to be LISTING or LISTING=MAXIMUM")
+  })
+}
+
 test "maximums can come from standard input" with scenarios {
   with_tool(() => {
     set_up_ripple()
