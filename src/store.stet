@@ -215,9 +215,13 @@ fn Store.save_changes(self, before: Market, after: Market) {
   }
 }
 
-// Whether the last save was of this whole entry, and succeeded.
+// Whether the last save was of this whole entry, was private and durable, and succeeded. The mode
+// is spelled out, so that a slip in `private_mode` can't change this too.
 spec fn is_journaled(entry: Entry) -> Bool {
-  last io.Folder.save(_, _, saved, _, _) returned _ and saved == bytes.encode(entry)
+  last io.Folder.save(_, _, saved, mode, durable) returned _
+    and saved == bytes.encode(entry)
+    and mode == 0o600
+    and durable
 }
 
 // An entry is named for its first listing, whose lock keeps anyone else from using that name.
