@@ -6,29 +6,18 @@ import random
 import sim
 import tasks
 import server/scenarios {
-  CommandResult, check_all_or_nothing, check_concurrent, main_host, power_loss, start_command,
-  move_clock, read_file, read_file_bytes, remove_file, run_command, set_disk_fault, wait,
-  write_file, HostProcess,
+  CommandResult, HostProcess, check_all_or_nothing, check_concurrent, main_host, move_clock,
+  power_loss, read_file, read_file_bytes, remove_file, run_command, set_disk_fault, start_command,
+  wait, write_file,
 }
 import ./model { Model, Request }
+import ./scenes/helpers {
+  busy, damaged, has_lock_file, journal_folder, kept_open, listing_path, listings_folder,
+  lock_listing, ok, overwrite_listing, refusal, result_of, results_folder, saved_listing,
+  saved_listings, sell_many, sell_until, set_up_overtime, set_up_ripple, to_minutes,
+}
 
 fn with_tool(scene: fn()) { scenarios.run(main, autostart: false, scene) }
-
-// Runs a command that has to succeed, and returns what it prints.
-fn ok(arguments: Str) -> Text {
-  result = run_command(arguments)
-  expect result.stderr == "" and result.exit_code == 0
-  result.stdout
-}
-
-fn refusal(reason: Str) -> CommandResult {
-  CommandResult { exit_code: 1, stderr: "lastbid: refused: {reason}\n" }
-}
-
-// The simulated clock starts just after 09:00 on this day.
-fn sell_until(name: Str, time: Str) -> Text {
-  ok("sell {name} --opening 10 --until 2027-03-01T{time}:00Z")
-}
 
 test "a listing is saved, shown, and closed once its time is up" with scenarios {
   with_tool(() => {
@@ -100,10 +89,10 @@ test "the market is named by an option or a variable, and only sell makes one" w
 test "a damaged listing is reported, and isn't replaced" with scenarios {
   with_tool(() => {
     _ = sell_until("lamp", "10:00")
-    write_file("market/private/listings/lamp", "junk")
+    overwrite_listing("lamp", "junk")
     result = run_command("sell lamp --opening 1 --for 1h")
     expect result.exit_code == 3
-    damage = "market/private/listings/lamp is damaged\n"
+    damage = damaged("lamp")
     expect result.stderr == "lastbid: {damage}lastbid: couldn't close lamp: {damage}"
   })
 }
@@ -117,13 +106,6 @@ test "whatever fails, closing or adding listings is all or nothing" with scenari
     wait(15m)
     check_all_or_nothing(command, reads: ["show", "show lamp vase"])
   })
-}
-
-// Ann leads a and Bo leads b, so a high bid on a ripples through to c. Nobody has bid on d.
-fn set_up_ripple() {
-  for name in ["a", "b", "c", "d"] { _ = sell_until(name, "10:00") }
-  _ = ok("bid ann a=20 b=40")
-  _ = ok("bid bo b=30 c=77")
 }
 
 test "a bid ripples through listings that it didn't name" with scenarios {
@@ -172,7 +154,7 @@ test "a mistyped name leaves no file behind" with scenarios {
         "withdraw lmap",
       )
     ) == refusal("there's no listing called lmap")
-    expect read_file("market/private/locks/lmap") is none
+    expect not has_lock_file("lmap")
   })
 }
 
@@ -181,7 +163,7 @@ test "a sale that's refused for its deadline leaves no file behind" with scenari
     _ = sell_until("lamp", "10:00")
     expect run_command("sell vase --opening 5 --until 2020-01-01T00:00:00Z")
       == refusal("the deadline has to be in the future")
-    expect read_file("market/private/locks/vase") is none
+    expect not has_lock_file("vase")
   })
 }
 
@@ -253,7 +235,7 @@ test "a bid that waits for a lock until after the deadline is too late" with sce
     _ = ok("sell a --opening 10 --for 10s")
     (_, bid) = tasks.all(
       () => {
-        _lock = io.lock("market/private/locks/a")
+        _lock = lock_listing("a")
         wait(20s)
       },
       () => {
@@ -270,7 +252,7 @@ test "a sale that waits for a lock until after its deadline is refused" with sce
     _ = sell_until("lamp", "10:00")
     (_, sale) = tasks.all(
       () => {
-        _lock = io.lock("market/private/locks/vase")
+        _lock = lock_listing("vase")
         wait(20s)
       },
       () => {
@@ -287,11 +269,9 @@ test "a bid that can't get a lock gives up, and changes nothing" with scenarios 
     set_up_ripple()
     before = ok("show a b c")
     {
-      _lock = io.lock("market/private/locks/c")
-      expect run_command("bid cy a=88") == CommandResult {
-        exit_code: 3,
-        stderr: "lastbid: c is busy, so nothing was done. Try again\n",
-      }
+      _lock = lock_listing("c")
+      expect run_command("bid cy a=88")
+        == CommandResult { exit_code: 3, stderr: "lastbid: {busy("c")}" }
     }
 
     expect ok("show a b c") == before
@@ -302,7 +282,7 @@ test "a show that waits for one listing doesn't make a bid on another late" with
   with_tool(() => {
     _ = ok("sell a --opening 10 --for 10s")
     _ = sell_until("z", "10:00")
-    _lock = io.lock("market/private/locks/z")
+    _lock = lock_listing("z")
     _show = start_command("show")
     wait(2s)
     expect ok("bid cy a=50").starts_with("accepted: cy leads a\n")
@@ -323,18 +303,18 @@ test "any later command writes the results of expired auctions" with scenarios {
     set_up_ripple()
     _ = sell_until("rug", "12:00")
     _ = ok("bid cy a=15")
-    expect read_file("market/results/a.txt") is none
+    expect result_of("a") is none
     wait(1h)
     expect run_command(command).exit_code == if command.contains("nothing") { 1 } else { 0 }
 
-    result = read_file("market/results/a.txt") else ""
+    result = result_of("a") else ""
     lines = result.lines()
     expect lines[0] == "a: sold to ann for 16.00 at 2027-03-01T10:00:00.000Z"
     expect lines[2..].map(line => line.trim().cut(' ').1 else "")
       == ["ann 10.00", "cy 15.00", "ann 16.00"]
     expect result == ok("show a")
-    expect read_file("market/results/c.txt") == ok("show c")
-    expect read_file("market/results/rug.txt") is none
+    expect result_of("c") == ok("show c")
+    expect result_of("rug") is none
   })
 }
 
@@ -345,10 +325,10 @@ test "a late bid holds off the closing until its extension is over" with scenari
     _ = ok("bid ann lamp=20")
     wait(299s)
     _ = ok("close")
-    expect read_file("market/results/lamp.txt") is none
+    expect result_of("lamp") is none
     wait(1s)
     _ = ok("close")
-    expect read_file("market/results/lamp.txt") is some(text) and text.contains("sold to ann")
+    expect result_of("lamp") is some(text) and text.contains("sold to ann")
   })
 }
 
@@ -378,11 +358,11 @@ test "a leader who raises by a cent every minute doesn't keep the auction open" 
     for cents in 0..5 { _ = ok("bid ann lamp=20.0{cents}") }
     wait(59m)
     expect to_minutes(ok("bid ann lamp=20.05")).ends_with(" ends 2027-03-01T10:01\n")
-    saved = read_file_bytes("market/private/listings/lamp")
+    saved = saved_listing("lamp")
     wait(1m)
     expect run_command("bid ann lamp={each("20.06", "20.05", "1")}")
       == refusal("you've already raised on lamp in its last stretch, and nobody has bid since")
-    expect read_file_bytes("market/private/listings/lamp") == saved
+    expect saved_listing("lamp") == saved
     wait(1m)
     expect ok("show lamp").starts_with("lamp: sold to ann for 10.00")
   })
@@ -407,13 +387,6 @@ test "before a listing's last stretch, raises are unlimited and no fallback is e
       == refusal("the deadline has to be in the future")
     expect ok("show") == tied + lantern
   })
-}
-
-// Ann leads lamp and waits for lantern, and both end in ten seconds.
-fn set_up_overtime() {
-  for name in ["lamp", "lantern"] { _ = sell_until(name, "10:00") }
-  _ = ok("bid ann lamp=20 lantern=15")
-  wait(1h - 10s)
 }
 
 test "a late bid that's killed or races with closing moves both deadlines or neither"
@@ -466,7 +439,7 @@ const old_lamp = "87894b795232abd6acaecb56d267ee1e00a89b14a26806026243616e6e82"
 test "a listing that an older program saved has its late raise unused" with scenarios {
   with_tool(() => {
     _ = sell_until("lamp", "10:00")
-    write_file("market/private/listings/lamp", codec.from_hex(old_lamp) else panic("that's hex"))
+    overwrite_listing("lamp", codec.from_hex(old_lamp) else panic("that's hex"))
     wait(59m)
     expect to_minutes(ok("bid ann lamp=22"))
       == "accepted: ann leads lamp\nlamp: ann leads at 10.00, ends 2027-03-01T10:01\n"
@@ -481,8 +454,8 @@ test "a result that's removed is written again, and one that's left keeps its na
     result = ok("show lamp")
     remove_file("market/results/lamp.txt")
     _ = ok("close")
-    expect read_file("market/results/lamp.txt") == result
-    remove_file("market/private/listings/lamp")
+    expect result_of("lamp") == result
+    remove_file(listing_path("lamp"))
     expect run_command("sell lamp --opening 1 --for 1h")
       == refusal("there's already a listing called lamp")
   })
@@ -491,22 +464,13 @@ test "a result that's removed is written again, and one that's left keeps its na
 test "a damaged listing doesn't keep the others from closing" with scenarios {
   with_tool(() => {
     set_up_ripple()
-    write_file("market/private/listings/a", "junk")
+    overwrite_listing("a", "junk")
     wait(1h)
-    expect run_command("close") == CommandResult {
-      exit_code: 3,
-      stderr: "lastbid: couldn't close a: market/private/listings/a is damaged\n",
-    }
+    expect run_command("close")
+      == CommandResult { exit_code: 3, stderr: "lastbid: couldn't close a: {damaged("a")}" }
 
-    expect read_file("market/results/b.txt") is not none
+    expect result_of("b") is not none
   })
-}
-
-// Lists i0, i1 and so on until 09:10, by copying the first one's file.
-fn sell_many(count: Int) {
-  _ = sell_until("i0", "09:10")
-  saved = read_file_bytes("market/private/listings/i0") else panic("i0 is listed")
-  for item in 1..count { write_file("market/private/listings/i{item}", saved) }
 }
 
 test "a change that can't be finished is reported once, and finished when it can be"
@@ -515,17 +479,17 @@ test "a change that can't be finished is reported once, and finished when it can
     _ = sell_until("rug", "12:00")
     sell_many(20)
     wait(1h)
-    file_details.chmod("market/private/listings", 0o500)
+    file_details.chmod(listings_folder, 0o500)
     expect run_command("show").exit_code == 0
 
     result = run_command("show rug")
     expect result.exit_code == 0 and result.stderr.lines().size == 1
     expect run_command("close") == CommandResult { exit_code: 3, stderr: result.stderr }
 
-    file_details.chmod("market/private/listings", 0o700)
+    file_details.chmod(listings_folder, 0o700)
     expect ok("show rug") == result.stdout
-    expect io.list_names("market/results").size == 20
-    expect io.list_names("market/private/journal").is_empty()
+    expect io.list_names(results_folder).size == 20
+    expect io.list_names(journal_folder).is_empty()
   })
 }
 
@@ -535,13 +499,13 @@ type Obstacle = unwritable_listings | unwritable_journal | unwritable_results | 
 // Runs a command against the obstacle. Returns its result and how often it wrote or synced.
 fn run_against(obstacle: Obstacle, command: Str) -> (CommandResult, Int) {
   folders: List<Path> = match obstacle {
-    :unwritable_listings => ["market/private/listings"]
-    :unwritable_journal => ["market/private/journal"]
-    :unwritable_results => ["market/private/listings", "market/results"]
+    :unwritable_listings => [listings_folder]
+    :unwritable_journal => [journal_folder]
+    :unwritable_results => [listings_folder, results_folder]
     :held_lock => []
   }
 
-  _lock = if obstacle is :held_lock { some(io.lock("market/private/locks/i1")) } else { none }
+  _lock = if obstacle is :held_lock { some(lock_listing("i1")) } else { none }
   for folder in folders { file_details.chmod(folder, 0o500) }
   changes = main_host().edit_disk(disk => disk.changes_tried)
   result = run_command(command)
@@ -552,7 +516,7 @@ fn run_against(obstacle: Obstacle, command: Str) -> (CommandResult, Int) {
 
 // Commits the closing of the listings from `sell_many` as one change, and leaves that unfinished.
 fn leave_closing_unfinished(count: Int) {
-  io.make_folders("market/results")
+  io.make_folders(results_folder)
   names = List.filled_by(count, item => "i{item}").join(" ")
   expect run_against(:unwritable_listings, "show {names}").0.exit_code == 0
 }
@@ -575,8 +539,8 @@ test "an unfinished change costs no more tries or errors for having more listing
       costs.push((tried, result.stderr.lines().size))
 
       _ = ok("show rug")
-      expect io.list_names("market/results").size == count
-      expect io.list_names("market/private/journal").is_empty()
+      expect io.list_names(results_folder).size == count
+      expect io.list_names(journal_folder).is_empty()
     })
   }
 
@@ -597,10 +561,10 @@ test "other auctions close together, around an unfinished change" with scenarios
     (result, _) = run_against(obstacle, "close")
     expect result.exit_code == 3 and result.stderr.lines().size <= 3
     if obstacle is not :unwritable_results {
-      expect io.list_names("market/results") == others.map(name => "{name}.txt")
+      expect io.list_names(results_folder) == others.map(name => "{name}.txt")
     }
 
-    expect ok("close") == "" and io.list_names("market/results").size == 30
+    expect ok("close") == "" and io.list_names(results_folder).size == 30
   })
 }
 
@@ -610,7 +574,7 @@ test "a change that's left unfinished during another command is reported once" w
   with_tool(() => {
     sell_many(6)
     wait(1h)
-    file_details.chmod("market/private/listings", 0o500)
+    file_details.chmod(listings_folder, 0o500)
     operation = each(1..=last_operation)
     (closing, shown) = sim.pause_at_file_operation(
       operation,
@@ -715,12 +679,11 @@ test "a bid that races with closing counts and extends the deadline, or is refus
     if closing is some(result) { expect result == CommandResult {} }
 
     if bid.exit_code == 0 {
-      expect read_file("market/results/a.txt") is none
+      expect result_of("a") is none
       expect ok("show").starts_with("a: bo leads at 21.00, ends 2027-03-01T09:03:5")
     } else {
       expect bid == refusal("too late, bidding on a has closed")
-      expect read_file("market/results/a.txt") is some(text)
-        and text.starts_with("a: sold to ann for 10.00")
+      expect result_of("a") is some(text) and text.starts_with("a: sold to ann for 10.00")
     }
   })
 }
@@ -761,10 +724,10 @@ test "a ripple that's redirected before it has its locks waits for the new ones"
       () => run_command("bid cy a=88"),
       _ => {
         _ = ok("bid ed b=35 d=35")
-        _lock = io.lock("market/private/locks/d")
-        saved = read_file_bytes("market/private/listings/d")
+        _lock = lock_listing("d")
+        saved = saved_listing("d")
         wait(2s)  // The pause ends meanwhile.
-        expect read_file_bytes("market/private/listings/d") == saved
+        expect saved_listing("d") == saved
       },
     )
     expect held.exit_code == 0
@@ -809,15 +772,15 @@ test "a killed ripple is only finished by a command that has all of its locks" w
     while read_file_bytes("market/private/journal/a") is none { wait(1ms) }
     process.signal(:kill)
     expect process.wait_for_exit(1m) == 137
-    saved = read_file_bytes("market/private/listings/c")
+    saved = saved_listing("c")
     {
-      _lock = io.lock("market/private/locks/c")
-      expect run_command("show a").stderr == "lastbid: c is busy, so nothing was done. Try again\n"
-      expect read_file_bytes("market/private/listings/c") == saved
+      _lock = lock_listing("c")
+      expect run_command("show a").stderr == "lastbid: {busy("c")}"
+      expect saved_listing("c") == saved
     }
 
     expect ok("show a").starts_with("a: cy leads at 21.00")
-    expect read_file_bytes("market/private/listings/c") != saved
+    expect saved_listing("c") != saved
   })
 }
 
@@ -828,7 +791,7 @@ test "a listing whose seller is killed after the commit is known to the next com
     while read_file_bytes("market/private/journal/a") is none { wait(1ms) }
     process.signal(:kill)
     expect process.wait_for_exit(1m) == 137
-    expect read_file_bytes("market/private/listings/a") is none
+    expect read_file_bytes(listing_path("a")) is none
     _ = ok(each("bid ann a=20", "show a"))
   })
 }
@@ -871,7 +834,7 @@ test "maximums can come from standard input" with scenarios {
 test "a ripple that could reach a removed listing is reported, and isn't begun" with scenarios {
   with_tool(() => {
     set_up_ripple()
-    remove_file("market/private/listings/c")
+    remove_file(listing_path("c"))
     before = ok("show")
     expect run_command("bid cy a=88") == CommandResult {
       exit_code: 3,
@@ -886,9 +849,9 @@ test "a ripple that could reach a removed listing is reported, and isn't begun" 
 test "one listing that's restored from a backup is noticed" with scenarios {
   with_tool(() => {
     set_up_ripple()
-    backup = read_file_bytes("market/private/listings/a") else panic("a is listed")
+    backup = saved_listing("a")
     _ = ok("bid cy a=88")
-    write_file("market/private/listings/a", backup)
+    overwrite_listing("a", backup)
     result = run_command("bid di a=99")
     expect result.exit_code == 3 and result.stderr.contains("contradict each other")
   })
@@ -935,7 +898,7 @@ test "mine doesn't wait for a listing that's settled, or that isn't the buyer's"
     _ = ok("bid ann cup=20")
     wait(30m)
     expected = ok("mine ann")
-    _lock = io.lock("market/private/locks/{each("cup", "c", "d")}")
+    _lock = lock_listing(each("cup", "c", "d"))
     expect ok("mine ann") == expected and expected.contains("cup: sold to ann")
   })
 }
@@ -943,13 +906,13 @@ test "mine doesn't wait for a listing that's settled, or that isn't the buyer's"
 test "mine reports a damaged listing or a removed waiting item" with scenarios {
   with_tool(() => {
     set_up_ripple()
-    remove_file("market/private/listings/c")
+    remove_file(listing_path("c"))
     expect run_command("mine bo") == CommandResult {
       exit_code: 3,
       stderr: "lastbid: c is in a buyer's group, but its file has been removed\n",
     }
 
-    write_file("market/private/listings/d", "junk")
+    overwrite_listing("d", "junk")
     result = run_command("mine ann")
     expect result.exit_code == 3 and result.stdout == "" and result.stderr.contains("d is damaged")
   })
@@ -1066,7 +1029,7 @@ test "a refused revision is told why, and changes nothing" with scenarios {
     _ = ok("bid ann d=20")
     wait(59m)
     _ = ok("bid ann a=21")
-    saved = ["a", "b", "c", "d"].map(name => read_file_bytes("market/private/listings/{name}"))
+    saved = saved_listings(["a", "b", "c", "d"])
     for (arguments, reason) in [
       ("a -", "standard input is empty. To drop every item, leave out the -"),
       ("gone b e", "there's no listing called e"),
@@ -1082,8 +1045,7 @@ test "a refused revision is told why, and changes nothing" with scenarios {
       expect run_command("revise ann {arguments}", input: " \n") == refusal(reason)
     }
 
-    expect saved
-      == ["a", "b", "c", "d"].map(name => read_file_bytes("market/private/listings/{name}"))
+    expect saved == saved_listings(["a", "b", "c", "d"])
   })
 }
 
@@ -1138,7 +1100,7 @@ test "a group that an older program saved can be revised" with scenarios {
   with_tool(() => {
     for (name, saved) in [("a", old_a), ("b", old_b), ("c", old_c)] {
       _ = sell_until(name, "10:00")
-      write_file("market/private/listings/{name}", codec.from_hex(saved) else panic("that's hex"))
+      overwrite_listing(name, codec.from_hex(saved) else panic("that's hex"))
     }
 
     expect ok("revise ann b c a=30") == """
@@ -1213,7 +1175,7 @@ test "a seller withdraws a vase that has no bids, but not a lamp that has one" w
     expect ok("withdraw vase") == "vase: withdrawn\n"
 
     details = "vase: withdrawn\n  title: Blue vase\n  opening 1.00, step 1.00, extension 120s\n"
-    expect read_file("market/results/vase.txt") == details
+    expect result_of("vase") == details
     expect run_command("withdraw lamp") == refusal("lamp has bids, so it can't be withdrawn")
     expect run_command("bid bo vase=5") == refusal("too late, bidding on vase has closed")
     expect ok("show vase") == details
@@ -1235,7 +1197,7 @@ test "a withdrawn listing stays so, wherever the clock is set" with scenarios {
       expect run_command(command) == refusal("too late, bidding on vase has closed")
     }
 
-    expect read_file("market/results/vase.txt") == result
+    expect result_of("vase") == result
   })
 }
 
@@ -1245,7 +1207,7 @@ test "a refused withdrawal is told why, and changes nothing" with scenarios {
     for name in ["sold", "unsold"] { _ = sell_until(name, "09:10") }
     _ = ok("bid cy sold=20")
     wait(30m)
-    saved = ["a", "b", "c", "d"].map(name => read_file_bytes("market/private/listings/{name}"))
+    saved = saved_listings(["a", "b", "c", "d"])
     (name, reason) = each(
       ("e", "there's no listing called e"),
       ("sold", "too late, bidding on sold has closed"),
@@ -1255,13 +1217,8 @@ test "a refused withdrawal is told why, and changes nothing" with scenarios {
     )
     expect run_command("withdraw {name}") == refusal(reason)
     expect ok("show unsold").starts_with("unsold: closed unsold at ")
-    expect saved
-      == ["a", "b", "c", "d"].map(item => read_file_bytes("market/private/listings/{item}"))
+    expect saved == saved_listings(["a", "b", "c", "d"])
   })
-}
-
-fn kept_open(name: Str) -> Text {
-  "a buyer is waiting for {name}, so it can't close before the auction that they lead"
 }
 
 // Ann leads lamp, and waits for rug and then vase. Only vase was listed like lamp.
@@ -1306,11 +1263,11 @@ test "a like waiting item can be withdrawn once its buyer has dropped it or move
 test "a damaged listing only stops the withdrawal of one that's in a group" with scenarios {
   with_tool(() => {
     set_up_ripple()
-    write_file("market/private/listings/b", "junk")
+    overwrite_listing("b", "junk")
     expect run_command("withdraw d").stdout == "d: withdrawn\n"
     result = run_command("withdraw c")
     expect result.exit_code == 3 and result.stdout == ""
-    expect result.stderr.starts_with("lastbid: market/private/listings/b is damaged\n")
+    expect result.stderr.starts_with("lastbid: {damaged("b")}")
   })
 }
 
@@ -1404,11 +1361,9 @@ test "a withdrawal that can't get a lock gives up, and changes nothing" with sce
     before = ok("show")
     {
       held = each("rug", "lamp")
-      _lock = io.lock("market/private/locks/{held}")
-      expect run_command("withdraw rug") == CommandResult {
-        exit_code: 3,
-        stderr: "lastbid: {held} is busy, so nothing was done. Try again\n",
-      }
+      _lock = lock_listing(held)
+      expect run_command("withdraw rug")
+        == CommandResult { exit_code: 3, stderr: "lastbid: {busy(held)}" }
     }
 
     expect ok("show") == before
@@ -1433,7 +1388,7 @@ test "a listing that an older program saved can be withdrawn, unless it may be a
   with_tool(() => {
     for (name, saved) in [("lamp", earlier_lamp), ("vase", earlier_vase), ("rug", earlier_rug)] {
       _ = sell_until(name, "10:00")
-      write_file("market/private/listings/{name}", codec.from_hex(saved) else panic("that's hex"))
+      overwrite_listing(name, codec.from_hex(saved) else panic("that's hex"))
     }
 
     expect run_command("withdraw vase") == refusal(kept_open("vase"))
@@ -1586,7 +1541,7 @@ test "a command acts as if its market was switched before it or after it" with s
 test "a market's folders can be links that stay inside it" with scenarios {
   with_tool(() => {
     _ = sell_until("lamp", "09:10")
-    io.make_folders("market/results")
+    io.make_folders(results_folder)
     (link, target, moved): (Path, Path, Path) = each(
       ("market/results", "moved", "market/moved"),
       ("market/results", "../market/moved", "market/moved"),
@@ -1621,7 +1576,7 @@ test "a sale warns of a private folder that's open to others, and refuses a plan
 
 // Holds a listing's lock for that long.
 fn hold(name: Str, time: Duration) {
-  _lock = io.lock("market/private/locks/{name}")
+  _lock = lock_listing(name)
   wait(time)
 }
 
@@ -1641,7 +1596,7 @@ fn run_while_held(
       loop {
         ending = process.wait_for_exit(250ms)
         time = Clock.monotonic() - started
-        for file in io.list_names("market/results") catch io.Error { reason: :missing, .. } { [] } {
+        for file in io.list_names(results_folder) catch io.Error { reason: :missing, .. } { [] } {
           _ = written.get_or_insert(file.trim_suffix(".txt"), time)
         }
 
@@ -1653,8 +1608,6 @@ fn run_while_held(
   )
   outcome
 }
-
-fn busy(name: Str) -> Text { "{name} is busy, so nothing was done. Try again\n" }
 
 test "close writes the free listings' results first, and then waits 30 seconds in all"
     with scenarios {
@@ -1731,9 +1684,7 @@ test "short waits for many listings add up to no more than 30 seconds" with scen
   with_tool(() => {
     sell_many(200)
     var holds = List<(Text, Duration)>()
-    for index, name in io.list_names("market/private/listings") {
-      holds.push((name, 200ms * (index + 1)))
-    }
+    for index, name in io.list_names(listings_folder) { holds.push((name, 200ms * (index + 1))) }
 
     (result, time, _) = run_while_held("show", holds)
     expect result.exit_code == 3 and 30s <= time < 31s
@@ -1746,13 +1697,13 @@ test "a bid that closes auctions while it waits goes on once its listing is free
     _ = sell_until("lamp", "12:00")
     sell_many(400)
     wait(1h)
-    lock = io.lock("market/private/locks/lamp")
+    lock = lock_listing("lamp")
     process = start_command("bid ann lamp=20")
-    while not io.exists("market/results") { wait(1ms) }
+    while not io.exists(results_folder) { wait(1ms) }
     _ = take lock
     while process.stdout().is_empty() { wait(1ms) }
-    expect io.list_names("market/results").size == 128  // That's one batch.
-    expect process.wait_for_exit(1m) == 0 and io.list_names("market/results").size == 400
+    expect io.list_names(results_folder).size == 128  // That's one batch.
+    expect process.wait_for_exit(1m) == 0 and io.list_names(results_folder).size == 400
   })
 }
 
@@ -1760,10 +1711,10 @@ test "a command that has waited uses its input, and reports trouble in closing o
     with scenarios {
   with_tool(() => {
     set_up_holds()
-    write_file("market/private/listings/z", "junk")
+    overwrite_listing("z", "junk")
     (_, result) = tasks.all(() => hold("a", 5s), () => run_command("bid cy -", input: "a=88"))
     expect result.exit_code == 0 and result.stdout.starts_with("accepted: cy leads a\n")
-    expect result.stderr == "lastbid: couldn't close z: market/private/listings/z is damaged\n"
+    expect result.stderr == "lastbid: couldn't close z: {damaged("z")}"
   })
 }
 
@@ -1872,7 +1823,7 @@ test "a plain show finishes, though there's a sale and a bid after every ten of 
 }
 
 fn are_sales_paused() -> Bool {
-  _ = io.lock("market/private/listings/", 0s, shared: true) catch io.Error { reason: :busy, .. } {
+  _ = io.lock("{listings_folder}/", 0s, shared: true) catch io.Error { reason: :busy, .. } {
     return true
   }
 
@@ -1882,11 +1833,11 @@ fn are_sales_paused() -> Bool {
 test "a plain show that has paused sales lets them go on while it waits" with scenarios {
   with_tool(() => {
     _ = sell_until("rug", "10:00")
-    rug = io.lock("market/private/locks/rug")
+    rug = lock_listing("rug")
     process = start_command("show")
     wait(2s)
     _ = sell_until("lamp", "10:00")
-    lamp = io.lock("market/private/locks/lamp")
+    lamp = lock_listing("lamp")
     _ = take rug
     while not are_sales_paused() { wait(1ms) }
 
@@ -1901,7 +1852,7 @@ test "a plain show that has paused sales lets them go on while it waits" with sc
 test "a sale goes on after 30 seconds, even if sales are still paused" with scenarios {
   with_tool(() => {
     _ = sell_until("rug", "10:00")
-    _pause = io.lock("market/private/listings/")
+    _pause = io.lock("{listings_folder}/")
     (result, time, _) = run_while_held("sell lamp --opening 1 --for 1h", [])
     expect result.exit_code == 0 and 30s <= time < 31s
   })
@@ -1936,16 +1887,16 @@ test "a withdrawal reports a leader's damaged place in their group" with scenari
   with_tool(() => {
     for name in ["a", "v"] { _ = sell_until(name, "10:00") }
     _ = ok("bid ann a=50 v=50")
-    before = read_file_bytes("market/private/listings/v")
-    var saved = read_file_bytes("market/private/listings/a") else panic("a is listed")
+    before = saved_listing("v")
+    var saved = saved_listing("a")
     expect saved.pop() == 0
     saved.push(each(4, 1))  // That's past the group's end, or at v.
-    write_file("market/private/listings/a", saved)
+    overwrite_listing("a", saved)
 
     result = run_command("withdraw v")
     expect result.exit_code == 3 and result.stdout == ""
-    expect result.stderr.starts_with("lastbid: market/private/listings/a is damaged\n")
-    expect read_file_bytes("market/private/listings/v") == before
+    expect result.stderr.starts_with("lastbid: {damaged("a")}")
+    expect saved_listing("v") == before
   })
 }
 
@@ -1957,7 +1908,7 @@ fn damage_for(byte: u8) -> List<List<u8>> {
 
 test "no damage to any byte of a listing crashes a command" with scenarios {
   set_time_limit(120s)
-  damaged = each("a", "v")
+  name = each("a", "v")
   command = each(
     "sell a --opening 1 --for 1h",
     "bid bo a=90 v=90",
@@ -1970,20 +1921,16 @@ test "no damage to any byte of a listing crashes a command" with scenarios {
     "close",
   )
   with_tool(() => {
-    for name in ["a", "v"] { _ = sell_until(name, "10:00") }
+    for item in ["a", "v"] { _ = sell_until(item, "10:00") }
     _ = ok("bid ann a=50 v=50")
     (a, v) = (saved_listing("a"), saved_listing("v"))
-    saved = saved_listing(damaged)
+    saved = saved_listing(name)
     for at, byte in saved {
       for damage in damage_for(byte) {
-        io.remove_tree("market/results")
-        write_file("market/private/listings/a", a)
-        write_file("market/private/listings/v", v)
-        write_file("market/private/listings/{damaged}", concat([
-          saved[..at],
-          damage,
-          saved[at + 1..],
-        ]))
+        io.remove_tree(results_folder)
+        overwrite_listing("a", a)
+        overwrite_listing("v", v)
+        overwrite_listing(name, concat([saved[..at], damage, saved[at + 1..]]))
         result = run_command(command)
         expect result.exit_code is 0 | 1 | 3
         if result.exit_code != 0 { expect result.stderr.starts_with("lastbid: ") }
@@ -1992,25 +1939,10 @@ test "no damage to any byte of a listing crashes a command" with scenarios {
   })
 }
 
-fn saved_listing(name: Str) -> List<u8> {
-  read_file_bytes("market/private/listings/{name}") else panic("it's listed")
-}
-
 // The rest of these tests give the same random bids and revisions to the program and to the plain
 // model. The model's item 3 and buyer 3 are i3 and b3, and it counts minutes from 09:00.
 
 fn timestamp(minute: Int) -> Text { "2027-03-01T09:{minute.zero_pad(2)}" }
-
-// Cuts each time down to its minute, since commands take a moment that the model doesn't count.
-fn to_minutes(text: Str) -> Text {
-  text.split('\n')
-    .map(
-      line => line.split(' ')
-        .map(word => if word.starts_with("2027-") { word.first_bytes(16) } else { word })
-        .join(" ")
-    )
-    .join("\n")
-}
 
 fn sell_command(item: Int, deadline: Int) -> Text {
   terms = "--opening {model.opening} --step {model.step} --extension {model.extension}m"
@@ -2127,7 +2059,7 @@ fn show_all(plain: Model) -> Text {
 
 fn expect_results(plain: Model, minute: Int) {
   for item, auction in plain.auctions {
-    expect read_file("market/results/i{item}.txt").map(text => to_minutes(text))
+    expect result_of("i{item}").map(text => to_minutes(text))
       == if minute < auction.deadline { none } else { some(expected_details(plain, item, minute)) }
   }
 }
@@ -2161,20 +2093,20 @@ test "receipts, histories and results agree with a plain model" (seed: u64) with
   })
 }
 
-fn saved_listings(plain: Model) -> List<List<u8>?> {
-  List.filled_by(plain.auctions.size, item => read_file_bytes("market/private/listings/i{item}"))
+fn saved_items(plain: Model) -> List<List<u8>> {
+  List.filled_by(plain.auctions.size, item => saved_listing("i{item}"))
 }
 
 // Longer than any bid in these tests takes on the simulated disk, if nothing holds it up.
 const bid_time = 500ms
 
 // Starts a bid while holding an item's lock. Returns the files as they were just before letting go.
-fn bid_past_lock(plain: Model, request: Request, item: Int) -> (List<List<u8>?>, CommandResult) {
+fn bid_past_lock(plain: Model, request: Request, item: Int) -> (List<List<u8>>, CommandResult) {
   tasks.all(
     () => {
-      _lock = io.lock("market/private/locks/i{item}")
+      _lock = lock_listing("i{item}")
       wait(bid_time)
-      saved_listings(plain)
+      saved_items(plain)
     },
     () => {
       wait(10ms)
@@ -2200,18 +2132,16 @@ test "a ripple waits for the lock of each listing that it changes" (seed: u64) w
       bid_on = items.filter(item => plain.auctions[item] != before.auctions[item])
       held = (if rng.below(2) == 0 { rng.choice(bid_on) } else { none }) else rng.below(9)
 
-      saved = saved_listings(plain)
+      saved = saved_items(plain)
       (saved_meanwhile, result) = bid_past_lock(plain, request, held)
       expect receipt(result) == expected
-      if saved_listings(plain)[held] != saved[held] { expect saved_meanwhile == saved }
+      if saved_items(plain)[held] != saved[held] { expect saved_meanwhile == saved }
     }
   })
 }
 
 fn is_locked(item: Int) -> Bool {
-  _ = io.lock("market/private/locks/i{item}", 0s) catch io.Error { reason: :busy, .. } {
-    return true
-  }
+  _ = lock_listing("i{item}", 0s) catch io.Error { reason: :busy, .. } { return true }
 
   false
 }
@@ -2221,7 +2151,7 @@ fn is_locked(item: Int) -> Bool {
 fn run_while_locked(command: Str, held: Int, item_count: Int) -> CommandResult {
   (locked, result) = tasks.all(
     () => {
-      _lock = io.lock("market/private/locks/i{held}")
+      _lock = lock_listing("i{held}")
       wait(1s)
       List.filled_by(item_count, item => item).filter(item => is_locked(item))
     },
@@ -2415,7 +2345,7 @@ test "nothing that's printed or published depends on an unreached maximum" (seed
     wait(1h)
     expect_same_reply("close", "close")
     for item, _ in deadlines {
-      expect read_file("market/results/i{item}.txt") is some(result)
+      expect result_of("i{item}") is some(result)
         and read_file("twin/results/i{item}.txt") is some(twin)
         and to_minutes(result) == to_minutes(twin)
     }
