@@ -16,6 +16,10 @@ import ./scenes/helpers {
   lock_listing, ok, overwrite_listing, refusal, result_of, results_folder, saved_listing,
   saved_listings, sell_many, sell_until, set_up_overtime, set_up_ripple, to_minutes,
 }
+import ./scenes/interruptions {
+  kill_after_commit, kill_at_each_operation, move_clock_at_each_operation, pause_at_each_operation,
+  run_until_commit,
+}
 
 fn with_tool(scene: fn()) { scenarios.run(main, autostart: false, scene) }
 
@@ -181,14 +185,7 @@ test "no refused sale leaves a file, whenever the clock moves" with scenarios {
   with_tool(() => {
     _ = sell_until("lamp", "12:00")
     files = market_files()
-    operation = each(1..=last_operation)
-    (sale, moved) = sim.pause_at_file_operation(
-      operation,
-      1m,
-      () => run_command("sell {name} --opening 5 {term}"),
-      _ => move_clock(jump),
-    )
-    if operation == last_operation { expect moved is none }
+    (sale, _) = move_clock_at_each_operation("sell {name} --opening 5 {term}", jump)
     if sale.exit_code == 0 {
       expect not term.contains("2020") and ok("show {name}").starts_with("{name}: ")
     } else {
@@ -213,14 +210,7 @@ test "a refusal as too late stands, whenever the clock is set back" with scenari
   with_tool(() => {
     _ = sell_until("a", "10:00")
     wait(1h)
-    operation = each(1..=last_operation)
-    (bid, moved) = sim.pause_at_file_operation(
-      operation,
-      1m,
-      () => run_command("bid cy a=50"),
-      _ => move_clock(-30m),
-    )
-    if operation == last_operation { expect moved is none }
+    (bid, _) = move_clock_at_each_operation("bid cy a=50", -30m)
     if bid.exit_code == 0 {
       expect ok("show").starts_with("a: cy leads at 10.00")
     } else {
@@ -395,19 +385,16 @@ test "a late bid that's killed or races with closing moves both deadlines or nei
   is_killed = each(false, true)
   with_tool(() => {
     set_up_overtime()
-    operation = each(1..=last_operation)
     process = start_command("bid bo lamp=12")
-    (exit_code, closing) = sim.pause_at_file_operation(
-      operation,
+    (exit_code, _) = pause_at_each_operation(
       20s,
       () => process.wait_for_exit(1m),
-      _ => {
+      () => {
         if is_killed { process.signal(:kill) }
         wait(11s)
         run_command("close")
       },
     )
-    if operation == last_operation { expect closing is none }
     power_loss()
 
     ends = ok("show lamp lantern")
@@ -575,14 +562,8 @@ test "a change that's left unfinished during another command is reported once" w
     sell_many(6)
     wait(1h)
     file_details.chmod(listings_folder, 0o500)
-    operation = each(1..=last_operation)
-    (closing, shown) = sim.pause_at_file_operation(
-      operation,
-      1s,
-      () => run_command("close"),
-      _ => run_command("show"),
-    )
-    if operation == last_operation { expect shown is none }
+    (closing, shown) =
+      pause_at_each_operation(1s, () => run_command("close"), () => run_command("show"))
     expect closing.stderr.lines().size == 1
     if shown is some(result) { expect result.stderr.lines().size <= 2 }
   })
@@ -665,17 +646,14 @@ test "a bid that races with closing counts and extends the deadline, or is refus
     _ = sell_until("a", "09:01")
     _ = ok("bid ann a=20")  // This extends the deadline to two minutes from now.
     wait(115s)
-    operation = each(1..=last_operation)
-    (bid, closing) = sim.pause_at_file_operation(
-      operation,
+    (bid, closing) = pause_at_each_operation(
       10s,
       () => run_command("bid bo a=50"),
-      _ => {
+      () => {
         wait(6s)
         run_command("close")
       },
     )
-    if operation == last_operation { expect closing is none }  // So no operation was left out.
     if closing is some(result) { expect result == CommandResult {} }
 
     if bid.exit_code == 0 {
@@ -688,19 +666,14 @@ test "a bid that races with closing counts and extends the deadline, or is refus
   })
 }
 
-// More than the file operations of any bid in these tests.
-const last_operation = 160
-
 test "a bid that's held up doesn't hold up bids on other listings" with scenarios {
   set_time_limit(120s)
   with_tool(() => {
     set_up_ripple()
-    operation = each(1..=last_operation)
-    (held, other) = sim.pause_at_file_operation(
-      operation,
+    (held, other) = pause_at_each_operation(
       1h,
       () => run_command("bid cy a=88"),
-      _ => {
+      () => {
         started = Clock.monotonic()
         _ = ok("bid di d=20")
         Clock.monotonic() - started
@@ -708,7 +681,6 @@ test "a bid that's held up doesn't hold up bids on other listings" with scenario
     )
     expect held.exit_code == 0
     if other is some(time_taken) { expect time_taken < 1s }
-    if operation == last_operation { expect other is none }
   })
 }
 
@@ -717,12 +689,10 @@ test "a ripple that's redirected before it has its locks waits for the new ones"
   set_time_limit(120s)
   with_tool(() => {
     set_up_ripple()
-    operation = each(1..=last_operation)
-    (held, other) = sim.pause_at_file_operation(
-      operation,
+    (held, other) = pause_at_each_operation(
       1s,
       () => run_command("bid cy a=88"),
-      _ => {
+      () => {
         _ = ok("bid ed b=35 d=35")
         _lock = lock_listing("d")
         saved = saved_listing("d")
@@ -732,7 +702,6 @@ test "a ripple that's redirected before it has its locks waits for the new ones"
     )
     expect held.exit_code == 0
     if other is not none { expect ok("show d").starts_with("d: ed leads at 10.00") }
-    if operation == last_operation { expect other is none }
   })
 }
 
@@ -741,15 +710,7 @@ test "a ripple whose command is killed is finished by the next bid that meets it
   set_time_limit(120s)
   with_tool(() => {
     set_up_ripple()
-    operation = each(1..=last_operation)
-    process = start_command("bid cy a=88")
-    (_, killed) = sim.pause_at_file_operation(
-      operation,
-      1m,
-      () => process.wait_for_exit(1m),
-      _ => process.signal(:kill),
-    )
-    if operation == last_operation { expect killed is none }
+    was_killed = kill_at_each_operation("bid cy a=88")
     _ = ok("bid di c=50")
     power_loss()
 
@@ -759,7 +720,7 @@ test "a ripple whose command is killed is finished by the next bid that meets it
       .map(line => line.cut(',').0)
       .join("; ")
     expect standings == "a: cy leads at 21.00; b: ann leads at 31.00; c: bo leads at 51.00"
-      or (killed is not none
+      or (was_killed
         and standings == "a: ann leads at 10.00; b: bo leads at 10.00; c: di leads at 10.00")
   })
 }
@@ -768,10 +729,7 @@ test "a ripple whose command is killed is finished by the next bid that meets it
 test "a killed ripple is only finished by a command that has all of its locks" with scenarios {
   with_tool(() => {
     set_up_ripple()
-    process = start_command("bid cy a=88")
-    while read_file_bytes("market/private/journal/a") is none { wait(1ms) }
-    process.signal(:kill)
-    expect process.wait_for_exit(1m) == 137
+    kill_after_commit("bid cy a=88", "a")
     saved = saved_listing("c")
     {
       _lock = lock_listing("c")
@@ -787,10 +745,7 @@ test "a killed ripple is only finished by a command that has all of its locks" w
 test "a listing whose seller is killed after the commit is known to the next command"
     with scenarios {
   with_tool(() => {
-    process = start_command("sell a --opening 10 --for 1h")
-    while read_file_bytes("market/private/journal/a") is none { wait(1ms) }
-    process.signal(:kill)
-    expect process.wait_for_exit(1m) == 137
+    kill_after_commit("sell a --opening 10 --for 1h", "a")
     expect read_file_bytes(listing_path("a")) is none
     _ = ok(each("bid ann a=20", "show a"))
   })
@@ -933,14 +888,11 @@ fn expect_one_picture(set_up: fn(), commands: [Str]) {
 
   with_tool(() => {
     set_up()
-    operation = each(1..=last_operation)
-    (picture, others) = sim.pause_at_file_operation(
-      operation,
+    (picture, _) = pause_at_each_operation(
       10s,
       () => ok("mine ann"),
-      _ => for command in commands { _ = ok(command) },
+      () => for command in commands { _ = ok(command) },
     )
-    if operation == last_operation { expect others is none }
     expect pictures.has(picture)
   })
 }
@@ -966,10 +918,7 @@ test "mine is one picture, though the buyer moves to listings that it has passed
 test "mine sees a bid whose command was killed after the commit" with scenarios {
   with_tool(() => {
     set_up_ripple()
-    process = start_command("bid cy a=88")
-    while read_file_bytes("market/private/journal/a") is none { wait(1ms) }
-    process.signal(:kill)
-    expect process.wait_for_exit(1m) == 137
+    kill_after_commit("bid cy a=88", "a")
     (buyer, line) = each(("cy", "a: cy leads at 21.00"), ("bo", "c: bo leads at 10.00"))
     expect ok("mine {buyer}").starts_with(line)
   })
@@ -979,17 +928,14 @@ test "mine never calls an auction sold that a bid in flight then extends" with s
   set_time_limit(120s)
   with_tool(() => {
     set_up_overtime()
-    operation = each(1..=last_operation)
-    (bid, picture) = sim.pause_at_file_operation(
-      operation,
+    (bid, picture) = pause_at_each_operation(
       20s,
       () => run_command("bid bo lamp=25"),
-      _ => {
+      () => {
         wait(11s)
         ok("mine ann")
       },
     )
-    if operation == last_operation { expect picture is none }
     expect to_minutes(picture else ok("mine ann"))
       == if bid.exit_code == 0 {
         "lantern: ann leads at 10.00, ends 2027-03-01T10:01\ntotal: won 0.00, leading 10.00\n"
@@ -1309,15 +1255,7 @@ test "a withdrawal sees who's waiting after a ripple whose command was killed" w
     _ = sell_until("z", "11:00")
     _ = ok("bid ann z=20 a=20 vase=20")
     _ = ok("bid cy a=15")
-    operation = each(1..=last_operation)
-    process = start_command(each("bid bo z=25", "bid bo a=11 z=25"))
-    (_, killed) = sim.pause_at_file_operation(
-      operation,
-      1m,
-      () => process.wait_for_exit(1m),
-      _ => process.signal(:kill),
-    )
-    if operation == last_operation { expect killed is none }
+    _ = kill_at_each_operation(each("bid bo z=25", "bid bo a=11 z=25"))
     result = run_command("withdraw vase")
     power_loss()
     expect result
@@ -1339,14 +1277,8 @@ test "a win that lets a waiting item be withdrawn stands, whenever the clock is 
     _ = ok("bid bo torch=20 lantern=15")
     _ = ok("revise bo torch")
     wait(20s)
-    operation = each(1..=last_operation)
-    (result, moved) = sim.pause_at_file_operation(
-      operation,
-      1m,
-      () => run_command("withdraw lantern"),
-      _ => move_clock(-30m),
-    )
-    if operation == last_operation { expect moved is none and result.exit_code == 0 }
+    (result, has_moved) = move_clock_at_each_operation("withdraw lantern", -30m)
+    if not has_moved { expect result.exit_code == 0 }
     if result.exit_code == 0 {
       expect ok("show lamp").starts_with("lamp: sold to ann")
     } else {
@@ -1434,8 +1366,7 @@ test "a bid stays in its market when the link to that is repointed" with scenari
     _ = ok("-m sun bid zed lamp=90")
     sunday = ok("-m sun show lamp")
     file_details.make_symlink("sat", "market")
-    process = start_command("bid ann lamp=5")
-    while read_file_bytes("sat/private/journal/lamp") is none { wait(1ms) }
+    process = run_until_commit("bid ann lamp=5", "lamp", folder: "sat")
     io.remove("market", durable: false)
     file_details.make_symlink("sun", "market")
     expect process.wait_for_exit(1m) == 0
@@ -1863,17 +1794,14 @@ test "a plain show includes an auction that a bid in flight extends" with scenar
   set_time_limit(120s)
   with_tool(() => {
     set_up_overtime()
-    operation = each(1..=last_operation)
-    (bid, shown) = sim.pause_at_file_operation(
-      operation,
+    (bid, shown) = pause_at_each_operation(
       20s,
       () => run_command("bid bo lamp=25"),
-      _ => {
+      () => {
         wait(11s)
         ok("show")
       },
     )
-    if operation == last_operation { expect shown is none }
     expect (shown else ok("show")).lines().map(line => line.cut(',').0).join("; ")
       == if bid.exit_code == 0 {
         "lamp: bo leads at 21.00; lantern: ann leads at 10.00"
