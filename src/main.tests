@@ -17,8 +17,9 @@ import ./scenes/helpers {
   saved_listings, sell_many, sell_until, set_up_overtime, set_up_ripple, to_minutes,
 }
 import ./scenes/interruptions {
-  kill_after_commit, kill_at_each_operation, move_clock_at_each_operation, pause_at_each_operation,
-  run_until_commit,
+  TimedRun, hold, kill_after_commit, kill_at_each_operation, look_while_held,
+  move_clock_at_each_operation, pause_at_each_operation, run_timed, run_until_commit,
+  run_while_held,
 }
 
 fn with_tool(scene: fn()) { scenarios.run(main, autostart: false, scene) }
@@ -223,34 +224,16 @@ test "a refusal as too late stands, whenever the clock is set back" with scenari
 test "a bid that waits for a lock until after the deadline is too late" with scenarios {
   with_tool(() => {
     _ = ok("sell a --opening 10 --for 10s")
-    (_, bid) = tasks.all(
-      () => {
-        _lock = lock_listing("a")
-        wait(20s)
-      },
-      () => {
-        wait(1s)
-        run_command("bid cy a=50")
-      },
-    )
-    expect bid == refusal("too late, bidding on a has closed")
+    expect run_while_held("bid cy a=50", [("a", 20s)]).result
+      == refusal("too late, bidding on a has closed")
   })
 }
 
 test "a sale that waits for a lock until after its deadline is refused" with scenarios {
   with_tool(() => {
     _ = sell_until("lamp", "10:00")
-    (_, sale) = tasks.all(
-      () => {
-        _lock = lock_listing("vase")
-        wait(20s)
-      },
-      () => {
-        wait(1s)
-        run_command("sell vase --opening 5 --until 2027-03-01T09:00:10Z")
-      },
-    )
-    expect sale == refusal("the deadline has to be in the future")
+    sale = run_while_held("sell vase --opening 5 --until 2027-03-01T09:00:10Z", [("vase", 20s)])
+    expect sale.result == refusal("the deadline has to be in the future")
   })
 }
 
@@ -1505,47 +1488,12 @@ test "a sale warns of a private folder that's open to others, and refuses a plan
   })
 }
 
-// Holds a listing's lock for that long.
-fn hold(name: Str, time: Duration) {
-  _lock = lock_listing(name)
-  wait(time)
-}
-
-// Runs a command while each of the listings is held for its time. Returns its result, how long it
-// took, and when each result first appeared.
-fn run_while_held(
-  command: Str,
-  holds: [(Text, Duration)],
-) -> (CommandResult, Duration, Map<Text, Duration>) {
-  (_, outcome) = tasks.all(
-    () => tasks.map(holds, ((name, time)) => hold(name, time)),
-    () => {
-      wait(10ms)
-      started = Clock.monotonic()
-      process = start_command(command)
-      var written = Map<Text, Duration>()
-      loop {
-        ending = process.wait_for_exit(250ms)
-        time = Clock.monotonic() - started
-        for file in io.list_names(results_folder) catch io.Error { reason: :missing, .. } { [] } {
-          _ = written.get_or_insert(file.trim_suffix(".txt"), time)
-        }
-
-        exit_code = ending else continue
-        result = CommandResult { exit_code, stdout: process.stdout(), stderr: process.stderr() }
-        return (result, time, written)
-      }
-    },
-  )
-  outcome
-}
-
 test "close writes the free listings' results first, and then waits 30 seconds in all"
     with scenarios {
   with_tool(() => {
     for name in ["a", "b", "c", "d", "e"] { _ = sell_until(name, "09:10") }
     wait(1h)
-    (result, time, written) =
+    TimedRun { result, time, written } =
       run_while_held("close", [("a", 125s), ("b", 125s), ("c", 10s), ("d", 125s)])
     expect 30s <= time < 31s
     expect written.keys() == ["e", "c"] and written["e"] < 1s and written["c"] < 11s
@@ -1560,7 +1508,7 @@ test "a withdrawal waits 30 seconds in all, for its listing and then for the wai
     _ = sell_until("lamp", "10:00")
     _ = sell_until("vase", "11:00")
     _ = ok("bid ann lamp=50 vase=50")
-    (result, time, _) = run_while_held("withdraw vase", [("vase", 25s), ("lamp", 58s)])
+    TimedRun { result, time, .. } = run_while_held("withdraw vase", [("vase", 25s), ("lamp", 58s)])
     expect 30s <= time < 31s
     expect result == CommandResult { exit_code: 3, stderr: "lastbid: {busy("lamp")}" }
   })
@@ -1597,7 +1545,7 @@ test "whatever is held, a command waits 30 seconds at most and holds back no fre
       .map(name => (Text(name), 1s * (1 + rng.below(50))))
     with_tool(() => {
       set_up_holds()
-      (result, time, written) = run_while_held(command, holds)
+      TimedRun { result, time, written } = run_while_held(command, holds)
       expect time < 31s
       if result.exit_code == 3 { expect time >= 30s }
       for name in ["x", "y", "z"] {
@@ -1617,7 +1565,7 @@ test "short waits for many listings add up to no more than 30 seconds" with scen
     var holds = List<(Text, Duration)>()
     for index, name in io.list_names(listings_folder) { holds.push((name, 200ms * (index + 1))) }
 
-    (result, time, _) = run_while_held("show", holds)
+    TimedRun { result, time, .. } = run_while_held("show", holds)
     expect result.exit_code == 3 and 30s <= time < 31s
   })
 }
@@ -1784,7 +1732,7 @@ test "a sale goes on after 30 seconds, even if sales are still paused" with scen
   with_tool(() => {
     _ = sell_until("rug", "10:00")
     _pause = io.lock("{listings_folder}/")
-    (result, time, _) = run_while_held("sell lamp --opening 1 --for 1h", [])
+    TimedRun { result, time, .. } = run_timed("sell lamp --opening 1 --for 1h")
     expect result.exit_code == 0 and 30s <= time < 31s
   })
 }
@@ -2021,36 +1969,15 @@ test "receipts, histories and results agree with a plain model" (seed: u64) with
   })
 }
 
-fn saved_items(plain: Model) -> List<List<u8>> {
-  List.filled_by(plain.auctions.size, item => saved_listing("i{item}"))
-}
-
 // Longer than any bid in these tests takes on the simulated disk, if nothing holds it up.
 const bid_time = 500ms
-
-// Starts a bid while holding an item's lock. Returns the files as they were just before letting go.
-fn bid_past_lock(plain: Model, request: Request, item: Int) -> (List<List<u8>>, CommandResult) {
-  tasks.all(
-    () => {
-      _lock = lock_listing("i{item}")
-      wait(bid_time)
-      saved_items(plain)
-    },
-    () => {
-      wait(10ms)
-      started = Clock.monotonic()
-      result = run_command(command_for(request))
-      expect Clock.monotonic() - started < bid_time * 2  // So the lock was held for long enough.
-      result
-    },
-  )
-}
 
 test "a ripple waits for the lock of each listing that it changes" (seed: u64) with scenarios {
   set_time_limit(120s)
   with_tool(() => {
     var rng = random.new(seed), plain = sell_all(List.filled(9, 30))
     items = List.filled_by(9, item => item)
+    names = items.map(item => "i{item}")
     for _ in 0..75 {
       request = plain.random_change(edit rng)
       before = copy plain
@@ -2060,10 +1987,15 @@ test "a ripple waits for the lock of each listing that it changes" (seed: u64) w
       bid_on = items.filter(item => plain.auctions[item] != before.auctions[item])
       held = (if rng.below(2) == 0 { rng.choice(bid_on) } else { none }) else rng.below(9)
 
-      saved = saved_items(plain)
-      (saved_meanwhile, result) = bid_past_lock(plain, request, held)
-      expect receipt(result) == expected
-      if saved_items(plain)[held] != saved[held] { expect saved_meanwhile == saved }
+      saved = saved_listings(names)
+      (run, saved_meanwhile) = look_while_held(
+        command_for(request),
+        [(names[held], bid_time)],
+        () => saved_listings(names),
+      )
+      expect receipt(run.result) == expected
+      expect run.time < bid_time * 2  // So the lock was held for long enough.
+      if saved_listing(names[held]) != saved[held] { expect saved_meanwhile == [saved] }
     }
   })
 }
@@ -2074,22 +2006,13 @@ fn is_locked(item: Int) -> Bool {
   false
 }
 
-// Runs a command while one item is locked, and expects every other item's lock to be free a second
-// later, whether or not the command is still waiting.
-fn run_while_locked(command: Str, held: Int, item_count: Int) -> CommandResult {
-  (locked, result) = tasks.all(
-    () => {
-      _lock = lock_listing("i{held}")
-      wait(1s)
-      List.filled_by(item_count, item => item).filter(item => is_locked(item))
-    },
-    () => {
-      wait(10ms)
-      run_command(command)
-    },
-  )
-  expect locked == [held]
-  result
+// Runs a command while one of four items is held, and expects the others to be free a second later,
+// whether or not the command is still waiting.
+fn expect_others_free(command: Str, held: Int) -> CommandResult {
+  (run, locked) =
+    look_while_held(command, [("i{held}", 1s)], () => [0, 1, 2, 3].filter(item => is_locked(item)))
+  expect locked == [[held]]
+  run.result
 }
 
 test "a command that's kept waiting for one listing holds up no other" (seed: u64) with scenarios {
@@ -2098,14 +2021,14 @@ test "a command that's kept waiting for one listing holds up no other" (seed: u6
     var rng = random.new(seed), plain = sell_all(List.filled(4, 30))
     for _ in 0..12 {
       request = plain.random_change(edit rng)
-      expect receipt(run_while_locked(command_for(request), rng.below(4), 4))
+      expect receipt(expect_others_free(command_for(request), rng.below(4)))
         == expected_receipt(edit plain, request, 0)
       read = if rng.below(2) == 0 { "show" } else { "show i3 i0 i2" }
-      expect run_while_locked(read, rng.below(4), 4) == run_command(read)
+      expect expect_others_free(read, rng.below(4)) == run_command(read)
     }
 
     wait(1h)
-    expect run_while_locked("close", rng.below(4), 4) == CommandResult {}
+    expect expect_others_free("close", rng.below(4)) == CommandResult {}
     expect_results(plain, 60)
   })
 }

@@ -68,7 +68,7 @@ pub fn saved_listing(name: Str) -> List<u8> {
   read_file_bytes(listing_path(name)) else panic("it's listed")
 }
 
-pub fn saved_listings(names: [Str]) -> List<List<u8>> { names.map(name => saved_listing(name)) }
+pub fn saved_listings(names: [Text]) -> List<List<u8>> { names.map(name => saved_listing(name)) }
 
 pub fn overwrite_listing(name: Str, saved: [u8]) { write_file(listing_path(name), saved) }
 

@@ -1,8 +1,11 @@
 // Ways to get in a command's way.
+import io
 import sim
+import tasks
 import server/scenarios {
   CommandResult, HostProcess, move_clock, read_file_bytes, run_command, start_command, wait,
 }
+import ./helpers { lock_listing, results_folder }
 
 // More than the file operations of any command that's paused at each.
 const last_operation = 160
@@ -47,4 +50,55 @@ pub fn kill_after_commit(command: Str, entry: Str) {
   process = run_until_commit(command, entry)
   process.signal(:kill)
   expect process.wait_for_exit(1m) == 137
+}
+
+// Holds a listing's lock for that long.
+pub fn hold(name: Str, time: Duration) {
+  _lock = lock_listing(name)
+  wait(time)
+}
+
+// How a command ended, how long it took, and when each listing's result first appeared.
+pub data TimedRun { result: CommandResult, time: Duration, written: Map<Text, Duration> }
+
+// Runs a command while each of the listings is held for its time, from just before it starts.
+pub fn run_while_held(command: Str, holds: [(Text, Duration)]) -> TimedRun {
+  look_while_held(command, holds, () => true).0
+}
+
+// The same, but it also returns what `look` saw just before each listing was let go.
+pub fn look_while_held<T: Owned>(
+  command: Str,
+  holds: [(Text, Duration)],
+  look: concurrent fn() -> T,
+) -> (TimedRun, List<T>) {
+  (seen, run) = tasks.all(
+    () => tasks.map(holds, ((name, time)) => {
+      _lock = lock_listing(name)
+      wait(time)
+      look()
+    }),
+    () => {
+      wait(10ms)
+      run_timed(command)
+    },
+  )
+  (run, seen)
+}
+
+pub fn run_timed(command: Str) -> TimedRun {
+  started = Clock.monotonic()
+  process = start_command(command)
+  var written = Map<Text, Duration>()
+  loop {
+    ending = process.wait_for_exit(250ms)
+    time = Clock.monotonic() - started
+    for file in io.list_names(results_folder) catch io.Error { reason: :missing, .. } { [] } {
+      _ = written.get_or_insert(file.trim_suffix(".txt"), time)
+    }
+
+    exit_code = ending else continue
+    result = CommandResult { exit_code, stdout: process.stdout(), stderr: process.stderr() }
+    return TimedRun { result, time, written }
+  }
 }
