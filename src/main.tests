@@ -1,5 +1,4 @@
 // These tests run the real main on a simulated machine.
-import codec
 import file_details
 import io
 import random
@@ -22,7 +21,7 @@ import ./scenes/interruptions {
   run_while_held,
 }
 
-fn with_tool(scene: fn()) { scenarios.run(main, autostart: false, scene) }
+pub fn with_tool(scene: fn()) { scenarios.run(main, autostart: false, scene) }
 
 test "a listing is saved, shown, and closed once its time is up" with scenarios {
   with_tool(() => {
@@ -397,23 +396,6 @@ test "of two late raises at once, only one is accepted" with scenarios {
     results = simulate(only: [], () => tasks.map(raises, raise => run_command(raise)))
     expect results.count(result => result.exit_code == 0) == 1
     expect results.count(result => result.stderr.contains("already raised")) == 1
-  })
-}
-
-// A file from before late raises were recorded. It ends at 10:00, and Ann has raised to 21.
-const old_lamp = "87894b795232abd6acaecb56d267ee1e00a89b14a26806026243616e6e82"
-  + "73adf2d61934080100a103cc39ad428fc219e8031e9d64de1da164064361"
-  + "6e6e846c2d232f45b84bdd4019e8031b000e27071864826e4eca9919e803"
-  + "8335418fc245dd61446c616d7043616e6e00"
-
-test "a listing that an older program saved has its late raise unused" with scenarios {
-  with_tool(() => {
-    _ = sell_until("lamp", "10:00")
-    overwrite_listing("lamp", codec.from_hex(old_lamp) else panic("that's hex"))
-    wait(59m)
-    expect to_minutes(ok("bid ann lamp=22"))
-      == "accepted: ann leads lamp\nlamp: ann leads at 10.00, ends 2027-03-01T10:01\n"
-    expect run_command("bid ann lamp=23").stderr.contains("already raised")
   })
 }
 
@@ -1012,38 +994,6 @@ test "a late revision uses the same one raise as a bid does" with scenarios {
   })
 }
 
-// Files from before revisions. Ann bid 20 on each of a, b and c, and then lost a to Bo's 25.
-const old_a = "88894b7952996f32abd6acaecb56d267ee1e00844d84a0820e02006443616e6e8273adf2d619d007"
-  + "0042626f8273adf2d619c4090100a303cc39ad428fc219e8031ec6475254a2640643616e6e19d007"
-  + "1e9b4e5254a2640643616e6e1934081e9b4e5254a2640642626f846c2d232f45b84bdd4019e8031b"
-  + "000e27071864826e4eca991934088335418fc245dd61416142626f00"
-
-const old_b = "88894b7952996f32abd6acaecb56d267ee1e00844d84a0820e01006243616e6e8273adf2d619d007"
-  + "0000a103cc39ad428fc219e8031e9b4e5254a2640643616e6e846c2d232f45b84bdd4019e8031b00"
-  + "0e27071864826e4eca9919e8038335418fc245dd6341614162416343616e6e01"
-
-const old_c = "88894b7952996f32abd6acaecb56d267ee1e00844d84a0820e01006243616e6e8273adf2d619d007"
-  + "000060846c2d232f45b84bdd4019e8031b000e27071864e0"
-
-test "a group that an older program saved can be revised" with scenarios {
-  with_tool(() => {
-    for (name, saved) in [("a", old_a), ("b", old_b), ("c", old_c)] {
-      _ = sell_until(name, "10:00")
-      overwrite_listing(name, codec.from_hex(saved) else panic("that's hex"))
-    }
-
-    expect ok("revise ann b c a=30") == """
-      revised: ann leads b
-      b: ann leads at 10.00, ends 2099-06-04T17:00:00.000Z
-        then c: no bids, opens at 10.00, ends 2099-06-04T17:00:00.000Z
-        then a: bo leads at 21.00, ends 2099-06-04T17:00:00.000Z
-
-      """
-    for name in ["b", "c"] { _ = ok("bid cy {name}=50") }
-    expect ok("mine ann").starts_with("a: ann leads at 26.00")
-  })
-}
-
 test "whatever fails, a revision happens completely or not at all" with scenarios {
   set_time_limit(120s)
   with_tool(() => {
@@ -1282,40 +1232,6 @@ test "a withdrawal that can't get a lock gives up, and changes nothing" with sce
     }
 
     expect ok("show") == before
-  })
-}
-
-// Files from before withdrawals. Ann leads lamp and waits for vase, which both end at 10:00, and
-// for rug, which ends at 10:01.
-const earlier_lamp = "88894b7952996f32abd6acaecb56d267ee1e00a89b14a2680601006243616e6e8273adf2d6"
-  + "19d0070000a103cc39ad428fc219e8031e1ed5e4a1a2640643616e6e846c2d232f45b84bdd4019e8"
-  + "031b000e27071864826e4eca9919e8038335418fc245dd63446c616d704476617365437275674361"
-  + "6e6e00"
-
-const earlier_vase = "88894b7952996f32abd6acaecb56d267ee1e00a89b14a2680601006243616e6e8273adf2d6"
-  + "19d007000060846c2d232f45b84bdd4019e8031b000e27071864e0"
-
-const earlier_rug = "88894b7952996f32abd6acaecb56d267ee1e002f2f18a2680601006243616e6e8273adf2d619"
-  + "d007000060846c2d232f45b84bdd4019e8031b000e27071864e0"
-
-test "a listing that an older program saved can be withdrawn, unless it may be a like waiting item"
-    with scenarios {
-  with_tool(() => {
-    for (name, saved) in [("lamp", earlier_lamp), ("vase", earlier_vase), ("rug", earlier_rug)] {
-      _ = sell_until(name, "10:00")
-      overwrite_listing(name, codec.from_hex(saved) else panic("that's hex"))
-    }
-
-    expect run_command("withdraw vase") == refusal(kept_open("vase"))
-    if each(false, true) {
-      wait(59m + 30s)
-      expect run_command("withdraw rug") == refusal(kept_open("rug"))
-    } else {
-      expect ok("withdraw rug") == "rug: withdrawn\n"
-    }
-
-    _ = ok("revise ann lamp")
-    expect ok("withdraw vase") == "vase: withdrawn\n"
   })
 }
 
