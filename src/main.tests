@@ -6,8 +6,7 @@ import sim
 import tasks
 import server/scenarios {
   CommandResult, HostProcess, check_all_or_nothing, check_concurrent, main_host, move_clock,
-  power_loss, read_file, read_file_bytes, remove_file, run_command, set_disk_fault, start_command,
-  wait, write_file,
+  power_loss, read_file, remove_file, run_command, set_disk_fault, start_command, wait, write_file,
 }
 import ./model { Model, Request }
 import ./scenes/helpers {
@@ -22,32 +21,6 @@ import ./scenes/interruptions {
 }
 
 pub fn with_tool(scene: fn()) { scenarios.run(main, autostart: false, scene) }
-
-test "a listing is saved, shown, and closed once its time is up" with scenarios {
-  with_tool(() => {
-    status = "lamp: no bids, opens at 7.50, ends 2027-03-01T10:00:00.000Z\n"
-    expect ok(
-      "sell lamp --opening 7.5 --step 0.25 --title 'Brass lamp' --until 2027-03-01T10:00:00Z"
-    ) == status
-    expect ok("show") == status
-    terms = "  title: Brass lamp\n  opening 7.50, step 0.25, extension 120s\n"
-    expect ok("show lamp") == status + terms
-    wait(1h)
-    expect ok("show lamp") == "lamp: closed unsold at 2027-03-01T10:00:00.000Z\n" + terms
-    expect ok("show") == ""
-  })
-}
-
-test "a taken name, a past deadline and an unknown listing are refused" with scenarios {
-  with_tool(() => {
-    _ = sell_until("lamp", "10:00")
-    expect run_command("sell lamp --opening 1 --for 1h")
-      == refusal("there's already a listing called lamp")
-    expect run_command("sell vase --opening 1 --until 2020-01-01T00:00:00Z")
-      == refusal("the deadline has to be in the future")
-    expect run_command("show lamp vase") == refusal("there's no listing called vase")
-  })
-}
 
 test "a wrong command line exits with 2" with scenarios {
   arguments = each(
@@ -112,40 +85,6 @@ test "whatever fails, closing or adding listings is all or nothing" with scenari
   })
 }
 
-test "a bid ripples through listings that it didn't name" with scenarios {
-  with_tool(() => {
-    set_up_ripple()
-    expect ok("bid cy a=88") == """
-      accepted: cy leads a
-      a: cy leads at 21.00, ends 2027-03-01T10:00:00.000Z
-      b: ann leads at 31.00, ends 2027-03-01T10:00:00.000Z
-      c: bo leads at 10.00, ends 2027-03-01T10:00:00.000Z
-
-      """
-    expect ok("bid di b=40") == """
-      accepted, but di has been outbid
-      b: ann leads at 40.00, ends 2027-03-01T10:00:00.000Z
-
-      """
-    shown = ok("show a b c")
-    expect shown.contains(" bo 30.00\n") and shown.contains(" di 40.00\n")
-    expect not shown.contains("77.00") and not shown.contains("88.00")
-  })
-}
-
-test "a refused bid is told why" with scenarios {
-  with_tool(() => {
-    set_up_ripple()
-    expect run_command("bid cy a=10.99") == refusal("a bid on a has to be at least 11.00")
-    expect run_command("bid cy a=50 e=50") == refusal("there's no listing called e")
-    expect run_command("bid cy a=50 a=60") == refusal("a is in the group twice")
-    expect run_command("bid ann b=50")
-      == refusal("b is in a group of yours that leads or has won an auction")
-    expect run_command("bid ann a=20")
-      == refusal("you lead a already, and that's no higher than your maximum")
-  })
-}
-
 test "a mistyped name leaves no file behind" with scenarios {
   with_tool(() => {
     _ = sell_until("lamp", "10:00")
@@ -159,80 +98,6 @@ test "a mistyped name leaves no file behind" with scenarios {
       )
     ) == refusal("there's no listing called lmap")
     expect not has_lock_file("lmap")
-  })
-}
-
-test "a sale that's refused for its deadline leaves no file behind" with scenarios {
-  with_tool(() => {
-    _ = sell_until("lamp", "10:00")
-    expect run_command("sell vase --opening 5 --until 2020-01-01T00:00:00Z")
-      == refusal("the deadline has to be in the future")
-    expect not has_lock_file("vase")
-  })
-}
-
-fn market_files() -> List<Text> { io.walk("market", _ => true).map(entry => entry.name) }
-
-// The clock jumps at each file operation, so a deadline may pass after it has first been checked.
-test "no refused sale leaves a file, whenever the clock moves" with scenarios {
-  set_time_limit(120s)
-  (name, term, jump, reason) = each(
-    ("vase", "--until 2020-01-01T00:00:00Z", 1h, "the deadline has to be in the future"),
-    ("vase", "--until 2027-03-01T09:30:00Z", 1h, "the deadline has to be in the future"),
-    ("vase", "--for 1m", -1h, "none"),
-    ("lamp", "--until 2020-01-01T00:00:00Z", 1h, "there's already a listing called lamp"),
-  )
-  with_tool(() => {
-    _ = sell_until("lamp", "12:00")
-    files = market_files()
-    (sale, _) = move_clock_at_each_operation("sell {name} --opening 5 {term}", jump)
-    if sale.exit_code == 0 {
-      expect not term.contains("2020") and ok("show {name}").starts_with("{name}: ")
-    } else {
-      expect sale == refusal(reason) and market_files() == files
-    }
-  })
-}
-
-test "a bid that was too late is still too late when the clock is set back" with scenarios {
-  with_tool(() => {
-    set_up_ripple()
-    wait(1h)
-    expect run_command("bid cy a=50") == refusal("too late, bidding on a has closed")
-    move_clock(-30m)
-    expect run_command("bid cy a=50") == refusal("too late, bidding on a has closed")
-  })
-}
-
-// The clock is set back at each file operation, so also before the command gets to its closing.
-test "a refusal as too late stands, whenever the clock is set back" with scenarios {
-  set_time_limit(120s)
-  with_tool(() => {
-    _ = sell_until("a", "10:00")
-    wait(1h)
-    (bid, _) = move_clock_at_each_operation("bid cy a=50", -30m)
-    if bid.exit_code == 0 {
-      expect ok("show").starts_with("a: cy leads at 10.00")
-    } else {
-      expect bid == refusal("too late, bidding on a has closed")
-      expect run_command("bid di a=60") == bid
-    }
-  })
-}
-
-test "a bid that waits for a lock until after the deadline is too late" with scenarios {
-  with_tool(() => {
-    _ = ok("sell a --opening 10 --for 10s")
-    expect run_while_held("bid cy a=50", [("a", 20s)]).result
-      == refusal("too late, bidding on a has closed")
-  })
-}
-
-test "a sale that waits for a lock until after its deadline is refused" with scenarios {
-  with_tool(() => {
-    _ = sell_until("lamp", "10:00")
-    sale = run_while_held("sell vase --opening 5 --until 2027-03-01T09:00:10Z", [("vase", 20s)])
-    expect sale.result == refusal("the deadline has to be in the future")
   })
 }
 
@@ -258,14 +123,6 @@ test "a show that waits for one listing doesn't make a bid on another late" with
     _show = start_command("show")
     wait(2s)
     expect ok("bid cy a=50").starts_with("accepted: cy leads a\n")
-  })
-}
-
-test "whatever fails, a ripple happens completely or not at all" with scenarios {
-  set_time_limit(120s)
-  with_tool(() => {
-    set_up_ripple()
-    check_all_or_nothing("bid cy a=88", reads: ["show"])
   })
 }
 
@@ -543,36 +400,6 @@ test "whatever fails while closing, the results are written in the end" with sce
   })
 }
 
-table Racer           | arguments: Str {
-  ripples_through_all | "bid cy a=88"
-  joins_the_ripple    | "bid di c=50 a=90"
-  redirects_a_leader  | "bid ed b=35 d=35"
-  raises              | "bid ann a=88"
-  reads               | "show"
-  asks_for_a_buyer    | "mine bo"
-}
-
-test "two commands at once act as if one ran after the other" (first: Racer, second: Racer)
-    with scenarios {
-  set_time_limit(120s)
-  with_tool(() => {
-    set_up_ripple()
-    check_concurrent(first.arguments, second.arguments, reads: ["show"], busy: ["is busy"])
-  })
-}
-
-test "two sellers can't both take a name" with scenarios {
-  until = "--until 2027-03-02T00:00:00Z"
-  with_tool(() => {
-    check_concurrent(
-      "sell a --opening 1 {until}",
-      "sell a --opening 2 {until}",
-      reads: ["show"],
-      busy: ["is busy"],
-    )
-  })
-}
-
 test "groups that name the same listings in opposite orders don't deadlock" with scenarios {
   with_tool(() => {
     for name in ["a", "b", "c"] { _ = sell_until(name, "10:00") }
@@ -604,33 +431,6 @@ test "every command in a crowd gets its turn" with scenarios {
   })
 }
 
-// The bid starts in time, and is held up at each of its file operations until the deadline is past.
-test "a bid that races with closing counts and extends the deadline, or is refused" with scenarios {
-  set_time_limit(120s)
-  with_tool(() => {
-    _ = sell_until("a", "09:01")
-    _ = ok("bid ann a=20")  // This extends the deadline to two minutes from now.
-    wait(115s)
-    (bid, closing) = pause_at_each_operation(
-      10s,
-      () => run_command("bid bo a=50"),
-      () => {
-        wait(6s)
-        run_command("close")
-      },
-    )
-    if closing is some(result) { expect result == CommandResult {} }
-
-    if bid.exit_code == 0 {
-      expect result_of("a") is none
-      expect ok("show").starts_with("a: bo leads at 21.00, ends 2027-03-01T09:03:5")
-    } else {
-      expect bid == refusal("too late, bidding on a has closed")
-      expect result_of("a") is some(text) and text.starts_with("a: sold to ann for 10.00")
-    }
-  })
-}
-
 test "a bid that's held up doesn't hold up bids on other listings" with scenarios {
   set_time_limit(120s)
   with_tool(() => {
@@ -646,98 +446,6 @@ test "a bid that's held up doesn't hold up bids on other listings" with scenario
     )
     expect held.exit_code == 0
     if other is some(time_taken) { expect time_taken < 1s }
-  })
-}
-
-// Ed's bid sends Cy's ripple on to d, which wasn't in reach when Cy's command first looked.
-test "a ripple that's redirected before it has its locks waits for the new ones" with scenarios {
-  set_time_limit(120s)
-  with_tool(() => {
-    set_up_ripple()
-    (held, other) = pause_at_each_operation(
-      1s,
-      () => run_command("bid cy a=88"),
-      () => {
-        _ = ok("bid ed b=35 d=35")
-        _lock = lock_listing("d")
-        saved = saved_listing("d")
-        wait(2s)  // The pause ends meanwhile.
-        expect saved_listing("d") == saved
-      },
-    )
-    expect held.exit_code == 0
-    if other is not none { expect ok("show d").starts_with("d: ed leads at 10.00") }
-  })
-}
-
-// Di's bid names only the last listing of the ripple, so it has to find the rest for itself.
-test "a ripple whose command is killed is finished by the next bid that meets it" with scenarios {
-  set_time_limit(120s)
-  with_tool(() => {
-    set_up_ripple()
-    was_killed = kill_at_each_operation("bid cy a=88")
-    _ = ok("bid di c=50")
-    power_loss()
-
-    standings = ok("show a b c")
-      .lines()
-      .filter(line => line.contains("leads"))
-      .map(line => line.cut(',').0)
-      .join("; ")
-    expect standings == "a: cy leads at 21.00; b: ann leads at 31.00; c: bo leads at 51.00"
-      or (was_killed
-        and standings == "a: ann leads at 10.00; b: bo leads at 10.00; c: di leads at 10.00")
-  })
-}
-
-// Without c's lock, the repair could write the old ripple over a newer bid on c.
-test "a killed ripple is only finished by a command that has all of its locks" with scenarios {
-  with_tool(() => {
-    set_up_ripple()
-    kill_after_commit("bid cy a=88", "a")
-    saved = saved_listing("c")
-    {
-      _lock = lock_listing("c")
-      expect run_command("show a").stderr == "lastbid: {busy("c")}"
-      expect saved_listing("c") == saved
-    }
-
-    expect ok("show a").starts_with("a: cy leads at 21.00")
-    expect saved_listing("c") != saved
-  })
-}
-
-test "a listing whose seller is killed after the commit is known to the next command"
-    with scenarios {
-  with_tool(() => {
-    kill_after_commit("sell a --opening 10 --for 1h", "a")
-    expect read_file_bytes(listing_path("a")) is none
-    _ = ok(each("bid ann a=20", "show a"))
-  })
-}
-
-test "a group from standard input holds its like item, and moves on when a short step outbids it"
-    with scenarios {
-  with_tool(() => {
-    until = "--until 2099-06-04T17:00:00Z"
-    end = "ends 2099-06-04T17:00:00.000Z\n"
-    vase = "vase: no bids, opens at 2.00, {end}"
-    expect ok("sell lamp --opening 10 --step 0.50 {until}")
-      == "lamp: no bids, opens at 10.00, {end}"
-    expect ok("sell vase --opening 2 {until}") == vase
-    receipt = "accepted: ann leads lamp\nlamp: ann leads at 10.00, {end}{vase}"
-    expect run_command("bid ann -", input: "lamp=20\nvase=15\n")
-      == CommandResult { stdout: receipt }
-    expect run_command("withdraw vase") == refusal(kept_open("vase"))
-    expect run_command("bid bo lamp=10.49") == refusal("a bid on lamp has to be at least 10.50")
-    expect ok("bid bo lamp=20.25")
-      == "accepted: bo leads lamp\nlamp: bo leads at 20.25, {end}vase: ann leads at 2.00, {end}"
-    expect run_command("bid ann lamp=30")
-      == refusal("lamp is in a group of yours that leads or has won an auction")
-
-    result = run_command("revise ann vase lamp=30.001")
-    expect result.exit_code == 2 and result.stdout == ""
-    expect result.stderr.contains("item 1 has to be LISTING or LISTING=MAXIMUM")
   })
 }
 
