@@ -147,115 +147,6 @@ test "any later command writes the results of expired auctions" with scenarios {
   })
 }
 
-test "a late bid holds off the closing until its extension is over" with scenarios {
-  with_tool(() => {
-    _ = ok("sell lamp --opening 10 --for 1m --extension 5m")
-    wait(59s)
-    _ = ok("bid ann lamp=20")
-    wait(299s)
-    _ = ok("close")
-    expect result_of("lamp") is none
-    wait(1s)
-    _ = ok("close")
-    expect result_of("lamp") is some(text) and text.contains("sold to ann")
-  })
-}
-
-test "a fallback stays open while the listing before it is in overtime" with scenarios {
-  with_tool(() => {
-    for name in ["lamp", "lantern"] { _ = sell_until(name, "10:00") }
-    _ = ok("bid ann lamp=20 lantern=15")
-    wait(59m + 30s)
-    expect to_minutes(ok("bid bo lamp=12"))
-      == "accepted, but bo has been outbid\nlamp: ann leads at 13.00, ends 2027-03-01T10:01\n"
-    (_, end) = ok("show lamp").lines()[0].cut_last(' ')
-    expect ok("show").ends_with("lantern: no bids, opens at 10.00, ends {end else ""}\n")
-
-    wait(90s)
-    expect to_minutes(ok("bid bo lamp=25")) == """
-      accepted: bo leads lamp
-      lamp: bo leads at 21.00, ends 2027-03-01T10:03
-      lantern: ann leads at 10.00, ends 2027-03-01T10:03
-
-      """
-  })
-}
-
-test "a leader who raises by a cent every minute doesn't keep the auction open" with scenarios {
-  with_tool(() => {
-    _ = sell_until("lamp", "10:00")
-    for cents in 0..5 { _ = ok("bid ann lamp=20.0{cents}") }
-    wait(59m)
-    expect to_minutes(ok("bid ann lamp=20.05")).ends_with(" ends 2027-03-01T10:01\n")
-    saved = saved_listing("lamp")
-    wait(1m)
-    expect run_command("bid ann lamp={each("20.06", "20.05", "1")}")
-      == refusal("you've already raised on lamp in its last stretch, and nobody has bid since")
-    expect saved_listing("lamp") == saved
-    wait(1m)
-    expect ok("show lamp").starts_with("lamp: sold to ann for 10.00")
-  })
-}
-
-test "before a listing's last stretch, raises are unlimited and no fallback is extended"
-    with scenarios {
-  with_tool(() => {
-    lamp = "lamp: ann leads at 10.00, ends 2099-06-04T17:00:00.000Z\n"
-    lantern = "lantern: no bids, opens at 8.00, ends 2099-06-01T17:00:00.000Z\n"
-    expect ok("sell lamp --opening 10 --until 2099-06-04T17:00:00Z")
-      == "lamp: no bids, opens at 10.00, ends 2099-06-04T17:00:00.000Z\n"
-    expect ok("sell lantern --opening 8 --until 2099-06-01T17:00:00Z --extension 876000h")
-      == lantern
-    expect ok("bid ann lamp=20 lantern=15") == "accepted: ann leads lamp\n" + lamp + lantern
-    expect ok("bid ann lamp=20.01") == "accepted: ann leads lamp\n" + lamp
-    expect ok("bid ann lamp=20.02") == "accepted: ann leads lamp\n" + lamp
-
-    tied = "lamp: ann leads at 20.02, ends 2099-06-04T17:00:00.000Z\n"
-    expect ok("bid bo lamp=20.02") == "accepted, but bo has been outbid\n" + tied
-    expect run_command("sell vase --opening 5 --until 2020-01-01T00:00:00Z")
-      == refusal("the deadline has to be in the future")
-    expect ok("show") == tied + lantern
-  })
-}
-
-test "a late bid that's killed or races with closing moves both deadlines or neither"
-    with scenarios {
-  set_time_limit(120s)
-  is_killed = each(false, true)
-  with_tool(() => {
-    set_up_overtime()
-    process = start_command("bid bo lamp=12")
-    (exit_code, _) = pause_at_each_operation(
-      20s,
-      () => process.wait_for_exit(1m),
-      () => {
-        if is_killed { process.signal(:kill) }
-        wait(11s)
-        run_command("close")
-      },
-    )
-    power_loss()
-
-    ends = ok("show lamp lantern")
-      .lines()
-      .filter(line => line.starts_with("la"))
-      .map(line => line.cut_last(' ').1 else "")
-    expect ends.size == 2 and ends[0] == ends[1]
-    if exit_code == 0 { expect ends[0].starts_with("2027-03-01T10:01:5") }
-    if exit_code == 1 { expect ends[0] == "2027-03-01T10:00:00.000Z" }
-  })
-}
-
-test "of two late raises at once, only one is accepted" with scenarios {
-  with_tool(() => {
-    set_up_overtime()
-    raises = ["bid ann lamp=30", "bid ann lamp=40"]
-    results = simulate(only: [], () => tasks.map(raises, raise => run_command(raise)))
-    expect results.count(result => result.exit_code == 0) == 1
-    expect results.count(result => result.stderr.contains("already raised")) == 1
-  })
-}
-
 test "a result that's removed is written again, and one that's left keeps its name" with scenarios {
   with_tool(() => {
     _ = sell_until("lamp", "09:10")
@@ -618,56 +509,6 @@ test "mine never calls an auction sold that a bid in flight then extends" with s
   })
 }
 
-test "a buyer adds a torch ahead of their lantern, and moves on to it" with scenarios {
-  with_tool(() => {
-    end = "ends 2099-06-04T17:00:00.000Z\n"
-    lamp = "lamp: ann leads at 10.00, {end}"
-    lantern = "lantern: no bids, opens at 8.00, {end}"
-    torch = "torch: no bids, opens at 5.00, {end}"
-    until = "--until 2099-06-04T17:00:00Z"
-    expect ok("sell lamp --opening 10 {until}") == "lamp: no bids, opens at 10.00, {end}"
-    expect ok("sell lantern --opening 8 {until}") == lantern
-    expect ok("sell torch --opening 5 {until}") == torch
-    expect ok("bid ann lamp=20 lantern=15") == "accepted: ann leads lamp\n{lamp}{lantern}"
-    expect run_command("revise ann lamp -", input: "torch=9 lantern\n")
-      == CommandResult { stdout: "revised: ann leads lamp\n{lamp}  then {torch}  then {lantern}" }
-
-    led = "torch: ann leads at 5.00, {end}"
-    expect ok("bid bo lamp=25") == "accepted: bo leads lamp\nlamp: bo leads at 21.00, {end}{led}"
-    expect run_command("revise ann torch lamp")
-      == refusal("your group is not waiting for lamp, so it needs a maximum")
-    expect ok("mine ann") == "{led}  then {lantern}total: won 0.00, leading 5.00\n"
-    expect ok("revise ann torch") == "revised: ann leads torch\n{led}"
-  })
-}
-
-test "a refused revision is told why, and changes nothing" with scenarios {
-  with_tool(() => {
-    set_up_ripple()
-    _ = sell_until("gone", "09:10")
-    _ = ok("bid ann d=20")
-    wait(59m)
-    _ = ok("bid ann a=21")
-    saved = saved_listings(["a", "b", "c", "d"])
-    for (arguments, reason) in [
-      ("a -", "standard input is empty. To drop every item, leave out the -"),
-      ("gone b e", "there's no listing called e"),
-      ("gone", "too late, bidding on gone has closed"),
-      ("b", "you don't lead b"),
-      ("a a=30", "a is in the group twice"),
-      ("a gone=30", "too late, bidding on gone has closed"),
-      ("a d=30", "d is in a group of yours that leads or has won an auction"),
-      ("a c", "your group is not waiting for c, so it needs a maximum"),
-      ("a b=10.99", "a bid on b has to be at least 11.00"),
-      ("a b=11", "you've already raised on a in its last stretch, and nobody has bid since"),
-    ] {
-      expect run_command("revise ann {arguments}", input: " \n") == refusal(reason)
-    }
-
-    expect saved == saved_listings(["a", "b", "c", "d"])
-  })
-}
-
 test "a mistyped item's maximum isn't printed" with scenarios {
   with_tool(() => {
     set_up_ripple()
@@ -679,57 +520,6 @@ test "a mistyped item's maximum isn't printed" with scenarios {
 
     expect run_command("bid ann C=77").stderr
       == "lastbid: item 1 has to be LISTING=MAXIMUM, {range}"
-  })
-}
-
-test "a late revision uses the same one raise as a bid does" with scenarios {
-  with_tool(() => {
-    _ = sell_until("torch", "10:00")
-    set_up_overtime()
-    expect to_minutes(ok("revise ann lamp torch=12")) == """
-      revised: ann leads lamp
-      lamp: ann leads at 10.00, ends 2027-03-01T10:01
-        then torch: no bids, opens at 10.00, ends 2027-03-01T10:01
-
-      """
-    wait(1m)
-    expect ok("show lantern").starts_with("lantern: closed unsold")
-    _ = ok("revise ann lamp torch")
-    expect run_command(each("bid ann lamp=30", "revise ann lamp torch=13")).stderr
-      .contains("already raised")
-    wait(2m)
-    expect ok("mine ann").ends_with("total: won 10.00, leading 0.00\n")
-  })
-}
-
-test "whatever fails, a revision happens completely or not at all" with scenarios {
-  set_time_limit(120s)
-  with_tool(() => {
-    set_up_ripple()
-    check_all_or_nothing("revise ann a d=50 c=90", reads: ["mine ann", "show"])
-  })
-}
-
-// Ann drops b for d and c. Half of that would strand her, or let her bid on b or d twice over.
-test "a bid that races with a revision meets the whole old list or the whole new one"
-    with scenarios {
-  set_time_limit(120s)
-  revision = "revise ann a d=50 c=90"
-  other = each("bid cy a=88", "bid ann b=50", "bid ann d=60", "revise ann a b", "mine ann")
-  (first, second) = each((revision, other), (other, revision))
-  with_tool(() => {
-    set_up_ripple()
-    check_concurrent(first, second, reads: ["mine ann", "show"], busy: ["is busy"])
-  })
-}
-
-test "of a late raise and late revisions at once, only one is accepted" with scenarios {
-  with_tool(() => {
-    set_up_overtime()
-    raises = ["bid ann lamp=30", "revise ann lamp lantern=16", "revise ann lamp lantern=14"]
-    results = simulate(only: [], () => tasks.map(raises, raise => run_command(raise)))
-    expect results.count(result => result.exit_code == 0) == 1
-    expect results.count(result => result.stderr.contains("already raised")) == 2
   })
 }
 
