@@ -5,19 +5,18 @@ import random
 import sim
 import tasks
 import server/scenarios {
-  CommandResult, HostProcess, check_all_or_nothing, check_concurrent, main_host, move_clock,
-  power_loss, read_file, remove_file, run_command, set_disk_fault, start_command, wait, write_file,
+  CommandResult, HostProcess, move_clock, read_file, remove_file, run_command, set_disk_fault,
+  start_command, wait, write_file,
 }
 import ./model { Model, Request }
 import ./scenes/helpers {
-  busy, damaged, has_lock_file, journal_folder, kept_open, listing_path, listings_folder,
-  lock_listing, ok, overwrite_listing, refusal, result_of, results_folder, saved_listing,
-  saved_listings, sell_many, sell_until, set_up_overtime, set_up_ripple, to_minutes,
+  busy, damaged, has_lock_file, listing_path, listings_folder, lock_listing, ok, overwrite_listing,
+  refusal, result_of, results_folder, saved_listing, saved_listings, sell_many, sell_until,
+  set_up_overtime, set_up_ripple, set_up_waiting, to_minutes,
 }
 import ./scenes/interruptions {
-  TimedRun, hold, kill_after_commit, kill_at_each_operation, look_while_held,
-  move_clock_at_each_operation, pause_at_each_operation, run_timed, run_until_commit,
-  run_while_held,
+  TimedRun, hold, kill_after_commit, look_while_held, pause_at_each_operation, run_timed,
+  run_until_commit, run_while_held,
 }
 
 pub fn with_tool(scene: fn()) { scenarios.run(main, autostart: false, scene) }
@@ -74,17 +73,6 @@ test "a damaged listing is reported, and isn't replaced" with scenarios {
   })
 }
 
-test "whatever fails, closing or adding listings is all or nothing" with scenarios {
-  set_time_limit(120s)
-  command = each("show", "sell rug --opening 1 --until 2027-03-02T00:00:00Z")
-  with_tool(() => {
-    _ = sell_until("lamp", "09:10")
-    _ = sell_until("vase", "09:10")
-    wait(15m)
-    check_all_or_nothing(command, reads: ["show", "show lamp vase"])
-  })
-}
-
 test "a mistyped name leaves no file behind" with scenarios {
   with_tool(() => {
     _ = sell_until("lamp", "10:00")
@@ -126,41 +114,6 @@ test "a show that waits for one listing doesn't make a bid on another late" with
   })
 }
 
-test "any later command writes the results of expired auctions" with scenarios {
-  command = each("close", "show", "show rug", "mine cy", "bid cy rug=50", "bid cy nothing=50")
-  with_tool(() => {
-    set_up_ripple()
-    _ = sell_until("rug", "12:00")
-    _ = ok("bid cy a=15")
-    expect result_of("a") is none
-    wait(1h)
-    expect run_command(command).exit_code == if command.contains("nothing") { 1 } else { 0 }
-
-    result = result_of("a") else ""
-    lines = result.lines()
-    expect lines[0] == "a: sold to ann for 16.00 at 2027-03-01T10:00:00.000Z"
-    expect lines[2..].map(line => line.trim().cut(' ').1 else "")
-      == ["ann 10.00", "cy 15.00", "ann 16.00"]
-    expect result == ok("show a")
-    expect result_of("c") == ok("show c")
-    expect result_of("rug") is none
-  })
-}
-
-test "a result that's removed is written again, and one that's left keeps its name" with scenarios {
-  with_tool(() => {
-    _ = sell_until("lamp", "09:10")
-    wait(1h)
-    result = ok("show lamp")
-    remove_file("market/results/lamp.txt")
-    _ = ok("close")
-    expect result_of("lamp") == result
-    remove_file(listing_path("lamp"))
-    expect run_command("sell lamp --opening 1 --for 1h")
-      == refusal("there's already a listing called lamp")
-  })
-}
-
 test "a damaged listing doesn't keep the others from closing" with scenarios {
   with_tool(() => {
     set_up_ripple()
@@ -170,124 +123,6 @@ test "a damaged listing doesn't keep the others from closing" with scenarios {
       == CommandResult { exit_code: 3, stderr: "lastbid: couldn't close a: {damaged("a")}" }
 
     expect result_of("b") is not none
-  })
-}
-
-test "a change that can't be finished is reported once, and finished when it can be"
-    with scenarios {
-  with_tool(() => {
-    _ = sell_until("rug", "12:00")
-    sell_many(20)
-    wait(1h)
-    file_details.chmod(listings_folder, 0o500)
-    expect run_command("show").exit_code == 0
-
-    result = run_command("show rug")
-    expect result.exit_code == 0 and result.stderr.lines().size == 1
-    expect run_command("close") == CommandResult { exit_code: 3, stderr: result.stderr }
-
-    file_details.chmod(listings_folder, 0o700)
-    expect ok("show rug") == result.stdout
-    expect io.list_names(results_folder).size == 20
-    expect io.list_names(journal_folder).is_empty()
-  })
-}
-
-// Each of these keeps a change from being finished, at a different step.
-type Obstacle = unwritable_listings | unwritable_journal | unwritable_results | held_lock
-
-// Runs a command against the obstacle. Returns its result and how often it wrote or synced.
-fn run_against(obstacle: Obstacle, command: Str) -> (CommandResult, Int) {
-  folders: List<Path> = match obstacle {
-    :unwritable_listings => [listings_folder]
-    :unwritable_journal => [journal_folder]
-    :unwritable_results => [listings_folder, results_folder]
-    :held_lock => []
-  }
-
-  _lock = if obstacle is :held_lock { some(lock_listing("i1")) } else { none }
-  for folder in folders { file_details.chmod(folder, 0o500) }
-  changes = main_host().edit_disk(disk => disk.changes_tried)
-  result = run_command(command)
-  tried = main_host().edit_disk(disk => disk.changes_tried) - changes
-  for folder in folders { file_details.chmod(folder, 0o700) }
-  (result, tried)
-}
-
-// Commits the closing of the listings from `sell_many` as one change, and leaves that unfinished.
-fn leave_closing_unfinished(count: Int) {
-  io.make_folders(results_folder)
-  names = List.filled_by(count, item => "i{item}").join(" ")
-  expect run_against(:unwritable_listings, "show {names}").0.exit_code == 0
-}
-
-// Both sizes are more than a batch. A change that fits in one is locked with one sync fewer.
-test "an unfinished change costs no more tries or errors for having more listings" with scenarios {
-  set_time_limit(120s)
-  obstacle = each(Obstacle.all)
-  command = each("close", "show rug", "show i0", "bid ann i0=20")
-  var costs = List<(Int, Int)>()
-  for count in [130, 260] {
-    with_tool(() => {
-      _ = sell_until("rug", "12:00")
-      sell_many(count)
-      wait(1h)
-      leave_closing_unfinished(count)
-      (result, tried) = run_against(obstacle, command)
-      expect result.exit_code == if command == "show rug" { 0 } else { 3 }
-      expect result.stderr.lines().size <= 2
-      costs.push((tried, result.stderr.lines().size))
-
-      _ = ok("show rug")
-      expect io.list_names(results_folder).size == count
-      expect io.list_names(journal_folder).is_empty()
-    })
-  }
-
-  expect costs[0] == costs[1]
-}
-
-// The other auctions' names fall among the change's, so that they share its batches.
-test "other auctions close together, around an unfinished change" with scenarios {
-  set_time_limit(120s)
-  obstacle: Obstacle = each(:unwritable_listings, :unwritable_results, :held_lock)
-  with_tool(() => {
-    others = List.filled_by(10, item => "i{item}-other")
-    for name in others { _ = sell_until(name, "11:00") }
-    sell_many(20)
-    wait(1h)
-    leave_closing_unfinished(20)
-    wait(1h)
-    (result, _) = run_against(obstacle, "close")
-    expect result.exit_code == 3 and result.stderr.lines().size <= 3
-    if obstacle is not :unwritable_results {
-      expect io.list_names(results_folder) == others.map(name => "{name}.txt")
-    }
-
-    expect ok("close") == "" and io.list_names(results_folder).size == 30
-  })
-}
-
-// The change is committed at any point in the other command, even after its look at the journal.
-test "a change that's left unfinished during another command is reported once" with scenarios {
-  set_time_limit(120s)
-  with_tool(() => {
-    sell_many(6)
-    wait(1h)
-    file_details.chmod(listings_folder, 0o500)
-    (closing, shown) =
-      pause_at_each_operation(1s, () => run_command("close"), () => run_command("show"))
-    expect closing.stderr.lines().size == 1
-    if shown is some(result) { expect result.stderr.lines().size <= 2 }
-  })
-}
-
-test "whatever fails while closing, the results are written in the end" with scenarios {
-  set_time_limit(120s)
-  with_tool(() => {
-    set_up_ripple()
-    wait(1h)
-    check_all_or_nothing("close", reads: ["show a b"])
   })
 }
 
@@ -540,103 +375,6 @@ test "mine is one picture, though the group is revised as it looks" with scenari
   )
 }
 
-test "a seller withdraws a vase that has no bids, but not a lamp that has one" with scenarios {
-  with_tool(() => {
-    until = "--until 2099-06-04T17:00:00Z"
-    end = "ends 2099-06-04T17:00:00.000Z\n"
-    lamp = "lamp: ann leads at 10.00, {end}"
-    expect ok("sell lamp --opening 10 {until}") == "lamp: no bids, opens at 10.00, {end}"
-    expect ok("sell vase --opening 1 {until} --title 'Blue vase'")
-      == "vase: no bids, opens at 1.00, {end}"
-    expect ok("bid ann lamp=20") == "accepted: ann leads lamp\n{lamp}"
-    expect ok("withdraw vase") == "vase: withdrawn\n"
-
-    details = "vase: withdrawn\n  title: Blue vase\n  opening 1.00, step 1.00, extension 120s\n"
-    expect result_of("vase") == details
-    expect run_command("withdraw lamp") == refusal("lamp has bids, so it can't be withdrawn")
-    expect run_command("bid bo vase=5") == refusal("too late, bidding on vase has closed")
-    expect ok("show vase") == details
-    expect ok("show") == lamp
-  })
-}
-
-test "a withdrawn listing stays so, wherever the clock is set" with scenarios {
-  with_tool(() => {
-    for name in ["lamp", "vase"] { _ = sell_until(name, "10:00") }
-    _ = ok("bid ann lamp=20")
-    _ = ok("withdraw vase")
-    result = ok("show vase")
-    move_clock(each(-1h, 0s, 2h))
-    remove_file("market/results/vase.txt")
-    expect run_command("sell vase --opening 1 --for 1h")
-      == refusal("there's already a listing called vase")
-    for command in ["withdraw vase", "bid bo vase=20"] {
-      expect run_command(command) == refusal("too late, bidding on vase has closed")
-    }
-
-    expect result_of("vase") == result
-  })
-}
-
-test "a refused withdrawal is told why, and changes nothing" with scenarios {
-  with_tool(() => {
-    set_up_ripple()
-    for name in ["sold", "unsold"] { _ = sell_until(name, "09:10") }
-    _ = ok("bid cy sold=20")
-    wait(30m)
-    saved = saved_listings(["a", "b", "c", "d"])
-    (name, reason) = each(
-      ("e", "there's no listing called e"),
-      ("sold", "too late, bidding on sold has closed"),
-      ("unsold", "too late, bidding on unsold has closed"),
-      ("b", "b has bids, so it can't be withdrawn"),
-      ("c", kept_open("c")),
-    )
-    expect run_command("withdraw {name}") == refusal(reason)
-    expect ok("show unsold").starts_with("unsold: closed unsold at ")
-    expect saved == saved_listings(["a", "b", "c", "d"])
-  })
-}
-
-// Ann leads lamp, and waits for rug and then vase. Only vase was listed like lamp.
-fn set_up_waiting() {
-  for name in ["lamp", "vase"] { _ = sell_until(name, "10:00") }
-  _ = sell_until("rug", "11:00")
-  _ = ok("bid ann lamp=20 rug=20 vase=20")
-}
-
-test "a buyer who was waiting for a withdrawn item moves past it" with scenarios {
-  with_tool(() => {
-    set_up_waiting()
-    expect ok("withdraw rug") == "rug: withdrawn\n"
-    expect to_minutes(ok("mine ann")) == """
-      lamp: ann leads at 10.00, ends 2027-03-01T10:00
-        then vase: no bids, opens at 10.00, ends 2027-03-01T10:00
-      total: won 0.00, leading 10.00
-
-      """
-    expect run_command("revise ann lamp {each("rug", "rug=30")}")
-      == refusal("too late, bidding on rug has closed")
-    move_clock(each(0s, -1h))
-    expect to_minutes(ok("bid bo lamp=25")) == """
-      accepted: bo leads lamp
-      lamp: bo leads at 21.00, ends 2027-03-01T10:00
-      vase: ann leads at 10.00, ends 2027-03-01T10:00
-
-      """
-  })
-}
-
-test "a like waiting item can be withdrawn once its buyer has dropped it or moved on"
-    with scenarios {
-  with_tool(() => {
-    set_up_waiting()
-    expect run_command("withdraw vase") == refusal(kept_open("vase"))
-    _ = ok(each("revise ann lamp rug", "bid bo lamp=25"))
-    expect ok("withdraw vase") == "vase: withdrawn\n"
-  })
-}
-
 test "a damaged listing only stops the withdrawal of one that's in a group" with scenarios {
   with_tool(() => {
     set_up_ripple()
@@ -645,76 +383,6 @@ test "a damaged listing only stops the withdrawal of one that's in a group" with
     result = run_command("withdraw c")
     expect result.exit_code == 3 and result.stdout == ""
     expect result.stderr.starts_with("lastbid: {damaged("b")}")
-  })
-}
-
-test "whatever fails, a withdrawal happens completely or not at all" with scenarios {
-  set_time_limit(120s)
-  with_tool(() => {
-    set_up_waiting()
-    check_all_or_nothing("withdraw rug", reads: ["show", "show rug"])
-  })
-}
-
-// Each rival bids on the item, starts or stops waiting for it, or withdraws it too.
-test "a withdrawal and another command at once act as if one ran after the other" with scenarios {
-  set_time_limit(120s)
-  (name, other) = each(
-    ("torch", "bid cy torch=20"),
-    ("torch", "bid cy lamp=25 torch=20"),
-    ("torch", "revise ann lamp torch=20"),
-    ("rug", "bid cy lamp=25"),
-    ("vase", "bid cy lamp=25"),
-    ("rug", "withdraw rug"),
-    ("rug", "mine ann"),
-  )
-  (first, second) = each(("withdraw {name}", other), (other, "withdraw {name}"))
-  with_tool(() => {
-    _ = sell_until("torch", "10:00")
-    set_up_waiting()
-    check_concurrent(first, second, reads: ["mine ann", "show"], busy: ["is busy"])
-  })
-}
-
-// Bo's bid moves Ann from z to a, which is like vase. It doesn't change vase, whose lock alone
-// wouldn't finish it. If he names a too, z's file is written first, and for a moment neither file
-// has her group.
-test "a withdrawal sees who's waiting after a ripple whose command was killed" with scenarios {
-  set_time_limit(120s)
-  with_tool(() => {
-    for name in ["a", "vase"] { _ = sell_until(name, "10:00") }
-    _ = sell_until("z", "11:00")
-    _ = ok("bid ann z=20 a=20 vase=20")
-    _ = ok("bid cy a=15")
-    _ = kill_at_each_operation(each("bid bo z=25", "bid bo a=11 z=25"))
-    result = run_command("withdraw vase")
-    power_loss()
-    expect result
-      == if ok("show a").starts_with("a: ann leads") {
-        refusal(kept_open("vase"))
-      } else {
-        CommandResult { stdout: "vase: withdrawn\n" }
-      }
-  })
-}
-
-// Ann has stopped waiting only because lamp has expired, so lamp mustn't open again.
-test "a win that lets a waiting item be withdrawn stands, whenever the clock is set back"
-    with scenarios {
-  set_time_limit(120s)
-  with_tool(() => {
-    _ = sell_until("torch", "10:00")
-    set_up_overtime()
-    _ = ok("bid bo torch=20 lantern=15")
-    _ = ok("revise bo torch")
-    wait(20s)
-    (result, has_moved) = move_clock_at_each_operation("withdraw lantern", -30m)
-    if not has_moved { expect result.exit_code == 0 }
-    if result.exit_code == 0 {
-      expect ok("show lamp").starts_with("lamp: sold to ann")
-    } else {
-      expect result == refusal(kept_open("lantern"))
-    }
   })
 }
 

@@ -58,6 +58,13 @@ pub fn set_up_overtime() {
   wait(1h - 10s)
 }
 
+// Ann leads lamp, and waits for rug and then vase. Only vase was listed like lamp.
+pub fn set_up_waiting() {
+  for name in ["lamp", "vase"] { _ = sell_until(name, "10:00") }
+  _ = sell_until("rug", "11:00")
+  _ = ok("bid ann lamp=20 rug=20 vase=20")
+}
+
 pub const listings_folder: Path = "market/private/listings"
 pub const journal_folder: Path = "market/private/journal"
 pub const results_folder: Path = "market/results"
