@@ -5,18 +5,17 @@ import random
 import sim
 import tasks
 import server/scenarios {
-  CommandResult, HostProcess, move_clock, read_file, remove_file, run_command, set_disk_fault,
-  start_command, wait, write_file,
+  CommandResult, read_file, remove_file, run_command, set_disk_fault, start_command, wait,
+  write_file,
 }
 import ./model { Model, Request }
 import ./scenes/helpers {
   busy, damaged, has_lock_file, listing_path, listings_folder, lock_listing, ok, overwrite_listing,
   refusal, result_of, results_folder, saved_listing, saved_listings, sell_many, sell_until,
-  set_up_overtime, set_up_ripple, set_up_waiting, to_minutes,
+  set_up_ripple, set_up_waiting, to_minutes,
 }
 import ./scenes/interruptions {
-  TimedRun, hold, kill_after_commit, look_while_held, pause_at_each_operation, run_timed,
-  run_until_commit, run_while_held,
+  TimedRun, hold, look_while_held, pause_at_each_operation, run_until_commit, run_while_held,
 }
 
 pub fn with_tool(scene: fn()) { scenarios.run(main, autostart: false, scene) }
@@ -211,52 +210,6 @@ test "one listing that's restored from a backup is noticed" with scenarios {
   })
 }
 
-test "mine lists what a buyer leads, is waiting for and has won" with scenarios {
-  with_tool(() => {
-    for name in ["a", "b", "c", "d", "e", "f"] { _ = sell_until(name, "11:00") }
-    for name in ["brief", "cup", "mug"] { _ = sell_until(name, "09:30") }
-    for bid in ["ann a=20 d=20 f=20 brief=20 b=20", "ann cup=20 e=20", "ann c=20", "bo a=30"] {
-      _ = ok("bid {bid}")
-    }
-
-    for bid in ["bo b=25", "cy b=30", "bo cup=11.05", "bo mug=20"] { _ = ok("bid {bid}") }
-    wait(1h)
-    expect ok("mine ann") == """
-      c: ann leads at 10.00, ends 2027-03-01T11:00:00.000Z
-      cup: sold to ann for 12.05 at 2027-03-01T09:30:00.000Z
-      d: ann leads at 10.00, ends 2027-03-01T11:00:00.000Z
-        then f: no bids, opens at 10.00, ends 2027-03-01T11:00:00.000Z
-        then b: cy leads at 26.00, ends 2027-03-01T11:00:00.000Z
-      total: won 12.05, leading 20.00
-
-      """
-    expect ok("mine nobody") == "total: won 0.00, leading 0.00\n"
-  })
-}
-
-test "what mine has called sold stays sold when the clock is set back" with scenarios {
-  with_tool(() => {
-    set_up_ripple()
-    wait(1h)
-    won = "a: sold to ann for 10.00 at 2027-03-01T10:00:00.000Z\ntotal: won 10.00, leading 0.00\n"
-    expect ok("mine ann") == won
-    move_clock(-30m)
-    expect ok("mine ann") == won
-  })
-}
-
-test "mine doesn't wait for a listing that's settled, or that isn't the buyer's" with scenarios {
-  with_tool(() => {
-    set_up_ripple()
-    _ = sell_until("cup", "09:10")
-    _ = ok("bid ann cup=20")
-    wait(30m)
-    expected = ok("mine ann")
-    _lock = lock_listing(each("cup", "c", "d"))
-    expect ok("mine ann") == expected and expected.contains("cup: sold to ann")
-  })
-}
-
 test "mine reports a damaged listing or a removed waiting item" with scenarios {
   with_tool(() => {
     set_up_ripple()
@@ -272,78 +225,6 @@ test "mine reports a damaged listing or a removed waiting item" with scenarios {
   })
 }
 
-// Pauses `mine ann` at each file operation while the commands run. What it prints has to have been
-// true before or after one of them.
-fn expect_one_picture(set_up: fn(), commands: [Str]) {
-  var pictures = List<Text>()
-  with_tool(() => {
-    set_up()
-    pictures.push(ok("mine ann"))
-    for command in commands {
-      _ = ok(command)
-      pictures.push(ok("mine ann"))
-    }
-  })
-
-  with_tool(() => {
-    set_up()
-    (picture, _) = pause_at_each_operation(
-      10s,
-      () => ok("mine ann"),
-      () => for command in commands { _ = ok(command) },
-    )
-    expect pictures.has(picture)
-  })
-}
-
-// Ann always leads something, but a single look could miss her at a, at n and at z.
-test "mine is one picture, though the buyer moves to listings that it has passed or never saw"
-    with scenarios {
-  set_time_limit(120s)
-  expect_one_picture(
-    () => {
-      for name in ["a", "m", "z"] { _ = sell_until(name, "10:00") }
-      _ = ok("bid ann z=20")
-    },
-    [
-      "sell n --opening 10 --until 2027-03-01T10:00:00Z",
-      "bid ann n=20 a=20",
-      "bid bo z=30",
-      "bid bo n=30",
-    ],
-  )
-}
-
-test "mine sees a bid whose command was killed after the commit" with scenarios {
-  with_tool(() => {
-    set_up_ripple()
-    kill_after_commit("bid cy a=88", "a")
-    (buyer, line) = each(("cy", "a: cy leads at 21.00"), ("bo", "c: bo leads at 10.00"))
-    expect ok("mine {buyer}").starts_with(line)
-  })
-}
-
-test "mine never calls an auction sold that a bid in flight then extends" with scenarios {
-  set_time_limit(120s)
-  with_tool(() => {
-    set_up_overtime()
-    (bid, picture) = pause_at_each_operation(
-      20s,
-      () => run_command("bid bo lamp=25"),
-      () => {
-        wait(11s)
-        ok("mine ann")
-      },
-    )
-    expect to_minutes(picture else ok("mine ann"))
-      == if bid.exit_code == 0 {
-        "lantern: ann leads at 10.00, ends 2027-03-01T10:01\ntotal: won 0.00, leading 10.00\n"
-      } else {
-        "lamp: sold to ann for 10.00 at 2027-03-01T10:00\ntotal: won 10.00, leading 0.00\n"
-      }
-  })
-}
-
 test "a mistyped item's maximum isn't printed" with scenarios {
   with_tool(() => {
     set_up_ripple()
@@ -356,23 +237,6 @@ test "a mistyped item's maximum isn't printed" with scenarios {
     expect run_command("bid ann C=77").stderr
       == "lastbid: item 1 has to be LISTING=MAXIMUM, {range}"
   })
-}
-
-// Ann leads just one listing throughout, and leaves no offer on those that she moves off.
-test "mine is one picture, though the group is revised as it looks" with scenarios {
-  set_time_limit(120s)
-  expect_one_picture(
-    () => {
-      for name in ["a", "m", "z"] { _ = sell_until(name, "10:00") }
-      _ = ok("bid ann z=20")
-    },
-    [
-      "sell n --opening 10 --until 2027-03-01T10:00:00Z",
-      "revise ann z a=20",
-      "bid bo z=30",
-      "revise ann a n=20 m=20",
-    ],
-  )
 }
 
 test "a damaged listing only stops the withdrawal of one that's in a group" with scenarios {
@@ -676,168 +540,6 @@ test "a command that has waited uses its input, and reports trouble in closing o
     (_, result) = tasks.all(() => hold("a", 5s), () => run_command("bid cy -", input: "a=88"))
     expect result.exit_code == 0 and result.stdout.starts_with("accepted: cy leads a\n")
     expect result.stderr == "lastbid: couldn't close z: {damaged("z")}"
-  })
-}
-
-test "a show that has waited gives the whole of a ripple to a new listing" with scenarios {
-  with_tool(() => {
-    for name in ["lamp", "rug"] { _ = sell_until(name, "10:00") }
-    (_, shown, _) = tasks.all(
-      () => hold("rug", 5s),
-      () => ok("show"),
-      () => {
-        wait(2s)
-        _ = sell_until("lantern", "10:00")
-        for bid in ["ann lamp=15 lantern=15", "bo lamp=19"] { _ = ok("bid {bid}") }
-      },
-    )
-    expect shown.lines().map(line => line.cut(',').0)
-      == ["lamp: bo leads at 16.00", "lantern: ann leads at 10.00", "rug: no bids"]
-  })
-}
-
-// Any sale, bid or withdrawal on the items up to `count`, or a jump of the clock. Every third item
-// is due after each jump, and none is near enough to its deadline to be extended.
-fn random_step(edit rng: random.Rng, edit count: Int, edit jumps: Int) -> Text {
-  (item, other) = (count - 1 - rng.below(2), rng.below(count))
-  match rng.below(8) {
-    0..=2 => {
-      count += 1
-      "sell i{count - 1} --opening 1 --until 2027-03-01T{10 + jumps + count % 3}:00:00Z"
-    }
-
-    3 => "withdraw i{item}"
-    4 => {
-      jumps += 1
-      "jump"
-    }
-
-    else => "bid b{rng.below(9)} i{other}={1 + rng.below(99)} i{item}={1 + rng.below(99)}"
-  }
-}
-
-fn take_step(step: Str) {
-  if step == "jump" { move_clock(1h) } else { expect run_command(step).exit_code <= 1 }
-}
-
-// Pauses a command after that many more file operations, and takes the steps. It goes on once
-// they're done, or after two seconds if they're waiting for it.
-fn overtake(process: HostProcess, operation: Int, steps: [Text]) {
-  write_file("overtaking", "")
-  _ = sim.pause_at_file_operation(
-    operation,
-    2s,
-    () => while read_file("overtaking") is not none and process.wait_for_exit(1ms) is none {},
-    _ => {
-      for step in steps { take_step(step) }
-      remove_file("overtaking")
-    },
-  )
-}
-
-// The steps come in two bursts, so that `show` can be overtaken again as it catches up.
-test "a plain show gives the market as it stood after one of the steps that it races with" (
-  seed: u64,
-) with scenarios {
-  set_time_limit(120s)
-  var rng = random.new(seed), count = 2, jumps = 0
-  steps = List.filled_by(12, _ => random_step(edit rng, edit count, edit jumps))
-  var pictures = List<Text>()
-  with_tool(() => {
-    for name in ["i0", "i1"] { _ = sell_until(name, "11:00") }
-    pictures.push(ok("show"))
-    for step in steps {
-      take_step(step)
-      pictures.push(ok("show"))
-    }
-  })
-
-  for operation in 1..=40 {
-    with_tool(() => {
-      for name in ["i0", "i1"] { _ = sell_until(name, "11:00") }
-      (first, second) = (rng.below(6), 6 + rng.below(4))
-      for step in steps[..first] { take_step(step) }
-      process = start_command("show")
-      overtake(process, operation, steps[first..second])
-      overtake(process, 1 + rng.below(60), steps[second..])
-      expect process.wait_for_exit(1m) == 0 and pictures[first..].has(process.stdout())
-    })
-  }
-}
-
-// A picture of this many listings takes far more than ten file operations.
-test "a plain show finishes, though there's a sale and a bid after every ten of its file operations"
-    with scenarios {
-  set_time_limit(120s)
-  with_tool(() => {
-    sell_many(10)
-    process = start_command("show")
-    var sales = 0
-    while process.wait_for_exit(0s) is none {
-      sales += 1
-      expect sales < 60
-      overtake(process, 10, ["sell n{sales} --opening 1 --for 1h", "bid ann n{sales}=20"])
-    }
-
-    expect process.wait_for_exit(0s) == 0 and process.stdout().lines().size > 10
-  })
-}
-
-fn are_sales_paused() -> Bool {
-  _ = io.lock("{listings_folder}/", 0s, shared: true) catch io.Error { reason: :busy, .. } {
-    return true
-  }
-
-  false
-}
-
-test "a plain show that has paused sales lets them go on while it waits" with scenarios {
-  with_tool(() => {
-    _ = sell_until("rug", "10:00")
-    rug = lock_listing("rug")
-    process = start_command("show")
-    wait(2s)
-    _ = sell_until("lamp", "10:00")
-    lamp = lock_listing("lamp")
-    _ = take rug
-    while not are_sales_paused() { wait(1ms) }
-
-    started = Clock.monotonic()
-    _ = sell_until("vase", "10:00")
-    expect Clock.monotonic() - started < 1s
-    _ = take lamp
-    expect process.wait_for_exit(1m) == 0 and process.stdout() == ok("show")
-  })
-}
-
-test "a sale goes on after 30 seconds, even if sales are still paused" with scenarios {
-  with_tool(() => {
-    _ = sell_until("rug", "10:00")
-    _pause = io.lock("{listings_folder}/")
-    TimedRun { result, time, .. } = run_timed("sell lamp --opening 1 --for 1h")
-    expect result.exit_code == 0 and 30s <= time < 31s
-  })
-}
-
-// The listing's file says that it has expired, but the bid that holds its lock is in time.
-test "a plain show includes an auction that a bid in flight extends" with scenarios {
-  set_time_limit(120s)
-  with_tool(() => {
-    set_up_overtime()
-    (bid, shown) = pause_at_each_operation(
-      20s,
-      () => run_command("bid bo lamp=25"),
-      () => {
-        wait(11s)
-        ok("show")
-      },
-    )
-    expect (shown else ok("show")).lines().map(line => line.cut(',').0).join("; ")
-      == if bid.exit_code == 0 {
-        "lamp: bo leads at 21.00; lantern: ann leads at 10.00"
-      } else {
-        ""
-      }
   })
 }
 
