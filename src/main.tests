@@ -9,10 +9,13 @@ import server/scenarios {
   write_file,
 }
 import ./model { Model, Request }
+import ./scenes/expected {
+  command_for, expect_results, expected_receipt, receipt, sell_all, sell_command,
+}
 import ./scenes/helpers {
   busy, damaged, has_lock_file, listing_path, listings_folder, lock_listing, ok, overwrite_listing,
-  refusal, result_of, results_folder, saved_listing, saved_listings, sell_many, sell_until,
-  set_up_ripple, set_up_waiting, to_minutes,
+  refusal, result_of, results_folder, saved_listing, sell_many, sell_until, set_up_ripple,
+  set_up_waiting, to_minutes,
 }
 import ./scenes/interruptions {
   TimedRun, hold, look_while_held, pause_at_each_operation, run_until_commit, run_while_held,
@@ -599,191 +602,6 @@ test "no damage to any byte of a listing crashes a command" with scenarios {
   })
 }
 
-// The rest of these tests give the same random bids and revisions to the program and to the plain
-// model. The model's item 3 and buyer 3 are i3 and b3, and it counts minutes from 09:00.
-
-fn timestamp(minute: Int) -> Text { "2027-03-01T09:{minute.zero_pad(2)}" }
-
-fn sell_command(item: Int, deadline: Int) -> Text {
-  terms = "--opening {model.opening} --step {model.step} --extension {model.extension}m"
-  "sell i{item} {terms} --until {timestamp(deadline)}:00Z"
-}
-
-fn sell_all(deadlines: [Int]) -> Model {
-  for item, deadline in deadlines { _ = ok(sell_command(item, deadline)) }
-  Model.new(deadlines)
-}
-
-fn command_for(request: Request) -> Text {
-  if request.withdrawn is some(item) { return "withdraw i{item}" }
-  items = request.pairs
-    .map(((item, maximum)) => if maximum == model.bare { " i{item}" } else { " i{item}={maximum}" })
-    .join("")
-  match request.lead {
-    some(lead) => "revise b{request.buyer} i{lead}{items}"
-    none => "bid b{request.buyer}{items}"
-  }
-}
-
-fn expected_status(plain: Model, item: Int, minute: Int) -> Text {
-  auction = plain.auctions[item]
-  if auction.is_withdrawn { return "i{item}: withdrawn\n" }
-  end = timestamp(auction.deadline)
-  match (plain.leading_buyer(item), minute < auction.deadline) {
-    (none, true) => "i{item}: no bids, opens at {model.opening}.00, ends {end}\n"
-    (none, false) => "i{item}: closed unsold at {end}\n"
-    (some(buyer), true) => "i{item}: b{buyer} leads at {auction.price}.00, ends {end}\n"
-    (some(buyer), false) => "i{item}: sold to b{buyer} for {auction.price}.00 at {end}\n"
-  }
-}
-
-fn expected_details(plain: Model, item: Int, minute: Int) -> Text {
-  var text = expected_status(plain, item, minute)
-  text.add(
-    "  opening {model.opening}.00, step {model.step}.00, extension {model.extension * 60}s\n"
-  )
-  for line in plain.auctions[item].history {
-    text.add("  {timestamp(line.minute)} b{line.buyer} {line.amount}.00\n")
-  }
-
-  text
-}
-
-fn expected_group(plain: Model, item: Int, minute: Int) -> Text {
-  waiting = plain.later_items(item)
-    .filter(later => minute < min(plain.auctions[item].deadline, plain.auctions[later].deadline))
-  expected_status(plain, item, minute)
-    + waiting.map(later => "  then " + expected_status(plain, later, minute)).join("")
-}
-
-fn expected_mine(plain: Model, buyer: Int, minute: Int) -> Text {
-  var text = "", won = 0, leading = 0
-  for item, auction in plain.auctions {
-    if plain.leading_buyer(item) != buyer { continue }
-    text.add(expected_group(plain, item, minute))
-    if minute < auction.deadline { leading += auction.price } else { won += auction.price }
-  }
-
-  text + "total: won {won}.00, leading {leading}.00\n"
-}
-
-// Makes the bid in the model, and returns the receipt that it should get, or none for a refusal.
-fn expected_receipt(edit plain: Model, request: Request, minute: Int) -> Text? {
-  if request.withdrawn is some(item) {
-    if plain.withdraw(item, minute) is not none { return none }
-    return expected_status(plain, item, minute)
-  }
-
-  if request.lead is some(lead) {
-    if plain.revise(request.buyer, lead, request.pairs, minute) is not none { return none }
-    return "revised: b{request.buyer} leads i{lead}\n" + expected_group(plain, lead, minute)
-  }
-
-  before = copy plain
-  if not plain.bid(request.buyer, request.pairs, minute) { return none }
-  named = request.pairs.map(((item, _)) => item)
-  var text = match named.first_where(item => plain.leading_buyer(item) == request.buyer) {
-    some(item) => "accepted: b{request.buyer} leads i{item}\n"
-    none => "accepted, but b{request.buyer} has been outbid\n"
-  }
-
-  for item, auction in plain.auctions {
-    if named.has(item) or auction.history != before.auctions[item].history {
-      text.add(expected_status(plain, item, minute))
-    }
-  }
-
-  text
-}
-
-// What a bid printed, or none if it was refused. Any other ending fails the test.
-fn receipt(result: CommandResult) -> Text? {
-  if result.exit_code == 0 {
-    expect result.stderr == ""
-    return to_minutes(result.stdout)
-  }
-
-  expect result.exit_code == 1 and result.stdout == ""
-  expect result.stderr.starts_with("lastbid: refused: ") and result.stderr.lines().size == 1
-  none
-}
-
-// What `show` prints when it's asked for every item.
-fn expected_show(plain: Model, minute: Int) -> Text {
-  List.filled_by(plain.auctions.size, item => expected_details(plain, item, minute)).join("")
-}
-
-fn show_all(plain: Model) -> Text {
-  to_minutes(ok("show " + List.filled_by(plain.auctions.size, item => "i{item}").join(" ")))
-}
-
-fn expect_results(plain: Model, minute: Int) {
-  for item, auction in plain.auctions {
-    expect result_of("i{item}").map(text => to_minutes(text))
-      == if minute < auction.deadline { none } else { some(expected_details(plain, item, minute)) }
-  }
-}
-
-test "receipts, histories and results agree with a plain model" (seed: u64) with scenarios {
-  set_time_limit(120s)
-  with_tool(() => {
-    var rng = random.new(seed), minute = 0
-    var plain = sell_all(List.filled_by(9, _ => 1 + rng.below(10)))
-    for _ in 0..90 {
-      if rng.below(15) == 0 {
-        wait(1m)
-        minute += 1
-      }
-
-      if rng.below(3) == 0 {
-        buyer = plain.leading_buyer(rng.below(9)) else rng.below(20)
-        expect to_minutes(ok("mine b{buyer}")) == expected_mine(plain, buyer, minute)
-      }
-
-      request = plain.random_change(edit rng)
-      expect receipt(run_command(command_for(request)))
-        == expected_receipt(edit plain, request, minute)
-      expect_results(plain, minute)
-    }
-
-    expect show_all(plain) == expected_show(plain, minute)
-    wait(1h)
-    expect ok("close") == ""
-    expect_results(plain, minute + 60)
-  })
-}
-
-// Longer than any bid in these tests takes on the simulated disk, if nothing holds it up.
-const bid_time = 500ms
-
-test "a ripple waits for the lock of each listing that it changes" (seed: u64) with scenarios {
-  set_time_limit(120s)
-  with_tool(() => {
-    var rng = random.new(seed), plain = sell_all(List.filled(9, 30))
-    items = List.filled_by(9, item => item)
-    names = items.map(item => "i{item}")
-    for _ in 0..75 {
-      request = plain.random_change(edit rng)
-      before = copy plain
-      expected = expected_receipt(edit plain, request, 0)
-
-      // Half of the locks are on a listing that's bid on. The rest may only have an offer changed.
-      bid_on = items.filter(item => plain.auctions[item] != before.auctions[item])
-      held = (if rng.below(2) == 0 { rng.choice(bid_on) } else { none }) else rng.below(9)
-
-      saved = saved_listings(names)
-      (run, saved_meanwhile) = look_while_held(
-        command_for(request),
-        [(names[held], bid_time)],
-        () => saved_listings(names),
-      )
-      expect receipt(run.result) == expected
-      expect run.time < bid_time * 2  // So the lock was held for long enough.
-      if saved_listing(names[held]) != saved[held] { expect saved_meanwhile == [saved] }
-    }
-  })
-}
-
 fn is_locked(item: Int) -> Bool {
   _ = lock_listing("i{item}", 0s) catch io.Error { reason: :busy, .. } { return true }
 
@@ -814,107 +632,6 @@ test "a command that's kept waiting for one listing holds up no other" (seed: u6
     wait(1h)
     expect expect_others_free("close", rng.below(4)) == CommandResult {}
     expect_results(plain, 60)
-  })
-}
-
-// Makes the bids in order in a copy of the model. Returns it if each gets the receipt beside it.
-fn replayed(plain: Model, bids: [(Request, Text?)]) -> Model? {
-  var after = copy plain
-  for (request, printed) in bids {
-    if expected_receipt(edit after, request, 0) != printed { return none }
-  }
-
-  after
-}
-
-// Pauses the first bid at a file operation, and may kill it there, while the second runs. Returns
-// each state of the model that the two could have left, judging by their receipts.
-fn race(
-  models: [Model],
-  first: Request,
-  second: Request,
-  operation: Int,
-  is_killed: Bool,
-) -> List<Model> {
-  process = start_command(command_for(first))
-  (exit_code, during) = sim.pause_at_file_operation(
-    operation,
-    bid_time,
-    () => process.wait_for_exit(1m) else panic("a bid ends within a minute"),
-    _ => {
-      if is_killed { process.signal(:kill) }
-      run_command(command_for(second))
-    },
-  )
-  second_bid = (second, receipt(during else run_command(command_for(second))))
-
-  var outcomes = List<Model?>()
-  for plain in models {
-    if is_killed and during is not none {
-      var with_first = copy plain
-      _ = expected_receipt(edit with_first, first, 0)
-      outcomes.push(replayed(plain, [second_bid]))
-      outcomes.push(replayed(with_first, [second_bid]))
-    } else {
-      ending = CommandResult { exit_code, stdout: process.stdout(), stderr: process.stderr() }
-      first_bid = (first, receipt(ending))
-      outcomes.push(replayed(plain, [first_bid, second_bid]))
-      outcomes.push(replayed(plain, [second_bid, first_bid]))
-    }
-  }
-
-  outcomes.filter_map(outcome => outcome)
-}
-
-// What's printed doesn't always tell which bid came first, so every model that fits is kept.
-test "random bids that race or are killed act as if they ran in turn" (seed: u64) with scenarios {
-  set_time_limit(120s)
-  with_tool(() => {
-    var rng = random.new(seed), plain = sell_all(List.filled(6, 30))
-    for _ in 0..rng.below(18) {
-      request = plain.random_change(edit rng)
-      expect receipt(run_command(command_for(request))) == expected_receipt(edit plain, request, 0)
-    }
-
-    var models: List<Model> = [plain]
-    for _ in 0..12 {
-      (first, second) = (models[0].random_change(edit rng), models[0].random_change(edit rng))
-      models = race(models, first, second, 1 + rng.below(100), is_killed: rng.below(4) == 0)
-      shown = show_all(plain)
-      models.retain(outcome => expected_show(outcome, 0) == shown)
-      for buyer in [first.buyer, second.buyer] {
-        picture = to_minutes(ok("mine b{buyer}"))
-        models.retain(outcome => expected_mine(outcome, buyer, 0) == picture)
-      }
-
-      expect not models.is_empty()
-    }
-  })
-}
-
-// With more than ten items, their names wouldn't be in the order of their numbers.
-test "random withdrawals and bids that race or are killed act as if they ran in turn" (seed: u64)
-    with scenarios {
-  set_time_limit(120s)
-  with_tool(() => {
-    var rng = random.new(seed), plain = sell_all(List.filled_by(10, _ => 30 + rng.below(2)))
-    for _ in 0..4 {
-      request = plain.random_request(edit rng)
-      expect receipt(run_command(command_for(request))) == expected_receipt(edit plain, request, 0)
-    }
-
-    var models: List<Model> = [plain]
-    for _ in 0..8 {
-      change = models[0].random_change(edit rng)
-      var pair = [change, models[0].random_withdrawal(edit rng, change)]
-      rng.shuffle(edit pair)
-      models = race(models, pair[0], pair[1], 1 + rng.below(100), is_killed: rng.below(4) == 0)
-      (shown, picture) = (show_all(plain), to_minutes(ok("mine b{change.buyer}")))
-      models.retain(outcome => expected_show(outcome, 0) == shown)
-      models.retain(outcome => expected_mine(outcome, change.buyer, 0) == picture)
-      expect not models.is_empty()
-      expect_results(models[0], 0)
-    }
   })
 }
 
