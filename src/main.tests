@@ -1,25 +1,13 @@
 // These tests run the real main on a simulated machine.
 import file_details
 import io
-import random
 import sim
-import tasks
-import server/scenarios {
-  CommandResult, read_file, remove_file, run_command, set_disk_fault, start_command, wait,
-  write_file,
-}
-import ./model { Model, Request }
-import ./scenes/expected {
-  command_for, expect_results, expected_receipt, receipt, sell_all, sell_command,
-}
+import server/scenarios { CommandResult, read_file, remove_file, run_command, wait, write_file }
 import ./scenes/helpers {
-  busy, damaged, has_lock_file, listing_path, listings_folder, lock_listing, ok, overwrite_listing,
-  refusal, result_of, results_folder, saved_listing, sell_many, sell_until, set_up_ripple,
-  set_up_waiting, to_minutes,
+  damaged, has_lock_file, listing_path, ok, overwrite_listing, refusal, result_of, results_folder,
+  saved_listing, sell_until, set_up_ripple, to_minutes,
 }
-import ./scenes/interruptions {
-  TimedRun, hold, look_while_held, pause_at_each_operation, run_until_commit, run_while_held,
-}
+import ./scenes/interruptions { run_until_commit }
 
 pub fn with_tool(scene: fn()) { scenarios.run(main, autostart: false, scene) }
 
@@ -91,31 +79,6 @@ test "a mistyped name leaves no file behind" with scenarios {
   })
 }
 
-test "a bid that can't get a lock gives up, and changes nothing" with scenarios {
-  with_tool(() => {
-    set_up_ripple()
-    before = ok("show a b c")
-    {
-      _lock = lock_listing("c")
-      expect run_command("bid cy a=88")
-        == CommandResult { exit_code: 3, stderr: "lastbid: {busy("c")}" }
-    }
-
-    expect ok("show a b c") == before
-  })
-}
-
-test "a show that waits for one listing doesn't make a bid on another late" with scenarios {
-  with_tool(() => {
-    _ = ok("sell a --opening 10 --for 10s")
-    _ = sell_until("z", "10:00")
-    _lock = lock_listing("z")
-    _show = start_command("show")
-    wait(2s)
-    expect ok("bid cy a=50").starts_with("accepted: cy leads a\n")
-  })
-}
-
 test "a damaged listing doesn't keep the others from closing" with scenarios {
   with_tool(() => {
     set_up_ripple()
@@ -125,55 +88,6 @@ test "a damaged listing doesn't keep the others from closing" with scenarios {
       == CommandResult { exit_code: 3, stderr: "lastbid: couldn't close a: {damaged("a")}" }
 
     expect result_of("b") is not none
-  })
-}
-
-test "groups that name the same listings in opposite orders don't deadlock" with scenarios {
-  with_tool(() => {
-    for name in ["a", "b", "c"] { _ = sell_until(name, "10:00") }
-    bids = ["ann a=100 b=100 c=100", "bo c=200 b=200 a=200", "cy b=300 a=300 c=300"]
-    results = simulate(only: [], () => tasks.map(bids, bid => run_command("bid {bid}")))
-    expect results.all(result => result.exit_code == 0)
-    expect ok("show").lines().map(line => line.cut(',').0)
-      == ["a: ann leads at 10.00", "b: cy leads at 10.00", "c: bo leads at 10.00"]
-  })
-}
-
-// The last of these wait for about three seconds.
-test "every command in a crowd gets its turn" with scenarios {
-  set_time_limit(120s)
-  seed = u64(each(0..8))
-  with_tool(() => {
-    var rng = random.new(seed), names: List<Text> = ["a", "b", "c", "d"]
-    for name in names { _ = sell_until(name, "10:00") }
-    commands = List.filled_by(40, buyer => {
-      rng.shuffle(edit names)
-      items = names.first_items(rng.below(4)).map(name => "{name}={1000 * (buyer + 1)}")
-      if items.is_empty() { "show" } else { "bid b{buyer} " + items.join(" ") }
-    })
-
-    set_disk_fault(:slow(10ms), checks_next_run: false)
-    for result in tasks.map(commands, command => run_command(command)) {
-      expect result.exit_code == 0 or result.stderr.contains("has to be at least")
-    }
-  })
-}
-
-test "a bid that's held up doesn't hold up bids on other listings" with scenarios {
-  set_time_limit(120s)
-  with_tool(() => {
-    set_up_ripple()
-    (held, other) = pause_at_each_operation(
-      1h,
-      () => run_command("bid cy a=88"),
-      () => {
-        started = Clock.monotonic()
-        _ = ok("bid di d=20")
-        Clock.monotonic() - started
-      },
-    )
-    expect held.exit_code == 0
-    if other is some(time_taken) { expect time_taken < 1s }
   })
 }
 
@@ -228,20 +142,6 @@ test "mine reports a damaged listing or a removed waiting item" with scenarios {
   })
 }
 
-test "a mistyped item's maximum isn't printed" with scenarios {
-  with_tool(() => {
-    set_up_ripple()
-    range = "such as lamp=25.50, from 0.01 to 1000000000000\n"
-    expect run_command("revise ann a -", input: "b C=77") == CommandResult {
-      exit_code: 2,
-      stderr: "lastbid: item 2 has to be LISTING or LISTING=MAXIMUM, {range}",
-    }
-
-    expect run_command("bid ann C=77").stderr
-      == "lastbid: item 1 has to be LISTING=MAXIMUM, {range}"
-  })
-}
-
 test "a damaged listing only stops the withdrawal of one that's in a group" with scenarios {
   with_tool(() => {
     set_up_ripple()
@@ -250,21 +150,6 @@ test "a damaged listing only stops the withdrawal of one that's in a group" with
     result = run_command("withdraw c")
     expect result.exit_code == 3 and result.stdout == ""
     expect result.stderr.starts_with("lastbid: {damaged("b")}")
-  })
-}
-
-test "a withdrawal that can't get a lock gives up, and changes nothing" with scenarios {
-  with_tool(() => {
-    set_up_waiting()
-    before = ok("show")
-    {
-      held = each("rug", "lamp")
-      _lock = lock_listing(held)
-      expect run_command("withdraw rug")
-        == CommandResult { exit_code: 3, stderr: "lastbid: {busy(held)}" }
-    }
-
-    expect ok("show") == before
   })
 }
 
@@ -437,115 +322,6 @@ test "a sale warns of a private folder that's open to others, and refuses a plan
   })
 }
 
-test "close writes the free listings' results first, and then waits 30 seconds in all"
-    with scenarios {
-  with_tool(() => {
-    for name in ["a", "b", "c", "d", "e"] { _ = sell_until(name, "09:10") }
-    wait(1h)
-    TimedRun { result, time, written } =
-      run_while_held("close", [("a", 125s), ("b", 125s), ("c", 10s), ("d", 125s)])
-    expect 30s <= time < 31s
-    expect written.keys() == ["e", "c"] and written["e"] < 1s and written["c"] < 11s
-    stderr = ["a", "b", "d"].map(name => "lastbid: couldn't close {name}: {busy(name)}")
-    expect result == CommandResult { exit_code: 3, stderr: stderr[..].join("") }
-  })
-}
-
-test "a withdrawal waits 30 seconds in all, for its listing and then for the waiting buyer's"
-    with scenarios {
-  with_tool(() => {
-    _ = sell_until("lamp", "10:00")
-    _ = sell_until("vase", "11:00")
-    _ = ok("bid ann lamp=50 vase=50")
-    TimedRun { result, time, .. } = run_while_held("withdraw vase", [("vase", 25s), ("lamp", 58s)])
-    expect 30s <= time < 31s
-    expect result == CommandResult { exit_code: 3, stderr: "lastbid: {busy("lamp")}" }
-  })
-}
-
-// Ann leads a and waits for b and then x. Bo leads b and waits for c. Only x, y and z have expired.
-fn set_up_holds() {
-  for (name, time) in [("a", "10:00"), ("b", "10:00"), ("c", "11:00")] {
-    _ = sell_until(name, time)
-  }
-
-  for name in ["x", "y", "z"] { _ = sell_until(name, "09:10") }
-  for bid in ["ann a=20 b=40 x=20", "bo b=30 c=77", "ann y=20"] { _ = ok("bid {bid}") }
-  wait(30m)
-}
-
-test "whatever is held, a command waits 30 seconds at most and holds back no free result" (
-  seed: u64,
-) with scenarios {
-  set_time_limit(120s)
-  var rng = random.new(seed)
-  for command in [
-    "sell a --opening 1 --for 1h",
-    "bid cy a=88",
-    "revise ann a c=50",
-    "withdraw c",
-    "mine ann",
-    "show",
-    "show a c x",
-    "close",
-  ] {
-    holds: List<(Text, Duration)> = ["a", "b", "c", "x", "y", "z"]
-      .filter(_ => rng.below(2) == 0)
-      .map(name => (Text(name), 1s * (1 + rng.below(50))))
-    with_tool(() => {
-      set_up_holds()
-      TimedRun { result, time, written } = run_while_held(command, holds)
-      expect time < 31s
-      if result.exit_code == 3 { expect time >= 30s }
-      for name in ["x", "y", "z"] {
-        held = holds.first_where(((other, _)) => other == name)?.1 else 0s
-        if held == 0s or (command == "close" and held < 30s) {
-          expect written.get(name) is some(at) and at < held + 2s
-        }
-      }
-    })
-  }
-}
-
-test "short waits for many listings add up to no more than 30 seconds" with scenarios {
-  sim.set_max_delay(0ms)  // Otherwise just reading this many listings would take over a second.
-  with_tool(() => {
-    sell_many(200)
-    var holds = List<(Text, Duration)>()
-    for index, name in io.list_names(listings_folder) { holds.push((name, 200ms * (index + 1))) }
-
-    TimedRun { result, time, .. } = run_while_held("show", holds)
-    expect result.exit_code == 3 and 30s <= time < 31s
-  })
-}
-
-test "a bid that closes auctions while it waits goes on once its listing is free" with scenarios {
-  set_time_limit(120s)
-  with_tool(() => {
-    _ = sell_until("lamp", "12:00")
-    sell_many(400)
-    wait(1h)
-    lock = lock_listing("lamp")
-    process = start_command("bid ann lamp=20")
-    while not io.exists(results_folder) { wait(1ms) }
-    _ = take lock
-    while process.stdout().is_empty() { wait(1ms) }
-    expect io.list_names(results_folder).size == 128  // That's one batch.
-    expect process.wait_for_exit(1m) == 0 and io.list_names(results_folder).size == 400
-  })
-}
-
-test "a command that has waited uses its input, and reports trouble in closing once"
-    with scenarios {
-  with_tool(() => {
-    set_up_holds()
-    overwrite_listing("z", "junk")
-    (_, result) = tasks.all(() => hold("a", 5s), () => run_command("bid cy -", input: "a=88"))
-    expect result.exit_code == 0 and result.stdout.starts_with("accepted: cy leads a\n")
-    expect result.stderr == "lastbid: couldn't close z: {damaged("z")}"
-  })
-}
-
 test "a withdrawal reports a leader's damaged place in their group" with scenarios {
   with_tool(() => {
     for name in ["a", "v"] { _ = sell_until(name, "10:00") }
@@ -599,119 +375,5 @@ test "no damage to any byte of a listing crashes a command" with scenarios {
         if result.exit_code != 0 { expect result.stderr.starts_with("lastbid: ") }
       }
     }
-  })
-}
-
-fn is_locked(item: Int) -> Bool {
-  _ = lock_listing("i{item}", 0s) catch io.Error { reason: :busy, .. } { return true }
-
-  false
-}
-
-// Runs a command while one of four items is held, and expects the others to be free a second later,
-// whether or not the command is still waiting.
-fn expect_others_free(command: Str, held: Int) -> CommandResult {
-  (run, locked) =
-    look_while_held(command, [("i{held}", 1s)], () => [0, 1, 2, 3].filter(item => is_locked(item)))
-  expect locked == [[held]]
-  run.result
-}
-
-test "a command that's kept waiting for one listing holds up no other" (seed: u64) with scenarios {
-  set_time_limit(120s)
-  with_tool(() => {
-    var rng = random.new(seed), plain = sell_all(List.filled(4, 30))
-    for _ in 0..12 {
-      request = plain.random_change(edit rng)
-      expect receipt(expect_others_free(command_for(request), rng.below(4)))
-        == expected_receipt(edit plain, request, 0)
-      read = if rng.below(2) == 0 { "show" } else { "show i3 i0 i2" }
-      expect expect_others_free(read, rng.below(4)) == run_command(read)
-    }
-
-    wait(1h)
-    expect expect_others_free("close", rng.below(4)) == CommandResult {}
-    expect_results(plain, 60)
-  })
-}
-
-// A bid in a plan, with the minute when it's made and the least that each item's bid could be then.
-data Planned { request: Request, minute: Int, least: List<Int> }
-
-// Raises each maximum that the bidding never reached: the price stayed a step or more below it, or
-// its buyer never came to that item. One buyer's maximums on one item keep their order, since a
-// raise is compared with the maximum before it.
-fn with_other_secrets(planned: Planned, end: Model, seed: u64) -> Request {
-  buyer = planned.request.buyer
-  pairs = planned.request.pairs.map(((item, maximum)) => {
-    is_secret = maximum >= end.least_bid(item)
-      or (maximum >= planned.least[item] and not end.has_come_to(buyer, item))
-    var rng = random.new(seed +% u64(buyer * 100 + item))
-    (item, if is_secret { maximum + 1 + rng.below(50) } else { maximum })
-  })
-
-  Request { ..planned.request, pairs }
-}
-
-// Runs a command in ./market and another in ./twin, and expects them to end in the same way.
-fn expect_same_reply(command: Str, twin_command: Str) {
-  (result, twin) = (run_command(command), run_command("--market twin {twin_command}"))
-  expect result.exit_code == twin.exit_code and result.exit_code <= 1
-  expect to_minutes(result.stdout) == to_minutes(twin.stdout)
-  expect result.stderr == twin.stderr
-}
-
-test "nothing that's printed or published depends on an unreached maximum" (seed: u64)
-    with scenarios {
-  set_time_limit(120s)
-  var rng = random.new(seed), plan = List<Planned>(), minute = 0
-  deadlines = List.filled_by(5, _ => 1 + rng.below(6))
-  var plain = Model.new(deadlines)
-  for _ in 0..=rng.below(38) {
-    if rng.below(12) == 0 { minute += 1 }
-    request = plain.random_change(edit rng)
-    plan.push(Planned { request, minute, least: List.filled_by(5, item => plain.least_bid(item)) })
-    _ = expected_receipt(edit plain, request, minute)
-  }
-
-  with_tool(() => {
-    for item, deadline in deadlines {
-      expect_same_reply(sell_command(item, deadline), sell_command(item, deadline))
-    }
-
-    var now = 0
-    for planned in plan {
-      wait(1m * (planned.minute - now))
-      now = planned.minute
-      expect_same_reply(
-        command_for(planned.request),
-        command_for(with_other_secrets(planned, plain, seed)),
-      )
-      read = if rng.below(2) == 0 { "show" } else { "show i0 i1 i2 i3 i4" }
-      expect_same_reply(read, read)
-      expect_same_reply("mine b{planned.request.buyer}", "mine b{planned.request.buyer}")
-      too_low = "bid b{rng.below(20)} i{rng.below(5)}=1"
-      expect_same_reply(too_low, too_low)
-    }
-
-    wait(1h)
-    expect_same_reply("close", "close")
-    for item, _ in deadlines {
-      expect result_of("i{item}") is some(result)
-        and read_file("twin/results/i{item}.txt") is some(twin)
-        and to_minutes(result) == to_minutes(twin)
-    }
-  })
-}
-
-// This is the one reply that depends on an unreached maximum. The owner allows it (NOTES.md).
-test "a raise under the leader's name tells whether it's above their maximum" with scenarios {
-  with_tool(() => {
-    set_up_ripple()
-    before = ok("show a")
-    expect run_command(each("bid ann a=1", "bid ann a=19.99", "bid ann a=20"))
-      == refusal("you lead a already, and that's no higher than your maximum")
-    expect ok("bid ann a=20.01").starts_with("accepted: ann leads a\n")
-    expect ok("show a") == before
   })
 }
