@@ -2,19 +2,14 @@
 """Runs `show` in a large market while real processes sell and bid, and checks each picture."""
 import os
 import re
-import shutil
-import subprocess
 import threading
 from concurrent.futures import ThreadPoolExecutor
 
-PROGRAM = os.environ["PROGRAM"]
+from lastbid import ok, sell_many
+
 SIZE = int(os.environ.get("SIZE", "2000"))
 SELLERS = ["p", "q", "r", "s"]
 MOST_SALES = 100
-
-
-def ok(*arguments):
-    return subprocess.run([PROGRAM, *arguments], check=True, capture_output=True, text=True).stdout
 
 
 def sell(name):
@@ -35,9 +30,7 @@ def keep_selling(seller):
 for seller in SELLERS:
     sell(f"{seller}0")
     ok("bid", seller, f"{seller}0=5")
-sell("item0")
-for number in range(1, SIZE):
-    shutil.copy("market/private/listings/item0", f"market/private/listings/item{number}")
+sell_many(SIZE, "1h")
 
 done = threading.Event()
 with ThreadPoolExecutor(len(SELLERS)) as pool:

@@ -1,19 +1,14 @@
 #!/usr/bin/env python3
 """Has a crowd of real processes bid at once while some are killed, and then audits the results."""
-import os
 import random
 import re
-import subprocess
 import time
 from concurrent.futures import ThreadPoolExecutor
 from pathlib import Path
 
-PROGRAM = os.environ["PROGRAM"]
+from lastbid import ok, start
+
 LISTINGS = [f"item{number}" for number in range(20)]
-
-
-def run(*arguments):
-    return subprocess.run([PROGRAM, *arguments], check=True, capture_output=True, text=True).stdout
 
 
 def bid(number):
@@ -23,9 +18,7 @@ def bid(number):
     group = {name: 10 + number + rng.randrange(60) for name in names}
     buyer = f"buyer{number}"
     items = [f"{name}={maximum}" for name, maximum in group.items()]
-    process = subprocess.Popen(
-        [PROGRAM, "bid", buyer, *items], stdout=subprocess.DEVNULL, stderr=subprocess.PIPE
-    )
+    process = start("bid", buyer, *items)
     if number % 4 == 0:
         time.sleep(rng.random() * 0.03)
         process.kill()
@@ -35,13 +28,13 @@ def bid(number):
 
 
 for name in LISTINGS:
-    run("sell", name, "--opening", "10", "--for", "1h")
+    ok("sell", name, "--opening", "10", "--for", "1h")
 with ThreadPoolExecutor(8) as pool:
     bids = list(pool.map(bid, range(400)))
-run("close")
+ok("close")
 assert not [path for path in Path("market/private/journal").iterdir() if path.name[0] != "."]
 
-standings = re.findall(r"^(\S+): (\S+) leads at (\d+)\.00,", run("show"), re.MULTILINE)
+standings = re.findall(r"^(\S+): (\S+) leads at (\d+)\.00,", ok("show"), re.MULTILINE)
 assert len(standings) == len(LISTINGS), standings
 leads = {buyer: name for name, buyer, _ in standings}
 prices = {name: int(price) for name, _, price in standings}

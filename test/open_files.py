@@ -1,47 +1,29 @@
 #!/usr/bin/env python3
 """Runs commands under a hard limit on open files, which the simulated disk doesn't have."""
 import os
-import resource
 import shutil
-import subprocess
 import time
 from pathlib import Path
 
-PROGRAM = os.environ["PROGRAM"]
+from lastbid import ok, run, sell_many
+
 SIZE = 20
 
 # The least is enough for a command on one listing, and the most for three files for each listing.
 LIMITS = range(16, 16 + 3 * SIZE)
 
 
-def run(market, *arguments, limit=None, input=""):
-    def set_limit():
-        if limit is not None:
-            resource.setrlimit(resource.RLIMIT_NOFILE, (limit, limit))
-
-    command = [PROGRAM, "--market", market, *arguments]
-    return subprocess.run(
-        command, preexec_fn=set_limit, input=input, capture_output=True, text=True, timeout=60
-    )
-
-
-def ok(market, *arguments, limit=None):
-    result = run(market, *arguments, limit=limit)
-    assert result.returncode == 0, (arguments[:3], limit, result.stderr[:300])
-    return result.stdout
-
-
 def sell(market, count, length):
     names = [f"item{number:03}" for number in range(count)]
     for name in names:
-        ok(market, "sell", name, "--opening", "10", "--for", length)
+        ok("sell", name, "--opening", "10", "--for", length, market=market)
     return names
 
 
 def bid_after_a_group_that_nearly_fills_the_limit():
     names = sell("large", 100, "1h")
-    ok("large", "bid", "ann", *[f"{name}=20" for name in names], limit=128)
-    receipt = ok("large", "bid", "bo", f"{names[-1]}=30", limit=128)
+    ok("bid", "ann", *[f"{name}=20" for name in names], market="large", limit=128)
+    receipt = ok("bid", "bo", f"{names[-1]}=30", market="large", limit=128)
     assert receipt.startswith(f"accepted: bo leads {names[-1]}\n"), receipt
 
 
@@ -60,7 +42,7 @@ def under_each_limit(market, *arguments):
     for limit in LIMITS:
         shutil.rmtree("copy", ignore_errors=True)
         shutil.copytree(market, "copy")
-        yield limit, run("copy", *arguments, limit=limit)
+        yield limit, run(*arguments, market="copy", limit=limit)
 
 
 def bid_is_finished_or_not_begun(market, *arguments):
@@ -69,7 +51,8 @@ def bid_is_finished_or_not_begun(market, *arguments):
         if result.returncode == 0:
             assert result.stderr == "", (limit, result.stderr[:300])
             assert not os.listdir("copy/private/journal"), limit
-            assert ok("copy", "show", limit=limit).splitlines() == result.stdout.splitlines()[1:]
+            lines = ok("show", market="copy", limit=limit).splitlines()
+            assert lines == result.stdout.splitlines()[1:]
         else:
             assert result.returncode == 3 and limit < SIZE + LIMITS[0], (limit, result.stderr[:300])
             assert files("copy") == files(market), limit
@@ -79,7 +62,7 @@ def revision_is_finished_or_not_begun(market, buyer, *arguments):
     for limit, result in under_each_limit(market, "revise", buyer, *arguments):
         if result.returncode == 0:
             assert result.stderr == "" and not os.listdir("copy/private/journal"), limit
-            lines = ok("copy", "mine", buyer, limit=limit).splitlines()
+            lines = ok("mine", buyer, market="copy", limit=limit).splitlines()
             assert lines[:-1] == result.stdout.splitlines()[1:], limit
         else:
             assert result.returncode == 3 and limit < SIZE + LIMITS[0], (limit, result.stderr[:300])
@@ -100,7 +83,7 @@ def every_result_is_written(market, *arguments):
     """However many auctions have ended, they add nothing to the files that a command needs."""
     shutil.rmtree("unlimited", ignore_errors=True)
     shutil.copytree(market, "unlimited")
-    output = ok("unlimited", *arguments)
+    output = ok(*arguments, market="unlimited")
     expected = files("unlimited")
     assert sum(name.startswith("results/") for name in expected) == SIZE
     for limit, result in under_each_limit(market, *arguments):
@@ -113,43 +96,40 @@ def every_limit():
     bid_is_finished_or_not_begun("open", "ann", *[f"{name}=20" for name in names])
 
     for number, (first, second) in enumerate(zip(names, names[1:])):
-        ok("open", "bid", f"buyer{number}", f"{first}=20", f"{second}=30")
+        ok("bid", f"buyer{number}", f"{first}=20", f"{second}=30", market="open")
     bid_is_finished_or_not_begun("open", "newcomer", f"{names[0]}=50")
     items = [f"{name}=50" for name in names[1:]]
     revision_is_finished_or_not_begun("open", "buyer0", names[0], *items)
 
-    ok("awaited", "sell", "vase", "--opening", "10", "--for", "2h")
+    ok("sell", "vase", "--opening", "10", "--for", "2h", market="awaited")
     for number, name in enumerate(sell("awaited", SIZE - 1, "1h")):
-        ok("awaited", "bid", f"buyer{number}", f"{name}=20", "vase=20")
+        ok("bid", f"buyer{number}", f"{name}=20", "vase=20", market="awaited")
     withdrawal_is_finished_or_not_begun("awaited", "vase")
 
 
 def every_limit_after_auctions_have_ended():
-    ok("ended", "sell", "lamp", "--opening", "10", "--for", "1h")
-    ok("ended", "bid", "ann", "lamp=20")
+    ok("sell", "lamp", "--opening", "10", "--for", "1h", market="ended")
+    ok("bid", "ann", "lamp=20", market="ended")
     expire_many("ended", SIZE)
     for arguments in (["show"], ["close"], ["mine", "ann"]):
         every_result_is_written("ended", *arguments)
 
     # Now they have closed, but have no results.
-    ok("ended", "close")
+    ok("close", market="ended")
     shutil.rmtree("ended/results")
     every_result_is_written("ended", "show")
 
 
 def expire_many(market, count):
-    """Lists that many, by copying the first one's file, and lets them expire unnoticed."""
-    ok(market, "sell", "item0", "--opening", "10", "--for", "3s")
-    listings = Path(market, "private/listings")
-    for number in range(1, count):
-        shutil.copy(listings / "item0", listings / f"item{number}")
+    """Lists that many, and lets them expire unnoticed."""
+    sell_many(count, "3s", market)
     time.sleep(3)
 
 
 def show_after_more_have_expired_than_there_are_files():
-    status = ok("many", "sell", "lamp", "--opening", "10", "--for", "1h")
+    status = ok("sell", "lamp", "--opening", "10", "--for", "1h", market="many")
     expire_many("many", 1100)
-    result = run("many", "show", limit=1024)
+    result = run("show", market="many", limit=1024)
     assert (result.returncode, result.stdout, result.stderr) == (0, status, ""), result.stderr[:300]
     assert len(os.listdir("many/results")) == 1100
 
@@ -161,9 +141,10 @@ def unknown_names_cost_nothing():
     for count in (1, 10, 1000, 1_000_000):
         names = listed + [f"n{number}" for number in range(count)]
         items = " ".join(f"{name}=20" for name in names)
-        bid = run("unknown", "bid", "ann", "-", limit=LIMITS[0], input=items)
-        show = run("unknown", "show", *names[:10_000], limit=LIMITS[0])
-        revise = run("unknown", "revise", "ann", listed[0], "-", limit=LIMITS[0], input=items)
+        options = {"market": "unknown", "limit": LIMITS[0]}
+        bid = run("bid", "ann", "-", input=items, **options)
+        show = run("show", *names[:10_000], **options)
+        revise = run("revise", "ann", listed[0], "-", input=items, **options)
         for result in (bid, show, revise):
             assert result.stderr == "lastbid: refused: there's no listing called n0\n", result.stderr
             assert result.returncode == 1

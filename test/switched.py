@@ -1,16 +1,12 @@
 #!/usr/bin/env python3
 """Switches markets under real processes that bid, and checks that each bid stays in one market."""
 import os
-import subprocess
 import threading
 import time
 
-PROGRAM = os.environ["PROGRAM"]
+from lastbid import ok, run
+
 SWITCHES = 100
-
-
-def ok(*arguments):
-    return subprocess.run([PROGRAM, *arguments], check=True, capture_output=True, text=True).stdout
 
 
 def repoint(number):
@@ -27,8 +23,7 @@ def replace(number):
 def bid_until(done, results):
     while not done.is_set():
         buyer = f"buyer{len(results)}"
-        command = [PROGRAM, "bid", buyer, f"lamp={10 * (len(results) + 1)}"]
-        results.append((buyer, subprocess.run(command, capture_output=True, text=True)))
+        results.append((buyer, run("bid", buyer, f"lamp={10 * (len(results) + 1)}")))
 
 
 for switch in (repoint, replace):

@@ -1,17 +1,13 @@
 #!/usr/bin/env python3
 """Races real withdrawals with bids, and withdraws an item that SIZE groups are waiting for."""
 import os
-import subprocess
 import time
 from concurrent.futures import ThreadPoolExecutor
 from pathlib import Path
 
-PROGRAM = os.environ["PROGRAM"]
+from lastbid import quietly, run, timed
+
 SIZE = int(os.environ.get("SIZE", "300"))
-
-
-def run(*arguments):
-    return subprocess.run([PROGRAM, *arguments], capture_output=True, text=True)
 
 
 def run_after(seconds, *arguments):
@@ -19,14 +15,8 @@ def run_after(seconds, *arguments):
     return run(*arguments)
 
 
-def ok(*arguments):
-    result = run(*arguments)
-    assert (result.returncode, result.stderr) == (0, ""), (arguments, result.stderr[:300])
-    return result.stdout
-
-
 def sell(name, year):
-    ok("sell", name, "--opening", "10", "--until", f"{year}-06-04T17:00:00Z")
+    quietly("sell", name, "--opening", "10", "--until", f"{year}-06-04T17:00:00Z")
 
 
 def race(number):
@@ -34,7 +24,7 @@ def race(number):
     lamp, vase = f"lamp{number}", f"vase{number}"
     sell(lamp, 2098)
     sell(vase, 2099)
-    ok("bid", "ann", f"{lamp}=20", f"{vase}=20")
+    quietly("bid", "ann", f"{lamp}=20", f"{vase}=20")
     is_direct = number % 2 == 0
     offer = f"{vase if is_direct else lamp}=30"
     head_start = (number // 2 - 10) / 1000
@@ -42,7 +32,7 @@ def race(number):
         bidding = pool.submit(run_after, head_start, "bid", "bo", offer)
         withdrawal, bid = run_after(-head_start, "withdraw", vase), bidding.result()
 
-    shown = ok("show", vase)
+    shown = quietly("show", vase)
     if withdrawal.returncode == 0:
         assert shown == f"{vase}: withdrawn\n  opening 10.00, step 1.00, extension 120s\n", shown
         assert Path(f"market/results/{vase}.txt").read_text() == shown
@@ -61,11 +51,9 @@ os.environ["MARKET"] = "awaited"
 sell("vase", 2099)
 for number in range(SIZE):
     sell(f"lamp{number}", 2099 if number == SIZE - 1 else 2098)
-    ok("bid", f"buyer{number}", f"lamp{number}=20", "vase=20")
+    quietly("bid", f"buyer{number}", f"lamp{number}=20", "vase=20")
 
 refused = run("withdraw", "vase")
 assert refused.returncode == 1 and "is waiting for vase" in refused.stderr, refused
-ok("revise", f"buyer{SIZE - 1}", f"lamp{SIZE - 1}")
-started = time.monotonic()
-assert ok("withdraw", "vase") == "vase: withdrawn\n"
-print(f"the withdrawal: {time.monotonic() - started:.3f} s")
+quietly("revise", f"buyer{SIZE - 1}", f"lamp{SIZE - 1}")
+assert timed("the withdrawal", quietly, "withdraw", "vase") == "vase: withdrawn\n"
