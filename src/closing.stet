@@ -1,16 +1,12 @@
 // Closes expired auctions and writes their results. There's no daemon, so every command does this.
 import io
-import tasks
 import ./report
-import ./store { Problem, Scope, Store, batch_size, usual_wait }
+import ./store { Problem, Scope, Store, batch_size }
 import ./values { Name }
 
 // What to do about a listing that another command has locked. Skipping it is safe, since that
 // command looks for expired auctions too once it has let go.
 pub type IfBusy = wait | skip
-
-// How often `close` looks at the busy listings. Waiting for one would hold back the others.
-const poll_interval = 100ms
 
 // One command's closing. It doesn't try again what it has `tried`, unless that was only busy.
 pub type Closing {
@@ -49,13 +45,14 @@ pub fn Closing.finish(edit self, edit store: Store, if_busy: IfBusy) -> Bool {
   @is_complete
 }
 
+// This polls, since waiting for one listing would hold back the others.
 fn Closing.wait_for_busy(edit self, edit store: Store) {
-  give_up = Clock.monotonic() + usual_wait
-  while not @delays.is_empty() and Clock.monotonic() < give_up {
-    if tasks.sleep(poll_interval) is not :woke { break }
-    freed = @end_delays(busy => not store.is_busy(busy))
-    @close_free(edit store, freed)
-  }
+  if @delays.is_empty() { return }
+  store.poll((edit polled) => {
+    freed = @end_delays(busy => not polled.is_busy(busy))
+    @close_free(edit polled, freed)
+    @delays.is_empty()
+  })
 
   for delay in replace(edit @delays, []) {
     @complain(delay.name, delay.change, "{Problem.busy(delay.busy)}")

@@ -11,7 +11,7 @@ import ./market { Choice, Item, Market, Refusal, revised_group }
 import ./open_auctions
 import ./options { BadChoice, Command, Options, Sale, parse_choices, parse_items }
 import ./report
-import ./store { Problem, Scope, Store, usual_wait }
+import ./store { Problem, Scope, Store }
 import ./values { Name }
 
 table Exit | code: u8 {
@@ -21,9 +21,6 @@ table Exit | code: u8 {
   failed   | 3  // The command had no effect.
   unsure   | 4  // The command may have had its effect.
 }
-
-// How long a command waits for its locks before it uses the time to close other auctions.
-const idle_wait = 1s
 
 fn main() -> u8 {
   options = cli.read<Options>("lastbid") catch e { return cli.report(e) }
@@ -62,13 +59,13 @@ fn run(edit store: Store, edit closing: Closing, command: Command) -> Exit {
   :done
 }
 
-// A command that finds a listing busy has had no effect, so it can start again.
+// The first try gives up soon on a busy listing (store/waits.stet). It has then had no effect, so
+// the command can start again.
 fn carry_out(edit store: Store, edit closing: Closing, command: Command) -> Text {
   items = items_of(command)
-  store.wait_limit = idle_wait
   attempt(edit store, command, items) catch Problem.busy(name) {
     closing.while_waiting(edit store, name)
-    store.wait_limit = usual_wait
+    store.begin_second_try()
     attempt(edit store, command, items)
   }
 }

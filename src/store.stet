@@ -8,13 +8,14 @@
 // A change is committed by saving one journal entry with the new state of all its listings. Its
 // author holds their locks until the entry is removed. So if a command finds an entry for a listing
 // that it has locked, the author has died, and that command finishes the change before it goes on.
-part opening
+part opening, store/waits
 
 import bytes { Bytes }
 import file_changes
 import file_details
 import io
 import system
+import tasks
 import unix { Process }
 import ./listing { Listing }
 import ./market { Listings, Market, Refusal, holds_ripple }
@@ -29,8 +30,7 @@ pub type Store {
   locks: Text,          // These three are paths in the folder.
   journal: Text,
   results: Text,
-  pub wait_limit: Duration = usual_wait,  // How long the command may spend on its locks in all.
-  waited: Duration = 0s,
+  patience: Patience = Patience {},
   sales_pause: io.Lock? = none,
 }
 
@@ -44,14 +44,8 @@ pub type Problem =
 
 const private_mode = 0o600
 
-pub const usual_wait = 30s
-
 // Listings are closed in batches, which share their syncs.
 pub const batch_size = 128
-
-// How long a command waits for a listing while it keeps others locked. It's enough for a few
-// commits.
-const holding_wait = 250ms
 
 // The listings that a command locks.
 pub data Scope {
@@ -329,11 +323,12 @@ fn Store.lock_in_order(edit self, names: Set<Name>, may_wait: Bool) -> List<io.F
     last Store.lock_each(_, locked, _) returned _ and locked == names
   }
 
+  wait: Wait = if may_wait { :holding_others } else { :not_at_all }
   loop {
-    return @lock_each(names, if may_wait { holding_wait } else { 0s }) catch Problem.busy(name) {
+    return @lock_each(names, wait) catch Problem.busy(name) {
       @resume_sales()
-      if not may_wait or @waited >= @wait_limit { fail Problem.busy(name) }
-      lock = @lock(name, forever)
+      if not may_wait or @patience.time_for(:holding_nothing) == 0s { fail Problem.busy(name) }
+      lock = @lock(name, :holding_nothing)
       _ = take lock
       continue
     }
@@ -341,7 +336,7 @@ fn Store.lock_in_order(edit self, names: Set<Name>, may_wait: Bool) -> List<io.F
 }
 
 // Every command takes its locks in order of name, so no two can each wait for the other.
-fn Store.lock_each(edit self, names: Set<Name>, wait: Duration) -> List<io.File> {
+fn Store.lock_each(edit self, names: Set<Name>, wait: Wait) -> List<io.File> {
   claim if succeeds { result.size == names.size }
   claim if succeeds {
     every name in names { Store.lock(name: name) returned _ }
@@ -360,44 +355,22 @@ pub fn Store.has_lock_file(self, name: Name) -> Bool { @folder.exists("{@locks}/
 
 // Any other trouble is left for whoever goes on to lock the listing.
 pub fn Store.is_busy(edit self, name: Name) -> Bool {
-  _ = @lock(name, 0s) catch e { return e is Problem(:busy(_)) }
+  _ = @lock(name, :not_at_all) catch e { return e is Problem(:busy(_)) }
   false
-}
-
-// Waits no longer than the command has left. The lock lasts until the file is dropped.
-fn Store.lock(edit self, name: Name, wait: Duration) -> io.File {
-  started = Clock.monotonic()
-  file = @folder.open_to_write("{@locks}/{name}", mode: private_mode, durable: false)
-  is_locked = {
-    file.lock(min(wait, max(@wait_limit - @waited, 0s)))
-    true
-  } catch io.Error { reason: :busy, .. } {
-    false
-  }
-
-  @waited += Clock.monotonic() - started
-  if not is_locked { fail Problem.busy(name) }
-  file
 }
 
 // Holds back the sales that haven't yet begun, if it can, by locking the folder of listings. That
 // only helps a reader to catch up with them, and no rule depends on it.
 pub fn Store.pause_sales(edit self) {
-  if @sales_pause is none { @sales_pause = @lock_listings(holding_wait, shared: false) }
+  if @sales_pause is none { @sales_pause = @lock_sales(:to_pause_sales, shared: false) }
 }
 
 pub fn Store.resume_sales(edit self) { @sales_pause = none }
 
 // A sale lets go at once, so that overlapping sales can't keep a pause from starting. If its time
 // runs out, it goes on anyway.
-pub fn Store.wait_while_sales_are_paused(edit self) { _ = @lock_listings(forever, shared: true) }
-
-fn Store.lock_listings(edit self, wait: Duration, shared: Bool) -> io.Lock? {
-  started = Clock.monotonic()
-  time = min(wait, max(usual_wait - @waited, 0s))
-  lock = some(@listings.lock(time, shared)) catch io.Error { reason: :busy, .. } { none }
-  @waited += Clock.monotonic() - started
-  lock
+pub fn Store.wait_while_sales_are_paused(edit self) {
+  _ = @lock_sales(:for_pause_to_end, shared: true)
 }
 
 // Reads those of the listings that exist, and adds to `names` any others that the scope takes in.
