@@ -1,4 +1,8 @@
 // Closes expired auctions and writes their results. There's no daemon, so every command does this.
+//
+// The work is done in passes, none of which waits for a lock. A pass closes what's free, reports
+// what's at fault, and returns what was busy. Every command makes a pass as it ends, and one before
+// that if it's kept waiting. Only `close` then makes more, as the busy listings come free.
 import io
 import ./report
 import ./store { Problem, Scope, Store, batch_size }
@@ -8,12 +12,16 @@ import ./values { Name }
 // command looks for expired auctions too once it has let go.
 pub type IfBusy = wait | skip
 
-// One command's closing. It doesn't try again what it has `tried`, unless that was only busy.
+// What a command remembers from one pass to the next, so that it reports nothing twice.
 pub type Closing {
-  tried: Set<Name> = Set(),
-  delays: List<Delay> = [],
-  awaited: Name? = none,  // The listing that the command's own work is waiting for.
+  done: Set<Name> = Set(),  // The listings that it has closed on their own, or has reported.
   is_complete: Bool = true,
+}
+
+type Pass {
+  left: Set<Name>,  // The listings that it may still try.
+  awaited: Name?,   // It stops as soon as this listing is free, so as not to make a bid late.
+  delays: List<Delay> = [],
 }
 
 // A listing that couldn't be closed, with the rest of any unfinished change that it's in, and the
@@ -22,14 +30,11 @@ data Delay { name: Name, change: List<Name>, busy: Name }
 
 pub fn Closing.new() -> Closing { Closing {} }
 
-// Closes what's free while the command waits for a listing. It stops as soon as that one is free,
-// so as not to make a bid late.
+// Closes what's free while the command's own work waits for a listing. `finish` meets again
+// whatever is busy, and reports any trouble in looking.
 pub fn Closing.while_waiting(edit self, edit store: Store, awaited: Name) {
-  names = store.overdue_names() catch _ { return }  // `finish` looks again, and reports it.
-  @awaited = awaited
-  @close_free(edit store, names)
-  @awaited = none
-  _ = @end_delays(_ => true)
+  names = store.overdue_names() catch _ { return }
+  _ = @make_pass(edit store, names, awaited)
 }
 
 // Reports each listing that it can't close and each change that it can't finish, and goes on with
@@ -40,52 +45,51 @@ pub fn Closing.finish(edit self, edit store: Store, if_busy: IfBusy) -> Bool {
     return false
   }
 
-  @close_free(edit store, names)
-  if if_busy is :wait { @wait_for_busy(edit store) }
+  delays = @make_pass(edit store, names)
+  if if_busy is :wait and not delays.is_empty() { @wait_for_busy(edit store, delays) }
   @is_complete
 }
 
 // This polls, since waiting for one listing would hold back the others.
-fn Closing.wait_for_busy(edit self, edit store: Store) {
-  if @delays.is_empty() { return }
+fn Closing.wait_for_busy(edit self, edit store: Store, take delays: List<Delay>) {
   store.poll((edit polled) => {
-    freed = @end_delays(busy => not polled.is_busy(busy))
-    @close_free(edit polled, freed)
-    @delays.is_empty()
+    var freed = List<Name>()
+    for delay in replace(edit delays, []) {
+      if polled.is_busy(delay.busy) { delays.push(delay) } else { freed.extend(delay.change) }
+    }
+
+    delays.append(@make_pass(edit polled, freed))
+    delays.is_empty()
   })
 
-  for delay in replace(edit @delays, []) {
+  for delay in delays {
     @complain(delay.name, delay.change, "{Problem.busy(delay.busy)}")
   }
 }
 
-// Lets those listings be tried again whose busy listing has come free, and returns them.
-fn Closing.end_delays(edit self, is_free: fn(Name) -> Bool) -> List<Name> {
-  var freed = List<Name>()
-  for delay in replace(edit @delays, []) {
-    if is_free(delay.busy) { freed.extend(delay.change) } else { @delays.push(delay) }
-  }
-
-  for name in freed { _ = @tried.swap_remove(name) }
-  freed
+fn Closing.make_pass(
+  edit self,
+  edit store: Store,
+  names: [Name],
+  awaited: Name? = none,
+) -> List<Delay> {
+  var pass = Pass { left: Set.of(names.filter(name => not @done.has(name))), awaited }
+  for batch in names.chunks(batch_size) { @close_batch(edit store, edit pass, batch) }
+  pass.delays
 }
 
-fn Closing.close_free(edit self, edit store: Store, names: [Name]) {
-  for batch in names.chunks(batch_size) { @close_batch(edit store, batch) }
-}
-
-fn Closing.close_batch(edit self, edit store: Store, names: [Name]) {
+fn Closing.close_batch(edit self, edit store: Store, edit pass: Pass, names: [Name]) {
   loop {
-    batch = names.filter(name => not @tried.has(name))
-    if batch.is_empty() or @should_stop(edit store) { return }
+    batch = names.filter(name => pass.left.has(name))
+    if batch.is_empty() or pass.should_stop(edit store) { return }
     return close(edit store, batch) catch _ {
       // Trying them one by one finds which is at fault, and reports why. Those in unfinished
       // changes go first, since the rest may then close as a batch.
       unfinished = Set.of(unfinished_changes(store).flat_map(change => change))
       suspects = batch.filter(name => unfinished.has(name))
       for name in if suspects.is_empty() { batch } else { suspects } {
-        if @should_stop(edit store) { return }
-        if not @tried.has(name) { @close_alone(edit store, name) }
+        if pass.should_stop(edit store) { return }
+        if pass.left.swap_remove(name) { @close_alone(edit store, edit pass, name) }
       }
 
       continue
@@ -93,25 +97,29 @@ fn Closing.close_batch(edit self, edit store: Store, names: [Name]) {
   }
 }
 
-fn Closing.should_stop(self, edit store: Store) -> Bool {
+fn Pass.should_stop(self, edit store: Store) -> Bool {
   @awaited is some(name) and not store.is_busy(name)
 }
 
-fn Closing.close_alone(edit self, edit store: Store, name: Name) {
-  @tried.add(name)
+fn Closing.close_alone(edit self, edit store: Store, edit pass: Pass, name: Name) {
   close(edit store, [name]) catch e {
     // If it's in an unfinished change, each of the other listings would try that change again.
     change = unfinished_changes(store).first_where(names => names.has(name)) else [name]
-    @tried.extend(change)
+    for member in change { _ = pass.left.swap_remove(member) }
     if e is Problem(:busy(busy)) {
-      @delays.push(Delay { name, change, busy })
+      pass.delays.push(Delay { name, change, busy })
     } else {
       @complain(name, change, "{e}")
     }
+
+    return
   }
+
+  @done.add(name)
 }
 
 fn Closing.complain(edit self, name: Name, change: [Name], reason: Str) {
+  @done.extend(change)
   @is_complete = false
   io.print_error(
     if change.size == 1 {
