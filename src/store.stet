@@ -4,11 +4,7 @@
 //     private/locks/NAME     its lock, which is a separate file because a save replaces the listing
 //     private/journal/NAME   a committed change that may not have reached all of its listings yet
 //     results/NAME.txt       the public result of a closed listing
-//
-// A change is committed by saving one journal entry with the new state of all its listings. Its
-// author holds their locks until the entry is removed. So if a command finds an entry for a listing
-// that it has locked, the author has died, and that command finishes the change before it goes on.
-part opening, store/waits
+part store/journal, store/locks, store/opening, store/waits
 
 import bytes { Bytes }
 import file_changes
@@ -55,10 +51,6 @@ pub data Scope {
   may_wait: Bool = true,      // Whether to wait for listings that other commands have locked.
 }
 
-data Entry { listings: Map<Name, Listing> }
-
-Entry is Bytes { is_saved = true }
-
 pub Problem is Shown {
   fn text(self) -> Text {
     match self {
@@ -101,27 +93,8 @@ pub fn Store.overdue_names(self) -> List<Name> {
   names.keys().sorted()
 }
 
-// The listings of each change that's committed but not finished. This is only a guess too.
-pub fn Store.unfinished_changes(self) -> List<List<Name>> {
-  @read_journal().map(entry => entry.listings.keys())
-}
-
-// The new state of each listing in those changes.
-pub fn Store.journaled_listings(self) -> Listings {
-  var listings = Map<Name, Listing>()
-  for entry in @read_journal() {
-    for name, listing in entry.listings { listings[name] = listing }
-  }
-
-  listings
-}
-
 // Every listing, but for a new one that's only in the journal.
 pub fn Store.saved_names(self) -> List<Name> { only_names(@listings.list_names()) }
-
-fn Store.names_in_journal(self) -> Set<Name> {
-  Set.of(@read_journal().flat_map(entry => entry.listings.keys()))
-}
 
 pub fn Store.without_results(self, names: [Name]) -> List<Name> {
   results = Set.of(@folder.list_names(@results) catch io.Error { reason: :missing, .. } { [] })
@@ -171,57 +144,6 @@ pub fn Store.change<T: Owned>(
 // Expired listings are closed for good first, so that no later command can contradict the copy.
 pub fn Store.locked_copy(edit self, names: [Name]) -> Listings {
   @change(Scope { names }, (edit market, _) => market.listings)
-}
-
-fn Store.save_changes(self, before: Market, after: Market) {
-  claim before Store.apply(_, entry) { is_journaled(entry) }
-
-  // One entry has the new state of every listing that changed.
-  claim before Store.apply(_, entry) {
-    every name, listing in after.listings {
-      before.listings.get(name) == listing or entry.listings.get(name) == listing
-    }
-  }
-
-  // It succeeds without an entry only if nothing changed.
-  claim if succeeds {
-    Store.apply called
-      or every name, listing in after.listings { before.listings.get(name) == listing }
-  }
-
-  var changed = Map<Name, Listing>()
-  for name, listing in after.listings {
-    if before.listings.get(name) != listing { changed[name] = listing }
-  }
-
-  if changed.is_empty() { return }
-  entry = Entry { listings: changed }
-  path = @path_of(entry)
-  @folder.save(path, bytes.encode(entry), private_mode) catch e {
-    is_absent = (not @folder.exists(path)) catch _ { false }
-    if is_absent { fail e }
-    fail Problem.maybe_saved(e)
-  }
-
-  // The change counts from here on, so a failure mustn't be reported as if it didn't.
-  @apply(entry) catch e {
-    Log.line("lastbid: saved, but a later command has to finish it: {e}")
-  }
-}
-
-// Whether the last save was of this whole entry, was private and durable, and succeeded. The mode
-// is spelled out, so that a slip in `private_mode` can't change this too.
-spec fn is_journaled(entry: Entry) -> Bool {
-  last io.Folder.save(_, _, saved, mode, durable) returned _
-    and saved == bytes.encode(entry)
-    and mode == 0o600
-    and durable
-}
-
-// An entry is named for its first listing, whose lock keeps anyone else from using that name.
-fn Store.path_of(self, entry: Entry) -> Text {
-  first = entry.listings.keys().min() else panic("an entry has a listing")
-  "{@journal}/{first}"
 }
 
 // Listings that are locked and up to date. The locks last until this is dropped.
@@ -294,69 +216,6 @@ fn Store.leads_waiting_for(self, items: [Name]) -> List<Name> {
 
 fn waits_for(listing: Listing, items: [Name]) -> Bool {
   not listing.is_closed and listing.later_items().any(later => items.has(later))
-}
-
-fn Store.abandoned_entries(self, locked: Set<Name>) -> List<Entry> {
-  // Otherwise a power cut could bring back an entry whose author died just after removing it.
-  claim if succeeds { io.Folder.sync returned _ }
-
-  @folder.sync(@journal)
-  @read_journal().filter(entry => entry.listings.any((name, _) => locked.has(name)))
-}
-
-fn Store.read_journal(self) -> List<Entry> {
-  var entries = List<Entry>()
-  for name in only_names(@folder.list_names(@journal)) {
-    path = "{@journal}/{name}"
-    saved = @folder.read(path) catch io.Error { reason: :missing, .. } { continue }
-    entries.push(bytes.try_decode<Entry>(saved) else fail Problem.damaged(@folder.name_of(path)))
-  }
-
-  entries
-}
-
-// A command that's kept waiting for a listing lets go of all that it holds until that one is free,
-// and then starts again. Otherwise it would make bids on the others late.
-fn Store.lock_in_order(edit self, names: Set<Name>, may_wait: Bool) -> List<io.File> {
-  claim if succeeds { result.size == names.size }
-  claim if succeeds {
-    last Store.lock_each(_, locked, _) returned _ and locked == names
-  }
-
-  wait: Wait = if may_wait { :holding_others } else { :not_at_all }
-  loop {
-    return @lock_each(names, wait) catch Problem.busy(name) {
-      @resume_sales()
-      if not may_wait or @patience.time_for(:holding_nothing) == 0s { fail Problem.busy(name) }
-      lock = @lock(name, :holding_nothing)
-      _ = take lock
-      continue
-    }
-  }
-}
-
-// Every command takes its locks in order of name, so no two can each wait for the other.
-fn Store.lock_each(edit self, names: Set<Name>, wait: Wait) -> List<io.File> {
-  claim if succeeds { result.size == names.size }
-  claim if succeeds {
-    every name in names { Store.lock(name: name) returned _ }
-  }
-
-  claim before Store.lock(_, name, _) {
-    every Store.lock(_, earlier, _) returned _ { earlier <= name }
-  }
-
-  var locks = List<io.File>()
-  for name in names.keys().sorted() { locks.push(@lock(name, wait)) }
-  locks
-}
-
-pub fn Store.has_lock_file(self, name: Name) -> Bool { @folder.exists("{@locks}/{name}") }
-
-// Any other trouble is left for whoever goes on to lock the listing.
-pub fn Store.is_busy(edit self, name: Name) -> Bool {
-  _ = @lock(name, :not_at_all) catch e { return e is Problem(:busy(_)) }
-  false
 }
 
 // Holds back the sales that haven't yet begun, if it can, by locking the folder of listings. That
@@ -446,25 +305,4 @@ fn Store.read_listing_file(self, name: Name) -> List<u8> {
   @listings.read(name) catch io.Error { reason: :link, .. } {
     @listings.read(system.decode_file_name(file_details.link_target_in(@listings, name)))
   }
-}
-
-// An entry has to be applied with no more open files than it took to commit it. Otherwise no
-// command under the same limit could ever finish it.
-fn Store.apply(self, entry: Entry) {
-  @save_in_batches(entry.listings) catch io.Error { reason: :too_many, .. } {
-    for name, listing in entry.listings {
-      @listings.save(name, bytes.encode(listing), private_mode)
-    }
-  }
-
-  @folder.remove(@path_of(entry))
-}
-
-// A batch shares its syncs, but keeps up to 200 files open.
-fn Store.save_in_batches(self, listings: Listings) {
-  file_changes.save_many(
-    (edit batch) => for name, listing in listings {
-      batch.stage(@listings, name, file_changes.SaveOptions {}, add => add(bytes.encode(listing)))
-    }
-  )
 }
