@@ -4,7 +4,11 @@
 //     private/locks/NAME     its lock, which is a separate file because a save replaces the listing
 //     private/journal/NAME   a committed change that may not have reached all of its listings yet
 //     results/NAME.txt       the public result of a closed listing
-part store/journal, store/locks, store/opening, store/waits
+//
+// This file has the turn in which a command locks, loads and changes its listings. Each of the
+// store's other jobs has a part.
+part store/journal, store/locks, store/opening, store/reading, store/results, store/sales_pause
+part store/waiters, store/waits
 
 import bytes { Bytes }
 import file_changes
@@ -23,9 +27,7 @@ pub type Store {
   // repointed.
   folder: io.Folder,
   listings: io.Folder,  // Every command reads all of the open ones, so this is kept open too.
-  locks: Text,          // These three are paths in the folder.
-  journal: Text,
-  results: Text,
+  layout: Layout,
   patience: Patience = Patience {},
   sales_pause: io.Lock? = none,
 }
@@ -37,19 +39,6 @@ pub type Problem =
   | lost(Name)
   | inconsistent
   | maybe_saved(io.Error)  // The disk failed at the moment of the commit.
-
-const private_mode = 0o600
-
-// Listings are closed in batches, which share their syncs.
-pub const batch_size = 128
-
-// The listings that a command locks.
-pub data Scope {
-  names: List<Name>,
-  has_ripple: Bool = false,   // Also lock every listing that a leader could move on to, and so on.
-  has_waiters: Bool = false,  // Also lock the leads of the groups that wait for one with no bids.
-  may_wait: Bool = true,      // Whether to wait for listings that other commands have locked.
-}
 
 pub Problem is Shown {
   fn text(self) -> Text {
@@ -64,59 +53,18 @@ pub Problem is Shown {
   }
 }
 
-// Every listing. The journal is read first, since a new listing moves from there to its own file.
-pub fn Store.listed_names(self) -> List<Name> {
-  var names = @names_in_journal()
-  names.extend(@saved_names())
-  names.keys()
+const private_mode = 0o600
+
+// Listings are closed in batches, which share their syncs.
+pub const batch_size = 128
+
+// The listings that a command locks.
+pub data Scope {
+  names: List<Name>,
+  has_ripple: Bool = false,   // Also lock every listing that a leader could move on to, and so on.
+  has_waiters: Bool = false,  // Also lock the leads of the groups that wait for one with no bids.
+  may_wait: Bool = true,      // Whether to wait for listings that other commands have locked.
 }
-
-// Refuses a name that isn't listed, since locking it would leave a file for good. This needs no
-// lock, as listings are only added. The journal is read first, as above.
-pub fn Store.check_listed(self, names: [Name]) {
-  journaled = @names_in_journal()
-  for name in names {
-    if not journaled.has(name) and not @listings.exists(name) { fail Refusal.unknown(name) }
-  }
-}
-
-// The listings that need closing, a result or a repair. It takes no locks, so it's only a guess.
-pub fn Store.overdue_names(self) -> List<Name> {
-  var names = @names_in_journal()
-  now = Clock.now()
-  for name in @without_results(@saved_names()) {
-    // One that can't be read is included, so that it's reported and the others still close.
-    is_open = (@read_listing(name) is some(listing) and listing.is_open(now)) catch _ { false }
-    if not is_open { names.add(name) }
-  }
-
-  names.keys().sorted()
-}
-
-// Every listing, but for a new one that's only in the journal.
-pub fn Store.saved_names(self) -> List<Name> { only_names(@listings.list_names()) }
-
-pub fn Store.without_results(self, names: [Name]) -> List<Name> {
-  results = Set.of(@folder.list_names(@results) catch io.Error { reason: :missing, .. } { [] })
-  names.filter(name => not results.has("{name}.txt"))
-}
-
-pub fn Store.has_result(self, name: Name) -> Bool { @folder.exists("{@results}/{name}.txt") }
-
-// This needs no lock, since a closed listing never changes, and any command would write the same.
-pub fn Store.publish(self, results: Map<Name, Text>) {
-  if results.is_empty() { return }
-  @folder.make_folders(@results)
-  folder = @folder.subfolder(@results)
-  file_changes.save_many(
-    (edit batch) => for name, text in results {
-      batch.stage(folder, "{name}.txt", file_changes.SaveOptions { mode: 0o644 }, add => add(text))
-    }
-  )
-}
-
-// Leaves out the hidden files of saves that are under way.
-fn only_names(files: [Text]) -> List<Name> { files.filter_map(file => Name.of(file)) }
 
 // Locks the listings, closes those that have expired, calls `act`, and commits what has changed.
 pub fn Store.change<T: Owned>(
@@ -189,47 +137,11 @@ fn Store.take_turn(edit self, scope: Scope) -> Turn {
     }
 
     listings = @load(edit wanted, scope)
-    if scope.has_waiters {
-      awaited = scope.names.filter(name => listings.get(name)?.is_only_awaited() else false)
-      wanted.extend(@leads_waiting_for(awaited))
-    }
-
+    if scope.has_waiters { wanted.extend(@leads_waiting_for(scope.names, listings)) }
     if not locked.has_all(wanted) { continue }
     market = Market.of(listings) else fail Problem.inconsistent
     return Turn { market, locks }
   }
-}
-
-// The listings whose leaders are waiting for any of the items, which have to be locked already. No
-// group can then move or change, since that takes the locks of all its items. The journal is read
-// first, since an earlier change may still move from there to the listings' files.
-fn Store.leads_waiting_for(self, items: [Name]) -> List<Name> {
-  if items.is_empty() { return [] }
-  var leads = @journaled_listings()
-    .filter_map((name, listing) => if waits_for(listing, items) { some(name) } else { none })
-  for name in @without_results(@saved_names()) {
-    if @read_listing(name) is some(listing) and waits_for(listing, items) { leads.push(name) }
-  }
-
-  leads
-}
-
-fn waits_for(listing: Listing, items: [Name]) -> Bool {
-  not listing.is_closed and listing.later_items().any(later => items.has(later))
-}
-
-// Holds back the sales that haven't yet begun, if it can, by locking the folder of listings. That
-// only helps a reader to catch up with them, and no rule depends on it.
-pub fn Store.pause_sales(edit self) {
-  if @sales_pause is none { @sales_pause = @lock_sales(:to_pause_sales, shared: false) }
-}
-
-pub fn Store.resume_sales(edit self) { @sales_pause = none }
-
-// A sale lets go at once, so that overlapping sales can't keep a pause from starting. If its time
-// runs out, it goes on anyway.
-pub fn Store.wait_while_sales_are_paused(edit self) {
-  _ = @lock_sales(:for_pause_to_end, shared: true)
 }
 
 // Reads those of the listings that exist, and adds to `names` any others that the scope takes in.
@@ -287,22 +199,5 @@ spec fn has_groups(names: Set<Name>, listings: Listings) -> Bool {
     if not listing.is_closed and listing.lead is some(lead) {
       every member in lead.bid.group { names.has(member) }
     }
-  }
-}
-
-// Without its lock, a listing that isn't closed may be out of date.
-pub fn Store.read_listing(self, name: Name) -> Listing? {
-  saved = @read_listing_file(name) catch io.Error { reason: :missing, .. } { return none }
-  if bytes.try_decode<Listing>(saved) is some(listing) and not listing.is_damaged(name) {
-    return listing
-  }
-
-  fail Problem.damaged(@listings.name_of(name))
-}
-
-// It may be a link to a file beside it, which an open folder wouldn't follow.
-fn Store.read_listing_file(self, name: Name) -> List<u8> {
-  @listings.read(name) catch io.Error { reason: :link, .. } {
-    @listings.read(system.decode_file_name(file_details.link_target_in(@listings, name)))
   }
 }

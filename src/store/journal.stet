@@ -57,7 +57,7 @@ spec fn is_journaled(entry: Entry) -> Bool {
 // An entry is named for its first listing, whose lock keeps anyone else from using that name.
 fn Store.path_of(self, entry: Entry) -> Text {
   first = entry.listings.keys().min() else panic("an entry has a listing")
-  "{@journal}/{first}"
+  "{@layout.journal}/{first}"
 }
 
 // An entry has to be applied with no more open files than it took to commit it. Otherwise no
@@ -85,7 +85,7 @@ fn Store.abandoned_entries(self, locked: Set<Name>) -> List<Entry> {
   // Otherwise a power cut could bring back an entry whose author died just after removing it.
   claim if succeeds { io.Folder.sync returned _ }
 
-  @folder.sync(@journal)
+  @folder.sync(@layout.journal)
   @read_journal().filter(entry => entry.listings.any((name, _) => locked.has(name)))
 }
 
@@ -110,8 +110,8 @@ fn Store.names_in_journal(self) -> Set<Name> {
 
 fn Store.read_journal(self) -> List<Entry> {
   var entries = List<Entry>()
-  for name in only_names(@folder.list_names(@journal)) {
-    path = "{@journal}/{name}"
+  for name in only_names(@folder.list_names(@layout.journal)) {
+    path = "{@layout.journal}/{name}"
     saved = @folder.read(path) catch io.Error { reason: :missing, .. } { continue }
     entries.push(bytes.try_decode<Entry>(saved) else fail Problem.damaged(@folder.name_of(path)))
   }

@@ -37,7 +37,7 @@ fn Store.lock_each(edit self, names: Set<Name>, wait: Wait) -> List<io.File> {
   locks
 }
 
-pub fn Store.has_lock_file(self, name: Name) -> Bool { @folder.exists("{@locks}/{name}") }
+pub fn Store.has_lock_file(self, name: Name) -> Bool { @folder.exists("{@layout.locks}/{name}") }
 
 // Any other trouble is left for whoever goes on to lock the listing.
 pub fn Store.is_busy(edit self, name: Name) -> Bool {

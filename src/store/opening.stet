@@ -28,9 +28,9 @@ pub fn open(path: Path) -> Store {
   }
 }
 
-fn Store.of(take folder: io.Folder, layout: Layout) -> Store {
+fn Store.of(take folder: io.Folder, take layout: Layout) -> Store {
   listings = folder.subfolder(layout.listings)
-  Store { folder, listings, locks: layout.locks, journal: layout.journal, results: layout.results }
+  Store { folder, listings, layout }
 }
 
 fn Layout.of(folder: io.Folder, path: Path) -> Layout {

@@ -44,7 +44,8 @@ fn Store.wait<T: Owned, E>(edit self, wait: Wait, act: fn(edit Store, Duration) 
 // The lock lasts until the file is dropped.
 fn Store.lock(edit self, name: Name, wait: Wait) -> io.File {
   locked = @wait(wait, (edit store, time) => {
-    file = store.folder.open_to_write("{store.locks}/{name}", mode: private_mode, durable: false)
+    file =
+      store.folder.open_to_write("{store.layout.locks}/{name}", mode: private_mode, durable: false)
     file.lock(time) catch io.Error { reason: :busy, .. } { return none }
     some(file)
   })
