@@ -1,85 +1,62 @@
 // Finds what one buyer leads or has won, as of one moment, while locking only their open listings.
 //
-// It looks through every listing without locks, takes a picture of the buyer's under their locks,
-// and then looks again. A history only gains lines. So if the buyer isn't in a listing's history
-// after the picture, they weren't leading it when the picture was taken.
-import ./listing { Listing }
+// A history only gains lines. So if the buyer isn't in a listing's history after the picture, they
+// weren't leading it when the picture was taken.
 import ./market { Listings }
+import ./picture { Search }
 import ./store { Problem, Store }
 import ./values { Name }
 
-// A closed listing never changes, so it's read once and needs no lock.
-type Search {
-  buyer: Name,
-  closed: Set<Name> = Set(),
-  won: Listings = Map(),
-  wanted: Set<Name> = Set(),  // The listings to lock for the picture.
-}
-
 // Has each listing that the buyer leads or has won, each of their waiting items, and maybe others.
+// Only more of the buyer's own listings can spoil a picture, so there's no need to pause sales.
 pub fn find(edit store: Store, buyer: Name) -> Listings {
-  var search = Search { buyer }
-  _ = search.look(edit store)
-
-  // Each further round has more of the buyer's listings, so this comes to an end.
-  loop {
-    var picture = store.locked_copy(search.wanted.keys())
-    if search.want_later_items(picture) or search.look(edit store) { continue }
-    for name, listing in search.won { picture[name] = listing }
-    return picture
-  }
+  picture.find(edit store, winner: buyer, (edit search, edit searched, latest) => {
+    if latest is some(listings) and want_later_items(edit search, buyer, listings) { return true }
+    look(edit search, edit searched, buyer)
+  })
 }
 
-fn Search.knows(self, name: Name) -> Bool { @closed.has(name) or @wanted.has(name) }
-
-// Returns whether it has found any more listings that involve the buyer. The journal is read first,
-// since a change moves from there to the listings' files.
-fn Search.look(edit self, edit store: Store) -> Bool {
+// Returns whether it has found any more listings that involve the buyer. Any open one may have come
+// to, so it reads those again each time. The journal is read first, since a change moves from there
+// to the listings' files.
+fn look(edit search: Search, edit store: Store, buyer: Name) -> Bool {
   var has_found = false
   for name, listing in store.journaled_listings() {
-    if @knows(name) or not listing.involves(@buyer) { continue }
+    if search.knows(name) or not listing.involves(buyer) { continue }
     has_found = true
-    @wanted.add(name)
+    search.want(name)
   }
 
   for name in store.saved_names() {
-    if @knows(name) { continue }
+    if search.knows(name) { continue }
     listing = store.read_listing(name) else continue
-    if listing.involves(@buyer) {
+    if listing.involves(buyer) {
       has_found = true
-      @add(edit store, name, listing)
+      search.add(name, listing)
+
+      // Each is closed on its own. A batch fails whole if two of its listings contradict each
+      // other, as after one was restored, and the buyer would then not be told of any win.
+      search.close_expired(edit store)
     } else if listing.is_closed {
-      @closed.add(name)
+      search.mark_known(name)
     }
   }
 
   has_found
 }
 
-fn Search.add(edit self, edit store: Store, name: Name, take seen: Listing) {
-  // Expired listings are closed one by one, since there may be more than there are files to lock.
-  is_overdue = not seen.is_closed and not seen.is_open(Clock.now())
-  listing = if is_overdue { store.locked_copy([name]).get(name) else return } else { seen }
-  if listing.is_closed {
-    @closed.add(name)
-    if listing.is_led_by(@buyer) { @won[name] = listing }
-  } else {
-    @wanted.add(name)
-  }
-}
-
 // Returns whether the picture lacks a waiting item, as it may after a revision.
-fn Search.want_later_items(edit self, picture: Listings) -> Bool {
+fn want_later_items(edit search: Search, buyer: Name, listings: Listings) -> Bool {
   var missing = List<Name>()
-  for _, listing in picture {
-    if listing.is_closed or not listing.is_led_by(@buyer) { continue }
+  for _, listing in listings {
+    if listing.is_closed or not listing.is_led_by(buyer) { continue }
     for name in listing.later_items() {
-      if picture.has(name) or @closed.has(name) { continue }
-      if @wanted.has(name) { fail Problem.lost(name) }
-      missing.push(name)
+      if listings.has(name) { continue }
+      if search.wants(name) { fail Problem.lost(name) }
+      if not search.knows(name) { missing.push(name) }
     }
   }
 
-  @wanted.extend(missing)
+  for name in missing { search.want(name) }
   not missing.is_empty()
 }

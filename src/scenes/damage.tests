@@ -137,3 +137,21 @@ test "one listing that's restored from a backup is noticed" with scenarios {
     expect result.exit_code == 3 and result.stderr.contains("contradict each other")
   })
 }
+
+// `mine` closes expired listings one by one, and a plain `show` closes them together.
+test "once they've expired, listings that contradict each other stop a plain show, but not mine"
+    with scenarios {
+  with_tool(() => {
+    set_up_ripple()
+    backup = saved_listing("a")
+    _ = ok("bid cy a=88")
+    overwrite_listing("a", backup)
+    wait(1h)
+    if each(false, true) {
+      expect ok("mine ann").ends_with("total: won 41.00, leading 0.00\n")
+    } else {
+      result = run_command("show")
+      expect result.exit_code == 3 and result.stderr.contains("contradict each other")
+    }
+  })
+}
