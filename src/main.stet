@@ -9,7 +9,7 @@ import ./holdings
 import ./listing { Terms }
 import ./market { Choice, Item, Market, Refusal, revised_group }
 import ./open_auctions
-import ./options { BadChoice, Command, Options, Sale, parse_choices, parse_items }
+import ./options { BadItem, Command, Options, Sale, parse_bid, parse_revision }
 import ./report
 import ./store { Problem, Scope, Store }
 import ./values { Name }
@@ -46,7 +46,7 @@ fn run(edit store: Store, edit closing: Closing, command: Command) -> Exit {
   output = carry_out(edit store, edit closing, command) catch e {
     return match e {
       Refusal(refusal) => complain(:refused, "refused: {report.reason(refusal)}")
-      BadChoice(_) => complain(:misused, "{e}")
+      BadItem(_) => complain(:misused, "{e}")
       Problem(:maybe_saved(_)) => complain(:unsure, "{e}")
       Problem(_) | io.Error(_) => complain(:failed, "{e}")
     }
@@ -74,8 +74,8 @@ fn attempt(edit store: Store, command: Command, items: [Text]) -> Text {
   match command {
     :sell(name, sale) => sell(edit store, name, sale)
     :withdraw(name) => withdraw(edit store, name)
-    :bid(buyer, _) => bid(edit store, buyer, parse_choices(items))
-    :revise(buyer, led, _) => revise(edit store, buyer, led, parse_items(items))
+    :bid(buyer, _) => bid(edit store, buyer, parse_bid(items))
+    :revise(buyer, led, _) => revise(edit store, buyer, led, parse_revision(items))
     :mine(buyer) => report.holdings(buyer, holdings.find(edit store, buyer))
     :show([]) => report.open_auctions(open_auctions.find(edit store))
     :show(names) => show(edit store, names)

@@ -21,7 +21,7 @@ pub type Market { pub readonly listings: Listings = Map() }
 
   claim is_sound(@listings)
 
-// One item of a group.
+// One item of a group, with the maximum that its buyer gives for it.
 pub data Choice { listing: Name, maximum: Amount }
 
 pub type Refusal =

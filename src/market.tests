@@ -212,7 +212,7 @@ test "setting the clock back doesn't give a late raise back" {
 
 // Takes items as they're typed, such as "b c=20".
 fn Market.revise_to(edit self, buyer: Name, led: Name, typed: Str, elapsed: Duration = 0s) {
-  items = options.parse_items(typed.words().map(word => Text(word))) catch _ { panic("a typo") }
+  items = options.parse_revision(typed.words().map(word => Text(word))) catch _ { panic("a typo") }
   @revise(buyer, led, items, start() + elapsed)
 }
 
@@ -410,9 +410,13 @@ fn numbered(number: Int) -> Name { Name.of("n{number}") else panic("that's a nam
 
 fn expect_same_revision(edit market: Market, edit plain: Model, request: Request, minute: Int) {
   lead = request.lead else panic("that's a revision")
-  items = request.pairs.map(((item, top)) => Item {
-    listing: numbered(item),
-    maximum: if top == model.bare { none } else { some(dollars(top)) },
+  items = request.pairs.map(((item, top)) => {
+    listing = numbered(item)
+    if top == model.bare {
+      Item.bare(listing)
+    } else {
+      :given(Choice { listing, maximum: dollars(top) })
+    }
   })
 
   var reason: Text? = none
@@ -530,12 +534,13 @@ fn Market.revise_at_random(edit self, edit rng: random.Rng, led: Name, now: Mome
   buyer = copy (@listings[led].lead else return).bid.buyer
   var items = List<Item>()
   for listing in @listings[led].later_items() {
-    if rng.below(4) > 0 { items.push(Item { listing }) }
+    if rng.below(4) > 0 { items.push(:bare(listing)) }
   }
 
   if rng.below(2) == 0 {
     listing = numbered(rng.below(@listings.size))
-    items.push(Item { listing, maximum: Amount.of(@listings[listing].asking_price()) })
+    maximum = Amount.of(@listings[listing].asking_price()) else panic("small")
+    items.push(:given(Choice { listing, maximum }))
   }
 
   rng.shuffle(edit items)

@@ -51,22 +51,29 @@ pub fn Sale.deadline(self, now: Moment) -> Moment {
 }
 
 // Counts from 1. The item's text is left out, since it may hold a maximum.
-pub data BadChoice { number: Int, may_be_bare: Bool = false }
+pub data BadItem { number: Int, form: LogLine }
 
-pub BadChoice is Shown {
+pub BadItem is Shown {
   fn text(self) -> LogLine {
-    bare: LogLine = if @may_be_bare { "LISTING or " } else { "" }
-    "item {@number} has to be {bare}LISTING=MAXIMUM, such as lamp=25.50, from 0.01 to 1000000000000"
+    "item {@number} has to be {@form}, such as lamp=25.50, from 0.01 to 1000000000000"
   }
 }
 
-pub fn parse_choices(items: [Text]) -> List<Choice> {
-  var choices = List<Choice>()
-  for index, item in items {
-    choices.push(parse_choice(item) else fail BadChoice { number: index + 1 })
+pub fn parse_bid(texts: [Text]) -> List<Choice> {
+  parse_each(texts, "LISTING=MAXIMUM", parse_choice)
+}
+
+pub fn parse_revision(texts: [Text]) -> List<Item> {
+  parse_each(texts, "LISTING or LISTING=MAXIMUM", parse_item)
+}
+
+fn parse_each<T: Owned>(texts: [Text], form: LogLine, parse: fn(Str) -> T?) -> List<T> {
+  var parsed = List<T>()
+  for index, text in texts {
+    parsed.push(parse(text) else fail BadItem { number: index + 1, form })
   }
 
-  choices
+  parsed
 }
 
 fn parse_choice(item: Str) -> Choice? {
@@ -85,24 +92,13 @@ test parse_choice {
   "lamp=99999999999999999999" => none
 }
 
-pub fn parse_items(texts: [Text]) -> List<Item> {
-  var items = List<Item>()
-  for index, text in texts {
-    items.push(parse_item(text) else fail BadChoice { number: index + 1, may_be_bare: true })
-  }
-
-  items
-}
-
 fn parse_item(text: Str) -> Item? {
-  if Name.of(text) is some(listing) { return Item { listing } }
-  choice = try parse_choice(text)
-  Item { listing: choice.listing, maximum: choice.maximum }
+  if Name.of(text) is some(name) { :bare(name) } else { :given(try parse_choice(text)) }
 }
 
 test parse_item {
-  "lamp"      => Item { listing: "lamp", maximum: none }
-  "lamp=25.5" => Item { listing: "lamp", maximum: 25.50 }
+  "lamp"      => :bare("lamp")
+  "lamp=25.5" => :given(Choice { listing: "lamp", maximum: 25.50 })
   "lamp="     => none
   "lamp=0"    => none
   "-"         => none

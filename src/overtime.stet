@@ -75,7 +75,7 @@ pub fn revision_keeps_waiting_items_open(
     return proof_only(is_in_step(market.listings, pair, now))
   }
 
-  if items.any(item => item.maximum is not none) {
+  if items.any(item => item is :given(_)) {
     proof pair_keeps_up(market.listings, before, led, pair, now)
   } else {
     prove if is_fallback(pair.waiting, pair.led, market.listings) {

@@ -111,11 +111,11 @@ spec fn are_twin_choices(choices: [Choice], twin: [Choice], end: Listings) -> Bo
 
 spec fn are_twin_items(items: [Item], twin: [Item], listings: Listings) -> Bool {
   items.size == twin.size and every index, item in items {
-    item.listing == twin[index].listing
-      and (item.maximum == twin[index].maximum
-        or (item.maximum is some(mine)
-          and twin[index].maximum is some(theirs)
-          and listings.get(item.listing) is some(listing)
-          and min(mine, theirs) >= listing.asking_price()))
+    item == twin[index]
+      or (item is :given(mine)
+        and twin[index] is :given(theirs)
+        and mine.listing == theirs.listing
+        and listings.get(mine.listing) is some(listing)
+        and min(mine.maximum, theirs.maximum) >= listing.asking_price())
   }
 }

@@ -255,11 +255,11 @@ pub spec fn holds_ripple(listings: Listings, named: [Name]) -> Bool {
 }
 
 spec fn is_named(items: [Item], name: Name) -> Bool {
-  any item in items { item.listing == name }
+  any item in items { item.listing() == name }
 }
 
 spec fn gives_maximum(items: [Item]) -> Bool {
-  any item in items { item.maximum is not none }
+  any item in items { item is :given(_) }
 }
 
 // Whether the listing is in the group that leads `led`.
@@ -276,16 +276,16 @@ spec fn is_valid_item(
   now: Moment,
 ) -> Bool {
   items.get(index) is some(item)
-    and item.listing != led
-    and (every earlier in 0..index { items[earlier].listing != item.listing })
-    and listings.get(item.listing) is some(listing)
+    and item.listing() != led
+    and (every earlier in 0..index { items[earlier].listing() != item.listing() })
+    and listings.get(item.listing()) is some(listing)
     and not listing.is_closed
     and now < listing.deadline
-    and (not listing.has_offer(buyer) or is_member(item.listing, led, listings))
-    and if item.maximum is some(maximum) {
-      maximum >= listing.asking_price()
+    and (not listing.has_offer(buyer) or is_member(item.listing(), led, listings))
+    and if item is :given(choice) {
+      choice.maximum >= listing.asking_price()
     } else {
-      is_fallback(item.listing, led, listings)
+      is_fallback(item.listing(), led, listings)
     }
 }
 
@@ -319,7 +319,7 @@ spec fn is_revisable(
 spec fn is_revised_group(group: [Name], led: Name, items: [Item]) -> Bool {
   group.size == items.size + 1
     and group[0] == led
-    and every index, item in items { group[index + 1] == item.listing }
+    and every index, item in items { group[index + 1] == item.listing() }
 }
 
 // Whether all that's bid is as it was, but for the group that leads `led`.
@@ -353,9 +353,9 @@ spec fn has_revised_offers(
     before.get(name) is some(was)
       and (every other: Name { other == buyer or listing.has_same_offer(was, other) })
       and (every item in items {
-        if item.listing == name {
-          if item.maximum is some(maximum) {
-            listing.has_offer(buyer) and listing.is_last_in_line(was, buyer, maximum)
+        if item.listing() == name {
+          if item is :given(choice) {
+            listing.has_offer(buyer) and listing.is_last_in_line(was, buyer, choice.maximum)
           } else {
             listing.has_same_offer(was, buyer)
           }

@@ -1,15 +1,33 @@
 // Lets a buyer change the rest of a group, while its bid on the listing that it leads stands.
 part of market
 
-// One item of a revision. Without a maximum, it's a waiting item that keeps its offer.
-pub data Item { listing: Name, maximum: Amount? = none }
+// One item of a revision: a waiting item that keeps its offer, or a choice such as a bid has.
+pub type Item = bare(Name) | given(Choice)
+
+pub fn Item.listing(self) -> read Name {
+  match self {
+    :bare(name) => name
+    :given(choice) => choice.listing
+  }
+}
+
+fn choices_in(items: [Item]) -> List<Choice> {
+  claim every choice: Choice { result.has(choice) == items.has(:given(choice)) }
+  claim if has_no_repeats(items) {
+    every index, choice in result {
+      every earlier in 0..index { result[earlier].listing != choice.listing }
+    }
+  }
+
+  items.filter_map(item => if item is :given(choice) { some(choice) } else { none })
+}
 
 // The listings of the revised group, in order.
 pub fn revised_group(led: Name, items: [Item]) -> List<Name> {
   claim is_revised_group(result, led, items)
 
   var group: List<Name> = [led]
-  for item in items { group.push(item.listing) }
+  for item in items { group.push(item.listing()) }
   group
 }
 
@@ -53,7 +71,7 @@ pub fn Market.revise(edit self, buyer: Name, led: Name, items: [Item], now: Mome
   }
 
   @check_revision(buyer, led, items, now)
-  is_a_raise = items.any(item => item.maximum is not none)
+  is_a_raise = items.any(item => item is :given(_))
   if is_a_raise and @listings[led].is_out_of_raises(now) { fail Refusal.already_raised(led) }
 
   regroup(edit @listings, buyer, led, items, now)
@@ -77,7 +95,7 @@ fn Market.check_revision(self, buyer: Name, led: Name, items: [Item], now: Momen
 
   listing = @listings.get(led) else fail Refusal.unknown(led)
   for item in items {
-    if not @listings.has(item.listing) { fail Refusal.unknown(item.listing) }
+    if not @listings.has(item.listing()) { fail Refusal.unknown(item.listing()) }
   }
 
   if not listing.is_open(now) { fail Refusal.closed(led) }
@@ -96,14 +114,16 @@ fn Market.check_revision(self, buyer: Name, led: Name, items: [Item], now: Momen
       is_valid_item(@listings, buyer, led, items, earlier, now)
     }
 
-    name = item.listing
+    name = item.listing()
     wanted = @listings[name]
     if named.has(name) { fail Refusal.repeated(name) }
     named.add(name)
     if not wanted.is_open(now) { fail Refusal.closed(name) }
     if wanted.has_offer(buyer) and not members.has(name) { fail Refusal.already_in_group(name) }
-    if item.maximum is some(maximum) {
-      if maximum < wanted.asking_price() { fail Refusal.too_low(name, wanted.asking_price()) }
+    if item is :given(choice) {
+      if choice.maximum < wanted.asking_price() {
+        fail Refusal.too_low(name, wanted.asking_price())
+      }
     } else if not later.has(name) {
       fail Refusal.not_waiting(name)
     }
@@ -124,7 +144,10 @@ fn regroup(edit listings: Listings, buyer: Name, led: Name, items: [Item], now: 
   left_out = lead.bid.group.filter(name => not kept.has(name))
   prove every name: Name { group.has(name) == (name == led or is_named(items, name)) }
   remove_offers(edit listings, buyer, left_out)
-  give_maximums(edit listings, buyer, items)
+  choices = choices_in(items)
+  spec between = listings
+  add_offers(edit listings, buyer, choices)
+  proof offers_are_revised(listings, between, old listings, buyer, led, items, left_out, choices)
   loaded(edit listings, led).set_group(group)
   proof regrouping_is_sound(listings, old listings, buyer, led, items, now)
 }
@@ -140,22 +163,5 @@ fn remove_offers(edit listings: Listings, buyer: Name, names: [Name]) {
     invariant has_removed(listings, old listings, buyer, names[..index])
 
     loaded(edit listings, name).remove_offer(buyer)
-  }
-}
-
-fn give_maximums(edit listings: Listings, buyer: Name, items: [Item]) {
-  proved require every index, item in items {
-    listings.get(item.listing) is some(listing)
-      and (if item.maximum is some(maximum) { maximum >= listing.asking_price() })
-      and every earlier in 0..index { items[earlier].listing != item.listing }
-  }
-
-  claim has_given(listings, old listings, buyer, items)
-
-  for index, item in items {
-    invariant has_given(listings, old listings, buyer, items[..index])
-
-    maximum = item.maximum else continue
-    loaded(edit listings, item.listing).add_offer(buyer, maximum)
   }
 }

@@ -15,19 +15,51 @@ spec fn has_removed(after: Listings, before: Listings, buyer: Name, names: [Name
   }
 }
 
-// Whether the listings are as they were, but for the maximums that the items give.
-spec fn has_given(after: Listings, before: Listings, buyer: Name, items: [Item]) -> Bool {
-  (every name: Name { after.has(name) == before.has(name) }) and every name, listing in after {
-    before.get(name) is some(was)
-      and listing.looks_like(was)
-      and (every other: Name { other == buyer or listing.has_same_offer(was, other) })
-      and (every item in items {
-        if item.listing == name and item.maximum is some(maximum) {
-          listing.has_offer(buyer) and listing.is_last_in_line(was, buyer, maximum)
-        }
-      })
-      and (identical(listing, was)
-        or any item in items { item.listing == name and item.maximum is not none })
+spec fn has_no_repeats(items: [Item]) -> Bool {
+  every index, item in items {
+    every earlier in 0..index { items[earlier].listing() != item.listing() }
+  }
+}
+
+// The offers that were left out have been removed, and then the items' choices have been added.
+proof fn offers_are_revised(
+  after: Listings,
+  between: Listings,
+  before: Listings,
+  buyer: Name,
+  led: Name,
+  items: [Item],
+  left_out: [Name],
+  choices: [Choice],
+) {
+  require has_removed(between, before, buyer, left_out)
+    and has_added(after, between, buyer, choices)
+  require has_no_repeats(items)
+  require every choice: Choice { choices.has(choice) == items.has(:given(choice)) }
+  require every name: Name {
+    left_out.has(name)
+      == (name != led and is_member(name, led, before) and not is_named(items, name))
+  }
+
+  claim has_revised_offers(after, before, buyer, led, items)
+
+  prove every name, listing in after {
+    every other: Name {
+      other == buyer or listing.has_same_offer(between[name], other)
+    }
+  }
+
+  prove every name, listing in after {
+    listing.has_same_offer(between[name], buyer)
+      or any item in items { item is :given(choice) and choice.listing == name }
+  }
+
+  prove every item in items {
+    if item is :given(choice) and after.get(choice.listing) is some(listing) {
+      identical(between[choice.listing], before[choice.listing])
+        and listing.has_offer(buyer)
+        and listing.is_last_in_line(between[choice.listing], buyer, choice.maximum)
+    }
   }
 }
 
