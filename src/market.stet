@@ -271,6 +271,20 @@ fn add_offers(edit listings: Listings, buyer: Name, choices: [Choice]) {
   }
 }
 
+fn remove_offers(edit listings: Listings, buyer: Name, names: [Name]) {
+  proved require every name in names {
+    listings.get(name) is some(listing) and not listing.is_led_by(buyer)
+  }
+
+  claim has_removed(listings, old listings, buyer, names)
+
+  for index, name in names {
+    invariant has_removed(listings, old listings, buyer, names[..index])
+
+    loaded(edit listings, name).remove_offer(buyer)
+  }
+}
+
 // Each contest leaves at most one bid without a lead, so the ripple is a single chain. It ends at a
 // listing that nobody was leading, or with a bid that has run out of listings.
 fn ripple(edit listings: Listings, take first: Bid, now: Moment) {
@@ -332,8 +346,11 @@ fn ripple(edit listings: Listings, take first: Bid, now: Moment) {
   }
 
   spec before = listings
-  drop_offers(edit listings, bid)
 
+  // The bid has lost everywhere, so its buyer is free to bid on these listings again.
+  remove_offers(edit listings, bid.buyer, bid.group)
+
+  proof dropping_is_sound(listings, before, bid)
   proof dropping_keeps_the_rest(listings, before, old listings, old first, now)
   proof ends_ripple(stages, listings, before, bid, old listings, old first, now)
   proof all_have_stopped(listings, before, old listings, old first, bid, now)
@@ -366,19 +383,6 @@ fn contest(edit listings: Listings, take bid: Bid, now: Moment) -> Bid? {
   var loser = try loaded(edit listings, name).enter(bid, now)
   loser.position += 1
   loser
-}
-
-// The bid has lost everywhere, so its buyer is free to bid on these listings again.
-fn drop_offers(edit listings: Listings, bid: Bid) {
-  proved require is_sound(listings) and is_free(listings, bid) and holds_group(listings, bid)
-  claim is_sound(listings) and has_dropped(listings, old listings)
-
-  for name in bid.group {
-    invariant is_sound(listings) and every _, listing in listings { is_apart(listing, bid) }
-    invariant has_dropped(listings, old listings)
-
-    loaded(edit listings, name).remove_offer(bid.buyer)
-  }
 }
 
 fn loaded(listings: Listings, name: Name) -> edit Listing {

@@ -151,17 +151,3 @@ fn regroup(edit listings: Listings, buyer: Name, led: Name, items: [Item], now: 
   loaded(edit listings, led).set_group(group)
   proof regrouping_is_sound(listings, old listings, buyer, led, items, now)
 }
-
-fn remove_offers(edit listings: Listings, buyer: Name, names: [Name]) {
-  proved require every name in names {
-    listings.get(name) is some(listing) and not listing.is_led_by(buyer)
-  }
-
-  claim has_removed(listings, old listings, buyer, names)
-
-  for index, name in names {
-    invariant has_removed(listings, old listings, buyer, names[..index])
-
-    loaded(edit listings, name).remove_offer(buyer)
-  }
-}

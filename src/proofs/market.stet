@@ -41,6 +41,20 @@ spec fn has_added(after: Listings, before: Listings, buyer: Name, choices: [Choi
     }
 }
 
+// Whether the listings are as they were, but that the buyer has no offer on these that are open.
+spec fn has_removed(after: Listings, before: Listings, buyer: Name, names: [Name]) -> Bool {
+  (every name: Name { after.has(name) == before.has(name) }) and every name, listing in after {
+    before.get(name) is some(was)
+      and if names.has(name) and not was.is_closed {
+        listing.looks_like(was)
+          and not listing.has_offer(buyer)
+          and every other: Name { other == buyer or listing.has_same_offer(was, other) }
+      } else {
+        identical(listing, was)
+      }
+  }
+}
+
 // Whether the listings are as they were, but for offers that are gone.
 spec fn has_dropped(after: Listings, before: Listings) -> Bool {
   (every name: Name { after.has(name) == before.has(name) }) and every name, listing in after {
@@ -296,6 +310,13 @@ proof fn leaders_move_on_from_before(
       }
     }
   }
+}
+
+// No leader needs the offers of a bid that leads nothing.
+proof fn dropping_is_sound(after: Listings, before: Listings, bid: Bid) {
+  require is_sound(before) and is_free(before, bid)
+  require has_removed(after, before, bid.buyer, bid.group)
+  claim is_sound(after) and has_dropped(after, before)
 }
 
 // What holds after the last contest still holds once the loser's offers are dropped.

@@ -1,20 +1,6 @@
 // The steps behind revision.stet's claims. None of this is built into the program.
 part of market
 
-// Whether the listings are as they were, but that the buyer has no offer on these that are open.
-spec fn has_removed(after: Listings, before: Listings, buyer: Name, names: [Name]) -> Bool {
-  (every name: Name { after.has(name) == before.has(name) }) and every name, listing in after {
-    before.get(name) is some(was)
-      and if names.has(name) and not was.is_closed {
-        listing.looks_like(was)
-          and not listing.has_offer(buyer)
-          and every other: Name { other == buyer or listing.has_same_offer(was, other) }
-      } else {
-        identical(listing, was)
-      }
-  }
-}
-
 spec fn has_no_repeats(items: [Item]) -> Bool {
   every index, item in items {
     every earlier in 0..index { items[earlier].listing() != item.listing() }
