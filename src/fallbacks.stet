@@ -60,7 +60,7 @@ fn find_overtime(listings: Listings, before: Listings, first: Name, now: Moment)
     if not listing.is_in_last_stretch(now) { continue }
     found.push(name)
     proof overtime_has_fallbacks(listings, before, first, now)
-    if listing.lead is some(lead) { pending.extend(lead.bid.group[lead.bid.position + 1..]) }
+    pending.extend(listing.later_items())
   }
 
   prove covers_overtime(found, listings, before, first, now)

@@ -10,7 +10,7 @@ pub data Terms {
   opening: Amount,
   step: Amount,
   extension: Duration,
-  listed_until: Moment? = none,  // The first deadline, which older programs didn't save.
+  listed_until: Moment? = none,  // The first deadline. It's none only if an older program saved it.
 }
 
 // A buyer's private maximum. Tickets are handed out in the order that offers are accepted.
@@ -211,10 +211,14 @@ pub spec fn Listing.could_be_like(self, other: Listing, now: Moment) -> Bool {
   }
 }
 
-pub fn Listing.new(terms: Terms, deadline: Moment) -> Listing {
-  claim result.terms.listed_until == deadline and result.deadline == deadline
+pub fn Listing.new(terms: Terms) -> Listing {
+  proved require terms.listed_until is not none
+  claim result.terms == terms and terms.listed_until == result.deadline
 
-  Listing { terms: Terms { ..terms, listed_until: deadline }, deadline }
+  Listing {
+    terms,
+    deadline: terms.listed_until else panic("a new listing's terms have a deadline"),
+  }
 }
 
 // Finds damage that the claims above let through: a leader who's at another listing in their group,

@@ -1,7 +1,7 @@
 fn start() -> Moment { Moment.epoch() }
 
 fn lamp(opening: Amount = 10, step: Amount = 1) -> Listing {
-  Listing.new(Terms { title: "", opening, step, extension: 2m }, start() + 10m)
+  Listing.new(Terms { title: "", opening, step, extension: 2m, listed_until: start() + 10m })
 }
 
 fn Listing.enter_alone(edit self, buyer: Name, elapsed: Duration = 0s) -> Name? {
@@ -105,8 +105,8 @@ test "a withdrawn listing takes no bid, even from a buyer who was waiting for it
 test "listings are alike by the deadlines that they were listed with, and not their present ones" {
   var extended = lamp()
   _ = extended.bid("ann", 50, 9m)
-  later = Listing.new(lamp().terms, extended.deadline)
-  slower = Listing.new(Terms { ..lamp().terms, extension: 3m }, lamp().deadline)
+  later = Listing.new(Terms { ..lamp().terms, listed_until: extended.deadline })
+  slower = Listing.new(Terms { ..lamp().terms, extension: 3m })
   now = start() + 9m
   expect extended.is_like(lamp(), now) and lamp().is_like(extended, now)
   expect not extended.is_like(later, now) and not later.is_like(extended, now)

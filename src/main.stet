@@ -6,7 +6,6 @@ import io
 import settings
 import ./closing { Closing }
 import ./holdings
-import ./listing { Terms }
 import ./market { Choice, Item, Market, Refusal, revised_group }
 import ./open_auctions
 import ./options { BadItem, Command, Options, Sale, parse_bid, parse_revision }
@@ -85,13 +84,6 @@ fn attempt(edit store: Store, command: Command, items: [Text]) -> Text {
 
 fn sell(edit store: Store, name: Name, sale: Sale) -> Text {
   if store.has_result(name) { fail Refusal.name_taken(name) }
-  terms = Terms {
-    title: sale.title,
-    opening: sale.opening,
-    step: sale.step,
-    extension: sale.extension,
-  }
-
   store.wait_while_sales_are_paused()
 
   // The first lock on a name leaves a file for good. So a sale that takes it has its deadline
@@ -100,7 +92,7 @@ fn sell(edit store: Store, name: Name, sale: Sale) -> Text {
   started = Clock.now()
   if is_first and sale.deadline(started) <= started { fail Refusal.deadline_passed }
   store.change(Scope { names: [name] }, (edit market, now) => {
-    market.sell(name, terms, sale.deadline(now), if is_first { min(started, now) } else { now })
+    market.sell(name, sale.terms(now), if is_first { min(started, now) } else { now })
     report.status(name, market.listings[name])
   })
 }

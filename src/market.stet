@@ -63,14 +63,16 @@ pub fn Market.of(take listings: Listings) -> Market? {
   if is_consistent { Market { listings } } else { none }
 }
 
-pub fn Market.sell(edit self, name: Name, terms: Terms, deadline: Moment, now: Moment) {
+pub fn Market.sell(edit self, name: Name, terms: Terms, now: Moment) {
+  proved require terms.listed_until is not none
   claim every other, was in old @listings { @listings.get(other) == was }
 
   is_in_a_group =
     @listings.any((_, listing) => listing.lead is some(lead) and lead.bid.group.has(name))
   if @listings.has(name) or is_in_a_group { fail Refusal.name_taken(name) }
-  if deadline <= now { fail Refusal.deadline_passed }
-  @listings[name] = Listing.new(terms, deadline)
+  listed = Listing.new(terms)
+  if listed.deadline <= now { fail Refusal.deadline_passed }
+  @listings[name] = listed
 }
 
 pub fn Market.close_expired(edit self, now: Moment) {

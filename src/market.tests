@@ -6,14 +6,16 @@ import ./report
 
 fn start() -> Moment { Moment.epoch() }
 
-fn terms() -> Terms { Terms { title: "", opening: 10, step: 1, extension: 2m } }
+fn terms(length: Duration, extension: Duration = 2m) -> Terms {
+  Terms { title: "", opening: 10, step: 1, extension, listed_until: start() + length }
+}
 
 // Listing a ends after 10 minutes, b after 5 and c after 11.
 fn three_listings() -> Market {
   var market = Market {}
-  market.sell("a", terms(), start() + 10m, start())
-  market.sell("b", terms(), start() + 5m, start())
-  market.sell("c", terms(), start() + 11m, start())
+  market.sell("a", terms(10m), start())
+  market.sell("b", terms(5m), start())
+  market.sell("c", terms(11m), start())
   market
 }
 
@@ -100,8 +102,8 @@ test "one bad item refuses the whole group" {
 
 test "a listing needs a free name and a deadline in the future" {
   var market = three_listings()
-  expect market.sell("a", terms(), start() + 1h, start()) fails Refusal.name_taken("a")
-  expect market.sell("d", terms(), start(), start()) fails Refusal.deadline_passed
+  expect market.sell("a", terms(1h), start()) fails Refusal.name_taken("a")
+  expect market.sell("d", terms(0s), start()) fails Refusal.deadline_passed
 }
 
 test "a leader can raise their maximum, which extends the deadline but not the price" {
@@ -128,12 +130,7 @@ test "a raised maximum loses a tie with one that was accepted before the raise" 
 fn market_of(listings: [(Name, Int, Int)]) -> Market {
   var market = Market {}
   for (name, length, extension) in listings {
-    market.sell(
-      name,
-      Terms { ..terms(), extension: 1m * extension },
-      start() + 1m * length,
-      start(),
-    )
+    market.sell(name, terms(1m * length, 1m * extension), start())
   }
 
   market
@@ -454,9 +451,10 @@ test "the market agrees with a plain model" (seed: u64) {
       opening: dollars(model.opening),
       step: dollars(model.step),
       extension: 1m * auction.extension,
+      listed_until: start() + 1m * auction.deadline,
     }
 
-    market.sell(numbered(item), terms, start() + 1m * auction.deadline, start())
+    market.sell(numbered(item), terms, start())
   }
 
   for turn in 0..150 {
@@ -512,7 +510,7 @@ fn two_kinds(edit rng: random.Rng) -> (Market, Map<Name, Int>) {
     kind = rng.below(2)
     kinds[numbered(item)] = kind
     extension = 1m * (2 + kind)
-    market.sell(numbered(item), Terms { ..terms(), extension }, start() + lengths[kind], start())
+    market.sell(numbered(item), terms(lengths[kind], extension), start())
   }
 
   (market, kinds)

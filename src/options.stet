@@ -1,5 +1,6 @@
 // The command line.
 import cli
+import ./listing { Terms }
 import ./market { Choice, Item }
 import ./values { Amount, Money, Name }
 
@@ -41,6 +42,16 @@ fn is_printable(text: Str) -> Bool { not text.char_list().any(char => char.is_un
 
 pub Options is cli.Cli { market as "-m --market FOLDER", command as "COMMAND" }
 pub Sale is cli.Cli { length as "--for" }
+
+pub fn Sale.terms(self, now: Moment) -> Terms {
+  Terms {
+    title: @title,
+    opening: @opening,
+    step: @step,
+    extension: @extension,
+    listed_until: @deadline(now),
+  }
+}
 
 pub fn Sale.deadline(self, now: Moment) -> Moment {
   if @length is some(length) {
