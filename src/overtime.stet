@@ -1,33 +1,6 @@
 // Proves that overtime does a waiting buyer no harm. Nothing calls this code.
 part of market
 
-// Takes a group whose items were all listed with one deadline and extension, and none of whose
-// fallbacks was to close before the item that it leads. That's still so after a later command has
-// closed what has expired and placed any bid. It starts out so, since a new listing has no leader.
-pub fn keeps_fallbacks_open(
-  edit market: Market,
-  buyer: Name,
-  choices: [Choice],
-  group: List<Name>,
-  listed: Listed,
-  earlier: Moment,
-  now: Moment,
-) -> ProofOnly<Bool> fails nothing {
-  proved require holds_ripple(market.listings, choices.map(choice => choice.listing))
-  proved require earlier <= now and waits_safely(market.listings, group, listed, earlier)
-  claim result
-
-  market.close_expired(now)
-  spec before = market.listings
-  prove waits_safely(before, group, listed, now)
-  market.place(buyer, choices, now) catch _ {
-    return proof_only(waits_safely(market.listings, group, listed, now))
-  }
-
-  proof fallbacks_keep_up(market.listings, before, buyer, choices, group, listed, now)
-  proof_only(waits_safely(market.listings, group, listed, now))
-}
-
 // Takes any two listings that were listed with one deadline and extension, whatever else is in a
 // group with them. Whenever a group leads one and is waiting for the other, that one isn't to close
 // first. That's still so after a later command has closed what has expired and placed any bid.
@@ -86,28 +59,59 @@ pub fn revision_keeps_waiting_items_open(
   proof_only(is_in_step(market.listings, pair, now))
 }
 
-// No withdrawal closes such a waiting item while the listing that its group leads is open, and both
-// rules above still hold after one. The market has to have both listings of the pair.
+// No withdrawal closes such a waiting item while the listing that its group leads is open, and the
+// rule above still holds after one. The market has to have both listings of the pair.
 pub fn withdrawal_keeps_waiting_items_open(
   edit market: Market,
   name: Name,
   pair: Pair,
-  group: List<Name>,
   earlier: Moment,
   now: Moment,
 ) -> ProofOnly<Bool> fails nothing {
   proved require earlier <= now and is_in_step(market.listings, pair, earlier)
   claim result
 
-  spec was_safe = waits_safely(market.listings, group, pair.listed, earlier)
   market.close_expired(now)
   spec before = market.listings
   market.withdraw(name, now) catch _ {}
   proof_only(
     is_in_step(market.listings, pair, now)
       and (if is_waiting(before, pair, now) { is_waiting(market.listings, pair, now) })
-      and if was_safe { waits_safely(market.listings, group, pair.listed, now) }
   )
+}
+
+// The claims above are about a later item that's still open. They would let a group move on to a
+// listing whose later items had closed already. This adds that it can't if all of its items are
+// alike: for as long as it leads an open listing, every later item is open. A revision can only
+// name open items, and a withdrawal is covered above.
+pub fn bid_leaves_no_later_item_closed(
+  edit market: Market,
+  buyer: Name,
+  choices: [Choice],
+  group: List<Name>,
+  listed: Listed,
+  earlier: Moment,
+  now: Moment,
+) -> ProofOnly<Bool> fails nothing {
+  proved require holds_ripple(market.listings, choices.map(choice => choice.listing))
+  proved require earlier <= now and has_open_later_items(market.listings, group, earlier)
+  proved require every led in group {
+    every waiting in group {
+      is_in_step(market.listings, Pair { led, waiting, listed }, earlier)
+    }
+  }
+
+  claim result
+
+  market.close_expired(now)
+  spec before = market.listings
+  prove has_open_later_items(before, group, now)
+  market.place(buyer, choices, now) catch _ {
+    return proof_only(has_open_later_items(market.listings, group, now))
+  }
+
+  proof later_items_stay_open(market.listings, before, buyer, choices, group, now)
+  proof_only(has_open_later_items(market.listings, group, now))
 }
 
 pub data Listed { deadline: Moment, extension: Duration }
@@ -129,10 +133,6 @@ spec fn is_waiting(listings: Listings, pair: Pair, now: Moment) -> Bool {
     and waiting.is_open(now)
 }
 
-spec fn waits_safely(listings: Listings, group: List<Name>, listed: Listed, now: Moment) -> Bool {
-  were_listed(listings, group, listed, now) and has_no_early_fallback(listings, group)
-}
-
 // Whether each item is as it could be at `now`, if it was listed like this.
 spec fn were_listed(listings: Listings, group: List<Name>, listed: Listed, now: Moment) -> Bool {
   every name in group {
@@ -145,11 +145,13 @@ spec fn were_listed(listings: Listings, group: List<Name>, listed: Listed, now: 
   }
 }
 
-spec fn has_no_early_fallback(listings: Listings, group: List<Name>) -> Bool {
+spec fn has_open_later_items(listings: Listings, group: List<Name>, now: Moment) -> Bool {
   every led, listing in listings {
-    every name, fallback in listings {
-      if listing.lead?.bid.group == group and is_fallback(name, led, listings) {
-        fallback.deadline >= listing.deadline and (listing.is_closed or not fallback.is_withdrawn)
+    every name, later in listings {
+      if listing.lead?.bid.group == group
+          and listing.is_open(now)
+          and is_fallback(name, led, listings) {
+        later.is_open(now)
       }
     }
   }

@@ -207,64 +207,43 @@ proof fn extension_keeps_the_rest(
 }
 
 // A group that leads an open listing has either just been accepted, or led an open one before.
-proof fn fallback_was_open(
-  after: Listings,
-  before: Listings,
-  buyer: Name,
-  choices: [Choice],
-  listed: Listed,
-  led: Name,
-  bid: Bid,
-  name: Name,
-  now: Moment,
-) {
-  require is_sound(before) and is_sound(after) and follows(after, before, now)
-  require were_listed(before, bid.group, listed, now) and has_no_early_fallback(before, bid.group)
-  require is_acceptable(before, buyer, choices, now)
-    and is_known(bid, before, new_bid(buyer, choices))
-  require after.get(led)?.lead?.bid == bid and is_fallback(name, led, after)
-  require before.has(name) and before.get(led) is some(listing) and listing.is_open(now)
-  claim before[name].is_open(now)
-
-  prove every source, was in before {
-    if was.lead is some(lead) and continues(bid, lead.bid) { before[name].is_open(now) }
-  } by {
-    prove bid.group.has(source) and bid.group.has(name)
-    prove was.is_open(now)
-    prove is_fallback(name, source, before)
-  }
-}
-
-proof fn fallbacks_keep_up(
+proof fn later_items_stay_open(
   after: Listings,
   before: Listings,
   buyer: Name,
   choices: [Choice],
   group: List<Name>,
-  listed: Listed,
   now: Moment,
 ) {
   require is_sound(before) and is_sound(after) and follows(after, before, now)
-  require were_listed(before, group, listed, now) and has_no_early_fallback(before, group)
-  require choices.size > 0 and has_exact_deadlines(after, before, choices[0].listing, now)
+  require has_open_later_items(before, group, now)
   require leaders_are_known(after, before, new_bid(buyer, choices))
   require is_acceptable(before, buyer, choices, now)
     or every name, listing in after { before.get(name)?.lead == listing.lead }
-  claim were_listed(after, group, listed, now)
-  claim has_no_early_fallback(after, group)
+  claim has_open_later_items(after, group, now)
 
   prove every led, listing in after {
-    every name, fallback in after {
-      if listing.lead?.bid.group == group and is_fallback(name, led, after) {
-        fallback.deadline >= listing.deadline and (listing.is_closed or not fallback.is_withdrawn)
+    every name, later in after {
+      if listing.lead?.bid.group == group
+          and listing.is_open(now)
+          and is_fallback(name, led, after) {
+        later.is_open(now)
       }
     }
   } by {
-    prove group.has(led) and group.has(name)
-    prove fallback.deadline >= before[name].deadline
     if listing.lead != before[led].lead and listing.lead is some(lead) {
-      fallback_was_open(after, before, buyer, choices, listed, led, lead.bid, name, now)
+      prove every source, was in before {
+        if was.lead is some(earlier) and continues(lead.bid, earlier.bid) {
+          before[name].is_open(now)
+        }
+      } by {
+        prove group.has(source) and group.has(name)
+        prove was.is_open(now)
+        prove is_fallback(name, source, before)
+      }
     }
+
+    prove before[name].is_open(now)
   }
 }
 
