@@ -152,7 +152,7 @@ end a moment apart.**
   deadline.** This doesn't limit how long an auction stays open with no new bid, since bids, raises
   and revisions on other listings can each extend it as a waiting item.
 - **If a waiting item and the listing that its group leads are alike, no bid, revision or withdrawal
-  makes the waiting item close first** (src/overtime.stet). This takes it that the clock isn't set
+  makes the waiting item close first** (src/waiting_items.stet). This takes it that the clock isn't set
   back, and that no older program had already left the item behind. That a withdrawal finds the
   buyers who are waiting is only tested.
 

@@ -1,6 +1,6 @@
 // Bids on groups of listings, and the ripple as outbid buyers move on.
-part fallbacks, overtime, promises, privacy, revision, withdrawal
-part proofs/fallbacks, proofs/market, proofs/privacy, proofs/revision
+part overtime, privacy, promises, revision, waiting_items, withdrawal
+part proofs/market, proofs/overtime, proofs/privacy, proofs/revision, proofs/waiting_items
 
 import ./listing { Bid, Listing, Terms, contests_agree }
 import ./values { Amount, Money, Name }
@@ -94,7 +94,7 @@ pub fn Market.close_expired(edit self, now: Moment) {
 }
 
 // Accepts a bid on all of its choices or refuses it on all, follows the ripple to its end, and then
-// extends fallbacks. A bid on just a listing that the buyer leads raises their maximum there, and
+// extends later items. A bid on just a listing that the buyer leads raises their maximum there, and
 // keeps their group.
 pub fn Market.place(edit self, buyer: Name, choices: [Choice], now: Moment) {
   proved require holds_ripple(@listings, choices.map(choice => choice.listing))
@@ -122,7 +122,7 @@ pub fn Market.place(edit self, buyer: Name, choices: [Choice], now: Moment) {
   // no price, and only adds to a history.
   claim follows(@listings, old @listings, now)
 
-  // It extends their leaders' fallbacks too, and theirs in turn, and moves no other deadline.
+  // It extends their leaders' later items too, and theirs in turn, and moves no other deadline.
   claim if succeeds {
     has_exact_deadlines(@listings, old @listings, choices[0].listing, now)
   }
@@ -192,7 +192,7 @@ pub fn Market.place(edit self, buyer: Name, choices: [Choice], now: Moment) {
   }
 
   spec rippled = @listings
-  extend_fallbacks(edit @listings, before, choices[0].listing, now)
+  extend_later_items(edit @listings, before, choices[0].listing, now)
   proof extension_keeps_the_rest(@listings, rippled, before, buyer, choices, now)
   proof nobody_leads_twice(@listings)
   proof overtime_starts_late(@listings, before, choices[0].listing, now)

@@ -140,7 +140,7 @@ fn Market.lengths(self) -> List<Duration> {
   @listings.map((_, listing) => listing.deadline - start())
 }
 
-test "a late bid or raise extends each fallback by its own extension, and so on from there" {
+test "a late bid or raise extends each later item by its own extension, and so on from there" {
   var market = market_of([("a", 10, 2), ("b", 10, 3), ("c", 10, 4), ("d", 10, 5), ("e", 10, 2)])
   market.bid("ann", [("a", 20), ("b", 20), ("c", 20)])
   market.bid("bo", [("c", 20), ("d", 20), ("a", 20)])
@@ -151,7 +151,7 @@ test "a late bid or raise extends each fallback by its own extension, and so on 
   expect market.listings.map((_, listing) => listing.history.size)[1..] == [0, 1, 0, 1]
 }
 
-test "fallbacks are followed only through listings in their last stretch" {
+test "later items are followed only through listings in their last stretch" {
   (length, last) = each((9, 10m), (11, 11m), (12, 10m))
   var market = market_of([("a", 10, 2), ("b", length, 2), ("c", 10, 2)])
   market.bid("ann", [("a", 20), ("b", 20)])
@@ -160,7 +160,7 @@ test "fallbacks are followed only through listings in their last stretch" {
   expect market.lengths() == [11m, 1m * length, last]
 }
 
-test "a bid extends fallbacks from the first instant of the last stretch" {
+test "a bid extends later items from the first instant of the last stretch" {
   var market = market_of([("a", 10, 2), ("b", 9, 2)])
   market.bid("ann", [("a", 20), ("b", 20)])
   market.bid("bo", [("a", 12)], 8m - 1us)

@@ -110,9 +110,9 @@ fn Model.extend(edit self, item: Int, now: Int) {
   if auction.is_ending(now) { auction.deadline = now + auction.extension }
 }
 
-// Takes the items that were bid on or raised. No chain of fallbacks has more links than there are
+// Takes the items that were bid on or raised. No chain of later items has more links than there are
 // items, so that many passes over the groups find them all.
-fn Model.extend_fallbacks(edit self, bid_on: [Int], now: Int) {
+fn Model.extend_later_items(edit self, bid_on: [Int], now: Int) {
   var taken = bid_on.filter(item => @auctions[item].is_ending(now))
   for _ in @auctions {
     for group in @groups {
@@ -144,7 +144,7 @@ pub fn Model.bid(edit self, buyer: Int, pairs: [(Int, Int)], now: Int) -> Bool {
     at = @groups[own].at
     @groups[own].wishes[at] = wish
     @extend(wish.item, now)
-    @extend_fallbacks([wish.item], now)
+    @extend_later_items([wish.item], now)
     return true
   }
 
@@ -159,7 +159,7 @@ pub fn Model.bid(edit self, buyer: Int, pairs: [(Int, Int)], now: Int) -> Bool {
   @groups.push(Group { buyer, wishes })
   var bid_on = List<Int>()
   while @group_without_a_lead() is some(group) { @contest(group, edit bid_on, now) }
-  @extend_fallbacks(bid_on, now)
+  @extend_later_items(bid_on, now)
   true
 }
 
@@ -196,7 +196,7 @@ pub fn Model.revise(edit self, buyer: Int, lead: Int, pairs: [(Int, Int)], now: 
   }
 
   @groups[own] = Group { buyer, wishes }
-  if is_raise { @extend_fallbacks([lead], now) }
+  if is_raise { @extend_later_items([lead], now) }
   none
 }
 

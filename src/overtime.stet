@@ -1,158 +1,70 @@
-// Proves that overtime does a waiting buyer no harm. Nothing calls this code.
+// Overtime: a bid in a listing's last stretch extends its leader's later items too, which are the
+// listings that they would move on to. waiting_items.stet proves what that does for them.
 part of market
 
-// Takes any two listings that were listed with one deadline and extension, whatever else is in a
-// group with them. Whenever a group leads one and is waiting for the other, that one isn't to close
-// first. That's still so after a later command has closed what has expired and placed any bid.
-pub fn bid_keeps_waiting_items_open(
-  edit market: Market,
-  buyer: Name,
-  choices: [Choice],
-  pair: Pair,
-  earlier: Moment,
-  now: Moment,
-) -> ProofOnly<Bool> fails nothing {
-  proved require holds_ripple(market.listings, choices.map(choice => choice.listing))
-  proved require earlier <= now and is_in_step(market.listings, pair, earlier)
-  claim result
+// Ends a bid whose first choice was `first`, and whose ripple has turned `before` into `listings`.
+fn extend_later_items(edit listings: Listings, before: Listings, first: Name, now: Moment) {
+  proved require is_sound(listings)
+    and holds_ripple(listings, [])
+    and follows(listings, before, now)
+  proved require extends_only_bid_on(listings, before, first)
+  claim has_extended(listings, old listings, now)
+  claim has_exact_deadlines(listings, before, first, now)
 
-  market.close_expired(now)
-  spec before = market.listings
-  prove is_in_step(before, pair, now)
-  market.place(buyer, choices, now) catch _ {
-    return proof_only(is_in_step(market.listings, pair, now))
-  }
-
-  proof pair_keeps_up(market.listings, before, choices[0].listing, pair, now)
-  proof_only(is_in_step(market.listings, pair, now))
-}
-
-// The same goes for any revision.
-pub fn revision_keeps_waiting_items_open(
-  edit market: Market,
-  buyer: Name,
-  led: Name,
-  items: [Item],
-  pair: Pair,
-  earlier: Moment,
-  now: Moment,
-) -> ProofOnly<Bool> fails nothing {
-  proved require holds_ripple(market.listings, revised_group(led, items))
-  proved require earlier <= now and is_in_step(market.listings, pair, earlier)
-  claim result
-
-  market.close_expired(now)
-  spec before = market.listings
-  prove is_in_step(before, pair, now)
-  market.revise(buyer, led, items, now) catch _ {
-    return proof_only(is_in_step(market.listings, pair, now))
-  }
-
-  if items.any(item => item is :given(_)) {
-    proof pair_keeps_up(market.listings, before, led, pair, now)
-  } else {
-    prove if is_fallback(pair.waiting, pair.led, market.listings) {
-      is_fallback(pair.waiting, pair.led, before)
-    }
-  }
-
-  proof_only(is_in_step(market.listings, pair, now))
-}
-
-// No withdrawal closes such a waiting item while the listing that its group leads is open, and the
-// rule above still holds after one. The market has to have both listings of the pair.
-pub fn withdrawal_keeps_waiting_items_open(
-  edit market: Market,
-  name: Name,
-  pair: Pair,
-  earlier: Moment,
-  now: Moment,
-) -> ProofOnly<Bool> fails nothing {
-  proved require earlier <= now and is_in_step(market.listings, pair, earlier)
-  claim result
-
-  market.close_expired(now)
-  spec before = market.listings
-  market.withdraw(name, now) catch _ {}
-  proof_only(
-    is_in_step(market.listings, pair, now)
-      and (if is_waiting(before, pair, now) { is_waiting(market.listings, pair, now) })
-  )
-}
-
-// The claims above are about a later item that's still open. They would let a group move on to a
-// listing whose later items had closed already. This adds that it can't if all of its items are
-// alike: for as long as it leads an open listing, every later item is open. A revision can only
-// name open items, and a withdrawal is covered above.
-pub fn bid_leaves_no_later_item_closed(
-  edit market: Market,
-  buyer: Name,
-  choices: [Choice],
-  group: List<Name>,
-  listed: Listed,
-  earlier: Moment,
-  now: Moment,
-) -> ProofOnly<Bool> fails nothing {
-  proved require holds_ripple(market.listings, choices.map(choice => choice.listing))
-  proved require earlier <= now and has_open_later_items(market.listings, group, earlier)
-  proved require every led in group {
-    every waiting in group {
-      is_in_step(market.listings, Pair { led, waiting, listed }, earlier)
-    }
-  }
-
-  claim result
-
-  market.close_expired(now)
-  spec before = market.listings
-  prove has_open_later_items(before, group, now)
-  market.place(buyer, choices, now) catch _ {
-    return proof_only(has_open_later_items(market.listings, group, now))
-  }
-
-  proof later_items_stay_open(market.listings, before, buyer, choices, group, now)
-  proof_only(has_open_later_items(market.listings, group, now))
-}
-
-pub data Listed { deadline: Moment, extension: Duration }
-pub data Pair { led: Name, waiting: Name, listed: Listed }
-
-spec fn is_in_step(listings: Listings, pair: Pair, now: Moment) -> Bool {
-  were_listed(listings, [pair.led, pair.waiting], pair.listed, now)
-    and if is_fallback(pair.waiting, pair.led, listings)
-        and listings.get(pair.waiting) is some(waiting)
-        and waiting.is_open(now) {
-          waiting.deadline >= listings[pair.led].deadline
-        }
-}
-
-spec fn is_waiting(listings: Listings, pair: Pair, now: Moment) -> Bool {
-  is_fallback(pair.waiting, pair.led, listings)
-    and listings[pair.led].is_open(now)
-    and listings.get(pair.waiting) is some(waiting)
-    and waiting.is_open(now)
-}
-
-// Whether each item is as it could be at `now`, if it was listed like this.
-spec fn were_listed(listings: Listings, group: List<Name>, listed: Listed, now: Moment) -> Bool {
-  every name in group {
-    if listings.get(name) is some(listing) {
-      listing.terms.extension == listed.extension
-        and listed.deadline <= listing.deadline <= max(listed.deadline, now + listed.extension)
-        and (listing.terms.listed_until else listed.deadline) == listed.deadline
-        and if listing.is_closed { listing.deadline <= now or listing.is_withdrawn }
-    }
-  }
-}
-
-spec fn has_open_later_items(listings: Listings, group: List<Name>, now: Moment) -> Bool {
-  every led, listing in listings {
-    every name, later in listings {
-      if listing.lead?.bid.group == group
-          and listing.is_open(now)
-          and is_fallback(name, led, listings) {
-        later.is_open(now)
+  overtime = find_overtime(listings, before, first, now)
+  for index, name in overtime {
+    invariant has_extended(listings, old listings, now)
+    invariant every other, listing in listings {
+      if overtime[..index].has(other) {
+        listing.deadline == now + listing.terms.extension
+      } else {
+        listing.deadline == (old listings)[other].deadline
       }
     }
+
+    loaded(edit listings, name).extend(now)
   }
+
+  proof overtime_agrees(listings, before, old listings, before, first, now)
+  proof overtime_has_bid_on(listings, before, first, now)
+}
+
+// Goes from each listing that was bid on to its leader's later items, and on from those in the same
+// way, but only through listings that are in their last stretch.
+fn find_overtime(listings: Listings, before: Listings, first: Name, now: Moment) -> List<Name> {
+  proved require is_sound(listings)
+    and holds_ripple(listings, [])
+    and follows(listings, before, now)
+  claim terminates
+  claim never panics
+  claim every name in result { is_ending(before, name, now) }
+  claim every name: Name {
+    result.has(name) == is_in_overtime(name, listings, before, first, now)
+  }
+
+  // A raise is the only bid that adds nothing to a history.
+  var pending = listings.keys()
+    .filter(name => name == first or listings[name].history.size > before[name].history.size)
+  var unreached = Set.of(listings.keys()), found = List<Name>()
+  proof overtime_has_bid_on(listings, before, first, now)
+  while pending.pop() is some(name) {
+    decreases (unreached.size, pending.size)
+    invariant every other in unreached { listings.has(other) }
+    invariant every other, _ in listings {
+      unreached.has(other) or found.has(other) or not is_ending(before, other, now)
+    }
+
+    invariant is_finding_overtime(found, pending, listings, before, first, now)
+
+    if not unreached.swap_remove(name) { continue }
+    listing = listings[name]
+    if not listing.is_in_last_stretch(now) { continue }
+    found.push(name)
+    proof overtime_has_later_items(listings, before, first, now)
+    pending.extend(listing.later_items())
+  }
+
+  prove covers_overtime(found, listings, before, first, now)
+  proof overtime_is_least(found, listings, before, first, now)
+  found
 }

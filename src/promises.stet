@@ -1,4 +1,5 @@
-// The terms that market.stet's claims are stated in. None of this is built into the program.
+// The terms for the claims on bids, overtime, revisions and withdrawals, in that order. The claims
+// are in market.stet and its other parts. None of this is built into the program.
 part of market
 
 // Each leading bid has an offer in every listing of its group, and overlaps no other of its
@@ -169,6 +170,16 @@ spec fn is_extended(listings: Listings, name: Name, now: Moment) -> Bool {
   listings.get(name) is some(listing) and listing.deadline >= now + listing.terms.extension
 }
 
+// Whether these are all the listings that a ripple could reach: the whole group of each leader who
+// can still be outbid. Only the `named` ones may be missing, since a bid on those is then refused.
+pub spec fn holds_ripple(listings: Listings, named: [Name]) -> Bool {
+  every _, listing in listings {
+    if not listing.is_closed and listing.lead is some(lead) {
+      every member in lead.bid.group { listings.has(member) or named.has(member) }
+    }
+  }
+}
+
 // Whether the listing is in its last stretch.
 spec fn is_ending(listings: Listings, name: Name, now: Moment) -> Bool {
   listings.get(name) is some(listing)
@@ -184,13 +195,13 @@ spec fn is_bid_on(name: Name, after: Listings, before: Listings, first: Name) ->
 }
 
 // Whether the listing is a later item of the group that leads `led`.
-spec fn is_fallback(name: Name, led: Name, listings: Listings) -> Bool {
+spec fn is_later_item(name: Name, led: Name, listings: Listings) -> Bool {
   listings.get(led)?.lead is some(lead)
     and any index in lead.bid.position + 1..lead.bid.group.size { lead.bid.group[index] == name }
 }
 
 // Of the listings in their last stretch, whether `names` has each that was bid on, and each
-// fallback of one that it has.
+// later item of one that it has.
 spec fn covers_overtime(
   names: List<Name>,
   after: Listings,
@@ -201,7 +212,7 @@ spec fn covers_overtime(
   every name: Name {
     if is_ending(before, name, now)
         and (is_bid_on(name, after, before, first)
-          or any led in names { is_fallback(name, led, after) }) {
+          or any led in names { is_later_item(name, led, after) }) {
       names.has(name)
     }
   }
@@ -244,16 +255,6 @@ spec fn records_late_raises(after: Listings, before: Listings, raised: Name?, no
   }
 }
 
-// Whether these are all the listings that a ripple could reach: the whole group of each leader who
-// can still be outbid. Only the `named` ones may be missing, since a bid on those is then refused.
-pub spec fn holds_ripple(listings: Listings, named: [Name]) -> Bool {
-  every _, listing in listings {
-    if not listing.is_closed and listing.lead is some(lead) {
-      every member in lead.bid.group { listings.has(member) or named.has(member) }
-    }
-  }
-}
-
 spec fn is_named(items: [Item], name: Name) -> Bool {
   any item in items { item.listing() == name }
 }
@@ -285,7 +286,7 @@ spec fn is_valid_item(
     and if item is :given(choice) {
       choice.maximum >= listing.asking_price()
     } else {
-      is_fallback(item.listing(), led, listings)
+      is_later_item(item.listing(), led, listings)
     }
 }
 
@@ -387,7 +388,7 @@ spec fn is_withdrawable(listings: Listings, name: Name, now: Moment) -> Bool {
     and every other, led in listings {
       not (not led.is_closed
         and now < led.deadline
-        and is_fallback(name, other, listings)
+        and is_later_item(name, other, listings)
         and led.could_be_like(listing, now))
     }
 }

@@ -79,7 +79,7 @@ pub fn Market.revise(edit self, buyer: Name, led: Name, items: [Item], now: Mome
     before = copy @listings
     loaded(edit @listings, led).count_raise(now)
     prove records_late_raises(@listings, old @listings, led, now)
-    extend_fallbacks(edit @listings, before, led, now)
+    extend_later_items(edit @listings, before, led, now)
 
     // Without this, showing that nobody leads twice takes a long search.
     prove is_sound(@listings)

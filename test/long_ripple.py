@@ -30,7 +30,7 @@ for name in names:
 for number, (first, second) in enumerate(zip(names, names[1:])):
     ok("bid", f"buyer{number}", f"{first}=20", f"{second}=30")
 
-receipt = timed("the chain of fallbacks", ok, "bid", "buyer0", f"{names[0]}=21").splitlines()
+receipt = timed("the chain of later items", ok, "bid", "buyer0", f"{names[0]}=21").splitlines()
 assert len(receipt) == 2, receipt[:3]
 ends = [line.split()[-1] for line in ok("show").splitlines()]
 assert ends == [receipt[1].split()[-1]] * SIZE, sorted(set(ends))[:3]

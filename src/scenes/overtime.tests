@@ -19,7 +19,7 @@ test "a late bid holds off the closing until its extension is over" with scenari
   })
 }
 
-test "a fallback stays open while the listing before it is in overtime" with scenarios {
+test "a later item stays open while the listing before it is in overtime" with scenarios {
   with_tool(() => {
     for name in ["lamp", "lantern"] { _ = sell_until(name, "10:00") }
     _ = ok("bid ann lamp=20 lantern=15")
@@ -39,7 +39,7 @@ test "a fallback stays open while the listing before it is in overtime" with sce
   })
 }
 
-test "before a listing's last stretch, raises are unlimited and no fallback is extended"
+test "before a listing's last stretch, raises are unlimited and no later item is extended"
     with scenarios {
   with_tool(() => {
     lamp = "lamp: ann leads at 10.00, ends 2099-06-04T17:00:00.000Z\n"

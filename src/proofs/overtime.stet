@@ -1,4 +1,4 @@
-// The steps behind fallbacks.stet's claims. None of this is built into the program.
+// The steps behind overtime.stet's claims. None of this is built into the program.
 part of market
 
 // Whether the listings are as they were, but that some open ones have been extended.
@@ -65,7 +65,7 @@ spec fn is_finding_overtime(
     })
     and every led in found {
       every name: Name {
-        if is_ending(before, name, now) and is_fallback(name, led, after) {
+        if is_ending(before, name, now) and is_later_item(name, led, after) {
           found.has(name) or pending.has(name)
         }
       }
@@ -80,11 +80,11 @@ proof fn overtime_has_bid_on(after: Listings, before: Listings, first: Name, now
   }
 }
 
-proof fn overtime_has_fallbacks(after: Listings, before: Listings, first: Name, now: Moment) {
+proof fn overtime_has_later_items(after: Listings, before: Listings, first: Name, now: Moment) {
   claim every led: Name {
     every name: Name {
       if is_in_overtime(led, after, before, first, now)
-          and is_fallback(name, led, after)
+          and is_later_item(name, led, after)
           and is_ending(before, name, now) {
         is_in_overtime(name, after, before, first, now)
       }
@@ -127,7 +127,7 @@ proof fn overtime_agrees(
 
   prove every led: Name {
     every name: Name {
-      is_fallback(name, led, after) == is_fallback(name, led, twin_after)
+      is_later_item(name, led, after) == is_later_item(name, led, twin_after)
     }
   }
 }
@@ -167,7 +167,7 @@ proof fn extension_keeps_the_run(
   }
 }
 
-// What holds when the ripple has ended still holds once the fallbacks are extended.
+// What holds when the ripple has ended still holds once the later items are extended.
 proof fn extension_keeps_the_rest(
   after: Listings,
   rippled: Listings,
@@ -204,79 +204,6 @@ proof fn extension_keeps_the_rest(
   } by {
     if was.lead is some(lead) { extension_keeps_moves(after, rippled, before, lead.bid, now) }
   }
-}
-
-// A group that leads an open listing has either just been accepted, or led an open one before.
-proof fn later_items_stay_open(
-  after: Listings,
-  before: Listings,
-  buyer: Name,
-  choices: [Choice],
-  group: List<Name>,
-  now: Moment,
-) {
-  require is_sound(before) and is_sound(after) and follows(after, before, now)
-  require has_open_later_items(before, group, now)
-  require leaders_are_known(after, before, new_bid(buyer, choices))
-  require is_acceptable(before, buyer, choices, now)
-    or every name, listing in after { before.get(name)?.lead == listing.lead }
-  claim has_open_later_items(after, group, now)
-
-  prove every led, listing in after {
-    every name, later in after {
-      if listing.lead?.bid.group == group
-          and listing.is_open(now)
-          and is_fallback(name, led, after) {
-        later.is_open(now)
-      }
-    }
-  } by {
-    if listing.lead != before[led].lead and listing.lead is some(lead) {
-      prove every source, was in before {
-        if was.lead is some(earlier) and continues(lead.bid, earlier.bid) {
-          before[name].is_open(now)
-        }
-      } by {
-        prove group.has(source) and group.has(name)
-        prove was.is_open(now)
-        prove is_fallback(name, source, before)
-      }
-    }
-
-    prove before[name].is_open(now)
-  }
-}
-
-// A listing that isn't in its last stretch has never been extended, so it can't be ahead.
-proof fn pair_keeps_up(after: Listings, before: Listings, first: Name, pair: Pair, now: Moment) {
-  require is_in_step(before, pair, now) and has_exact_deadlines(after, before, first, now)
-  require every name: Name { after.has(name) == before.has(name) }
-  require every name, listing in after {
-    before.get(name) is some(was)
-      and listing.terms == was.terms
-      and listing.is_closed == was.is_closed
-      and listing.is_withdrawn == was.is_withdrawn
-      and (listing.lead == was.lead or (was.is_open(now) and is_bid_on(name, after, before, first)))
-  }
-
-  claim is_in_step(after, pair, now)
-
-  overtime_has_fallbacks(after, before, first, now)
-  overtime_is_ending(after, before, first, now)
-}
-
-proof fn overtime_is_ending(after: Listings, before: Listings, first: Name, now: Moment) {
-  claim every name: Name {
-    if is_in_overtime(name, after, before, first, now) { is_ending(before, name, now) }
-  }
-
-  overtime_is_least(
-    before.keys().filter(name => is_ending(before, name, now)),
-    after,
-    before,
-    first,
-    now,
-  )
 }
 
 proof fn overtime_starts_late(after: Listings, before: Listings, first: Name, now: Moment) {
