@@ -354,6 +354,8 @@ fn ripple(edit listings: Listings, take first: Bid, now: Moment) {
 
   proof dropping_is_sound(listings, before, bid)
   proof dropping_keeps_the_rest(listings, before, old listings, old first, now)
+
+  // As at the other exit, this ends the chain of contests that privacy.stet compares.
   proof ends_ripple(stages, listings, before, bid, old listings, old first, now)
   proof all_have_stopped(listings, before, old listings, old first, bid, now)
 }

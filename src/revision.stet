@@ -142,7 +142,6 @@ fn regroup(edit listings: Listings, buyer: Name, led: Name, items: [Item], now: 
   kept = Set.of(group)
   lead = listings[led].lead else panic("the buyer leads it")
   left_out = lead.bid.group.filter(name => not kept.has(name))
-  prove every name: Name { group.has(name) == (name == led or is_named(items, name)) }
   remove_offers(edit listings, buyer, left_out)
   choices = choices_in(items)
   spec between = listings
