@@ -5,6 +5,8 @@ part of market
 pub type Item = bare(Name) | given(Choice)
 
 pub fn Item.listing(self) -> read Name {
+  claim self == :bare(result) or (self is :given(choice) and choice.listing == result)
+
   match self {
     :bare(name) => name
     :given(choice) => choice.listing
